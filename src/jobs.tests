@@ -34,3 +34,41 @@ test "an overdue task stays until its stage and its leeway have run out" {
   expect wash_due(11, 16) == 21
   expect wash_due(11, 41) is none
 }
+
+const drying = Stage { task: :turn, from: 1, to: 7, interval: 2, mandatory: 3 }
+const ripening = Stage { task: :turn, from: 8, to: 60, interval: 7 }
+
+fn turn_after(stages: [Stage], turns: [Age], age: Age) -> Job? {
+  recipe = Recipe { name: "tomme", stages }
+  var progress = Progress {}
+  for turned in turns { progress.note(recipe, :turn, turned) }
+  next_job(recipe, progress, :turn, age)
+}
+
+test "a stage's first turns are mandatory, and the rest are optional" {
+  expect turn_after([drying], [], 0) == Job { stage: drying, due: 1, mandatory_number: 1 }
+  expect turn_after([drying], [1, 4], 4) == Job { stage: drying, due: 6, mandatory_number: 3 }
+  expect turn_after([drying], [1, 3, 5], 5) == Job { stage: drying, due: 7 }
+}
+
+test "a mandatory turn outlives its stage, and the whole recipe" {
+  expect turn_after([drying, ripening], [1], each(8, 60, 5000))
+    == Job { stage: drying, due: 3, mandatory_number: 2 }
+}
+
+test "owed turns are caught up before the next stage's pace begins" {
+  expect turn_after([drying, ripening], [1, 20], 20)
+    == Job { stage: drying, due: 8, mandatory_number: 3 }
+  expect turn_after([drying, ripening], [1, 20, 21], 21) == Job { stage: ripening, due: 28 }
+}
+
+test "a turn before a stage begins isn't one of its mandatory turns" {
+  expect turn_after([drying], [0], 1) == Job { stage: drying, due: 2, mandatory_number: 1 }
+}
+
+test "the mandatory turns of two stages are owed in order" {
+  second = Stage { ..ripening, mandatory: 2 }
+  expect turn_after([drying, second], [1, 3], 30)?.stage == drying
+  expect turn_after([drying, second], [1, 3, 30], 30)
+    == Job { stage: second, due: 37, mandatory_number: 1 }
+}
