@@ -1,0 +1,67 @@
+import ./recipes { Gap, Stage }
+
+// Writes a plan as "turn 1, wash 2", with a ! after each mandatory turn.
+fn planned(stages: [Stage], gaps: [Gap], done: [(Task, Age)], from: Age, to: Age) -> Text {
+  recipe = Recipe { name: "test", stages, gaps }
+  var progress = Progress {}
+  for (task, age) in done { progress.note(recipe, task, age) }
+  plan(recipe, edit progress, from, to)
+    .map(
+      slot => "{slot.job.task().name} {slot.age}{if slot.job.is_mandatory() { "!" } else { "" }}"
+    )
+    .join(", ")
+}
+
+const turning = [
+  Stage { task: :turn, from: 1, to: 10, interval: 3, mandatory: 3 },
+  Stage { task: :turn, from: 11, to: 40, interval: 7 },
+]
+
+const rest = [Gap { first: :turn, then: :turn, days: 2 }]
+
+test "work that's on time follows the recipe" {
+  expect planned(turning, rest, [], 0, 99)
+    == "turn 1!, turn 4!, turn 7!, turn 10, turn 17, turn 24, turn 31, turn 38"
+}
+
+test "a late turn moves the ones that follow" {
+  expect planned(turning, rest, [(:turn, 3)], 3, 25) == "turn 6!, turn 9!, turn 16, turn 23"
+}
+
+test "mandatory turns are caught up at the minimum gap, and no closer" {
+  expect planned(turning, rest, [], 20, 99) == "turn 20!, turn 22!, turn 24!, turn 31, turn 38"
+  expect planned(turning, rest, [(:turn, 1)], 90, 99) == "turn 90!, turn 92!"
+}
+
+test "missed optional repeats are done once" {
+  washing = [Stage { task: :wash, from: 1, to: 20, interval: 3 }]
+  expect planned(washing, [], [], 13, 99) == "wash 13, wash 16, wash 19"
+}
+
+test "tasks that share a day are put in an order that the gaps allow" {
+  stages = [
+    Stage { task: :brush, from: 1, to: 1, interval: 1 },
+    Stage { task: :wash, from: 1, to: 1, interval: 1 },
+  ]
+  expect planned(stages, [Gap { first: :wash, then: :brush, days: 2 }], [], 0, 9)
+    == "brush 1, wash 1"
+  expect planned(stages, [Gap { first: :brush, then: :wash, days: 2 }], [], 0, 9)
+    == "wash 1, brush 1"
+}
+
+test "an overdue wash doesn't hold up a mandatory turn" {
+  stages = [turning[0], Stage { task: :wash, from: 1, to: 9, interval: 9 }]
+  expect planned(stages, [Gap { first: :wash, then: :turn, days: 2 }], [(:turn, 1)], 3, 7)
+    == "turn 4!, wash 4, turn 7!"
+}
+
+test "two frequent tasks that are out of step don't shut out a third" {
+  stages = [
+    Stage { task: :turn, from: 0, to: 99, interval: 2 },
+    Stage { task: :wash, from: 0, to: 99, interval: 2 },
+    Stage { task: :brush, from: 0, to: 99, interval: 10 },
+  ]
+
+  gaps = [Gap { first: :turn, then: :brush, days: 2 }, Gap { first: :wash, then: :brush, days: 2 }]
+  expect planned(stages, gaps, [(:turn, 1), (:wash, 2)], 3, 4) == "brush 4, turn 4, wash 4"
+}
