@@ -117,7 +117,7 @@ pub spec fn is_replanned(recipe: Recipe, progress: Progress, job: Job) -> Bool {
 pub fn next_job(recipe: Recipe, progress: Progress, task: Task, age: Age) -> Job? {
   claim if result is some(job) { job.task() == task and is_replanned(recipe, progress, job) }
   claim if task == :turn and owes_turn(recipe, progress, age) {
-    result is some(job) and job.is_mandatory()
+    result is some(job) and job.is_mandatory() and job.stage.from <= age
   }
 
   if task == :turn and owed_turn(recipe, progress, age) is some(job) { return job }

@@ -2,8 +2,8 @@
 //
 // Each choice looks only at the day and the work done so far. So there's no stored plan to go
 // stale, and someone who follows a plan is given the rest of the same plan the next day.
-import ./jobs { Job, Progress, next_job }
-import ./recipes { Age, Recipe, Task }
+import ./jobs { Job, Progress, is_replanned, next_job, owes_turn }
+import ./recipes { Age, Gap, Recipe, Task }
 
 pub data Slot { job: Job, age: Int }
 
@@ -32,6 +32,18 @@ pub spec fn is_clear(recipe: Recipe, progress: Progress, task: Task, age: Int) -
   }
 }
 
+// Whether the job is due by `age`, and the gaps allow it then.
+spec fn may_do(recipe: Recipe, progress: Progress, job: Job, age: Int) -> Bool {
+  age >= job.due
+    and is_replanned(recipe, progress, job)
+    and is_clear(recipe, progress, job.task(), age)
+}
+
+// Whether a turn is marked as mandatory if one is owed.
+spec fn pays_debt(recipe: Recipe, progress: Progress, job: Job, age: Int) -> Bool {
+  if job.task() == :turn and owes_turn(recipe, progress, age) { job.is_mandatory() }
+}
+
 // Returns the first age at which `task` is far enough from the last time that `done` was done.
 fn clear_of(recipe: Recipe, progress: Progress, done: Task, task: Task) -> Int {
   last = progress.last(done) else return 0
@@ -51,7 +63,9 @@ fn clear_from(recipe: Recipe, progress: Progress, task: Task) -> Int {
 
 // Puts each task's next job on the first day from `age` that's possible in this order.
 fn line_up(recipe: Recipe, progress: Progress, age: Age, order: [Task]) -> List<Slot> {
-  claim every slot in result { is_clear(recipe, progress, slot.job.task(), slot.age) }
+  claim every slot in result {
+    may_do(recipe, progress, slot.job, slot.age) and pays_debt(recipe, progress, slot.job, age)
+  }
 
   var slots = List<Slot>()
   for task in order {
@@ -82,7 +96,9 @@ fn cost(slots: [Slot]) -> (Int, Int, Int) {
 
 // Lines up each task's next job, in the best of the possible orders.
 fn best_line_up(recipe: Recipe, progress: Progress, age: Age) -> List<Slot> {
-  claim every slot in result { is_clear(recipe, progress, slot.job.task(), slot.age) }
+  claim every slot in result {
+    may_do(recipe, progress, slot.job, slot.age) and pays_debt(recipe, progress, slot.job, age)
+  }
 
   best = orders.min_by(order => cost(line_up(recipe, progress, age, order)))
     else panic("there are six orders")
@@ -91,7 +107,9 @@ fn best_line_up(recipe: Recipe, progress: Progress, age: Age) -> List<Slot> {
 
 // Returns the job to do next at `age`, or none if there's no more to do that day.
 fn job_to_do(recipe: Recipe, progress: Progress, age: Age) -> Job? {
-  claim if result is some(job) { is_clear(recipe, progress, job.task(), age) }
+  claim if result is some(job) {
+    may_do(recipe, progress, job, age) and pays_debt(recipe, progress, job, age)
+  }
 
   // Nothing is due on most days, and this saves trying the orders.
   is_any_due =
@@ -111,11 +129,18 @@ pub spec fn keeps_gaps(recipe: Recipe, progress: Progress, slots: [Slot]) -> Boo
   }
 }
 
+pub spec fn is_mandatory_turn(job: Job) -> Bool { job.task() == :turn and job.is_mandatory() }
+
 // Plans the ages `from` to `to`, in the order that the jobs are to be done, and advances `progress`
 // as if they were.
 pub fn plan(recipe: Recipe, edit progress: Progress, from: Age, to: Age) -> List<Slot> {
   claim keeps_gaps(recipe, old progress, result)
-  claim every slot in result { from <= slot.age <= to }
+  claim every slot in result { from <= slot.age <= to and slot.age >= slot.job.due }
+  claim if owes_turn(recipe, old progress, from)
+      and not result.any(slot => is_mandatory_turn(slot.job)) {
+    progress.mandatory_done == (old progress).mandatory_done
+      and every slot in result { slot.job.task() != :turn }
+  }
 
   var slots = List<Slot>(), age: Int = from
   while age <= to {
@@ -130,6 +155,12 @@ pub fn plan(recipe: Recipe, edit progress: Progress, from: Age, to: Age) -> List
       }
     }
 
+    invariant if owes_turn(recipe, old progress, from)
+        and not slots.any(slot => is_mandatory_turn(slot.job)) {
+      progress.mandatory_done == (old progress).mandatory_done
+        and every slot in slots { slot.job.task() != :turn }
+    }
+
     if job_to_do(recipe, progress, age) is some(job) {
       slots.push(Slot { job, age })
       progress.note(recipe, job.task(), age)
@@ -139,4 +170,57 @@ pub fn plan(recipe: Recipe, edit progress: Progress, from: Age, to: Age) -> List
   }
 
   slots
+}
+
+// Why a job isn't to be done today.
+pub type Reason =
+  | not_due
+  | too_soon(Gap)   // The gap's first task was done too recently.
+  | gives_way(Gap)  // It would put off the gap's second task, which has the better claim.
+
+pub data Waiting { job: Job, reason: Reason }
+
+// One day's work, and the other tasks' open jobs: those that are due but held back, and the next
+// mandatory turn of a stage that has begun.
+pub data Agenda { to_do: List<Slot>, waiting: List<Waiting> }
+
+fn gap_between(recipe: Recipe, first: Task, then: Task) -> Gap {
+  Gap { first, then, days: recipe.gap(first, then) }
+}
+
+// Explains a job that's left when there's no more to do at `age`.
+fn reason_to_wait(recipe: Recipe, progress: Progress, job: Job, age: Age) -> Reason {
+  if job.due > age { return :not_due }
+
+  task = job.task()
+  if Task.all.first_where(done => clear_of(recipe, progress, done, task) > age) is some(done) {
+    return :too_soon(gap_between(recipe, done, task))
+  }
+
+  ahead = best_line_up(recipe, progress, age)
+      .first_where(slot => age + recipe.gap(task, slot.job.task()) > slot.age)
+    else panic("a job that's due, clear and in nobody's way is put first")
+  :gives_way(gap_between(recipe, task, ahead.job.task()))
+}
+
+// Returns the agenda at `age`, and advances `progress` as if its work was done.
+pub fn agenda(recipe: Recipe, edit progress: Progress, age: Age) -> Agenda {
+  claim keeps_gaps(recipe, old progress, result.to_do)
+  claim every slot in result.to_do { slot.age == age }
+  claim if owes_turn(recipe, old progress, age) {
+    result.to_do.any(slot => is_mandatory_turn(slot.job))
+      or result.waiting.any(each => is_mandatory_turn(each.job))
+  }
+
+  to_do = plan(recipe, edit progress, age, age)
+  var waiting = List<Waiting>()
+  for task in Task.all {
+    if to_do.any(slot => slot.job.task() == task) { continue }
+    job = next_job(recipe, progress, task, age) else continue
+    if job.due <= age or (job.is_mandatory() and job.stage.from <= age) {
+      waiting.push(Waiting { job, reason: reason_to_wait(recipe, progress, job, age) })
+    }
+  }
+
+  Agenda { to_do, waiting }
 }

@@ -65,3 +65,24 @@ test "two frequent tasks that are out of step don't shut out a third" {
   gaps = [Gap { first: :turn, then: :brush, days: 2 }, Gap { first: :wash, then: :brush, days: 2 }]
   expect planned(stages, gaps, [(:turn, 1), (:wash, 2)], 3, 4) == "brush 4, turn 4, wash 4"
 }
+
+test "the agenda says why a job waits" {
+  wash = Stage { task: :wash, from: 1, to: 9, interval: 9 }
+  drying_off = Gap { first: :wash, then: :turn, days: 2 }
+  recipe = Recipe { name: "test", stages: [turning[0], wash], gaps: [rest[0], drying_off] }
+
+  var on_time = Progress { last_turn: 1, mandatory_done: 1 }
+  expect agenda(recipe, edit on_time, 3).waiting.map(each => each.reason)
+    == [:not_due, :gives_way(drying_off)]
+
+  var behind = Progress { last_turn: 20, mandatory_done: 1 }
+  expect agenda(recipe, edit behind, 21) == Agenda {
+    to_do: [],
+    waiting: [
+      Waiting {
+        job: Job { stage: turning[0], due: 11, mandatory_number: 2 },
+        reason: :too_soon(rest[0]),
+      },
+    ],
+  }
+}
