@@ -30,9 +30,14 @@ pub data Stage {
 // other order.
 pub data Gap { first: Task, then: Task, days: Days }
 
+pub Gap is Shown {
+  fn text(self) -> Text { "the {@days}-day gap from {@first.name} to {@then.name}" }
+}
+
 pub data Recipe { name: Text, stages: List<Stage>, gaps: List<Gap> = [] }
 
 pub Stage is Json { interval as "every" }
+pub Gap is Json
 pub Recipe is Json
 
 // Reads a recipe from JSON. An unknown name is refused, or a misspelled "mandatory" would quietly
