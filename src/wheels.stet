@@ -1,6 +1,8 @@
 // One wheel: its start date, its recipe and the work that was really done on it.
 import time { Date }
 import ./clashes
+import ./jobs { Progress, mandatory_by }
+import ./planner { Agenda, Slot, far_enough, is_mandatory_turn }
 import ./recipes { Gap, Recipe, Task }
 
 pub data Work { task: Task, date: Date }
@@ -74,4 +76,91 @@ fn breaks(gap: Gap, first: Work, then: Work) -> Bool {
   gap.first == first.task
     and gap.then == then.task
     and time.days_between(first.date, then.date) < gap.days
+}
+
+// The wheel's age on a date, which is negative before its start.
+pub fn Wheel.age_on(self, date: Date) -> Int { date.day_number() - @start.day_number() }
+
+// Sums up the work that had been done by the end of `date`.
+fn Wheel.progress_on(self, date: Date) -> Progress {
+  claim sums_up(self, @history, date, result)
+
+  var progress = Progress {}
+  for at, work in @history {
+    invariant sums_up(self, @history[..at], date, progress)
+
+    if @age_on(work.date) <= @age_on(date) { progress.note(@recipe, work.task, @age_on(work.date)) }
+  }
+
+  progress
+}
+
+// Whether `progress` has each task's latest work up to `date`, and counts no turn that wasn't done.
+spec fn sums_up(wheel: Wheel, history: [Work], date: Date, progress: Progress) -> Bool {
+  progress.mandatory_done <= history.count(work => work.task == :turn)
+    and (every work in history {
+      if wheel.age_on(work.date) <= wheel.age_on(date) {
+        progress.last(work.task) is some(last) and last >= wheel.age_on(work.date)
+      }
+    })
+    and every task: Task {
+      if progress.last(task) is some(last) {
+        last <= wheel.age_on(date)
+          and any work in history { work.task == task and wheel.age_on(work.date) == last }
+      }
+    }
+}
+
+// Whether each slot is far enough from all work recorded up to `date`, and from each earlier slot.
+pub spec fn is_never_squeezed(wheel: Wheel, date: Date, slots: [Slot]) -> Bool {
+  every at, slot in slots {
+    (every work in wheel.history {
+      if wheel.age_on(work.date) <= wheel.age_on(date) {
+        far_enough(wheel.recipe, work.task, slot.job.task(), slot.age - wheel.age_on(work.date))
+      }
+    })
+      and every before in 0..at {
+        far_enough(
+          wheel.recipe,
+          slots[before].job.task(),
+          slot.job.task(),
+          slot.age - slots[before].age,
+        )
+      }
+  }
+}
+
+// Returns what's left to do on `date`, given only the work that's recorded up to then.
+pub fn Wheel.agenda(self, date: Date) -> Agenda {
+  claim is_never_squeezed(self, date, result.to_do)
+
+  // A wheel that's had fewer turns than were mandatory by now always has one on its agenda.
+  claim if @age_on(date) >= 0
+      and @history.count(work => work.task == :turn) < mandatory_by(@recipe.stages, @age_on(date)) {
+    result.to_do.any(slot => is_mandatory_turn(slot.job))
+      or result.waiting.any(each => is_mandatory_turn(each.job))
+  }
+
+  age = @age_on(date)
+  if age < 0 { return Agenda { to_do: [], waiting: [] } }
+  var progress = @progress_on(date)
+  planner.agenda(@recipe, edit progress, age)
+}
+
+// Plans the days `from` to `to`, given the work that's recorded up to `from`, and supposing that
+// each job is then done on its day.
+pub fn Wheel.plan(self, from: Date, to: Date) -> List<Slot> {
+  claim is_never_squeezed(self, from, result)
+  claim every slot in result { @age_on(from) <= slot.age <= @age_on(to) }
+
+  if @age_on(to) < 0 { return [] }
+  var progress = @progress_on(from)
+  planner.plan(@recipe, edit progress, max(@age_on(from), 0), @age_on(to))
+}
+
+// The date on which the wheel reaches an age, which has to be within the calendar.
+pub fn Wheel.date_at(self, age: Int) -> Date {
+  claim @age_on(result) == age
+
+  Date.from_day_number(@start.day_number() + age)
 }

@@ -46,3 +46,33 @@ test "work inside a gap is recorded, and the gap is named" {
   expect wheel.gaps_broken_by(turn(3)).is_empty()
   expect wheel.gaps_broken_by(turn(each(5, 6))) == [rest]
 }
+
+fn planned(wheel: Wheel, from: Int, to: Int) -> List<Date> {
+  wheel.plan(march(from), march(to)).map(slot => wheel.date_at(slot.age))
+}
+
+test "a plan follows the work that's recorded" {
+  var wheel = tomme()
+  expect planned(wheel, 1, 31) == [march(3), march(6), march(9)]
+  wheel.record(turn(5))
+  expect planned(wheel, 5, 31) == [march(8), march(10)]
+}
+
+test "nothing is planned before the start" {
+  expect planned(tomme(), 1, 1).is_empty()
+  expect tomme().agenda(march(1)) == Agenda { to_do: [], waiting: [] }
+}
+
+test "an earlier day's agenda leaves out the work that came after it" {
+  var wheel = tomme()
+  wheel.record(turn(5))
+  expect wheel.agenda(march(4)).to_do.size == 1
+  expect wheel.agenda(march(5)).to_do.is_empty()
+}
+
+test "a mandatory turn is still due on the calendar's last day" {
+  wheel = Wheel(tomme().recipe, Date { year: 0, month: 1, day: 1 })
+  last = Date { year: 9999, month: 12, day: 31 }
+  expect wheel.agenda(last).to_do.map(slot => slot.job.mandatory_number) == [1]
+  expect wheel.plan(last, last).map(slot => wheel.date_at(slot.age)) == [last]
+}
