@@ -1,4 +1,5 @@
 import ./recipes { Stage }
+import ./samples { Shape }
 
 fn march(day: Int) -> Date { Date.of(2026, 3, day) else panic("not a day in March") }
 
@@ -75,4 +76,119 @@ test "a mandatory turn is still due on the calendar's last day" {
   last = Date { year: 9999, month: 12, day: 31 }
   expect wheel.agenda(last).to_do.map(slot => slot.job.mandatory_number) == [1]
   expect wheel.plan(last, last).map(slot => wheel.date_at(slot.age)) == [last]
+}
+
+// What a cheesemaker does on one day, who may skip the work or do what wasn't asked for.
+type Habit = follow | skip | only_first | unasked(Task)
+
+// Lives through a day for each habit, and returns the wheel. Its recipe may well have a clash.
+fn aged(shape: Shape, habits: [Habit]) -> Wheel {
+  var wheel = Wheel { start: march(1), recipe: shape.recipe(), history: [] }
+  for age, habit in habits {
+    date = wheel.date_at(age)
+    asked = wheel.agenda(date).to_do.map(slot => slot.job.task())
+    done: List<Task> = match habit {
+      :follow => asked
+      :skip => []
+      :only_first => asked.first_items(1)
+      :unasked(task) => [task]
+    }
+
+    for task in done { wheel.record(Work { task, date }) }
+  }
+
+  wheel
+}
+
+// The next three functions are a model, written from the README's words.
+fn ages_done(wheel: Wheel, task: Task) -> List<Int> {
+  wheel.history
+    .filter(work => work.task == task)
+    .map(work => time.days_between(wheel.start, work.date))
+}
+
+// Lists the stage of each mandatory turn that's owed, from the oldest.
+fn owed(wheel: Wheel, today: Int) -> List<Stage> {
+  var queue = Deque<Stage>()
+  for age in 0..=today {
+    for stage in wheel.recipe.stages {
+      if stage.from == age {
+        for _ in 0..stage.mandatory { queue.push_back(stage) }
+      }
+    }
+
+    if ages_done(wheel, :turn).has(age) { _ = queue.pop_front() }
+  }
+
+  queue.map(stage => stage)
+}
+
+fn is_due(wheel: Wheel, task: Task, today: Int) -> Bool {
+  done = ages_done(wheel, task)
+  if task == :turn and owed(wheel, today).first() is some(stage) {
+    return today > stage.to or done.all(age => today - age >= stage.interval)
+  }
+
+  wheel.recipe.stages.any(stage => {
+    ages = List.filled_by(stage.to - stage.from + 1, i => stage.from + i)
+    due = ages.first_where(day => done.all(age => day - age >= stage.interval)) else return false
+    stage.task == task and due <= today and (today <= stage.to or today <= due + stage.leeway)
+  })
+}
+
+test "the agenda has just what's due, and only a gap holds a job back" (
+  shape: Shape,
+  habits: List<Habit>,
+) {
+  wheel = aged(shape, habits)
+  today = habits.size
+  agenda = wheel.agenda(wheel.date_at(today))
+  for task in Task.all {
+    is_to_do = agenda.to_do.any(slot => slot.job.task() == task)
+    reason = agenda.waiting.first_where(each => each.job.task() == task)?.reason else :not_due
+    expect (is_to_do or reason != :not_due) == is_due(wheel, task, today)
+    match reason {
+      :not_due => {}
+      :too_soon(gap) => {
+        expect wheel.recipe.gaps.has(gap) and gap.then == task
+        expect agenda.to_do.any(slot => slot.job.task() == gap.first)
+          or ages_done(wheel, gap.first).any(age => today - age < gap.days)
+      }
+      :gives_way(gap) => expect wheel.recipe.gaps.has(gap) and gap.first == task
+    }
+  }
+
+  open_jobs = agenda.to_do.map(slot => slot.job) + agenda.waiting.map(each => each.job)
+  expect open_jobs.first_where(job => job.is_mandatory())?.stage == owed(wheel, today).first()
+}
+
+test "a mandatory turn that's due waits only for work from earlier days" (
+  shape: Shape,
+  habits: List<Habit>,
+) {
+  wheel = aged(shape, habits)
+  today = habits.size
+  is_clear = wheel.recipe.gaps.all(
+    gap => gap.then != :turn or ages_done(wheel, gap.first).all(age => today - age >= gap.days)
+  )
+  if is_clear and is_due(wheel, :turn, today) and not owed(wheel, today).is_empty() {
+    expect wheel.agenda(wheel.date_at(today)).to_do.any(slot => slot.job.is_mandatory())
+  }
+}
+
+test "following a plan leaves the rest of it as it was, and pays off every mandatory turn" (
+  shape: Shape,
+  habits: List<Habit>,
+) {
+  var wheel = aged(shape, habits)
+  end_age = habits.size + 100
+  end = wheel.date_at(end_age)
+  slots = wheel.plan(wheel.date_at(habits.size), end)
+  for at, slot in slots {
+    date = wheel.date_at(slot.age)
+    expect wheel.plan(date, end) == slots[at..]
+    wheel.record(Work { task: slot.job.task(), date })
+  }
+
+  expect owed(wheel, end_age).is_empty()
 }
