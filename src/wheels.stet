@@ -19,6 +19,27 @@ pub type Wheel {
     }
   }
 
+pub data SavedWheel { start: Date, recipe: Recipe, history: List<Work> }
+
+// A wheel is loaded by recording its work again, which takes one pass, where testing the claim on
+// Wheel would compare every pair.
+pub Wheel is StandIn {
+  rejection = "has work that's repeated, or from before its start"
+
+  fn stand_in(self) -> SavedWheel {
+    SavedWheel { start: @start, recipe: @recipe, history: @history }
+  }
+
+  fn from_stand_in(take saved: SavedWheel) -> Wheel? {
+    var wheel = Wheel { start: saved.start, recipe: saved.recipe, history: [] }
+    for work in saved.history {
+      wheel.record(work) catch _ { return none }
+    }
+
+    wheel
+  }
+}
+
 pub type Refusal = before_start(Date) | already_recorded(Work) | not_recorded(Work)
 
 pub Refusal is Shown {
@@ -46,10 +67,14 @@ pub fn Wheel.record(edit self, work: Work) {
   }
 
   if work.date < @start { fail Refusal.before_start(@start) }
-  if @history.has(work) { fail Refusal.already_recorded(work) }
-  at = @history.find_where(each => each.date.day_number() > work.date.day_number())
-    else @history.size
-  @history.insert(at, work)
+
+  // Work mostly comes in order, so these searches start from the end.
+  day = work.date.day_number()
+  day_start =
+    @history.find_last_where(each => each.date.day_number() < day).map(at => at + 1) else 0
+  day_end = @history.find_last_where(each => each.date.day_number() <= day).map(at => at + 1) else 0
+  if @history[day_start..].has(work) { fail Refusal.already_recorded(work) }
+  @history.insert(day_end, work)
 }
 
 // Takes back work that was recorded by mistake.

@@ -1,0 +1,77 @@
+// All of a cheesemaker's wheels, by name, and the form in which they're saved.
+import json { Json }
+import time { Date }
+import ./wheels { Refusal, Wheel, Work }
+
+pub type Cave { pub readonly wheels: Map<Text, Wheel> }
+
+pub Cave is Json { is_saved = true }
+
+pub type Problem =
+  | unknown_wheel(Text)
+  | name_is_taken(Text)
+  | in_the_future(Date)
+  | refused(Text, Refusal)
+
+pub Problem is Shown {
+  fn text(self) -> Text {
+    match self {
+      :unknown_wheel(name) => "there's no wheel named {name}"
+      :name_is_taken(name) => "there's already a wheel named {name}"
+      :in_the_future(date) => "{date} hasn't come yet"
+      :refused(name, refusal) => "{name}: {refusal}"
+    }
+  }
+}
+
+pub fn Cave.new() -> Cave { Cave { wheels: Map() } }
+
+pub fn Cave.decode(saved: [u8]) -> Cave { json.decode_saved<Cave>(saved) }
+
+pub fn Cave.encode(self) -> Text { json.encode(self) + "\n" }
+
+pub fn Cave.wheel(self, name: Str) -> read Wheel {
+  @wheels.get(name) else fail Problem.unknown_wheel(name)
+}
+
+// Whether every wheel but the named one is just as it was.
+spec fn keeps_others(was: Cave, now: Cave, name: Str) -> Bool {
+  every other: Text {
+    other == name or now.wheels.get(other) == was.wheels.get(other)
+  }
+}
+
+pub fn Cave.add(edit self, name: Str, take wheel: Wheel) {
+  claim fails == (old @wheels).has(name)
+  claim if fails { identical(self, old self) } else { @wheels.get(name) == old wheel }
+  claim keeps_others(old self, self, name)
+
+  if @wheels.has(name) { fail Problem.name_is_taken(name) }
+  @wheels[name] = wheel
+}
+
+// Forgets a wheel and its history, as when it's sold.
+pub fn Cave.remove(edit self, name: Str) {
+  claim not @wheels.has(name) and keeps_others(old self, self, name)
+
+  if not @wheels.has(name) { fail Problem.unknown_wheel(name) }
+  @wheels.retain((each, _) => each != name)
+}
+
+// Work can't be dated after `today`, or a mistyped date would take a turn that was never done off
+// the schedule.
+pub fn Cave.record(edit self, name: Str, work: Work, today: Date) {
+  claim if succeeds { @wheels.get(name) is some(wheel) and wheel.history.has(work) }
+  claim keeps_others(old self, self, name)
+
+  edit wheel = @wheels.get(name) else fail Problem.unknown_wheel(name)
+  if work.date > today { fail Problem.in_the_future(work.date) }
+  wheel.record(work) catch refusal { fail Problem.refused(name, refusal) }
+}
+
+pub fn Cave.undo(edit self, name: Str, work: Work) {
+  claim keeps_others(old self, self, name)
+
+  edit wheel = @wheels.get(name) else fail Problem.unknown_wheel(name)
+  wheel.undo(work) catch refusal { fail Problem.refused(name, refusal) }
+}

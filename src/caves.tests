@@ -1,0 +1,50 @@
+import ./recipes { Gap, Recipe, Stage }
+
+fn march(day: Int) -> Date { Date.of(2026, 3, day) else panic("not a day in March") }
+
+fn turn(day: Int) -> Work { Work { task: :turn, date: march(day) } }
+
+fn tomme() -> Wheel {
+  stages = [Stage { task: :turn, from: 1, to: 7, interval: 3, mandatory: 3 }]
+  Wheel(
+    Recipe { name: "tomme", stages, gaps: [Gap { first: :turn, then: :turn, days: 2 }] },
+    march(2),
+  )
+}
+
+fn cave_of(names: [Str]) -> Cave {
+  var cave = Cave()
+  for name in names { cave.add(name, tomme()) }
+  cave
+}
+
+test "a name belongs to one wheel, until that's removed" {
+  var cave = cave_of(["a", "b", "c"])
+  expect cave.add("a", tomme()) fails :name_is_taken("a")
+  cave.remove("a")
+  expect cave.remove("a") fails :unknown_wheel("a")
+  expect cave.wheels.keys() == ["b", "c"]
+}
+
+test "work is recorded for one wheel, up to today" {
+  var cave = cave_of(["a", "b"])
+  cave.record("a", turn(5), march(5))
+  expect cave.record("a", turn(6), march(5)) fails :in_the_future(_)
+  expect cave.record("x", turn(5), march(5)) fails :unknown_wheel("x")
+  expect cave.undo("b", turn(5)) fails :refused("b", :not_recorded(_))
+  expect cave.wheel("a").history == [turn(5)]
+}
+
+// Caves that are already on disk have to stay readable.
+const saved = `{"wheels":{"a":{"start":"2026-03-02","recipe":{"name":"tomme","stages":[{"task":"turn","from":1,"to":7,"every":3,"leeway":0,"mandatory":3}],"gaps":[{"first":"turn","then":"turn","days":2}]},"history":[{"task":"turn","date":"2026-03-03"},{"task":"turn","date":"2026-03-06"}]}}}`
+
+test "a cave is saved as JSON, and read back" {
+  var cave = cave_of(["a"])
+  for day in [3, 6] { cave.record("a", turn(day), march(31)) }
+  expect cave.encode() == saved + "\n"
+  expect Cave.decode(saved) == cave
+}
+
+test "a saved history with work that's repeated or before the start is refused" {
+  expect Cave.decode(saved.replace("03-03", each("03-06", "03-01"))) fails json.Error { .. }
+}
