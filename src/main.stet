@@ -2,16 +2,34 @@
 import cli
 import io
 import system
+import time { Date }
+import zone
+import ./caves { Cave }
 import ./clashes
 import ./recipes { Recipe }
+import ./reports
+import ./wheels { Wheel }
 
 // Schedules turning, brushing and washing for aging cheese wheels.
-data Options { command: Command }
+data Options {
+  cave: cli.File?,  // where the wheels are kept (default: cave.json)
+  command: Command,
+}
 
 type Command =
-  | check(recipe: cli.File)  // say whether a recipe's demands can all be met
+  | check(recipe: cli.File)                    // say whether a recipe's demands can all be met
+  | add(recipe: cli.File, wheels: Names, Day)  // start wheels on a recipe
+  | due(Day)                                   // print what's due on a day
+
+data Day {
+  on: Date?,  // the date, as YYYY-MM-DD (default: today)
+}
+
+type Name = Text where not it.is_blank(), "can't be blank"
+type Names = List<Name> where it.size > 0
 
 Options is cli.Cli { command as "COMMAND" }
+Day is cli.Cli { on as "--on DATE" }
 
 // A file that could be read, but doesn't hold what it should.
 data BadFile { message: Text }
@@ -23,13 +41,42 @@ fn read_recipe(file: cli.File) -> Recipe {
   }
 }
 
+fn today() -> Date { zone.local(system.time_zone()).to_local(Clock.now()).date }
+
+fn Day.date(self) -> Date { @on else today() }
+
+fn decode_cave(saved: [u8]) -> Cave {
+  Cave.decode(saved) catch e {
+    fail BadFile { message: "the cave's file can't be used: {e}" }
+  }
+}
+
+// A missing file is an error, or a run in the wrong folder would say that nothing is due.
+fn read_cave(path: Path) -> Cave { decode_cave(io.read(path)) }
+
+// Saves all of the change or none of it, while other runs wait their turn.
+fn change_cave<E>(path: Path, change: readonly fn(edit Cave) fails E) {
+  io.update(path, saved => {
+    var cave = if saved is some(bytes) { decode_cave(bytes) } else { Cave() }
+    change(edit cave)
+    cave.encode().into_bytes()
+  })
+}
+
 // Returns the text to print.
 fn run(options: Options) -> Text {
+  path: Path = options.cave?.path() else "cave.json"
   match options.command {
     :check(file) => {
       if clashes.find_clash(read_recipe(file)) is some(clash) { fail clash }
       "No clash.\n"
     }
+    :add(file, names, day) => {
+      wheel = Wheel(read_recipe(file), day.date())
+      change_cave(path, (edit cave) => for name in names { cave.add(name, wheel) })
+      ""
+    }
+    :due(day) => reports.due(read_cave(path), day.date())
   }
 }
 
@@ -42,6 +89,8 @@ fn main() -> u8 {
   output = run(options) catch failure {
     return match failure {
       clashes.Clash(clash) => report(1, "clash: {clash}")
+      caves.Problem(problem) => report(1, "{problem}")
+      zone.UnknownZone(unknown) => report(2, "{unknown}")
       BadFile(bad) => report(2, bad.message)
       io.Error(error) => report(2, "{error}")
     }

@@ -1,0 +1,61 @@
+// Lays out a cave's work as text for the command to print.
+import time { Date }
+import unicode
+import ./caves { Cave }
+import ./jobs { Job }
+import ./planner { Reason }
+
+// Says which mandatory turn a job is, and when it falls due if that isn't at `age`.
+fn remarks(job: Job, age: Int) -> List<Text> {
+  var all = List<Text>()
+  if job.mandatory_number is some(number) {
+    all.push("mandatory {number} of {job.stage.mandatory}")
+  }
+
+  if job.due < age {
+    all.push("due {(age - job.due).with_noun("day", "days")} ago")
+  }
+
+  if job.due > age {
+    all.push("due in {(job.due - age).with_noun("day", "days")}")
+  }
+
+  all
+}
+
+fn explain(reason: Reason) -> List<Text> {
+  match reason {
+    :not_due => []
+    :too_soon(gap) => ["inside {gap}"]
+    :gives_way(gap) => ["would delay a {gap.then.name} by {gap}"]
+  }
+}
+
+// Lists every wheel's work on `date`, and then the jobs that have to wait.
+pub fn due(cave: Cave, date: Date) -> Text {
+  var to_do = List<List<Text>>(), waiting = List<List<Text>>()
+  for name, wheel in cave.wheels {
+    age = wheel.age_on(date)
+    agenda = wheel.agenda(date)
+    for slot in agenda.to_do {
+      to_do.push([name, slot.job.task().name, remarks(slot.job, age).join(", ")])
+    }
+
+    for each in agenda.waiting {
+      waiting.push([
+        name,
+        each.job.task().name,
+        (remarks(each.job, age) + explain(each.reason)).join(", "),
+      ])
+    }
+  }
+
+  var text = if to_do.is_empty() {
+    "Nothing to do on {date}.\n"
+  } else {
+    "To do on {date}:\n{unicode.format_table(to_do, [])}"
+  }
+
+  if not waiting.is_empty() { text.add("\nWaiting:\n{unicode.format_table(waiting, [])}") }
+  text
+}
