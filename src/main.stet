@@ -6,9 +6,9 @@ import time { Date }
 import zone
 import ./caves { Cave }
 import ./clashes
-import ./recipes { Recipe }
+import ./recipes { Recipe, Task }
 import ./reports
-import ./wheels { Wheel }
+import ./wheels { Wheel, Work }
 
 // Schedules turning, brushing and washing for aging cheese wheels.
 data Options {
@@ -20,6 +20,10 @@ type Command =
   | check(recipe: cli.File)                    // say whether a recipe's demands can all be met
   | add(recipe: cli.File, wheels: Names, Day)  // start wheels on a recipe
   | due(Day)                                   // print what's due on a day
+  | done(task: Task, wheels: Names, Day)       // record that a task was done
+  | undo(task: Task, wheels: Names, Day)       // take back a record that was a mistake
+  | history(wheel: Text)                       // print the work that's recorded for a wheel
+  | remove(wheels: Names)                      // forget wheels that have left the cave
 
 data Day {
   on: Date?,  // the date, as YYYY-MM-DD (default: today)
@@ -54,13 +58,23 @@ fn decode_cave(saved: [u8]) -> Cave {
 // A missing file is an error, or a run in the wrong folder would say that nothing is due.
 fn read_cave(path: Path) -> Cave { decode_cave(io.read(path)) }
 
-// Saves all of the change or none of it, while other runs wait their turn.
-fn change_cave<E>(path: Path, change: readonly fn(edit Cave) fails E) {
+// Saves all of the change or none of it, while other runs wait their turn. Returns what it saved.
+fn change_cave<E>(path: Path, change: readonly fn(edit Cave) fails E) -> Cave {
+  var cave = Cave()
   io.update(path, saved => {
-    var cave = if saved is some(bytes) { decode_cave(bytes) } else { Cave() }
+    cave = if saved is some(bytes) { decode_cave(bytes) } else { Cave() }
     change(edit cave)
     cave.encode().into_bytes()
   })
+
+  cave
+}
+
+// Records the work for each wheel, and returns a warning for each gap that it broke.
+fn record(path: Path, names: [Name], work: Work) -> Text {
+  latest = today()
+  saved = change_cave(path, (edit cave) => for name in names { cave.record(name, work, latest) })
+  names.map(name => reports.broken_gaps(name, saved.wheel(name), work)).join("")
 }
 
 // Returns the text to print.
@@ -73,10 +87,21 @@ fn run(options: Options) -> Text {
     }
     :add(file, names, day) => {
       wheel = Wheel(read_recipe(file), day.date())
-      change_cave(path, (edit cave) => for name in names { cave.add(name, wheel) })
+      _ = change_cave(path, (edit cave) => for name in names { cave.add(name, wheel) })
       ""
     }
     :due(day) => reports.due(read_cave(path), day.date())
+    :done(task, names, day) => record(path, names, Work { task, date: day.date() })
+    :undo(task, names, day) => {
+      work = Work { task, date: day.date() }
+      _ = change_cave(path, (edit cave) => for name in names { cave.undo(name, work) })
+      ""
+    }
+    :history(name) => reports.history(read_cave(path).wheel(name))
+    :remove(names) => {
+      _ = change_cave(path, (edit cave) => for name in names { cave.remove(name) })
+      ""
+    }
   }
 }
 

@@ -1,5 +1,5 @@
 // These tests run the real main on a simulated machine.
-import server/scenarios { CommandResult, run_command }
+import server/scenarios { CommandResult, check_all_or_nothing, check_concurrent, run_command }
 
 const tomme: [u8] = embed "../recipes/tomme.json"
 const crowded = `{"name": "crowded", "stages": [{"task": "turn", "from": 1, "to": 3, "every": 1, "mandatory": 4}]}`
@@ -83,4 +83,83 @@ test "a cave that's missing or damaged is never taken for an empty one" with sce
     expect run_command("--cave empty.json add tomme.json a").exit_code == 2
     expect scenarios.read_file("empty.json") == "\{}"
   })
+}
+
+// Runs a test with the wheels a and b, which were started on 2020-03-01. Only a has been turned.
+fn with_wheels(scene: fn()) {
+  with_tool(() => {
+    _ = printed("add tomme.json a b --on 2020-03-01")
+    _ = printed("done turn a --on 2020-03-02")
+    scene()
+  })
+}
+
+test "recorded work moves what's due, and undo moves it back" with scenarios {
+  with_wheels(() => {
+    before = printed("due --on 2020-03-05")
+    expect printed("done turn a b --on 2020-03-04") == ""
+    expect printed("due --on 2020-03-05") == """
+      Nothing to do on 2020-03-05.
+
+      Waiting:
+      a  turn  mandatory 3 of 4, due in 1 day
+      b  turn  mandatory 2 of 4, due in 1 day
+
+      """
+    expect printed("undo turn a b --on 2020-03-04") == ""
+    expect printed("due --on 2020-03-05") == before
+  })
+}
+
+test "work inside a gap is recorded with a warning" with scenarios {
+  with_wheels(() => {
+    expect printed("done turn a b --on 2020-03-03")
+      == "warning: a: the turn is recorded, but it broke the 2-day gap from turn to turn\n"
+    expect printed("history a") == """
+      2020-03-01  age 0  started as tomme
+      2020-03-02  age 1  turn
+      2020-03-03  age 2  turn
+
+      """
+  })
+}
+
+test "a command that's refused for one wheel changes none" with scenarios {
+  with_wheels(() => {
+    before = scenarios.read_file("cave.json")
+    expect run_command("done turn b a --on 2020-03-02")
+      == refused("a: the turn on 2020-03-02 is already recorded")
+    expect run_command("done turn a --on 2020-02-29")
+      == refused("a: that's before it was started, on 2020-03-01")
+    expect run_command("done turn a --on 9999-01-01") == refused("9999-01-01 hasn't come yet")
+    expect run_command("undo turn a b --on 2020-03-02")
+      == refused("b: no turn is recorded on 2020-03-02")
+    expect run_command("remove a x") == refused("there's no wheel named x")
+    expect run_command("done flip a").exit_code == 2
+    expect scenarios.read_file("cave.json") == before
+  })
+}
+
+test "wheels that are removed have nothing due" with scenarios {
+  with_wheels(() => {
+    expect printed("remove a b") == ""
+    expect printed("due --on 2020-03-04") == "Nothing to do on 2020-03-04.\n"
+  })
+}
+
+table Sample | arguments: Str {
+  add        | "add tomme.json c --on 2020-03-01"
+  done       | "done turn a b --on 2020-03-04"
+  undo       | "undo turn a --on 2020-03-02"
+  remove     | "remove b"
+  due        | "due --on 2020-03-04"
+}
+
+test "two commands at once act as if one ran after the other" (first: Sample, second: Sample)
+    with scenarios {
+  with_wheels(() => check_concurrent(first.arguments, second.arguments))
+}
+
+test "whatever fails, work is recorded for all of its wheels or for none" with scenarios {
+  with_wheels(() => check_all_or_nothing(Sample.done.arguments, reads: ["history a", "history b"]))
 }

@@ -4,6 +4,7 @@ import unicode
 import ./caves { Cave }
 import ./jobs { Job }
 import ./planner { Reason }
+import ./wheels { Wheel, Work }
 
 // Says which mandatory turn a job is, and when it falls due if that isn't at `age`.
 fn remarks(job: Job, age: Int) -> List<Text> {
@@ -58,4 +59,19 @@ pub fn due(cave: Cave, date: Date) -> Text {
 
   if not waiting.is_empty() { text.add("\nWaiting:\n{unicode.format_table(waiting, [])}") }
   text
+}
+
+pub fn broken_gaps(name: Str, wheel: Wheel, work: Work) -> Text {
+  rows: List<List<Text>> = wheel.gaps_broken_by(work)
+    .map(gap => ["warning: {name}: the {work.task.name} is recorded, but it broke {gap}"])
+  unicode.format_table(rows, [])
+}
+
+pub fn history(wheel: Wheel) -> Text {
+  var rows: List<List<Text>> = [["{wheel.start}", "age 0", "started as {wheel.recipe.name}"]]
+  for work in wheel.history {
+    rows.push(["{work.date}", "age {wheel.age_on(work.date)}", work.task.name])
+  }
+
+  unicode.format_table(rows, [])
 }
