@@ -6,7 +6,7 @@ import time { Date }
 import zone
 import ./caves { Cave }
 import ./clashes
-import ./recipes { Recipe, Task }
+import ./recipes { Interval, Recipe, Task }
 import ./reports
 import ./wheels { Wheel, Work }
 
@@ -20,6 +20,7 @@ type Command =
   | check(recipe: cli.File)                    // say whether a recipe's demands can all be met
   | add(recipe: cli.File, wheels: Names, Day)  // start wheels on a recipe
   | due(Day)                                   // print what's due on a day
+  | plan(wheels: List<Name>, Span)             // print the days ahead, for these wheels or for all
   | done(task: Task, wheels: Names, Day)       // record that a task was done
   | undo(task: Task, wheels: Names, Day)       // take back a record that was a mistake
   | history(wheel: Text)                       // print the work that's recorded for a wheel
@@ -29,19 +30,25 @@ data Day {
   on: Date?,  // the date, as YYYY-MM-DD (default: today)
 }
 
+data Span {
+  from: Date?,          // the first day (default: today)
+  days: Interval = 14,  // how many days
+}
+
 type Name = Text where not it.is_blank(), "can't be blank"
 type Names = List<Name> where it.size > 0
 
 Options is cli.Cli { command as "COMMAND" }
 Day is cli.Cli { on as "--on DATE" }
+Span is cli.Cli { from as "--from DATE" }
 
-// A file that could be read, but doesn't hold what it should.
-data BadFile { message: Text }
+// A file or an option that could be read, but makes no sense.
+data BadInput { message: Text }
 
 fn read_recipe(file: cli.File) -> Recipe {
   text = io.read(file.path())
   Recipe.parse(text) catch e {
-    fail BadFile { message: "{file.text()} isn't a recipe: {e}" }
+    fail BadInput { message: "{file.text()} isn't a recipe: {e}" }
   }
 }
 
@@ -51,7 +58,7 @@ fn Day.date(self) -> Date { @on else today() }
 
 fn decode_cave(saved: [u8]) -> Cave {
   Cave.decode(saved) catch e {
-    fail BadFile { message: "the cave's file can't be used: {e}" }
+    fail BadInput { message: "the cave's file can't be used: {e}" }
   }
 }
 
@@ -91,6 +98,12 @@ fn run(options: Options) -> Text {
       ""
     }
     :due(day) => reports.due(read_cave(path), day.date())
+    :plan(names, span) => {
+      from = span.from else today()
+      to = from.plus_days(span.days - 1)
+        else fail BadInput { message: "--days runs past the year 9999" }
+      reports.plan(read_cave(path), names, from, to)
+    }
     :done(task, names, day) => record(path, names, Work { task, date: day.date() })
     :undo(task, names, day) => {
       work = Work { task, date: day.date() }
@@ -116,7 +129,7 @@ fn main() -> u8 {
       clashes.Clash(clash) => report(1, "clash: {clash}")
       caves.Problem(problem) => report(1, "{problem}")
       zone.UnknownZone(unknown) => report(2, "{unknown}")
-      BadFile(bad) => report(2, bad.message)
+      BadInput(bad) => report(2, bad.message)
       io.Error(error) => report(2, "{error}")
     }
   }

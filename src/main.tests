@@ -163,3 +163,33 @@ test "two commands at once act as if one ran after the other" (first: Sample, se
 test "whatever fails, work is recorded for all of its wheels or for none" with scenarios {
   with_wheels(() => check_all_or_nothing(Sample.done.arguments, reads: ["history a", "history b"]))
 }
+
+test "plan lists the days ahead, with overdue turns spread out" with scenarios {
+  with_wheels(() => {
+    expect printed("plan --from 2020-03-13 --days 5") == """
+      2020-03-13  a  turn  mandatory 2 of 4, due 9 days ago
+      2020-03-13  a  wash  due 7 days ago
+      2020-03-13  b  turn  mandatory 1 of 4, due 11 days ago
+      2020-03-13  b  wash  due 7 days ago
+      2020-03-15  a  turn  mandatory 3 of 4, due 3 days ago
+      2020-03-15  b  turn  mandatory 2 of 4, due 3 days ago
+      2020-03-16  a  wash
+      2020-03-16  b  wash
+      2020-03-17  a  turn  mandatory 4 of 4, due 5 days ago
+      2020-03-17  b  turn  mandatory 3 of 4, due 5 days ago
+
+      """
+  })
+}
+
+test "plan takes the wheels and the days that are named" with scenarios {
+  with_wheels(() => {
+    expect printed("plan b b --from 2020-03-02 --days 2")
+      == "2020-03-02  b  turn  mandatory 1 of 4\n"
+    expect printed("plan a --from 2020-03-02 --days 2")
+      == "Nothing to do from 2020-03-02 to 2020-03-03.\n"
+    expect run_command("plan x") == refused("there's no wheel named x")
+    expect run_command("plan --from 9999-12-31 --days 2")
+      == CommandResult { exit_code: 2, stderr: "rind: --days runs past the year 9999\n" }
+  })
+}

@@ -61,6 +61,28 @@ pub fn due(cave: Cave, date: Date) -> Text {
   text
 }
 
+// Lists the work from one date to another, for the named wheels, or for all if none is named.
+pub fn plan(cave: Cave, names: [Text], from: Date, to: Date) -> Text {
+  var rows = List<List<Text>>()
+  for name in if names.is_empty() { cave.wheels.keys() } else { Set.of(names).keys() } {
+    wheel = cave.wheel(name)
+    for slot in wheel.plan(from, to) {
+      rows.push([
+        "{wheel.date_at(slot.age)}",
+        name,
+        slot.job.task().name,
+        remarks(slot.job, slot.age).join(", "),
+      ])
+    }
+  }
+
+  if rows.is_empty() { return "Nothing to do from {from} to {to}.\n" }
+
+  // The sort is stable, which keeps a wheel's tasks for one day in the order that the gaps need.
+  rows.sort_by(row => row[0][..])
+  unicode.format_table(rows, [])
+}
+
 pub fn broken_gaps(name: Str, wheel: Wheel, work: Work) -> Text {
   rows: List<List<Text>> = wheel.gaps_broken_by(work)
     .map(gap => ["warning: {name}: the {work.task.name} is recorded, but it broke {gap}"])
