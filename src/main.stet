@@ -21,7 +21,7 @@ type Command =
   | add(recipe: cli.File, wheels: Names, Day)  // start wheels on a recipe
   | due(Day)                                   // print what's due on a day
   | plan(wheels: List<Name>, Span)             // print the days ahead, for these wheels or for all
-  | done(task: Task, wheels: Names, Day)       // record that a task was done
+  | done(task: Task, wheels: Names, Day)       // record a turn, brush or wash that was done
   | undo(task: Task, wheels: Names, Day)       // take back a record that was a mistake
   | history(wheel: Text)                       // print the work that's recorded for a wheel
   | remove(wheels: Names)                      // forget wheels that have left the cave

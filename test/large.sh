@@ -1,0 +1,30 @@
+#!/bin/sh
+# Runs each command on a large cave, and checks the longest recipe that the calendar allows.
+set -eu
+
+# A thousand wheels, each turned on 28 days of every month for two years.
+awk 'BEGIN {
+  printf "{\"wheels\":{"
+  for (wheel = 1; wheel <= 1000; wheel++) {
+    printf "%s\"w%d\":{\"start\":\"2020-01-01\",\"recipe\":{\"name\":\"grana\",\"stages\":[", (wheel > 1 ? "," : ""), wheel
+    printf "{\"task\":\"turn\",\"from\":0,\"to\":1500,\"every\":1,\"mandatory\":30}]},\"history\":["
+    for (n = 0; n < 672; n++) {
+      printf "%s{\"task\":\"turn\",\"date\":\"%d-%02d-%02d\"}", (n ? "," : ""), 2020 + int(n / 336), int(n / 28) % 12 + 1, n % 28 + 1
+    }
+    printf "]}"
+  }
+  print "}}"
+}' > cave.json
+
+wheels=$(seq -f 'w%g' 1000)
+test "$("$PROGRAM" due --on 2022-01-01 | grep -c turn)" = 1000
+"$PROGRAM" done turn $wheels --on 2022-01-01
+test "$("$PROGRAM" due --on 2022-01-01)" = "Nothing to do on 2022-01-01."
+test "$("$PROGRAM" plan --from 2022-01-02 --days 365 | grep -c turn)" = 365000
+"$PROGRAM" undo turn $wheels --on 2022-01-01
+test "$("$PROGRAM" history w1000 | grep -c turn)" = 672
+"$PROGRAM" remove $wheels
+
+echo '{"name": "endless", "stages": [{"task": "turn", "from": 0, "to": 3652424, "every": 30}]}' > endless.json
+"$PROGRAM" add endless.json old --on 0000-01-01
+test "$("$PROGRAM" plan --from 0000-01-01 --days 3652424 | grep -c turn)" = 121748
