@@ -158,6 +158,7 @@ pub spec fn is_never_squeezed(wheel: Wheel, date: Date, slots: [Slot]) -> Bool {
 // Returns what's left to do on `date`, given only the work that's recorded up to then.
 pub fn Wheel.agenda(self, date: Date) -> Agenda {
   claim is_never_squeezed(self, date, result.to_do)
+  claim every slot in result.to_do { slot.age == @age_on(date) }
 
   // A wheel that's had fewer turns than were mandatory by now always has one on its agenda.
   claim if @age_on(date) >= 0
