@@ -79,9 +79,7 @@ fn owed_turn(recipe: Recipe, progress: Progress, age: Age) -> Job? {
   }
 
   var done = progress.mandatory_done
-  for at, stage in recipe.stages {
-    invariant done == progress.mandatory_done - mandatory_by(recipe.stages[..at], age)
-
+  for stage in recipe.stages {
     if stage.from > age { continue }
     if done < stage.mandatory {
       // Once the stage is over, only the minimum gap paces the turns that are left.

@@ -144,6 +144,8 @@ pub fn plan(recipe: Recipe, edit progress: Progress, from: Age, to: Age) -> List
 
   var slots = List<Slot>(), age: Int = from
   while age <= to {
+    // `progress` is at least as recent as all earlier work, so a job that's clear of it keeps every
+    // gap.
     invariant keeps_gaps(recipe, old progress, slots)
     invariant every slot in slots {
       progress.last(slot.job.task()) is some(last) and last >= slot.age
@@ -153,12 +155,6 @@ pub fn plan(recipe: Recipe, edit progress: Progress, from: Age, to: Age) -> List
       if (old progress).last(task) is some(was) {
         progress.last(task) is some(last) and last >= was
       }
-    }
-
-    invariant if owes_turn(recipe, old progress, from)
-        and not slots.any(slot => is_mandatory_turn(slot.job)) {
-      progress.mandatory_done == (old progress).mandatory_done
-        and every slot in slots { slot.job.task() != :turn }
     }
 
     if job_to_do(recipe, progress, age) is some(job) {

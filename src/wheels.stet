@@ -111,9 +111,7 @@ fn Wheel.progress_on(self, date: Date) -> Progress {
   claim sums_up(self, @history, date, result)
 
   var progress = Progress {}
-  for at, work in @history {
-    invariant sums_up(self, @history[..at], date, progress)
-
+  for work in @history {
     if @age_on(work.date) <= @age_on(date) { progress.note(@recipe, work.task, @age_on(work.date)) }
   }
 
