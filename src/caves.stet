@@ -1,7 +1,7 @@
 // All of a cheesemaker's wheels, by name, and the form in which they're saved.
 import json { Json }
 import time { Date }
-import ./wheels { Refusal, Wheel, Work }
+import ./wheels { Refusal, Wheel, Work, is_recorded, is_undone }
 
 pub type Cave { pub readonly wheels: Map<Text, Wheel> }
 
@@ -52,6 +52,7 @@ pub fn Cave.add(edit self, name: Str, take wheel: Wheel) {
 
 // Forgets a wheel and its history, as when it's sold.
 pub fn Cave.remove(edit self, name: Str) {
+  claim fails == not (old @wheels).has(name)
   claim not @wheels.has(name) and keeps_others(old self, self, name)
 
   if not @wheels.has(name) { fail Problem.unknown_wheel(name) }
@@ -62,6 +63,19 @@ pub fn Cave.remove(edit self, name: Str) {
 // the schedule.
 pub fn Cave.record(edit self, name: Str, work: Work, today: Date) {
   claim if succeeds { @wheels.get(name) is some(wheel) and wheel.history.has(work) }
+  claim succeeds
+    == ((old @wheels).get(name) is some(was)
+      and was.start.day_number() <= work.date.day_number() <= today.day_number()
+      and not was.history.has(work))
+
+  claim if succeeds {
+    (old @wheels).get(name) is some(was)
+      and @wheels.get(name) is some(now)
+      and is_recorded(was, now, work)
+  } else {
+    self == old self
+  }
+
   claim keeps_others(old self, self, name)
 
   edit wheel = @wheels.get(name) else fail Problem.unknown_wheel(name)
@@ -70,6 +84,15 @@ pub fn Cave.record(edit self, name: Str, work: Work, today: Date) {
 }
 
 pub fn Cave.undo(edit self, name: Str, work: Work) {
+  claim succeeds == ((old @wheels).get(name) is some(was) and was.history.has(work))
+  claim if succeeds {
+    (old @wheels).get(name) is some(was)
+      and @wheels.get(name) is some(now)
+      and is_undone(was, now, work)
+  } else {
+    self == old self
+  }
+
   claim keeps_others(old self, self, name)
 
   edit wheel = @wheels.get(name) else fail Problem.unknown_wheel(name)

@@ -31,6 +31,7 @@ test "work is recorded for one wheel, up to today" {
   cave.record("a", turn(5), march(5))
   expect cave.record("a", turn(6), march(5)) fails :in_the_future(_)
   expect cave.record("x", turn(5), march(5)) fails :unknown_wheel("x")
+  expect cave.undo("x", turn(5)) fails :unknown_wheel("x")
   expect cave.undo("b", turn(5)) fails :refused("b", :not_recorded(_))
   expect cave.wheel("a").history == [turn(5)]
 }

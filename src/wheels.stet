@@ -58,6 +58,25 @@ pub fn Wheel.new(take recipe: Recipe, start: Date) -> Wheel {
   Wheel { start, recipe, history: [] }
 }
 
+// Whether `now` is `was` with just this work added, after all that was done up to the end of its
+// day.
+pub spec fn is_recorded(was: Wheel, now: Wheel, work: Work) -> Bool {
+  day = work.date.day_number()
+  now.start == was.start
+    and now.recipe == was.recipe
+    and now.history
+      == was.history.filter(each => each.date.day_number() <= day)
+        + [work]
+        + was.history.filter(each => each.date.day_number() > day)
+}
+
+// Whether `now` is `was` with just this work taken out, and the rest in the same order.
+pub spec fn is_undone(was: Wheel, now: Wheel, work: Work) -> Bool {
+  now.start == was.start
+    and now.recipe == was.recipe
+    and now.history == was.history.filter(each => each != work)
+}
+
 // Records finished work, which may be from before other work that's already recorded. Work that
 // broke a gap is accepted too, since later gaps have to be counted from it.
 pub fn Wheel.record(edit self, work: Work) {
@@ -65,6 +84,8 @@ pub fn Wheel.record(edit self, work: Work) {
   claim every each: Work {
     @history.has(each) == ((old @history).has(each) or (succeeds and each == work))
   }
+
+  claim if succeeds { is_recorded(old self, self, work) } else { self == old self }
 
   if work.date < @start { fail Refusal.before_start(@start) }
 
@@ -74,7 +95,19 @@ pub fn Wheel.record(edit self, work: Work) {
     @history.find_last_where(each => each.date.day_number() < day).map(at => at + 1) else 0
   day_end = @history.find_last_where(each => each.date.day_number() <= day).map(at => at + 1) else 0
   if @history[day_start..].has(work) { fail Refusal.already_recorded(work) }
+  proof splits_at(@history, day, day_end)
   @history.insert(day_end, work)
+}
+
+proof fn splits_at(history: [Work], day: Int, at: Int) {
+  require 0 <= at <= history.size
+  require every each in history[..at] { each.date.day_number() <= day }
+  require every each in history[at..] { each.date.day_number() > day }
+  claim history.filter(each => each.date.day_number() <= day) == history[..at]
+  claim history.filter(each => each.date.day_number() > day) == history[at..]
+
+  filter_join(history[..at], history[at..], each => each.date.day_number() <= day)
+  filter_join(history[..at], history[at..], each => each.date.day_number() > day)
 }
 
 // Takes back work that was recorded by mistake.
@@ -83,6 +116,8 @@ pub fn Wheel.undo(edit self, work: Work) {
   claim every each: Work {
     @history.has(each) == ((old @history).has(each) and each != work)
   }
+
+  claim if succeeds { is_undone(old self, self, work) } else { self == old self }
 
   at = @history.find(work) else fail Refusal.not_recorded(work)
   _ = @history.remove(at)

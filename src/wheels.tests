@@ -41,6 +41,15 @@ test "a mistake can be taken back" {
   expect wheel.history == [turn(6)]
 }
 
+test "taking back one task leaves the rest of its day in order" {
+  var wheel = tomme()
+  wash = Work { task: :wash, date: march(3) }
+  brush = Work { task: :brush, date: march(3) }
+  for work in [turn(3), wash, brush] { wheel.record(work) }
+  wheel.undo(turn(3))
+  expect wheel.history == [wash, brush]
+}
+
 test "work inside a gap is recorded, and the gap is named" {
   var wheel = tomme()
   for work in [turn(3), turn(5), turn(6)] { wheel.record(work) }
