@@ -98,3 +98,6 @@ pub fn Cave.undo(edit self, name: Str, work: Work) {
   edit wheel = @wheels.get(name) else fail Problem.unknown_wheel(name)
   wheel.undo(work) catch refusal { fail Problem.refused(name, refusal) }
 }
+
+// What's saved is what's read back.
+pub proof fn reads_back(cave: Cave) { claim Cave.decode(cave.encode()) == cave }

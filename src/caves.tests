@@ -49,3 +49,13 @@ test "a cave is saved as JSON, and read back" {
 test "a saved history with work that's repeated or before the start is refused" {
   expect Cave.decode(saved.replace("03-03", each("03-06", "03-01"))) fails json.Error { .. }
 }
+
+// With these stages swapped, the turn on March 3 would pay for the later stage, and be asked for
+// again.
+test "a saved wheel whose stages are out of order is refused" {
+  later = `{"task":"turn","from":10,"to":12,"every":1,"mandatory":1}`
+  expect Cave.decode(saved.replace(`}],"gaps"`, `},` + later + `],"gaps"`)) succeeds
+  expect Cave.decode(saved.replace(`"stages":[`, `"stages":[` + later + ",")) fails json.Error {
+    ..,
+  }
+}

@@ -1,7 +1,7 @@
 // Finds out whether a recipe can be followed, by rehearsing it with all work done on time.
 import ./jobs { Job, Progress, next_job }
 import ./planner
-import ./recipes { Gap, Recipe, Stage, calendar_days }
+import ./recipes { Gap, Recipe, Stage, calendar_days, is_in_order }
 
 pub type Clash =
   | overlap(Stage, Stage)  // Two stages of one task share an age, or are out of order.
@@ -32,10 +32,9 @@ pub Clash is Shown {
   }
 }
 
-fn find_overlap(stages: [Stage]) -> Clash? {
-  claim (result is none) == every at, stage in stages {
-    every earlier in stages[..at] { earlier.task != stage.task or earlier.to < stage.from }
-  }
+// Returns the first two stages of one task that share an age, or are out of order.
+pub fn find_overlap(stages: [Stage]) -> Clash? {
+  claim (result is none) == is_in_order(stages)
 
   for at, stage in stages {
     earlier = stages[..at].first_where(each => each.task == stage.task and each.to >= stage.from)
@@ -48,6 +47,8 @@ fn find_overlap(stages: [Stage]) -> Clash? {
 
 // Returns the first clash, or none if the plan that's made for a new wheel meets every demand.
 pub fn find_clash(recipe: Recipe) -> Clash? {
+  claim if result is none { is_in_order(recipe.stages) }
+
   if find_overlap(recipe.stages) is some(clash) { return clash }
 
   last_age = try recipe.stages.map(stage => stage.to).max()

@@ -44,6 +44,13 @@ pub Recipe is Json
 // make those turns optional.
 pub fn Recipe.parse(text: [u8]) -> Recipe { json.decode_strict<Recipe>(text) }
 
+// Whether each task's stages are listed from youngest to oldest, and share no age.
+pub spec fn is_in_order(stages: [Stage]) -> Bool {
+  every at, stage in stages {
+    every earlier in stages[..at] { earlier.task != stage.task or earlier.to < stage.from }
+  }
+}
+
 // Returns the fewest days allowed from `first` to `then`. If several gaps apply, it's the longest.
 pub fn Recipe.gap(self, first: Task, then: Task) -> Days {
   claim every gap in @gaps {

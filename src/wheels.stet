@@ -3,7 +3,7 @@ import time { Date }
 import ./clashes
 import ./jobs { Progress, mandatory_by }
 import ./planner { Agenda, Slot, far_enough, is_mandatory_turn }
-import ./recipes { Gap, Recipe, Task }
+import ./recipes { Gap, Recipe, Task, is_in_order }
 
 pub data Work { task: Task, date: Date }
 
@@ -12,6 +12,8 @@ pub type Wheel {
   pub readonly recipe: Recipe,
   pub readonly history: List<Work>,
 }
+  // Mandatory turns are counted through the stages as they're listed, which relies on this.
+  claim is_in_order(@recipe.stages)
   // The history is in the order that the work was done, and has nothing twice.
   claim every at, work in @history {
     work.date.day_number() >= @start.day_number() and every earlier in @history[..at] {
@@ -24,15 +26,28 @@ pub data SavedWheel { start: Date, recipe: Recipe, history: List<Work> }
 // A wheel is loaded by recording its work again, which takes one pass, where testing the claim on
 // Wheel would compare every pair.
 pub Wheel is StandIn {
-  rejection = "has work that's repeated, or from before its start"
+  is_lossless = true
+  rejection = "has stages that are out of order, or work that's repeated or from before its start"
 
   fn stand_in(self) -> SavedWheel {
     SavedWheel { start: @start, recipe: @recipe, history: @history }
   }
 
   fn from_stand_in(take saved: SavedWheel) -> Wheel? {
+    claim every was: Wheel {
+      if was.stand_in() == old saved { result == was }
+    }
+
+    if clashes.find_overlap(saved.recipe.stages) is not none { return none }
+
+    spec whole = saved
     var wheel = Wheel { start: saved.start, recipe: saved.recipe, history: [] }
-    for work in saved.history {
+    for at, work in saved.history {
+      invariant wheel.start == whole.start and wheel.recipe == whole.recipe
+      invariant every was: Wheel {
+        if was.stand_in() == whole { wheel.history == whole.history[..at] }
+      }
+
       wheel.record(work) catch _ { return none }
     }
 
