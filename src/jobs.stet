@@ -25,6 +25,12 @@ pub spec fn mandatory_by(stages: [Stage], age: Int) -> Int {
   stages.sum(stage => if stage.from <= age { stage.mandatory } else { 0 })
 }
 
+// Mandatory turns only mount up with age.
+pub proof fn mandatory_grows(stages: [Stage], age: Int, later: Int) {
+  about mandatory_by(stages, age), mandatory_by(stages, later)
+  claim if age <= later { mandatory_by(stages, age) <= mandatory_by(stages, later) }
+}
+
 pub fn Progress.last(self, task: Task) -> Age? {
   match task {
     :turn => @last_turn
@@ -116,6 +122,10 @@ pub fn next_job(recipe: Recipe, progress: Progress, task: Task, age: Age) -> Job
   claim if result is some(job) { job.task() == task and is_replanned(recipe, progress, job) }
   claim if task == :turn and owes_turn(recipe, progress, age) {
     result is some(job) and job.is_mandatory() and job.stage.from <= age
+  }
+
+  claim if result is some(job) and job.is_mandatory() and job.stage.from <= age {
+    task == :turn and owes_turn(recipe, progress, age)
   }
 
   if task == :turn and owed_turn(recipe, progress, age) is some(job) { return job }

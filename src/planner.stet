@@ -39,9 +39,10 @@ spec fn may_do(recipe: Recipe, progress: Progress, job: Job, age: Int) -> Bool {
     and is_clear(recipe, progress, job.task(), age)
 }
 
-// Whether a turn is marked as mandatory if one is owed.
+// Whether a job of a stage that has begun is marked as mandatory just if it's a turn that's owed.
 spec fn pays_debt(recipe: Recipe, progress: Progress, job: Job, age: Int) -> Bool {
-  if job.task() == :turn and owes_turn(recipe, progress, age) { job.is_mandatory() }
+  (job.is_mandatory() and job.stage.from <= age)
+    == (job.task() == :turn and owes_turn(recipe, progress, age))
 }
 
 // Returns the first age at which `task` is far enough from the last time that `done` was done.
@@ -136,6 +137,11 @@ pub spec fn is_mandatory_turn(job: Job) -> Bool { job.task() == :turn and job.is
 pub fn plan(recipe: Recipe, edit progress: Progress, from: Age, to: Age) -> List<Slot> {
   claim keeps_gaps(recipe, old progress, result)
   claim every slot in result { from <= slot.age <= to and slot.age >= slot.job.due }
+  claim progress.mandatory_done >= (old progress).mandatory_done
+  claim every slot in result {
+    if slot.job.is_mandatory() { owes_turn(recipe, old progress, slot.age) }
+  }
+
   claim if owes_turn(recipe, old progress, from)
       and not result.any(slot => is_mandatory_turn(slot.job)) {
     progress.mandatory_done == (old progress).mandatory_done
@@ -180,6 +186,11 @@ pub data Waiting { job: Job, reason: Reason }
 // mandatory turn of a stage that has begun.
 pub data Agenda { to_do: List<Slot>, waiting: List<Waiting> }
 
+pub spec fn has_mandatory_turn(agenda: Agenda) -> Bool {
+  agenda.to_do.any(slot => is_mandatory_turn(slot.job))
+    or agenda.waiting.any(each => is_mandatory_turn(each.job))
+}
+
 fn gap_between(recipe: Recipe, first: Task, then: Task) -> Gap {
   Gap { first, then, days: recipe.gap(first, then) }
 }
@@ -203,10 +214,7 @@ fn reason_to_wait(recipe: Recipe, progress: Progress, job: Job, age: Age) -> Rea
 pub fn agenda(recipe: Recipe, edit progress: Progress, age: Age) -> Agenda {
   claim keeps_gaps(recipe, old progress, result.to_do)
   claim every slot in result.to_do { slot.age == age }
-  claim if owes_turn(recipe, old progress, age) {
-    result.to_do.any(slot => is_mandatory_turn(slot.job))
-      or result.waiting.any(each => is_mandatory_turn(each.job))
-  }
+  claim has_mandatory_turn(result) == owes_turn(recipe, old progress, age)
 
   to_do = plan(recipe, edit progress, age, age)
   var waiting = List<Waiting>()

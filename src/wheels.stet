@@ -1,9 +1,9 @@
 // One wheel: its start date, its recipe and the work that was really done on it.
 import time { Date }
 import ./clashes
-import ./jobs { Progress, mandatory_by }
-import ./planner { Agenda, Slot, far_enough, is_mandatory_turn }
-import ./recipes { Gap, Recipe, Task, is_in_order }
+import ./jobs { Progress, mandatory_by, mandatory_grows, owes_turn }
+import ./planner { Agenda, Slot, far_enough, has_mandatory_turn, is_mandatory_turn }
+import ./recipes { Gap, Recipe, Task, calendar_days, is_in_order }
 
 pub data Work { task: Task, date: Date }
 
@@ -159,13 +159,50 @@ pub fn Wheel.age_on(self, date: Date) -> Int { date.day_number() - @start.day_nu
 // Sums up the work that had been done by the end of `date`.
 fn Wheel.progress_on(self, date: Date) -> Progress {
   claim sums_up(self, @history, date, result)
+  claim owes_turn(@recipe, result, @age_on(date)) == is_short_of_turns(self, date)
 
   var progress = Progress {}
-  for work in @history {
-    if @age_on(work.date) <= @age_on(date) { progress.note(@recipe, work.task, @age_on(work.date)) }
+  spec age = @age_on(date)
+
+  // Every turn from this age on has paid for a mandatory one, and none from before it is owed.
+  spec var behind_since = 0
+  for at, work in @history {
+    invariant every since in 0..=calendar_days + 1 {
+      progress.mandatory_done <= most_paid(self, @history[..at], since, age)
+    }
+
+    invariant 0 <= behind_since <= max(age + 1, 0)
+    invariant progress.mandatory_done == most_paid(self, @history[..at], behind_since, age)
+
+    if @age_on(work.date) <= @age_on(date) {
+      spec is_spare = work.task == :turn and not owes_turn(@recipe, progress, @age_on(work.date))
+      spec behind_since = if is_spare { @age_on(work.date) + 1 } else { behind_since }
+      progress.note(@recipe, work.task, @age_on(work.date))
+    }
   }
 
   progress
+}
+
+// How many turns were done at the ages `from` to `to`.
+pub spec fn turns_between(wheel: Wheel, history: [Work], from: Int, to: Int) -> Int {
+  history.count(work => work.task == :turn and from <= wheel.age_on(work.date) <= to)
+}
+
+// Whether, from some age up to `date`, the wheel has had fewer turns than are mandatory in the
+// stages that began in that time. So a turn never pays for a stage that begins after it.
+pub spec fn is_short_of_turns(wheel: Wheel, date: Date) -> Bool {
+  age = wheel.age_on(date)
+  any since in 0..=age {
+    turns_between(wheel, wheel.history, since, age)
+      < mandatory_by(wheel.recipe.stages, age) - mandatory_by(wheel.recipe.stages, since - 1)
+  }
+}
+
+// The most mandatory turns that can have been done by `age`: all those of the stages that began
+// before `since`, and one for each turn from then on.
+spec fn most_paid(wheel: Wheel, history: [Work], since: Int, age: Int) -> Int {
+  mandatory_by(wheel.recipe.stages, since - 1) + turns_between(wheel, history, since, age)
 }
 
 // Whether `progress` has each task's latest work up to `date`, and counts no turn that wasn't done.
@@ -214,6 +251,9 @@ pub fn Wheel.agenda(self, date: Date) -> Agenda {
     result.to_do.any(slot => is_mandatory_turn(slot.job))
       or result.waiting.any(each => is_mandatory_turn(each.job))
   }
+
+  // A mandatory turn is listed for as long as one is owed, and no longer.
+  claim has_mandatory_turn(result) == is_short_of_turns(self, date)
 
   age = @age_on(date)
   if age < 0 { return Agenda { to_do: [], waiting: [] } }

@@ -87,6 +87,18 @@ test "a mandatory turn is still due on the calendar's last day" {
   expect wheel.plan(last, last).map(slot => wheel.date_at(slot.age)) == [last]
 }
 
+test "only a turn between a stage's start and the day asked about pays for its mandatory one" {
+  stages = [
+    Stage { task: :turn, from: 0, to: 5, interval: 1 },
+    Stage { task: :turn, from: 10, to: 12, interval: 1, mandatory: 1 },
+  ]
+
+  var wheel = Wheel(Recipe { name: "tomme", stages }, march(1))
+  for day in [1, 2, 3, 20] { wheel.record(turn(day)) }
+  expect wheel.agenda(march(19)).to_do.map(slot => slot.job.mandatory_number) == [1]
+  expect wheel.agenda(march(each(20, 21))) == Agenda { to_do: [], waiting: [] }
+}
+
 // What a cheesemaker does on one day, who may skip the work or do what wasn't asked for.
 type Habit = follow | skip | only_first | unasked(Task)
 
