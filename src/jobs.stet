@@ -1,5 +1,5 @@
 // Works out each task's next job from the work that has really been done.
-import ./recipes { Age, Recipe, Stage, Task }
+import ./recipes { Age, Recipe, Stage, Task, is_in_order }
 
 // All that planning needs to know about the past.
 pub data Progress {
@@ -39,8 +39,28 @@ pub fn Progress.last(self, task: Task) -> Age? {
   }
 }
 
+// What `progress` becomes when a task is done at `age`. No real age or count is out of range.
+pub spec fn noted(recipe: Recipe, progress: Progress, task: Task, age: Int) -> Progress {
+  last = Age.of(age) else return progress
+  match task {
+    :turn => {
+      paid = if owes_turn(recipe, progress, age) { 1 } else { 0 }
+      mandatory_done = Size.of(progress.mandatory_done + paid) else return progress
+      Progress { ..progress, last_turn: last, mandatory_done }
+    }
+    :brush => Progress { ..progress, last_brush: last }
+    :wash => Progress { ..progress, last_wash: last }
+  }
+}
+
+// Whether the two have the same to say about this task.
+pub spec fn agree_on(task: Task, a: Progress, b: Progress) -> Bool {
+  a.last(task) == b.last(task) and (task != :turn or a.mandatory_done == b.mandatory_done)
+}
+
 // Notes that a task was done. Work has to be noted in order of age.
 pub fn Progress.note(edit self, recipe: Recipe, task: Task, age: Age) {
+  claim self == noted(recipe, old self, task, age)
   claim every each: Task {
     @last(each) == if each == task { age } else { (old self).last(each) }
   }
@@ -84,10 +104,16 @@ fn owed_turn(recipe: Recipe, progress: Progress, age: Age) -> Job? {
       and is_replanned(recipe, progress, job)
   }
 
+  claim if is_in_order(recipe.stages) and result is some(job) {
+    is_oldest_owed(recipe, progress, job)
+  }
+
   var done = progress.mandatory_done
-  for stage in recipe.stages {
+  for at, stage in recipe.stages {
     if stage.from > age { continue }
     if done < stage.mandatory {
+      proof counts_earlier_stages(recipe.stages, at, age)
+
       // Once the stage is over, only the minimum gap paces the turns that are left.
       due = min(due_in(stage, progress), stage.to + 1)
       return Job { stage, due, mandatory_number: done + 1 }
@@ -97,6 +123,26 @@ fn owed_turn(recipe: Recipe, progress: Progress, age: Age) -> Job? {
   }
 
   none
+}
+
+proof fn counts_earlier_stages(stages: [Stage], at: Int, age: Int) {
+  require 0 <= at < stages.size and stages[at].mandatory > 0 and stages[at].from <= age
+  claim if is_in_order(stages) {
+    mandatory_by(stages[..at], age) == mandatory_by(stages, stages[at].from - 1)
+  }
+
+  if is_in_order(stages) {
+    before = stages[at].from - 1
+    prove mandatory_by(stages[..at], age) == mandatory_by(stages[..at], before)
+    prove mandatory_by(stages[at..], before) == 0
+  }
+}
+
+// Whether the job's stage and number are those of the first mandatory turn that hasn't been done.
+pub spec fn is_oldest_owed(recipe: Recipe, progress: Progress, job: Job) -> Bool {
+  job.mandatory_number is some(number)
+    and 1 <= number <= job.stage.mandatory
+    and mandatory_by(recipe.stages, job.stage.from - 1) + number == progress.mandatory_done + 1
 }
 
 // A job is due one interval after its task was really done, but not before its stage. Only a
@@ -116,6 +162,18 @@ pub spec fn is_replanned(recipe: Recipe, progress: Progress, job: Job) -> Bool {
     }
 }
 
+// Whether the recipe asks for this job, as things stand at `age`. While a turn is owed, the only
+// turn that it asks for is the oldest. Any other job is optional, and lasts as long as its stage or
+// its leeway.
+pub spec fn is_asked_for(recipe: Recipe, progress: Progress, job: Job, age: Int) -> Bool {
+  is_replanned(recipe, progress, job)
+    and if job.task() == :turn and owes_turn(recipe, progress, age) {
+      job.stage.from <= age and is_oldest_owed(recipe, progress, job)
+    } else {
+      not job.is_mandatory() and age <= max(job.stage.to, job.due + job.stage.leeway)
+    }
+}
+
 // Returns the task's next job as of `age`, which may be overdue or not yet due. An overdue one
 // that's optional is dropped once both its stage and its leeway have run out.
 pub fn next_job(recipe: Recipe, progress: Progress, task: Task, age: Age) -> Job? {
@@ -126,6 +184,10 @@ pub fn next_job(recipe: Recipe, progress: Progress, task: Task, age: Age) -> Job
 
   claim if result is some(job) and job.is_mandatory() and job.stage.from <= age {
     task == :turn and owes_turn(recipe, progress, age)
+  }
+
+  claim if is_in_order(recipe.stages) and result is some(job) and job.stage.from <= age {
+    is_asked_for(recipe, progress, job, age)
   }
 
   if task == :turn and owed_turn(recipe, progress, age) is some(job) { return job }

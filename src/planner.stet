@@ -2,8 +2,8 @@
 //
 // Each choice looks only at the day and the work done so far. So there's no stored plan to go
 // stale, and someone who follows a plan is given the rest of the same plan the next day.
-import ./jobs { Job, Progress, is_replanned, next_job, owes_turn }
-import ./recipes { Age, Gap, Recipe, Task }
+import ./jobs { Job, Progress, agree_on, is_asked_for, is_replanned, next_job, noted, owes_turn }
+import ./recipes { Age, Gap, Recipe, Task, is_in_order }
 
 pub data Slot { job: Job, age: Int }
 
@@ -68,6 +68,8 @@ fn line_up(recipe: Recipe, progress: Progress, age: Age, order: [Task]) -> List<
     may_do(recipe, progress, slot.job, slot.age) and pays_debt(recipe, progress, slot.job, age)
   }
 
+  claim every slot in result { next_job(recipe, progress, slot.job.task(), age) == slot.job }
+
   var slots = List<Slot>()
   for task in order {
     job = next_job(recipe, progress, task, age) else continue
@@ -101,6 +103,8 @@ fn best_line_up(recipe: Recipe, progress: Progress, age: Age) -> List<Slot> {
     may_do(recipe, progress, slot.job, slot.age) and pays_debt(recipe, progress, slot.job, age)
   }
 
+  claim every slot in result { next_job(recipe, progress, slot.job.task(), age) == slot.job }
+
   best = orders.min_by(order => cost(line_up(recipe, progress, age, order)))
     else panic("there are six orders")
   line_up(recipe, progress, age, best)
@@ -110,6 +114,10 @@ fn best_line_up(recipe: Recipe, progress: Progress, age: Age) -> List<Slot> {
 fn job_to_do(recipe: Recipe, progress: Progress, age: Age) -> Job? {
   claim if result is some(job) {
     may_do(recipe, progress, job, age) and pays_debt(recipe, progress, job, age)
+  }
+
+  claim if is_in_order(recipe.stages) and result is some(job) {
+    is_asked_for(recipe, progress, job, age)
   }
 
   // Nothing is due on most days, and this saves trying the orders.
@@ -132,11 +140,32 @@ pub spec fn keeps_gaps(recipe: Recipe, progress: Progress, slots: [Slot]) -> Boo
 
 pub spec fn is_mandatory_turn(job: Job) -> Bool { job.task() == :turn and job.is_mandatory() }
 
+// What `progress` becomes when each slot's job is done on its day.
+pub spec fn after(recipe: Recipe, progress: Progress, slots: [Slot]) -> Progress {
+  claim every task: Task {
+    if (every slot in slots { slot.job.task() != task }) { agree_on(task, progress, result) }
+  }
+
+  last = slots.last() else return progress
+  noted(recipe, after(recipe, progress, slots[..slots.size - 1]), last.job.task(), last.age)
+}
+
+// Whether each slot has a job that the recipe asks for and that's due, once the slots before it are
+// done.
+pub spec fn has_only_due_jobs(recipe: Recipe, progress: Progress, slots: [Slot]) -> Bool {
+  every at, slot in slots {
+    slot.job.due <= slot.age
+      and is_asked_for(recipe, after(recipe, progress, slots[..at]), slot.job, slot.age)
+  }
+}
+
 // Plans the ages `from` to `to`, in the order that the jobs are to be done, and advances `progress`
 // as if they were.
 pub fn plan(recipe: Recipe, edit progress: Progress, from: Age, to: Age) -> List<Slot> {
   claim keeps_gaps(recipe, old progress, result)
   claim every slot in result { from <= slot.age <= to and slot.age >= slot.job.due }
+  claim progress == after(recipe, old progress, result)
+  claim if is_in_order(recipe.stages) { has_only_due_jobs(recipe, old progress, result) }
   claim progress.mandatory_done >= (old progress).mandatory_done
   claim every slot in result {
     if slot.job.is_mandatory() { owes_turn(recipe, old progress, slot.age) }
@@ -162,6 +191,9 @@ pub fn plan(recipe: Recipe, edit progress: Progress, from: Age, to: Age) -> List
         progress.last(task) is some(last) and last >= was
       }
     }
+
+    invariant progress == after(recipe, old progress, slots)
+    invariant if is_in_order(recipe.stages) { has_only_due_jobs(recipe, old progress, slots) }
 
     if job_to_do(recipe, progress, age) is some(job) {
       slots.push(Slot { job, age })
@@ -191,6 +223,18 @@ pub spec fn has_mandatory_turn(agenda: Agenda) -> Bool {
     or agenda.waiting.any(each => is_mandatory_turn(each.job))
 }
 
+// Whether each job on the agenda is one that the recipe asks for, and each one to do is due.
+pub spec fn lists_only_asked_for(
+  recipe: Recipe,
+  progress: Progress,
+  agenda: Agenda,
+  age: Int,
+) -> Bool {
+  (every slot in agenda.to_do {
+    slot.job.due <= age and is_asked_for(recipe, progress, slot.job, age)
+  }) and every each in agenda.waiting { is_asked_for(recipe, progress, each.job, age) }
+}
+
 fn gap_between(recipe: Recipe, first: Task, then: Task) -> Gap {
   Gap { first, then, days: recipe.gap(first, then) }
 }
@@ -214,12 +258,28 @@ fn reason_to_wait(recipe: Recipe, progress: Progress, job: Job, age: Age) -> Rea
 pub fn agenda(recipe: Recipe, edit progress: Progress, age: Age) -> Agenda {
   claim keeps_gaps(recipe, old progress, result.to_do)
   claim every slot in result.to_do { slot.age == age }
+  claim progress == after(recipe, old progress, result.to_do)
+  claim if is_in_order(recipe.stages) { lists_only_asked_for(recipe, old progress, result, age) }
   claim has_mandatory_turn(result) == owes_turn(recipe, old progress, age)
 
   to_do = plan(recipe, edit progress, age, age)
+  prove every at, slot in to_do {
+    agree_on(slot.job.task(), old progress, after(recipe, old progress, to_do[..at]))
+  }
+
   var waiting = List<Waiting>()
-  for task in Task.all {
+  for at, task in Task.all {
+    invariant if is_in_order(recipe.stages) {
+      every each in waiting { is_asked_for(recipe, old progress, each.job, age) }
+    }
+
+    invariant waiting.any(each => is_mandatory_turn(each.job))
+      == (at > 0
+        and owes_turn(recipe, old progress, age)
+        and not to_do.any(slot => slot.job.task() == :turn))
+
     if to_do.any(slot => slot.job.task() == task) { continue }
+    prove agree_on(task, old progress, progress)
     job = next_job(recipe, progress, task, age) else continue
     if job.due <= age or (job.is_mandatory() and job.stage.from <= age) {
       waiting.push(Waiting { job, reason: reason_to_wait(recipe, progress, job, age) })

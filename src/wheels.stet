@@ -1,8 +1,11 @@
 // One wheel: its start date, its recipe and the work that was really done on it.
 import time { Date }
 import ./clashes
-import ./jobs { Progress, mandatory_by, mandatory_grows, owes_turn }
-import ./planner { Agenda, Slot, far_enough, has_mandatory_turn, is_mandatory_turn }
+import ./jobs { Progress, mandatory_by, mandatory_grows, noted, owes_turn }
+import ./planner {
+  Agenda, Slot, far_enough, has_mandatory_turn, has_only_due_jobs, is_mandatory_turn,
+  lists_only_asked_for,
+}
 import ./recipes { Gap, Recipe, Task, calendar_days, is_in_order }
 
 pub data Work { task: Task, date: Date }
@@ -154,10 +157,27 @@ fn breaks(gap: Gap, first: Work, then: Work) -> Bool {
 }
 
 // The wheel's age on a date, which is negative before its start.
-pub fn Wheel.age_on(self, date: Date) -> Int { date.day_number() - @start.day_number() }
+pub fn Wheel.age_on(self, date: Date) -> Int {
+  claim result == time.days_between(@start, date)
+
+  date.day_number() - @start.day_number()
+}
+
+// Where the wheel stands after the work that's recorded up to the end of `date`.
+pub spec fn standing(wheel: Wheel, date: Date) -> Progress {
+  replay(wheel.recipe, wheel.start, wheel.history, date)
+}
+
+spec fn replay(recipe: Recipe, start: Date, history: [Work], date: Date) -> Progress {
+  work = history.last() else return Progress {}
+  before = replay(recipe, start, history[..history.size - 1], date)
+  if work.date.day_number() > date.day_number() { return before }
+  noted(recipe, before, work.task, work.date.day_number() - start.day_number())
+}
 
 // Sums up the work that had been done by the end of `date`.
 fn Wheel.progress_on(self, date: Date) -> Progress {
+  claim result == standing(self, date)
   claim sums_up(self, @history, date, result)
   claim owes_turn(@recipe, result, @age_on(date)) == is_short_of_turns(self, date)
 
@@ -167,6 +187,7 @@ fn Wheel.progress_on(self, date: Date) -> Progress {
   // Every turn from this age on has paid for a mandatory one, and none from before it is owed.
   spec var behind_since = 0
   for at, work in @history {
+    invariant progress == replay(@recipe, @start, @history[..at], date)
     invariant every since in 0..=calendar_days + 1 {
       progress.mandatory_done <= most_paid(self, @history[..at], since, age)
     }
@@ -245,6 +266,9 @@ pub fn Wheel.agenda(self, date: Date) -> Agenda {
   claim is_never_squeezed(self, date, result.to_do)
   claim every slot in result.to_do { slot.age == @age_on(date) }
 
+  // Each job's due date is counted from when its task was really done.
+  claim lists_only_asked_for(@recipe, standing(self, date), result, @age_on(date))
+
   // A wheel that's had fewer turns than were mandatory by now always has one on its agenda.
   claim if @age_on(date) >= 0
       and @history.count(work => work.task == :turn) < mandatory_by(@recipe.stages, @age_on(date)) {
@@ -266,6 +290,9 @@ pub fn Wheel.agenda(self, date: Date) -> Agenda {
 pub fn Wheel.plan(self, from: Date, to: Date) -> List<Slot> {
   claim is_never_squeezed(self, from, result)
   claim every slot in result { @age_on(from) <= slot.age <= @age_on(to) }
+
+  // Each job's due date is counted from when its task was really done, or was last planned.
+  claim has_only_due_jobs(@recipe, standing(self, from), result)
 
   if @age_on(to) < 0 { return [] }
   var progress = @progress_on(from)
