@@ -174,6 +174,38 @@ pub spec fn is_asked_for(recipe: Recipe, progress: Progress, job: Job, age: Int)
     }
 }
 
+// Whether this is the mandatory turn that's owed at `age`.
+pub spec fn is_owed(recipe: Recipe, progress: Progress, job: Job, age: Int) -> Bool {
+  job.is_mandatory() and is_asked_for(recipe, progress, job, age)
+}
+
+// The turn that's owed stays the same one, until a turn is done.
+pub proof fn stays_owed(
+  recipe: Recipe,
+  was: Progress,
+  now: Progress,
+  job: Job,
+  age: Int,
+  later: Age,
+) {
+  require is_in_order(recipe.stages) and is_owed(recipe, was, job, age)
+  require agree_on(:turn, was, now) and age <= later
+  claim is_owed(recipe, now, job, later)
+  claim next_job(recipe, now, :turn, later) == job
+
+  if next_job(recipe, now, :turn, later) is some(next) {
+    counts_stage(recipe.stages, job.stage, next.stage.from - 1)
+    counts_stage(recipe.stages, next.stage, job.stage.from - 1)
+  }
+}
+
+proof fn counts_stage(stages: [Stage], stage: Stage, age: Int) {
+  require stages.has(stage)
+  claim if stage.from <= age {
+    mandatory_by(stages, stage.from - 1) + stage.mandatory <= mandatory_by(stages, age)
+  }
+}
+
 // Returns the task's next job as of `age`, which may be overdue or not yet due. An overdue one
 // that's optional is dropped once both its stage and its leeway have run out.
 pub fn next_job(recipe: Recipe, progress: Progress, task: Task, age: Age) -> Job? {
@@ -189,6 +221,8 @@ pub fn next_job(recipe: Recipe, progress: Progress, task: Task, age: Age) -> Job
   claim if is_in_order(recipe.stages) and result is some(job) and job.stage.from <= age {
     is_asked_for(recipe, progress, job, age)
   }
+
+  claim if result is some(job) and job.is_mandatory() { task == :turn }
 
   if task == :turn and owed_turn(recipe, progress, age) is some(job) { return job }
 

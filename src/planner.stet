@@ -2,7 +2,10 @@
 //
 // Each choice looks only at the day and the work done so far. So there's no stored plan to go
 // stale, and someone who follows a plan is given the rest of the same plan the next day.
-import ./jobs { Job, Progress, agree_on, is_asked_for, is_replanned, next_job, noted, owes_turn }
+import ./jobs {
+  Job, Progress, agree_on, is_asked_for, is_owed, is_replanned, stays_owed, next_job, noted,
+  owes_turn,
+}
 import ./recipes { Age, Gap, Recipe, Task, is_in_order }
 
 pub data Slot { job: Job, age: Int }
@@ -57,9 +60,37 @@ fn clear_from(recipe: Recipe, progress: Progress, task: Task) -> Int {
     if age >= result { is_clear(recipe, progress, task, age) }
   }
 
+  claim every age in 0..result { not is_clear(recipe, progress, task, age) }
+
   var age = 0
   for done in Task.all { age = max(age, clear_of(recipe, progress, done, task)) }
   age
+}
+
+// The first day from `age` on which a job is due, and clear of the work that's been done.
+spec fn earliest(recipe: Recipe, progress: Progress, job: Job, age: Int) -> Int {
+  max(max(age, job.due), clear_from(recipe, progress, job.task()))
+}
+
+// Whether the slots have the next jobs of these tasks, from `age` on, with the gaps kept between
+// them.
+spec fn is_line_up(
+  recipe: Recipe,
+  progress: Progress,
+  age: Age,
+  tasks: [Task],
+  slots: [Slot],
+) -> Bool {
+  (every task in tasks {
+    next_job(recipe, progress, task, age) is none or slots.any(slot => slot.job.task() == task)
+  })
+    and every at, slot in slots {
+      next_job(recipe, progress, slot.job.task(), age) == slot.job
+        and slot.age >= earliest(recipe, progress, slot.job, age)
+        and every earlier in slots[..at] {
+          slot.age >= earlier.age + recipe.gap(earlier.job.task(), slot.job.task())
+        }
+    }
 }
 
 // Puts each task's next job on the first day from `age` that's possible in this order.
@@ -68,10 +99,18 @@ fn line_up(recipe: Recipe, progress: Progress, age: Age, order: [Task]) -> List<
     may_do(recipe, progress, slot.job, slot.age) and pays_debt(recipe, progress, slot.job, age)
   }
 
-  claim every slot in result { next_job(recipe, progress, slot.job.task(), age) == slot.job }
+  claim is_line_up(recipe, progress, age, order, result)
+  claim every slot in result {
+    if slot.job.task() == order[0] and not order[1..].has(order[0]) {
+      slot.age == earliest(recipe, progress, slot.job, age)
+    }
+  }
 
   var slots = List<Slot>()
-  for task in order {
+  for at, task in order {
+    invariant is_line_up(recipe, progress, age, order[..at], slots)
+    invariant every slot in slots { order[..at].has(slot.job.task()) }
+
     job = next_job(recipe, progress, task, age) else continue
     var start = max(max(age, job.due), clear_from(recipe, progress, task))
     for earlier in slots {
@@ -87,6 +126,12 @@ fn line_up(recipe: Recipe, progress: Progress, age: Age, order: [Task]) -> List<
 // Lower is better. A mandatory turn never waits for optional work. Next comes the job that's
 // furthest past its deadline, so that frequent tasks can't keep a rare one waiting for ever.
 fn cost(slots: [Slot]) -> (Int, Int, Int) {
+  claim if slots.last_where(slot => slot.job.is_mandatory()) is some(slot) {
+    result.0 == slot.age
+  } else {
+    result.0 == 0
+  }
+
   var mandatory_age = 0, worst_overrun = 0, total_delay = 0
   for slot in slots {
     if slot.job.is_mandatory() { mandatory_age = slot.age }
@@ -103,11 +148,43 @@ fn best_line_up(recipe: Recipe, progress: Progress, age: Age) -> List<Slot> {
     may_do(recipe, progress, slot.job, slot.age) and pays_debt(recipe, progress, slot.job, age)
   }
 
-  claim every slot in result { next_job(recipe, progress, slot.job.task(), age) == slot.job }
+  claim is_line_up(recipe, progress, age, Task.all, result)
+  claim if next_job(recipe, progress, :turn, age) is some(job) and job.is_mandatory() {
+    result.has(Slot { job, age: earliest(recipe, progress, job, age) })
+  }
 
   best = orders.min_by(order => cost(line_up(recipe, progress, age, order)))
     else panic("there are six orders")
+  proof puts_turn_soonest(
+    recipe,
+    progress,
+    age,
+    line_up(recipe, progress, age, orders[0]),
+    line_up(recipe, progress, age, best),
+  )
   line_up(recipe, progress, age, best)
+}
+
+// A line-up that costs no more than one that has a mandatory turn on its earliest day has it there
+// too.
+proof fn puts_turn_soonest(
+  recipe: Recipe,
+  progress: Progress,
+  age: Age,
+  turn_first: List<Slot>,
+  best: List<Slot>,
+) {
+  require is_line_up(recipe, progress, age, Task.all, turn_first)
+  require is_line_up(recipe, progress, age, Task.all, best)
+  require every slot in turn_first {
+    if slot.job.task() == :turn { slot.age == earliest(recipe, progress, slot.job, age) }
+  }
+
+  claim if next_job(recipe, progress, :turn, age) is some(job)
+      and job.is_mandatory()
+      and cost(best).0 <= cost(turn_first).0 {
+    best.has(Slot { job, age: earliest(recipe, progress, job, age) })
+  }
 }
 
 // Returns the job to do next at `age`, or none if there's no more to do that day.
@@ -118,6 +195,16 @@ fn job_to_do(recipe: Recipe, progress: Progress, age: Age) -> Job? {
 
   claim if is_in_order(recipe.stages) and result is some(job) {
     is_asked_for(recipe, progress, job, age)
+  }
+
+  // A mandatory turn is done as soon as it can be, and no other job puts it off.
+  claim if next_job(recipe, progress, :turn, age) is some(turn) and turn.is_mandatory() {
+    soonest = earliest(recipe, progress, turn, age)
+    match result {
+      some(job) =>
+        job == turn or (job.task() != :turn and age + recipe.gap(job.task(), :turn) <= soonest)
+      none => soonest > age
+    }
   }
 
   // Nothing is due on most days, and this saves trying the orders.
@@ -159,6 +246,26 @@ pub spec fn has_only_due_jobs(recipe: Recipe, progress: Progress, slots: [Slot])
   }
 }
 
+// Whether the turn that's owed at `from` is planned for the first day, up to `to`, on which it's
+// due and clear of the work that's been done. So nothing else in the plan puts it off.
+pub spec fn is_prompt(
+  recipe: Recipe,
+  progress: Progress,
+  from: Int,
+  to: Int,
+  slots: [Slot],
+) -> Bool {
+  every job: Job {
+    every day in from..=to {
+      if is_owed(recipe, progress, job, from)
+          and job.due <= day
+          and is_clear(recipe, progress, :turn, day) {
+        slots.any(slot => slot.job == job and slot.age <= day)
+      }
+    }
+  }
+}
+
 // Plans the ages `from` to `to`, in the order that the jobs are to be done, and advances `progress`
 // as if they were.
 pub fn plan(recipe: Recipe, edit progress: Progress, from: Age, to: Age) -> List<Slot> {
@@ -166,6 +273,7 @@ pub fn plan(recipe: Recipe, edit progress: Progress, from: Age, to: Age) -> List
   claim every slot in result { from <= slot.age <= to and slot.age >= slot.job.due }
   claim progress == after(recipe, old progress, result)
   claim if is_in_order(recipe.stages) { has_only_due_jobs(recipe, old progress, result) }
+  claim if is_in_order(recipe.stages) { is_prompt(recipe, old progress, from, to, result) }
   claim progress.mandatory_done >= (old progress).mandatory_done
   claim every slot in result {
     if slot.job.is_mandatory() { owes_turn(recipe, old progress, slot.age) }
@@ -194,6 +302,29 @@ pub fn plan(recipe: Recipe, edit progress: Progress, from: Age, to: Age) -> List
 
     invariant progress == after(recipe, old progress, slots)
     invariant if is_in_order(recipe.stages) { has_only_due_jobs(recipe, old progress, slots) }
+    invariant every job: Job {
+      every day in from..=to {
+        if is_in_order(recipe.stages)
+            and is_owed(recipe, old progress, job, from)
+            and job.due <= day
+            and is_clear(recipe, old progress, :turn, day) {
+          slots.any(slot => slot.job == job and slot.age <= day)
+            or (age <= day
+              and agree_on(:turn, old progress, progress)
+              and is_clear(recipe, progress, :turn, day))
+        }
+      }
+    }
+
+    prove every job: Job {
+      if is_in_order(recipe.stages)
+          and is_owed(recipe, old progress, job, from)
+          and agree_on(:turn, old progress, progress) {
+        next_job(recipe, progress, :turn, age) == job
+      }
+    } by {
+      stays_owed(recipe, old progress, progress, job, from, age)
+    }
 
     if job_to_do(recipe, progress, age) is some(job) {
       slots.push(Slot { job, age })
@@ -260,6 +391,7 @@ pub fn agenda(recipe: Recipe, edit progress: Progress, age: Age) -> Agenda {
   claim every slot in result.to_do { slot.age == age }
   claim progress == after(recipe, old progress, result.to_do)
   claim if is_in_order(recipe.stages) { lists_only_asked_for(recipe, old progress, result, age) }
+  claim if is_in_order(recipe.stages) { is_prompt(recipe, old progress, age, age, result.to_do) }
   claim has_mandatory_turn(result) == owes_turn(recipe, old progress, age)
 
   to_do = plan(recipe, edit progress, age, age)

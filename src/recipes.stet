@@ -58,6 +58,8 @@ pub fn Recipe.gap(self, first: Task, then: Task) -> Days {
   }
 
   claim if first == then { result >= 1 }
+  claim result == (if first == then { 1 } else { 0 })
+    or @gaps.has(Gap { first, then, days: result })
 
   var days: Days = if first == then { 1 } else { 0 }
   for gap in @gaps {

@@ -3,7 +3,7 @@ import time { Date }
 import ./clashes
 import ./jobs { Progress, mandatory_by, mandatory_grows, noted, owes_turn }
 import ./planner {
-  Agenda, Slot, far_enough, has_mandatory_turn, has_only_due_jobs, is_mandatory_turn,
+  Agenda, Slot, far_enough, has_mandatory_turn, has_only_due_jobs, is_prompt, is_mandatory_turn,
   lists_only_asked_for,
 }
 import ./recipes { Gap, Recipe, Task, calendar_days, is_in_order }
@@ -279,10 +279,19 @@ pub fn Wheel.agenda(self, date: Date) -> Agenda {
   // A mandatory turn is listed for as long as one is owed, and no longer.
   claim has_mandatory_turn(result) == is_short_of_turns(self, date)
 
+  // It only waits if it isn't due yet, or is inside a gap from work that's recorded.
+  claim is_prompt(@recipe, standing(self, date), @age_on(date), @age_on(date), result.to_do)
+
   age = @age_on(date)
   if age < 0 { return Agenda { to_do: [], waiting: [] } }
   var progress = @progress_on(date)
   planner.agenda(@recipe, edit progress, age)
+}
+
+// Whether none of the recipe's intervals or gaps is longer than this.
+pub spec fn outlasts_waits(recipe: Recipe, days: Int) -> Bool {
+  (every stage in recipe.stages { stage.interval <= days })
+    and every gap in recipe.gaps { gap.days <= days }
 }
 
 // Plans the days `from` to `to`, given the work that's recorded up to `from`, and supposing that
@@ -294,8 +303,23 @@ pub fn Wheel.plan(self, from: Date, to: Date) -> List<Slot> {
   // Each job's due date is counted from when its task was really done, or was last planned.
   claim has_only_due_jobs(@recipe, standing(self, from), result)
 
+  // A turn that's owed is planned for the first day that its due date and the recorded work allow.
+  claim is_prompt(@recipe, standing(self, from), @age_on(from), @age_on(to), result)
+
+  // So it never waits longer than the recipe's longest interval or gap.
+  claim if is_short_of_turns(self, from) and outlasts_waits(@recipe, @age_on(to) - @age_on(from)) {
+    result.any(slot => is_mandatory_turn(slot.job))
+  }
+
   if @age_on(to) < 0 { return [] }
   var progress = @progress_on(from)
+  prove if is_short_of_turns(self, from) and outlasts_waits(@recipe, @age_on(to) - @age_on(from)) {
+    jobs.next_job(@recipe, progress, :turn, @age_on(from)) is some(job)
+      and jobs.is_owed(@recipe, progress, job, @age_on(from))
+      and job.due <= @age_on(to)
+      and planner.is_clear(@recipe, progress, :turn, @age_on(to))
+  }
+
   planner.plan(@recipe, edit progress, max(@age_on(from), 0), @age_on(to))
 }
 
