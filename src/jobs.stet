@@ -224,6 +224,16 @@ pub fn next_job(recipe: Recipe, progress: Progress, task: Task, age: Age) -> Job
 
   claim if result is some(job) and job.is_mandatory() { task == :turn }
 
+  // No job that the recipe asks for is passed over for a later one, or for none.
+  claim every asked: Job {
+    if is_in_order(recipe.stages)
+        and asked.task() == task
+        and not asked.is_mandatory()
+        and is_asked_for(recipe, progress, asked, age) {
+      result is some(job) and job.due <= asked.due
+    }
+  }
+
   if task == :turn and owed_turn(recipe, progress, age) is some(job) { return job }
 
   for stage in recipe.stages {

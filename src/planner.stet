@@ -2,6 +2,8 @@
 //
 // Each choice looks only at the day and the work done so far. So there's no stored plan to go
 // stale, and someone who follows a plan is given the rest of the same plan the next day.
+part proofs/planner
+
 import ./jobs {
   Job, Progress, agree_on, is_asked_for, is_owed, is_replanned, stays_owed, next_job, noted,
   owes_turn,
@@ -72,6 +74,31 @@ spec fn earliest(recipe: Recipe, progress: Progress, job: Job, age: Int) -> Int 
   max(max(age, job.due), clear_from(recipe, progress, job.task()))
 }
 
+// That day for the task's next job, if it has one.
+spec fn first_chance(recipe: Recipe, progress: Progress, task: Task, age: Age) -> Int? {
+  earliest(recipe, progress, try next_job(recipe, progress, task, age), age)
+}
+
+// Whether doing `task` at `age` would put off the next job of another task, by the gap between
+// them.
+spec fn puts_off(recipe: Recipe, progress: Progress, task: Task, other: Task, age: Age) -> Bool {
+  other != task
+    and first_chance(recipe, progress, other, age) is some(day)
+    and day < age + recipe.gap(task, other)
+}
+
+// Whether `task` is in the way of a job that can't be done yet, or of one that's in the way of such
+// a job. So two jobs never just wait for each other.
+spec fn may_give_way(recipe: Recipe, progress: Progress, task: Task, age: Age) -> Bool {
+  any other: Task {
+    puts_off(recipe, progress, task, other, age)
+      and (first_chance(recipe, progress, other, age) != age or any third: Task {
+        puts_off(recipe, progress, other, third, age)
+          and first_chance(recipe, progress, third, age) != age
+      })
+  }
+}
+
 // Whether the slots have the next jobs of these tasks, from `age` on, with the gaps kept between
 // them.
 spec fn is_line_up(
@@ -106,17 +133,36 @@ fn line_up(recipe: Recipe, progress: Progress, age: Age, order: [Task]) -> List<
     }
   }
 
+  claim if is_order(order) { is_in_this_order(recipe, progress, age, order, result) }
+
   var slots = List<Slot>()
   for at, task in order {
+    invariant if is_order(order) {
+      (every slot in slots {
+        slot.age == day_in(recipe, progress, age, order, slot.job.task())
+      })
+        and slots.sum(slot => slot.age - slot.job.due)
+          == order[..at].sum(each => delay_in(recipe, progress, age, order, each))
+    }
+
     invariant is_line_up(recipe, progress, age, order[..at], slots)
     invariant every slot in slots { order[..at].has(slot.job.task()) }
 
     job = next_job(recipe, progress, task, age) else continue
     var start = max(max(age, job.due), clear_from(recipe, progress, task))
-    for earlier in slots {
+    for seen, earlier in slots {
+      invariant is_first_day_behind(
+        recipe,
+        slots[..seen],
+        task,
+        earliest(recipe, progress, job, age),
+        start,
+      )
+
       start = max(start, earlier.age + recipe.gap(earlier.job.task(), task))
     }
 
+    proof lands_on_its_day(recipe, progress, age, order, at, slots, start)
     slots.push(Slot { job, age: start })
   }
 
@@ -131,6 +177,10 @@ fn cost(slots: [Slot]) -> (Int, Int, Int) {
   } else {
     result.0 == 0
   }
+
+  claim result.1 >= 0 and every slot in slots { result.1 >= slot.age - slot.job.deadline() }
+  claim result.1 == 0 or any slot in slots { result.1 == slot.age - slot.job.deadline() }
+  claim result.2 == slots.sum(slot => slot.age - slot.job.due)
 
   var mandatory_age = 0, worst_overrun = 0, total_delay = 0
   for slot in slots {
@@ -153,8 +203,38 @@ fn best_line_up(recipe: Recipe, progress: Progress, age: Age) -> List<Slot> {
     result.has(Slot { job, age: earliest(recipe, progress, job, age) })
   }
 
+  claim if (every slot in result { slot.age > age }) {
+    every task: Task {
+      if first_chance(recipe, progress, task, age) == age {
+        may_give_way(recipe, progress, task, age)
+      }
+    }
+  }
+
   best = orders.min_by(order => cost(line_up(recipe, progress, age, order)))
     else panic("there are six orders")
+  prove every other in orders { not improves_on(recipe, progress, age, other, best) } by {
+    costs_less(
+      recipe,
+      progress,
+      age,
+      other,
+      best,
+      line_up(recipe, progress, age, other),
+      line_up(recipe, progress, age, best),
+    )
+  }
+
+  prove if (every slot in line_up(recipe, progress, age, best) { slot.age > age }) {
+    every task: Task {
+      if first_chance(recipe, progress, task, age) == age {
+        may_give_way(recipe, progress, task, age)
+      }
+    }
+  } by {
+    waits_for_a_reason(recipe, progress, age, best)
+  }
+
   proof puts_turn_soonest(
     recipe,
     progress,
@@ -165,25 +245,14 @@ fn best_line_up(recipe: Recipe, progress: Progress, age: Age) -> List<Slot> {
   line_up(recipe, progress, age, best)
 }
 
-// A line-up that costs no more than one that has a mandatory turn on its earliest day has it there
-// too.
-proof fn puts_turn_soonest(
-  recipe: Recipe,
-  progress: Progress,
-  age: Age,
-  turn_first: List<Slot>,
-  best: List<Slot>,
-) {
-  require is_line_up(recipe, progress, age, Task.all, turn_first)
-  require is_line_up(recipe, progress, age, Task.all, best)
-  require every slot in turn_first {
-    if slot.job.task() == :turn { slot.age == earliest(recipe, progress, slot.job, age) }
-  }
-
-  claim if next_job(recipe, progress, :turn, age) is some(job)
-      and job.is_mandatory()
-      and cost(best).0 <= cost(turn_first).0 {
-    best.has(Slot { job, age: earliest(recipe, progress, job, age) })
+// Whether each job that's due at `age` is inside a gap, or else is optional and has to give way.
+pub spec fn is_day_done(recipe: Recipe, progress: Progress, age: Age) -> Bool {
+  every job: Job {
+    if is_asked_for(recipe, progress, job, age)
+        and job.due <= age
+        and is_clear(recipe, progress, job.task(), age) {
+      not job.is_mandatory() and may_give_way(recipe, progress, job.task(), age)
+    }
   }
 }
 
@@ -205,6 +274,24 @@ fn job_to_do(recipe: Recipe, progress: Progress, age: Age) -> Job? {
         job == turn or (job.task() != :turn and age + recipe.gap(job.task(), :turn) <= soonest)
       none => soonest > age
     }
+  }
+
+  claim if result is none {
+    every task: Task {
+      if first_chance(recipe, progress, task, age) == age {
+        may_give_way(recipe, progress, task, age)
+      }
+    }
+  }
+
+  claim if is_in_order(recipe.stages) and result is none { is_day_done(recipe, progress, age) }
+
+  prove every job: Job {
+    if is_in_order(recipe.stages) and is_owed(recipe, progress, job, age) {
+      next_job(recipe, progress, :turn, age) == job
+    }
+  } by {
+    stays_owed(recipe, progress, progress, job, age, age)
   }
 
   // Nothing is due on most days, and this saves trying the orders.
@@ -266,6 +353,22 @@ pub spec fn is_prompt(
   }
 }
 
+// Whether the slots leave nothing that should have been done, at the end of any day from `from` to
+// `to`.
+pub spec fn leaves_nothing_out(
+  recipe: Recipe,
+  progress: Progress,
+  from: Int,
+  to: Int,
+  slots: [Slot],
+) -> Bool {
+  every day: Age {
+    if from <= day <= to {
+      is_day_done(recipe, after(recipe, progress, slots.filter(slot => slot.age <= day)), day)
+    }
+  }
+}
+
 // Plans the ages `from` to `to`, in the order that the jobs are to be done, and advances `progress`
 // as if they were.
 pub fn plan(recipe: Recipe, edit progress: Progress, from: Age, to: Age) -> List<Slot> {
@@ -274,6 +377,7 @@ pub fn plan(recipe: Recipe, edit progress: Progress, from: Age, to: Age) -> List
   claim progress == after(recipe, old progress, result)
   claim if is_in_order(recipe.stages) { has_only_due_jobs(recipe, old progress, result) }
   claim if is_in_order(recipe.stages) { is_prompt(recipe, old progress, from, to, result) }
+  claim if is_in_order(recipe.stages) { leaves_nothing_out(recipe, old progress, from, to, result) }
   claim progress.mandatory_done >= (old progress).mandatory_done
   claim every slot in result {
     if slot.job.is_mandatory() { owes_turn(recipe, old progress, slot.age) }
@@ -301,6 +405,11 @@ pub fn plan(recipe: Recipe, edit progress: Progress, from: Age, to: Age) -> List
     }
 
     invariant progress == after(recipe, old progress, slots)
+    invariant every slot in slots { slot.age <= age }
+    invariant if is_in_order(recipe.stages) {
+      leaves_nothing_out(recipe, old progress, from, age - 1, slots)
+    }
+
     invariant if is_in_order(recipe.stages) { has_only_due_jobs(recipe, old progress, slots) }
     invariant every job: Job {
       every day in from..=to {
@@ -330,6 +439,7 @@ pub fn plan(recipe: Recipe, edit progress: Progress, from: Age, to: Age) -> List
       slots.push(Slot { job, age })
       progress.note(recipe, job.task(), age)
     } else {
+      prove slots.filter(slot => slot.age <= age) == slots
       age += 1
     }
   }
@@ -354,7 +464,28 @@ pub spec fn has_mandatory_turn(agenda: Agenda) -> Bool {
     or agenda.waiting.any(each => is_mandatory_turn(each.job))
 }
 
-// Whether each job on the agenda is one that the recipe asks for, and each one to do is due.
+// Whether the agenda has each task that's due, and its work leaves nothing that should have been
+// done.
+pub spec fn lists_all_that_is_due(
+  recipe: Recipe,
+  progress: Progress,
+  agenda: Agenda,
+  age: Age,
+) -> Bool {
+  is_day_done(recipe, after(recipe, progress, agenda.to_do), age) and every job: Job {
+    if is_asked_for(recipe, progress, job, age) and job.due <= age {
+      lists_task(agenda, job.task())
+    }
+  }
+}
+
+spec fn lists_task(agenda: Agenda, task: Task) -> Bool {
+  agenda.to_do.any(slot => slot.job.task() == task)
+    or agenda.waiting.any(each => each.job.task() == task)
+}
+
+// Whether each job on the agenda is one that the recipe asks for, and is due. But a mandatory turn
+// may wait for its due date.
 pub spec fn lists_only_asked_for(
   recipe: Recipe,
   progress: Progress,
@@ -363,7 +494,11 @@ pub spec fn lists_only_asked_for(
 ) -> Bool {
   (every slot in agenda.to_do {
     slot.job.due <= age and is_asked_for(recipe, progress, slot.job, age)
-  }) and every each in agenda.waiting { is_asked_for(recipe, progress, each.job, age) }
+  })
+    and every each in agenda.waiting {
+      is_asked_for(recipe, progress, each.job, age)
+        and (each.job.due <= age or each.job.is_mandatory())
+    }
 }
 
 fn gap_between(recipe: Recipe, first: Task, then: Task) -> Gap {
@@ -392,6 +527,7 @@ pub fn agenda(recipe: Recipe, edit progress: Progress, age: Age) -> Agenda {
   claim progress == after(recipe, old progress, result.to_do)
   claim if is_in_order(recipe.stages) { lists_only_asked_for(recipe, old progress, result, age) }
   claim if is_in_order(recipe.stages) { is_prompt(recipe, old progress, age, age, result.to_do) }
+  claim if is_in_order(recipe.stages) { lists_all_that_is_due(recipe, old progress, result, age) }
   claim has_mandatory_turn(result) == owes_turn(recipe, old progress, age)
 
   to_do = plan(recipe, edit progress, age, age)
@@ -399,10 +535,25 @@ pub fn agenda(recipe: Recipe, edit progress: Progress, age: Age) -> Agenda {
     agree_on(slot.job.task(), old progress, after(recipe, old progress, to_do[..at]))
   }
 
+  prove to_do.filter(slot => slot.age <= age) == to_do
+  prove if is_in_order(recipe.stages) { is_day_done(recipe, progress, age) }
   var waiting = List<Waiting>()
   for at, task in Task.all {
+    invariant every job: Job {
+      if is_in_order(recipe.stages)
+          and Int(job.task()) < at
+          and is_asked_for(recipe, old progress, job, age)
+          and job.due <= age {
+        to_do.any(slot => slot.job.task() == job.task())
+          or waiting.any(each => each.job.task() == job.task())
+      }
+    }
+
     invariant if is_in_order(recipe.stages) {
-      every each in waiting { is_asked_for(recipe, old progress, each.job, age) }
+      every each in waiting {
+        is_asked_for(recipe, old progress, each.job, age)
+          and (each.job.due <= age or each.job.is_mandatory())
+      }
     }
 
     invariant waiting.any(each => is_mandatory_turn(each.job))
@@ -412,6 +563,12 @@ pub fn agenda(recipe: Recipe, edit progress: Progress, age: Age) -> Agenda {
 
     if to_do.any(slot => slot.job.task() == task) { continue }
     prove agree_on(task, old progress, progress)
+    prove every job: Job {
+      if job.task() == task and is_asked_for(recipe, old progress, job, age) {
+        is_asked_for(recipe, progress, job, age)
+      }
+    }
+
     job = next_job(recipe, progress, task, age) else continue
     if job.due <= age or (job.is_mandatory() and job.stage.from <= age) {
       waiting.push(Waiting { job, reason: reason_to_wait(recipe, progress, job, age) })

@@ -3,8 +3,8 @@ import time { Date }
 import ./clashes
 import ./jobs { Progress, mandatory_by, mandatory_grows, noted, owes_turn }
 import ./planner {
-  Agenda, Slot, far_enough, has_mandatory_turn, has_only_due_jobs, is_prompt, is_mandatory_turn,
-  lists_only_asked_for,
+  Agenda, Slot, far_enough, has_mandatory_turn, has_only_due_jobs, is_prompt, leaves_nothing_out,
+  lists_all_that_is_due, is_mandatory_turn, lists_only_asked_for,
 }
 import ./recipes { Gap, Recipe, Task, calendar_days, is_in_order }
 
@@ -269,6 +269,11 @@ pub fn Wheel.agenda(self, date: Date) -> Agenda {
   // Each job's due date is counted from when its task was really done.
   claim lists_only_asked_for(@recipe, standing(self, date), result, @age_on(date))
 
+  // All that's due is listed, and only a gap keeps it off the to-do list.
+  claim if @age_on(date) >= 0 {
+    lists_all_that_is_due(@recipe, standing(self, date), result, @age_on(date))
+  }
+
   // A wheel that's had fewer turns than were mandatory by now always has one on its agenda.
   claim if @age_on(date) >= 0
       and @history.count(work => work.task == :turn) < mandatory_by(@recipe.stages, @age_on(date)) {
@@ -302,6 +307,9 @@ pub fn Wheel.plan(self, from: Date, to: Date) -> List<Slot> {
 
   // Each job's due date is counted from when its task was really done, or was last planned.
   claim has_only_due_jobs(@recipe, standing(self, from), result)
+
+  // On each of its days, only a gap keeps a job that's due out of the plan.
+  claim leaves_nothing_out(@recipe, standing(self, from), @age_on(from), @age_on(to), result)
 
   // A turn that's owed is planned for the first day that its due date and the recorded work allow.
   claim is_prompt(@recipe, standing(self, from), @age_on(from), @age_on(to), result)

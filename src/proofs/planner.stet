@@ -1,0 +1,166 @@
+// Why the best of the six orders keeps no job waiting without a reason.
+part of planner
+
+// A line-up that costs no more than one that has a mandatory turn on its earliest day has it there
+// too.
+proof fn puts_turn_soonest(
+  recipe: Recipe,
+  progress: Progress,
+  age: Age,
+  turn_first: List<Slot>,
+  best: List<Slot>,
+) {
+  require is_line_up(recipe, progress, age, Task.all, turn_first)
+  require is_line_up(recipe, progress, age, Task.all, best)
+  require every slot in turn_first {
+    if slot.job.task() == :turn { slot.age == earliest(recipe, progress, slot.job, age) }
+  }
+
+  claim if next_job(recipe, progress, :turn, age) is some(job)
+      and job.is_mandatory()
+      and cost(best).0 <= cost(turn_first).0 {
+    best.has(Slot { job, age: earliest(recipe, progress, job, age) })
+  }
+}
+
+spec fn is_order(order: [Task]) -> Bool {
+  order.size == 3 and order[0] != order[1] and order[0] != order[2] and order[1] != order[2]
+}
+
+// The first day for `then` that's far enough from a job of `first` on `day`, if `first` has a job.
+spec fn behind(
+  recipe: Recipe,
+  progress: Progress,
+  age: Age,
+  first: Task,
+  day: Int,
+  then: Task,
+) -> Int {
+  if next_job(recipe, progress, first, age) is none { 0 } else { day + recipe.gap(first, then) }
+}
+
+// The day that `line_up` gives a task's job in this order.
+spec fn day_in(recipe: Recipe, progress: Progress, age: Age, order: [Task], task: Task) -> Int {
+  [a, b, c] = order else return 0
+  day_a = first_chance(recipe, progress, a, age) else 0
+  day_b =
+    max(first_chance(recipe, progress, b, age) else 0, behind(recipe, progress, age, a, day_a, b))
+  day_c = max(
+    first_chance(recipe, progress, c, age) else 0,
+    max(behind(recipe, progress, age, a, day_a, c), behind(recipe, progress, age, b, day_b, c)),
+  )
+
+  if task == a { day_a } else if task == b { day_b } else { day_c }
+}
+
+// Whether `day` is the first, from `from` on, that's far enough behind each of the slots for
+// `task`.
+spec fn is_first_day_behind(
+  recipe: Recipe,
+  slots: [Slot],
+  task: Task,
+  from: Int,
+  day: Int,
+) -> Bool {
+  day >= from
+    and (every slot in slots { day >= slot.age + recipe.gap(slot.job.task(), task) })
+    and (day == from or any slot in slots { day == slot.age + recipe.gap(slot.job.task(), task) })
+}
+
+proof fn lands_on_its_day(
+  recipe: Recipe,
+  progress: Progress,
+  age: Age,
+  order: [Task],
+  at: Int,
+  slots: [Slot],
+  day: Int,
+) {
+  require 0 <= at < order.size
+  require is_line_up(recipe, progress, age, order[..at], slots)
+  require every slot in slots { order[..at].has(slot.job.task()) }
+  require first_chance(recipe, progress, order[at], age) is some(from)
+    and is_first_day_behind(recipe, slots, order[at], from, day)
+  claim if is_order(order)
+      and (every slot in slots {
+        slot.age == day_in(recipe, progress, age, order, slot.job.task())
+      }) {
+    day == day_in(recipe, progress, age, order, order[at])
+  } by {
+    cases at
+  }
+}
+
+spec fn delay_in(recipe: Recipe, progress: Progress, age: Age, order: [Task], task: Task) -> Int {
+  job = next_job(recipe, progress, task, age) else return 0
+  day_in(recipe, progress, age, order, task) - job.due
+}
+
+spec fn total_delay_in(recipe: Recipe, progress: Progress, age: Age, order: [Task]) -> Int {
+  delay_in(recipe, progress, age, order, :turn)
+    + delay_in(recipe, progress, age, order, :brush)
+    + delay_in(recipe, progress, age, order, :wash)
+}
+
+// Whether the slots are what `line_up` gives for this order.
+spec fn is_in_this_order(
+  recipe: Recipe,
+  progress: Progress,
+  age: Age,
+  order: [Task],
+  slots: [Slot],
+) -> Bool {
+  is_line_up(recipe, progress, age, Task.all, slots)
+    and (every slot in slots {
+      slot.age == day_in(recipe, progress, age, order, slot.job.task())
+    })
+    and slots.sum(slot => slot.age - slot.job.due) == total_delay_in(recipe, progress, age, order)
+}
+
+// Whether `better` puts no job later than `order` does, and some job sooner.
+spec fn improves_on(
+  recipe: Recipe,
+  progress: Progress,
+  age: Age,
+  better: [Task],
+  order: [Task],
+) -> Bool {
+  (every task: Task {
+    delay_in(recipe, progress, age, better, task) <= delay_in(recipe, progress, age, order, task)
+  })
+    and total_delay_in(recipe, progress, age, better) < total_delay_in(recipe, progress, age, order)
+}
+
+proof fn costs_less(
+  recipe: Recipe,
+  progress: Progress,
+  age: Age,
+  better: [Task],
+  order: [Task],
+  better_slots: List<Slot>,
+  slots: List<Slot>,
+) {
+  require is_in_this_order(recipe, progress, age, better, better_slots)
+  require is_in_this_order(recipe, progress, age, order, slots)
+  claim if improves_on(recipe, progress, age, better, order) { cost(better_slots) < cost(slots) }
+}
+
+// If an order starts nothing today, moving a job that's ready to the front improves on it, unless
+// that job is in the way of one before it.
+proof fn waits_for_a_reason(recipe: Recipe, progress: Progress, age: Age, order: [Task]) {
+  require is_order(order)
+  require every other in orders { not improves_on(recipe, progress, age, other, order) }
+  require every task: Task {
+    next_job(recipe, progress, task, age) is none
+      or day_in(recipe, progress, age, order, task) > age
+  }
+
+  claim every task: Task {
+    if first_chance(recipe, progress, task, age) == age {
+      may_give_way(recipe, progress, task, age)
+    }
+  }
+
+  prove not improves_on(recipe, progress, age, [order[1], order[0], order[2]], order)
+  prove not improves_on(recipe, progress, age, [order[2], order[0], order[1]], order)
+}
