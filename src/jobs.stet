@@ -145,15 +145,19 @@ pub spec fn is_oldest_owed(recipe: Recipe, progress: Progress, job: Job) -> Bool
     and mandatory_by(recipe.stages, job.stage.from - 1) + number == progress.mandatory_done + 1
 }
 
-// A job is due one interval after its task was really done, but not before its stage. Only a
-// mandatory turn can miss its stage, and it's then due as soon as the stage is over.
-pub spec fn is_replanned(recipe: Recipe, progress: Progress, job: Job) -> Bool {
-  stage = job.stage
-  usual = match progress.last(stage.task) {
+// One interval after the stage's task was really done, but not before the stage.
+pub spec fn usual_due(progress: Progress, stage: Stage) -> Int {
+  match progress.last(stage.task) {
     some(last) => max(stage.from, last + stage.interval)
     none => stage.from
   }
+}
 
+// A job is due on its usual day. Only a mandatory turn can miss its stage, and it's then due as
+// soon as the stage is over.
+pub spec fn is_replanned(recipe: Recipe, progress: Progress, job: Job) -> Bool {
+  stage = job.stage
+  usual = usual_due(progress, stage)
   recipe.stages.has(stage)
     and if usual <= stage.to {
       job.due == usual
@@ -162,21 +166,50 @@ pub spec fn is_replanned(recipe: Recipe, progress: Progress, job: Job) -> Bool {
     }
 }
 
-// Whether the recipe asks for this job, as things stand at `age`. While a turn is owed, the only
-// turn that it asks for is the oldest. Any other job is optional, and lasts as long as its stage or
-// its leeway.
+// Whether the stage has an optional job left at `age`. One lasts as long as its stage or its
+// leeway.
+pub spec fn is_open(progress: Progress, stage: Stage, age: Int) -> Bool {
+  due = usual_due(progress, stage)
+  due <= stage.to and age <= max(stage.to, due + stage.leeway)
+}
+
+// Whether this is the one job of its task that the recipe asks for, as things stand at `age`.
+// That's the oldest turn that's owed, or else the optional job of the first stage that's open.
 pub spec fn is_asked_for(recipe: Recipe, progress: Progress, job: Job, age: Int) -> Bool {
   is_replanned(recipe, progress, job)
+    and job.stage.from <= age
     and if job.task() == :turn and owes_turn(recipe, progress, age) {
-      job.stage.from <= age and is_oldest_owed(recipe, progress, job)
+      is_oldest_owed(recipe, progress, job)
     } else {
-      not job.is_mandatory() and age <= max(job.stage.to, job.due + job.stage.leeway)
+      not job.is_mandatory()
+        and is_open(progress, job.stage, age)
+        and every stage in recipe.stages {
+          if stage.task == job.task() and stage.from < job.stage.from {
+            not is_open(progress, stage, age)
+          }
+        }
     }
 }
 
 // Whether this is the mandatory turn that's owed at `age`.
 pub spec fn is_owed(recipe: Recipe, progress: Progress, job: Job, age: Int) -> Bool {
   job.is_mandatory() and is_asked_for(recipe, progress, job, age)
+}
+
+proof fn one_is_oldest(recipe: Recipe, progress: Progress, a: Job, b: Job) {
+  about is_oldest_owed(recipe, progress, a), is_oldest_owed(recipe, progress, b)
+  claim if is_in_order(recipe.stages)
+      and recipe.stages.has(a.stage)
+      and recipe.stages.has(b.stage)
+      and is_oldest_owed(recipe, progress, a)
+      and is_oldest_owed(recipe, progress, b) {
+    a.stage == b.stage
+  }
+
+  if recipe.stages.has(a.stage) and recipe.stages.has(b.stage) {
+    counts_stage(recipe.stages, a.stage, b.stage.from - 1)
+    counts_stage(recipe.stages, b.stage, a.stage.from - 1)
+  }
 }
 
 // The turn that's owed stays the same one, until a turn is done.
@@ -192,11 +225,6 @@ pub proof fn stays_owed(
   require agree_on(:turn, was, now) and age <= later
   claim is_owed(recipe, now, job, later)
   claim next_job(recipe, now, :turn, later) == job
-
-  if next_job(recipe, now, :turn, later) is some(next) {
-    counts_stage(recipe.stages, job.stage, next.stage.from - 1)
-    counts_stage(recipe.stages, next.stage, job.stage.from - 1)
-  }
 }
 
 proof fn counts_stage(stages: [Stage], stage: Stage, age: Int) {
@@ -224,13 +252,12 @@ pub fn next_job(recipe: Recipe, progress: Progress, task: Task, age: Age) -> Job
 
   claim if result is some(job) and job.is_mandatory() { task == :turn }
 
-  // No job that the recipe asks for is passed over for a later one, or for none.
+  // No job that the recipe asks for is passed over.
   claim every asked: Job {
     if is_in_order(recipe.stages)
         and asked.task() == task
-        and not asked.is_mandatory()
         and is_asked_for(recipe, progress, asked, age) {
-      result is some(job) and job.due <= asked.due
+      result == asked
     }
   }
 

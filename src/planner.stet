@@ -464,7 +464,7 @@ pub spec fn has_mandatory_turn(agenda: Agenda) -> Bool {
     or agenda.waiting.any(each => is_mandatory_turn(each.job))
 }
 
-// Whether the agenda has each task that's due, and its work leaves nothing that should have been
+// Whether the agenda has each job that's due, and its work leaves nothing that should have been
 // done.
 pub spec fn lists_all_that_is_due(
   recipe: Recipe,
@@ -474,14 +474,9 @@ pub spec fn lists_all_that_is_due(
 ) -> Bool {
   is_day_done(recipe, after(recipe, progress, agenda.to_do), age) and every job: Job {
     if is_asked_for(recipe, progress, job, age) and job.due <= age {
-      lists_task(agenda, job.task())
+      agenda.to_do.any(slot => slot.job == job) or agenda.waiting.any(each => each.job == job)
     }
   }
-}
-
-spec fn lists_task(agenda: Agenda, task: Task) -> Bool {
-  agenda.to_do.any(slot => slot.job.task() == task)
-    or agenda.waiting.any(each => each.job.task() == task)
 }
 
 // Whether each job on the agenda is one that the recipe asks for, and is due. But a mandatory turn
@@ -535,6 +530,12 @@ pub fn agenda(recipe: Recipe, edit progress: Progress, age: Age) -> Agenda {
     agree_on(slot.job.task(), old progress, after(recipe, old progress, to_do[..at]))
   }
 
+  prove if is_in_order(recipe.stages) {
+    every slot in to_do {
+      next_job(recipe, old progress, slot.job.task(), age) == slot.job
+    }
+  }
+
   prove to_do.filter(slot => slot.age <= age) == to_do
   prove if is_in_order(recipe.stages) { is_day_done(recipe, progress, age) }
   var waiting = List<Waiting>()
@@ -544,8 +545,7 @@ pub fn agenda(recipe: Recipe, edit progress: Progress, age: Age) -> Agenda {
           and Int(job.task()) < at
           and is_asked_for(recipe, old progress, job, age)
           and job.due <= age {
-        to_do.any(slot => slot.job.task() == job.task())
-          or waiting.any(each => each.job.task() == job.task())
+        to_do.any(slot => slot.job == job) or waiting.any(each => each.job == job)
       }
     }
 
