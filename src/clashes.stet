@@ -1,7 +1,7 @@
 // Finds out whether a recipe can be followed, by rehearsing it with all work done on time.
-import ./jobs { Job, Progress, next_job }
-import ./planner
-import ./recipes { Gap, Recipe, Stage, calendar_days, is_in_order }
+import ./jobs { Job, Progress, is_asked_for, is_late, next_job }
+import ./planner { rehearsed }
+import ./recipes { Age, Gap, Recipe, Stage, Task, calendar_days, is_in_order }
 
 pub type Clash =
   | overlap(Stage, Stage)  // Two stages of one task share an age, or are out of order.
@@ -45,17 +45,60 @@ pub fn find_overlap(stages: [Stage]) -> Clash? {
   none
 }
 
+// Whether no job that's still to be done at the end of a day will be late on the next.
+spec fn leaves_none_late(recipe: Recipe, progress: Progress, age: Age) -> Bool {
+  every job: Job {
+    if is_asked_for(recipe, progress, job, age) { not is_late(job, age + 1) }
+  }
+}
+
+// Whether someone who does all that the planner asks for, on its day, never runs out of time for a
+// job.
+pub spec fn can_be_followed_on_time(recipe: Recipe) -> Bool {
+  is_in_order(recipe.stages)
+    and every age: Age { leaves_none_late(recipe, rehearsed(recipe, age + 1), age) }
+}
+
+// Whether every stage is over, and no job is left.
+spec fn is_finished(recipe: Recipe, progress: Progress, age: Age) -> Bool {
+  (every stage in recipe.stages { stage.to <= age })
+    and every task: Task { next_job(recipe, progress, task, age) is none }
+}
+
+proof fn stays_finished(recipe: Recipe, age: Age, later: Age) {
+  require is_in_order(recipe.stages)
+    and age <= later
+    and is_finished(recipe, rehearsed(recipe, age + 1), age)
+  decreases later
+  claim is_finished(recipe, rehearsed(recipe, later + 1), later)
+
+  if age < later {
+    stays_finished(recipe, age, later - 1)
+    prove next_job(recipe, rehearsed(recipe, later), :turn, later - 1) is none
+    prove jobs.mandatory_by(recipe.stages, later) == jobs.mandatory_by(recipe.stages, later - 1)
+    prove is_finished(recipe, rehearsed(recipe, later), later)
+    prove rehearsed(recipe, later + 1) == rehearsed(recipe, later)
+  }
+}
+
 // Returns the first clash, or none if the plan that's made for a new wheel meets every demand.
 pub fn find_clash(recipe: Recipe) -> Clash? {
-  claim if result is none { is_in_order(recipe.stages) }
+  claim (result is none) == can_be_followed_on_time(recipe)
 
   if find_overlap(recipe.stages) is some(clash) { return clash }
 
   last_age = try recipe.stages.map(stage => stage.to).max()
   var progress = Progress {}
   for age in 0..=calendar_days {
+    invariant progress == rehearsed(recipe, age)
+    invariant every day: Age {
+      if day < age { leaves_none_late(recipe, rehearsed(recipe, day + 1), day) }
+    }
+
     waiting = planner.agenda(recipe, edit progress, age).waiting
     if next_job(recipe, progress, :turn, age) is some(job) and job.due > job.stage.to {
+      prove is_asked_for(recipe, progress, job, age)
+      prove not leaves_none_late(recipe, rehearsed(recipe, age + 1), age)
       return :no_room(job)
     }
 
@@ -63,12 +106,24 @@ pub fn find_clash(recipe: Recipe) -> Clash? {
       match each.reason {
         :not_due => {}
         :too_soon(gap) | :gives_way(gap) => if each.job.deadline() <= age {
+          prove is_asked_for(recipe, progress, each.job, age)
+          prove not leaves_none_late(recipe, rehearsed(recipe, age + 1), age)
           return :held_up(each.job, gap)
         }
       }
     }
 
-    if age >= last_age and waiting.is_empty() { break }
+    prove leaves_none_late(recipe, progress, age)
+    if age >= last_age and waiting.is_empty() {
+      prove is_finished(recipe, progress, age)
+      prove every later: Age {
+        if age <= later { is_finished(recipe, rehearsed(recipe, later + 1), later) }
+      } by {
+        stays_finished(recipe, age, later)
+      }
+
+      break
+    }
   }
 
   none

@@ -45,7 +45,7 @@ pub spec fn noted(recipe: Recipe, progress: Progress, task: Task, age: Int) -> P
   match task {
     :turn => {
       paid = if owes_turn(recipe, progress, age) { 1 } else { 0 }
-      mandatory_done = Size.of(progress.mandatory_done + paid) else return progress
+      mandatory_done = Size.of(progress.mandatory_done + paid) else progress.mandatory_done
       Progress { ..progress, last_turn: last, mandatory_done }
     }
     :brush => Progress { ..progress, last_brush: last }
@@ -85,6 +85,16 @@ pub fn Job.is_mandatory(self) -> Bool { @mandatory_number is not none }
 // its stage is over.
 pub fn Job.deadline(self) -> Int {
   if @is_mandatory() { min(@due, @stage.to) } else { @due + @stage.leeway }
+}
+
+// Whether it's too late to do the job at `age`. A mandatory turn has no leeway, and has to fall due
+// within its stage.
+pub spec fn is_late(job: Job, age: Int) -> Bool {
+  if job.is_mandatory() {
+    age > job.due or job.due > job.stage.to
+  } else {
+    age > job.due + job.stage.leeway
+  }
 }
 
 // Counting from the last real one is what replans a task after late work. It also means that missed
@@ -251,6 +261,10 @@ pub fn next_job(recipe: Recipe, progress: Progress, task: Task, age: Age) -> Job
   }
 
   claim if result is some(job) and job.is_mandatory() { task == :turn }
+
+  claim if result is none {
+    every stage in recipe.stages { stage.task != task or not is_open(progress, stage, age) }
+  }
 
   // No job that the recipe asks for is passed over.
   claim every asked: Job {

@@ -369,6 +369,28 @@ pub spec fn leaves_nothing_out(
   }
 }
 
+// Where a wheel stands on the morning of `age`, if all that the planner asked for was done on its
+// day.
+pub spec fn rehearsed(recipe: Recipe, age: Int) -> Progress {
+  decreases max(age, 0)
+
+  day_before = Age.of(age - 1) else return Progress {}
+  end_of_day(recipe, rehearsed(recipe, age - 1), day_before)
+}
+
+pub spec fn end_of_day(recipe: Recipe, progress: Progress, age: Age) -> Progress {
+  decreases tasks_left(progress, age)
+
+  job = job_to_do(recipe, progress, age) else return progress
+  end_of_day(recipe, noted(recipe, progress, job.task(), age), age)
+}
+
+spec fn tasks_left(progress: Progress, age: Age) -> Int {
+  (if progress.last_turn == age { 0 } else { 1 })
+    + (if progress.last_brush == age { 0 } else { 1 })
+    + (if progress.last_wash == age { 0 } else { 1 })
+}
+
 // Plans the ages `from` to `to`, in the order that the jobs are to be done, and advances `progress`
 // as if they were.
 pub fn plan(recipe: Recipe, edit progress: Progress, from: Age, to: Age) -> List<Slot> {
@@ -378,6 +400,14 @@ pub fn plan(recipe: Recipe, edit progress: Progress, from: Age, to: Age) -> List
   claim if is_in_order(recipe.stages) { has_only_due_jobs(recipe, old progress, result) }
   claim if is_in_order(recipe.stages) { is_prompt(recipe, old progress, from, to, result) }
   claim if is_in_order(recipe.stages) { leaves_nothing_out(recipe, old progress, from, to, result) }
+  claim if from <= to and old progress == rehearsed(recipe, from) {
+    progress == rehearsed(recipe, to + 1)
+  }
+
+  claim every slot in result {
+    progress.last(slot.job.task()) is some(last) and last >= slot.age
+  }
+
   claim progress.mandatory_done >= (old progress).mandatory_done
   claim every slot in result {
     if slot.job.is_mandatory() { owes_turn(recipe, old progress, slot.age) }
@@ -405,6 +435,14 @@ pub fn plan(recipe: Recipe, edit progress: Progress, from: Age, to: Age) -> List
     }
 
     invariant progress == after(recipe, old progress, slots)
+    invariant if old progress == rehearsed(recipe, from) {
+      if age <= to {
+        end_of_day(recipe, progress, age) == rehearsed(recipe, age + 1)
+      } else {
+        progress == rehearsed(recipe, age)
+      }
+    }
+
     invariant every slot in slots { slot.age <= age }
     invariant if is_in_order(recipe.stages) {
       leaves_nothing_out(recipe, old progress, from, age - 1, slots)
@@ -502,6 +540,8 @@ fn gap_between(recipe: Recipe, first: Task, then: Task) -> Gap {
 
 // Explains a job that's left when there's no more to do at `age`.
 fn reason_to_wait(recipe: Recipe, progress: Progress, job: Job, age: Age) -> Reason {
+  claim (result == :not_due) == (job.due > age)
+
   if job.due > age { return :not_due }
 
   task = job.task()
@@ -519,10 +559,25 @@ fn reason_to_wait(recipe: Recipe, progress: Progress, job: Job, age: Age) -> Rea
 pub fn agenda(recipe: Recipe, edit progress: Progress, age: Age) -> Agenda {
   claim keeps_gaps(recipe, old progress, result.to_do)
   claim every slot in result.to_do { slot.age == age }
+  claim every job: Job {
+    if is_in_order(recipe.stages)
+        and is_asked_for(recipe, progress, job, age)
+        and job.due <= min(age, job.stage.to) {
+      result.waiting.any(each => each.job == job)
+    }
+  }
+
   claim progress == after(recipe, old progress, result.to_do)
   claim if is_in_order(recipe.stages) { lists_only_asked_for(recipe, old progress, result, age) }
   claim if is_in_order(recipe.stages) { is_prompt(recipe, old progress, age, age, result.to_do) }
   claim if is_in_order(recipe.stages) { lists_all_that_is_due(recipe, old progress, result, age) }
+  claim if old progress == rehearsed(recipe, age) { progress == rehearsed(recipe, age + 1) }
+  claim every each in result.waiting {
+    next_job(recipe, progress, each.job.task(), age) == each.job
+      and each.job.stage.from <= age
+      and (each.reason == :not_due) == (each.job.due > age)
+  }
+
   claim has_mandatory_turn(result) == owes_turn(recipe, old progress, age)
 
   to_do = plan(recipe, edit progress, age, age)

@@ -72,6 +72,11 @@ pub Refusal is Shown {
 
 // Starts a wheel, or fails with the recipe's clash.
 pub fn Wheel.new(take recipe: Recipe, start: Date) -> Wheel {
+  claim succeeds == clashes.can_be_followed_on_time(old recipe)
+  claim if succeeds {
+    result.start == start and result.recipe == old recipe and result.history.is_empty()
+  }
+
   if clashes.find_clash(recipe) is some(clash) { fail clash }
   Wheel { start, recipe, history: [] }
 }
