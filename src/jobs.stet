@@ -266,6 +266,15 @@ pub fn next_job(recipe: Recipe, progress: Progress, task: Task, age: Age) -> Job
     every stage in recipe.stages { stage.task != task or not is_open(progress, stage, age) }
   }
 
+  claim every stage in recipe.stages {
+    if is_in_order(recipe.stages)
+        and stage.task == task
+        and stage.from <= age
+        and is_open(progress, stage, age) {
+      result is some(job) and job.stage.from <= age
+    }
+  }
+
   // No job that the recipe asks for is passed over.
   claim every asked: Job {
     if is_in_order(recipe.stages)

@@ -408,6 +408,12 @@ pub fn plan(recipe: Recipe, edit progress: Progress, from: Age, to: Age) -> List
     progress.last(slot.job.task()) is some(last) and last >= slot.age
   }
 
+  claim if is_in_order(recipe.stages) and old progress == rehearsed(recipe, from) {
+    every slot in result {
+      is_asked_for(recipe, rehearsed(recipe, slot.age), slot.job, slot.age)
+    }
+  }
+
   claim progress.mandatory_done >= (old progress).mandatory_done
   claim every slot in result {
     if slot.job.is_mandatory() { owes_turn(recipe, old progress, slot.age) }
@@ -440,6 +446,18 @@ pub fn plan(recipe: Recipe, edit progress: Progress, from: Age, to: Age) -> List
         end_of_day(recipe, progress, age) == rehearsed(recipe, age + 1)
       } else {
         progress == rehearsed(recipe, age)
+      }
+    }
+
+    invariant if old progress == rehearsed(recipe, from) {
+      every task: Task {
+        progress.last(task) == age or agree_on(task, rehearsed(recipe, age), progress)
+      }
+    }
+
+    invariant if is_in_order(recipe.stages) and old progress == rehearsed(recipe, from) {
+      every slot in slots {
+        is_asked_for(recipe, rehearsed(recipe, slot.age), slot.job, slot.age)
       }
     }
 

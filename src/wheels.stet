@@ -1,10 +1,12 @@
 // One wheel: its start date, its recipe and the work that was really done on it.
+part proofs/wheels
+
 import time { Date }
 import ./clashes
-import ./jobs { Progress, mandatory_by, mandatory_grows, noted, owes_turn }
+import ./jobs { Progress, is_late, mandatory_by, mandatory_grows, noted, owes_turn }
 import ./planner {
   Agenda, Slot, far_enough, has_mandatory_turn, has_only_due_jobs, is_prompt, leaves_nothing_out,
-  lists_all_that_is_due, is_mandatory_turn, lists_only_asked_for,
+  lists_all_that_is_due, is_mandatory_turn, lists_only_asked_for, rehearsed,
 }
 import ./recipes { Gap, Recipe, Task, calendar_days, is_in_order }
 
@@ -266,6 +268,19 @@ pub spec fn is_never_squeezed(wheel: Wheel, date: Date, slots: [Slot]) -> Bool {
   }
 }
 
+// Whether the recipe has no clash, and the wheel stands just where it would on the morning of
+// `date` if all its work had been done as planned.
+pub spec fn is_on_track(wheel: Wheel, date: Date) -> Bool {
+  clashes.can_be_followed_on_time(wheel.recipe)
+    and standing(wheel, date) == rehearsed(wheel.recipe, wheel.age_on(date))
+}
+
+// Whether no job to do is late, and each one that waits can still be done on time tomorrow.
+pub spec fn is_on_time(agenda: Agenda, age: Int) -> Bool {
+  (every slot in agenda.to_do { not is_late(slot.job, age) })
+    and every each in agenda.waiting { not is_late(each.job, age + 1) }
+}
+
 // Returns what's left to do on `date`, given only the work that's recorded up to then.
 pub fn Wheel.agenda(self, date: Date) -> Agenda {
   claim is_never_squeezed(self, date, result.to_do)
@@ -292,6 +307,15 @@ pub fn Wheel.agenda(self, date: Date) -> Agenda {
   // It only waits if it isn't due yet, or is inside a gap from work that's recorded.
   claim is_prompt(@recipe, standing(self, date), @age_on(date), @age_on(date), result.to_do)
 
+  // A wheel that has kept to its plan so far has no late job, and will be on track once these are
+  // done.
+  claim if is_on_track(self, date) and @age_on(date) >= 0 {
+    is_on_time(result, @age_on(date))
+      and planner.after(@recipe, standing(self, date), result.to_do)
+        == rehearsed(@recipe, @age_on(date) + 1)
+  }
+
+  proof clashes.is_never_behind(@recipe)
   age = @age_on(date)
   if age < 0 { return Agenda { to_do: [], waiting: [] } }
   var progress = @progress_on(date)
@@ -324,6 +348,12 @@ pub fn Wheel.plan(self, from: Date, to: Date) -> List<Slot> {
     result.any(slot => is_mandatory_turn(slot.job))
   }
 
+  // A wheel that has kept to its plan so far is never given a job late.
+  claim if is_on_track(self, from) {
+    every slot in result { not is_late(slot.job, slot.age) }
+  }
+
+  proof clashes.is_never_behind(@recipe)
   if @age_on(to) < 0 { return [] }
   var progress = @progress_on(from)
   prove if is_short_of_turns(self, from) and outlasts_waits(@recipe, @age_on(to) - @age_on(from)) {

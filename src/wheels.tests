@@ -213,3 +213,14 @@ test "following a plan leaves the rest of it as it was, and pays off every manda
 
   expect owed(wheel, end_age).is_empty()
 }
+
+test "a recipe that's accepted and followed has each stage's mandatory turns inside it" (
+  shape: Shape,
+) {
+  recipe = shape.recipe()
+  _ = Wheel(recipe, march(1)) catch _ { return }
+  turns = ages_done(aged(shape, List.filled(60, Habit.follow)), :turn)
+  for stage in recipe.stages {
+    expect turns.count(age => stage.from <= age <= stage.to) >= stage.mandatory
+  }
+}

@@ -1,0 +1,58 @@
+// What a whole life of a wheel comes to, when its agenda is followed.
+part of wheels
+
+// A wheel that's accepted, and has each day's to-do list recorded on that day, is never late. This
+// is only here to be proved.
+pub fn follow_on_time(recipe: Recipe, start: Date, end: Date) -> ProofOnly<Bool> {
+  claim succeeds and result
+
+  var wheel = Wheel(recipe, start) catch _ { return proof_only(true) }
+  spec var was_never_late = true
+  for age in 0..wheel.age_on(end) + 1 {
+    invariant wheel.start == start and wheel.recipe == recipe and was_never_late
+    invariant every work in wheel.history { wheel.age_on(work.date) < age }
+    invariant every date: Date {
+      if wheel.age_on(date) >= age - 1 { standing(wheel, date) == rehearsed(recipe, age) }
+    }
+
+    date = wheel.date_at(age)
+    agenda = wheel.agenda(date)
+    spec was_never_late = was_never_late and is_on_time(agenda, age)
+    record_all(edit wheel, date, agenda.to_do)
+  }
+
+  proof_only(was_never_late)
+}
+
+fn record_all(edit wheel: Wheel, date: Date, slots: [Slot]) {
+  proved require every work in wheel.history { wheel.age_on(work.date) < wheel.age_on(date) }
+  proved require wheel.age_on(date) >= 0 and every slot in slots { slot.age == wheel.age_on(date) }
+  proved require is_never_squeezed(wheel, date, slots)
+  claim succeeds and wheel.start == old wheel.start and wheel.recipe == old wheel.recipe
+  claim every work in wheel.history { wheel.age_on(work.date) <= wheel.age_on(date) }
+  claim every later: Date {
+    if wheel.age_on(later) >= wheel.age_on(date) {
+      standing(wheel, later) == planner.after(wheel.recipe, standing(old wheel, later), slots)
+    }
+  }
+
+  for at, slot in slots {
+    invariant wheel.start == old wheel.start and wheel.recipe == old wheel.recipe
+    invariant every work in wheel.history {
+      wheel.age_on(work.date) < wheel.age_on(date)
+        or (work.date == date and slots[..at].any(done => done.job.task() == work.task))
+    }
+
+    invariant every later: Date {
+      if wheel.age_on(later) >= wheel.age_on(date) {
+        standing(wheel, later)
+          == planner.after(wheel.recipe, standing(old wheel, later), slots[..at])
+      }
+    }
+
+    spec before = wheel
+    work = Work { task: slot.job.task(), date }
+    wheel.record(work)
+    prove wheel.history == before.history + [work]
+  }
+}
