@@ -128,7 +128,7 @@ pub fn find_clash(recipe: Recipe) -> Clash? {
   last_age = try recipe.stages.map(stage => stage.to).max()
   var progress = Progress {}
   for age in 0..=calendar_days {
-    invariant progress == rehearsed(recipe, age)
+    invariant progress == rehearsed(recipe, age) and progress.mandatory_done <= age
     invariant every day: Age {
       if day < age { leaves_none_late(recipe, rehearsed(recipe, day + 1), day) }
     }

@@ -8,7 +8,7 @@ import ./jobs {
   Job, Progress, agree_on, is_asked_for, is_owed, is_replanned, stays_owed, next_job, noted,
   owes_turn,
 }
-import ./recipes { Age, Gap, Recipe, Task, is_in_order }
+import ./recipes { Age, Gap, Recipe, Task, calendar_days, is_in_order }
 
 pub data Slot { job: Job, age: Int }
 
@@ -108,12 +108,13 @@ spec fn is_line_up(
   tasks: [Task],
   slots: [Slot],
 ) -> Bool {
-  (every task in tasks {
-    next_job(recipe, progress, task, age) is none or slots.any(slot => slot.job.task() == task)
-  })
+  slots.size <= tasks.size
+    and (every task in tasks {
+      next_job(recipe, progress, task, age) is none or slots.any(slot => slot.job.task() == task)
+    })
     and every at, slot in slots {
       next_job(recipe, progress, slot.job.task(), age) == slot.job
-        and slot.age >= earliest(recipe, progress, slot.job, age)
+        and earliest(recipe, progress, slot.job, age) <= slot.age <= (at + 2) * calendar_days
         and every earlier in slots[..at] {
           slot.age >= earlier.age + recipe.gap(earlier.job.task(), slot.job.task())
         }
@@ -121,7 +122,7 @@ spec fn is_line_up(
 }
 
 // Puts each task's next job on the first day from `age` that's possible in this order.
-fn line_up(recipe: Recipe, progress: Progress, age: Age, order: [Task]) -> List<Slot> {
+fn line_up(recipe: Recipe, progress: Progress, age: Age, order: [Task; 3]) -> List<Slot> {
   claim every slot in result {
     may_do(recipe, progress, slot.job, slot.age) and pays_debt(recipe, progress, slot.job, age)
   }
@@ -172,6 +173,8 @@ fn line_up(recipe: Recipe, progress: Progress, age: Age, order: [Task]) -> List<
 // Lower is better. A mandatory turn never waits for optional work. Next comes the job that's
 // furthest past its deadline, so that frequent tasks can't keep a rare one waiting for ever.
 fn cost(slots: [Slot]) -> (Int, Int, Int) {
+  proved require slots.size <= 3
+    and every slot in slots { 0 <= slot.job.due <= slot.age <= 4 * calendar_days }
   claim if slots.last_where(slot => slot.job.is_mandatory()) is some(slot) {
     result.0 == slot.age
   } else {
@@ -183,7 +186,9 @@ fn cost(slots: [Slot]) -> (Int, Int, Int) {
   claim result.2 == slots.sum(slot => slot.age - slot.job.due)
 
   var mandatory_age = 0, worst_overrun = 0, total_delay = 0
-  for slot in slots {
+  for at, slot in slots {
+    invariant 0 <= total_delay <= at * 4 * calendar_days
+
     if slot.job.is_mandatory() { mandatory_age = slot.age }
     worst_overrun = max(worst_overrun, slot.age - slot.job.deadline())
     total_delay += slot.age - slot.job.due
@@ -258,6 +263,8 @@ pub spec fn is_day_done(recipe: Recipe, progress: Progress, age: Age) -> Bool {
 
 // Returns the job to do next at `age`, or none if there's no more to do that day.
 fn job_to_do(recipe: Recipe, progress: Progress, age: Age) -> Job? {
+  claim never panics
+  claim terminates
   claim if result is some(job) {
     may_do(recipe, progress, job, age) and pays_debt(recipe, progress, job, age)
   }
@@ -385,7 +392,7 @@ pub spec fn end_of_day(recipe: Recipe, progress: Progress, age: Age) -> Progress
   end_of_day(recipe, noted(recipe, progress, job.task(), age), age)
 }
 
-spec fn tasks_left(progress: Progress, age: Age) -> Int {
+spec fn tasks_left(progress: Progress, age: Int) -> Int {
   (if progress.last_turn == age { 0 } else { 1 })
     + (if progress.last_brush == age { 0 } else { 1 })
     + (if progress.last_wash == age { 0 } else { 1 })
@@ -394,6 +401,8 @@ spec fn tasks_left(progress: Progress, age: Age) -> Int {
 // Plans the ages `from` to `to`, in the order that the jobs are to be done, and advances `progress`
 // as if they were.
 pub fn plan(recipe: Recipe, edit progress: Progress, from: Age, to: Age) -> List<Slot> {
+  proved require progress.mandatory_done <= 1 << 48  // No history is longer.
+  claim never panics
   claim keeps_gaps(recipe, old progress, result)
   claim every slot in result { from <= slot.age <= to and slot.age >= slot.job.due }
   claim progress == after(recipe, old progress, result)
@@ -414,6 +423,7 @@ pub fn plan(recipe: Recipe, edit progress: Progress, from: Age, to: Age) -> List
     }
   }
 
+  claim progress.mandatory_done <= (old progress).mandatory_done + max(to - from + 1, 0)
   claim progress.mandatory_done >= (old progress).mandatory_done
   claim every slot in result {
     if slot.job.is_mandatory() { owes_turn(recipe, old progress, slot.age) }
@@ -427,6 +437,13 @@ pub fn plan(recipe: Recipe, edit progress: Progress, from: Age, to: Age) -> List
 
   var slots = List<Slot>(), age: Int = from
   while age <= to {
+    decreases (to - age, tasks_left(progress, age))
+    invariant progress.mandatory_done
+      <= (old progress).mandatory_done
+        + age
+        - from
+        + if age <= to and progress.last_turn == age { 1 } else { 0 }
+
     // `progress` is at least as recent as all earlier work, so a job that's clear of it keeps every
     // gap.
     invariant keeps_gaps(recipe, old progress, slots)
@@ -575,6 +592,9 @@ fn reason_to_wait(recipe: Recipe, progress: Progress, job: Job, age: Age) -> Rea
 
 // Returns the agenda at `age`, and advances `progress` as if its work was done.
 pub fn agenda(recipe: Recipe, edit progress: Progress, age: Age) -> Agenda {
+  proved require progress.mandatory_done <= 1 << 48  // No history is longer.
+  claim never panics except [reason_to_wait]
+  claim progress.mandatory_done <= (old progress).mandatory_done + 1
   claim keeps_gaps(recipe, old progress, result.to_do)
   claim every slot in result.to_do { slot.age == age }
   claim every job: Job {

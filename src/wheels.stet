@@ -185,6 +185,8 @@ spec fn replay(recipe: Recipe, start: Date, history: [Work], date: Date) -> Prog
 // Sums up the work that had been done by the end of `date`.
 fn Wheel.progress_on(self, date: Date) -> Progress {
   claim result == standing(self, date)
+  claim never panics
+  claim result.mandatory_done <= @history.size
   claim sums_up(self, @history, date, result)
   claim owes_turn(@recipe, result, @age_on(date)) == is_short_of_turns(self, date)
 
@@ -195,6 +197,7 @@ fn Wheel.progress_on(self, date: Date) -> Progress {
   spec var behind_since = 0
   for at, work in @history {
     invariant progress == replay(@recipe, @start, @history[..at], date)
+    invariant progress.mandatory_done <= at
     invariant every since in 0..=calendar_days + 1 {
       progress.mandatory_done <= most_paid(self, @history[..at], since, age)
     }
@@ -283,6 +286,8 @@ pub spec fn is_on_time(agenda: Agenda, age: Int) -> Bool {
 
 // Returns what's left to do on `date`, given only the work that's recorded up to then.
 pub fn Wheel.agenda(self, date: Date) -> Agenda {
+  claim never panics except [planner.reason_to_wait]
+  claim terminates
   claim is_never_squeezed(self, date, result.to_do)
   claim every slot in result.to_do { slot.age == @age_on(date) }
 
@@ -331,6 +336,8 @@ pub spec fn outlasts_waits(recipe: Recipe, days: Int) -> Bool {
 // Plans the days `from` to `to`, given the work that's recorded up to `from`, and supposing that
 // each job is then done on its day.
 pub fn Wheel.plan(self, from: Date, to: Date) -> List<Slot> {
+  claim never panics
+  claim terminates
   claim is_never_squeezed(self, from, result)
   claim every slot in result { @age_on(from) <= slot.age <= @age_on(to) }
 

@@ -143,6 +143,15 @@ proof fn costs_less(
   require is_in_this_order(recipe, progress, age, better, better_slots)
   require is_in_this_order(recipe, progress, age, order, slots)
   claim if improves_on(recipe, progress, age, better, order) { cost(better_slots) < cost(slots) }
+
+  if improves_on(recipe, progress, age, better, order) {
+    prove every slot in better_slots {
+      any other in slots { other.job == slot.job and slot.age <= other.age }
+    }
+
+    prove cost(better_slots).0 <= cost(slots).0
+    prove cost(better_slots).1 <= cost(slots).1
+  }
 }
 
 // If an order starts nothing today, moving a job that's ready to the front improves on it, unless
