@@ -1,4 +1,6 @@
 // Finds out whether a recipe can be followed, by rehearsing it with all work done on time.
+part proofs/clashes
+
 import ./jobs { Job, Progress, is_asked_for, is_late, next_job }
 import ./planner { rehearsed }
 import ./recipes { Age, Gap, Recipe, Stage, Task, calendar_days, is_in_order }
@@ -57,66 +59,6 @@ spec fn leaves_none_late(recipe: Recipe, progress: Progress, age: Age) -> Bool {
 pub spec fn can_be_followed_on_time(recipe: Recipe) -> Bool {
   is_in_order(recipe.stages)
     and every age: Age { leaves_none_late(recipe, rehearsed(recipe, age + 1), age) }
-}
-
-// On such a recipe, no job that's due in the morning is already late.
-pub proof fn is_never_behind(recipe: Recipe) {
-  claim every age: Age {
-    every job: Job {
-      if can_be_followed_on_time(recipe)
-          and is_asked_for(recipe, rehearsed(recipe, age), job, age)
-          and job.due <= age {
-        not is_late(job, age)
-      }
-    }
-  } by {
-    starts_each_day_on_time(recipe, job, age)
-  }
-}
-
-proof fn starts_each_day_on_time(recipe: Recipe, job: Job, age: Age) {
-  require can_be_followed_on_time(recipe) and is_asked_for(recipe, rehearsed(recipe, age), job, age)
-  claim job.due > age or not is_late(job, age)
-
-  progress = rehearsed(recipe, age)
-  if job.due < age {
-    prove if job.is_mandatory() {
-      is_asked_for(recipe, progress, job, age - 1)
-    } else {
-      jobs.is_open(progress, job.stage, age - 1)
-    }
-
-    prove leaves_none_late(recipe, progress, age - 1)
-    prove next_job(recipe, progress, job.task(), age - 1) is some(before)
-      and is_asked_for(recipe, progress, before, age - 1)
-      and is_asked_for(recipe, progress, before, age)
-      and before == job
-  } else if job.due == age and job.due > job.stage.to {
-    prove is_asked_for(recipe, progress, job, age - 1)
-    prove leaves_none_late(recipe, progress, age - 1)
-  }
-}
-
-// Whether every stage is over, and no job is left.
-spec fn is_finished(recipe: Recipe, progress: Progress, age: Age) -> Bool {
-  (every stage in recipe.stages { stage.to <= age })
-    and every task: Task { next_job(recipe, progress, task, age) is none }
-}
-
-proof fn stays_finished(recipe: Recipe, age: Age, later: Age) {
-  require is_in_order(recipe.stages)
-    and age <= later
-    and is_finished(recipe, rehearsed(recipe, age + 1), age)
-  decreases later
-  claim is_finished(recipe, rehearsed(recipe, later + 1), later)
-
-  if age < later {
-    stays_finished(recipe, age, later - 1)
-    prove next_job(recipe, rehearsed(recipe, later), :turn, later - 1) is none
-    prove jobs.mandatory_by(recipe.stages, later) == jobs.mandatory_by(recipe.stages, later - 1)
-    prove is_finished(recipe, rehearsed(recipe, later), later)
-    prove rehearsed(recipe, later + 1) == rehearsed(recipe, later)
-  }
 }
 
 // Returns the first clash, or none if the plan that's made for a new wheel meets every demand.

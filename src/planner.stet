@@ -99,28 +99,6 @@ spec fn may_give_way(recipe: Recipe, progress: Progress, task: Task, age: Age) -
   }
 }
 
-// Whether the slots have the next jobs of these tasks, from `age` on, with the gaps kept between
-// them.
-spec fn is_line_up(
-  recipe: Recipe,
-  progress: Progress,
-  age: Age,
-  tasks: [Task],
-  slots: [Slot],
-) -> Bool {
-  slots.size <= tasks.size
-    and (every task in tasks {
-      next_job(recipe, progress, task, age) is none or slots.any(slot => slot.job.task() == task)
-    })
-    and every at, slot in slots {
-      next_job(recipe, progress, slot.job.task(), age) == slot.job
-        and earliest(recipe, progress, slot.job, age) <= slot.age <= (at + 2) * calendar_days
-        and every earlier in slots[..at] {
-          slot.age >= earlier.age + recipe.gap(earlier.job.task(), slot.job.task())
-        }
-    }
-}
-
 // Puts each task's next job on the first day from `age` that's possible in this order.
 fn line_up(recipe: Recipe, progress: Progress, age: Age, order: [Task; 3]) -> List<Slot> {
   claim every slot in result {
@@ -390,12 +368,6 @@ pub spec fn end_of_day(recipe: Recipe, progress: Progress, age: Age) -> Progress
 
   job = job_to_do(recipe, progress, age) else return progress
   end_of_day(recipe, noted(recipe, progress, job.task(), age), age)
-}
-
-spec fn tasks_left(progress: Progress, age: Int) -> Int {
-  (if progress.last_turn == age { 0 } else { 1 })
-    + (if progress.last_brush == age { 0 } else { 1 })
-    + (if progress.last_wash == age { 0 } else { 1 })
 }
 
 // Plans the ages `from` to `to`, in the order that the jobs are to be done, and advances `progress`

@@ -124,17 +124,6 @@ pub fn Wheel.record(edit self, work: Work) {
   @history.insert(day_end, work)
 }
 
-proof fn splits_at(history: [Work], day: Int, at: Int) {
-  require 0 <= at <= history.size
-  require every each in history[..at] { each.date.day_number() <= day }
-  require every each in history[at..] { each.date.day_number() > day }
-  claim history.filter(each => each.date.day_number() <= day) == history[..at]
-  claim history.filter(each => each.date.day_number() > day) == history[at..]
-
-  filter_join(history[..at], history[at..], each => each.date.day_number() <= day)
-  filter_join(history[..at], history[at..], each => each.date.day_number() > day)
-}
-
 // Takes back work that was recorded by mistake.
 pub fn Wheel.undo(edit self, work: Work) {
   claim fails == not (old @history).has(work)
@@ -228,12 +217,6 @@ pub spec fn is_short_of_turns(wheel: Wheel, date: Date) -> Bool {
     turns_between(wheel, wheel.history, since, age)
       < mandatory_by(wheel.recipe.stages, age) - mandatory_by(wheel.recipe.stages, since - 1)
   }
-}
-
-// The most mandatory turns that can have been done by `age`: all those of the stages that began
-// before `since`, and one for each turn from then on.
-spec fn most_paid(wheel: Wheel, history: [Work], since: Int, age: Int) -> Int {
-  mandatory_by(wheel.recipe.stages, since - 1) + turns_between(wheel, history, since, age)
 }
 
 // Whether `progress` has each task's latest work up to `date`, and counts no turn that wasn't done.

@@ -1,5 +1,34 @@
-// Why the best of the six orders keeps no job waiting without a reason.
+// Why a day's planning ends, and why the best of the six orders keeps no job waiting without a
+// reason.
 part of planner
+
+// Whether the slots have the next jobs of these tasks, from `age` on, with the gaps kept between
+// them.
+spec fn is_line_up(
+  recipe: Recipe,
+  progress: Progress,
+  age: Age,
+  tasks: [Task],
+  slots: [Slot],
+) -> Bool {
+  slots.size <= tasks.size
+    and (every task in tasks {
+      next_job(recipe, progress, task, age) is none or slots.any(slot => slot.job.task() == task)
+    })
+    and every at, slot in slots {
+      next_job(recipe, progress, slot.job.task(), age) == slot.job
+        and earliest(recipe, progress, slot.job, age) <= slot.age <= (at + 2) * calendar_days
+        and every earlier in slots[..at] {
+          slot.age >= earlier.age + recipe.gap(earlier.job.task(), slot.job.task())
+        }
+    }
+}
+
+spec fn tasks_left(progress: Progress, age: Int) -> Int {
+  (if progress.last_turn == age { 0 } else { 1 })
+    + (if progress.last_brush == age { 0 } else { 1 })
+    + (if progress.last_wash == age { 0 } else { 1 })
+}
 
 // A line-up that costs no more than one that has a mandatory turn on its earliest day has it there
 // too.

@@ -1,5 +1,22 @@
-// What a whole life of a wheel comes to, when its agenda is followed.
+// Lemmas about histories, and the proof that a wheel whose agenda is followed is never late.
 part of wheels
+
+proof fn splits_at(history: [Work], day: Int, at: Int) {
+  require 0 <= at <= history.size
+  require every each in history[..at] { each.date.day_number() <= day }
+  require every each in history[at..] { each.date.day_number() > day }
+  claim history.filter(each => each.date.day_number() <= day) == history[..at]
+  claim history.filter(each => each.date.day_number() > day) == history[at..]
+
+  filter_join(history[..at], history[at..], each => each.date.day_number() <= day)
+  filter_join(history[..at], history[at..], each => each.date.day_number() > day)
+}
+
+// The most mandatory turns that can have been done by `age`: all those of the stages that began
+// before `since`, and one for each turn from then on.
+spec fn most_paid(wheel: Wheel, history: [Work], since: Int, age: Int) -> Int {
+  mandatory_by(wheel.recipe.stages, since - 1) + turns_between(wheel, history, since, age)
+}
 
 // A wheel that's accepted, and has each day's to-do list recorded on that day, is never late. This
 // is only here to be proved.

@@ -1,0 +1,59 @@
+// Lemmas about counting mandatory turns through the stages.
+part of jobs
+
+// Mandatory turns only mount up with age.
+pub proof fn mandatory_grows(stages: [Stage], age: Int, later: Int) {
+  about mandatory_by(stages, age), mandatory_by(stages, later)
+  claim if age <= later { mandatory_by(stages, age) <= mandatory_by(stages, later) }
+}
+
+proof fn counts_earlier_stages(stages: [Stage], at: Int, age: Int) {
+  require 0 <= at < stages.size and stages[at].mandatory > 0 and stages[at].from <= age
+  claim if is_in_order(stages) {
+    mandatory_by(stages[..at], age) == mandatory_by(stages, stages[at].from - 1)
+  }
+
+  if is_in_order(stages) {
+    before = stages[at].from - 1
+    prove mandatory_by(stages[..at], age) == mandatory_by(stages[..at], before)
+    prove mandatory_by(stages[at..], before) == 0
+  }
+}
+
+proof fn counts_stage(stages: [Stage], stage: Stage, age: Int) {
+  require stages.has(stage)
+  claim if stage.from <= age {
+    mandatory_by(stages, stage.from - 1) + stage.mandatory <= mandatory_by(stages, age)
+  }
+}
+
+proof fn one_is_oldest(recipe: Recipe, progress: Progress, a: Job, b: Job) {
+  about is_oldest_owed(recipe, progress, a), is_oldest_owed(recipe, progress, b)
+  claim if is_in_order(recipe.stages)
+      and recipe.stages.has(a.stage)
+      and recipe.stages.has(b.stage)
+      and is_oldest_owed(recipe, progress, a)
+      and is_oldest_owed(recipe, progress, b) {
+    a.stage == b.stage
+  }
+
+  if recipe.stages.has(a.stage) and recipe.stages.has(b.stage) {
+    counts_stage(recipe.stages, a.stage, b.stage.from - 1)
+    counts_stage(recipe.stages, b.stage, a.stage.from - 1)
+  }
+}
+
+// The turn that's owed stays the same one, until a turn is done.
+pub proof fn stays_owed(
+  recipe: Recipe,
+  was: Progress,
+  now: Progress,
+  job: Job,
+  age: Int,
+  later: Age,
+) {
+  require is_in_order(recipe.stages) and is_owed(recipe, was, job, age)
+  require agree_on(:turn, was, now) and age <= later
+  claim is_owed(recipe, now, job, later)
+  claim next_job(recipe, now, :turn, later) == job
+}
