@@ -206,6 +206,7 @@ pub fn next_job(recipe: Recipe, progress: Progress, task: Task, age: Age) -> Job
   }
 
   claim if result is some(job) and job.is_mandatory() { task == :turn }
+  claim if result is some(job) and job.stage.from > age { job.due <= job.stage.to }
 
   claim if result is none {
     every stage in recipe.stages { stage.task != task or not is_open(progress, stage, age) }

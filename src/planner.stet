@@ -164,9 +164,7 @@ fn cost(slots: [Slot]) -> (Int, Int, Int) {
   claim result.2 == slots.sum(slot => slot.age - slot.job.due)
 
   var mandatory_age = 0, worst_overrun = 0, total_delay = 0
-  for at, slot in slots {
-    invariant 0 <= total_delay <= at * 4 * calendar_days
-
+  for slot in slots {
     if slot.job.is_mandatory() { mandatory_age = slot.age }
     worst_overrun = max(worst_overrun, slot.age - slot.job.deadline())
     total_delay += slot.age - slot.job.due
@@ -270,14 +268,6 @@ fn job_to_do(recipe: Recipe, progress: Progress, age: Age) -> Job? {
   }
 
   claim if is_in_order(recipe.stages) and result is none { is_day_done(recipe, progress, age) }
-
-  prove every job: Job {
-    if is_in_order(recipe.stages) and is_owed(recipe, progress, job, age) {
-      next_job(recipe, progress, :turn, age) == job
-    }
-  } by {
-    stays_owed(recipe, progress, progress, job, age, age)
-  }
 
   // Nothing is due on most days, and this saves trying the orders.
   is_any_due =
@@ -429,7 +419,7 @@ pub fn plan(recipe: Recipe, edit progress: Progress, from: Age, to: Age) -> List
       }
     }
 
-    invariant progress == after(recipe, old progress, slots)
+    // A plan that starts where the rehearsal was goes on as the rehearsal did.
     invariant if old progress == rehearsed(recipe, from) {
       if age <= to {
         end_of_day(recipe, progress, age) == rehearsed(recipe, age + 1)
@@ -451,11 +441,8 @@ pub fn plan(recipe: Recipe, edit progress: Progress, from: Age, to: Age) -> List
     }
 
     invariant every slot in slots { slot.age <= age }
-    invariant if is_in_order(recipe.stages) {
-      leaves_nothing_out(recipe, old progress, from, age - 1, slots)
-    }
 
-    invariant if is_in_order(recipe.stages) { has_only_due_jobs(recipe, old progress, slots) }
+    // A day that was possible for the owed turn stays possible, until that turn is planned.
     invariant every job: Job {
       every day in from..=to {
         if is_in_order(recipe.stages)

@@ -185,8 +185,6 @@ fn Wheel.progress_on(self, date: Date) -> Progress {
   // Every turn from this age on has paid for a mandatory one, and none from before it is owed.
   spec var behind_since = 0
   for at, work in @history {
-    invariant progress == replay(@recipe, @start, @history[..at], date)
-    invariant progress.mandatory_done <= at
     invariant every since in 0..=calendar_days + 1 {
       progress.mandatory_done <= most_paid(self, @history[..at], since, age)
     }

@@ -16,10 +16,7 @@ proof fn stays_finished(recipe: Recipe, age: Age, later: Age) {
 
   if age < later {
     stays_finished(recipe, age, later - 1)
-    prove next_job(recipe, rehearsed(recipe, later), :turn, later - 1) is none
-    prove jobs.mandatory_by(recipe.stages, later) == jobs.mandatory_by(recipe.stages, later - 1)
     prove is_finished(recipe, rehearsed(recipe, later), later)
-    prove rehearsed(recipe, later + 1) == rehearsed(recipe, later)
   }
 }
 
@@ -44,19 +41,10 @@ proof fn starts_each_day_on_time(recipe: Recipe, job: Job, age: Age) {
 
   progress = rehearsed(recipe, age)
   if job.due < age {
-    prove if job.is_mandatory() {
-      is_asked_for(recipe, progress, job, age - 1)
-    } else {
-      jobs.is_open(progress, job.stage, age - 1)
-    }
-
-    prove leaves_none_late(recipe, progress, age - 1)
+    // It was left from the day before, when it still had a day to spare.
     prove next_job(recipe, progress, job.task(), age - 1) is some(before)
       and is_asked_for(recipe, progress, before, age - 1)
       and is_asked_for(recipe, progress, before, age)
       and before == job
-  } else if job.due == age and job.due > job.stage.to {
-    prove is_asked_for(recipe, progress, job, age - 1)
-    prove leaves_none_late(recipe, progress, age - 1)
   }
 }

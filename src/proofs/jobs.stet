@@ -12,19 +12,6 @@ proof fn counts_earlier_stages(stages: [Stage], at: Int, age: Int) {
   claim if is_in_order(stages) {
     mandatory_by(stages[..at], age) == mandatory_by(stages, stages[at].from - 1)
   }
-
-  if is_in_order(stages) {
-    before = stages[at].from - 1
-    prove mandatory_by(stages[..at], age) == mandatory_by(stages[..at], before)
-    prove mandatory_by(stages[at..], before) == 0
-  }
-}
-
-proof fn counts_stage(stages: [Stage], stage: Stage, age: Int) {
-  require stages.has(stage)
-  claim if stage.from <= age {
-    mandatory_by(stages, stage.from - 1) + stage.mandatory <= mandatory_by(stages, age)
-  }
 }
 
 proof fn one_is_oldest(recipe: Recipe, progress: Progress, a: Job, b: Job) {
@@ -35,11 +22,6 @@ proof fn one_is_oldest(recipe: Recipe, progress: Progress, a: Job, b: Job) {
       and is_oldest_owed(recipe, progress, a)
       and is_oldest_owed(recipe, progress, b) {
     a.stage == b.stage
-  }
-
-  if recipe.stages.has(a.stage) and recipe.stages.has(b.stage) {
-    counts_stage(recipe.stages, a.stage, b.stage.from - 1)
-    counts_stage(recipe.stages, b.stage, a.stage.from - 1)
   }
 }
 

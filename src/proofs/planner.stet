@@ -115,8 +115,6 @@ proof fn lands_on_its_day(
         slot.age == day_in(recipe, progress, age, order, slot.job.task())
       }) {
     day == day_in(recipe, progress, age, order, order[at])
-  } by {
-    cases at
   }
 }
 
@@ -179,7 +177,6 @@ proof fn costs_less(
     }
 
     prove cost(better_slots).0 <= cost(slots).0
-    prove cost(better_slots).1 <= cost(slots).1
   }
 }
 

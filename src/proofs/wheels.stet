@@ -7,9 +7,6 @@ proof fn splits_at(history: [Work], day: Int, at: Int) {
   require every each in history[at..] { each.date.day_number() > day }
   claim history.filter(each => each.date.day_number() <= day) == history[..at]
   claim history.filter(each => each.date.day_number() > day) == history[at..]
-
-  filter_join(history[..at], history[at..], each => each.date.day_number() <= day)
-  filter_join(history[..at], history[at..], each => each.date.day_number() > day)
 }
 
 // The most mandatory turns that can have been done by `age`: all those of the stages that began
@@ -26,8 +23,6 @@ pub fn follow_on_time(recipe: Recipe, start: Date, end: Date) -> ProofOnly<Bool>
   var wheel = Wheel(recipe, start) catch _ { return proof_only(true) }
   spec var was_never_late = true
   for age in 0..wheel.age_on(end) + 1 {
-    invariant wheel.start == start and wheel.recipe == recipe and was_never_late
-    invariant every work in wheel.history { wheel.age_on(work.date) < age }
     invariant every date: Date {
       if wheel.age_on(date) >= age - 1 { standing(wheel, date) == rehearsed(recipe, age) }
     }
