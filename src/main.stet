@@ -10,6 +10,9 @@ import ./recipes { Interval, Recipe, Task }
 import ./reports
 import ./wheels { Wheel, Work }
 
+// Every change to a cave goes through the one function that reads and saves it under a lock.
+claim never uses files except [files.read, change_cave]
+
 // Schedules turning, brushing and washing for aging cheese wheels.
 data Options {
   cave: cli.File?,  // where the wheels are kept (default: cave.json)

@@ -4,6 +4,18 @@ import server/scenarios { CommandResult, check_all_or_nothing, check_concurrent,
 const tomme: [u8] = embed "../recipes/tomme.json"
 const crowded = `{"name": "crowded", "stages": [{"task": "turn", "from": 1, "to": 3, "every": 1, "mandatory": 4}]}`
 
+// Its gaps allow just one order for a day's work, which is neither alphabetical nor that of Task.
+const fussy = """
+  \{"name": "fussy",
+  "stages": [
+    \{"task": "turn", "from": 0, "to": 0, "every": 1},
+    \{"task": "brush", "from": 0, "to": 0, "every": 1},
+    \{"task": "wash", "from": 0, "to": 0, "every": 1}],
+  "gaps": [
+    \{"first": "turn", "then": "wash", "days": 1},
+    \{"first": "brush", "then": "turn", "days": 1}]}
+  """
+
 const crowded_clash =
   "rind: clash: turn at ages 1 to 3 has room for only 3 of its 4 mandatory turns\n"
 
@@ -191,5 +203,115 @@ test "plan takes the wheels and the days that are named" with scenarios {
     expect run_command("plan x") == refused("there's no wheel named x")
     expect run_command("plan --from 9999-12-31 --days 2")
       == CommandResult { exit_code: 2, stderr: "rind: --days runs past the year 9999\n" }
+  })
+}
+
+test "a day's tasks are printed in the order that the gaps need" with scenarios {
+  with_tool(() => {
+    scenarios.write_file("fussy.json", fussy)
+    _ = printed("add fussy.json b a --on 2020-03-01")
+    rows = ["b  wash", "b  turn", "b  brush", "a  wash", "a  turn", "a  brush"]
+    expect printed("due --on 2020-03-01").lines()[1..] == rows
+    expect printed("plan --from 2020-03-01") == rows.map(row => "2020-03-01  {row}\n").join("")
+
+    // Done in that order, they break no gap. In another, they do.
+    for task in ["wash", "turn", "brush"] { expect printed("done {task} a --on 2020-03-01") == "" }
+    _ = printed("done turn b --on 2020-03-01")
+    expect printed("done wash b --on 2020-03-01")
+      == "warning: b: the wash is recorded, but it broke the 1-day gap from turn to wash\n"
+  })
+}
+
+test "due names the gap that a job waits for" with scenarios {
+  with_tool(() => {
+    scenarios.write_file(
+      "dry.json",
+      `{"name": "dry", "gaps": [{"first": "wash", "then": "turn", "days": 2}], "stages": [{"task": "turn", "from": 1, "to": 1, "every": 1, "mandatory": 1}, {"task": "wash", "from": 0, "to": 0, "every": 1, "leeway": 1}]}`,
+    )
+    _ = printed("add dry.json a b --on 2020-03-01")
+    _ = printed("done wash b --on 2020-03-01")
+    expect printed("due --on 2020-03-01") == """
+      Nothing to do on 2020-03-01.
+
+      Waiting:
+      a  wash  would delay a turn by the 2-day gap from wash to turn
+
+      """
+    expect printed("due --on 2020-03-02") == """
+      To do on 2020-03-02:
+      a  turn  mandatory 1 of 1
+      a  wash  due 1 day ago
+
+      Waiting:
+      b  turn  mandatory 1 of 1, inside the 2-day gap from wash to turn
+
+      """
+  })
+}
+
+// The simulated clock starts on 2027-03-01.
+test "dates default to today, and tomorrow's work is refused" with scenarios {
+  with_tool(() => {
+    _ = printed("add tomme.json a --on 2027-02-28")
+    expect printed("due") == "To do on 2027-03-01:\na  turn  mandatory 1 of 4\n"
+    expect run_command("done turn a --on 2027-03-02") == refused("2027-03-02 hasn't come yet")
+    expect printed("done turn a") == ""
+    expect printed("plan --days 3") == "2027-03-03  a  turn  mandatory 2 of 4\n"
+  })
+}
+
+// With so few wheels and days, generated commands often name the same work.
+table Named | wheels: Str {
+  a         | "a"
+  b         | "b"
+  both      | "a b"
+  twice     | "a a"
+}
+
+type Age = Int where 0 <= it <= 1
+type Step = done(Task, Named, Age) | undo(Task, Named, Age)
+type Steps = List<Step> where it.size <= 12
+data Entry { wheel: Text, task: Task, age: Age }
+
+// Returns the entries after a step, in the order that they were made, or none if it's refused.
+fn model_step(entries: [Entry], step: Step) -> List<Entry>? {
+  var next = copy entries
+  (task, named, age) = match step {
+    :done(task, named, age) | :undo(task, named, age) => (task, named, age)
+  }
+
+  for wheel in named.wheels.words() {
+    entry = Entry { wheel, task, age }
+    if next.has(entry) == (step is :done(_, _, _)) { return none }
+    if next.has(entry) { next.retain(each => each != entry) } else { next.push(entry) }
+  }
+
+  next
+}
+
+test "history has just the work that was recorded and not undone, with each day in order" (
+  steps: Steps,
+) with scenarios {
+  with_tool(() => {
+    _ = printed("add tomme.json a b --on 2020-03-01")
+    var entries = List<Entry>()
+    for step in steps {
+      outcome = run_command(match step {
+        :done(task, named, age) => "done {task.name} {named.wheels} --on 2020-03-0{age + 1}"
+        :undo(task, named, age) => "undo {task.name} {named.wheels} --on 2020-03-0{age + 1}"
+      })
+
+      next = model_step(entries, step)
+      expect outcome.exit_code == if next is none { 1 } else { 0 }
+      if next is some(changed) { entries = changed }
+    }
+
+    for wheel in ["a", "b"] {
+      rows = entries
+        .filter(entry => entry.wheel == wheel)
+        .sorted_by(entry => entry.age)
+        .map(entry => "2020-03-0{entry.age + 1}  age {entry.age}  {entry.task.name}\n")
+      expect printed("history {wheel}") == "2020-03-01  age 0  started as tomme\n" + rows.join("")
+    }
   })
 }
