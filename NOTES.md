@@ -32,6 +32,8 @@
 - When optional tasks are in each other's way, the order that leaves the latest of them least late is
   chosen.
 - A wheel keeps its own copy of its recipe, so editing the file affects only wheels added later.
+- A cave's file that was edited by hand is refused if a wheel's stages overlap or are out of order, or
+  its work is repeated or from before its start. Its recipes aren't checked again for other clashes.
 - A command that names several wheels changes all of them or none.
 - Wheel names are matched exactly, and `remove` forgets the history too.
 - Only `add` creates the cave's file. `due`, `plan` and `history` fail if it's missing.

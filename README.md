@@ -86,22 +86,52 @@ clashes.stet rehearses a recipe.
 
 ## What's proved, and what's tested
 
-Proved of the library, for any recipe and history:
-- No job in a plan or on a day's to-do list is inside a gap, either from an earlier job in it or from
-  work that's recorded up to its first day.
-- A wheel that's had fewer turns than its stages so far make mandatory always has a mandatory turn
-  on its agenda, to do or waiting.
-- The due date that's worked out for a task is counted from when it was last done. That the task is
-  then listed on that date is only tested.
-- `Wheel.record` and `Wheel.undo` add or remove just the work that they're given, and no history has
-  the same task twice on a day. A change to one wheel of a cave leaves the others alone.
+These are proved of what `Wheel` and `Cave` return, for any recipe and history. `stet prove
+--list-claims` prints the claims, and their lemmas are in src/proofs. An agenda goes by the work
+that's recorded up to its day, and a plan by that up to its first day. Later records are ignored.
 
-Only tested:
-- That the agenda has all that's due and nothing else, that a mandatory turn waits no longer than it
-  has to, and that an extra turn in one stage doesn't pay for a later stage's. These are compared
-  with a model, on generated recipes and late work.
-- Finding clashes, which is compared with a search of every schedule for small recipes. Without
-  leeway the two agree. With leeway no clash is missed, but see NOTES.md for what else is refused.
-- Reading recipes, saving, and the command, including parallel runs, crashes and a failing disk.
+**Gaps**
+- No job in a plan or on a to-do list is inside a gap, from an earlier job in it or from recorded work.
 
-Checked at run time: arithmetic and ranges, and that a job that's held back has a gap to blame.
+**Mandatory turns**
+- An agenda has a mandatory turn, to do or waiting, exactly when one is owed. So one that was done
+  isn't asked for again, and a turn from before a stage began doesn't pay for that stage's.
+- The one that's listed is the oldest that's owed, with the right stage and number.
+- It's to be done on the first day that it's due and clear of recorded work, so it waits no longer
+  than the recipe's longest interval or gap. That optional work doesn't put off a plan's later
+  mandatory turns either is only tested.
+
+**Replanning**
+- Each job on an agenda or in a plan is one that the recipe asks for, and its due date is counted
+  from when its task was last done, or last planned. None is to be done before it's due.
+- An agenda lists every job that's due. A to-do list or a day of a plan leaves one out only if it's
+  inside a gap, or is optional and would put off another task's job. Two jobs never just wait for
+  each other. Which optional job goes first, and that none is shut out for ever, is only tested.
+
+**Clashes**
+- `Wheel.new` refuses a recipe exactly if its stages overlap or are out of order, or if following the
+  planner on time would leave a job late.
+- A wheel that's accepted, and has each day's to-do list recorded in order on that day, never has a
+  job go past its leeway, or a mandatory turn past its due date or its stage.
+- The proof stops at this planner's schedule. Whether another would do is only tested, by a search of
+  every schedule for small recipes. Without leeway the two agree. With leeway no clash is missed, but
+  see NOTES.md for what else is refused.
+
+**Recorded work**
+- `record` and `undo`, of a wheel or a cave, add or remove just the work that they're given. The rest
+  of the history keeps its order, and the start, the recipe and the other wheels stay as they were.
+- `record` refuses only work that's already there or before the start, and in a cave, work that's in
+  the future or for an unknown wheel. `undo` refuses only work that isn't there. A refusal changes
+  nothing, and no history has the same task twice on a day.
+- `Cave.decode` gives back the cave that `Cave.encode` wrote. The command writes files in just one
+  function, but what it saves there is only tested.
+
+`Wheel.plan` and `Wheel.agenda` always finish, and don't panic unless memory runs out. The exception
+is one check at run time in `agenda`, that a job that's held back has a gap to blame. Elsewhere,
+arithmetic and ranges are checked at run time, such as that `date_at` is within the calendar.
+
+Also only tested:
+- Which gap is named for a job that waits or for work that broke one, and which clash is reported.
+- Reading recipes, and refusing a damaged cave.
+- The command: its dates, all that it prints, and saving, with parallel runs, crashes and a failing
+  disk. The history that it keeps is compared with a model, on generated commands.
