@@ -68,6 +68,12 @@ test "a plan follows the work that's recorded" {
   expect planned(wheel, 5, 31) == [march(8), march(10)]
 }
 
+test "a plan from an earlier day still counts from the latest work" {
+  var wheel = tomme()
+  wheel.record(turn(5))
+  expect planned(wheel, each(1, 3, 4), 31) == [march(8), march(10)]
+}
+
 test "nothing is planned before the start" {
   expect planned(tomme(), 1, 1).is_empty()
   expect tomme().agenda(march(1)) == Agenda { to_do: [], waiting: [] }
