@@ -319,7 +319,9 @@ pub spec fn outlasts_waits(recipe: Recipe, days: Int) -> Bool {
 pub fn Wheel.plan(self, from: Date, to: Date) -> List<Slot> {
   claim never panics
   claim terminates
-  claim is_never_squeezed(self, from, result)
+
+  // The gaps are kept from all the work that's recorded, whichever days are asked for.
+  claim every date: Date { is_never_squeezed(self, date, result) }
   claim every slot in result { @age_on(from) <= slot.age <= @age_on(to) }
 
   // Each job's due date is counted from when its task was really done, or was last planned.
