@@ -28,8 +28,9 @@ $ rind plan t2 --from 2026-03-13 --days 4
 2026-03-16  t2  wash
 ```
 
-`due` goes by the work that's recorded up to that day. `plan` starts from the same place, and
-supposes that each job is then done on its day. Do a wheel's tasks in the order that they're listed.
+`due` goes by the work that's recorded up to that day, so for a past day it shows what was due then.
+`plan` goes by all the recorded work, leaves out the days before a wheel's latest, and supposes that
+each job is then done on its day. Do a wheel's tasks in the order that they're listed.
 There are also `history WHEEL`, `undo TASK WHEEL...` and `remove WHEEL...`.
 
 Dates default to today. Wheels are kept in cave.json, or the file that `--cave` names. The exit code
@@ -88,7 +89,7 @@ clashes.stet rehearses a recipe.
 
 These are proved of what `Wheel` and `Cave` return, for any recipe and history. `stet prove
 --list-claims` prints the claims, and their lemmas are in src/proofs. An agenda goes by the work
-that's recorded up to its day, and a plan by that up to its first day. Later records are ignored.
+that's recorded up to its day, and a plan by all of it.
 
 **Gaps**
 - No job in a plan or on a to-do list is inside a gap, from an earlier job in it or from recorded work.

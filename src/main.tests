@@ -206,6 +206,20 @@ test "plan takes the wheels and the days that are named" with scenarios {
   })
 }
 
+test "plan leaves out the days before a wheel's latest work, and says so" with scenarios {
+  with_wheels(() => {
+    _ = printed("done turn b --on 2020-03-03")
+    note = "note: b: the days before its latest work, on 2020-03-03, are left out\n"
+    expect printed("plan --from 2020-03-02 --days 4") == """
+      2020-03-04  a  turn  mandatory 2 of 4
+      2020-03-05  b  turn  mandatory 2 of 4
+      {note}
+      """
+    expect printed("plan b --from 2020-03-02 --days 1")
+      == "Nothing to do from 2020-03-02 to 2020-03-02.\n{note}"
+  })
+}
+
 test "a day's tasks are printed in the order that the gaps need" with scenarios {
   with_tool(() => {
     scenarios.write_file("fussy.json", fussy)

@@ -63,9 +63,14 @@ pub fn due(cave: Cave, date: Date) -> Text {
 
 // Lists the work from one date to another, for the named wheels, or for all if none is named.
 pub fn plan(cave: Cave, names: [Text], from: Date, to: Date) -> Text {
-  var rows = List<List<Text>>()
+  var rows = List<List<Text>>(), notes = List<List<Text>>()
   for name in if names.is_empty() { cave.wheels.keys() } else { Set.of(names).keys() } {
     wheel = cave.wheel(name)
+    first = wheel.first_open_day(from)
+    if first > from {
+      notes.push(["note: {name}: the days before its latest work, on {first}, are left out"])
+    }
+
     for slot in wheel.plan(from, to) {
       rows.push([
         "{wheel.date_at(slot.age)}",
@@ -76,11 +81,15 @@ pub fn plan(cave: Cave, names: [Text], from: Date, to: Date) -> Text {
     }
   }
 
-  if rows.is_empty() { return "Nothing to do from {from} to {to}.\n" }
-
   // The sort is stable, which keeps a wheel's tasks for one day in the order that the gaps need.
   rows.sort_by(row => row[0][..])
-  unicode.format_table(rows, [])
+  days = if rows.is_empty() {
+    "Nothing to do from {from} to {to}.\n"
+  } else {
+    unicode.format_table(rows, [])
+  }
+
+  days + unicode.format_table(notes, [])
 }
 
 pub fn broken_gaps(name: Str, wheel: Wheel, work: Work) -> Text {

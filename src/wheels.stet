@@ -314,46 +314,68 @@ pub spec fn outlasts_waits(recipe: Recipe, days: Int) -> Bool {
     and every gap in recipe.gaps { gap.days <= days }
 }
 
-// Plans the days `from` to `to`, given the work that's recorded up to `from`, and supposing that
-// each job is then done on its day.
+// The first day from `from` that can still be planned. Those before the latest recorded work are
+// over.
+pub fn Wheel.first_open_day(self, from: Date) -> Date {
+  claim @age_on(result) >= @age_on(from)
+  claim every work in @history { @age_on(work.date) <= @age_on(result) }
+  claim result == from or any work in @history { work.date == result }
+
+  latest = @history.last() else return from
+  if latest.date > from { latest.date } else { from }
+}
+
+// Plans the days `from` to `to` that are still open, given all the work that's recorded, and
+// supposing that each job is then done on its day.
 pub fn Wheel.plan(self, from: Date, to: Date) -> List<Slot> {
+  spec first_day = @first_open_day(from)
+
   claim never panics
   claim terminates
 
   // The gaps are kept from all the work that's recorded, whichever days are asked for.
   claim every date: Date { is_never_squeezed(self, date, result) }
-  claim every slot in result { @age_on(from) <= slot.age <= @age_on(to) }
+  claim every slot in result { @age_on(first_day) <= slot.age <= @age_on(to) }
 
   // Each job's due date is counted from when its task was really done, or was last planned.
-  claim has_only_due_jobs(@recipe, standing(self, from), result)
+  claim has_only_due_jobs(@recipe, standing(self, first_day), result)
 
   // On each of its days, only a gap keeps a job that's due out of the plan.
-  claim leaves_nothing_out(@recipe, standing(self, from), @age_on(from), @age_on(to), result)
+  claim leaves_nothing_out(
+    @recipe,
+    standing(self, first_day),
+    @age_on(first_day),
+    @age_on(to),
+    result,
+  )
 
   // A turn that's owed is planned for the first day that its due date and the recorded work allow.
-  claim is_prompt(@recipe, standing(self, from), @age_on(from), @age_on(to), result)
+  claim is_prompt(@recipe, standing(self, first_day), @age_on(first_day), @age_on(to), result)
 
   // So it never waits longer than the recipe's longest interval or gap.
-  claim if is_short_of_turns(self, from) and outlasts_waits(@recipe, @age_on(to) - @age_on(from)) {
+  claim if is_short_of_turns(self, first_day)
+      and outlasts_waits(@recipe, @age_on(to) - @age_on(first_day)) {
     result.any(slot => is_mandatory_turn(slot.job))
   }
 
   // A wheel that has kept to its plan so far is never given a job late.
-  claim if is_on_track(self, from) {
+  claim if is_on_track(self, first_day) {
     every slot in result { not is_late(slot.job, slot.age) }
   }
 
   proof clashes.is_never_behind(@recipe)
   if @age_on(to) < 0 { return [] }
-  var progress = @progress_on(from)
-  prove if is_short_of_turns(self, from) and outlasts_waits(@recipe, @age_on(to) - @age_on(from)) {
-    jobs.next_job(@recipe, progress, :turn, @age_on(from)) is some(job)
-      and jobs.is_owed(@recipe, progress, job, @age_on(from))
+  first = @first_open_day(from)
+  var progress = @progress_on(first)
+  prove if is_short_of_turns(self, first)
+      and outlasts_waits(@recipe, @age_on(to) - @age_on(first)) {
+    jobs.next_job(@recipe, progress, :turn, @age_on(first)) is some(job)
+      and jobs.is_owed(@recipe, progress, job, @age_on(first))
       and job.due <= @age_on(to)
       and planner.is_clear(@recipe, progress, :turn, @age_on(to))
   }
 
-  planner.plan(@recipe, edit progress, max(@age_on(from), 0), @age_on(to))
+  planner.plan(@recipe, edit progress, max(@age_on(first), 0), @age_on(to))
 }
 
 // The date on which the wheel reaches an age, which has to be within the calendar.
