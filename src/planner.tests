@@ -55,6 +55,21 @@ test "an overdue wash doesn't hold up a mandatory turn" {
     == "turn 4!, wash 4, turn 7!"
 }
 
+test "an overdue wash doesn't hold up the mandatory turns of a stage that's about to begin" {
+  wash = Stage { task: :wash, from: 1, to: 9, interval: 14 }
+  gaps = [Gap { first: :wash, then: :turn, days: 4 }]
+  mandatory = Stage { task: :turn, from: 10, to: 16, interval: 2, mandatory: 3 }
+
+  // An optional turn comes first.
+  optional = Stage { task: :turn, from: 1, to: 9, interval: 4 }
+  expect planned([optional, mandatory, wash], gaps, [(:turn, 1), (:turn, 5)], 8, 15)
+    == "turn 9, turn 11!, turn 13!, turn 15!"
+
+  // A late turn has pushed the mandatory one past the end of its stage.
+  brief = Stage { task: :turn, from: 10, to: 10, interval: 5, mandatory: 1 }
+  expect planned([optional, brief, wash], gaps, [(:turn, 7)], 8, 15) == "turn 11!"
+}
+
 test "two frequent tasks that are out of step don't shut out a third" {
   stages = [
     Stage { task: :turn, from: 0, to: 99, interval: 2 },
