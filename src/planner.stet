@@ -328,6 +328,29 @@ pub spec fn is_prompt(
   }
 }
 
+// Whether doing `task` at `age` takes away no day on which a mandatory turn could have been done,
+// even one from a stage that's yet to begin.
+spec fn spares_turn(recipe: Recipe, progress: Progress, task: Task, age: Int) -> Bool {
+  every job: Job {
+    every day: Age {
+      if age <= day
+          and is_owed(recipe, progress, job, day)
+          and job.due <= day
+          and is_clear(recipe, progress, :turn, day) {
+        far_enough(recipe, task, :turn, day - age)
+      }
+    }
+  }
+}
+
+// Whether no brushing or wash puts off a mandatory turn, once the slots before it are done.
+pub spec fn spares_mandatory_turns(recipe: Recipe, progress: Progress, slots: [Slot]) -> Bool {
+  every at, slot in slots {
+    slot.job.task() == :turn
+      or spares_turn(recipe, after(recipe, progress, slots[..at]), slot.job.task(), slot.age)
+  }
+}
+
 // Whether the slots leave nothing that should have been done, at the end of any day from `from` to
 // `to`.
 pub spec fn leaves_nothing_out(
@@ -370,6 +393,7 @@ pub fn plan(recipe: Recipe, edit progress: Progress, from: Age, to: Age) -> List
   claim progress == after(recipe, old progress, result)
   claim if is_in_order(recipe.stages) { has_only_due_jobs(recipe, old progress, result) }
   claim if is_in_order(recipe.stages) { is_prompt(recipe, old progress, from, to, result) }
+  claim if is_in_order(recipe.stages) { spares_mandatory_turns(recipe, old progress, result) }
   claim if is_in_order(recipe.stages) { leaves_nothing_out(recipe, old progress, from, to, result) }
   claim if from <= to and old progress == rehearsed(recipe, from) {
     progress == rehearsed(recipe, to + 1)
@@ -567,6 +591,7 @@ pub fn agenda(recipe: Recipe, edit progress: Progress, age: Age) -> Agenda {
   claim progress == after(recipe, old progress, result.to_do)
   claim if is_in_order(recipe.stages) { lists_only_asked_for(recipe, old progress, result, age) }
   claim if is_in_order(recipe.stages) { is_prompt(recipe, old progress, age, age, result.to_do) }
+  claim if is_in_order(recipe.stages) { spares_mandatory_turns(recipe, old progress, result.to_do) }
   claim if is_in_order(recipe.stages) { lists_all_that_is_due(recipe, old progress, result, age) }
   claim if old progress == rehearsed(recipe, age) { progress == rehearsed(recipe, age + 1) }
   claim every each in result.waiting {

@@ -6,7 +6,7 @@ import ./clashes
 import ./jobs { Progress, is_late, mandatory_by, mandatory_grows, noted, owes_turn }
 import ./planner {
   Agenda, Slot, far_enough, has_mandatory_turn, has_only_due_jobs, is_prompt, leaves_nothing_out,
-  lists_all_that_is_due, is_mandatory_turn, lists_only_asked_for, rehearsed,
+  lists_all_that_is_due, is_mandatory_turn, lists_only_asked_for, rehearsed, spares_mandatory_turns,
 }
 import ./recipes { Gap, Recipe, Task, calendar_days, is_in_order }
 
@@ -293,6 +293,9 @@ pub fn Wheel.agenda(self, date: Date) -> Agenda {
   // It only waits if it isn't due yet, or is inside a gap from work that's recorded.
   claim is_prompt(@recipe, standing(self, date), @age_on(date), @age_on(date), result.to_do)
 
+  // No brushing or wash puts off a mandatory turn, whether it's owed already or still to come.
+  claim spares_mandatory_turns(@recipe, standing(self, date), result.to_do)
+
   // A wheel that has kept to its plan so far has no late job, and will be on track once these are
   // done.
   claim if is_on_track(self, date) and @age_on(date) >= 0 {
@@ -357,6 +360,9 @@ pub fn Wheel.plan(self, from: Date, to: Date) -> List<Slot> {
       and outlasts_waits(@recipe, @age_on(to) - @age_on(first_day)) {
     result.any(slot => is_mandatory_turn(slot.job))
   }
+
+  // No brushing or wash puts off a mandatory turn, whether it's owed already or still to come.
+  claim spares_mandatory_turns(@recipe, standing(self, first_day), result)
 
   // A wheel that has kept to its plan so far is never given a job late.
   claim if is_on_track(self, first_day) {
