@@ -99,8 +99,9 @@ that's recorded up to its day, and a plan by all of it.
   isn't asked for again, and a turn from before a stage began doesn't pay for that stage's.
 - The one that's listed is the oldest that's owed, with the right stage and number.
 - It's to be done on the first day that it's due and clear of recorded work, so it waits no longer
-  than the recipe's longest interval or gap. That optional work doesn't put off a plan's later
-  mandatory turns either is only tested.
+  than the recipe's longest interval or gap.
+- No brushing or wash in a plan or on a to-do list takes away a day on which a mandatory turn could
+  have been done, even if that turn's stage is yet to begin.
 
 **Replanning**
 - Each job on an agenda or in a plan is one that the recipe asks for, and its due date is counted

@@ -76,7 +76,9 @@ pub fn find_clash(recipe: Recipe) -> Clash? {
     }
 
     waiting = planner.agenda(recipe, edit progress, age).waiting
-    if next_job(recipe, progress, :turn, age) is some(job) and job.due > job.stage.to {
+    if next_job(recipe, progress, :turn, age) is some(job)
+        and job.stage.from <= age
+        and job.due > job.stage.to {
       prove is_asked_for(recipe, progress, job, age)
       prove not leaves_none_late(recipe, rehearsed(recipe, age + 1), age)
       return :no_room(job)

@@ -1,7 +1,7 @@
 // Works out each task's next job from the work that has really been done.
 part proofs/jobs
 
-import ./recipes { Age, Recipe, Stage, Task, is_in_order }
+import ./recipes { Age, Recipe, Stage, Task, calendar_days, is_in_order }
 
 // All that planning needs to know about the past.
 pub data Progress {
@@ -100,6 +100,11 @@ fn due_in(stage: Stage, progress: Progress) -> Int {
   max(stage.from, last + stage.interval)
 }
 
+// Once the stage is over, only the minimum gap paces the turns that are left.
+fn mandatory_turn(stage: Stage, progress: Progress, number: Int) -> Job {
+  Job { stage, due: min(due_in(stage, progress), stage.to + 1), mandatory_number: number }
+}
+
 // Returns the oldest mandatory turn that's still owed from a stage that has begun.
 fn owed_turn(recipe: Recipe, progress: Progress, age: Age) -> Job? {
   claim (result is not none) == owes_turn(recipe, progress, age)
@@ -119,16 +124,31 @@ fn owed_turn(recipe: Recipe, progress: Progress, age: Age) -> Job? {
     if stage.from > age { continue }
     if done < stage.mandatory {
       proof counts_earlier_stages(recipe.stages, at, age)
-
-      // Once the stage is over, only the minimum gap paces the turns that are left.
-      due = min(due_in(stage, progress), stage.to + 1)
-      return Job { stage, due, mandatory_number: done + 1 }
+      return mandatory_turn(stage, progress, done + 1)
     }
 
     done -= stage.mandatory
   }
 
   none
+}
+
+// Returns the next mandatory turn, whether or not its stage has begun.
+pub fn next_mandatory_turn(recipe: Recipe, progress: Progress) -> Job? {
+  claim every job: Job {
+    every age: Age {
+      if is_in_order(recipe.stages) and is_owed(recipe, progress, job, age) { result == job }
+    }
+  }
+
+  // No turn that comes before it is due later.
+  claim every age: Age {
+    if is_in_order(recipe.stages) and result is some(mandatory) {
+      next_job(recipe, progress, :turn, age) is some(job) and job.due <= mandatory.due
+    }
+  }
+
+  owed_turn(recipe, progress, calendar_days)
 }
 
 // Whether the job's stage and number are those of the first mandatory turn that hasn't been done.
@@ -206,7 +226,13 @@ pub fn next_job(recipe: Recipe, progress: Progress, task: Task, age: Age) -> Job
   }
 
   claim if result is some(job) and job.is_mandatory() { task == :turn }
-  claim if result is some(job) and job.stage.from > age { job.due <= job.stage.to }
+
+  // A stage with mandatory turns isn't passed over before it begins.
+  claim every stage in recipe.stages {
+    if is_in_order(recipe.stages) and task == :turn and stage.mandatory > 0 and age < stage.from {
+      result is some(job) and job.stage.from <= stage.from
+    }
+  }
 
   claim if result is none {
     every stage in recipe.stages { stage.task != task or not is_open(progress, stage, age) }
@@ -234,13 +260,8 @@ pub fn next_job(recipe: Recipe, progress: Progress, task: Task, age: Age) -> Job
 
   for stage in recipe.stages {
     if stage.task != task { continue }
-    opens_mandatory_stage = stage.mandatory > 0 and age < stage.from
-    job = Job {
-      stage,
-      due: due_in(stage, progress),
-      mandatory_number: if opens_mandatory_stage { 1 } else { none },
-    }
-
+    if stage.mandatory > 0 and age < stage.from { return mandatory_turn(stage, progress, 1) }
+    job = Job { stage, due: due_in(stage, progress) }
     if job.due <= stage.to and age <= max(stage.to, job.deadline()) { return job }
   }
 

@@ -5,8 +5,8 @@
 part proofs/planner
 
 import ./jobs {
-  Job, Progress, agree_on, is_asked_for, is_owed, is_replanned, stays_owed, next_job, noted,
-  owes_turn,
+  Job, Progress, agree_on, is_asked_for, is_owed, is_replanned, stays_owed, next_job,
+  next_mandatory_turn, noted, owes_turn,
 }
 import ./recipes { Age, Gap, Recipe, Task, calendar_days, is_in_order }
 
@@ -148,13 +148,16 @@ fn line_up(recipe: Recipe, progress: Progress, age: Age, order: [Task; 3]) -> Li
   slots
 }
 
-// Lower is better. A mandatory turn never waits for optional work. Next comes the job that's
-// furthest past its deadline, so that frequent tasks can't keep a rare one waiting for ever.
-fn cost(slots: [Slot]) -> (Int, Int, Int) {
+// Lower is better. First comes the day of the next mandatory turn, which never waits for a brushing
+// or a wash. If the turn that's lined up is an optional one, the mandatory one can't be any sooner.
+// Next comes the job that's furthest past its deadline, so that frequent tasks can't keep a rare
+// one waiting for ever.
+fn cost(slots: [Slot], mandatory: Job?) -> (Int, Int, Int) {
   proved require slots.size <= 3
     and every slot in slots { 0 <= slot.job.due <= slot.age <= 4 * calendar_days }
-  claim if slots.last_where(slot => slot.job.is_mandatory()) is some(slot) {
-    result.0 == slot.age
+  claim if slots.last_where(slot => slot.job.task() == :turn) is some(slot)
+      and mandatory is some(turn) {
+    result.0 == max(slot.age, turn.due)
   } else {
     result.0 == 0
   }
@@ -165,7 +168,10 @@ fn cost(slots: [Slot]) -> (Int, Int, Int) {
 
   var mandatory_age = 0, worst_overrun = 0, total_delay = 0
   for slot in slots {
-    if slot.job.is_mandatory() { mandatory_age = slot.age }
+    if slot.job.task() == :turn and mandatory is some(turn) {
+      mandatory_age = max(slot.age, turn.due)
+    }
+
     worst_overrun = max(worst_overrun, slot.age - slot.job.deadline())
     total_delay += slot.age - slot.job.due
   }
@@ -180,9 +186,7 @@ fn best_line_up(recipe: Recipe, progress: Progress, age: Age) -> List<Slot> {
   }
 
   claim is_line_up(recipe, progress, age, Task.all, result)
-  claim if next_job(recipe, progress, :turn, age) is some(job) and job.is_mandatory() {
-    result.has(Slot { job, age: earliest(recipe, progress, job, age) })
-  }
+  claim has_turn_in_time(recipe, progress, age, result)
 
   claim if (every slot in result { slot.age > age }) {
     every task: Task {
@@ -192,7 +196,8 @@ fn best_line_up(recipe: Recipe, progress: Progress, age: Age) -> List<Slot> {
     }
   }
 
-  best = orders.min_by(order => cost(line_up(recipe, progress, age, order)))
+  mandatory = next_mandatory_turn(recipe, progress)
+  best = orders.min_by(order => cost(line_up(recipe, progress, age, order), mandatory))
     else panic("there are six orders")
   prove every other in orders { not improves_on(recipe, progress, age, other, best) } by {
     costs_less(
@@ -249,14 +254,9 @@ fn job_to_do(recipe: Recipe, progress: Progress, age: Age) -> Job? {
     is_asked_for(recipe, progress, job, age)
   }
 
-  // A mandatory turn is done as soon as it can be, and no other job puts it off.
-  claim if next_job(recipe, progress, :turn, age) is some(turn) and turn.is_mandatory() {
-    soonest = earliest(recipe, progress, turn, age)
-    match result {
-      some(job) =>
-        job == turn or (job.task() != :turn and age + recipe.gap(job.task(), :turn) <= soonest)
-      none => soonest > age
-    }
+  // No brushing or wash puts off a mandatory turn.
+  claim if is_in_order(recipe.stages) and result is some(job) and job.task() != :turn {
+    spares_turn(recipe, progress, job.task(), age)
   }
 
   claim if result is none {

@@ -30,8 +30,18 @@ spec fn tasks_left(progress: Progress, age: Int) -> Int {
     + (if progress.last_wash == age { 0 } else { 1 })
 }
 
-// A line-up that costs no more than one that has a mandatory turn on its earliest day has it there
-// too.
+// Whether the turn that's lined up is no later than the next mandatory one could be done.
+spec fn has_turn_in_time(recipe: Recipe, progress: Progress, age: Age, slots: [Slot]) -> Bool {
+  mandatory = next_mandatory_turn(recipe, progress) else return true
+  every slot in slots {
+    if slot.job.task() == :turn {
+      slot.age <= max(earliest(recipe, progress, slot.job, age), mandatory.due)
+    }
+  }
+}
+
+// A line-up has its turn in time if it costs no more than one that has the turn on its earliest
+// day.
 proof fn puts_turn_soonest(
   recipe: Recipe,
   progress: Progress,
@@ -45,10 +55,9 @@ proof fn puts_turn_soonest(
     if slot.job.task() == :turn { slot.age == earliest(recipe, progress, slot.job, age) }
   }
 
-  claim if next_job(recipe, progress, :turn, age) is some(job)
-      and job.is_mandatory()
-      and cost(best).0 <= cost(turn_first).0 {
-    best.has(Slot { job, age: earliest(recipe, progress, job, age) })
+  spec mandatory = next_mandatory_turn(recipe, progress)
+  claim if cost(best, mandatory).0 <= cost(turn_first, mandatory).0 {
+    has_turn_in_time(recipe, progress, age, best)
   }
 }
 
@@ -169,14 +178,18 @@ proof fn costs_less(
 ) {
   require is_in_this_order(recipe, progress, age, better, better_slots)
   require is_in_this_order(recipe, progress, age, order, slots)
-  claim if improves_on(recipe, progress, age, better, order) { cost(better_slots) < cost(slots) }
+
+  spec mandatory = next_mandatory_turn(recipe, progress)
+  claim if improves_on(recipe, progress, age, better, order) {
+    cost(better_slots, mandatory) < cost(slots, mandatory)
+  }
 
   if improves_on(recipe, progress, age, better, order) {
     prove every slot in better_slots {
       any other in slots { other.job == slot.job and slot.age <= other.age }
     }
 
-    prove cost(better_slots).0 <= cost(slots).0
+    prove cost(better_slots, mandatory).0 <= cost(slots, mandatory).0
   }
 }
 
