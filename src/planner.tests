@@ -70,6 +70,19 @@ test "an overdue wash doesn't hold up the mandatory turns of a stage that's abou
   expect planned([optional, brief, wash], gaps, [(:turn, 7)], 8, 15) == "turn 11!"
 }
 
+test "a wash doesn't wait for a brushing that will be dropped before it can be done" {
+  stages = [
+    Stage { task: :brush, from: 1, to: 10, interval: 20 },
+    Stage { task: :wash, from: 1, to: 10, interval: 2 },
+  ]
+
+  gaps = [Gap { first: :wash, then: :brush, days: 4 }]
+  expect planned(stages, gaps, [(:wash, 7)], 9, 99) == "wash 9"
+
+  // A day earlier, there's just time for it.
+  expect planned(stages, gaps, [(:wash, 6)], 8, 99) == "brush 10, wash 10"
+}
+
 test "two frequent tasks that are out of step don't shut out a third" {
   stages = [
     Stage { task: :turn, from: 0, to: 99, interval: 2 },
