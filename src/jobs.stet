@@ -186,6 +186,11 @@ pub spec fn is_open(progress: Progress, stage: Stage, age: Int) -> Bool {
   due <= stage.to and age <= max(stage.to, due + stage.leeway)
 }
 
+// Whether the job won't have been dropped by `day`.
+pub spec fn lasts_until(progress: Progress, job: Job, day: Int) -> Bool {
+  job.is_mandatory() or is_open(progress, job.stage, day)
+}
+
 // Whether this is the one job of its task that the recipe asks for, as things stand at `age`.
 // That's the oldest turn that's owed, or else the optional job of the first stage that's open.
 pub spec fn is_asked_for(recipe: Recipe, progress: Progress, job: Job, age: Int) -> Bool {

@@ -5,7 +5,7 @@
 part proofs/planner
 
 import ./jobs {
-  Job, Progress, agree_on, is_asked_for, is_owed, is_replanned, stays_owed, next_job,
+  Job, Progress, agree_on, is_asked_for, is_owed, is_replanned, lasts_until, stays_owed, next_job,
   next_mandatory_turn, noted, owes_turn,
 }
 import ./recipes { Age, Gap, Recipe, Task, calendar_days, is_in_order }
@@ -80,11 +80,11 @@ spec fn first_chance(recipe: Recipe, progress: Progress, task: Task, age: Age) -
 }
 
 // Whether doing `task` at `age` would put off the next job of another task, by the gap between
-// them.
+// them. A job that will be dropped before it can be done doesn't count.
 spec fn puts_off(recipe: Recipe, progress: Progress, task: Task, other: Task, age: Age) -> Bool {
-  other != task
-    and first_chance(recipe, progress, other, age) is some(day)
-    and day < age + recipe.gap(task, other)
+  job = next_job(recipe, progress, other, age) else return false
+  day = earliest(recipe, progress, job, age)
+  other != task and day < age + recipe.gap(task, other) and lasts_until(progress, job, day)
 }
 
 // Whether `task` is in the way of a job that can't be done yet, or of one that's in the way of such
