@@ -106,7 +106,7 @@ fn mandatory_turn(stage: Stage, progress: Progress, number: Int) -> Job {
 }
 
 // Returns the oldest mandatory turn that's still owed from a stage that has begun.
-fn owed_turn(recipe: Recipe, progress: Progress, age: Age) -> Job? {
+fn owed_turn(recipe: Recipe, progress: Progress, age: Int) -> Job? {
   claim (result is not none) == owes_turn(recipe, progress, age)
   claim if result is some(job) {
     job.is_mandatory()
@@ -142,7 +142,7 @@ pub fn next_mandatory_turn(recipe: Recipe, progress: Progress) -> Job? {
   }
 
   // No turn that comes before it is due later.
-  claim every age: Age {
+  claim every age: Int {
     if is_in_order(recipe.stages) and result is some(mandatory) {
       next_job(recipe, progress, :turn, age) is some(job) and job.due <= mandatory.due
     }
@@ -216,8 +216,9 @@ pub spec fn is_owed(recipe: Recipe, progress: Progress, job: Job, age: Int) -> B
 
 // Returns the task's next job as of `age`, which may be overdue or not yet due. An overdue one
 // that's optional is dropped once both its stage and its leeway have run out.
-pub fn next_job(recipe: Recipe, progress: Progress, task: Task, age: Age) -> Job? {
+pub fn next_job(recipe: Recipe, progress: Progress, task: Task, age: Int) -> Job? {
   claim if result is some(job) { job.task() == task and is_replanned(recipe, progress, job) }
+  claim if result is some(job) { lasts_until(progress, job, max(age, job.due)) }
   claim if task == :turn and owes_turn(recipe, progress, age) {
     result is some(job) and job.is_mandatory() and job.stage.from <= age
   }

@@ -69,20 +69,26 @@ fn clear_from(recipe: Recipe, progress: Progress, task: Task) -> Int {
   age
 }
 
+// Returns the task's job as of the first day from `age` that the gaps allow the task. So one that
+// will be dropped while it waits is in nobody's way.
+fn coming_job(recipe: Recipe, progress: Progress, task: Task, age: Age) -> Job? {
+  next_job(recipe, progress, task, max(age, clear_from(recipe, progress, task)))
+}
+
 // The first day from `age` on which a job is due, and clear of the work that's been done.
 spec fn earliest(recipe: Recipe, progress: Progress, job: Job, age: Int) -> Int {
   max(max(age, job.due), clear_from(recipe, progress, job.task()))
 }
 
-// That day for the task's next job, if it has one.
+// That day for the task's coming job, if it has one.
 spec fn first_chance(recipe: Recipe, progress: Progress, task: Task, age: Age) -> Int? {
-  earliest(recipe, progress, try next_job(recipe, progress, task, age), age)
+  earliest(recipe, progress, try coming_job(recipe, progress, task, age), age)
 }
 
-// Whether doing `task` at `age` would put off the next job of another task, by the gap between
+// Whether doing `task` at `age` would put off the coming job of another task, by the gap between
 // them. A job that will be dropped before it can be done doesn't count.
 spec fn puts_off(recipe: Recipe, progress: Progress, task: Task, other: Task, age: Age) -> Bool {
-  job = next_job(recipe, progress, other, age) else return false
+  job = coming_job(recipe, progress, other, age) else return false
   day = earliest(recipe, progress, job, age)
   other != task and day < age + recipe.gap(task, other) and lasts_until(progress, job, day)
 }
@@ -99,11 +105,9 @@ spec fn may_give_way(recipe: Recipe, progress: Progress, task: Task, age: Age) -
   }
 }
 
-// Puts each task's next job on the first day from `age` that's possible in this order.
+// Puts each task's coming job on the first day from `age` that's possible in this order.
 fn line_up(recipe: Recipe, progress: Progress, age: Age, order: [Task; 3]) -> List<Slot> {
-  claim every slot in result {
-    may_do(recipe, progress, slot.job, slot.age) and pays_debt(recipe, progress, slot.job, age)
-  }
+  claim every slot in result { may_do(recipe, progress, slot.job, slot.age) }
 
   claim is_line_up(recipe, progress, age, order, result)
   claim every slot in result {
@@ -127,7 +131,7 @@ fn line_up(recipe: Recipe, progress: Progress, age: Age, order: [Task; 3]) -> Li
     invariant is_line_up(recipe, progress, age, order[..at], slots)
     invariant every slot in slots { order[..at].has(slot.job.task()) }
 
-    job = next_job(recipe, progress, task, age) else continue
+    job = coming_job(recipe, progress, task, age) else continue
     var start = max(max(age, job.due), clear_from(recipe, progress, task))
     for seen, earlier in slots {
       invariant is_first_day_behind(
@@ -179,11 +183,9 @@ fn cost(slots: [Slot], mandatory: Job?) -> (Int, Int, Int) {
   (mandatory_age, worst_overrun, total_delay)
 }
 
-// Lines up each task's next job, in the best of the possible orders.
+// Lines up each task's coming job, in the best of the possible orders.
 fn best_line_up(recipe: Recipe, progress: Progress, age: Age) -> List<Slot> {
-  claim every slot in result {
-    may_do(recipe, progress, slot.job, slot.age) and pays_debt(recipe, progress, slot.job, age)
-  }
+  claim every slot in result { may_do(recipe, progress, slot.job, slot.age) }
 
   claim is_line_up(recipe, progress, age, Task.all, result)
   claim has_turn_in_time(recipe, progress, age, result)

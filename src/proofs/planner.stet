@@ -2,7 +2,7 @@
 // reason.
 part of planner
 
-// Whether the slots have the next jobs of these tasks, from `age` on, with the gaps kept between
+// Whether the slots have the coming jobs of these tasks, from `age` on, with the gaps kept between
 // them.
 spec fn is_line_up(
   recipe: Recipe,
@@ -13,10 +13,10 @@ spec fn is_line_up(
 ) -> Bool {
   slots.size <= tasks.size
     and (every task in tasks {
-      next_job(recipe, progress, task, age) is none or slots.any(slot => slot.job.task() == task)
+      coming_job(recipe, progress, task, age) is none or slots.any(slot => slot.job.task() == task)
     })
     and every at, slot in slots {
-      next_job(recipe, progress, slot.job.task(), age) == slot.job
+      coming_job(recipe, progress, slot.job.task(), age) == slot.job
         and earliest(recipe, progress, slot.job, age) <= slot.age <= (at + 2) * calendar_days
         and every earlier in slots[..at] {
           slot.age >= earlier.age + recipe.gap(earlier.job.task(), slot.job.task())
@@ -74,7 +74,7 @@ spec fn behind(
   day: Int,
   then: Task,
 ) -> Int {
-  if next_job(recipe, progress, first, age) is none { 0 } else { day + recipe.gap(first, then) }
+  if coming_job(recipe, progress, first, age) is none { 0 } else { day + recipe.gap(first, then) }
 }
 
 // The day that `line_up` gives a task's job in this order.
@@ -128,7 +128,7 @@ proof fn lands_on_its_day(
 }
 
 spec fn delay_in(recipe: Recipe, progress: Progress, age: Age, order: [Task], task: Task) -> Int {
-  job = next_job(recipe, progress, task, age) else return 0
+  job = coming_job(recipe, progress, task, age) else return 0
   day_in(recipe, progress, age, order, task) - job.due
 }
 
@@ -199,7 +199,7 @@ proof fn waits_for_a_reason(recipe: Recipe, progress: Progress, age: Age, order:
   require is_order(order)
   require every other in orders { not improves_on(recipe, progress, age, other, order) }
   require every task: Task {
-    next_job(recipe, progress, task, age) is none
+    coming_job(recipe, progress, task, age) is none
       or day_in(recipe, progress, age, order, task) > age
   }
 
