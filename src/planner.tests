@@ -83,6 +83,17 @@ test "a wash doesn't wait for a brushing that will be dropped before it can be d
   expect planned(stages, gaps, [(:wash, 6)], 8, 99) == "brush 10, wash 10"
 }
 
+test "a wash doesn't wait for a brushing that will be dropped while it gives way to a turn" {
+  stages = [
+    Stage { task: :turn, from: 3, to: 10, interval: 6, mandatory: 2 },
+    Stage { task: :brush, from: 1, to: 7, interval: 7 },
+    Stage { task: :wash, from: 1, to: 7, interval: 3 },
+  ]
+
+  gaps = [Gap { first: :brush, then: :turn, days: 4 }, Gap { first: :wash, then: :brush, days: 3 }]
+  expect planned(stages, gaps, [(:turn, 3), (:wash, 4)], 7, 99) == "wash 7, turn 9!"
+}
+
 test "two frequent tasks that are out of step don't shut out a third" {
   stages = [
     Stage { task: :turn, from: 0, to: 99, interval: 2 },
