@@ -83,6 +83,11 @@ pub fn Job.deadline(self) -> Int {
   if @is_mandatory() { min(@due, @stage.to) } else { @due + @stage.leeway }
 }
 
+// An optional job is dropped once both its stage and its leeway have run out.
+pub fn Job.is_dropped_by(self, age: Int) -> Bool {
+  not @is_mandatory() and age > max(@stage.to, @deadline())
+}
+
 // Whether it's too late to do the job at `age`. A mandatory turn has no leeway, and has to fall due
 // within its stage.
 pub spec fn is_late(job: Job, age: Int) -> Bool {
@@ -214,8 +219,7 @@ pub spec fn is_owed(recipe: Recipe, progress: Progress, job: Job, age: Int) -> B
   job.is_mandatory() and is_asked_for(recipe, progress, job, age)
 }
 
-// Returns the task's next job as of `age`, which may be overdue or not yet due. An overdue one
-// that's optional is dropped once both its stage and its leeway have run out.
+// Returns the task's next job as of `age`, which may be overdue or not yet due.
 pub fn next_job(recipe: Recipe, progress: Progress, task: Task, age: Int) -> Job? {
   claim if result is some(job) { job.task() == task and is_replanned(recipe, progress, job) }
   claim if result is some(job) { lasts_until(progress, job, max(age, job.due)) }
@@ -268,7 +272,7 @@ pub fn next_job(recipe: Recipe, progress: Progress, task: Task, age: Int) -> Job
     if stage.task != task { continue }
     if stage.mandatory > 0 and age < stage.from { return mandatory_turn(stage, progress, 1) }
     job = Job { stage, due: due_in(stage, progress) }
-    if job.due <= stage.to and age <= max(stage.to, job.deadline()) { return job }
+    if job.due <= stage.to and not job.is_dropped_by(age) { return job }
   }
 
   none

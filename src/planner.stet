@@ -244,6 +244,22 @@ pub spec fn is_day_done(recipe: Recipe, progress: Progress, age: Age) -> Bool {
   }
 }
 
+// Returns the first other task in the line-up that would be put off by doing `task` at `age`. A job
+// that will be dropped before its day doesn't count, though a mandatory turn that follows it does.
+fn first_put_off(recipe: Recipe, progress: Progress, slots: [Slot], task: Task, age: Age) -> Task? {
+  for slot in slots {
+    other = slot.job.task()
+    clear = age + recipe.gap(task, other)
+    if other == task or slot.age >= clear { continue }
+    if not slot.job.is_dropped_by(slot.age) { return other }
+    if other == :turn and next_mandatory_turn(recipe, progress) is some(turn) and turn.due < clear {
+      return other
+    }
+  }
+
+  none
+}
+
 // Returns the job to do next at `age`, or none if there's no more to do that day.
 fn job_to_do(recipe: Recipe, progress: Progress, age: Age) -> Job? {
   claim never panics
@@ -276,8 +292,18 @@ fn job_to_do(recipe: Recipe, progress: Progress, age: Age) -> Job? {
     Task.all.any(task => next_job(recipe, progress, task, age) is some(job) and job.due <= age)
   if not is_any_due { return none }
 
-  slot = try best_line_up(recipe, progress, age).first()
-  if slot.age == age { slot.job } else { none }
+  slots = best_line_up(recipe, progress, age)
+
+  // A job that's lined up first, and for today, is in nobody's way.
+  prove if slots.first() is some(first) and first.age == age {
+    first_put_off(recipe, progress, slots, first.job.task(), age) is none
+  }
+
+  slots.first_where(slot => {
+    task = slot.job.task()
+    max(slot.job.due, clear_from(recipe, progress, task)) <= age
+      and first_put_off(recipe, progress, slots, task, age) is none
+  })?.job
 }
 
 // Whether each slot is far enough from the work that's been done, and from every slot before it.
@@ -569,10 +595,9 @@ fn reason_to_wait(recipe: Recipe, progress: Progress, job: Job, age: Age) -> Rea
     return :too_soon(gap_between(recipe, done, task))
   }
 
-  ahead = best_line_up(recipe, progress, age)
-      .first_where(slot => age + recipe.gap(task, slot.job.task()) > slot.age)
-    else panic("a job that's due, clear and in nobody's way is put first")
-  :gives_way(gap_between(recipe, task, ahead.job.task()))
+  ahead = first_put_off(recipe, progress, best_line_up(recipe, progress, age), task, age)
+    else panic("a job that's due, clear and in nobody's way is done")
+  :gives_way(gap_between(recipe, task, ahead))
 }
 
 // Returns the agenda at `age`, and advances `progress` as if its work was done.
