@@ -128,8 +128,7 @@ that's recorded up to its day, and a plan by all of it.
 - `Cave.decode` gives back the cave that `Cave.encode` wrote. The command writes files in just one
   function, but what it saves there is only tested.
 
-`Wheel.plan` and `Wheel.agenda` always finish, and don't panic unless memory runs out. The exception
-is one check at run time in `agenda`, that a job that's held back has a gap to blame. Elsewhere,
+`Wheel.plan` and `Wheel.agenda` always finish, and don't panic unless memory runs out. Elsewhere,
 arithmetic and ranges are checked at run time, such as that `date_at` is within the calendar.
 
 Also only tested:

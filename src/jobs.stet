@@ -85,7 +85,7 @@ pub fn Job.deadline(self) -> Int {
 
 // An optional job is dropped once both its stage and its leeway have run out.
 pub fn Job.is_dropped_by(self, age: Int) -> Bool {
-  not @is_mandatory() and age > max(@stage.to, @deadline())
+  not @is_mandatory() and age > @stage.to and age - @stage.leeway > @due
 }
 
 // Whether it's too late to do the job at `age`. A mandatory turn has no leeway, and has to fall due

@@ -247,6 +247,9 @@ pub spec fn is_day_done(recipe: Recipe, progress: Progress, age: Age) -> Bool {
 // Returns the first other task in the line-up that would be put off by doing `task` at `age`. A job
 // that will be dropped before its day doesn't count, though a mandatory turn that follows it does.
 fn first_put_off(recipe: Recipe, progress: Progress, slots: [Slot], task: Task, age: Age) -> Task? {
+  claim never panics
+  claim terminates
+
   for slot in slots {
     other = slot.job.task()
     clear = age + recipe.gap(task, other)
@@ -258,6 +261,15 @@ fn first_put_off(recipe: Recipe, progress: Progress, slots: [Slot], task: Task, 
   }
 
   none
+}
+
+// Whether each job that could be done at `age` has another that it would put off.
+spec fn has_reasons_to_wait(recipe: Recipe, progress: Progress, age: Age) -> Bool {
+  every task: Task {
+    if first_chance(recipe, progress, task, age) == age {
+      first_put_off(recipe, progress, best_line_up(recipe, progress, age), task, age) is not none
+    }
+  }
 }
 
 // Returns the job to do next at `age`, or none if there's no more to do that day.
@@ -286,6 +298,7 @@ fn job_to_do(recipe: Recipe, progress: Progress, age: Age) -> Job? {
   }
 
   claim if is_in_order(recipe.stages) and result is none { is_day_done(recipe, progress, age) }
+  claim if result is none { has_reasons_to_wait(recipe, progress, age) }
 
   // Nothing is due on most days, and this saves trying the orders.
   is_any_due =
@@ -423,6 +436,7 @@ pub fn plan(recipe: Recipe, edit progress: Progress, from: Age, to: Age) -> List
   claim if is_in_order(recipe.stages) { is_prompt(recipe, old progress, from, to, result) }
   claim if is_in_order(recipe.stages) { spares_mandatory_turns(recipe, old progress, result) }
   claim if is_in_order(recipe.stages) { leaves_nothing_out(recipe, old progress, from, to, result) }
+  claim if from <= to { has_reasons_to_wait(recipe, progress, to) }
   claim if from <= to and old progress == rehearsed(recipe, from) {
     progress == rehearsed(recipe, to + 1)
   }
@@ -493,6 +507,7 @@ pub fn plan(recipe: Recipe, edit progress: Progress, from: Age, to: Age) -> List
     }
 
     invariant every slot in slots { slot.age <= age }
+    invariant if from <= to and age > to { has_reasons_to_wait(recipe, progress, to) }
 
     // A day that was possible for the owed turn stays possible, until that turn is planned.
     invariant every job: Job {
@@ -586,6 +601,9 @@ fn gap_between(recipe: Recipe, first: Task, then: Task) -> Gap {
 
 // Explains a job that's left when there's no more to do at `age`.
 fn reason_to_wait(recipe: Recipe, progress: Progress, job: Job, age: Age) -> Reason {
+  proved require has_reasons_to_wait(recipe, progress, age)
+  proved require next_job(recipe, progress, job.task(), age) == job
+  claim never panics
   claim (result == :not_due) == (job.due > age)
 
   if job.due > age { return :not_due }
@@ -603,7 +621,7 @@ fn reason_to_wait(recipe: Recipe, progress: Progress, job: Job, age: Age) -> Rea
 // Returns the agenda at `age`, and advances `progress` as if its work was done.
 pub fn agenda(recipe: Recipe, edit progress: Progress, age: Age) -> Agenda {
   proved require progress.mandatory_done <= 1 << 48  // No history is longer.
-  claim never panics except [reason_to_wait]
+  claim never panics
   claim progress.mandatory_done <= (old progress).mandatory_done + 1
   claim keeps_gaps(recipe, old progress, result.to_do)
   claim every slot in result.to_do { slot.age == age }

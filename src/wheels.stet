@@ -267,7 +267,7 @@ pub spec fn is_on_time(agenda: Agenda, age: Int) -> Bool {
 
 // Returns what's left to do on `date`, given only the work that's recorded up to then.
 pub fn Wheel.agenda(self, date: Date) -> Agenda {
-  claim never panics except [planner.reason_to_wait]
+  claim never panics
   claim terminates
   claim is_never_squeezed(self, date, result.to_do)
   claim every slot in result.to_do { slot.age == @age_on(date) }
