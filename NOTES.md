@@ -5,7 +5,15 @@
   the recipe gives that task leeway. Tasks are never pulled forward to make a recipe fit.
 - **Should a recipe pass if only a contrived schedule meets it?** It's refused. The check rehearses
   the planner, which looks one job ahead for each task, and never puts work off just to dodge a clash
-  further on. So a recipe with leeway can be refused though some schedule would fit it.
+  further on. So a recipe with leeway can be refused though some schedule would fit it, and now and
+  then more leeway gets a recipe refused that passed with less. The alternative is to search for a
+  schedule, and to store it with the wheel.
+- **Should an overdue optional turn be skipped just before a mandatory stage?** It's asked for, and
+  the mandatory turns are counted from it like any late work. That can push them past their stage.
+- **Is a stage with no work in it a clash?** Only if it has mandatory turns. After a wash at age 10,
+  a stage from 11 to 14 that washes every 7 days passes, and never asks for one.
+- **Should `due` for a past day mind the work that came after?** It shows what was due then, so it can
+  list a job that's since been done, or is inside the gap before later work.
 - **What is "catching up"?** Mandatory turns keep their usual pace while their stage lasts. Those
   still owed after it come as fast as the minimum gap allows.
 - **Do gaps hold between different tasks?** They can: a gap names the task that comes first and the
@@ -30,7 +38,7 @@
 - When a stage with mandatory turns begins, its first takes the place of any optional turn that's
   still open.
 - When optional tasks are in each other's way, the order that leaves the latest of them least late is
-  chosen.
+  chosen. No job waits for one that will be dropped before its own day comes.
 - A wheel keeps its own copy of its recipe, so editing the file affects only wheels added later.
 - A cave's file that was edited by hand is refused if a wheel's stages overlap or are out of order, or
   its work is repeated or from before its start. Its recipes aren't checked again for other clashes.

@@ -55,8 +55,8 @@ wash. It applies in that order only.
 - **A task is due** `every` days after it was last really done, but not before its stage starts.
 - **An overdue optional task** is listed once, however many repeats were missed. It's dropped when
   both its stage and its leeway have run out.
-- **A mandatory turn** is never dropped, and goes ahead of optional work. Those still owed after
-  their stage come as fast as the gaps allow.
+- **A mandatory turn** is never dropped, and goes ahead of brushing and washing. Those still owed
+  after their stage come as fast as the gaps allow.
 - **A clash** is two stages of one task that overlap, mandatory turns that don't fit in their stage,
   or a gap that would put a task off by more than its leeway, even with all work on time. `check`
   and `add` report the first one. More leeway, or a different `from`, mends most.
@@ -105,10 +105,12 @@ that's recorded up to its day, and a plan by all of it.
 
 **Replanning**
 - Each job on an agenda or in a plan is one that the recipe asks for, and its due date is counted
-  from when its task was last done, or last planned. None is to be done before it's due.
+  from when its task was last done, or last planned. But a mandatory turn that this would put after
+  its stage is due as soon as the stage is over. None is to be done before it's due.
 - An agenda lists every job that's due. A to-do list or a day of a plan leaves one out only if it's
-  inside a gap, or is optional and would put off another task's job. Two jobs never just wait for
-  each other. Which optional job goes first, and that none is shut out for ever, is only tested.
+  inside a gap, or is optional and would put off another task's job that can still be done. Two jobs
+  never just wait for each other. It's only tested which optional job goes first, that none is shut
+  out for ever, and that none waits for a job that will be dropped while giving way to a third.
 
 **Clashes**
 - `Wheel.new` refuses a recipe exactly if its stages overlap or are out of order, or if following the
