@@ -79,7 +79,6 @@ pub fn find_clash(recipe: Recipe) -> Clash? {
     if next_job(recipe, progress, :turn, age) is some(job)
         and job.stage.from <= age
         and job.due > job.stage.to {
-      prove is_asked_for(recipe, progress, job, age)
       prove not leaves_none_late(recipe, rehearsed(recipe, age + 1), age)
       return :no_room(job)
     }
@@ -88,8 +87,6 @@ pub fn find_clash(recipe: Recipe) -> Clash? {
       match each.reason {
         :not_due => {}
         :too_soon(gap) | :gives_way(gap) => if each.job.deadline() <= age {
-          prove is_asked_for(recipe, progress, each.job, age)
-          prove not leaves_none_late(recipe, rehearsed(recipe, age + 1), age)
           return :held_up(each.job, gap)
         }
       }

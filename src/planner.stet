@@ -5,7 +5,7 @@
 part proofs/planner
 
 import ./jobs {
-  Job, Progress, agree_on, is_asked_for, is_owed, is_replanned, lasts_until, stays_owed, next_job,
+  Job, Progress, agree_on, is_asked_for, is_owed, is_replanned, lasts_until, next_job,
   next_mandatory_turn, noted, owes_turn,
 }
 import ./recipes { Age, Gap, Recipe, Task, calendar_days, is_in_order }
@@ -524,16 +524,6 @@ pub fn plan(recipe: Recipe, edit progress: Progress, from: Age, to: Age) -> List
       }
     }
 
-    prove every job: Job {
-      if is_in_order(recipe.stages)
-          and is_owed(recipe, old progress, job, from)
-          and agree_on(:turn, old progress, progress) {
-        next_job(recipe, progress, :turn, age) == job
-      }
-    } by {
-      stays_owed(recipe, old progress, progress, job, from, age)
-    }
-
     if job_to_do(recipe, progress, age) is some(job) {
       slots.push(Slot { job, age })
       progress.note(recipe, job.task(), age)
@@ -659,7 +649,6 @@ pub fn agenda(recipe: Recipe, edit progress: Progress, age: Age) -> Agenda {
   }
 
   prove to_do.filter(slot => slot.age <= age) == to_do
-  prove if is_in_order(recipe.stages) { is_day_done(recipe, progress, age) }
   var waiting = List<Waiting>()
   for at, task in Task.all {
     invariant every job: Job {

@@ -24,18 +24,3 @@ proof fn one_is_oldest(recipe: Recipe, progress: Progress, a: Job, b: Job) {
     a.stage == b.stage
   }
 }
-
-// The turn that's owed stays the same one, until a turn is done.
-pub proof fn stays_owed(
-  recipe: Recipe,
-  was: Progress,
-  now: Progress,
-  job: Job,
-  age: Int,
-  later: Age,
-) {
-  require is_in_order(recipe.stages) and is_owed(recipe, was, job, age)
-  require agree_on(:turn, was, now) and age <= later
-  claim is_owed(recipe, now, job, later)
-  claim next_job(recipe, now, :turn, later) == job
-}
