@@ -329,3 +329,27 @@ test "history has just the work that was recorded and not undone, with each day 
     }
   })
 }
+
+// What's planned for the wheel a, if it's started on 2026-03-01 and brushed weekly at ages 21
+// to 89.
+const weekly_brushings = [
+  "03-22", "03-29", "04-05", "04-12", "04-19", "04-26", "05-03", "05-10", "05-17", "05-24",
+]
+  .map(day => "2026-{day}  a  brush\n")
+  .join("")
+
+// This was saved before an empty stage was a clash.
+const old_cave = `{"wheels":{"a":{"start":"2026-03-01","recipe":{"name":"sale","stages":[{"task":"brush","from":21,"to":89,"every":7,"leeway":0,"mandatory":0},{"task":"brush","from":90,"to":90,"every":7,"leeway":0,"mandatory":0}],"gaps":[]},"history":[]}}}`
+
+test "a saved wheel with an empty stage still opens, and gets the same work" with scenarios {
+  with_tool(() => {
+    scenarios.write_file("cave.json", old_cave)
+    expect printed("plan --from 2026-03-01 --days 120") == weekly_brushings
+    expect printed("done brush a --on 2026-03-22") == ""
+    expect printed("history a") == """
+      2026-03-01  age 0   started as sale
+      2026-03-22  age 21  brush
+
+      """
+  })
+}
