@@ -1,14 +1,15 @@
 // Finds out whether a recipe can be followed, by rehearsing it with all work done on time.
 part proofs/clashes
 
-import ./jobs { Job, Progress, is_asked_for, is_late, next_job }
-import ./planner { rehearsed }
+import ./jobs { Job, Progress, due_in, is_asked_for, is_late, next_job }
+import ./planner { Agenda, rehearsed }
 import ./recipes { Age, Gap, Recipe, Stage, Task, calendar_days, is_in_order }
 
 pub type Clash =
   | overlap(Stage, Stage)  // Two stages of one task share an age, or are out of order.
-  | no_room(Job)           // A mandatory turn doesn't fit in its stage.
-  | held_up(Job, Gap)      // A gap keeps a job from being done by its deadline.
+  | no_room(Job)  // A mandatory turn doesn't fit in its stage.
+  | held_up(Job, Gap)  // A gap keeps a job from being done by its deadline.
+  | empty_stage(Job)  // A stage's task is never listed, since this first job falls due after it.
 
 fn describe(stage: Stage) -> Text { "{stage.task.name} at ages {stage.from} to {stage.to}" }
 
@@ -30,6 +31,7 @@ pub Clash is Shown {
 
         "the {job.task().name} due at age {job.due} clashes with {gap}, and {excuse}"
       }
+      :empty_stage(job) => "{describe(job.stage)} has no work in it, since its first {job.task().name} would be due at age {job.due}"
     }
   }
 }
@@ -61,7 +63,27 @@ pub spec fn can_be_followed_on_time(recipe: Recipe) -> Bool {
     and every age: Age { leaves_none_late(recipe, rehearsed(recipe, age + 1), age) }
 }
 
-// Returns the first clash, or none if the plan that's made for a new wheel meets every demand.
+// Brings `unlisted` up to date with the day `age`. For each stage that has begun and hasn't had its
+// task on a list, it holds the age at which the stage's first job would be due.
+fn note_unlisted(
+  edit unlisted: [Int?],
+  stages: [Stage],
+  progress: Progress,
+  agenda: Agenda,
+  age: Age,
+) {
+  for at, stage in stages {
+    if not (stage.from <= age <= stage.to) { continue }
+    if agenda.lists(stage.task) {
+      unlisted[at] = none
+    } else if age == stage.from {
+      unlisted[at] = due_in(stage, progress)
+    }
+  }
+}
+
+// Returns the first clash, or none if the plan that's made for a new wheel meets every demand. An
+// empty stage is reported only if there's no other clash.
 pub fn find_clash(recipe: Recipe) -> Clash? {
   claim (result is none) == can_be_followed_on_time(recipe)
 
@@ -69,13 +91,15 @@ pub fn find_clash(recipe: Recipe) -> Clash? {
 
   last_age = try recipe.stages.map(stage => stage.to).max()
   var progress = Progress {}
+  var unlisted: List<Int?> = List.filled(recipe.stages.size, none)
   for age in 0..=calendar_days {
     invariant progress == rehearsed(recipe, age) and progress.mandatory_done <= age
     invariant every day: Age {
       if day < age { leaves_none_late(recipe, rehearsed(recipe, day + 1), day) }
     }
 
-    waiting = planner.agenda(recipe, edit progress, age).waiting
+    agenda = planner.agenda(recipe, edit progress, age)
+    note_unlisted(edit unlisted, recipe.stages, progress, agenda, age)
     if next_job(recipe, progress, :turn, age) is some(job)
         and job.stage.from <= age
         and job.due > job.stage.to {
@@ -83,7 +107,7 @@ pub fn find_clash(recipe: Recipe) -> Clash? {
       return :no_room(job)
     }
 
-    for each in waiting {
+    for each in agenda.waiting {
       match each.reason {
         :not_due => {}
         :too_soon(gap) | :gives_way(gap) => if each.job.deadline() <= age {
@@ -93,7 +117,7 @@ pub fn find_clash(recipe: Recipe) -> Clash? {
     }
 
     prove leaves_none_late(recipe, progress, age)
-    if age >= last_age and waiting.is_empty() {
+    if age >= last_age and agenda.waiting.is_empty() {
       prove is_finished(recipe, progress, age)
       prove every later: Age {
         if age <= later { is_finished(recipe, rehearsed(recipe, later + 1), later) }
@@ -103,6 +127,10 @@ pub fn find_clash(recipe: Recipe) -> Clash? {
 
       break
     }
+  }
+
+  for at, stage in recipe.stages {
+    if unlisted[at] is some(due) { return :empty_stage(Job { stage, due }) }
   }
 
   none

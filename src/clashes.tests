@@ -50,6 +50,60 @@ test "a clash is found after the last stage has ended" {
     .contains("wash due at age 7")
 }
 
+const weekly_brush = Stage { task: :brush, from: 21, to: 89, interval: 7 }
+const last_brush = Stage { task: :brush, from: 90, to: 90, interval: 7 }
+const first_wash = Stage { task: :wash, from: 10, to: 10, interval: 1 }
+const weekly_wash = Stage { task: :wash, from: 11, to: 14, interval: 7 }
+
+const no_brush =
+  "brush at ages 90 to 90 has no work in it, since its first brush would be due at age 91"
+
+const no_wash =
+  "wash at ages 11 to 14 has no work in it, since its first wash would be due at age 17"
+
+test "a stage that ends before its first job is due is empty" {
+  expect verdict([weekly_brush, last_brush], []) == no_brush
+  expect verdict([weekly_brush, Stage { ..last_brush, leeway: 5 }], []) == no_brush
+  expect verdict([weekly_brush, Stage { ..last_brush, interval: 6 }], []) == "fine"
+  expect verdict([weekly_brush, Stage { ..last_brush, to: 91 }], []) == "fine"
+}
+
+test "of several empty stages, the one that's listed first is named" {
+  expect verdict([weekly_brush, last_brush, first_wash, weekly_wash], []) == no_brush
+  expect verdict([first_wash, weekly_wash, weekly_brush, last_brush], []) == no_wash
+}
+
+test "any other clash is reported ahead of an empty stage, even at a later age" {
+  late_turns = Stage { task: :turn, from: 20, to: 23, interval: 2 }
+  expect verdict([first_wash, weekly_wash, Stage { ..late_turns, mandatory: 3 }], [])
+    == "turn at ages 20 to 23 has room for only 2 of its 3 mandatory turns"
+  expect verdict(
+    [first_wash, weekly_wash, late_turns],
+    [Gap { first: :turn, then: :turn, days: 3 }],
+  )
+    == "the turn due at age 22 clashes with the 3-day gap from turn to turn, and its leeway is 0 days"
+}
+
+test "a job that leeway carries into a stage counts, even if it only waits there" {
+  turn = Stage { task: :turn, from: 9, to: 9, interval: 1, mandatory: 1 }
+  wash = Stage { ..first_wash, leeway: 1 }
+  gap = Gap { first: :turn, then: :wash, days: 2 }
+  expect verdict([turn, wash, weekly_wash], [gap]) == "fine"
+
+  // It waits until age 15, when the later stage is over.
+  expect verdict([turn, Stage { ..wash, leeway: 5 }, weekly_wash], [Gap { ..gap, days: 6 }])
+    == "fine"
+
+  // Leeway that isn't used carries nothing over.
+  expect verdict([turn, wash, weekly_wash], []) == no_wash
+}
+
+test "an empty stage's first job is counted from the day that the last one was put off to" {
+  turn = Stage { task: :turn, from: 7, to: 7, interval: 1, mandatory: 1 }
+  wash = Stage { task: :wash, from: 8, to: 8, interval: 1, leeway: 2 }
+  expect verdict([turn, wash, weekly_wash], [Gap { first: :turn, then: :wash, days: 3 }]) == no_wash
+}
+
 // What follows is a model, which tries every possible schedule and shares no code with the planner.
 
 // The age at which each task was last done, and how many turns each stage has had.
@@ -108,13 +162,19 @@ fn can_be_followed(recipe: Recipe) -> Bool {
   not pasts.is_empty()
 }
 
+// A schedule can meet a recipe and still leave a stage empty, so that clash isn't this model's to
+// judge. It has its own in wheels.tests.
+fn is_found_unworkable(recipe: Recipe) -> Bool {
+  find_clash(recipe) is some(clash) and clash is not :empty_stage(_)
+}
+
 test "without leeway, a clash is reported exactly when no schedule exists" (shape: Shape) {
   var recipe = shape.recipe()
   for edit stage in recipe.stages { stage.leeway = 0 }
-  expect (find_clash(recipe) is none) == can_be_followed(recipe)
+  expect is_found_unworkable(recipe) == not can_be_followed(recipe)
 }
 
 test "with leeway, a recipe that no schedule can meet is reported" (shape: Shape) {
   recipe = shape.recipe()
-  if not can_be_followed(recipe) { expect find_clash(recipe) is not none }
+  if not can_be_followed(recipe) { expect is_found_unworkable(recipe) }
 }

@@ -100,7 +100,7 @@ pub spec fn is_late(job: Job, age: Int) -> Bool {
 
 // Counting from the last real one is what replans a task after late work. It also means that missed
 // repeats don't pile up.
-fn due_in(stage: Stage, progress: Progress) -> Int {
+pub fn due_in(stage: Stage, progress: Progress) -> Int {
   last = progress.last(stage.task) else return stage.from
   max(stage.from, last + stage.interval)
 }

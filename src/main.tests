@@ -353,3 +353,32 @@ test "a saved wheel with an empty stage still opens, and gets the same work" wit
       """
   })
 }
+
+const sale = `{"name": "sale", "stages": [{"task": "brush", "from": 21, "to": 89, "every": 7}, {"task": "brush", "from": 90, "to": 90, "every": 7}]}`
+
+test "check and add refuse a recipe with an empty stage" with scenarios {
+  with_tool(() => {
+    scenarios.write_file("sale.json", sale)
+    clash = refused(
+      "clash: brush at ages 90 to 90 has no work in it, since its first brush would be due at age 91"
+    )
+    expect run_command("check sale.json") == clash
+    expect run_command("add sale.json b") == clash
+    expect scenarios.read_file("cave.json") is none
+    scenarios.write_file("cave.json", old_cave)
+    expect run_command("add sale.json b") == clash
+    expect scenarios.read_file("cave.json") == old_cave
+  })
+}
+
+test "a stage that only late work leaves with nothing to do is no clash" with scenarios {
+  with_tool(() => {
+    scenarios.write_file("sale.json", sale.replace(`90, "every": 7`, `90, "every": 6`))
+    expect printed("check sale.json") == "No clash.\n"
+    expect printed("add sale.json a --on 2026-03-01") == ""
+    expect printed("plan --from 2026-03-01 --days 120")
+      == weekly_brushings + "2026-05-30  a  brush\n"
+    expect printed("done brush a --on 2026-05-25") == ""
+    expect printed("due --on 2026-05-30") == "Nothing to do on 2026-05-30.\n"
+  })
+}

@@ -548,6 +548,11 @@ pub data Waiting { job: Job, reason: Reason }
 // mandatory turn of a stage that has begun.
 pub data Agenda { to_do: List<Slot>, waiting: List<Waiting> }
 
+// Whether the task is on the day's list, to do or waiting.
+pub fn Agenda.lists(self, task: Task) -> Bool {
+  @to_do.any(slot => slot.job.task() == task) or @waiting.any(each => each.job.task() == task)
+}
+
 pub spec fn has_mandatory_turn(agenda: Agenda) -> Bool {
   agenda.to_do.any(slot => is_mandatory_turn(slot.job))
     or agenda.waiting.any(each => is_mandatory_turn(each.job))

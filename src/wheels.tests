@@ -224,9 +224,46 @@ test "a recipe that's accepted and followed has each stage's mandatory turns ins
   shape: Shape,
 ) {
   recipe = shape.recipe()
-  _ = Wheel(recipe, march(1)) catch _ { return }
+  _ = Wheel(recipe, march(1)) catch clash {
+    // A saved wheel may still have an empty stage.
+    if clash is not :empty_stage(_) { return }
+  }
+
   turns = ages_done(aged(shape, List.filled(60, Habit.follow)), :turn)
   for stage in recipe.stages {
     expect turns.count(age => stage.from <= age <= stage.to) >= stage.mandatory
   }
+}
+
+// A model of the first empty stage and its first job. It reads each day's list as it was before
+// that day's work.
+fn first_empty_stage(shape: Shape) -> jobs.Job? {
+  var wheel = aged(shape, []), listed = List<(Task, Int)>()
+  for age in 0..60 {
+    date = wheel.date_at(age)
+    agenda = wheel.agenda(date)
+    for each in agenda.waiting { listed.push((each.job.task(), age)) }
+    for slot in agenda.to_do {
+      listed.push((slot.job.task(), age))
+      wheel.record(Work { task: slot.job.task(), date })
+    }
+  }
+
+  stage = try wheel.recipe.stages.first_where(
+    each => not listed.any(((task, age)) => task == each.task and each.from <= age <= each.to)
+  )
+  last = ages_done(wheel, stage.task).last_where(age => age < stage.from)
+    else panic("a task's first stage is never empty")
+  jobs.Job { stage, due: last + stage.interval }
+}
+
+test "a recipe with no other clash is refused exactly when a stage's task is never listed in it" (
+  shape: Shape,
+) {
+  _ = Wheel(shape.recipe(), march(1)) catch clash {
+    if clash is :empty_stage(job) { expect first_empty_stage(shape) == job }
+    return
+  }
+
+  expect first_empty_stage(shape) is none
 }
