@@ -1,8 +1,8 @@
 // Finds out whether a recipe can be followed, by rehearsing it with all work done on time.
 part proofs/clashes
 
-import ./jobs { Job, Progress, due_in, is_asked_for, is_late, next_job }
-import ./planner { Agenda, rehearsed }
+import ./jobs { Job, Progress, due_in, is_asked_for, is_late, next_job, usual_due }
+import ./planner { Agenda, has_work, rehearsed }
 import ./recipes { Age, Gap, Recipe, Stage, Task, calendar_days, is_in_order }
 
 pub type Clash =
@@ -63,6 +63,24 @@ pub spec fn can_be_followed_on_time(recipe: Recipe) -> Bool {
     and every age: Age { leaves_none_late(recipe, rehearsed(recipe, age + 1), age) }
 }
 
+// Whether someone who does all work as planned has the stage's task on their list at none of its
+// ages before `end`.
+pub spec fn is_unlisted_before(recipe: Recipe, stage: Stage, end: Int) -> Bool {
+  every age: Age {
+    if stage.from <= age <= stage.to and age < end {
+      not has_work(recipe, rehearsed(recipe, age), stage.task, age)
+    }
+  }
+}
+
+pub spec fn is_empty_stage(recipe: Recipe, stage: Stage) -> Bool {
+  is_unlisted_before(recipe, stage, stage.to + 1)
+}
+
+pub spec fn has_empty_stage(recipe: Recipe) -> Bool {
+  any stage in recipe.stages { is_empty_stage(recipe, stage) }
+}
+
 // Brings `unlisted` up to date with the day `age`. For each stage that has begun and hasn't had its
 // task on a list, it holds the age at which the stage's first job would be due.
 fn note_unlisted(
@@ -72,6 +90,8 @@ fn note_unlisted(
   agenda: Agenda,
   age: Age,
 ) {
+  proved require unlisted.size == stages.size
+
   for at, stage in stages {
     if not (stage.from <= age <= stage.to) { continue }
     if agenda.lists(stage.task) {
@@ -85,7 +105,15 @@ fn note_unlisted(
 // Returns the first clash, or none if the plan that's made for a new wheel meets every demand. An
 // empty stage is reported only if there's no other clash.
 pub fn find_clash(recipe: Recipe) -> Clash? {
-  claim (result is none) == can_be_followed_on_time(recipe)
+  claim (result is none) == (can_be_followed_on_time(recipe) and not has_empty_stage(recipe))
+  claim (result is some(:empty_stage(_)))
+    == (can_be_followed_on_time(recipe) and has_empty_stage(recipe))
+
+  // The empty stage that's named is the first, and its job is counted from the work before it.
+  claim if result is some(:empty_stage(job)) {
+    recipe.stages.first_where(stage => is_empty_stage(recipe, stage)) == job.stage
+      and job.due == usual_due(rehearsed(recipe, job.stage.from), job.stage)
+  }
 
   if find_overlap(recipe.stages) is some(clash) { return clash }
 
@@ -96,6 +124,14 @@ pub fn find_clash(recipe: Recipe) -> Clash? {
     invariant progress == rehearsed(recipe, age) and progress.mandatory_done <= age
     invariant every day: Age {
       if day < age { leaves_none_late(recipe, rehearsed(recipe, day + 1), day) }
+    }
+
+    invariant unlisted.size == recipe.stages.size and every at, stage in recipe.stages {
+      (unlisted[at] is not none) == (stage.from < age and is_unlisted_before(recipe, stage, age))
+    }
+
+    invariant every at, stage in recipe.stages {
+      if unlisted[at] is some(due) { due == usual_due(rehearsed(recipe, stage.from), stage) }
     }
 
     agenda = planner.agenda(recipe, edit progress, age)

@@ -553,6 +553,14 @@ pub fn Agenda.lists(self, task: Task) -> Bool {
   @to_do.any(slot => slot.job.task() == task) or @waiting.any(each => each.job.task() == task)
 }
 
+// Whether the task belongs on the list at `age`, since it has a job that's due or a turn that's
+// owed.
+pub spec fn has_work(recipe: Recipe, progress: Progress, task: Task, age: Int) -> Bool {
+  next_job(recipe, progress, task, age) is some(job)
+    and job.stage.from <= age
+    and (job.due <= age or job.is_mandatory())
+}
+
 pub spec fn has_mandatory_turn(agenda: Agenda) -> Bool {
   agenda.to_do.any(slot => is_mandatory_turn(slot.job))
     or agenda.waiting.any(each => is_mandatory_turn(each.job))
@@ -641,6 +649,13 @@ pub fn agenda(recipe: Recipe, edit progress: Progress, age: Age) -> Agenda {
   }
 
   claim has_mandatory_turn(result) == owes_turn(recipe, old progress, age)
+  claim if is_in_order(recipe.stages) {
+    every task: Task {
+      result.lists(task) == has_work(recipe, old progress, task, age)
+    }
+  }
+
+  claim every task: Task { result.lists(task) or agree_on(task, old progress, progress) }
 
   to_do = plan(recipe, edit progress, age, age)
   prove every at, slot in to_do {

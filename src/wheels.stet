@@ -74,7 +74,8 @@ pub Refusal is Shown {
 
 // Starts a wheel, or fails with the recipe's clash.
 pub fn Wheel.new(take recipe: Recipe, start: Date) -> Wheel {
-  claim succeeds == clashes.can_be_followed_on_time(old recipe)
+  claim succeeds
+    == (clashes.can_be_followed_on_time(old recipe) and not clashes.has_empty_stage(old recipe))
   claim if succeeds {
     result.start == start and result.recipe == old recipe and result.history.is_empty()
   }
@@ -252,8 +253,9 @@ pub spec fn is_never_squeezed(wheel: Wheel, date: Date, slots: [Slot]) -> Bool {
   }
 }
 
-// Whether the recipe has no clash, and the wheel stands just where it would on the morning of
-// `date` if all its work had been done as planned.
+// Whether the recipe can be followed, and the wheel stands just where it would on the morning of
+// `date` if all its work had been done as planned. A saved wheel with an empty stage can be on
+// track.
 pub spec fn is_on_track(wheel: Wheel, date: Date) -> Bool {
   clashes.can_be_followed_on_time(wheel.recipe)
     and standing(wheel, date) == rehearsed(wheel.recipe, wheel.age_on(date))
@@ -278,6 +280,12 @@ pub fn Wheel.agenda(self, date: Date) -> Agenda {
   // All that's due is listed, and only a gap keeps it off the to-do list.
   claim if @age_on(date) >= 0 {
     lists_all_that_is_due(@recipe, standing(self, date), result, @age_on(date))
+  }
+
+  claim if @age_on(date) >= 0 {
+    every task: Task {
+      result.lists(task) == planner.has_work(@recipe, standing(self, date), task, @age_on(date))
+    }
   }
 
   // A wheel that's had fewer turns than were mandatory by now always has one on its agenda.

@@ -15,25 +15,37 @@ spec fn most_paid(wheel: Wheel, history: [Work], since: Int, age: Int) -> Int {
   mandatory_by(wheel.recipe.stages, since - 1) + turns_between(wheel, history, since, age)
 }
 
-// A wheel that's accepted, and has each day's to-do list recorded on that day, is never late. This
-// is only here to be proved.
+// A wheel that's accepted, and has each day's to-do list recorded on that day, is never late, and
+// gets to the end of no stage without having had its task on a list. This is only here to be
+// proved.
 pub fn follow_on_time(recipe: Recipe, start: Date, end: Date) -> ProofOnly<Bool> {
   claim succeeds and result
 
   var wheel = Wheel(recipe, start) catch _ { return proof_only(true) }
   spec var was_never_late = true
+  var unlisted = copy recipe.stages
   for age in 0..wheel.age_on(end) + 1 {
     invariant every date: Date {
       if wheel.age_on(date) >= age - 1 { standing(wheel, date) == rehearsed(recipe, age) }
     }
 
+    invariant every stage in unlisted {
+      recipe.stages.has(stage) and clashes.is_unlisted_before(recipe, stage, age)
+    }
+
     date = wheel.date_at(age)
     agenda = wheel.agenda(date)
     spec was_never_late = was_never_late and is_on_time(agenda, age)
+    unlisted.retain(stage => {
+      not (stage.from <= age <= stage.to)
+        or (agenda.to_do.all(slot => slot.job.task() != stage.task)
+          and agenda.waiting.all(each => each.job.task() != stage.task))
+    })
+
     record_all(edit wheel, date, agenda.to_do)
   }
 
-  proof_only(was_never_late)
+  proof_only(was_never_late and every stage in unlisted { stage.to > wheel.age_on(end) })
 }
 
 fn record_all(edit wheel: Wheel, date: Date, slots: [Slot]) {
