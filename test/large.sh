@@ -28,3 +28,11 @@ test "$("$PROGRAM" history w1000 | grep -c turn)" = 672
 echo '{"name": "endless", "stages": [{"task": "turn", "from": 0, "to": 3652424, "every": 30}]}' > endless.json
 "$PROGRAM" add endless.json old --on 0000-01-01
 test "$("$PROGRAM" plan --from 0000-01-01 --days 3652424 | grep -c turn)" = 121748
+
+# A stage on the calendar's last day is empty, and its first turn would be due long after.
+echo '{"name": "endless", "stages": [{"task": "turn", "from": 0, "to": 3652423, "every": 30},
+  {"task": "turn", "from": 3652424, "to": 3652424, "every": 3652424}]}' > empty.json
+code=0
+"$PROGRAM" check empty.json 2> clash.txt || code=$?
+test "$code" = 1
+test "$(cat clash.txt)" = "rind: clash: turn at ages 3652424 to 3652424 has no work in it, since its first turn would be due at age 7304834"
