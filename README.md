@@ -58,8 +58,19 @@ wash. It applies in that order only.
 - **A mandatory turn** is never dropped, and goes ahead of brushing and washing. Those still owed
   after their stage come as fast as the gaps allow.
 - **A clash** is two stages of one task that overlap, mandatory turns that don't fit in their stage,
-  or a gap that would put a task off by more than its leeway, even with all work on time. `check`
-  and `add` report the first one. More leeway, or a different `from`, mends most.
+  a gap that would put a task off by more than its leeway, or an empty stage, even with all work on
+  time. `check` and `add` report the first one, and an empty stage only if there's no other. More
+  leeway, or a different `from`, mends most clashes with a gap.
+- **An empty stage** has its task on the day's list, to do or waiting, at none of its ages. A job that
+  leeway carries over from an earlier stage counts as being on the list, and a stage that only late
+  work leaves with nothing to do is no clash. The message gives the age at which the stage's first
+  job would be due, which is `every` days after the task's last planned work. To mend it, shorten the
+  stage's `every` until that age is inside it, raise its `to` to that age, or remove the stage. So
+  after a brushing at age 84, one last brushing at age 90 needs an `every` of 6 or less.
+- **A recipe with leeway may be refused though some other schedule would meet it.** The check tries
+  only the planner's own schedule, which never puts work off just to dodge a clash further on. Try
+  moving the `from` of one of the tasks in the message by a day or two, or changing its `every` or its
+  leeway. Try less leeway as well as more, since now and then more gets a recipe refused.
 
 ## The library
 
@@ -114,12 +125,15 @@ that's recorded up to its day, and a plan by all of it.
 
 **Clashes**
 - `Wheel.new` refuses a recipe exactly if its stages overlap or are out of order, or if following the
-  planner on time would leave a job late.
+  planner on time would leave a job late or a stage empty.
+- `clashes.find_clash` reports an empty stage only if there's no other clash. It names the one that's
+  listed first, and counts its first job from the task's last planned work before it.
 - A wheel that's accepted, and has each day's to-do list recorded in order on that day, never has a
-  job go past its leeway, or a mandatory turn past its due date or its stage.
+  job go past its leeway, or a mandatory turn past its due date or its stage. Each stage's task is on
+  its list, to do or waiting, at least once during that stage.
 - The proof stops at this planner's schedule. Whether another would do is only tested, by a search of
-  every schedule for small recipes. Without leeway the two agree. With leeway no clash is missed, but
-  see NOTES.md for what else is refused.
+  every schedule for small recipes. Empty stages aside, the two agree if there's no leeway. With
+  leeway no clash is missed, but some recipes that have a schedule are refused.
 
 **Recorded work**
 - `record` and `undo`, of a wheel or a cave, add or remove just the work that they're given. The rest
@@ -134,7 +148,8 @@ that's recorded up to its day, and a plan by all of it.
 arithmetic and ranges are checked at run time, such as that `date_at` is within the calendar.
 
 Also only tested:
-- Which gap is named for a job that waits or for work that broke one, and which clash is reported.
-- Reading recipes, and refusing a damaged cave.
+- Which gap is named for a job that waits or for work that broke one, and which of the other clashes
+  is reported.
+- Reading recipes, opening a cave from an earlier version, and refusing a damaged one.
 - The command: its dates, all that it prints, and saving, with parallel runs, crashes and a failing
   disk. The history that it keeps is compared with a model, on generated commands.
