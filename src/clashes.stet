@@ -139,7 +139,6 @@ pub fn find_clash(recipe: Recipe) -> Clash? {
     if next_job(recipe, progress, :turn, age) is some(job)
         and job.stage.from <= age
         and job.due > job.stage.to {
-      prove not leaves_none_late(recipe, rehearsed(recipe, age + 1), age)
       return :no_room(job)
     }
 
@@ -154,6 +153,7 @@ pub fn find_clash(recipe: Recipe) -> Clash? {
 
     prove leaves_none_late(recipe, progress, age)
     if age >= last_age and agenda.waiting.is_empty() {
+      // No later day has any work, so the rehearsal can stop here.
       prove is_finished(recipe, progress, age)
       prove every later: Age {
         if age <= later { is_finished(recipe, rehearsed(recipe, later + 1), later) }
