@@ -1,7 +1,10 @@
 # Notes
 
 ## Open questions about the spec
-None.
+- Rule 6 and closed days can disagree. If a closure covers a whole stage and puts off the job before
+  it, the task is only ever waiting during that stage, and a short stage after a closure can be left
+  with nothing to do. Work that a closed day puts off is taken to be late, so rule 6 doesn't apply,
+  and there's no warning. Should there be one?
 
 ## Rules that must always hold
 1. I'm never told to do two tasks closer together than the recipe's minimum gap, however far behind
@@ -15,6 +18,11 @@ None.
 7. A recipe with no empty stage is refused only if its stages overlap or are out of order, or if
    following its plan on time would leave a job late.
 8. Wheels already in my cave still open and get the same work, even if their recipe has an empty stage.
+9. I'm never given work on a closed day, and catching up afterwards keeps every gap and every
+   mandatory turn.
+10. A task that's waiting on a closed day is still on my list, to do or waiting, on the next open day,
+    unless I've done it since.
+11. A cave with no closed days gets just the answers that it got before there was a calendar.
 
 ## Other rules
 - The unit is a day, so a task is done at most once a day for each wheel.
@@ -35,11 +43,22 @@ None.
 - When a stage with mandatory turns begins, its first takes the place of any optional turn that's
   still open.
 - When optional tasks are in each other's way, the order that leaves the latest of them least late is
-  chosen. No job waits for one that will be dropped before its own day comes.
+  chosen. Each is counted on the open day that it would really get, and its lateness in calendar days.
+  No job waits for one that will be dropped before its own day comes.
+- No job waits for an optional turn that's due on a closed day, if a mandatory one will have taken its
+  place by the next open day.
+- If a closure outlasts several stages of a task, the job that's listed after it is the oldest one.
+- A turn that's owed but not yet due is under `Waiting:` on a closed day, as on any other.
+- Weekdays are written in full, in lower case. Once a date has been named in `close` or `open`, it
+  never goes by its weekday again.
+- Closing the seventh weekday is refused even if some dates have been opened.
+- `close` and `open` warn of every wheel that's affected, even if it was before. A turn that would be
+  planned after 9999-12-31 is in no plan, so it gets no warning.
 - A wheel keeps its own copy of its recipe, so editing the file affects only wheels added later.
 - A cave's file that was edited by hand is refused if a wheel's stages overlap or are out of order, or
-  its work is repeated or from before its start.
+  its work is repeated or from before its start, or if all seven weekdays are closed.
 - A saved cave's recipes aren't rehearsed again, so no other clash is reported for them.
 - A command that names several wheels changes all of them or none.
 - Wheel names are matched exactly, and `remove` forgets the history too.
-- Only `add` creates the cave's file. `due`, `plan` and `history` fail if it's missing.
+- Only `add` creates the cave's file. `due`, `plan`, `history`, `close`, `open` and `closed` fail if
+  it's missing.
