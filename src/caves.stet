@@ -1,9 +1,14 @@
-// All of a cheesemaker's wheels, by name, and the form in which they're saved.
+// All of a cheesemaker's wheels, by name, the calendar that they share, and the form in which
+// they're saved.
 import json { Json }
 import time { Date }
+import ./calendars { Calendar, Period, Status, closes_whole_week, is_marked }
 import ./wheels { Refusal, Wheel, Work, is_recorded, is_undone }
 
-pub type Cave { pub readonly wheels: Map<Text, Wheel> }
+pub type Cave {
+  pub readonly wheels: Map<Text, Wheel>,
+  pub readonly calendar: Calendar = Calendar(),
+}
 
 pub Cave is Json { is_saved = true }
 
@@ -34,9 +39,9 @@ pub fn Cave.wheel(self, name: Str) -> read Wheel {
   @wheels.get(name) else fail Problem.unknown_wheel(name)
 }
 
-// Whether every wheel but the named one is just as it was.
+// Whether the calendar, and every wheel but the named one, is just as it was.
 spec fn keeps_others(was: Cave, now: Cave, name: Str) -> Bool {
-  every other: Text {
+  now.calendar == was.calendar and every other: Text {
     other == name or now.wheels.get(other) == was.wheels.get(other)
   }
 }
@@ -97,6 +102,20 @@ pub fn Cave.undo(edit self, name: Str, work: Work) {
 
   edit wheel = @wheels.get(name) else fail Problem.unknown_wheel(name)
   wheel.undo(work) catch refusal { fail Problem.refused(name, refusal) }
+}
+
+// Closes or opens the cave for all of the periods, or for none.
+pub fn Cave.mark(edit self, periods: [Period], status: Status) {
+  claim fails == (status == :closed and closes_whole_week(old @calendar, periods))
+  claim if succeeds {
+    is_marked(old @calendar, @calendar, periods, status)
+  } else {
+    identical(self, old self)
+  }
+
+  claim identical(@wheels, old @wheels)
+
+  @calendar.mark(periods, status)
 }
 
 // What's saved is what's read back.

@@ -39,11 +39,26 @@ test "work is recorded for one wheel, up to today" {
 // Caves that are already on disk have to stay readable.
 const saved = `{"wheels":{"a":{"start":"2026-03-02","recipe":{"name":"tomme","stages":[{"task":"turn","from":1,"to":7,"every":3,"leeway":0,"mandatory":3}],"gaps":[{"first":"turn","then":"turn","days":2}]},"history":[{"task":"turn","date":"2026-03-03"},{"task":"turn","date":"2026-03-06"}]}}}`
 
+const saved_with_calendar = saved[..saved.size - 1]
+  + `,"calendar":{"closed_weekdays":["sunday"],"dates":{"2026-03-08":"open"}}}`
+
 test "a cave is saved as JSON, and read back" {
   var cave = cave_of(["a"])
   for day in [3, 6] { cave.record("a", turn(day), march(31)) }
-  expect cave.encode() == saved + "\n"
   expect Cave.decode(saved) == cave
+
+  cave.mark([:weekly(:sunday)], :closed)
+  cave.mark([:dates(calendars.DateRange { first: march(8), last: march(8) })], :open)
+  expect cave.encode() == saved_with_calendar + "\n"
+  expect Cave.decode(saved_with_calendar) == cave
+}
+
+test "a saved calendar with no open weekday is refused" {
+  six = `"monday","tuesday","wednesday","thursday","friday","saturday"`
+  expect Cave.decode(saved_with_calendar.replace(`"sunday"`, six)) succeeds
+  expect Cave.decode(saved_with_calendar.replace(`"sunday"`, six + `,"sunday"`)) fails json.Error {
+    ..,
+  }
 }
 
 test "a saved history with work that's repeated or before the start is refused" {

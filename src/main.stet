@@ -4,6 +4,7 @@ import io
 import system
 import time { Date }
 import zone
+import ./calendars { Period, Status }
 import ./caves { Cave }
 import ./clashes
 import ./recipes { Interval, Recipe, Task }
@@ -28,6 +29,9 @@ type Command =
   | undo(task: Task, wheels: Names, Day)       // take back a record that was a mistake
   | history(wheel: Text)                       // print the work that's recorded for a wheel
   | remove(wheels: Names)                      // forget wheels that have left the cave
+  | close(days: Periods)                       // close the cave on weekdays, dates or ranges
+  | open(days: Periods)                        // open it on weekdays, dates or ranges
+  | closed(Span)                               // print the dates on which it's closed
 
 data Day {
   on: Date?,  // the date, as YYYY-MM-DD (default: today)
@@ -40,6 +44,7 @@ data Span {
 
 type Name = Text where not it.is_blank(), "can't be blank"
 type Names = List<Name> where it.size > 0
+type Periods = List<Period> where it.size > 0
 
 Options is cli.Cli { command as "COMMAND" }
 Day is cli.Cli { on as "--on DATE" }
@@ -59,6 +64,13 @@ fn today() -> Date { zone.local(system.time_zone()).to_local(Clock.now()).date }
 
 fn Day.date(self) -> Date { @on else today() }
 
+// Returns the first and last dates.
+fn Span.ends(self) -> (Date, Date) {
+  from = @from else today()
+  to = from.plus_days(@days - 1) else fail BadInput { message: "--days runs past the year 9999" }
+  (from, to)
+}
+
 fn decode_cave(saved: [u8]) -> Cave {
   Cave.decode(saved) catch e {
     fail BadInput { message: "the cave's file can't be used: {e}" }
@@ -69,9 +81,14 @@ fn decode_cave(saved: [u8]) -> Cave {
 fn read_cave(path: Path) -> Cave { decode_cave(io.read(path)) }
 
 // Saves all of the change or none of it, while other runs wait their turn. Returns what it saved.
-fn change_cave<E>(path: Path, change: readonly fn(edit Cave) fails E) -> Cave {
+fn change_cave<E>(
+  path: Path,
+  must_exist: Bool = false,
+  change: readonly fn(edit Cave) fails E,
+) -> Cave {
   var cave = Cave()
   io.update(path, saved => {
+    if must_exist and saved is none { fail io.error(path, :missing) }
     cave = if saved is some(bytes) { decode_cave(bytes) } else { Cave() }
     change(edit cave)
     cave.encode().into_bytes()
@@ -85,6 +102,11 @@ fn record(path: Path, names: [Name], work: Work) -> Text {
   latest = today()
   saved = change_cave(path, (edit cave) => for name in names { cave.record(name, work, latest) })
   names.map(name => reports.broken_gaps(name, saved.wheel(name), work)).join("")
+}
+
+fn mark(path: Path, periods: [Period], status: Status) -> Text {
+  _ = change_cave(path, must_exist: true, (edit cave) => cave.mark(periods, status))
+  ""
 }
 
 // Returns the text to print.
@@ -102,9 +124,7 @@ fn run(options: Options) -> Text {
     }
     :due(day) => reports.due(read_cave(path), day.date())
     :plan(names, span) => {
-      from = span.from else today()
-      to = from.plus_days(span.days - 1)
-        else fail BadInput { message: "--days runs past the year 9999" }
+      (from, to) = span.ends()
       reports.plan(read_cave(path), names, from, to)
     }
     :done(task, names, day) => record(path, names, Work { task, date: day.date() })
@@ -117,6 +137,12 @@ fn run(options: Options) -> Text {
     :remove(names) => {
       _ = change_cave(path, (edit cave) => for name in names { cave.remove(name) })
       ""
+    }
+    :close(periods) => mark(path, periods, :closed)
+    :open(periods) => mark(path, periods, :open)
+    :closed(span) => {
+      (from, to) = span.ends()
+      reports.closed_days(read_cave(path).calendar, from, to)
     }
   }
 }
@@ -131,6 +157,7 @@ fn main() -> u8 {
     return match failure {
       clashes.Clash(clash) => report(1, "clash: {clash}")
       caves.Problem(problem) => report(1, "{problem}")
+      calendars.NeverOpen(refusal) => report(1, "{refusal}")
       zone.UnknownZone(unknown) => report(2, "{unknown}")
       BadInput(bad) => report(2, bad.message)
       io.Error(error) => report(2, "{error}")

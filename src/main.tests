@@ -164,6 +164,9 @@ table Sample | arguments: Str {
   done       | "done turn a b --on 2020-03-04"
   undo       | "undo turn a --on 2020-03-02"
   remove     | "remove b"
+  close      | "close monday tuesday wednesday 2020-03-05"
+  close_rest | "close thursday friday saturday sunday"
+  open       | "open wednesday 2020-03-05"
   due        | "due --on 2020-03-04"
 }
 
@@ -381,4 +384,70 @@ test "a stage that only late work leaves with nothing to do is no clash" with sc
     expect printed("done brush a --on 2026-05-25") == ""
     expect printed("due --on 2026-05-30") == "Nothing to do on 2026-05-30.\n"
   })
+}
+
+// Runs a test on Sunday, 2026-03-01, in a new cave with one wheel that's started that day.
+fn with_new_wheel(name: Str, recipe: [u8], scene: fn()) {
+  with_tool(() => {
+    scenarios.move_clock(24h * -365)
+    scenarios.write_file("recipe.json", recipe)
+    expect printed("add recipe.json {name}") == ""
+    scene()
+  })
+}
+
+test "closed lists the closed dates, and a date outranks its weekday" with scenarios {
+  with_new_wheel("t1", tomme, () => {
+    _ = printed("open 2026-12-20")
+    _ = printed("close sunday 2026-12-24..2026-12-27")
+    _ = printed("open 2026-12-26")
+    christmas = "2026-12-24  thursday\n2026-12-25  friday\n2026-12-27  sunday\n"
+    expect printed("closed --from 2026-12-19 --days 16") == christmas + "2027-01-03  sunday\n"
+    expect printed("open sunday") == ""
+    expect printed("closed --from 2026-12-19 --days 16") == christmas
+    expect printed("closed --from 2026-12-19 --days 5")
+      == "No closed days from 2026-12-19 to 2026-12-23.\n"
+    expect run_command("closed --from 9999-12-31 --days 2")
+      == CommandResult { exit_code: 2, stderr: "rind: --days runs past the year 9999\n" }
+  })
+}
+
+test "a bad day, or a week with no open day, changes nothing" with scenarios {
+  with_new_wheel("t1", tomme, () => {
+    _ = printed("close sunday")
+    before = scenarios.read_file("cave.json")
+    expect run_command("close monday tuesday wednesday thursday friday saturday")
+      == refused("the cave has to be open on at least one day of the week")
+    for command in [
+      "close monday someday",
+      "close 2026-03-10..2026-03-09",
+      "open 2026-02-30",
+      "close 2026-01-01..2027-01-02",
+      "close",
+      "open",
+    ] {
+      expect run_command(command).exit_code == 2
+    }
+
+    _ = printed("close sunday sunday")
+    expect scenarios.read_file("cave.json") == before
+    expect printed("closed") == "2026-03-01  sunday\n2026-03-08  sunday\n"
+    _ = printed("close 2026-01-01..2027-01-01")
+    expect printed("closed --from 2025-12-31 --days 368").lines().size == 366
+  })
+}
+
+test "the calendar's commands don't make a cave" with scenarios {
+  with_tool(() => {
+    expect run_command(each("close sunday", "open sunday", "closed"))
+      == CommandResult { exit_code: 2, stderr: "rind: \"cave.json\": no such file or folder\n" }
+    expect scenarios.read_file("cave.json") is none
+  })
+}
+
+test "whatever fails, all of the days are closed or none" with scenarios {
+  with_wheels(() => check_all_or_nothing(Sample.close.arguments, reads: [
+    "closed --from 2020-03-01",
+    "history a",
+  ]))
 }

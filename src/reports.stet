@@ -1,6 +1,7 @@
 // Lays out a cave's work as text for the command to print.
 import time { Date }
 import unicode
+import ./calendars { Calendar, weekday_of }
 import ./caves { Cave }
 import ./jobs { Job }
 import ./planner { Reason }
@@ -90,6 +91,12 @@ pub fn plan(cave: Cave, names: [Text], from: Date, to: Date) -> Text {
   }
 
   days + unicode.format_table(notes, [])
+}
+
+pub fn closed_days(calendar: Calendar, from: Date, to: Date) -> Text {
+  dates = from.through(to).filter(date => calendar.is_closed(date))
+  if dates.is_empty() { return "No closed days from {from} to {to}.\n" }
+  dates.map(date => "{date}  {weekday_of(date).name}\n").join("")
 }
 
 pub fn broken_gaps(name: Str, wheel: Wheel, work: Work) -> Text {
