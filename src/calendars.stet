@@ -62,6 +62,14 @@ pub fn Calendar.is_closed(self, date: Date) -> Bool {
   status == :closed
 }
 
+pub fn Calendar.has_closed_days(self) -> Bool {
+  claim every date: Date {
+    if @is_closed(date) { result }
+  }
+
+  not @closed_weekdays.is_empty() or @dates.any((_, status) => status == :closed)
+}
+
 spec fn is_within(range: DateRange, date: Date) -> Bool {
   range.first.day_number() <= date.day_number() <= range.last.day_number()
 }
