@@ -67,7 +67,7 @@ pub fn plan(cave: Cave, names: [Text], from: Date, to: Date) -> Text {
   var rows = List<List<Text>>(), notes = List<List<Text>>()
   for name in if names.is_empty() { cave.wheels.keys() } else { Set.of(names).keys() } {
     wheel = cave.wheel(name)
-    first = wheel.first_open_day(from)
+    first = wheel.first_day_to_plan(from)
     if first > from {
       notes.push(["note: {name}: the days before its latest work, on {first}, are left out"])
     }

@@ -327,7 +327,7 @@ pub spec fn outlasts_waits(recipe: Recipe, days: Int) -> Bool {
 
 // The first day from `from` that can still be planned. Those before the latest recorded work are
 // over.
-pub fn Wheel.first_open_day(self, from: Date) -> Date {
+pub fn Wheel.first_day_to_plan(self, from: Date) -> Date {
   claim @age_on(result) >= @age_on(from)
   claim every work in @history { @age_on(work.date) <= @age_on(result) }
   claim result == from or any work in @history { work.date == result }
@@ -336,10 +336,10 @@ pub fn Wheel.first_open_day(self, from: Date) -> Date {
   if latest.date > from { latest.date } else { from }
 }
 
-// Plans the days `from` to `to` that are still open, given all the work that's recorded, and
+// Plans the days `from` to `to` that aren't over, given all the work that's recorded, and
 // supposing that each job is then done on its day.
 pub fn Wheel.plan(self, from: Date, to: Date) -> List<Slot> {
-  spec first_day = @first_open_day(from)
+  spec first_day = @first_day_to_plan(from)
 
   claim never panics
   claim terminates
@@ -379,7 +379,7 @@ pub fn Wheel.plan(self, from: Date, to: Date) -> List<Slot> {
 
   proof clashes.is_never_behind(@recipe)
   if @age_on(to) < 0 { return [] }
-  first = @first_open_day(from)
+  first = @first_day_to_plan(from)
   var progress = @progress_on(first)
   prove if is_short_of_turns(self, first)
       and outlasts_waits(@recipe, @age_on(to) - @age_on(first)) {
