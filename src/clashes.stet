@@ -2,6 +2,7 @@
 part proofs/clashes
 
 import ./jobs { Job, Progress, due_in, is_asked_for, is_late, next_job, usual_due }
+import ./open_days { every_day }
 import ./planner { Agenda, has_work, rehearsed }
 import ./recipes { Age, Gap, Recipe, Stage, Task, calendar_days, is_in_order }
 
@@ -52,7 +53,7 @@ pub fn find_overlap(stages: [Stage]) -> Clash? {
 // Whether no job that's still to be done at the end of a day will be late on the next.
 spec fn leaves_none_late(recipe: Recipe, progress: Progress, age: Age) -> Bool {
   every job: Job {
-    if is_asked_for(recipe, progress, job, age) { not is_late(job, age + 1) }
+    if is_asked_for(recipe, every_day(), progress, job, age) { not is_late(job, age + 1) }
   }
 }
 
@@ -68,7 +69,7 @@ pub spec fn can_be_followed_on_time(recipe: Recipe) -> Bool {
 pub spec fn is_unlisted_before(recipe: Recipe, stage: Stage, end: Int) -> Bool {
   every age: Age {
     if stage.from <= age <= stage.to and age < end {
-      not has_work(recipe, rehearsed(recipe, age), stage.task, age)
+      not has_work(recipe, every_day(), rehearsed(recipe, age), stage.task, age)
     }
   }
 }
@@ -134,9 +135,9 @@ pub fn find_clash(recipe: Recipe) -> Clash? {
       if unlisted[at] is some(due) { due == usual_due(rehearsed(recipe, stage.from), stage) }
     }
 
-    agenda = planner.agenda(recipe, edit progress, age)
+    agenda = planner.agenda(recipe, every_day(), edit progress, age)
     note_unlisted(edit unlisted, recipe.stages, progress, agenda, age)
-    if next_job(recipe, progress, :turn, age) is some(job)
+    if next_job(recipe, every_day(), progress, :turn, age) is some(job)
         and job.stage.from <= age
         and job.due > job.stage.to {
       return :no_room(job)
@@ -144,7 +145,7 @@ pub fn find_clash(recipe: Recipe) -> Clash? {
 
     for each in agenda.waiting {
       match each.reason {
-        :not_due => {}
+        :not_due | :closed => {}
         :too_soon(gap) | :gives_way(gap) => if each.job.deadline() <= age {
           return :held_up(each.job, gap)
         }

@@ -1,6 +1,7 @@
 // Works out each task's next job from the work that has really been done.
 part proofs/jobs
 
+import ./open_days { OpenDays, next_open }
 import ./recipes { Age, Recipe, Stage, Task, calendar_days, is_in_order }
 
 // All that planning needs to know about the past.
@@ -83,9 +84,10 @@ pub fn Job.deadline(self) -> Int {
   if @is_mandatory() { min(@due, @stage.to) } else { @due + @stage.leeway }
 }
 
-// An optional job is dropped once both its stage and its leeway have run out.
-pub fn Job.is_dropped_by(self, age: Int) -> Bool {
-  not @is_mandatory() and age > @stage.to and age - @stage.leeway > @due
+// An optional job is dropped once both its stage and its leeway have run out. If its last day is
+// closed, it lasts through the next open one.
+pub fn Job.is_dropped_by(self, days: OpenDays, age: Int) -> Bool {
+  not @is_mandatory() and age > days.first_from(max(@stage.to, @due + @stage.leeway))
 }
 
 // Whether it's too late to do the job at `age`. A mandatory turn has no leeway, and has to fall due
@@ -146,13 +148,6 @@ pub fn next_mandatory_turn(recipe: Recipe, progress: Progress) -> Job? {
     }
   }
 
-  // No turn that comes before it is due later.
-  claim every age: Int {
-    if is_in_order(recipe.stages) and result is some(mandatory) {
-      next_job(recipe, progress, :turn, age) is some(job) and job.due <= mandatory.due
-    }
-  }
-
   owed_turn(recipe, progress, calendar_days)
 }
 
@@ -185,30 +180,36 @@ pub spec fn is_replanned(recipe: Recipe, progress: Progress, job: Job) -> Bool {
 }
 
 // Whether the stage has an optional job left at `age`. One lasts as long as its stage or its
-// leeway.
-pub spec fn is_open(progress: Progress, stage: Stage, age: Int) -> Bool {
+// leeway, and then until the cave is open.
+pub spec fn is_open(days: OpenDays, progress: Progress, stage: Stage, age: Int) -> Bool {
   due = usual_due(progress, stage)
-  due <= stage.to and age <= max(stage.to, due + stage.leeway)
+  due <= stage.to and age <= next_open(days, max(stage.to, due + stage.leeway))
 }
 
 // Whether the job won't have been dropped by `day`.
-pub spec fn lasts_until(progress: Progress, job: Job, day: Int) -> Bool {
-  job.is_mandatory() or is_open(progress, job.stage, day)
+pub spec fn lasts_until(days: OpenDays, progress: Progress, job: Job, day: Int) -> Bool {
+  job.is_mandatory() or is_open(days, progress, job.stage, day)
 }
 
 // Whether this is the one job of its task that the recipe asks for, as things stand at `age`.
 // That's the oldest turn that's owed, or else the optional job of the first stage that's open.
-pub spec fn is_asked_for(recipe: Recipe, progress: Progress, job: Job, age: Int) -> Bool {
+pub spec fn is_asked_for(
+  recipe: Recipe,
+  days: OpenDays,
+  progress: Progress,
+  job: Job,
+  age: Int,
+) -> Bool {
   is_replanned(recipe, progress, job)
     and job.stage.from <= age
     and if job.task() == :turn and owes_turn(recipe, progress, age) {
       is_oldest_owed(recipe, progress, job)
     } else {
       not job.is_mandatory()
-        and is_open(progress, job.stage, age)
+        and is_open(days, progress, job.stage, age)
         and every stage in recipe.stages {
           if stage.task == job.task() and stage.from < job.stage.from {
-            not is_open(progress, stage, age)
+            not is_open(days, progress, stage, age)
           }
         }
     }
@@ -216,13 +217,17 @@ pub spec fn is_asked_for(recipe: Recipe, progress: Progress, job: Job, age: Int)
 
 // Whether this is the mandatory turn that's owed at `age`.
 pub spec fn is_owed(recipe: Recipe, progress: Progress, job: Job, age: Int) -> Bool {
-  job.is_mandatory() and is_asked_for(recipe, progress, job, age)
+  is_replanned(recipe, progress, job)
+    and job.stage.from <= age
+    and job.task() == :turn
+    and owes_turn(recipe, progress, age)
+    and is_oldest_owed(recipe, progress, job)
 }
 
 // Returns the task's next job as of `age`, which may be overdue or not yet due.
-pub fn next_job(recipe: Recipe, progress: Progress, task: Task, age: Int) -> Job? {
+pub fn next_job(recipe: Recipe, days: OpenDays, progress: Progress, task: Task, age: Int) -> Job? {
   claim if result is some(job) { job.task() == task and is_replanned(recipe, progress, job) }
-  claim if result is some(job) { lasts_until(progress, job, max(age, job.due)) }
+  claim if result is some(job) { lasts_until(days, progress, job, max(age, job.due)) }
   claim if task == :turn and owes_turn(recipe, progress, age) {
     result is some(job) and job.is_mandatory() and job.stage.from <= age
   }
@@ -232,10 +237,17 @@ pub fn next_job(recipe: Recipe, progress: Progress, task: Task, age: Int) -> Job
   }
 
   claim if is_in_order(recipe.stages) and result is some(job) and job.stage.from <= age {
-    is_asked_for(recipe, progress, job, age)
+    is_asked_for(recipe, days, progress, job, age)
   }
 
   claim if result is some(job) and job.is_mandatory() { task == :turn }
+
+  // No turn that comes before the next mandatory one is due later.
+  claim if is_in_order(recipe.stages)
+      and task == :turn
+      and next_mandatory_turn(recipe, progress) is some(mandatory) {
+    result is some(job) and job.due <= mandatory.due
+  }
 
   // A stage with mandatory turns isn't passed over before it begins.
   claim every stage in recipe.stages {
@@ -245,14 +257,16 @@ pub fn next_job(recipe: Recipe, progress: Progress, task: Task, age: Int) -> Job
   }
 
   claim if result is none {
-    every stage in recipe.stages { stage.task != task or not is_open(progress, stage, age) }
+    every stage in recipe.stages {
+      stage.task != task or not is_open(days, progress, stage, age)
+    }
   }
 
   claim every stage in recipe.stages {
     if is_in_order(recipe.stages)
         and stage.task == task
         and stage.from <= age
-        and is_open(progress, stage, age) {
+        and is_open(days, progress, stage, age) {
       result is some(job) and job.stage.from <= age
     }
   }
@@ -261,7 +275,7 @@ pub fn next_job(recipe: Recipe, progress: Progress, task: Task, age: Int) -> Job
   claim every asked: Job {
     if is_in_order(recipe.stages)
         and asked.task() == task
-        and is_asked_for(recipe, progress, asked, age) {
+        and is_asked_for(recipe, days, progress, asked, age) {
       result == asked
     }
   }
@@ -272,7 +286,7 @@ pub fn next_job(recipe: Recipe, progress: Progress, task: Task, age: Int) -> Job
     if stage.task != task { continue }
     if stage.mandatory > 0 and age < stage.from { return mandatory_turn(stage, progress, 1) }
     job = Job { stage, due: due_in(stage, progress) }
-    if job.due <= stage.to and not job.is_dropped_by(age) { return job }
+    if job.due <= stage.to and not job.is_dropped_by(days, age) { return job }
   }
 
   none

@@ -1,3 +1,5 @@
+import ./open_days { every_day }
+
 fn washed_rind() -> Recipe {
   Recipe {
     name: "washed rind",
@@ -9,12 +11,12 @@ fn washed_rind() -> Recipe {
 }
 
 fn wash_due(last_wash: Age?, age: Age) -> Int? {
-  next_job(washed_rind(), Progress { last_wash }, :wash, age)?.due
+  next_job(washed_rind(), every_day(), Progress { last_wash }, :wash, age)?.due
 }
 
 test "a task is first due when its stage starts" {
   expect wash_due(none, 0) == 5
-  expect next_job(washed_rind(), Progress {}, :brush, 0) is none
+  expect next_job(washed_rind(), every_day(), Progress {}, :brush, 0) is none
 }
 
 test "the next one is counted from the day that it was really done" {
@@ -42,7 +44,7 @@ fn turn_after(stages: [Stage], turns: [Age], age: Age) -> Job? {
   recipe = Recipe { name: "tomme", stages }
   var progress = Progress {}
   for turned in turns { progress.note(recipe, :turn, turned) }
-  next_job(recipe, progress, :turn, age)
+  next_job(recipe, every_day(), progress, :turn, age)
 }
 
 test "a stage's first turns are mandatory, and the rest are optional" {

@@ -451,3 +451,112 @@ test "whatever fails, all of the days are closed or none" with scenarios {
     "history a",
   ]))
 }
+
+const plan_without_sundays = """
+  2026-03-02  t1  turn  mandatory 1 of 4
+  2026-03-04  t1  turn  mandatory 2 of 4
+  2026-03-06  t1  turn  mandatory 3 of 4
+  2026-03-06  t1  wash
+  2026-03-09  t1  turn  mandatory 4 of 4, due 1 day ago
+  2026-03-09  t1  wash
+  2026-03-11  t1  turn
+  2026-03-12  t1  wash
+  2026-03-16  t1  wash  due 1 day ago
+
+  """
+
+test "on a closed day, work waits but can still be recorded" with scenarios {
+  with_new_wheel("t1", tomme, () => {
+    _ = printed("close sunday")
+    scenarios.move_clock(24h * 8)
+    for (task, day) in [("turn", 2), ("turn", 4), ("turn", 6), ("wash", 6)] {
+      expect printed("done {task} t1 --on 2026-03-0{day}") == ""
+    }
+
+    heading = "The cave is closed on 2026-03-08.\n"
+    waiting = "{heading}\nWaiting:\nt1  turn  mandatory 4 of 4\n"
+    expect printed("due --on 2026-03-08") == waiting
+    expect printed("done turn t1 --on 2026-03-08") == ""
+    expect printed("due --on 2026-03-08") == heading
+    expect printed("plan --days 2") == "2026-03-09  t1  wash\n2026-03-10  t1  turn\n"
+    expect printed("undo turn t1 --on 2026-03-08") == ""
+    expect printed("due --on 2026-03-08") == waiting
+  })
+}
+
+test "catching up after a long closure keeps the gaps and the mandatory turns" with scenarios {
+  with_new_wheel("t1", tomme, () => {
+    _ = printed("close 2026-03-03..2026-03-12")
+    expect printed("plan --days 17") == """
+      2026-03-02  t1  turn  mandatory 1 of 4
+      2026-03-13  t1  turn  mandatory 2 of 4, due 9 days ago
+      2026-03-13  t1  wash  due 7 days ago
+      2026-03-15  t1  turn  mandatory 3 of 4, due 3 days ago
+      2026-03-16  t1  wash
+      2026-03-17  t1  turn  mandatory 4 of 4, due 5 days ago
+
+      """
+
+    // A turn that's owed is listed even before it's due.
+    scenarios.move_clock(24h)
+    _ = printed("done turn t1")
+    expect printed("due --on 2026-03-03")
+      == "The cave is closed on 2026-03-03.\n\nWaiting:\nt1  turn  mandatory 2 of 4, due in 1 day\n"
+  })
+}
+
+test "a job whose last day is closed lasts through the next open day, and no longer"
+    with scenarios {
+  recipe = `{"name": "last", "stages": [{"task": "brush", "from": 7, "to": 7, "every": 1}]}`
+  with_new_wheel("w", recipe, () => {
+    expect printed("close sunday") == ""
+    expect printed("due --on 2026-03-09") == "To do on 2026-03-09:\nw  brush  due 1 day ago\n"
+    expect printed("due --on 2026-03-10") == "Nothing to do on 2026-03-10.\n"
+    expect printed("close 2026-03-09") == ""
+    expect printed("due --on 2026-03-10") == "To do on 2026-03-10:\nw  brush  due 2 days ago\n"
+  })
+}
+
+test "a wash gives way only if it would put a turn off further than the closed day does"
+    with scenarios {
+  recipe = `{"name": "dry", "gaps": [{"first": "wash", "then": "turn", "days": 2}], "stages": [{"task": "turn", "from": 7, "to": 7, "every": 1, "mandatory": 1}, {"task": "wash", "from": 6, "to": 6, "every": 1, "leeway": 1}]}`
+  with_new_wheel("w", recipe, () => {
+    scenarios.write_file("slow.json", recipe.replace(`"days": 2`, `"days": 3`))
+    _ = printed("add slow.json s")
+    expect printed("plan w")
+      == "2026-03-08  w  turn  mandatory 1 of 1\n2026-03-08  w  wash  due 1 day ago\n"
+    _ = printed("close sunday")
+    expect printed("plan w")
+      == "2026-03-07  w  wash\n2026-03-09  w  turn  mandatory 1 of 1, due 1 day ago\n"
+    expect printed("plan s")
+      == "2026-03-09  s  turn  mandatory 1 of 1, due 1 day ago\n2026-03-09  s  wash  due 2 days ago\n"
+  })
+}
+
+// This was saved before there was a calendar.
+const cave_without_calendar = `{"wheels":{"t1":{"start":"2026-03-01","recipe":{"name":"tomme","stages":[{"task":"turn","from":1,"to":10,"every":2,"leeway":0,"mandatory":4},{"task":"turn","from":11,"to":90,"every":7,"leeway":0,"mandatory":0},{"task":"wash","from":5,"to":30,"every":3,"leeway":1,"mandatory":0},{"task":"brush","from":21,"to":90,"every":7,"leeway":2,"mandatory":0}],"gaps":[{"first":"turn","then":"turn","days":2},{"first":"wash","then":"wash","days":2},{"first":"wash","then":"brush","days":2}]},"history":[]}}}`
+
+test "an old cave is open every day, and has its first plan again once it's reopened"
+    with scenarios {
+  with_new_wheel("t1", tomme, () => {
+    scenarios.write_file("cave.json", cave_without_calendar)
+    first_plan = """
+      2026-03-02  t1  turn  mandatory 1 of 4
+      2026-03-04  t1  turn  mandatory 2 of 4
+      2026-03-06  t1  turn  mandatory 3 of 4
+      2026-03-06  t1  wash
+      2026-03-08  t1  turn  mandatory 4 of 4
+      2026-03-09  t1  wash
+      2026-03-10  t1  turn
+      2026-03-12  t1  wash
+      2026-03-15  t1  wash
+
+      """
+    expect printed("plan --days 16") == first_plan
+    expect printed("closed") == "No closed days from 2026-03-01 to 2026-03-14.\n"
+    _ = printed("close sunday")
+    expect printed("plan --days 16") == plan_without_sundays
+    expect printed("open sunday") == ""
+    expect printed("plan --days 16") == first_plan
+  })
+}

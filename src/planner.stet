@@ -1,13 +1,14 @@
 // Puts jobs on days, so that the recipe's gaps are always kept.
 //
-// Each choice looks only at the day and the work done so far. So there's no stored plan to go
-// stale, and someone who follows a plan is given the rest of the same plan the next day.
+// Each choice looks only at the day, the calendar and the work done so far. So there's no stored
+// plan to go stale, and someone who follows a plan is given the rest of the same plan the next day.
 part proofs/planner
 
 import ./jobs {
   Job, Progress, agree_on, is_asked_for, is_owed, is_replanned, lasts_until, next_job,
   next_mandatory_turn, noted, owes_turn,
 }
+import ./open_days { OpenDays, every_day, is_closed_at, next_open }
 import ./recipes { Age, Gap, Recipe, Task, calendar_days, is_in_order }
 
 pub data Slot { job: Job, age: Int }
@@ -69,99 +70,142 @@ fn clear_from(recipe: Recipe, progress: Progress, task: Task) -> Int {
   age
 }
 
-// Returns the task's job as of the first day from `age` that the gaps allow the task. So one that
-// will be dropped while it waits is in nobody's way.
-fn coming_job(recipe: Recipe, progress: Progress, task: Task, age: Age) -> Job? {
-  next_job(recipe, progress, task, max(age, clear_from(recipe, progress, task)))
+// Returns the task's job as of the first open day from `age` that the gaps allow the task. So one
+// that will be dropped while it waits is in nobody's way.
+fn coming_job(recipe: Recipe, days: OpenDays, progress: Progress, task: Task, age: Age) -> Job? {
+  day = days.first_from(max(age, clear_from(recipe, progress, task)))
+  job = try next_job(recipe, days, progress, task, day)
+
+  // Nor is an optional turn, if a mandatory one takes its place before the cave opens again.
+  if task == :turn
+      and not job.is_mandatory()
+      and days.is_closed(job.due)
+      and next_mandatory_turn(recipe, progress) is some(turn)
+      and day < turn.stage.from <= days.first_from(job.due) {
+    return turn
+  }
+
+  job
 }
 
-// The first day from `age` on which a job is due, and clear of the work that's been done.
-spec fn earliest(recipe: Recipe, progress: Progress, job: Job, age: Int) -> Int {
-  max(max(age, job.due), clear_from(recipe, progress, job.task()))
+// The first open day from `age` on which a job is due, and clear of the work that's been done.
+spec fn earliest(recipe: Recipe, days: OpenDays, progress: Progress, job: Job, age: Int) -> Int {
+  next_open(days, max(max(age, job.due), clear_from(recipe, progress, job.task())))
 }
 
 // That day for the task's coming job, if it has one.
-spec fn first_chance(recipe: Recipe, progress: Progress, task: Task, age: Age) -> Int? {
-  earliest(recipe, progress, try coming_job(recipe, progress, task, age), age)
+spec fn first_chance(
+  recipe: Recipe,
+  days: OpenDays,
+  progress: Progress,
+  task: Task,
+  age: Age,
+) -> Int? {
+  earliest(recipe, days, progress, try coming_job(recipe, days, progress, task, age), age)
 }
 
 // Whether doing `task` at `age` would put off the coming job of another task, by the gap between
 // them. A job that will be dropped before it can be done doesn't count.
-spec fn puts_off(recipe: Recipe, progress: Progress, task: Task, other: Task, age: Age) -> Bool {
-  job = coming_job(recipe, progress, other, age) else return false
-  day = earliest(recipe, progress, job, age)
-  other != task and day < age + recipe.gap(task, other) and lasts_until(progress, job, day)
+spec fn puts_off(
+  recipe: Recipe,
+  days: OpenDays,
+  progress: Progress,
+  task: Task,
+  other: Task,
+  age: Age,
+) -> Bool {
+  job = coming_job(recipe, days, progress, other, age) else return false
+  day = earliest(recipe, days, progress, job, age)
+  other != task and day < age + recipe.gap(task, other) and lasts_until(days, progress, job, day)
 }
 
 // Whether `task` is in the way of a job that can't be done yet, or of one that's in the way of such
 // a job. So two jobs never just wait for each other.
-spec fn may_give_way(recipe: Recipe, progress: Progress, task: Task, age: Age) -> Bool {
+spec fn may_give_way(
+  recipe: Recipe,
+  days: OpenDays,
+  progress: Progress,
+  task: Task,
+  age: Age,
+) -> Bool {
   any other: Task {
-    puts_off(recipe, progress, task, other, age)
-      and (first_chance(recipe, progress, other, age) != age or any third: Task {
-        puts_off(recipe, progress, other, third, age)
-          and first_chance(recipe, progress, third, age) != age
+    puts_off(recipe, days, progress, task, other, age)
+      and (first_chance(recipe, days, progress, other, age) != age or any third: Task {
+        puts_off(recipe, days, progress, other, third, age)
+          and first_chance(recipe, days, progress, third, age) != age
       })
   }
 }
 
-// Puts each task's coming job on the first day from `age` that's possible in this order.
-fn line_up(recipe: Recipe, progress: Progress, age: Age, order: [Task; 3]) -> List<Slot> {
+// Puts each task's coming job on the first open day from `age` that's possible in this order.
+fn line_up(
+  recipe: Recipe,
+  days: OpenDays,
+  progress: Progress,
+  age: Age,
+  order: [Task; 3],
+) -> List<Slot> {
   claim every slot in result { may_do(recipe, progress, slot.job, slot.age) }
 
-  claim is_line_up(recipe, progress, age, order, result)
+  claim is_line_up(recipe, days, progress, age, order, result)
   claim every slot in result {
     if slot.job.task() == order[0] and not order[1..].has(order[0]) {
-      slot.age == earliest(recipe, progress, slot.job, age)
+      slot.age == earliest(recipe, days, progress, slot.job, age)
     }
   }
 
-  claim if is_order(order) { is_in_this_order(recipe, progress, age, order, result) }
+  claim if is_order(order) { is_in_this_order(recipe, days, progress, age, order, result) }
 
   var slots = List<Slot>()
   for at, task in order {
     invariant if is_order(order) {
       (every slot in slots {
-        slot.age == day_in(recipe, progress, age, order, slot.job.task())
+        slot.age == day_in(recipe, days, progress, age, order, slot.job.task())
       })
         and slots.sum(slot => slot.age - slot.job.due)
-          == order[..at].sum(each => delay_in(recipe, progress, age, order, each))
+          == order[..at].sum(each => delay_in(recipe, days, progress, age, order, each))
     }
 
-    invariant is_line_up(recipe, progress, age, order[..at], slots)
+    invariant is_line_up(recipe, days, progress, age, order[..at], slots)
     invariant every slot in slots { order[..at].has(slot.job.task()) }
 
-    job = coming_job(recipe, progress, task, age) else continue
+    job = coming_job(recipe, days, progress, task, age) else continue
     var start = max(max(age, job.due), clear_from(recipe, progress, task))
     for seen, earlier in slots {
       invariant is_first_day_behind(
         recipe,
         slots[..seen],
         task,
-        earliest(recipe, progress, job, age),
+        max(max(age, job.due), clear_from(recipe, progress, task)),
         start,
       )
 
       start = max(start, earlier.age + recipe.gap(earlier.job.task(), task))
     }
 
-    proof lands_on_its_day(recipe, progress, age, order, at, slots, start)
-    slots.push(Slot { job, age: start })
+    proof lands_on_its_day(recipe, days, progress, age, order, at, slots, start)
+    slots.push(Slot { job, age: days.first_from(start) })
   }
 
   slots
+}
+
+// Returns the first open day on which the next mandatory turn is due.
+fn mandatory_day(recipe: Recipe, days: OpenDays, progress: Progress) -> Int? {
+  turn = try next_mandatory_turn(recipe, progress)
+  days.first_from(turn.due)
 }
 
 // Lower is better. First comes the day of the next mandatory turn, which never waits for a brushing
 // or a wash. If the turn that's lined up is an optional one, the mandatory one can't be any sooner.
 // Next comes the job that's furthest past its deadline, so that frequent tasks can't keep a rare
 // one waiting for ever.
-fn cost(slots: [Slot], mandatory: Job?) -> (Int, Int, Int) {
+fn cost(slots: [Slot], mandatory: Int?) -> (Int, Int, Int) {
   proved require slots.size <= 3
     and every slot in slots { 0 <= slot.job.due <= slot.age <= 4 * calendar_days }
   claim if slots.last_where(slot => slot.job.task() == :turn) is some(slot)
-      and mandatory is some(turn) {
-    result.0 == max(slot.age, turn.due)
+      and mandatory is some(day) {
+    result.0 == max(slot.age, day)
   } else {
     result.0 == 0
   }
@@ -172,9 +216,7 @@ fn cost(slots: [Slot], mandatory: Job?) -> (Int, Int, Int) {
 
   var mandatory_age = 0, worst_overrun = 0, total_delay = 0
   for slot in slots {
-    if slot.job.task() == :turn and mandatory is some(turn) {
-      mandatory_age = max(slot.age, turn.due)
-    }
+    if slot.job.task() == :turn and mandatory is some(day) { mandatory_age = max(slot.age, day) }
 
     worst_overrun = max(worst_overrun, slot.age - slot.job.deadline())
     total_delay += slot.age - slot.job.due
@@ -184,69 +226,79 @@ fn cost(slots: [Slot], mandatory: Job?) -> (Int, Int, Int) {
 }
 
 // Lines up each task's coming job, in the best of the possible orders.
-fn best_line_up(recipe: Recipe, progress: Progress, age: Age) -> List<Slot> {
+fn best_line_up(recipe: Recipe, days: OpenDays, progress: Progress, age: Age) -> List<Slot> {
   claim every slot in result { may_do(recipe, progress, slot.job, slot.age) }
 
-  claim is_line_up(recipe, progress, age, Task.all, result)
-  claim has_turn_in_time(recipe, progress, age, result)
+  claim is_line_up(recipe, days, progress, age, Task.all, result)
+  claim has_turn_in_time(recipe, days, progress, age, result)
 
   claim if (every slot in result { slot.age > age }) {
     every task: Task {
-      if first_chance(recipe, progress, task, age) == age {
-        may_give_way(recipe, progress, task, age)
+      if first_chance(recipe, days, progress, task, age) == age {
+        may_give_way(recipe, days, progress, task, age)
       }
     }
   }
 
-  mandatory = next_mandatory_turn(recipe, progress)
-  best = orders.min_by(order => cost(line_up(recipe, progress, age, order), mandatory))
+  mandatory = mandatory_day(recipe, days, progress)
+  best = orders.min_by(order => cost(line_up(recipe, days, progress, age, order), mandatory))
     else panic("there are six orders")
-  prove every other in orders { not improves_on(recipe, progress, age, other, best) } by {
+  prove every other in orders { not improves_on(recipe, days, progress, age, other, best) } by {
     costs_less(
       recipe,
+      days,
       progress,
       age,
       other,
       best,
-      line_up(recipe, progress, age, other),
-      line_up(recipe, progress, age, best),
+      line_up(recipe, days, progress, age, other),
+      line_up(recipe, days, progress, age, best),
     )
   }
 
-  prove if (every slot in line_up(recipe, progress, age, best) { slot.age > age }) {
+  prove if (every slot in line_up(recipe, days, progress, age, best) { slot.age > age }) {
     every task: Task {
-      if first_chance(recipe, progress, task, age) == age {
-        may_give_way(recipe, progress, task, age)
+      if first_chance(recipe, days, progress, task, age) == age {
+        may_give_way(recipe, days, progress, task, age)
       }
     }
   } by {
-    waits_for_a_reason(recipe, progress, age, best)
+    waits_for_a_reason(recipe, days, progress, age, best)
   }
 
   proof puts_turn_soonest(
     recipe,
+    days,
     progress,
     age,
-    line_up(recipe, progress, age, orders[0]),
-    line_up(recipe, progress, age, best),
+    line_up(recipe, days, progress, age, orders[0]),
+    line_up(recipe, days, progress, age, best),
   )
-  line_up(recipe, progress, age, best)
+  line_up(recipe, days, progress, age, best)
 }
 
-// Whether each job that's due at `age` is inside a gap, or else is optional and has to give way.
-pub spec fn is_day_done(recipe: Recipe, progress: Progress, age: Age) -> Bool {
-  every job: Job {
-    if is_asked_for(recipe, progress, job, age)
+// Whether the cave is closed at `age`, or each job that's due is inside a gap, or else is optional
+// and has to give way.
+pub spec fn is_day_done(recipe: Recipe, days: OpenDays, progress: Progress, age: Age) -> Bool {
+  is_closed_at(days, age) or every job: Job {
+    if is_asked_for(recipe, days, progress, job, age)
         and job.due <= age
         and is_clear(recipe, progress, job.task(), age) {
-      not job.is_mandatory() and may_give_way(recipe, progress, job.task(), age)
+      not job.is_mandatory() and may_give_way(recipe, days, progress, job.task(), age)
     }
   }
 }
 
 // Returns the first other task in the line-up that would be put off by doing `task` at `age`. A job
 // that will be dropped before its day doesn't count, though a mandatory turn that follows it does.
-fn first_put_off(recipe: Recipe, progress: Progress, slots: [Slot], task: Task, age: Age) -> Task? {
+fn first_put_off(
+  recipe: Recipe,
+  days: OpenDays,
+  progress: Progress,
+  slots: [Slot],
+  task: Task,
+  age: Age,
+) -> Task? {
   claim never panics
   claim terminates
 
@@ -254,8 +306,8 @@ fn first_put_off(recipe: Recipe, progress: Progress, slots: [Slot], task: Task, 
     other = slot.job.task()
     clear = age + recipe.gap(task, other)
     if other == task or slot.age >= clear { continue }
-    if not slot.job.is_dropped_by(slot.age) { return other }
-    if other == :turn and next_mandatory_turn(recipe, progress) is some(turn) and turn.due < clear {
+    if not slot.job.is_dropped_by(days, slot.age) { return other }
+    if other == :turn and mandatory_day(recipe, days, progress) is some(day) and day < clear {
       return other
     }
   }
@@ -264,16 +316,17 @@ fn first_put_off(recipe: Recipe, progress: Progress, slots: [Slot], task: Task, 
 }
 
 // Whether each job that could be done at `age` has another that it would put off.
-spec fn has_reasons_to_wait(recipe: Recipe, progress: Progress, age: Age) -> Bool {
+spec fn has_reasons_to_wait(recipe: Recipe, days: OpenDays, progress: Progress, age: Age) -> Bool {
   every task: Task {
-    if first_chance(recipe, progress, task, age) == age {
-      first_put_off(recipe, progress, best_line_up(recipe, progress, age), task, age) is not none
+    if first_chance(recipe, days, progress, task, age) == age {
+      first_put_off(recipe, days, progress, best_line_up(recipe, days, progress, age), task, age)
+        is not none
     }
   }
 }
 
 // Returns the job to do next at `age`, or none if there's no more to do that day.
-fn job_to_do(recipe: Recipe, progress: Progress, age: Age) -> Job? {
+fn job_to_do(recipe: Recipe, days: OpenDays, progress: Progress, age: Age) -> Job? {
   claim never panics
   claim terminates
   claim if result is some(job) {
@@ -281,41 +334,49 @@ fn job_to_do(recipe: Recipe, progress: Progress, age: Age) -> Job? {
   }
 
   claim if is_in_order(recipe.stages) and result is some(job) {
-    is_asked_for(recipe, progress, job, age)
+    is_asked_for(recipe, days, progress, job, age)
   }
 
   // No brushing or wash puts off a mandatory turn.
   claim if is_in_order(recipe.stages) and result is some(job) and job.task() != :turn {
-    spares_turn(recipe, progress, job.task(), age)
+    spares_turn(recipe, days, progress, job.task(), age)
   }
 
   claim if result is none {
     every task: Task {
-      if first_chance(recipe, progress, task, age) == age {
-        may_give_way(recipe, progress, task, age)
+      if first_chance(recipe, days, progress, task, age) == age {
+        may_give_way(recipe, days, progress, task, age)
       }
     }
   }
 
-  claim if is_in_order(recipe.stages) and result is none { is_day_done(recipe, progress, age) }
-  claim if result is none { has_reasons_to_wait(recipe, progress, age) }
+  claim if is_in_order(recipe.stages) and result is none {
+    is_day_done(recipe, days, progress, age)
+  }
+
+  claim if result is none { has_reasons_to_wait(recipe, days, progress, age) }
+
+  claim if is_closed_at(days, age) { result is none }
+
+  if days.is_closed(age) { return none }
 
   // Nothing is due on most days, and this saves trying the orders.
-  is_any_due =
-    Task.all.any(task => next_job(recipe, progress, task, age) is some(job) and job.due <= age)
+  is_any_due = Task.all.any(
+    task => next_job(recipe, days, progress, task, age) is some(job) and job.due <= age
+  )
   if not is_any_due { return none }
 
-  slots = best_line_up(recipe, progress, age)
+  slots = best_line_up(recipe, days, progress, age)
 
   // A job that's lined up first, and for today, is in nobody's way.
   prove if slots.first() is some(first) and first.age == age {
-    first_put_off(recipe, progress, slots, first.job.task(), age) is none
+    first_put_off(recipe, days, progress, slots, first.job.task(), age) is none
   }
 
   slots.first_where(slot => {
     task = slot.job.task()
     max(slot.job.due, clear_from(recipe, progress, task)) <= age
-      and first_put_off(recipe, progress, slots, task, age) is none
+      and first_put_off(recipe, days, progress, slots, task, age) is none
   })?.job
 }
 
@@ -342,17 +403,23 @@ pub spec fn after(recipe: Recipe, progress: Progress, slots: [Slot]) -> Progress
 
 // Whether each slot has a job that the recipe asks for and that's due, once the slots before it are
 // done.
-pub spec fn has_only_due_jobs(recipe: Recipe, progress: Progress, slots: [Slot]) -> Bool {
+pub spec fn has_only_due_jobs(
+  recipe: Recipe,
+  days: OpenDays,
+  progress: Progress,
+  slots: [Slot],
+) -> Bool {
   every at, slot in slots {
     slot.job.due <= slot.age
-      and is_asked_for(recipe, after(recipe, progress, slots[..at]), slot.job, slot.age)
+      and is_asked_for(recipe, days, after(recipe, progress, slots[..at]), slot.job, slot.age)
   }
 }
 
-// Whether the turn that's owed at `from` is planned for the first day, up to `to`, on which it's
-// due and clear of the work that's been done. So nothing else in the plan puts it off.
+// Whether the turn that's owed at `from` is planned for the first open day, up to `to`, on which
+// it's due and clear of the work that's been done. So nothing else in the plan puts it off.
 pub spec fn is_prompt(
   recipe: Recipe,
+  days: OpenDays,
   progress: Progress,
   from: Int,
   to: Int,
@@ -362,6 +429,7 @@ pub spec fn is_prompt(
     every day in from..=to {
       if is_owed(recipe, progress, job, from)
           and job.due <= day
+          and not is_closed_at(days, day)
           and is_clear(recipe, progress, :turn, day) {
         slots.any(slot => slot.job == job and slot.age <= day)
       }
@@ -371,12 +439,19 @@ pub spec fn is_prompt(
 
 // Whether doing `task` at `age` takes away no day on which a mandatory turn could have been done,
 // even one from a stage that's yet to begin.
-spec fn spares_turn(recipe: Recipe, progress: Progress, task: Task, age: Int) -> Bool {
+spec fn spares_turn(
+  recipe: Recipe,
+  days: OpenDays,
+  progress: Progress,
+  task: Task,
+  age: Int,
+) -> Bool {
   every job: Job {
     every day: Age {
       if age <= day
           and is_owed(recipe, progress, job, day)
           and job.due <= day
+          and not is_closed_at(days, day)
           and is_clear(recipe, progress, :turn, day) {
         far_enough(recipe, task, :turn, day - age)
       }
@@ -385,10 +460,15 @@ spec fn spares_turn(recipe: Recipe, progress: Progress, task: Task, age: Int) ->
 }
 
 // Whether no brushing or wash puts off a mandatory turn, once the slots before it are done.
-pub spec fn spares_mandatory_turns(recipe: Recipe, progress: Progress, slots: [Slot]) -> Bool {
+pub spec fn spares_mandatory_turns(
+  recipe: Recipe,
+  days: OpenDays,
+  progress: Progress,
+  slots: [Slot],
+) -> Bool {
   every at, slot in slots {
     slot.job.task() == :turn
-      or spares_turn(recipe, after(recipe, progress, slots[..at]), slot.job.task(), slot.age)
+      or spares_turn(recipe, days, after(recipe, progress, slots[..at]), slot.job.task(), slot.age)
   }
 }
 
@@ -396,6 +476,7 @@ pub spec fn spares_mandatory_turns(recipe: Recipe, progress: Progress, slots: [S
 // `to`.
 pub spec fn leaves_nothing_out(
   recipe: Recipe,
+  days: OpenDays,
   progress: Progress,
   from: Int,
   to: Int,
@@ -403,13 +484,13 @@ pub spec fn leaves_nothing_out(
 ) -> Bool {
   every day: Age {
     if from <= day <= to {
-      is_day_done(recipe, after(recipe, progress, slots.filter(slot => slot.age <= day)), day)
+      is_day_done(recipe, days, after(recipe, progress, slots.filter(slot => slot.age <= day)), day)
     }
   }
 }
 
 // Where a wheel stands on the morning of `age`, if all that the planner asked for was done on its
-// day.
+// day, in a cave that's never closed.
 pub spec fn rehearsed(recipe: Recipe, age: Int) -> Progress {
   decreases max(age, 0)
 
@@ -417,27 +498,42 @@ pub spec fn rehearsed(recipe: Recipe, age: Int) -> Progress {
   end_of_day(recipe, rehearsed(recipe, age - 1), day_before)
 }
 
+// Whether things stand on the morning of `age` as they do in that rehearsal.
+pub spec fn is_rehearsal(recipe: Recipe, days: OpenDays, progress: Progress, age: Int) -> Bool {
+  identical(days, every_day()) and progress == rehearsed(recipe, age)
+}
+
 pub spec fn end_of_day(recipe: Recipe, progress: Progress, age: Age) -> Progress {
   decreases tasks_left(progress, age)
 
-  job = job_to_do(recipe, progress, age) else return progress
+  job = job_to_do(recipe, every_day(), progress, age) else return progress
   end_of_day(recipe, noted(recipe, progress, job.task(), age), age)
 }
 
 // Plans the ages `from` to `to`, in the order that the jobs are to be done, and advances `progress`
 // as if they were.
-pub fn plan(recipe: Recipe, edit progress: Progress, from: Age, to: Age) -> List<Slot> {
+pub fn plan(
+  recipe: Recipe,
+  days: OpenDays,
+  edit progress: Progress,
+  from: Age,
+  to: Age,
+) -> List<Slot> {
   proved require progress.mandatory_done <= 1 << 48  // No history is longer.
   claim never panics
   claim keeps_gaps(recipe, old progress, result)
   claim every slot in result { from <= slot.age <= to and slot.age >= slot.job.due }
+  claim every slot in result { not is_closed_at(days, slot.age) }
   claim progress == after(recipe, old progress, result)
-  claim if is_in_order(recipe.stages) { has_only_due_jobs(recipe, old progress, result) }
-  claim if is_in_order(recipe.stages) { is_prompt(recipe, old progress, from, to, result) }
-  claim if is_in_order(recipe.stages) { spares_mandatory_turns(recipe, old progress, result) }
-  claim if is_in_order(recipe.stages) { leaves_nothing_out(recipe, old progress, from, to, result) }
-  claim if from <= to { has_reasons_to_wait(recipe, progress, to) }
-  claim if from <= to and old progress == rehearsed(recipe, from) {
+  claim if is_in_order(recipe.stages) { has_only_due_jobs(recipe, days, old progress, result) }
+  claim if is_in_order(recipe.stages) { is_prompt(recipe, days, old progress, from, to, result) }
+  claim if is_in_order(recipe.stages) { spares_mandatory_turns(recipe, days, old progress, result) }
+  claim if is_in_order(recipe.stages) {
+    leaves_nothing_out(recipe, days, old progress, from, to, result)
+  }
+
+  claim if from <= to { has_reasons_to_wait(recipe, days, progress, to) }
+  claim if from <= to and is_rehearsal(recipe, days, old progress, from) {
     progress == rehearsed(recipe, to + 1)
   }
 
@@ -445,9 +541,9 @@ pub fn plan(recipe: Recipe, edit progress: Progress, from: Age, to: Age) -> List
     progress.last(slot.job.task()) is some(last) and last >= slot.age
   }
 
-  claim if is_in_order(recipe.stages) and old progress == rehearsed(recipe, from) {
+  claim if is_in_order(recipe.stages) and is_rehearsal(recipe, days, old progress, from) {
     every slot in result {
-      is_asked_for(recipe, rehearsed(recipe, slot.age), slot.job, slot.age)
+      is_asked_for(recipe, days, rehearsed(recipe, slot.age), slot.job, slot.age)
     }
   }
 
@@ -486,7 +582,7 @@ pub fn plan(recipe: Recipe, edit progress: Progress, from: Age, to: Age) -> List
     }
 
     // A plan that starts where the rehearsal was goes on as the rehearsal did.
-    invariant if old progress == rehearsed(recipe, from) {
+    invariant if is_rehearsal(recipe, days, old progress, from) {
       if age <= to {
         end_of_day(recipe, progress, age) == rehearsed(recipe, age + 1)
       } else {
@@ -494,20 +590,20 @@ pub fn plan(recipe: Recipe, edit progress: Progress, from: Age, to: Age) -> List
       }
     }
 
-    invariant if old progress == rehearsed(recipe, from) {
+    invariant if is_rehearsal(recipe, days, old progress, from) {
       every task: Task {
         progress.last(task) == age or agree_on(task, rehearsed(recipe, age), progress)
       }
     }
 
-    invariant if is_in_order(recipe.stages) and old progress == rehearsed(recipe, from) {
+    invariant if is_in_order(recipe.stages) and is_rehearsal(recipe, days, old progress, from) {
       every slot in slots {
-        is_asked_for(recipe, rehearsed(recipe, slot.age), slot.job, slot.age)
+        is_asked_for(recipe, days, rehearsed(recipe, slot.age), slot.job, slot.age)
       }
     }
 
     invariant every slot in slots { slot.age <= age }
-    invariant if from <= to and age > to { has_reasons_to_wait(recipe, progress, to) }
+    invariant if from <= to and age > to { has_reasons_to_wait(recipe, days, progress, to) }
 
     // A day that was possible for the owed turn stays possible, until that turn is planned.
     invariant every job: Job {
@@ -515,6 +611,7 @@ pub fn plan(recipe: Recipe, edit progress: Progress, from: Age, to: Age) -> List
         if is_in_order(recipe.stages)
             and is_owed(recipe, old progress, job, from)
             and job.due <= day
+            and not is_closed_at(days, day)
             and is_clear(recipe, old progress, :turn, day) {
           slots.any(slot => slot.job == job and slot.age <= day)
             or (age <= day
@@ -524,7 +621,7 @@ pub fn plan(recipe: Recipe, edit progress: Progress, from: Age, to: Age) -> List
       }
     }
 
-    if job_to_do(recipe, progress, age) is some(job) {
+    if job_to_do(recipe, days, progress, age) is some(job) {
       slots.push(Slot { job, age })
       progress.note(recipe, job.task(), age)
     } else {
@@ -539,6 +636,7 @@ pub fn plan(recipe: Recipe, edit progress: Progress, from: Age, to: Age) -> List
 // Why a job isn't to be done today.
 pub type Reason =
   | not_due
+  | closed
   | too_soon(Gap)   // The gap's first task was done too recently.
   | gives_way(Gap)  // It would put off the gap's second task, which has the better claim.
 
@@ -555,8 +653,14 @@ pub fn Agenda.lists(self, task: Task) -> Bool {
 
 // Whether the task belongs on the list at `age`, since it has a job that's due or a turn that's
 // owed.
-pub spec fn has_work(recipe: Recipe, progress: Progress, task: Task, age: Int) -> Bool {
-  next_job(recipe, progress, task, age) is some(job)
+pub spec fn has_work(
+  recipe: Recipe,
+  days: OpenDays,
+  progress: Progress,
+  task: Task,
+  age: Int,
+) -> Bool {
+  next_job(recipe, days, progress, task, age) is some(job)
     and job.stage.from <= age
     and (job.due <= age or job.is_mandatory())
 }
@@ -570,12 +674,13 @@ pub spec fn has_mandatory_turn(agenda: Agenda) -> Bool {
 // done.
 pub spec fn lists_all_that_is_due(
   recipe: Recipe,
+  days: OpenDays,
   progress: Progress,
   agenda: Agenda,
   age: Age,
 ) -> Bool {
-  is_day_done(recipe, after(recipe, progress, agenda.to_do), age) and every job: Job {
-    if is_asked_for(recipe, progress, job, age) and job.due <= age {
+  is_day_done(recipe, days, after(recipe, progress, agenda.to_do), age) and every job: Job {
+    if is_asked_for(recipe, days, progress, job, age) and job.due <= age {
       agenda.to_do.any(slot => slot.job == job) or agenda.waiting.any(each => each.job == job)
     }
   }
@@ -585,15 +690,16 @@ pub spec fn lists_all_that_is_due(
 // may wait for its due date.
 pub spec fn lists_only_asked_for(
   recipe: Recipe,
+  days: OpenDays,
   progress: Progress,
   agenda: Agenda,
   age: Int,
 ) -> Bool {
   (every slot in agenda.to_do {
-    slot.job.due <= age and is_asked_for(recipe, progress, slot.job, age)
+    slot.job.due <= age and is_asked_for(recipe, days, progress, slot.job, age)
   })
     and every each in agenda.waiting {
-      is_asked_for(recipe, progress, each.job, age)
+      is_asked_for(recipe, days, progress, each.job, age)
         and (each.job.due <= age or each.job.is_mandatory())
     }
 }
@@ -603,68 +709,96 @@ fn gap_between(recipe: Recipe, first: Task, then: Task) -> Gap {
 }
 
 // Explains a job that's left when there's no more to do at `age`.
-fn reason_to_wait(recipe: Recipe, progress: Progress, job: Job, age: Age) -> Reason {
-  proved require has_reasons_to_wait(recipe, progress, age)
-  proved require next_job(recipe, progress, job.task(), age) == job
+fn reason_to_wait(
+  recipe: Recipe,
+  days: OpenDays,
+  progress: Progress,
+  job: Job,
+  age: Age,
+) -> Reason {
+  proved require has_reasons_to_wait(recipe, days, progress, age)
+  proved require next_job(recipe, days, progress, job.task(), age) == job
   claim never panics
   claim (result == :not_due) == (job.due > age)
+  claim (result == :closed) == (job.due <= age and is_closed_at(days, age))
 
   if job.due > age { return :not_due }
+  if days.is_closed(age) { return :closed }
 
   task = job.task()
   if Task.all.first_where(done => clear_of(recipe, progress, done, task) > age) is some(done) {
     return :too_soon(gap_between(recipe, done, task))
   }
 
-  ahead = first_put_off(recipe, progress, best_line_up(recipe, progress, age), task, age)
-    else panic("a job that's due, clear and in nobody's way is done")
+  ahead = first_put_off(
+    recipe,
+    days,
+    progress,
+    best_line_up(recipe, days, progress, age),
+    task,
+    age,
+  ) else panic("a job that's due, clear and in nobody's way is done")
   :gives_way(gap_between(recipe, task, ahead))
 }
 
 // Returns the agenda at `age`, and advances `progress` as if its work was done.
-pub fn agenda(recipe: Recipe, edit progress: Progress, age: Age) -> Agenda {
+pub fn agenda(recipe: Recipe, days: OpenDays, edit progress: Progress, age: Age) -> Agenda {
   proved require progress.mandatory_done <= 1 << 48  // No history is longer.
   claim never panics
   claim progress.mandatory_done <= (old progress).mandatory_done + 1
   claim keeps_gaps(recipe, old progress, result.to_do)
   claim every slot in result.to_do { slot.age == age }
+  claim if is_closed_at(days, age) { result.to_do.is_empty() }
   claim every job: Job {
     if is_in_order(recipe.stages)
-        and is_asked_for(recipe, progress, job, age)
+        and is_asked_for(recipe, days, progress, job, age)
         and job.due <= min(age, job.stage.to) {
       result.waiting.any(each => each.job == job)
     }
   }
 
   claim progress == after(recipe, old progress, result.to_do)
-  claim if is_in_order(recipe.stages) { lists_only_asked_for(recipe, old progress, result, age) }
-  claim if is_in_order(recipe.stages) { is_prompt(recipe, old progress, age, age, result.to_do) }
-  claim if is_in_order(recipe.stages) { spares_mandatory_turns(recipe, old progress, result.to_do) }
-  claim if is_in_order(recipe.stages) { lists_all_that_is_due(recipe, old progress, result, age) }
-  claim if old progress == rehearsed(recipe, age) { progress == rehearsed(recipe, age + 1) }
+  claim if is_in_order(recipe.stages) {
+    lists_only_asked_for(recipe, days, old progress, result, age)
+  }
+
+  claim if is_in_order(recipe.stages) {
+    is_prompt(recipe, days, old progress, age, age, result.to_do)
+  }
+
+  claim if is_in_order(recipe.stages) {
+    spares_mandatory_turns(recipe, days, old progress, result.to_do)
+  }
+
+  claim if is_in_order(recipe.stages) {
+    lists_all_that_is_due(recipe, days, old progress, result, age)
+  }
+
+  claim if is_rehearsal(recipe, days, old progress, age) { progress == rehearsed(recipe, age + 1) }
   claim every each in result.waiting {
-    next_job(recipe, progress, each.job.task(), age) == each.job
+    next_job(recipe, days, progress, each.job.task(), age) == each.job
       and each.job.stage.from <= age
       and (each.reason == :not_due) == (each.job.due > age)
+      and (each.reason == :closed) == (each.job.due <= age and is_closed_at(days, age))
   }
 
   claim has_mandatory_turn(result) == owes_turn(recipe, old progress, age)
   claim if is_in_order(recipe.stages) {
     every task: Task {
-      result.lists(task) == has_work(recipe, old progress, task, age)
+      result.lists(task) == has_work(recipe, days, old progress, task, age)
     }
   }
 
   claim every task: Task { result.lists(task) or agree_on(task, old progress, progress) }
 
-  to_do = plan(recipe, edit progress, age, age)
+  to_do = plan(recipe, days, edit progress, age, age)
   prove every at, slot in to_do {
     agree_on(slot.job.task(), old progress, after(recipe, old progress, to_do[..at]))
   }
 
   prove if is_in_order(recipe.stages) {
     every slot in to_do {
-      next_job(recipe, old progress, slot.job.task(), age) == slot.job
+      next_job(recipe, days, old progress, slot.job.task(), age) == slot.job
     }
   }
 
@@ -674,7 +808,7 @@ pub fn agenda(recipe: Recipe, edit progress: Progress, age: Age) -> Agenda {
     invariant every job: Job {
       if is_in_order(recipe.stages)
           and Int(job.task()) < at
-          and is_asked_for(recipe, old progress, job, age)
+          and is_asked_for(recipe, days, old progress, job, age)
           and job.due <= age {
         to_do.any(slot => slot.job == job) or waiting.any(each => each.job == job)
       }
@@ -682,7 +816,7 @@ pub fn agenda(recipe: Recipe, edit progress: Progress, age: Age) -> Agenda {
 
     invariant if is_in_order(recipe.stages) {
       every each in waiting {
-        is_asked_for(recipe, old progress, each.job, age)
+        is_asked_for(recipe, days, old progress, each.job, age)
           and (each.job.due <= age or each.job.is_mandatory())
       }
     }
@@ -695,14 +829,14 @@ pub fn agenda(recipe: Recipe, edit progress: Progress, age: Age) -> Agenda {
     if to_do.any(slot => slot.job.task() == task) { continue }
     prove agree_on(task, old progress, progress)
     prove every job: Job {
-      if job.task() == task and is_asked_for(recipe, old progress, job, age) {
-        is_asked_for(recipe, progress, job, age)
+      if job.task() == task and is_asked_for(recipe, days, old progress, job, age) {
+        is_asked_for(recipe, days, progress, job, age)
       }
     }
 
-    job = next_job(recipe, progress, task, age) else continue
+    job = next_job(recipe, days, progress, task, age) else continue
     if job.due <= age or (job.is_mandatory() and job.stage.from <= age) {
-      waiting.push(Waiting { job, reason: reason_to_wait(recipe, progress, job, age) })
+      waiting.push(Waiting { job, reason: reason_to_wait(recipe, days, progress, job, age) })
     }
   }
 

@@ -1,11 +1,20 @@
+import time { Date }
+import ./calendars { Calendar }
 import ./recipes { Gap, Stage }
 
 // Writes a plan as "turn 1, wash 2", with a ! after each mandatory turn.
-fn planned(stages: [Stage], gaps: [Gap], done: [(Task, Age)], from: Age, to: Age) -> Text {
+fn planned(
+  stages: [Stage],
+  gaps: [Gap],
+  done: [(Task, Age)],
+  from: Age,
+  to: Age,
+  calendar: Calendar = Calendar(),
+) -> Text {
   recipe = Recipe { name: "test", stages, gaps }
   var progress = Progress {}
   for (task, age) in done { progress.note(recipe, task, age) }
-  plan(recipe, edit progress, from, to)
+  plan(recipe, OpenDays(calendar, Date { year: 2026, month: 3, day: 1 }), edit progress, from, to)
     .map(
       slot => "{slot.job.task().name} {slot.age}{if slot.job.is_mandatory() { "!" } else { "" }}"
     )
@@ -111,11 +120,11 @@ test "the agenda says why a job waits" {
   recipe = Recipe { name: "test", stages: [turning[0], wash], gaps: [rest[0], drying_off] }
 
   var on_time = Progress { last_turn: 1, mandatory_done: 1 }
-  expect agenda(recipe, edit on_time, 3).waiting.map(each => each.reason)
+  expect agenda(recipe, every_day(), edit on_time, 3).waiting.map(each => each.reason)
     == [:not_due, :gives_way(drying_off)]
 
   var behind = Progress { last_turn: 20, mandatory_done: 1 }
-  expect agenda(recipe, edit behind, 21) == Agenda {
+  expect agenda(recipe, every_day(), edit behind, 21) == Agenda {
     to_do: [],
     waiting: [
       Waiting {
@@ -124,4 +133,42 @@ test "the agenda says why a job waits" {
       },
     ],
   }
+}
+
+// It's closed at the ages 0, 7, 14 and so on.
+fn no_sundays() -> Calendar {
+  var calendar = Calendar()
+  calendar.mark([:weekly(:sunday)], :closed)
+  calendar
+}
+
+test "a wash doesn't wait for a brushing that a closed day puts off anyway" {
+  stages = [
+    Stage { task: :brush, from: 7, to: 7, interval: 1 },
+    Stage { task: :wash, from: 6, to: 6, interval: 1, leeway: 3 },
+  ]
+
+  gaps = [Gap { first: :wash, then: :brush, days: 2 }]
+  expect planned(stages, gaps, [], 0, 99) == "brush 7, wash 7"
+  expect planned(stages, gaps, [], 0, 99, no_sundays()) == "wash 6, brush 8"
+}
+
+test "a wash doesn't wait for a turn that a mandatory one will have replaced when the cave opens" {
+  stages = [
+    Stage { task: :turn, from: 1, to: 7, interval: 6 },
+    Stage { task: :turn, from: 8, to: 20, interval: 11, mandatory: 1 },
+    Stage { task: :wash, from: 6, to: 6, interval: 1, leeway: 3 },
+  ]
+
+  gaps = [Gap { first: :wash, then: :turn, days: 3 }]
+  expect planned(stages, gaps, [], 0, 99, no_sundays()) == "turn 1, wash 6, turn 12!"
+}
+
+test "a job that's carried over a closed day does for the next stage's too" {
+  stages = [
+    Stage { task: :brush, from: 7, to: 7, interval: 1 },
+    Stage { task: :brush, from: 8, to: 9, interval: 1 },
+  ]
+
+  expect planned(stages, [], [], 0, 99, no_sundays()) == "brush 8, brush 9"
 }

@@ -27,7 +27,7 @@ fn remarks(job: Job, age: Int) -> List<Text> {
 
 fn explain(reason: Reason) -> List<Text> {
   match reason {
-    :not_due => []
+    :not_due | :closed => []
     :too_soon(gap) => ["inside {gap}"]
     :gives_way(gap) => ["would delay a {gap.then.name} by {gap}"]
   }
@@ -38,7 +38,7 @@ pub fn due(cave: Cave, date: Date) -> Text {
   var to_do = List<List<Text>>(), waiting = List<List<Text>>()
   for name, wheel in cave.wheels {
     age = wheel.age_on(date)
-    agenda = wheel.agenda(date)
+    agenda = wheel.agenda(cave.calendar, date)
     for slot in agenda.to_do {
       to_do.push([name, slot.job.task().name, remarks(slot.job, age).join(", ")])
     }
@@ -52,7 +52,9 @@ pub fn due(cave: Cave, date: Date) -> Text {
     }
   }
 
-  var text = if to_do.is_empty() {
+  var text = if cave.calendar.is_closed(date) {
+    "The cave is closed on {date}.\n"
+  } else if to_do.is_empty() {
     "Nothing to do on {date}.\n"
   } else {
     "To do on {date}:\n{unicode.format_table(to_do, [])}"
@@ -72,7 +74,7 @@ pub fn plan(cave: Cave, names: [Text], from: Date, to: Date) -> Text {
       notes.push(["note: {name}: the days before its latest work, on {first}, are left out"])
     }
 
-    for slot in wheel.plan(from, to) {
+    for slot in wheel.plan(cave.calendar, from, to) {
       rows.push([
         "{wheel.date_at(slot.age)}",
         name,

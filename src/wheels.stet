@@ -2,8 +2,10 @@
 part proofs/wheels
 
 import time { Date }
+import ./calendars { Calendar }
 import ./clashes
 import ./jobs { Progress, is_late, mandatory_by, mandatory_grows, noted, owes_turn }
+import ./open_days { OpenDays }
 import ./planner {
   Agenda, Slot, far_enough, has_mandatory_turn, has_only_due_jobs, is_prompt, leaves_nothing_out,
   lists_all_that_is_due, is_mandatory_turn, lists_only_asked_for, rehearsed, spares_mandatory_turns,
@@ -253,11 +255,12 @@ pub spec fn is_never_squeezed(wheel: Wheel, date: Date, slots: [Slot]) -> Bool {
   }
 }
 
-// Whether the recipe can be followed, and the wheel stands just where it would on the morning of
-// `date` if all its work had been done as planned. A saved wheel with an empty stage can be on
-// track.
-pub spec fn is_on_track(wheel: Wheel, date: Date) -> Bool {
-  clashes.can_be_followed_on_time(wheel.recipe)
+// Whether the cave is never closed, the recipe can be followed, and the wheel stands just where it
+// would on the morning of `date` if all its work had been done as planned. A saved wheel with an
+// empty stage can be on track.
+pub spec fn is_on_track(wheel: Wheel, calendar: Calendar, date: Date) -> Bool {
+  not calendar.has_closed_days()
+    and clashes.can_be_followed_on_time(wheel.recipe)
     and standing(wheel, date) == rehearsed(wheel.recipe, wheel.age_on(date))
 }
 
@@ -268,23 +271,27 @@ pub spec fn is_on_time(agenda: Agenda, age: Int) -> Bool {
 }
 
 // Returns what's left to do on `date`, given only the work that's recorded up to then.
-pub fn Wheel.agenda(self, date: Date) -> Agenda {
+pub fn Wheel.agenda(self, calendar: Calendar, date: Date) -> Agenda {
+  spec days = OpenDays(calendar, @start)
+
   claim never panics
   claim terminates
   claim is_never_squeezed(self, date, result.to_do)
   claim every slot in result.to_do { slot.age == @age_on(date) }
+  claim if calendar.is_closed(date) { result.to_do.is_empty() }
 
   // Each job's due date is counted from when its task was really done.
-  claim lists_only_asked_for(@recipe, standing(self, date), result, @age_on(date))
+  claim lists_only_asked_for(@recipe, days, standing(self, date), result, @age_on(date))
 
-  // All that's due is listed, and only a gap keeps it off the to-do list.
+  // All that's due is listed, and only a gap or a closed day keeps it off the to-do list.
   claim if @age_on(date) >= 0 {
-    lists_all_that_is_due(@recipe, standing(self, date), result, @age_on(date))
+    lists_all_that_is_due(@recipe, days, standing(self, date), result, @age_on(date))
   }
 
   claim if @age_on(date) >= 0 {
     every task: Task {
-      result.lists(task) == planner.has_work(@recipe, standing(self, date), task, @age_on(date))
+      result.lists(task)
+        == planner.has_work(@recipe, days, standing(self, date), task, @age_on(date))
     }
   }
 
@@ -298,15 +305,15 @@ pub fn Wheel.agenda(self, date: Date) -> Agenda {
   // A mandatory turn is listed for as long as one is owed, and no longer.
   claim has_mandatory_turn(result) == is_short_of_turns(self, date)
 
-  // It only waits if it isn't due yet, or is inside a gap from work that's recorded.
-  claim is_prompt(@recipe, standing(self, date), @age_on(date), @age_on(date), result.to_do)
+  // It only waits if it isn't due yet, the cave is closed, or it's inside a gap from recorded work.
+  claim is_prompt(@recipe, days, standing(self, date), @age_on(date), @age_on(date), result.to_do)
 
   // No brushing or wash puts off a mandatory turn, whether it's owed already or still to come.
-  claim spares_mandatory_turns(@recipe, standing(self, date), result.to_do)
+  claim spares_mandatory_turns(@recipe, days, standing(self, date), result.to_do)
 
   // A wheel that has kept to its plan so far has no late job, and will be on track once these are
   // done.
-  claim if is_on_track(self, date) and @age_on(date) >= 0 {
+  claim if is_on_track(self, calendar, date) and @age_on(date) >= 0 {
     is_on_time(result, @age_on(date))
       and planner.after(@recipe, standing(self, date), result.to_do)
         == rehearsed(@recipe, @age_on(date) + 1)
@@ -316,7 +323,7 @@ pub fn Wheel.agenda(self, date: Date) -> Agenda {
   age = @age_on(date)
   if age < 0 { return Agenda { to_do: [], waiting: [] } }
   var progress = @progress_on(date)
-  planner.agenda(@recipe, edit progress, age)
+  planner.agenda(@recipe, OpenDays(calendar, @start), edit progress, age)
 }
 
 // Whether none of the recipe's intervals or gaps is longer than this.
@@ -338,7 +345,8 @@ pub fn Wheel.first_day_to_plan(self, from: Date) -> Date {
 
 // Plans the days `from` to `to` that aren't over, given all the work that's recorded, and
 // supposing that each job is then done on its day.
-pub fn Wheel.plan(self, from: Date, to: Date) -> List<Slot> {
+pub fn Wheel.plan(self, calendar: Calendar, from: Date, to: Date) -> List<Slot> {
+  spec days = OpenDays(calendar, @start)
   spec first_day = @first_day_to_plan(from)
 
   claim never panics
@@ -348,32 +356,41 @@ pub fn Wheel.plan(self, from: Date, to: Date) -> List<Slot> {
   claim every date: Date { is_never_squeezed(self, date, result) }
   claim every slot in result { @age_on(first_day) <= slot.age <= @age_on(to) }
 
-  // Each job's due date is counted from when its task was really done, or was last planned.
-  claim has_only_due_jobs(@recipe, standing(self, first_day), result)
+  // No work is planned for a closed day.
+  claim every date: Date {
+    every slot in result {
+      if slot.age == @age_on(date) { not calendar.is_closed(date) }
+    }
+  }
 
-  // On each of its days, only a gap keeps a job that's due out of the plan.
+  // Each job's due date is counted from when its task was really done, or was last planned.
+  claim has_only_due_jobs(@recipe, days, standing(self, first_day), result)
+
+  // On each of its open days, only a gap keeps a job that's due out of the plan.
   claim leaves_nothing_out(
     @recipe,
+    days,
     standing(self, first_day),
     @age_on(first_day),
     @age_on(to),
     result,
   )
 
-  // A turn that's owed is planned for the first day that its due date and the recorded work allow.
-  claim is_prompt(@recipe, standing(self, first_day), @age_on(first_day), @age_on(to), result)
+  // A turn that's owed is planned for the first open day that its due date and recorded work allow.
+  claim is_prompt(@recipe, days, standing(self, first_day), @age_on(first_day), @age_on(to), result)
 
-  // So it never waits longer than the recipe's longest interval or gap.
+  // So it never waits longer than the recipe's longest interval or gap, and then for an open day.
   claim if is_short_of_turns(self, first_day)
+      and not calendar.is_closed(to)
       and outlasts_waits(@recipe, @age_on(to) - @age_on(first_day)) {
     result.any(slot => is_mandatory_turn(slot.job))
   }
 
   // No brushing or wash puts off a mandatory turn, whether it's owed already or still to come.
-  claim spares_mandatory_turns(@recipe, standing(self, first_day), result)
+  claim spares_mandatory_turns(@recipe, days, standing(self, first_day), result)
 
   // A wheel that has kept to its plan so far is never given a job late.
-  claim if is_on_track(self, first_day) {
+  claim if is_on_track(self, calendar, first_day) {
     every slot in result { not is_late(slot.job, slot.age) }
   }
 
@@ -383,13 +400,19 @@ pub fn Wheel.plan(self, from: Date, to: Date) -> List<Slot> {
   var progress = @progress_on(first)
   prove if is_short_of_turns(self, first)
       and outlasts_waits(@recipe, @age_on(to) - @age_on(first)) {
-    jobs.next_job(@recipe, progress, :turn, @age_on(first)) is some(job)
+    jobs.next_job(@recipe, days, progress, :turn, @age_on(first)) is some(job)
       and jobs.is_owed(@recipe, progress, job, @age_on(first))
       and job.due <= @age_on(to)
       and planner.is_clear(@recipe, progress, :turn, @age_on(to))
   }
 
-  planner.plan(@recipe, edit progress, max(@age_on(first), 0), @age_on(to))
+  planner.plan(
+    @recipe,
+    OpenDays(calendar, @start),
+    edit progress,
+    max(@age_on(first), 0),
+    @age_on(to),
+  )
 }
 
 // The date on which the wheel reaches an age, which has to be within the calendar.

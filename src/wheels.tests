@@ -58,7 +58,7 @@ test "work inside a gap is recorded, and the gap is named" {
 }
 
 fn planned(wheel: Wheel, from: Int, to: Int) -> List<Date> {
-  wheel.plan(march(from), march(to)).map(slot => wheel.date_at(slot.age))
+  wheel.plan(Calendar(), march(from), march(to)).map(slot => wheel.date_at(slot.age))
 }
 
 test "a plan follows the work that's recorded" {
@@ -76,21 +76,21 @@ test "a plan from an earlier day still counts from the latest work" {
 
 test "nothing is planned before the start" {
   expect planned(tomme(), 1, 1).is_empty()
-  expect tomme().agenda(march(1)) == Agenda { to_do: [], waiting: [] }
+  expect tomme().agenda(Calendar(), march(1)) == Agenda { to_do: [], waiting: [] }
 }
 
 test "an earlier day's agenda leaves out the work that came after it" {
   var wheel = tomme()
   wheel.record(turn(5))
-  expect wheel.agenda(march(4)).to_do.size == 1
-  expect wheel.agenda(march(5)).to_do.is_empty()
+  expect wheel.agenda(Calendar(), march(4)).to_do.size == 1
+  expect wheel.agenda(Calendar(), march(5)).to_do.is_empty()
 }
 
 test "a mandatory turn is still due on the calendar's last day" {
   wheel = Wheel(tomme().recipe, Date { year: 0, month: 1, day: 1 })
   last = Date { year: 9999, month: 12, day: 31 }
-  expect wheel.agenda(last).to_do.map(slot => slot.job.mandatory_number) == [1]
-  expect wheel.plan(last, last).map(slot => wheel.date_at(slot.age)) == [last]
+  expect wheel.agenda(Calendar(), last).to_do.map(slot => slot.job.mandatory_number) == [1]
+  expect wheel.plan(Calendar(), last, last).map(slot => wheel.date_at(slot.age)) == [last]
 }
 
 test "only a turn between a stage's start and the day asked about pays for its mandatory one" {
@@ -101,8 +101,8 @@ test "only a turn between a stage's start and the day asked about pays for its m
 
   var wheel = Wheel(Recipe { name: "tomme", stages }, march(1))
   for day in [1, 2, 3, 20] { wheel.record(turn(day)) }
-  expect wheel.agenda(march(19)).to_do.map(slot => slot.job.mandatory_number) == [1]
-  expect wheel.agenda(march(each(20, 21))) == Agenda { to_do: [], waiting: [] }
+  expect wheel.agenda(Calendar(), march(19)).to_do.map(slot => slot.job.mandatory_number) == [1]
+  expect wheel.agenda(Calendar(), march(each(20, 21))) == Agenda { to_do: [], waiting: [] }
 }
 
 // What a cheesemaker does on one day, who may skip the work or do what wasn't asked for.
@@ -113,7 +113,7 @@ fn aged(shape: Shape, habits: [Habit]) -> Wheel {
   var wheel = Wheel { start: march(1), recipe: shape.recipe(), history: [] }
   for age, habit in habits {
     date = wheel.date_at(age)
-    asked = wheel.agenda(date).to_do.map(slot => slot.job.task())
+    asked = wheel.agenda(Calendar(), date).to_do.map(slot => slot.job.task())
     done: List<Task> = match habit {
       :follow => asked
       :skip => []
@@ -169,13 +169,14 @@ test "the agenda has just what's due, and only a gap holds a job back" (
 ) {
   wheel = aged(shape, habits)
   today = habits.size
-  agenda = wheel.agenda(wheel.date_at(today))
+  agenda = wheel.agenda(Calendar(), wheel.date_at(today))
   for task in Task.all {
     is_to_do = agenda.to_do.any(slot => slot.job.task() == task)
     reason = agenda.waiting.first_where(each => each.job.task() == task)?.reason else :not_due
     expect (is_to_do or reason != :not_due) == is_due(wheel, task, today)
     match reason {
       :not_due => {}
+      :closed => expect false
       :too_soon(gap) => {
         expect wheel.recipe.gaps.has(gap) and gap.then == task
         expect agenda.to_do.any(slot => slot.job.task() == gap.first)
@@ -199,7 +200,7 @@ test "a mandatory turn that's due waits only for work from earlier days" (
     gap => gap.then != :turn or ages_done(wheel, gap.first).all(age => today - age >= gap.days)
   )
   if is_clear and is_due(wheel, :turn, today) and not owed(wheel, today).is_empty() {
-    expect wheel.agenda(wheel.date_at(today)).to_do.any(slot => slot.job.is_mandatory())
+    expect wheel.agenda(Calendar(), wheel.date_at(today)).to_do.any(slot => slot.job.is_mandatory())
   }
 }
 
@@ -210,10 +211,10 @@ test "following a plan leaves the rest of it as it was, and pays off every manda
   var wheel = aged(shape, habits)
   end_age = habits.size + 100
   end = wheel.date_at(end_age)
-  slots = wheel.plan(wheel.date_at(habits.size), end)
+  slots = wheel.plan(Calendar(), wheel.date_at(habits.size), end)
   for at, slot in slots {
     date = wheel.date_at(slot.age)
-    expect wheel.plan(date, end) == slots[at..]
+    expect wheel.plan(Calendar(), date, end) == slots[at..]
     wheel.record(Work { task: slot.job.task(), date })
   }
 
@@ -241,7 +242,7 @@ fn first_empty_stage(shape: Shape) -> jobs.Job? {
   var wheel = aged(shape, []), listed = List<(Task, Int)>()
   for age in 0..60 {
     date = wheel.date_at(age)
-    agenda = wheel.agenda(date)
+    agenda = wheel.agenda(Calendar(), date)
     for each in agenda.waiting { listed.push((each.job.task(), age)) }
     for slot in agenda.to_do {
       listed.push((slot.job.task(), age))

@@ -4,7 +4,7 @@ part of clashes
 // Whether every stage is over, and no job is left.
 spec fn is_finished(recipe: Recipe, progress: Progress, age: Age) -> Bool {
   (every stage in recipe.stages { stage.to <= age })
-    and every task: Task { next_job(recipe, progress, task, age) is none }
+    and every task: Task { next_job(recipe, every_day(), progress, task, age) is none }
 }
 
 proof fn stays_finished(recipe: Recipe, age: Age, later: Age) {
@@ -25,7 +25,7 @@ pub proof fn is_never_behind(recipe: Recipe) {
   claim every age: Age {
     every job: Job {
       if can_be_followed_on_time(recipe)
-          and is_asked_for(recipe, rehearsed(recipe, age), job, age)
+          and is_asked_for(recipe, every_day(), rehearsed(recipe, age), job, age)
           and job.due <= age {
         not is_late(job, age)
       }
@@ -36,15 +36,16 @@ pub proof fn is_never_behind(recipe: Recipe) {
 }
 
 proof fn starts_each_day_on_time(recipe: Recipe, job: Job, age: Age) {
-  require can_be_followed_on_time(recipe) and is_asked_for(recipe, rehearsed(recipe, age), job, age)
+  require can_be_followed_on_time(recipe)
+    and is_asked_for(recipe, every_day(), rehearsed(recipe, age), job, age)
   claim job.due > age or not is_late(job, age)
 
   progress = rehearsed(recipe, age)
   if job.due < age {
     // It was left from the day before, when it still had a day to spare.
-    prove next_job(recipe, progress, job.task(), age - 1) is some(before)
-      and is_asked_for(recipe, progress, before, age - 1)
-      and is_asked_for(recipe, progress, before, age)
+    prove next_job(recipe, every_day(), progress, job.task(), age - 1) is some(before)
+      and is_asked_for(recipe, every_day(), progress, before, age - 1)
+      and is_asked_for(recipe, every_day(), progress, before, age)
       and before == job
   }
 }

@@ -6,6 +6,7 @@ part of planner
 // them.
 spec fn is_line_up(
   recipe: Recipe,
+  days: OpenDays,
   progress: Progress,
   age: Age,
   tasks: [Task],
@@ -13,11 +14,12 @@ spec fn is_line_up(
 ) -> Bool {
   slots.size <= tasks.size
     and (every task in tasks {
-      coming_job(recipe, progress, task, age) is none or slots.any(slot => slot.job.task() == task)
+      coming_job(recipe, days, progress, task, age) is none
+        or slots.any(slot => slot.job.task() == task)
     })
     and every at, slot in slots {
-      coming_job(recipe, progress, slot.job.task(), age) == slot.job
-        and earliest(recipe, progress, slot.job, age) <= slot.age <= (at + 2) * calendar_days
+      coming_job(recipe, days, progress, slot.job.task(), age) == slot.job
+        and earliest(recipe, days, progress, slot.job, age) <= slot.age <= (at + 2) * calendar_days
         and every earlier in slots[..at] {
           slot.age >= earlier.age + recipe.gap(earlier.job.task(), slot.job.task())
         }
@@ -31,11 +33,17 @@ spec fn tasks_left(progress: Progress, age: Int) -> Int {
 }
 
 // Whether the turn that's lined up is no later than the next mandatory one could be done.
-spec fn has_turn_in_time(recipe: Recipe, progress: Progress, age: Age, slots: [Slot]) -> Bool {
-  mandatory = next_mandatory_turn(recipe, progress) else return true
+spec fn has_turn_in_time(
+  recipe: Recipe,
+  days: OpenDays,
+  progress: Progress,
+  age: Age,
+  slots: [Slot],
+) -> Bool {
+  mandatory = mandatory_day(recipe, days, progress) else return true
   every slot in slots {
     if slot.job.task() == :turn {
-      slot.age <= max(earliest(recipe, progress, slot.job, age), mandatory.due)
+      slot.age <= max(earliest(recipe, days, progress, slot.job, age), mandatory)
     }
   }
 }
@@ -44,20 +52,21 @@ spec fn has_turn_in_time(recipe: Recipe, progress: Progress, age: Age, slots: [S
 // day.
 proof fn puts_turn_soonest(
   recipe: Recipe,
+  days: OpenDays,
   progress: Progress,
   age: Age,
   turn_first: List<Slot>,
   best: List<Slot>,
 ) {
-  require is_line_up(recipe, progress, age, Task.all, turn_first)
-  require is_line_up(recipe, progress, age, Task.all, best)
+  require is_line_up(recipe, days, progress, age, Task.all, turn_first)
+  require is_line_up(recipe, days, progress, age, Task.all, best)
   require every slot in turn_first {
-    if slot.job.task() == :turn { slot.age == earliest(recipe, progress, slot.job, age) }
+    if slot.job.task() == :turn { slot.age == earliest(recipe, days, progress, slot.job, age) }
   }
 
-  spec mandatory = next_mandatory_turn(recipe, progress)
+  spec mandatory = mandatory_day(recipe, days, progress)
   claim if cost(best, mandatory).0 <= cost(turn_first, mandatory).0 {
-    has_turn_in_time(recipe, progress, age, best)
+    has_turn_in_time(recipe, days, progress, age, best)
   }
 }
 
@@ -68,24 +77,47 @@ spec fn is_order(order: [Task]) -> Bool {
 // The first day for `then` that's far enough from a job of `first` on `day`, if `first` has a job.
 spec fn behind(
   recipe: Recipe,
+  days: OpenDays,
   progress: Progress,
   age: Age,
   first: Task,
   day: Int,
   then: Task,
 ) -> Int {
-  if coming_job(recipe, progress, first, age) is none { 0 } else { day + recipe.gap(first, then) }
+  if coming_job(recipe, days, progress, first, age) is none {
+    0
+  } else {
+    day + recipe.gap(first, then)
+  }
 }
 
 // The day that `line_up` gives a task's job in this order.
-spec fn day_in(recipe: Recipe, progress: Progress, age: Age, order: [Task], task: Task) -> Int {
+spec fn day_in(
+  recipe: Recipe,
+  days: OpenDays,
+  progress: Progress,
+  age: Age,
+  order: [Task],
+  task: Task,
+) -> Int {
   [a, b, c] = order else return 0
-  day_a = first_chance(recipe, progress, a, age) else 0
-  day_b =
-    max(first_chance(recipe, progress, b, age) else 0, behind(recipe, progress, age, a, day_a, b))
-  day_c = max(
-    first_chance(recipe, progress, c, age) else 0,
-    max(behind(recipe, progress, age, a, day_a, c), behind(recipe, progress, age, b, day_b, c)),
+  day_a = first_chance(recipe, days, progress, a, age) else 0
+  day_b = next_open(
+    days,
+    max(
+      first_chance(recipe, days, progress, b, age) else 0,
+      behind(recipe, days, progress, age, a, day_a, b),
+    ),
+  )
+  day_c = next_open(
+    days,
+    max(
+      first_chance(recipe, days, progress, c, age) else 0,
+      max(
+        behind(recipe, days, progress, age, a, day_a, c),
+        behind(recipe, days, progress, age, b, day_b, c),
+      ),
+    ),
   )
 
   if task == a { day_a } else if task == b { day_b } else { day_c }
@@ -107,6 +139,7 @@ spec fn is_first_day_behind(
 
 proof fn lands_on_its_day(
   recipe: Recipe,
+  days: OpenDays,
   progress: Progress,
   age: Age,
   order: [Task],
@@ -115,60 +148,85 @@ proof fn lands_on_its_day(
   day: Int,
 ) {
   require 0 <= at < order.size
-  require is_line_up(recipe, progress, age, order[..at], slots)
+  require is_line_up(recipe, days, progress, age, order[..at], slots)
   require every slot in slots { order[..at].has(slot.job.task()) }
-  require first_chance(recipe, progress, order[at], age) is some(from)
-    and is_first_day_behind(recipe, slots, order[at], from, day)
+  require coming_job(recipe, days, progress, order[at], age) is some(job)
+    and is_first_day_behind(
+      recipe,
+      slots,
+      order[at],
+      max(max(age, job.due), clear_from(recipe, progress, order[at])),
+      day,
+    )
   claim if is_order(order)
       and (every slot in slots {
-        slot.age == day_in(recipe, progress, age, order, slot.job.task())
+        slot.age == day_in(recipe, days, progress, age, order, slot.job.task())
       }) {
-    day == day_in(recipe, progress, age, order, order[at])
+    next_open(days, day) == day_in(recipe, days, progress, age, order, order[at])
   }
 }
 
-spec fn delay_in(recipe: Recipe, progress: Progress, age: Age, order: [Task], task: Task) -> Int {
-  job = coming_job(recipe, progress, task, age) else return 0
-  day_in(recipe, progress, age, order, task) - job.due
+spec fn delay_in(
+  recipe: Recipe,
+  days: OpenDays,
+  progress: Progress,
+  age: Age,
+  order: [Task],
+  task: Task,
+) -> Int {
+  job = coming_job(recipe, days, progress, task, age) else return 0
+  day_in(recipe, days, progress, age, order, task) - job.due
 }
 
-spec fn total_delay_in(recipe: Recipe, progress: Progress, age: Age, order: [Task]) -> Int {
-  delay_in(recipe, progress, age, order, :turn)
-    + delay_in(recipe, progress, age, order, :brush)
-    + delay_in(recipe, progress, age, order, :wash)
+spec fn total_delay_in(
+  recipe: Recipe,
+  days: OpenDays,
+  progress: Progress,
+  age: Age,
+  order: [Task],
+) -> Int {
+  delay_in(recipe, days, progress, age, order, :turn)
+    + delay_in(recipe, days, progress, age, order, :brush)
+    + delay_in(recipe, days, progress, age, order, :wash)
 }
 
 // Whether the slots are what `line_up` gives for this order.
 spec fn is_in_this_order(
   recipe: Recipe,
+  days: OpenDays,
   progress: Progress,
   age: Age,
   order: [Task],
   slots: [Slot],
 ) -> Bool {
-  is_line_up(recipe, progress, age, Task.all, slots)
+  is_line_up(recipe, days, progress, age, Task.all, slots)
     and (every slot in slots {
-      slot.age == day_in(recipe, progress, age, order, slot.job.task())
+      slot.age == day_in(recipe, days, progress, age, order, slot.job.task())
     })
-    and slots.sum(slot => slot.age - slot.job.due) == total_delay_in(recipe, progress, age, order)
+    and slots.sum(slot => slot.age - slot.job.due)
+      == total_delay_in(recipe, days, progress, age, order)
 }
 
 // Whether `better` puts no job later than `order` does, and some job sooner.
 spec fn improves_on(
   recipe: Recipe,
+  days: OpenDays,
   progress: Progress,
   age: Age,
   better: [Task],
   order: [Task],
 ) -> Bool {
   (every task: Task {
-    delay_in(recipe, progress, age, better, task) <= delay_in(recipe, progress, age, order, task)
+    delay_in(recipe, days, progress, age, better, task)
+      <= delay_in(recipe, days, progress, age, order, task)
   })
-    and total_delay_in(recipe, progress, age, better) < total_delay_in(recipe, progress, age, order)
+    and total_delay_in(recipe, days, progress, age, better)
+      < total_delay_in(recipe, days, progress, age, order)
 }
 
 proof fn costs_less(
   recipe: Recipe,
+  days: OpenDays,
   progress: Progress,
   age: Age,
   better: [Task],
@@ -176,15 +234,15 @@ proof fn costs_less(
   better_slots: List<Slot>,
   slots: List<Slot>,
 ) {
-  require is_in_this_order(recipe, progress, age, better, better_slots)
-  require is_in_this_order(recipe, progress, age, order, slots)
+  require is_in_this_order(recipe, days, progress, age, better, better_slots)
+  require is_in_this_order(recipe, days, progress, age, order, slots)
 
-  spec mandatory = next_mandatory_turn(recipe, progress)
-  claim if improves_on(recipe, progress, age, better, order) {
+  spec mandatory = mandatory_day(recipe, days, progress)
+  claim if improves_on(recipe, days, progress, age, better, order) {
     cost(better_slots, mandatory) < cost(slots, mandatory)
   }
 
-  if improves_on(recipe, progress, age, better, order) {
+  if improves_on(recipe, days, progress, age, better, order) {
     prove every slot in better_slots {
       any other in slots { other.job == slot.job and slot.age <= other.age }
     }
@@ -195,20 +253,26 @@ proof fn costs_less(
 
 // If an order starts nothing today, moving a job that's ready to the front improves on it, unless
 // that job is in the way of one before it.
-proof fn waits_for_a_reason(recipe: Recipe, progress: Progress, age: Age, order: [Task]) {
+proof fn waits_for_a_reason(
+  recipe: Recipe,
+  days: OpenDays,
+  progress: Progress,
+  age: Age,
+  order: [Task],
+) {
   require is_order(order)
-  require every other in orders { not improves_on(recipe, progress, age, other, order) }
+  require every other in orders { not improves_on(recipe, days, progress, age, other, order) }
   require every task: Task {
-    coming_job(recipe, progress, task, age) is none
-      or day_in(recipe, progress, age, order, task) > age
+    coming_job(recipe, days, progress, task, age) is none
+      or day_in(recipe, days, progress, age, order, task) > age
   }
 
   claim every task: Task {
-    if first_chance(recipe, progress, task, age) == age {
-      may_give_way(recipe, progress, task, age)
+    if first_chance(recipe, days, progress, task, age) == age {
+      may_give_way(recipe, days, progress, task, age)
     }
   }
 
-  prove not improves_on(recipe, progress, age, [order[1], order[0], order[2]], order)
-  prove not improves_on(recipe, progress, age, [order[2], order[0], order[1]], order)
+  prove not improves_on(recipe, days, progress, age, [order[1], order[0], order[2]], order)
+  prove not improves_on(recipe, days, progress, age, [order[2], order[0], order[1]], order)
 }

@@ -18,7 +18,13 @@ spec fn most_paid(wheel: Wheel, history: [Work], since: Int, age: Int) -> Int {
 // A wheel that's accepted, and has each day's to-do list recorded on that day, is never late, and
 // gets to the end of no stage without having had its task on a list. This is only here to be
 // proved.
-pub fn follow_on_time(recipe: Recipe, start: Date, end: Date) -> ProofOnly<Bool> {
+pub fn follow_on_time(
+  recipe: Recipe,
+  calendar: Calendar,
+  start: Date,
+  end: Date,
+) -> ProofOnly<Bool> {
+  require not calendar.has_closed_days()
   claim succeeds and result
 
   var wheel = Wheel(recipe, start) catch _ { return proof_only(true) }
@@ -34,7 +40,7 @@ pub fn follow_on_time(recipe: Recipe, start: Date, end: Date) -> ProofOnly<Bool>
     }
 
     date = wheel.date_at(age)
-    agenda = wheel.agenda(date)
+    agenda = wheel.agenda(calendar, date)
     spec was_never_late = was_never_late and is_on_time(agenda, age)
     unlisted.retain(stage => {
       not (stage.from <= age <= stage.to)
