@@ -1,4 +1,7 @@
-// Small recipes for generated tests, in which stages and gaps often meet.
+// Small recipes and calendars for generated tests, in which stages, gaps and closed days often
+// meet.
+import time { Date }
+import ./calendars { Calendar, DateRange, Period, Status, Weekday }
 import ./recipes { Gap, Recipe, Stage, Task }
 
 pub type Small = Int where 0 <= it <= 3
@@ -41,4 +44,20 @@ pub fn Shape.recipe(self) -> Recipe {
     stages,
     gaps: @gaps.map(((first, then, days)) => Gap { first, then, days }),
   }
+}
+
+pub type DayOfMarch = Int where 1 <= it <= 22
+pub type Weekdays = List<Weekday> where it.size <= 6
+
+pub data Closures { weekdays: Weekdays, ranges: [(DayOfMarch, Length, Status); 2] }
+
+pub fn Closures.calendar(self) -> Calendar {
+  var calendar = Calendar()
+  calendar.mark(@weekdays.map(weekday => Period.weekly(weekday)), :closed)
+  for (day, length, status) in @ranges {
+    first = Date { year: 2026, month: 3, day }
+    calendar.mark([:dates(DateRange { first, last: first.with_day(day + length) })], status)
+  }
+
+  calendar
 }

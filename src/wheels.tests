@@ -1,5 +1,5 @@
 import ./recipes { Stage }
-import ./samples { Shape }
+import ./samples { Closures, Shape }
 
 fn march(day: Int) -> Date { Date.of(2026, 3, day) else panic("not a day in March") }
 
@@ -109,11 +109,11 @@ test "only a turn between a stage's start and the day asked about pays for its m
 type Habit = follow | skip | only_first | unasked(Task)
 
 // Lives through a day for each habit, and returns the wheel. Its recipe may well have a clash.
-fn aged(shape: Shape, habits: [Habit]) -> Wheel {
+fn aged(shape: Shape, calendar: Calendar, habits: [Habit]) -> Wheel {
   var wheel = Wheel { start: march(1), recipe: shape.recipe(), history: [] }
   for age, habit in habits {
     date = wheel.date_at(age)
-    asked = wheel.agenda(Calendar(), date).to_do.map(slot => slot.job.task())
+    asked = wheel.agenda(calendar, date).to_do.map(slot => slot.job.task())
     done: List<Task> = match habit {
       :follow => asked
       :skip => []
@@ -150,7 +150,7 @@ fn owed(wheel: Wheel, today: Int) -> List<Stage> {
   queue.map(stage => stage)
 }
 
-fn is_due(wheel: Wheel, task: Task, today: Int) -> Bool {
+fn is_due(wheel: Wheel, calendar: Calendar, task: Task, today: Int) -> Bool {
   done = ages_done(wheel, task)
   if task == :turn and owed(wheel, today).first() is some(stage) {
     return today > stage.to or done.all(age => today - age >= stage.interval)
@@ -159,24 +159,30 @@ fn is_due(wheel: Wheel, task: Task, today: Int) -> Bool {
   wheel.recipe.stages.any(stage => {
     ages = List.filled_by(stage.to - stage.from + 1, i => stage.from + i)
     due = ages.first_where(day => done.all(age => day - age >= stage.interval)) else return false
-    stage.task == task and due <= today and (today <= stage.to or today <= due + stage.leeway)
+    var last_day = max(stage.to, due + stage.leeway)
+    while calendar.is_closed(wheel.date_at(last_day)) { last_day += 1 }
+    stage.task == task and due <= today <= last_day
   })
 }
 
-test "the agenda has just what's due, and only a gap holds a job back" (
+test "the agenda has just what's due, and only a gap or a closed day holds a job back" (
   shape: Shape,
+  closures: Closures,
   habits: List<Habit>,
 ) {
-  wheel = aged(shape, habits)
+  calendar = each(Calendar(), closures.calendar())
+  wheel = aged(shape, calendar, habits)
   today = habits.size
-  agenda = wheel.agenda(Calendar(), wheel.date_at(today))
+  agenda = wheel.agenda(calendar, wheel.date_at(today))
+  is_closed = calendar.is_closed(wheel.date_at(today))
   for task in Task.all {
     is_to_do = agenda.to_do.any(slot => slot.job.task() == task)
     reason = agenda.waiting.first_where(each => each.job.task() == task)?.reason else :not_due
-    expect (is_to_do or reason != :not_due) == is_due(wheel, task, today)
+    expect (is_to_do or reason != :not_due) == is_due(wheel, calendar, task, today)
+    if is_closed { expect not is_to_do and reason is :not_due | :closed }
     match reason {
       :not_due => {}
-      :closed => expect false
+      :closed => expect is_closed
       :too_soon(gap) => {
         expect wheel.recipe.gaps.has(gap) and gap.then == task
         expect agenda.to_do.any(slot => slot.job.task() == gap.first)
@@ -190,32 +196,43 @@ test "the agenda has just what's due, and only a gap holds a job back" (
   expect open_jobs.first_where(job => job.is_mandatory())?.stage == owed(wheel, today).first()
 }
 
-test "a mandatory turn that's due waits only for work from earlier days" (
+test "a mandatory turn that's due waits only for an open day, and for work from earlier days" (
   shape: Shape,
+  closures: Closures,
   habits: List<Habit>,
 ) {
-  wheel = aged(shape, habits)
+  calendar = each(Calendar(), closures.calendar())
+  wheel = aged(shape, calendar, habits)
   today = habits.size
   is_clear = wheel.recipe.gaps.all(
     gap => gap.then != :turn or ages_done(wheel, gap.first).all(age => today - age >= gap.days)
   )
-  if is_clear and is_due(wheel, :turn, today) and not owed(wheel, today).is_empty() {
-    expect wheel.agenda(Calendar(), wheel.date_at(today)).to_do.any(slot => slot.job.is_mandatory())
+  is_open = not calendar.is_closed(wheel.date_at(today))
+  if is_open
+      and is_clear
+      and is_due(wheel, calendar, :turn, today)
+      and not owed(wheel, today).is_empty() {
+    expect wheel.agenda(calendar, wheel.date_at(today)).to_do.any(slot => slot.job.is_mandatory())
   }
 }
 
 test "following a plan leaves the rest of it as it was, and pays off every mandatory turn" (
   shape: Shape,
+  closures: Closures,
   habits: List<Habit>,
 ) {
-  var wheel = aged(shape, habits)
+  calendar = each(Calendar(), closures.calendar())
+  var wheel = aged(shape, calendar, habits)
   end_age = habits.size + 100
   end = wheel.date_at(end_age)
-  slots = wheel.plan(Calendar(), wheel.date_at(habits.size), end)
+  slots = wheel.plan(calendar, wheel.date_at(habits.size), end)
   for at, slot in slots {
     date = wheel.date_at(slot.age)
-    expect wheel.plan(Calendar(), date, end) == slots[at..]
-    wheel.record(Work { task: slot.job.task(), date })
+    expect not calendar.is_closed(date)
+    expect wheel.plan(calendar, date, end) == slots[at..]
+    work = Work { task: slot.job.task(), date }
+    wheel.record(work)
+    expect wheel.gaps_broken_by(work).is_empty()
   }
 
   expect owed(wheel, end_age).is_empty()
@@ -230,7 +247,7 @@ test "a recipe that's accepted and followed has each stage's mandatory turns ins
     if clash is not :empty_stage(_) { return }
   }
 
-  turns = ages_done(aged(shape, List.filled(60, Habit.follow)), :turn)
+  turns = ages_done(aged(shape, Calendar(), List.filled(60, Habit.follow)), :turn)
   for stage in recipe.stages {
     expect turns.count(age => stage.from <= age <= stage.to) >= stage.mandatory
   }
@@ -239,7 +256,7 @@ test "a recipe that's accepted and followed has each stage's mandatory turns ins
 // A model of the first empty stage and its first job. It reads each day's list as it was before
 // that day's work.
 fn first_empty_stage(shape: Shape) -> jobs.Job? {
-  var wheel = aged(shape, []), listed = List<(Task, Int)>()
+  var wheel = aged(shape, Calendar(), []), listed = List<(Task, Int)>()
   for age in 0..60 {
     date = wheel.date_at(age)
     agenda = wheel.agenda(Calendar(), date)
