@@ -104,9 +104,34 @@ fn record(path: Path, names: [Name], work: Work) -> Text {
   names.map(name => reports.broken_gaps(name, saved.wheel(name), work)).join("")
 }
 
+// Warnings about closed days need today's date. If there's none, fail before anything is saved.
+fn check_time_zone(cave: Cave) {
+  if cave.calendar.has_closed_days() { _ = today() }
+}
+
+fn closed_day_warnings(cave: Cave, names: [Text]) -> Text {
+  if not cave.calendar.has_closed_days() { return "" }
+  reports.turns_due_when_closed(cave, names, today())
+}
+
+// Adds a copy of the wheel under each name, and returns their warnings.
+fn add_wheels(path: Path, names: [Name], wheel: Wheel) -> Text {
+  saved = change_cave(path, (edit cave) => {
+    for name in names { cave.add(name, wheel) }
+    check_time_zone(cave)
+  })
+
+  closed_day_warnings(saved, names)
+}
+
+// Closes or opens the cave, and returns every wheel's warning.
 fn mark(path: Path, periods: [Period], status: Status) -> Text {
-  _ = change_cave(path, must_exist: true, (edit cave) => cave.mark(periods, status))
-  ""
+  saved = change_cave(path, must_exist: true, (edit cave) => {
+    cave.mark(periods, status)
+    check_time_zone(cave)
+  })
+
+  closed_day_warnings(saved, saved.wheels.keys())
 }
 
 // Returns the text to print.
@@ -117,11 +142,7 @@ fn run(options: Options) -> Text {
       if clashes.find_clash(read_recipe(file)) is some(clash) { fail clash }
       "No clash.\n"
     }
-    :add(file, names, day) => {
-      wheel = Wheel(read_recipe(file), day.date())
-      _ = change_cave(path, (edit cave) => for name in names { cave.add(name, wheel) })
-      ""
-    }
+    :add(file, names, day) => add_wheels(path, names, Wheel(read_recipe(file), day.date()))
     :due(day) => reports.due(read_cave(path), day.date())
     :plan(names, span) => {
       (from, to) = span.ends()

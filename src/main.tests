@@ -486,7 +486,8 @@ test "on a closed day, work waits but can still be recorded" with scenarios {
 
 test "catching up after a long closure keeps the gaps and the mandatory turns" with scenarios {
   with_new_wheel("t1", tomme, () => {
-    _ = printed("close 2026-03-03..2026-03-12")
+    expect printed("close 2026-03-03..2026-03-12")
+      == warning("t1", "2 of 4", "2026-03-04", "2026-03-13")
     expect printed("plan --days 17") == """
       2026-03-02  t1  turn  mandatory 1 of 4
       2026-03-13  t1  turn  mandatory 2 of 4, due 9 days ago
@@ -559,4 +560,56 @@ test "an old cave is open every day, and has its first plan again once it's reop
     expect printed("open sunday") == ""
     expect printed("plan --days 16") == first_plan
   })
+}
+
+fn warning(wheel: Str, turn: Str, due: Str, planned: Str) -> Text {
+  "warning: {wheel}: mandatory turn {turn} is due on {due}, when the cave is closed, and is planned for {planned}\n"
+}
+
+test "close and open warn of every wheel's turn, and add of just the new ones'" with scenarios {
+  with_new_wheel("t1", tomme, () => {
+    t1 = warning("t1", "4 of 4", "2026-03-08", "2026-03-09")
+    t3 = warning("t3", "3 of 4", "2026-03-08", "2026-03-09")
+    expect printed("close sunday") == t1
+    expect printed("plan --days 16") == plan_without_sundays
+    expect printed("add tomme.json t2 --on 2026-03-02") == ""
+    expect printed("add tomme.json t3 --on 2026-03-03") == t3
+    others = t1.replace("t1", "b") + t1.replace("t1", "a")
+    expect printed("add tomme.json b a") == others
+    expect printed("open monday") == t1 + t3 + others
+    expect printed("open 2026-03-08") == ""
+  })
+}
+
+test "a turn that's due today gets a warning, but not one that was due yesterday" with scenarios {
+  with_new_wheel("t1", tomme, () => {
+    expect printed("close 2026-02-28..2026-03-01") == ""
+    expect printed("add tomme.json a --on 2026-02-28")
+      == warning("a", "1 of 4", "2026-03-01", "2026-03-02")
+    expect printed("add tomme.json b --on 2026-02-27") == ""
+  })
+}
+
+test "a turn gets its warning however far off it is, if the plan has a day for it" with scenarios {
+  recipe = `{"name": "slow", "stages": [{"task": "turn", "from": 7000, "to": 7000, "every": 1, "mandatory": 1}]}`
+  with_new_wheel("w", recipe, () => {
+    expect printed("close sunday 9999-12-31") == warning("w", "1 of 1", "2045-04-30", "2045-05-01")
+    expect printed("add tomme.json last --on 9999-12-30") == ""
+  })
+}
+
+test "an unknown time zone matters only if there are closed days, and then nothing is saved"
+    with scenarios {
+  scenarios.run(
+    main,
+    autostart: false,
+    settings: ["TZ=Nowhere/Land"],
+    files: [("tomme.json", tomme)],
+    () => {
+      expect printed("add tomme.json a --on 2026-03-01") == ""
+      before = scenarios.read_file("cave.json")
+      expect run_command("close sunday").exit_code == 2
+      expect scenarios.read_file("cave.json") == before
+    },
+  )
 }

@@ -101,6 +101,24 @@ pub fn closed_days(calendar: Calendar, from: Date, to: Date) -> Text {
   dates.map(date => "{date}  {weekday_of(date).name}\n").join("")
 }
 
+// Warns of each named wheel's first mandatory turn that's due on a closed day, from `today` on.
+pub fn turns_due_when_closed(cave: Cave, names: [Text], today: Date) -> Text {
+  var rows = List<List<Text>>()
+  for name in names {
+    wheel = cave.wheel(name)
+    slot = wheel.first_turn_due_when_closed(cave.calendar, today) else continue
+    number = slot.job.mandatory_number else panic("the turn is mandatory")
+    turn = "mandatory turn {number} of {slot.job.stage.mandatory}"
+    due = wheel.date_at(slot.job.due)
+    planned = wheel.date_at(slot.age)
+    rows.push([
+      "warning: {name}: {turn} is due on {due}, when the cave is closed, and is planned for {planned}",
+    ])
+  }
+
+  unicode.format_table(rows, [])
+}
+
 pub fn broken_gaps(name: Str, wheel: Wheel, work: Work) -> Text {
   rows: List<List<Text>> = wheel.gaps_broken_by(work)
     .map(gap => ["warning: {name}: the {work.task.name} is recorded, but it broke {gap}"])

@@ -415,6 +415,37 @@ pub fn Wheel.plan(self, calendar: Calendar, from: Date, to: Date) -> List<Slot> 
   )
 }
 
+const last_date = Date { year: 9999, month: 12, day: 31 }
+
+// Returns the first mandatory turn in the plan from `today` that's due on a closed day, from
+// `today` on.
+pub fn Wheel.first_turn_due_when_closed(self, calendar: Calendar, today: Date) -> Slot? {
+  claim never panics
+  claim terminates
+  claim if result is some(slot) {
+    slot.job.is_mandatory()
+      and max(@age_on(today), 0) <= slot.job.due < slot.age <= @age_on(last_date)
+      and calendar.is_closed(@date_at(slot.job.due))
+  }
+
+  days = OpenDays(calendar, @start)
+  first = @first_day_to_plan(today)
+  var progress = @progress_on(first)
+
+  // Planning a day at a time lets this stop at the last mandatory turn.
+  for age in max(@age_on(first), 0)..=@age_on(last_date) {
+    invariant progress.mandatory_done <= age + 1
+
+    if jobs.next_mandatory_turn(@recipe, progress) is none { break }
+    for slot in planner.plan(@recipe, days, edit progress, age, age) {
+      due = slot.job.due
+      if slot.job.is_mandatory() and due >= @age_on(today) and days.is_closed(due) { return slot }
+    }
+  }
+
+  none
+}
+
 // The date on which the wheel reaches an age, which has to be within the calendar.
 pub fn Wheel.date_at(self, age: Int) -> Date {
   claim @age_on(result) == age

@@ -223,7 +223,7 @@ test "following a plan leaves the rest of it as it was, and pays off every manda
 ) {
   calendar = each(Calendar(), closures.calendar())
   var wheel = aged(shape, calendar, habits)
-  end_age = habits.size + 100
+  end_age = habits.size + 150
   end = wheel.date_at(end_age)
   slots = wheel.plan(calendar, wheel.date_at(habits.size), end)
   for at, slot in slots {
@@ -236,6 +236,22 @@ test "following a plan leaves the rest of it as it was, and pays off every manda
   }
 
   expect owed(wheel, end_age).is_empty()
+}
+
+test "the turn to warn of is the plan's first mandatory one that's due on a closed day to come" (
+  shape: Shape,
+  closures: Closures,
+  habits: List<Habit>,
+  day: samples.DayOfMarch,
+) {
+  calendar = closures.calendar()
+  wheel = aged(shape, calendar, habits.first_items(each(0, 3, day)))
+  today = wheel.date_at(day - 3)
+  expect wheel.first_turn_due_when_closed(calendar, today)
+    == wheel.plan(calendar, today, wheel.date_at(300)).first_where(slot => {
+      due = wheel.date_at(slot.job.due)
+      slot.job.is_mandatory() and due >= today and calendar.is_closed(due)
+    })
 }
 
 test "a recipe that's accepted and followed has each stage's mandatory turns inside it" (
