@@ -1,6 +1,5 @@
 // The days on which the cave is closed.
-import json { Json }
-import time { Date }
+import time { Date, DayNumber }
 
 pub type Weekday = monday | tuesday | wednesday | thursday | friday | saturday | sunday
 pub type Status = open | closed
@@ -37,14 +36,35 @@ pub Period is FromText {
   }
 }
 
+// A run of closed days, by their day numbers. It includes both ends.
+data Closure { first: DayNumber, last: DayNumber }
+
 pub type Calendar {
   pub readonly closed_weekdays: Set<Weekday>,
   pub readonly dates: Map<Date, Status>,  // What was last said of a date. It outranks the weekday.
+  closures: List<Closure>,                // An index, to skip a long closure in one step.
 }
   // So there's always a next open day.
-  claim Weekday.all.any(weekday => not @closed_weekdays.has(weekday)), "has no open weekday"
+  claim Weekday.all.any(weekday => not @closed_weekdays.has(weekday))
+  claim @closures == find_closures(@closed_weekdays, @dates)
 
-pub Calendar is Json
+pub data SavedCalendar { closed_weekdays: Set<Weekday>, dates: Map<Date, Status> }
+
+pub Calendar is StandIn {
+  is_lossless = true
+  rejection = "has no open weekday"
+
+  fn stand_in(self) -> SavedCalendar {
+    SavedCalendar { closed_weekdays: @closed_weekdays, dates: @dates }
+  }
+
+  fn from_stand_in(take saved: SavedCalendar) -> Calendar? {
+    SavedCalendar { closed_weekdays, dates } = take saved
+    if Weekday.all.all(weekday => closed_weekdays.has(weekday)) { return none }
+    closures = find_closures(closed_weekdays, dates)
+    Calendar { closed_weekdays, dates, closures }
+  }
+}
 
 pub data NeverOpen {}
 
@@ -53,13 +73,59 @@ pub NeverOpen is Shown {
 }
 
 // Returns a calendar that's open every day.
-pub fn Calendar.new() -> Calendar { Calendar { closed_weekdays: Set(), dates: Map() } }
+pub fn Calendar.new() -> Calendar {
+  Calendar { closed_weekdays: Set(), dates: Map(), closures: [] }
+}
 
 pub fn weekday_of(date: Date) -> Weekday { Weekday.all[date.weekday() - 1] }
 
-pub fn Calendar.is_closed(self, date: Date) -> Bool {
-  status = @dates.get(date) else return @closed_weekdays.has(weekday_of(date))
+fn is_closed_by(closed_weekdays: Set<Weekday>, dates: Map<Date, Status>, date: Date) -> Bool {
+  status = dates.get(date) else return closed_weekdays.has(weekday_of(date))
   status == :closed
+}
+
+pub fn Calendar.is_closed(self, date: Date) -> Bool { is_closed_by(@closed_weekdays, @dates, date) }
+
+// Lists the runs of closed days that start at a named date, from the earliest.
+fn find_closures(closed_weekdays: Set<Weekday>, dates: Map<Date, Status>) -> List<Closure> {
+  claim never panics
+  claim terminates
+  claim if dates.is_empty() { result.is_empty() }
+  claim every closure in result {
+    every day: DayNumber {
+      if closure.first <= day <= closure.last {
+        is_closed_by(closed_weekdays, dates, Date.from_day_number(day))
+      }
+    }
+  }
+
+  var closures = List<Closure>()
+  for first in dates.map((date, _) => date.day_number()).sorted() {
+    if closures.last() is some(closure) and first <= closure.last { continue }
+
+    var end: Int = first
+    while DayNumber.of(end) is some(day)
+        and is_closed_by(closed_weekdays, dates, Date.from_day_number(day)) {
+      end += 1
+    }
+
+    if end > first { closures.push(Closure { first, last: end - 1 }) }
+  }
+
+  closures
+}
+
+// Returns how many of the days straight after `day` the index knows to be closed.
+pub fn Calendar.days_to_skip(self, day: DayNumber) -> Size {
+  claim never panics
+  claim every later: Int {
+    if day < later <= day + result {
+      DayNumber.of(later) is some(number) and @is_closed(Date.from_day_number(number))
+    }
+  }
+
+  closure = @closures.get(@closures.partition_point(each => each.last < day)) else return 0
+  if closure.first <= day <= closure.last { closure.last - day } else { 0 }
 }
 
 pub fn Calendar.has_closed_days(self) -> Bool {
@@ -144,6 +210,8 @@ pub fn Calendar.mark(edit self, periods: [Period], status: Status) {
       :dates(range) => mark_range(edit @dates, range, status)
     }
   }
+
+  @closures = find_closures(@closed_weekdays, @dates)
 }
 
 fn mark_range(edit dates: Map<Date, Status>, range: DateRange, status: Status) {

@@ -63,12 +63,13 @@ pub fn OpenDays.first_from(self, age: Int) -> Int {
   claim never panics
   claim terminates
 
+  calendar = @calendar else return age
   var day = age
   while @is_closed(day) {
     invariant next_open(self, day) == next_open(self, age)
     decreases next_open(self, age) - day
 
-    day += 1
+    day += 1 + calendar.days_to_skip(@start + day)
   }
 
   day

@@ -36,3 +36,19 @@ code=0
 "$PROGRAM" check empty.json 2> clash.txt || code=$?
 test "$code" = 1
 test "$(cat clash.txt)" = "rind: clash: turn at ages 3652424 to 3652424 has no work in it, since its first turn would be due at age 7304834"
+
+# A thousand wheels are warned of a closure that lasts for a thousand years, and plan up to it.
+rm cave.json
+echo '{"name": "slow", "stages": [{"task": "wash", "from": 0, "to": 400, "every": 1},
+  {"task": "turn", "from": 365, "to": 365, "every": 1, "mandatory": 1}]}' > slow.json
+"$PROGRAM" add slow.json $wheels --on 2999-01-01
+years=$(seq 3000 3999 | sed 's/.*/&-01-01..&-12-31/')
+test "$("$PROGRAM" close sunday $years | grep -c 'due on 3000-01-01, .* planned for 4000-01-01')" = 1000
+test "$("$PROGRAM" plan --from 2999-01-01 --days 400 | grep -c wash)" = 313000
+test "$("$PROGRAM" due --on 3500-01-01 | grep -c 'days ago$')" = 2000
+test "$("$PROGRAM" closed --from 3000-01-01 --days 365243 | grep -c day)" = 365242
+test "$("$PROGRAM" open $years)" = ""
+
+# A turn gets its warning at the far end of the calendar.
+echo '{"name": "last", "stages": [{"task": "turn", "from": 3652419, "to": 3652419, "every": 1, "mandatory": 1}]}' > last.json
+test "$("$PROGRAM" add last.json last --on 0000-01-01)" = "warning: last: mandatory turn 1 of 1 is due on 9999-12-26, when the cave is closed, and is planned for 9999-12-27"
