@@ -56,7 +56,8 @@
   planned after 9999-12-31 is in no plan, so it gets no warning.
 - A wheel keeps its own copy of its recipe, so editing the file affects only wheels added later.
 - A cave's file that was edited by hand is refused if a wheel's stages overlap or are out of order, or
-  its work is repeated or from before its start, or if all seven weekdays are closed.
+  its work is repeated or from before its start. So is one whose calendar has all seven weekdays
+  closed, or a list of dates that are repeated or out of order.
 - A saved cave's recipes aren't rehearsed again, so no other clash is reported for them.
 - A command that names several wheels changes all of them or none.
 - Wheel names are matched exactly, and `remove` forgets the history too.

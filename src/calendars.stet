@@ -1,4 +1,7 @@
 // The days on which the cave is closed.
+part proofs/calendars
+
+import json { Json }
 import time { Date, DayNumber }
 
 pub type Weekday = monday | tuesday | wednesday | thursday | friday | saturday | sunday
@@ -36,35 +39,22 @@ pub Period is FromText {
   }
 }
 
-// A run of closed days, by their day numbers. It includes both ends.
-data Closure { first: DayNumber, last: DayNumber }
+// Whether the dates are in order, with none twice.
+fn is_rising(dates: [Date]) -> Bool {
+  every at in 1..dates.size { dates[at - 1].day_number() < dates[at].day_number() }
+}
 
+// The dates are those that were named, by what was last said of them. They outrank the weekdays.
 pub type Calendar {
-  pub readonly closed_weekdays: Set<Weekday>,
-  pub readonly dates: Map<Date, Status>,  // What was last said of a date. It outranks the weekday.
-  closures: List<Closure>,                // An index, to skip a long closure in one step.
+  pub readonly closed_weekdays: List<Weekday> = [],
+  pub readonly closed_dates: List<Date> = [],
+  pub readonly open_dates: List<Date> = [],
 }
-  // So there's always a next open day.
-  claim Weekday.all.any(weekday => not @closed_weekdays.has(weekday))
-  claim @closures == find_closures(@closed_weekdays, @dates)
+  claim Weekday.all.any(weekday => not @closed_weekdays.has(weekday)), "has no open weekday"
+  claim is_rising(@closed_dates) and is_rising(@open_dates),
+    "has dates that are repeated or out of order"
 
-pub data SavedCalendar { closed_weekdays: Set<Weekday>, dates: Map<Date, Status> }
-
-pub Calendar is StandIn {
-  is_lossless = true
-  rejection = "has no open weekday"
-
-  fn stand_in(self) -> SavedCalendar {
-    SavedCalendar { closed_weekdays: @closed_weekdays, dates: @dates }
-  }
-
-  fn from_stand_in(take saved: SavedCalendar) -> Calendar? {
-    SavedCalendar { closed_weekdays, dates } = take saved
-    if Weekday.all.all(weekday => closed_weekdays.has(weekday)) { return none }
-    closures = find_closures(closed_weekdays, dates)
-    Calendar { closed_weekdays, dates, closures }
-  }
-}
+pub Calendar is Json
 
 pub data NeverOpen {}
 
@@ -73,49 +63,44 @@ pub NeverOpen is Shown {
 }
 
 // Returns a calendar that's open every day.
-pub fn Calendar.new() -> Calendar {
-  Calendar { closed_weekdays: Set(), dates: Map(), closures: [] }
-}
+pub fn Calendar.new() -> Calendar { Calendar {} }
 
 pub fn weekday_of(date: Date) -> Weekday { Weekday.all[date.weekday() - 1] }
 
-fn is_closed_by(closed_weekdays: Set<Weekday>, dates: Map<Date, Status>, date: Date) -> Bool {
-  status = dates.get(date) else return closed_weekdays.has(weekday_of(date))
-  status == :closed
+fn find_day(dates: [Date], day: DayNumber) -> Size? {
+  proved require is_rising(dates)
+  claim if result is some(at) {
+    at < dates.size and dates[at].day_number() == day
+  } else {
+    every date in dates { date.day_number() != day }
+  }
+
+  proof rises_daily(dates)
+  at = dates.partition_point(date => date.day_number() < day)
+  if at < dates.size and dates[at].day_number() == day { at } else { none }
 }
 
-pub fn Calendar.is_closed(self, date: Date) -> Bool { is_closed_by(@closed_weekdays, @dates, date) }
-
-// Lists the runs of closed days that start at a named date, from the earliest.
-fn find_closures(closed_weekdays: Set<Weekday>, dates: Map<Date, Status>) -> List<Closure> {
+pub fn Calendar.is_closed(self, date: Date) -> Bool {
   claim never panics
-  claim terminates
-  claim if dates.is_empty() { result.is_empty() }
-  claim every closure in result {
-    every day: DayNumber {
-      if closure.first <= day <= closure.last {
-        is_closed_by(closed_weekdays, dates, Date.from_day_number(day))
-      }
-    }
-  }
+  claim result
+    == (@closed_dates.has(date)
+      or (@closed_weekdays.has(weekday_of(date)) and not @open_dates.has(date)))
 
-  var closures = List<Closure>()
-  for first in dates.map((date, _) => date.day_number()).sorted() {
-    if closures.last() is some(closure) and first <= closure.last { continue }
-
-    var end: Int = first
-    while DayNumber.of(end) is some(day)
-        and is_closed_by(closed_weekdays, dates, Date.from_day_number(day)) {
-      end += 1
-    }
-
-    if end > first { closures.push(Closure { first, last: end - 1 }) }
-  }
-
-  closures
+  day = date.day_number()
+  find_day(@closed_dates, day) is not none
+    or (@closed_weekdays.has(weekday_of(date)) and find_day(@open_dates, day) is none)
 }
 
-// Returns how many of the days straight after `day` the index knows to be closed.
+pub fn Calendar.has_closed_days(self) -> Bool {
+  claim every date: Date {
+    if @is_closed(date) { result }
+  }
+
+  not (@closed_weekdays.is_empty() and @closed_dates.is_empty())
+}
+
+// If `day` is among the closed dates, returns how many more follow it without a break. So a long
+// closure can be skipped in one step.
 pub fn Calendar.days_to_skip(self, day: DayNumber) -> Size {
   claim never panics
   claim every later: Int {
@@ -124,25 +109,51 @@ pub fn Calendar.days_to_skip(self, day: DayNumber) -> Size {
     }
   }
 
-  closure = @closures.get(@closures.partition_point(each => each.last < day)) else return 0
-  if closure.first <= day <= closure.last { closure.last - day } else { 0 }
-}
-
-pub fn Calendar.has_closed_days(self) -> Bool {
-  claim every date: Date {
-    if @is_closed(date) { result }
+  first = find_day(@closed_dates, day) else return 0
+  count = (@closed_dates.size - first - 1).partition_point(
+    n => @closed_dates[first + n + 1].day_number() == day + n + 1
+  )
+  prove every later: Int {
+    if day < later <= day + count {
+      DayNumber.of(later) is some(number) and @closed_dates.has(Date.from_day_number(number))
+    }
+  } by {
+    has_no_break(@closed_dates, first, first + count, later)
   }
 
-  not @closed_weekdays.is_empty() or @dates.any((_, status) => status == :closed)
-}
-
-spec fn is_within(range: DateRange, date: Date) -> Bool {
-  range.first.day_number() <= date.day_number() <= range.last.day_number()
+  count
 }
 
 // Whether one of the periods names this date, other than by its weekday.
 spec fn names_date(periods: [Period], date: Date) -> Bool {
-  any period in periods { period is :dates(range) and is_within(range, date) }
+  any period in periods {
+    period is :dates(range)
+      and range.first.day_number() <= date.day_number() <= range.last.day_number()
+  }
+}
+
+fn named_dates(periods: [Period]) -> Set<Date> {
+  claim every date: Date { result.has(date) == names_date(periods, date) }
+
+  var dates = Set<Date>()
+  for at, period in periods {
+    invariant every date: Date { dates.has(date) == names_date(periods[..at], date) }
+
+    if period is :dates(range) { dates.extend(range.first.through(range.last)) }
+  }
+
+  dates
+}
+
+// Returns the dates with the named ones added, or else taken out.
+fn updated(dates: [Date], named: Set<Date>, should_add: Bool) -> List<Date> {
+  claim is_rising(result)
+  claim every date: Date {
+    result.has(date) == if named.has(date) { should_add } else { dates.has(date) }
+  }
+
+  all = if should_add { Set.of(dates).union(named) } else { Set.of(dates).difference(named) }
+  all.keys().sorted_by(date => date.day_number())
 }
 
 // Whether `now` is `was` with this status for just the weekdays and dates that the periods name.
@@ -156,7 +167,12 @@ pub spec fn is_marked(was: Calendar, now: Calendar, periods: [Period], status: S
       }
   })
     and every date: Date {
-      now.dates.get(date) == if names_date(periods, date) { status } else { was.dates.get(date) }
+      (now.closed_dates.has(date), now.open_dates.has(date))
+        == if names_date(periods, date) {
+          (status == :closed, status == :open)
+        } else {
+          (was.closed_dates.has(date), was.open_dates.has(date))
+        }
     }
 }
 
@@ -180,51 +196,29 @@ pub fn Calendar.mark(edit self, periods: [Period], status: Status) {
   claim every date: Date {
     if succeeds and names_date(periods, date) {
       @is_closed(date) == (status == :closed)
-    } else if (old @dates).has(date) {
+    } else if (old @closed_dates).has(date) or (old @open_dates).has(date) {
       @is_closed(date) == (old self).is_closed(date)
     }
   }
 
-  is_whole_week =
-    Weekday.all.all(weekday => @closed_weekdays.has(weekday) or periods.has(:weekly(weekday)))
-  if status == :closed and is_whole_week { fail NeverOpen {} }
+  closed_weekdays = Weekday.all.filter(weekday => {
+    if periods.has(:weekly(weekday)) { status == :closed } else { @closed_weekdays.has(weekday) }
+  })
 
-  for at, period in periods {
-    invariant every weekday: Weekday {
-      @closed_weekdays.has(weekday)
-        == if periods[..at].has(:weekly(weekday)) {
-          status == :closed
-        } else {
-          (old @closed_weekdays).has(weekday)
-        }
-    }
-
-    invariant every date: Date {
-      @dates.get(date)
-        == if names_date(periods[..at], date) { status } else { (old @dates).get(date) }
-    }
-
-    match period {
-      :weekly(weekday) if status == :closed => @closed_weekdays.add(weekday)
-      :weekly(weekday) => @closed_weekdays.retain(each => each != weekday)
-      :dates(range) => mark_range(edit @dates, range, status)
-    }
+  prove every weekday: Weekday { Weekday.all.has(weekday) }
+  prove every weekday: Weekday {
+    closed_weekdays.has(weekday)
+      == if periods.has(:weekly(weekday)) {
+        status == :closed
+      } else {
+        @closed_weekdays.has(weekday)
+      }
   }
 
-  @closures = find_closures(@closed_weekdays, @dates)
-}
+  if Weekday.all.all(weekday => closed_weekdays.has(weekday)) { fail NeverOpen {} }
 
-fn mark_range(edit dates: Map<Date, Status>, range: DateRange, status: Status) {
-  claim every date: Date {
-    dates.get(date) == if is_within(range, date) { status } else { (old dates).get(date) }
-  }
-
-  all = range.first.through(range.last)
-  for at, each in all {
-    invariant every date: Date {
-      dates.get(date) == if all[..at].has(date) { status } else { (old dates).get(date) }
-    }
-
-    dates[each] = status
-  }
+  named = named_dates(periods)
+  @closed_weekdays = closed_weekdays
+  @closed_dates = updated(@closed_dates, named, status == :closed)
+  @open_dates = updated(@open_dates, named, status == :open)
 }

@@ -40,7 +40,7 @@ test "work is recorded for one wheel, up to today" {
 const saved = `{"wheels":{"a":{"start":"2026-03-02","recipe":{"name":"tomme","stages":[{"task":"turn","from":1,"to":7,"every":3,"leeway":0,"mandatory":3}],"gaps":[{"first":"turn","then":"turn","days":2}]},"history":[{"task":"turn","date":"2026-03-03"},{"task":"turn","date":"2026-03-06"}]}}}`
 
 const saved_with_calendar = saved[..saved.size - 1]
-  + `,"calendar":{"closed_weekdays":["sunday"],"dates":{"2026-03-08":"open"}}}`
+  + `,"calendar":{"closed_weekdays":["sunday"],"closed_dates":[],"open_dates":["2026-03-08"]}}`
 
 test "a cave is saved as JSON, and read back" {
   var cave = cave_of(["a"])
@@ -59,6 +59,11 @@ test "a saved calendar with no open weekday is refused" {
   expect Cave.decode(saved_with_calendar.replace(`"sunday"`, six + `,"sunday"`)) fails json.Error {
     ..,
   }
+}
+
+test "a saved calendar with dates that are repeated or out of order is refused" {
+  dates = `"2026-03-08",` + each(`"2026-03-08"`, `"2026-03-01"`)
+  expect Cave.decode(saved_with_calendar.replace(`"2026-03-08"`, dates)) fails json.Error { .. }
 }
 
 test "a saved history with work that's repeated or before the start is refused" {

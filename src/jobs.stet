@@ -87,7 +87,8 @@ pub fn Job.deadline(self) -> Int {
 // An optional job is dropped once both its stage and its leeway have run out. If its last day is
 // closed, it lasts through the next open one.
 pub fn Job.is_dropped_by(self, days: OpenDays, age: Int) -> Bool {
-  not @is_mandatory() and age > days.first_from(max(@stage.to, @due + @stage.leeway))
+  has_run_out = not @is_mandatory() and age > @stage.to and age - @stage.leeway > @due
+  has_run_out and age > days.first_from(max(@stage.to, @due + @stage.leeway))
 }
 
 // Whether it's too late to do the job at `age`. A mandatory turn has no leeway, and has to fall due

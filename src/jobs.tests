@@ -74,3 +74,8 @@ test "the mandatory turns of two stages are owed in order" {
   expect turn_after([drying, second], [1, 3, 30], 30)
     == Job { stage: second, due: 37, mandatory_number: 1 }
 }
+
+test "a job isn't dropped before it's due, however far off that is" {
+  job = Job { stage: washed_rind().stages[0], due: Int.max_value() }
+  expect not job.is_dropped_by(every_day(), 99)
+}

@@ -58,6 +58,12 @@ pub spec fn next_open(days: OpenDays, age: Int) -> Int {
   if is_closed_at(days, age) { next_open(days, age + 1) } else { age }
 }
 
+// The search for an open day never passes one.
+pub proof fn keeps_order(days: OpenDays, age: Int, other: Int) {
+  about next_open(days, age), next_open(days, other)
+  claim if age <= next_open(days, other) { next_open(days, age) <= next_open(days, other) }
+}
+
 pub fn OpenDays.first_from(self, age: Int) -> Int {
   claim result == next_open(self, age)
   claim never panics

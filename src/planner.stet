@@ -8,7 +8,7 @@ import ./jobs {
   Job, Progress, agree_on, is_asked_for, is_owed, is_replanned, lasts_until, next_job,
   next_mandatory_turn, noted, owes_turn,
 }
-import ./open_days { OpenDays, every_day, is_closed_at, next_open }
+import ./open_days { OpenDays, every_day, is_closed_at, keeps_order, next_open }
 import ./recipes { Age, Gap, Recipe, Task, calendar_days, is_in_order }
 
 pub data Slot { job: Job, age: Int }
@@ -73,6 +73,13 @@ fn clear_from(recipe: Recipe, progress: Progress, task: Task) -> Int {
 // Returns the task's job as of the first open day from `age` that the gaps allow the task. So one
 // that will be dropped while it waits is in nobody's way.
 fn coming_job(recipe: Recipe, days: OpenDays, progress: Progress, task: Task, age: Age) -> Job? {
+  claim never panics
+  claim terminates
+  claim if result is some(job) {
+    job.task() == task
+      and lasts_until(days, progress, job, earliest(recipe, days, progress, job, age))
+  }
+
   day = days.first_from(max(age, clear_from(recipe, progress, task)))
   job = try next_job(recipe, days, progress, task, day)
 
@@ -227,6 +234,8 @@ fn cost(slots: [Slot], mandatory: Int?) -> (Int, Int, Int) {
 
 // Lines up each task's coming job, in the best of the possible orders.
 fn best_line_up(recipe: Recipe, days: OpenDays, progress: Progress, age: Age) -> List<Slot> {
+  claim never panics
+  claim terminates
   claim every slot in result { may_do(recipe, progress, slot.job, slot.age) }
 
   claim is_line_up(recipe, days, progress, age, Task.all, result)
@@ -519,7 +528,7 @@ pub fn plan(
   from: Age,
   to: Age,
 ) -> List<Slot> {
-  proved require progress.mandatory_done <= 1 << 48  // No history is longer.
+  proved require progress.mandatory_done <= 1 << 49  // No history and plan are longer together.
   claim never panics
   claim keeps_gaps(recipe, old progress, result)
   claim every slot in result { from <= slot.age <= to and slot.age >= slot.job.due }
@@ -730,6 +739,8 @@ fn reason_to_wait(
     return :too_soon(gap_between(recipe, done, task))
   }
 
+  prove coming_job(recipe, days, progress, task, age) == job
+  prove first_chance(recipe, days, progress, task, age) == age
   ahead = first_put_off(
     recipe,
     days,

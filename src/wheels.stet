@@ -4,13 +4,13 @@ part proofs/wheels
 import time { Date }
 import ./calendars { Calendar }
 import ./clashes
-import ./jobs { Progress, is_late, mandatory_by, mandatory_grows, noted, owes_turn }
-import ./open_days { OpenDays }
+import ./jobs { Progress, agree_on, is_late, mandatory_by, mandatory_grows, noted, owes_turn }
+import ./open_days { OpenDays, keeps_order, next_open }
 import ./planner {
   Agenda, Slot, far_enough, has_mandatory_turn, has_only_due_jobs, is_prompt, leaves_nothing_out,
   lists_all_that_is_due, is_mandatory_turn, lists_only_asked_for, rehearsed, spares_mandatory_turns,
 }
-import ./recipes { Gap, Recipe, Task, calendar_days, is_in_order }
+import ./recipes { Age, Gap, Recipe, Task, calendar_days, is_in_order }
 
 pub data Work { task: Task, date: Date }
 
@@ -425,7 +425,9 @@ pub fn Wheel.first_turn_due_when_closed(self, calendar: Calendar, today: Date) -
   claim if result is some(slot) {
     slot.job.is_mandatory()
       and max(@age_on(today), 0) <= slot.job.due < slot.age <= @age_on(last_date)
-      and calendar.is_closed(@date_at(slot.job.due))
+      and every date: Date {
+        if @age_on(date) == slot.job.due { calendar.is_closed(date) }
+      }
   }
 
   days = OpenDays(calendar, @start)
@@ -434,7 +436,7 @@ pub fn Wheel.first_turn_due_when_closed(self, calendar: Calendar, today: Date) -
 
   // Planning a day at a time lets this stop at the last mandatory turn.
   for age in max(@age_on(first), 0)..=@age_on(last_date) {
-    invariant progress.mandatory_done <= age + 1
+    invariant progress.mandatory_done <= @history.size + age
 
     if jobs.next_mandatory_turn(@recipe, progress) is none { break }
     for slot in planner.plan(@recipe, days, edit progress, age, age) {

@@ -275,4 +275,60 @@ proof fn waits_for_a_reason(
 
   prove not improves_on(recipe, days, progress, age, [order[1], order[0], order[2]], order)
   prove not improves_on(recipe, days, progress, age, [order[2], order[0], order[1]], order)
+
+  moves_second_up(recipe, days, progress, age, order)
+  moves_third_up(recipe, days, progress, age, order)
+}
+
+proof fn moves_second_up(
+  recipe: Recipe,
+  days: OpenDays,
+  progress: Progress,
+  age: Age,
+  order: [Task],
+) {
+  require is_order(order)
+
+  spec (a, b, c) = (order[0], order[1], order[2])
+  claim if first_chance(recipe, days, progress, b, age) == age
+      and day_in(recipe, days, progress, age, order, b) > age
+      and not puts_off(recipe, days, progress, b, a, age) {
+    improves_on(recipe, days, progress, age, [b, a, c], order)
+  } by {
+    prove day_in(recipe, days, progress, age, [b, a, c], b) == age
+    prove if first_chance(recipe, days, progress, a, age) is some(day) {
+      day_in(recipe, days, progress, age, [b, a, c], a) == day
+    }
+
+    prove day_in(recipe, days, progress, age, [b, a, c], c)
+      <= day_in(recipe, days, progress, age, order, c)
+  }
+}
+
+proof fn moves_third_up(
+  recipe: Recipe,
+  days: OpenDays,
+  progress: Progress,
+  age: Age,
+  order: [Task],
+) {
+  require is_order(order)
+
+  spec (a, b, c) = (order[0], order[1], order[2])
+  claim if first_chance(recipe, days, progress, c, age) == age
+      and day_in(recipe, days, progress, age, order, c) > age
+      and not puts_off(recipe, days, progress, c, a, age)
+      and not puts_off(recipe, days, progress, c, b, age) {
+    improves_on(recipe, days, progress, age, [c, a, b], order)
+  } by {
+    prove day_in(recipe, days, progress, age, [c, a, b], c) == age
+    prove if first_chance(recipe, days, progress, a, age) is some(day) {
+      day_in(recipe, days, progress, age, [c, a, b], a) == day
+    }
+
+    prove if first_chance(recipe, days, progress, b, age) is not none {
+      day_in(recipe, days, progress, age, [c, a, b], b)
+        <= day_in(recipe, days, progress, age, order, b)
+    }
+  }
 }

@@ -15,9 +15,9 @@ spec fn most_paid(wheel: Wheel, history: [Work], since: Int, age: Int) -> Int {
   mandatory_by(wheel.recipe.stages, since - 1) + turns_between(wheel, history, since, age)
 }
 
-// A wheel that's accepted, and has each day's to-do list recorded on that day, is never late, and
-// gets to the end of no stage without having had its task on a list. This is only here to be
-// proved.
+// With no closed days, a wheel that's accepted, and has each day's to-do list recorded on that day,
+// is never late, and gets to the end of no stage without having had its task on a list. This is
+// only here to be proved.
 pub fn follow_on_time(
   recipe: Recipe,
   calendar: Calendar,
@@ -85,4 +85,93 @@ fn record_all(edit wheel: Wheel, date: Date, slots: [Slot]) {
     wheel.record(work)
     prove wheel.history == before.history + [work]
   }
+}
+
+// A task that's waiting on a closed day is still listed on each day through the next open one,
+// unless it's been done since.
+pub proof fn outlasts_closure(
+  wheel: Wheel,
+  calendar: Calendar,
+  task: Task,
+  closed: Date,
+  later: Date,
+) {
+  require wheel.age_on(closed) <= wheel.age_on(later)
+  require every date: Date {
+    if wheel.age_on(closed) <= wheel.age_on(date) < wheel.age_on(later) { calendar.is_closed(date) }
+  }
+
+  require is_idle(wheel.history, task, closed, later)
+  claim if wheel.agenda(calendar, closed).lists(task) { wheel.agenda(calendar, later).lists(task) }
+
+  if wheel.age_on(closed) < 0 { return }
+  days = OpenDays(calendar, wheel.start)
+  reopening = next_open(days, wheel.age_on(closed))
+  if reopening < wheel.age_on(later) { prove calendar.is_closed(wheel.date_at(reopening)) }
+
+  prove wheel.age_on(later) <= reopening
+  stands_still(wheel.recipe, wheel.start, wheel.history, task, closed, later)
+  keeps_work(
+    wheel.recipe,
+    days,
+    standing(wheel, closed),
+    standing(wheel, later),
+    task,
+    wheel.age_on(closed),
+    wheel.age_on(later),
+  )
+}
+
+// Whether the task wasn't done after `since`, up to `until`.
+pub spec fn is_idle(history: [Work], task: Task, since: Date, until: Date) -> Bool {
+  every work in history {
+    work.task != task or not (since.day_number() < work.date.day_number() <= until.day_number())
+  }
+}
+
+proof fn stands_still(
+  recipe: Recipe,
+  start: Date,
+  history: [Work],
+  task: Task,
+  since: Date,
+  until: Date,
+) {
+  require since.day_number() <= until.day_number() and is_idle(history, task, since, until)
+  claim agree_on(task, replay(recipe, start, history, since), replay(recipe, start, history, until))
+
+  if history.size > 0 {
+    stands_still(recipe, start, history[..history.size - 1], task, since, until)
+  }
+}
+
+proof fn keeps_work(
+  recipe: Recipe,
+  days: OpenDays,
+  was: Progress,
+  now: Progress,
+  task: Task,
+  age: Age,
+  later: Age,
+) {
+  require is_in_order(recipe.stages) and agree_on(task, was, now)
+  require age <= later <= next_open(days, age)
+  claim if planner.has_work(recipe, days, was, task, age) {
+    planner.has_work(recipe, days, now, task, later)
+  }
+
+  mandatory_grows(recipe.stages, age, later)
+  prove if jobs.next_job(recipe, days, was, task, age) is some(job)
+      and job.stage.from <= age
+      and not (task == :turn and owes_turn(recipe, now, later)) {
+    jobs.is_asked_for(recipe, days, now, job, later)
+  }
+}
+
+// A cave with no closed days gets the work that a new one does, whatever was closed or opened
+// before.
+pub proof fn ignores_open_calendar(wheel: Wheel, calendar: Calendar, from: Date, to: Date) {
+  require not calendar.has_closed_days()
+  claim wheel.agenda(calendar, from) == wheel.agenda(Calendar(), from)
+  claim wheel.plan(calendar, from, to) == wheel.plan(Calendar(), from, to)
 }
