@@ -433,9 +433,11 @@ pub fn Wheel.first_turn_due_when_closed(self, calendar: Calendar, today: Date) -
   days = OpenDays(calendar, @start)
   first = @first_day_to_plan(today)
   var progress = @progress_on(first)
+  var age = days.first_from(max(@age_on(first), 0))
 
-  // Planning a day at a time lets this stop at the last mandatory turn.
-  for age in max(@age_on(first), 0)..=@age_on(last_date) {
+  // Planning one open day at a time lets this stop at the last mandatory turn.
+  while age <= @age_on(last_date) {
+    decreases calendar_days + 1 - age
     invariant progress.mandatory_done <= @history.size + age
 
     if jobs.next_mandatory_turn(@recipe, progress) is none { break }
@@ -443,6 +445,8 @@ pub fn Wheel.first_turn_due_when_closed(self, calendar: Calendar, today: Date) -
       due = slot.job.due
       if slot.job.is_mandatory() and due >= @age_on(today) and days.is_closed(due) { return slot }
     }
+
+    age = days.first_from(age + 1)
   }
 
   none
