@@ -1,10 +1,9 @@
 # Notes
 
 ## Open questions about the spec
-- Rule 6 and closed days can disagree. If a closure covers a whole stage and puts off the job before
-  it, the task is only ever waiting during that stage, and a short stage after a closure can be left
-  with nothing to do. Work that a closed day puts off is taken to be late, so rule 6 doesn't apply,
-  and there's no warning. Should there be one?
+- A job that a closed day puts off moves the next one, which can leave a short stage with nothing to
+  do. That's late work, so rule 6 doesn't cover it, and only mandatory turns get a warning. Should such
+  a stage get one too?
 
 ## Rules that must always hold
 1. I'm never told to do two tasks closer together than the recipe's minimum gap, however far behind

@@ -1,7 +1,7 @@
 # rind
 
 A library, with a small command, that schedules turning, brushing and washing for aging cheese
-wheels, and replans when work runs late.
+wheels, plans around the days when the cave is closed, and replans when work runs late.
 
 ## The command
 
@@ -35,6 +35,45 @@ There are also `history WHEEL`, `undo TASK WHEEL...` and `remove WHEEL...`.
 
 Dates default to today. Wheels are kept in cave.json, or the file that `--cave` names. The exit code
 is 1 for a clash or a refusal, and 2 for a bad argument or file.
+
+## Closed days
+
+`close DAY...` and `open DAY...` change the cave's calendar, which is saved with it and covers all its
+wheels. A cave begins open every day. Here it's a new one, and today is Sunday, 2026-03-01:
+
+```console
+$ rind add recipes/tomme.json t1
+$ rind close sunday 2026-12-24..2026-12-27
+warning: t1: mandatory turn 4 of 4 is due on 2026-03-08, when the cave is closed, and is planned for 2026-03-09
+$ rind plan --days 9
+2026-03-02  t1  turn  mandatory 1 of 4
+2026-03-04  t1  turn  mandatory 2 of 4
+2026-03-06  t1  turn  mandatory 3 of 4
+2026-03-06  t1  wash
+2026-03-09  t1  turn  mandatory 4 of 4, due 1 day ago
+2026-03-09  t1  wash
+$ rind open 2026-03-08 2026-12-26
+$ rind closed --from 2026-12-21
+2026-12-24  thursday
+2026-12-25  friday
+2026-12-27  sunday
+2027-01-03  sunday
+```
+
+- **A DAY** is a weekday from `monday` to `sunday`, a date, or a range of up to 366 dates that includes
+  both ends. A weekday means every week, past ones too, and at least one has to stay open. What you
+  last said of a date outranks its weekday, whichever you said first. `closed` lists the closed dates,
+  with `--from` and `--days` as in `plan`.
+- **No work is planned for a closed day,** and none is pulled forward. Ages, intervals, gaps and due
+  dates still count calendar days, so work that's put off is late like any other. In choosing which job
+  gives way, only the open days on which each could be done count.
+- **An optional job whose last day is closed** lasts through the next open day, unless a mandatory turn
+  takes its place.
+- **On a closed day,** `due` begins `The cave is closed on DATE.`, and lists the jobs that are due and
+  the turns that are owed under `Waiting:`. If you come in anyway, `done` and `undo` work as usual.
+- **A warning** names the first mandatory turn in a wheel's plan that's due on a closed day, from today
+  on, so that you can open that day. `close` and `open` look at every wheel, and `add` at the new ones.
+  The change is saved all the same. Closed days are never a clash.
 
 ## Recipes
 
@@ -79,26 +118,30 @@ src/:
 
 ```stet
 import time { Date }
+import ./calendars { Calendar }
 import ./recipes { Recipe }
 import ./wheels { Wheel, Work }
 
-// Prints what follows a first turn that was done on `turned`.
+// Prints what follows a first turn that was done on `turned`, with Sundays closed.
 pub fn print_plan(recipe_json: [u8], start: Date, turned: Date, until: Date) {
   var wheel = Wheel(Recipe.parse(recipe_json), start)  // This fails with any clash.
   wheel.record(Work { task: :turn, date: turned })
-  for slot in wheel.plan(turned, until) {
+  var calendar = Calendar()
+  calendar.mark([:weekly(:sunday)], :closed)
+  for slot in wheel.plan(calendar, turned, until) {
     Console.print("{wheel.date_at(slot.age)} {slot.job.task().name}")
   }
 }
 ```
 
-`Wheel.agenda` gives one day's work, and `caves.Cave` keeps wheels by name and saves them as JSON.
+`Wheel.agenda` gives one day's work, and `Wheel.first_turn_due_when_closed` the turn to warn of.
+`caves.Cave` keeps wheels by name, with their `calendar`, and saves them as JSON.
 Below those, jobs.stet says when each task is due, planner.stet fits jobs around the gaps, and
 clashes.stet rehearses a recipe.
 
 ## What's proved, and what's tested
 
-These are proved of what `Wheel` and `Cave` return, for any recipe and history. `stet prove
+These are proved of what `Wheel` and `Cave` return, for any recipe, history and calendar. `stet prove
 --list-claims` prints the claims, and their lemmas are in src/proofs. An agenda goes by the work
 that's recorded up to its day, and a plan by all of it.
 
@@ -109,28 +152,41 @@ that's recorded up to its day, and a plan by all of it.
 - An agenda has a mandatory turn, to do or waiting, exactly when one is owed. So one that was done
   isn't asked for again, and a turn from before a stage began doesn't pay for that stage's.
 - The one that's listed is the oldest that's owed, with the right stage and number.
-- It's to be done on the first day that it's due and clear of recorded work, so it waits no longer
-  than the recipe's longest interval or gap.
-- No brushing or wash in a plan or on a to-do list takes away a day on which a mandatory turn could
-  have been done, even if that turn's stage is yet to begin.
+- It's to be done on the first open day that it's due and clear of recorded work, so it waits no longer
+  than the recipe's longest interval or gap, and then for the cave to open.
+- No brushing or wash in a plan or on a to-do list takes away an open day on which a mandatory turn
+  could have been done, even if that turn's stage is yet to begin.
 
 **Replanning**
 - Each job on an agenda or in a plan is one that the recipe asks for, and its due date is counted
   from when its task was last done, or last planned. But a mandatory turn that this would put after
   its stage is due as soon as the stage is over. None is to be done before it's due.
-- An agenda lists every job that's due. A to-do list or a day of a plan leaves one out only if it's
-  inside a gap, or is optional and would put off another task's job that can still be done. Two jobs
-  never just wait for each other. It's only tested which optional job goes first, that none is shut
-  out for ever, and that none waits for a job that will be dropped while giving way to a third.
+- An agenda lists every job that's due. A to-do list or a day of a plan leaves one out only if the
+  cave is closed, it's inside a gap, or it's optional and would put off another task's job from an open
+  day on which that can still be done. Two jobs never just wait for each other. It's only tested which
+  optional job goes first, that none is shut out for ever, and that none waits for a job that will be
+  dropped while giving way to a third, or replaced by a mandatory turn while the cave is closed.
+
+**Closed days**
+- No plan or to-do list has work on a closed day.
+- A task that's waiting on a closed day is still listed on every day through the next open one, unless
+  it's been done since.
+- A calendar with no closed days gives the same plans and agendas as a new one. It's only tested that
+  those are what they were before there was a calendar.
+- Closing or opening changes just the weekdays and dates that are named, and no wheel. What was last
+  said of a date outranks its weekday. It's refused exactly if all seven weekdays would be closed, and
+  then nothing changes.
+- A turn that's warned of is mandatory, and is due on a closed day, today or later. It's only tested
+  that it's the plan's first, with the plan's date, and that none is missed.
 
 **Clashes**
 - `Wheel.new` refuses a recipe exactly if its stages overlap or are out of order, or if following the
   planner on time would leave a job late or a stage empty.
 - `clashes.find_clash` reports an empty stage only if there's no other clash. It names the one that's
   listed first, and counts its first job from the task's last planned work before it.
-- A wheel that's accepted, and has each day's to-do list recorded in order on that day, never has a
-  job go past its leeway, or a mandatory turn past its due date or its stage. Each stage's task is on
-  its list, to do or waiting, at least once during that stage.
+- In a cave with no closed days, a wheel that's accepted, and has each day's to-do list recorded in
+  order on that day, never has a job go past its leeway, or a mandatory turn past its due date or its
+  stage. Each stage's task is on its list, to do or waiting, at least once during that stage.
 - The proof stops at this planner's schedule. Whether another would do is only tested, by a search of
   every schedule for small recipes. Empty stages aside, the two agree if there's no leeway. With
   leeway no clash is missed, but some recipes that have a schedule are refused.
@@ -150,6 +206,6 @@ arithmetic and ranges are checked at run time, such as that `date_at` is within 
 Also only tested:
 - Which gap is named for a job that waits or for work that broke one, and which of the other clashes
   is reported.
-- Reading recipes, opening a cave from an earlier version, and refusing a damaged one.
+- Reading recipes and DAYs, opening a cave from an earlier version, and refusing a damaged one.
 - The command: its dates, all that it prints, and saving, with parallel runs, crashes and a failing
   disk. The history that it keeps is compared with a model, on generated commands.
