@@ -838,12 +838,6 @@ pub fn agenda(recipe: Recipe, days: OpenDays, edit progress: Progress, age: Age)
         and not to_do.any(slot => slot.job.task() == :turn))
 
     if to_do.any(slot => slot.job.task() == task) { continue }
-    prove agree_on(task, old progress, progress)
-    prove every job: Job {
-      if job.task() == task and is_asked_for(recipe, days, old progress, job, age) {
-        is_asked_for(recipe, days, progress, job, age)
-      }
-    }
 
     job = next_job(recipe, days, progress, task, age) else continue
     if job.due <= age or (job.is_mandatory() and job.stage.from <= age) {

@@ -438,7 +438,6 @@ pub fn Wheel.first_turn_due_when_closed(self, calendar: Calendar, today: Date) -
   // Planning one open day at a time lets this stop at the last mandatory turn.
   while age <= @age_on(last_date) {
     decreases calendar_days + 1 - age
-    invariant progress.mandatory_done <= @history.size + age
 
     if jobs.next_mandatory_turn(@recipe, progress) is none { break }
     for slot in planner.plan(@recipe, days, edit progress, age, age) {

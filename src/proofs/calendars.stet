@@ -15,8 +15,6 @@ proof fn rises_daily(dates: [Date]) {
     every from in 0..=to {
       dates[to].day_number() - dates[from].day_number() >= to - from
     }
-  } by {
-    rises_between(dates, from, to)
   }
 }
 
@@ -30,5 +28,4 @@ proof fn has_no_break(dates: [Date], from: Int, to: Int, day: Int) {
   at = from + day - dates[from].day_number()
   rises_between(dates, from, at)
   rises_between(dates, at, to)
-  prove dates[at] == Date.from_day_number(day)
 }

@@ -273,8 +273,9 @@ proof fn waits_for_a_reason(
     }
   }
 
+  // Moving either of the later tasks to the front gives another of the six orders.
   prove not improves_on(recipe, days, progress, age, [order[1], order[0], order[2]], order)
-  prove not improves_on(recipe, days, progress, age, [order[2], order[0], order[1]], order)
+    and not improves_on(recipe, days, progress, age, [order[2], order[0], order[1]], order)
 
   moves_second_up(recipe, days, progress, age, order)
   moves_third_up(recipe, days, progress, age, order)
@@ -295,13 +296,9 @@ proof fn moves_second_up(
       and not puts_off(recipe, days, progress, b, a, age) {
     improves_on(recipe, days, progress, age, [b, a, c], order)
   } by {
-    prove day_in(recipe, days, progress, age, [b, a, c], b) == age
     prove if first_chance(recipe, days, progress, a, age) is some(day) {
       day_in(recipe, days, progress, age, [b, a, c], a) == day
     }
-
-    prove day_in(recipe, days, progress, age, [b, a, c], c)
-      <= day_in(recipe, days, progress, age, order, c)
   }
 }
 

@@ -109,7 +109,6 @@ pub proof fn outlasts_closure(
   reopening = next_open(days, wheel.age_on(closed))
   if reopening < wheel.age_on(later) { prove calendar.is_closed(wheel.date_at(reopening)) }
 
-  prove wheel.age_on(later) <= reopening
   stands_still(wheel.recipe, wheel.start, wheel.history, task, closed, later)
   keeps_work(
     wheel.recipe,
@@ -158,13 +157,6 @@ proof fn keeps_work(
   require age <= later <= next_open(days, age)
   claim if planner.has_work(recipe, days, was, task, age) {
     planner.has_work(recipe, days, now, task, later)
-  }
-
-  mandatory_grows(recipe.stages, age, later)
-  prove if jobs.next_job(recipe, days, was, task, age) is some(job)
-      and job.stage.from <= age
-      and not (task == :turn and owes_turn(recipe, now, later)) {
-    jobs.is_asked_for(recipe, days, now, job, later)
   }
 }
 
