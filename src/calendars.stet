@@ -63,7 +63,11 @@ pub NeverOpen is Shown {
 }
 
 // Returns a calendar that's open every day.
-pub fn Calendar.new() -> Calendar { Calendar {} }
+pub fn Calendar.new() -> Calendar {
+  claim not result.has_closed_days()
+
+  Calendar {}
+}
 
 pub fn weekday_of(date: Date) -> Weekday { Weekday.all[date.weekday() - 1] }
 
@@ -94,6 +98,11 @@ pub fn Calendar.is_closed(self, date: Date) -> Bool {
 pub fn Calendar.has_closed_days(self) -> Bool {
   claim every date: Date {
     if @is_closed(date) { result }
+  }
+
+  claim if result {
+    (any weekday: Weekday { @closed_weekdays.has(weekday) })
+      or any date in @closed_dates { @is_closed(date) }
   }
 
   not (@closed_weekdays.is_empty() and @closed_dates.is_empty())
