@@ -1,9 +1,10 @@
 # Notes
 
 ## Open questions about the spec
-- A job that a closed day puts off moves the next one, which can leave a short stage with nothing to
-  do. That's late work, so rule 6 doesn't cover it, and only mandatory turns get a warning. Should such
-  a stage get one too?
+- The ticket for `redate` allows a later start, but doesn't say what becomes of work that's recorded
+  before it. Rule 5 forbids dropping that work, and no wheel has work from before its start, so such a
+  date is refused until the work is taken back with `undo`. Should the wheel keep that work instead, at
+  a negative age?
 
 ## Rules that must always hold
 1. I'm never told to do two tasks closer together than the recipe's minimum gap, however far behind
@@ -22,6 +23,9 @@
 10. A task that's waiting on a closed day is still on my list, to do or waiting, on the next open day,
     unless I've done it since.
 11. A cave with no closed days gets just the answers that it got before there was a calendar.
+12. A wheel whose start I've corrected gets the same lists and plans as one that had that start all
+    along, with the same recipe and work.
+13. Correcting a start leaves the wheels that I don't name, and the calendar, as they were.
 
 ## Other rules
 - The unit is a day, so a task is done at most once a day for each wheel.
@@ -30,6 +34,8 @@
   first in the recipe is named.
 - Work can be recorded for any day from the wheel's start to today, in the local time zone. A wheel's
   start may be in the future.
+- A start can be corrected to any date up to the day of the wheel's first recorded work, and to any
+  date at all if it has none. The other rules then go by the new start, for past days too.
 - Work that was really done inside a gap is recorded, with a warning. Such a turn counts toward the
   mandatory ones.
 - A gap's two tasks may be different or the same.
@@ -53,12 +59,14 @@
 - Closing the seventh weekday is refused even if some dates have been opened.
 - `close` and `open` warn of every wheel that's affected, even if it was before. A turn that would be
   planned after 9999-12-31 is in no plan, so it gets no warning.
+- `redate` warns of a named wheel even if its start doesn't change.
 - A wheel keeps its own copy of its recipe, so editing the file affects only wheels added later.
 - A cave's file that was edited by hand is refused if a wheel's stages overlap or are out of order, or
   its work is repeated or from before its start. So is one whose calendar has all seven weekdays
   closed, or a list of dates that are repeated or out of order.
-- A saved cave's recipes aren't rehearsed again, so no other clash is reported for them.
+- A saved cave's recipes aren't rehearsed again, even by `redate`, so no other clash is reported for
+  them.
 - A command that names several wheels changes all of them or none.
 - Wheel names are matched exactly, and `remove` forgets the history too.
-- Only `add` creates the cave's file. `due`, `plan`, `history`, `close`, `open` and `closed` fail if
-  it's missing.
+- Only `add` creates the cave's file. `due`, `plan`, `history`, `redate`, `close`, `open` and `closed`
+  fail if it's missing.
