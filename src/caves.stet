@@ -3,7 +3,7 @@
 import json { Json }
 import time { Date }
 import ./calendars { Calendar, Period, Status, closes_whole_week, is_marked }
-import ./wheels { Refusal, Wheel, Work, is_recorded, is_undone }
+import ./wheels { Refusal, Wheel, Work, is_recorded, is_redated, is_undone }
 
 pub type Cave {
   pub readonly wheels: Map<Text, Wheel>,
@@ -102,6 +102,27 @@ pub fn Cave.undo(edit self, name: Str, work: Work) {
 
   edit wheel = @wheels.get(name) else fail Problem.unknown_wheel(name)
   wheel.undo(work) catch refusal { fail Problem.refused(name, refusal) }
+}
+
+// Corrects a wheel's start date. It keeps its place among the wheels.
+pub fn Cave.redate(edit self, name: Str, start: Date) {
+  claim succeeds
+    == ((old @wheels).get(name) is some(was)
+      and every work in was.history { start.day_number() <= work.date.day_number() })
+
+  claim if succeeds {
+    (old @wheels).get(name) is some(was)
+      and @wheels.get(name) is some(now)
+      and is_redated(was, now, start)
+  } else {
+    self == old self
+  }
+
+  claim keeps_others(old self, self, name)
+  claim @wheels.keys() == (old @wheels).keys()
+
+  edit wheel = @wheels.get(name) else fail Problem.unknown_wheel(name)
+  wheel.redate(start) catch refusal { fail Problem.refused(name, refusal) }
 }
 
 // Closes or opens the cave for all of the periods, or for none.

@@ -36,6 +36,16 @@ test "work is recorded for one wheel, up to today" {
   expect cave.wheel("a").history == [turn(5)]
 }
 
+test "a start is corrected for one wheel, which keeps its place" {
+  var cave = cave_of(["c", "a", "b"])
+  cave.record("a", turn(5), march(5))
+  cave.redate("a", march(4))
+  expect cave.redate("a", march(6)) fails :refused("a", :start_after_work(_))
+  expect cave.redate("x", march(4)) fails :unknown_wheel("x")
+  expect cave.wheels.keys() == ["c", "a", "b"]
+  expect cave.wheels.map((_, wheel) => wheel.start) == [march(2), march(4), march(2)]
+}
+
 // Caves that are already on disk have to stay readable.
 const saved = `{"wheels":{"a":{"start":"2026-03-02","recipe":{"name":"tomme","stages":[{"task":"turn","from":1,"to":7,"every":3,"leeway":0,"mandatory":3}],"gaps":[{"first":"turn","then":"turn","days":2}]},"history":[{"task":"turn","date":"2026-03-03"},{"task":"turn","date":"2026-03-06"}]}}}`
 

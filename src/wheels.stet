@@ -62,7 +62,11 @@ pub Wheel is StandIn {
   }
 }
 
-pub type Refusal = before_start(Date) | already_recorded(Work) | not_recorded(Work)
+pub type Refusal =
+  | before_start(Date)
+  | already_recorded(Work)
+  | not_recorded(Work)
+  | start_after_work(Work)
 
 pub Refusal is Shown {
   fn text(self) -> Text {
@@ -70,6 +74,7 @@ pub Refusal is Shown {
       :before_start(start) => "that's before it was started, on {start}"
       :already_recorded(work) => "the {work.task.name} on {work.date} is already recorded"
       :not_recorded(work) => "no {work.task.name} is recorded on {work.date}"
+      :start_after_work(work) => "it can't start after its {work.task.name} on {work.date}"
     }
   }
 }
@@ -138,6 +143,21 @@ pub fn Wheel.undo(edit self, work: Work) {
 
   at = @history.find(work) else fail Refusal.not_recorded(work)
   _ = @history.remove(at)
+}
+
+// Whether `now` has this start, with the recipe and all the work of `was` on its old dates.
+pub spec fn is_redated(was: Wheel, now: Wheel, start: Date) -> Bool {
+  now.start == start and now.recipe == was.recipe and now.history == was.history
+}
+
+// Corrects the start date. It can't come after any recorded work, since that would have to be
+// dropped. The recipe isn't checked again, so a saved wheel with an empty stage can be corrected.
+pub fn Wheel.redate(edit self, start: Date) {
+  claim fails == any work in old @history { work.date.day_number() < start.day_number() }
+  claim if succeeds { is_redated(old self, self, start) } else { self == old self }
+
+  if @history.first() is some(work) and work.date < start { fail Refusal.start_after_work(work) }
+  @start = start
 }
 
 // Returns the gaps between this recorded work and any other that were too short.

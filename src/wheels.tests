@@ -74,6 +74,22 @@ test "a plan from an earlier day still counts from the latest work" {
   expect planned(wheel, each(1, 3, 4), 31) == [march(8), march(10)]
 }
 
+test "a start can be moved up to the day of the first work, but not past it" {
+  var wheel = tomme()
+  for work in [turn(9), turn(5)] { wheel.record(work) }
+  wheel.redate(march(5))
+  expect wheel.redate(march(each(6, 10))) fails :start_after_work(_)
+  expect (wheel.start, wheel.history) == (march(5), [turn(5), turn(9)])
+}
+
+test "a turn that a later start puts before its stage no longer pays for a mandatory one" {
+  var wheel = tomme()
+  wheel.record(turn(3))
+  expect planned(wheel, 3, 31) == [march(6), march(9)]
+  wheel.redate(march(3))
+  expect planned(wheel, 3, 31) == [march(6), march(9), march(11)]
+}
+
 test "nothing is planned before the start" {
   expect planned(tomme(), 1, 1).is_empty()
   expect tomme().agenda(Calendar(), march(1)) == Agenda { to_do: [], waiting: [] }
@@ -252,6 +268,31 @@ test "the turn to warn of is the plan's first mandatory one that's due on a clos
       due = wheel.date_at(slot.job.due)
       slot.job.is_mandatory() and due >= today and calendar.is_closed(due)
     })
+}
+
+test "a corrected wheel is like one that was typed in again with that start" (
+  shape: Shape,
+  closures: Closures,
+  habits: List<Habit>,
+  offset: samples.Length,
+) {
+  calendar = closures.calendar()
+  var wheel = aged(shape, calendar, habits)
+  start = wheel.date_at(offset - 5)
+  today = wheel.date_at(habits.size)
+  end = wheel.date_at(habits.size + 60)
+  var retyped = Wheel { start, recipe: shape.recipe(), history: [] }
+  for work in copy wheel.history {
+    retyped.record(work) catch _ {
+      expect wheel.redate(start) fails :start_after_work(_)
+      return
+    }
+  }
+
+  wheel.redate(start)
+  expect wheel.history == retyped.history
+  expect wheel.agenda(calendar, today) == retyped.agenda(calendar, today)
+  expect wheel.plan(calendar, today, end) == retyped.plan(calendar, today, end)
 }
 
 test "a recipe that's accepted and followed has each stage's mandatory turns inside it" (
