@@ -27,6 +27,7 @@ type Command =
   | plan(wheels: List<Name>, Span)             // print the days ahead, for these wheels or for all
   | done(task: Task, wheels: Names, Day)       // record a turn, brush or wash that was done
   | undo(task: Task, wheels: Names, Day)       // take back a record that was a mistake
+  | redate(date: Date, wheels: Names)          // correct the date on which wheels were started
   | history(wheel: Text)                       // print the work that's recorded for a wheel
   | remove(wheels: Names)                      // forget wheels that have left the cave
   | close(days: Periods)                       // close the cave on weekdays, dates or ranges
@@ -124,6 +125,17 @@ fn add_wheels(path: Path, names: [Name], wheel: Wheel) -> Text {
   closed_day_warnings(saved, names)
 }
 
+// Corrects each named wheel's start, and returns their warnings, once each and in the cave's order.
+fn redate(path: Path, names: [Name], start: Date) -> Text {
+  saved = change_cave(path, must_exist: true, (edit cave) => {
+    for name in names { cave.redate(name, start) }
+    check_time_zone(cave)
+  })
+
+  named = Set.of(names)
+  closed_day_warnings(saved, saved.wheels.keys().filter(name => named.has(name)))
+}
+
 // Closes or opens the cave, and returns every wheel's warning.
 fn mark(path: Path, periods: [Period], status: Status) -> Text {
   saved = change_cave(path, must_exist: true, (edit cave) => {
@@ -154,6 +166,7 @@ fn run(options: Options) -> Text {
       _ = change_cave(path, (edit cave) => for name in names { cave.undo(name, work) })
       ""
     }
+    :redate(start, names) => redate(path, names, start)
     :history(name) => reports.history(read_cave(path).wheel(name))
     :remove(names) => {
       _ = change_cave(path, (edit cave) => for name in names { cave.remove(name) })

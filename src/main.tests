@@ -163,6 +163,8 @@ table Sample | arguments: Str {
   add        | "add tomme.json c --on 2020-03-01"
   done       | "done turn a b --on 2020-03-04"
   undo       | "undo turn a --on 2020-03-02"
+  redate     | "redate 2020-03-02 a b"
+  redate_far | "redate 2020-03-05 b"
   remove     | "remove b"
   close      | "close monday tuesday wednesday 2020-03-05"
   close_rest | "close thursday friday saturday sunday"
@@ -610,6 +612,153 @@ test "an unknown time zone matters only if there are closed days, and then nothi
       before = scenarios.read_file("cave.json")
       expect run_command("close sunday").exit_code == 2
       expect scenarios.read_file("cave.json") == before
+
+      expect printed("redate 2026-03-02 a") == ""
+      closed = old_cave[..old_cave.size - 1] + `,"calendar":{"closed_weekdays":["sunday"]}}`
+      scenarios.write_file("cave.json", closed)
+      expect printed("closed --from 2026-03-01 --days 1") == "2026-03-01  sunday\n"
+      expect run_command("redate 2026-03-02 a").exit_code == 2
+      expect scenarios.read_file("cave.json") == closed
     },
   )
+}
+
+// Runs a test on Friday, 2026-03-06, after commands that each print nothing.
+fn on_friday(setup: [Str], scene: fn()) {
+  with_tool(() => {
+    scenarios.move_clock(24h * -360)
+    for command in setup { expect printed(command) == "" }
+    scene()
+  })
+}
+
+test "redate counts ages from the new start, and leaves work on its dates" with scenarios {
+  on_friday(["add tomme.json t1 --on 2026-03-04", "done turn t1 --on 2026-03-05"], () => {
+    for _ in 0..2 {
+      expect printed("redate 2026-03-01 t1") == ""
+      expect printed("history t1") == """
+        2026-03-01  age 0  started as tomme
+        2026-03-05  age 4  turn
+
+        """
+      expect printed("plan --days 7") == """
+        2026-03-06  t1  wash
+        2026-03-07  t1  turn  mandatory 2 of 4
+        2026-03-09  t1  turn  mandatory 3 of 4
+        2026-03-09  t1  wash
+        2026-03-11  t1  turn  mandatory 4 of 4
+        2026-03-12  t1  wash
+
+        """
+    }
+  })
+}
+
+test "redate changes just the named wheel, which keeps its place" with scenarios {
+  on_friday(["add tomme.json t1 t2 --on 2026-03-01", "done turn t1 t2 --on 2026-03-04"], () => {
+    t1 = "To do on 2026-03-06:\nt1  turn  mandatory 2 of 4\n"
+    t2 = "t2  turn  mandatory 2 of 4\nt2  wash\n"
+    expect printed("redate 2026-03-02 t1") == ""
+    expect printed("due") == t1 + t2
+    expect printed("redate 2026-03-01 t1") == ""
+    expect printed("due") == t1 + "t1  wash\n" + t2
+  })
+}
+
+test "an earlier start can make a turn count as a mandatory one" with scenarios {
+  on_friday(["add tomme.json t1 --on 2026-03-04", "done turn t1 --on 2026-03-04"], () => {
+    expect printed("due") == "To do on 2026-03-06:\nt1  turn  mandatory 1 of 4\n"
+    expect printed("redate 2026-03-03 t1") == ""
+    expect printed("due") == "To do on 2026-03-06:\nt1  turn  mandatory 2 of 4\n"
+  })
+}
+
+test "a start can be moved into the future" with scenarios {
+  on_friday(["add tomme.json t1"], () => {
+    expect printed("redate 2026-03-16 t1") == ""
+    expect printed("plan") == """
+      2026-03-17  t1  turn  mandatory 1 of 4
+      2026-03-19  t1  turn  mandatory 2 of 4
+
+      """
+  })
+}
+
+test "redate warns of the named wheels, once each and in the cave's order" with scenarios {
+  on_friday(["add tomme.json t3 t1 t2 --on 2026-03-09", "close sunday"], () => {
+    t3 = warning("t3", "1 of 4", "2026-03-08", "2026-03-09")
+    t2 = warning("t2", "1 of 4", "2026-03-08", "2026-03-09")
+    expect printed("redate 2026-03-07 t2 t3 t2") == t3 + t2
+    expect printed("redate 2026-03-06 t3") == ""
+    expect printed("redate 2026-03-07 t2") == t2
+  })
+}
+
+test "an unknown wheel or a bad argument changes no wheel's start" with scenarios {
+  on_friday(["add tomme.json t1 --on 2026-03-04"], () => {
+    expect run_command("redate 2026-03-01 t1 t9") == refused("there's no wheel named t9")
+    expect run_command("redate 2026-02-30 t1").exit_code == 2
+    expect run_command("redate 2026-03-01").exit_code == 2
+    expect printed("history t1") == "2026-03-04  age 0  started as tomme\n"
+  })
+}
+
+test "redate doesn't make a cave" with scenarios {
+  with_tool(() => {
+    expect run_command("redate 2026-03-01 t1")
+      == CommandResult { exit_code: 2, stderr: "rind: \"cave.json\": no such file or folder\n" }
+    expect scenarios.read_file("cave.json") is none
+  })
+}
+
+test "a start after recorded work is refused, until that work is taken back" with scenarios {
+  with_wheels(() => {
+    _ = printed("done wash a --on 2020-03-01")
+    before = scenarios.read_file("cave.json")
+    expect run_command("redate 2020-03-03 b a")
+      == refused("a: it can't start after its wash on 2020-03-01")
+    expect scenarios.read_file("cave.json") == before
+    _ = printed("undo wash a --on 2020-03-01")
+    expect printed("redate 2020-03-02 b a") == ""
+    expect printed("history a") == "2020-03-02  age 0  started as tomme\n2020-03-02  age 0  turn\n"
+  })
+}
+
+test "a corrected cave is saved just like one that had the right start all along" with scenarios {
+  with_tool(() => {
+    for (cave, start) in [
+      ("cave.json", each("2020-02-20", "2020-03-04")),
+      ("right.json", "2020-03-01"),
+    ] {
+      for command in [
+        "add tomme.json b --on {start}",
+        "add tomme.json a --on 2020-03-02",
+        "done turn a b --on 2020-03-04",
+        "close sunday 2020-03-10",
+      ] {
+        _ = printed("--cave {cave} {command}")
+      }
+    }
+
+    _ = printed("redate 2020-03-01 b")
+    expect scenarios.read_file("cave.json") == scenarios.read_file("right.json")
+  })
+}
+
+test "a saved wheel with an empty stage can be corrected" with scenarios {
+  with_tool(() => {
+    scenarios.write_file("cave.json", old_cave.replace("2026-03-01", "2026-03-04"))
+    expect printed("redate 2026-03-01 a") == ""
+    expect printed("plan --from 2026-03-01 --days 120") == weekly_brushings
+  })
+}
+
+test "whatever fails, all of the starts are corrected or none" with scenarios {
+  with_wheels(() => check_all_or_nothing(Sample.redate.arguments, reads: [
+    "history a", "history b",
+  ]))
+}
+
+test "work isn't lost to a later start that's given at the same time" with scenarios {
+  with_wheels(() => check_concurrent(Sample.redate_far.arguments, Sample.done.arguments))
 }
