@@ -167,3 +167,31 @@ pub proof fn ignores_open_calendar(wheel: Wheel, calendar: Calendar, from: Date,
   claim wheel.agenda(calendar, from) == wheel.agenda(Calendar(), from)
   claim wheel.plan(calendar, from, to) == wheel.plan(Calendar(), from, to)
 }
+
+// A corrected wheel gets the same lists and plans as one that had that start all along, with the
+// same recipe and work.
+pub proof fn forgets_old_start(
+  was: Wheel,
+  now: Wheel,
+  all_along: Wheel,
+  calendar: Calendar,
+  from: Date,
+  to: Date,
+) {
+  require all_along.recipe == was.recipe and all_along.history == was.history
+  require is_redated(was, now, all_along.start)
+  claim now == all_along
+  claim now.agenda(calendar, from) == all_along.agenda(calendar, from)
+  claim now.plan(calendar, from, to) == all_along.plan(calendar, from, to)
+}
+
+// A mistyped correction loses nothing, since giving the old start again always brings the wheel
+// back. This is only here to be proved.
+pub fn can_redate_back(wheel: Wheel, mistyped: Date) -> Bool {
+  claim succeeds and result
+
+  var corrected = copy wheel
+  corrected.redate(mistyped) catch _ {}
+  corrected.redate(wheel.start)
+  corrected == wheel
+}
