@@ -23,6 +23,8 @@ test "$("$PROGRAM" due --on 2022-01-01)" = "Nothing to do on 2022-01-01."
 test "$("$PROGRAM" plan --from 2022-01-02 --days 365 | grep -c turn)" = 365000
 "$PROGRAM" undo turn $wheels --on 2022-01-01
 test "$("$PROGRAM" history w1000 | grep -c turn)" = 672
+"$PROGRAM" redate 0000-01-01 $wheels
+test "$("$PROGRAM" history w1000 | grep -c 'age 73.... *turn')" = 672
 "$PROGRAM" remove $wheels
 
 echo '{"name": "endless", "stages": [{"task": "turn", "from": 0, "to": 3652424, "every": 30}]}' > endless.json
@@ -47,6 +49,7 @@ test "$("$PROGRAM" close sunday $years | grep -c 'due on 3000-01-01, .* planned 
 test "$("$PROGRAM" plan --from 2999-01-01 --days 400 | grep -c wash)" = 313000
 test "$("$PROGRAM" due --on 3500-01-01 | grep -c 'days ago$')" = 2000
 test "$("$PROGRAM" closed --from 3000-01-01 --days 365243 | grep -c day)" = 365242
+test "$("$PROGRAM" redate 2999-01-02 $wheels $wheels | grep -c 'due on 3000-01-02, .* planned for 4000-01-01')" = 1000
 test "$("$PROGRAM" open $years)" = ""
 
 # A turn gets its warning at the far end of the calendar.
