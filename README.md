@@ -74,6 +74,9 @@ $ rind closed --from 2026-12-21
 - **A warning** names the first mandatory turn in a wheel's plan that's due on a closed day, from today
   on, so that you can open that day. `close` and `open` look at every wheel, and `add` at the new ones.
   The change is saved all the same. Closed days are never a clash.
+- **A short stage can be left with nothing to do,** since a job that a closed day puts off moves the
+  next one, perhaps past that stage's end. There's no warning of this, but `plan` will show it: in a
+  plan from today through that stage, the stage has no job.
 
 ## Recipes
 

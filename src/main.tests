@@ -520,6 +520,16 @@ test "a job whose last day is closed lasts through the next open day, and no lon
   })
 }
 
+test "a short stage that a closed day leaves with nothing to do gets no warning" with scenarios {
+  with_new_wheel("a", sale.replace(`90, "every": 7`, `90, "every": 6`), () => {
+    expect printed("plan --from 2026-03-01 --days 120")
+      == weekly_brushings + "2026-05-30  a  brush\n"
+    expect printed("close 2026-05-24") == ""
+    expect printed("plan --from 2026-03-01 --days 120")
+      == weekly_brushings.replace("05-24  a  brush", "05-25  a  brush  due 1 day ago")
+  })
+}
+
 test "a wash gives way only if it would put a turn off further than the closed day does"
     with scenarios {
   recipe = `{"name": "dry", "gaps": [{"first": "wash", "then": "turn", "days": 2}], "stages": [{"task": "turn", "from": 7, "to": 7, "every": 1, "mandatory": 1}, {"task": "wash", "from": 6, "to": 6, "every": 1, "leeway": 1}]}`
