@@ -36,6 +36,28 @@ There are also `history WHEEL`, `undo TASK WHEEL...` and `remove WHEEL...`.
 Dates default to today. Wheels are kept in cave.json, or the file that `--cave` names. The exit code
 is 1 for a clash or a refusal, and 2 for a bad argument or file.
 
+## Correcting a start date
+
+`redate DATE WHEEL...` makes DATE each named wheel's start. Here it's a new cave, today is 2026-03-06,
+and t1 was really made on March 1:
+
+```console
+$ rind add recipes/tomme.json t1 --on 2026-03-04
+$ rind done turn t1 --on 2026-03-05
+$ rind redate 2026-03-01 t1
+$ rind history t1
+2026-03-01  age 0  started as tomme
+2026-03-05  age 4  turn
+$ rind redate 2026-03-06 t1
+rind: t1: it can't start after its turn on 2026-03-05
+```
+
+- **A wheel keeps** its name, its recipe, its place in `due` and `plan`, and the dates of its work. Its
+  ages and stages are counted from the new start, and so is which of its turns were the mandatory ones.
+- **DATE** may be earlier or later than the old start, or in the future, but not after any of the wheel's
+  recorded work. If that record is a mistake too, `undo` it first. If one wheel is refused, none changes.
+- **It prints nothing** but the named wheels' warnings about closed days.
+
 ## Closed days
 
 `close DAY...` and `open DAY...` change the cave's calendar, which is saved with it and covers all its
@@ -72,8 +94,8 @@ $ rind closed --from 2026-12-21
 - **On a closed day,** `due` begins `The cave is closed on DATE.`, and lists the jobs that are due and
   the turns that are owed under `Waiting:`. If you come in anyway, `done` and `undo` work as usual.
 - **A warning** names the first mandatory turn in a wheel's plan that's due on a closed day, from today
-  on, so that you can open that day. `close` and `open` look at every wheel, and `add` at the new ones.
-  The change is saved all the same. Closed days are never a clash.
+  on, so that you can open that day. `close` and `open` look at every wheel, `add` at the new ones, and
+  `redate` at the named ones. The change is saved all the same. Closed days are never a clash.
 - **A short stage can be left with nothing to do,** since a job that a closed day puts off moves the
   next one, perhaps past that stage's end. There's no warning of this, but `plan` will show it: in a
   plan from today through that stage, the stage has no job.
@@ -139,6 +161,7 @@ pub fn print_plan(recipe_json: [u8], start: Date, turned: Date, until: Date) {
 
 `Wheel.agenda` gives one day's work, and `Wheel.first_turn_due_when_closed` the turn to warn of.
 `caves.Cave` keeps wheels by name, with their `calendar`, and saves them as JSON.
+`Wheel.redate` and `Cave.redate` correct a start date.
 Below those, jobs.stet says when each task is due, planner.stet fits jobs around the gaps, and
 clashes.stet rehearses a recipe.
 
@@ -202,6 +225,15 @@ that's recorded up to its day, and a plan by all of it.
   nothing, and no history has the same task twice on a day.
 - `Cave.decode` gives back the cave that `Cave.encode` wrote. The command writes files in just one
   function, but what it saves there is only tested.
+
+**Correcting a start**
+- `redate`, of a wheel or a cave, changes just that wheel's start. Its recipe and work, the order of the
+  wheels, the other wheels and the calendar stay as they were.
+- A corrected wheel gets the same agendas and plans as one that had that start all along, with the same
+  recipe and work.
+- It's refused exactly if the wheel has work from before the new start, or in a cave, is unknown. A
+  refusal changes nothing, and giving the old start again always brings a wheel back as it was.
+- It's only tested that the command corrects all of its wheels or none, and which of them it warns of.
 
 `Wheel.plan` and `Wheel.agenda` always finish, and don't panic unless memory runs out. Elsewhere,
 arithmetic and ranges are checked at run time, such as that `date_at` is within the calendar.
