@@ -168,8 +168,9 @@ clashes.stet rehearses a recipe.
 ## What's proved, and what's tested
 
 These are proved of what `Wheel` and `Cave` return, for any recipe, history and calendar. `stet prove
---list-claims` prints the claims, and their lemmas are in src/proofs. An agenda goes by the work
-that's recorded up to its day, and a plan by all of it.
+--list-claims` prints the claims, and their lemmas are in src/proofs. An agenda is what `due` prints for
+a wheel: its to-do list, and the jobs that wait. It goes by the work that's recorded up to its day, and a
+plan by all of it.
 
 **Gaps**
 - No job in a plan or on a to-do list is inside a gap, from an earlier job in it or from recorded work.
@@ -180,18 +181,23 @@ that's recorded up to its day, and a plan by all of it.
 - The one that's listed is the oldest that's owed, with the right stage and number.
 - It's to be done on the first open day that it's due and clear of recorded work, so it waits no longer
   than the recipe's longest interval or gap, and then for the cave to open.
-- No brushing or wash in a plan or on a to-do list takes away an open day on which a mandatory turn
-  could have been done, even if that turn's stage is yet to begin.
+- No brushing or wash should put off a mandatory turn, even one whose stage is yet to begin. It's proved
+  that the gap after one never covers an open day on which that turn is due and could be done. But it
+  can put off an optional turn, and so the mandatory one that's counted from it, even past its stage
+  (bug 2 in [REVIEWS.md](REVIEWS.md)).
 
 **Replanning**
 - Each job on an agenda or in a plan is one that the recipe asks for, and its due date is counted
   from when its task was last done, or last planned. But a mandatory turn that this would put after
   its stage is due as soon as the stage is over. None is to be done before it's due.
-- An agenda lists every job that's due. A to-do list or a day of a plan leaves one out only if the
-  cave is closed, it's inside a gap, or it's optional and would put off another task's job from an open
-  day on which that can still be done. Two jobs never just wait for each other. It's only tested which
-  optional job goes first, that none is shut out for ever, and that none waits for a job that will be
-  dropped while giving way to a third, or replaced by a mandatory turn while the cave is closed.
+- An agenda lists every job that's due. One has to wait, there or in a plan, only if the cave is closed,
+  it's inside a gap, or it's optional and gives way to another task's job that it would put off. Two
+  jobs never just wait for each other.
+- No job should wait for one that's never done. It's proved only that the other job could still be done
+  if nothing else got in its way. If a third task does, both jobs can be dropped (bug 1 in
+  [REVIEWS.md](REVIEWS.md)).
+- It's only tested which optional job goes first, that none is shut out for ever, and that none waits
+  for a turn that a mandatory one will replace while the cave is closed.
 
 **Closed days**
 - No plan or to-do list has work on a closed day.
@@ -223,8 +229,8 @@ that's recorded up to its day, and a plan by all of it.
 - `record` refuses only work that's already there or before the start, and in a cave, work that's in
   the future or for an unknown wheel. `undo` refuses only work that isn't there. A refusal changes
   nothing, and no history has the same task twice on a day.
-- `Cave.decode` gives back the cave that `Cave.encode` wrote. The command writes files in just one
-  function, but what it saves there is only tested.
+- `Cave.decode` gives back the wheels and the calendar that `Cave.encode` wrote. The command writes files
+  in just one function. What it saves there, and that saving keeps the wheels in order, is only tested.
 
 **Correcting a start**
 - `redate`, of a wheel or a cave, changes just that wheel's start. Its recipe and work, the order of the
