@@ -88,9 +88,9 @@ These follow README.md or NOTES.md, but could hurt.
 
 ### What else was tried
 
-- 60,000 random recipes through `check`, and 1.4 million wheels on the accepted ones, with random histories
-  and calendars, through `plan` and a separate model. No gap was broken, no work fell on a closed day, every
-  due date and mandatory mark agreed, and no job was shut out for long.
+- 60,000 random recipes through `check`, and wheels on the accepted ones through `plan`, with random
+  histories and calendars. In 400,000 plans no gap was broken and no work fell on a closed day. In a million
+  more, the due dates and mandatory marks agreed with a separate model, and no job waited 25 open days.
 - Cave files that are cut short, empty, missing, behind a link or a dangling one, or have a wheel twice. A
   recipe given as the cave, and recipes from a pipe, or with a byte-order mark, a null or a repeated field.
 - Names with newlines, escapes, accents, a leading dash or bytes that aren't UTF-8, and names given twice.
