@@ -96,3 +96,99 @@ These follow README.md or NOTES.md, but could hurt.
 - Names with newlines, escapes, accents, a leading dash or bytes that aren't UTF-8, and names given twice.
   Dates at both ends of the calendar, and odd time zones.
 - 57 runs of `done`, `redate` and `close` at once, and killing `done` part of the way through a 50 MB cave.
+
+## 2027-01-07, again, of 24056e4
+
+One new bug, numbered on from those above, since the code hasn't changed. It loses no recorded work and
+breaks no gap.
+
+### 4. Being late with one task makes another get lost, though no gap joins them
+
+```json
+{"name": "c", "stages": [
+  {"task": "turn", "from": 1, "to": 10, "every": 2, "mandatory": 4},
+  {"task": "wash", "from": 14, "to": 14, "every": 7},
+  {"task": "brush", "from": 14, "to": 60, "every": 7, "leeway": 3}],
+ "gaps": [{"first": "wash", "then": "brush", "days": 2}, {"first": "brush", "then": "wash", "days": 1}]}
+```
+
+```console
+$ rind add c.json ok late --on 2026-03-01
+$ for day in 02 04; do rind done turn ok late --on 2026-03-$day; done
+$ for day in 06 08; do rind done turn ok --on 2026-03-$day; done
+$ rind due --on 2026-03-15
+To do on 2026-03-15:
+ok    wash
+late  turn   mandatory 3 of 4, due 9 days ago
+late  brush
+
+Waiting:
+ok    brush  inside the 2-day gap from wash to brush
+late  wash   inside the 1-day gap from brush to wash
+```
+
+- **Right answer:** `late` is washed on 03-15 and brushed on 03-17, as `ok` is. Both jobs are then within
+  their leeway, and the owed turns keep their dates, since turning is in no gap. NOTES.md says "When
+  optional tasks are in each other's way, the order that leaves the latest of them least late is chosen."
+- **What it did:** it asks for the brushing, which could have waited three days, and that shuts out the
+  wash on its only day. `late` is never washed, and `plan --from 2026-03-15` doesn't mention the wash.
+
+It needs no mandatory turn, and nobody has to fall behind. One closed Sunday will do:
+
+```json
+{"name": "d", "stages": [
+  {"task": "turn", "from": 7, "to": 60, "every": 7, "leeway": 2},
+  {"task": "wash", "from": 7, "to": 7, "every": 7},
+  {"task": "brush", "from": 6, "to": 20, "every": 7}],
+ "gaps": [{"first": "wash", "then": "turn", "days": 2}, {"first": "turn", "then": "wash", "days": 1}]}
+```
+
+```console
+$ rind add d.json w --on 2026-03-02
+$ rind close sunday
+$ rind plan --from 2026-03-02 --days 12
+2026-03-09  w  turn
+2026-03-09  w  brush  due 1 day ago
+```
+
+- **Right answer:** the wash on Monday 03-09 and the turn on 03-11, as before the `close`. Only the
+  brushing was due on the Sunday, and it's in no gap.
+- **What it did:** the wash is gone from the plan. If Monday's brushing is recorded first, `due` for that
+  same day changes its mind, and asks for the wash in place of the turn.
+- It can last. In one random case, a brushing that could have had 03-31 was kept waiting until 04-13, the
+  last day of catching up on turns, which shared no gap with it.
+
+### For the owner to decide
+
+These follow README.md or NOTES.md, but could hurt.
+
+- **Canceling a holiday opens its Sundays too.** After `close sunday`, `close 2027-03-10..2027-03-24` and
+  `open` of that range, 03-14 and 03-21 are open, and nothing says so. `close sunday` again doesn't help.
+  Each date has to be closed by name.
+- **Closing the cave on overdue mandatory turns gives no warning.** On 2027-01-07, with a tomme from
+  2026-12-26 that was never turned, `close 2027-01-07..2027-01-20` prints nothing. All four turns are put
+  off by two weeks, but none is due on a closed day.
+- **An overdue optional turn can push a mandatory one out of its stage.** Take just the turn stages of
+  recipe b above, a start on 2026-03-01 and a turn that day. Someone who comes in on 03-09 gets the mandatory
+  turn on 03-16, after its stage and not marked late. Someone who stays away until 03-10 gets it that day.
+- **Without a gap from turn to turn, weekly mandatory turns can fall on four days running.** With turn at 1
+  to 28, every 7 and mandatory 4, they're planned so once the stage is over. Turns at ages 1 to 4 also pay
+  for all four, with no warning. `due` may then cite "the 1-day gap from turn to turn", which isn't in
+  the recipe.
+- **One clash doesn't name its cause.** With daily turns at 0 to 10, and then one mandatory turn at 11 to 13,
+  every 7, `check` says that the stage "has room for only 0 of its 1 mandatory turn". It doesn't say that
+  the turn is counted from the one at age 10.
+
+### What else was tried
+
+- 199,000 plans, each with and without a task that's in no gap. The other two tasks' dates differed in
+  1,039, some of them just ties between equally good orders.
+- On 3,000 random recipes, with calendars and lapses: `due` agreed with `plan` on 900,000 wheel-days, and
+  2,857 warnings about closed days were just those that `plan` implies. In 12,470 clashes, each gap that was
+  named was in the recipe. A tomme kept its gaps and mandatory turns under all 127 sets of closed weekdays.
+- The program from before the calendar (b5d0ce5) printed the same `due` and `plan` as this one, for old-style
+  caves of 4,666 recipes with random work. README.md's library example compiles and runs.
+- The cave's permissions, a hard link, a device or a pipe as the cave, unknown fields in it, and a full
+  disk for the output. Options given twice, other ways to write dates and numbers, and wheels named `007`.
+- `close`, `due`, `plan` and `redate` on 100,000 wheels, and a recipe with 3,285 stages, each took under 4 s.
+  Checking three tasks that last for the whole calendar took 8 s.
