@@ -772,3 +772,40 @@ test "whatever fails, all of the starts are corrected or none" with scenarios {
 test "work isn't lost to a later start that's given at the same time" with scenarios {
   with_wheels(() => check_concurrent(Sample.redate_far.arguments, Sample.done.arguments))
 }
+
+test "next week's plan supposes that this week's is followed" with scenarios {
+  with_new_wheel("t1", tomme, () => {
+    expect printed("plan --from 2026-03-07 --days 7") == """
+      2026-03-08  t1  turn  mandatory 4 of 4
+      2026-03-09  t1  wash
+      2026-03-10  t1  turn
+      2026-03-12  t1  wash
+
+      """
+    expect printed("plan --from 2026-03-07 --days 1")
+      == "Nothing to do from 2026-03-07 to 2026-03-07.\n"
+
+    // A day's list still supposes that nothing is done until then.
+    expect printed("due --on 2026-03-07") == """
+      To do on 2026-03-07:
+      t1  turn  mandatory 1 of 4, due 5 days ago
+      t1  wash  due 1 day ago
+
+      """
+  })
+}
+
+test "a later plan counts from catching up today, and an earlier one from its own first day"
+    with scenarios {
+  with_new_wheel("t1", tomme, () => {
+    scenarios.move_clock(24h * 4)
+    _ = printed("done turn t1 --on 2026-03-02")
+    expect printed("plan --from 2026-03-07 --days 3") == """
+      2026-03-07  t1  turn  mandatory 3 of 4
+      2026-03-09  t1  turn  mandatory 4 of 4
+      2026-03-09  t1  wash
+
+      """
+    expect printed("plan --from 2026-03-04 --days 1") == "2026-03-04  t1  turn  mandatory 2 of 4\n"
+  })
+}
