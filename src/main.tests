@@ -1,5 +1,6 @@
 // These tests run the real main on a simulated machine.
 import server/scenarios { CommandResult, check_all_or_nothing, check_concurrent, run_command }
+import ./samples { Length }
 
 const tomme: [u8] = embed "../recipes/tomme.json"
 const crowded = `{"name": "crowded", "stages": [{"task": "turn", "from": 1, "to": 3, "every": 1, "mandatory": 4}]}`
@@ -808,4 +809,34 @@ test "a later plan counts from catching up today, and an earlier one from its ow
       """
     expect printed("plan --from 2026-03-04 --days 1") == "2026-03-04  t1  turn  mandatory 2 of 4\n"
   })
+}
+
+type DaysAhead = Int where 0 <= it <= 20
+type PastWork = List<(Task, Length)> where it.size <= 4
+
+test "plans from today or later agree on every day that they share" (
+  work: PastWork,
+  closed: calendars.Weekday?,
+  ahead: DaysAhead,
+  length: Length,
+) with scenarios {
+  with_new_wheel("t1", tomme, () => {
+    scenarios.move_clock(24h * 9)
+    if closed is some(weekday) { _ = printed("close {weekday.name}") }
+    for (task, age) in Set.of(work) { _ = printed("done {task.name} t1 --on {march(1 + age)}") }
+
+    from = march(10 + ahead)
+    to = from.plus_days(length) else panic("it's within the calendar")
+    shared = rows_of(printed("plan --days 31")).filter(row => "{from}" <= row[0] <= "{to}")
+    expect rows_of(printed("plan --from {from} --days {length + 1}")) == shared
+  })
+}
+
+fn march(day: Int) -> Date { Date.of(2026, 3, day) else panic("not a day in March") }
+
+// Returns the words of each job in a printed plan, without the padding between columns.
+fn rows_of(plan: Str) -> List<List<Text>> {
+  plan.lines()
+    .filter(line => line.starts_with("2026"))
+    .map(line => line.words().map(word => copy word))
 }
