@@ -26,6 +26,7 @@
 12. A wheel whose start I've corrected gets the same lists and plans as one that had that start all
     along, with the same recipe and work.
 13. Correcting a start leaves the wheels that I don't name, and the calendar, as they were.
+14. Two plans that I print together, each beginning today or later, agree on every day that they share.
 
 ## Other rules
 - The unit is a day, so a task is done at most once a day for each wheel.
@@ -34,6 +35,7 @@
   first in the recipe is named.
 - Work can be recorded for any day from the wheel's start to today, in the local time zone. A wheel's
   start may be in the future.
+- `plan` needs today's date even with `--from`, so it fails if the local time zone is unknown.
 - A start can be corrected to any date up to the day of the wheel's first recorded work, and to any
   date at all if it has none. The other rules then go by the new start, for past days too.
 - Work that was really done inside a gap is recorded, with a warning. Such a turn counts toward the

@@ -29,8 +29,11 @@ $ rind plan t2 --from 2026-03-13 --days 4
 ```
 
 `due` goes by the work that's recorded up to that day, so for a past day it shows what was due then.
+For a future day, it shows what would be due if you did nothing until then.
 `plan` goes by all the recorded work, leaves out the days before a wheel's latest, and supposes that
-each job is then done on its day. Do a wheel's tasks in the order that they're listed.
+each job is then done on its day. With a `--from` after today, it prints just those days of the plan
+from today, so next week's sheet follows on from this week's.
+Do a wheel's tasks in the order that they're listed.
 There are also `history WHEEL`, `undo TASK WHEEL...` and `remove WHEEL...`.
 
 Dates default to today. Wheels are kept in cave.json, or the file that `--cave` names. The exit code
@@ -250,3 +253,4 @@ Also only tested:
 - Reading recipes and DAYs, opening a cave from an earlier version, and refusing a damaged one.
 - The command: its dates, all that it prints, and saving, with parallel runs, crashes and a failing
   disk. The history that it keeps is compared with a model, on generated commands.
+- That two plans from today or later agree on the days that they share.

@@ -158,7 +158,7 @@ fn run(options: Options) -> Text {
     :due(day) => reports.due(read_cave(path), day.date())
     :plan(names, span) => {
       (from, to) = span.ends()
-      reports.plan(read_cave(path), names, from, to)
+      reports.plan(read_cave(path), names, from, to, today())
     }
     :done(task, names, day) => record(path, names, Work { task, date: day.date() })
     :undo(task, names, day) => {
