@@ -840,3 +840,72 @@ fn rows_of(plan: Str) -> List<List<Text>> {
     .filter(line => line.starts_with("2026"))
     .map(line => line.words().map(word => copy word))
 }
+
+// Runs a test on 2026-04-01, in a new cave whose wheel w was started on `start` and turned on these
+// days of March.
+fn in_april(recipe: Str, start: Date, turned: [Int], scene: fn()) {
+  with_tool(() => {
+    scenarios.move_clock(24h * -334)
+    scenarios.write_file("recipe.json", recipe)
+    expect printed("add recipe.json w --on {start}") == ""
+    for day in turned { expect printed("done turn w --on {march(day)}") == "" }
+    scene()
+  })
+}
+
+// Its mandatory turn is counted from an optional one that's due at age 7, and only just fits.
+const tight = """
+  \{"name": "tight",
+  "stages": [
+    \{"task": "turn", "from": 0, "to": 8, "every": 7, "leeway": 1},
+    \{"task": "turn", "from": 9, "to": 14, "every": 7, "mandatory": 1},
+    \{"task": "wash", "from": 3, "to": 30, "every": 7}],
+  "gaps": [\{"first": "wash", "then": "turn", "days": 2}]}
+  """
+
+test "an overdue wash waits for the optional turn that a mandatory one is counted from"
+    with scenarios {
+  in_april(tight, march(1), [1], () => {
+    expect printed("plan --from 2026-03-07 --days 14") == """
+      2026-03-08  w  turn
+      2026-03-08  w  wash  due 4 days ago
+      2026-03-15  w  turn  mandatory 1 of 1
+      2026-03-15  w  wash
+
+      """
+    expect printed("due --on 2026-03-07") == """
+      Nothing to do on 2026-03-07.
+
+      Waiting:
+      w  wash  due 3 days ago, would delay a turn by the 2-day gap from wash to turn
+
+      """
+  })
+}
+
+test "an overdue wash goes first if the mandatory turn fits either way" with scenarios {
+  in_april(tight.replace(`"to": 14`, `"to": 15`), march(1), [1], () => {
+    expect printed("plan --from 2026-03-07 --days 14") == """
+      2026-03-07  w  wash  due 3 days ago
+      2026-03-09  w  turn  due 1 day ago
+      2026-03-14  w  wash
+      2026-03-16  w  turn  mandatory 1 of 1
+
+      """
+  })
+}
+
+test "an overdue wash waits for the sake of a stage's second mandatory turn" with scenarios {
+  recipe = tight.replace(`14, "every": 7, "mandatory": 1`, `21, "every": 7, "mandatory": 2`)
+  in_april(recipe, march(1), [1], () => {
+    expect printed("plan --from 2026-03-07 --days 20") == """
+      2026-03-08  w  turn
+      2026-03-08  w  wash  due 4 days ago
+      2026-03-15  w  turn  mandatory 1 of 2
+      2026-03-15  w  wash
+      2026-03-22  w  turn  mandatory 2 of 2
+      2026-03-22  w  wash
+
+      """
+  })
+}
