@@ -1,6 +1,7 @@
 import time { Date }
 import ./calendars { Calendar }
 import ./recipes { Gap, Stage }
+import ./samples { Closures, Length, Small }
 
 // Writes a plan as "turn 1, wash 2", with a ! after each mandatory turn.
 fn planned(
@@ -171,4 +172,76 @@ test "a job that's carried over a closed day does for the next stage's too" {
   ]
 
   expect planned(stages, [], [], 0, 99, no_sundays()) == "brush 8, brush 9"
+}
+
+// The days of the gaps between different tasks, in each direction.
+data Gaps { days: [Small; 6] }
+
+fn Gaps.list(self) -> List<Gap> {
+  List.filled_by(6, at => Gap { first: orders[at][0], then: orders[at][1], days: @days[at] })
+}
+
+// The ages at which a task is planned, from `from` until all work is over.
+fn ages_of(task: Task, recipe: Recipe, days: OpenDays, progress: Progress, from: Age) -> List<Int> {
+  var ahead = progress
+  plan(recipe, days, edit ahead, from, 99)
+    .filter(slot => slot.job.task() == task)
+    .map(slot => slot.age)
+}
+
+fn only(tasks: [Task], recipe: Recipe) -> Recipe {
+  Recipe { ..recipe, stages: recipe.stages.filter(stage => tasks.has(stage.task)) }
+}
+
+// A wheel that was turned at age 0 has one more optional turn, which is due at age 7. Then comes a
+// stage that has only a few days to spare for its mandatory turns.
+data Handover {
+  pause: Small,
+  leeway: Small,
+  interval: Length,
+  mandatory: Small,
+  spare: Small,
+  others: [(Length, Length, Small); 2],
+  gaps: Gaps,
+}
+
+fn Handover.recipe(self) -> Recipe {
+  from = 8 + @pause
+  interval = 1 + @interval
+  to = max(from, 7 + interval) + @mandatory * interval + @spare
+  var stages: List<Stage> = [
+    Stage { task: :turn, from: 0, to: from - 1, interval: 7, leeway: @leeway },
+    Stage { task: :turn, from, to, interval, mandatory: @mandatory + 1 },
+  ]
+
+  for at, (start, rest_days, leeway) in @others {
+    stages.push(Stage {
+      task: Task.all[at + 1],
+      from: start,
+      to: 30,
+      interval: rest_days + 1,
+      leeway,
+    })
+  }
+
+  Recipe { name: "test", stages, gaps: @gaps.list() }
+}
+
+test "as many mandatory turns are inside their stage as if there were no brushing or washing" (
+  handover: Handover,
+  closures: Closures,
+) {
+  recipe = handover.recipe()
+  stage = recipe.stages[1]
+  calendar = each(Calendar(), closures.calendar())
+  days = OpenDays(calendar, Date { year: 2026, month: 3, day: 1 })
+  progress = Progress { last_turn: 0 }
+  for from in 1..=10 {
+    fitting = [recipe, only([:turn], recipe)].map(each => {
+      turns = ages_of(:turn, each, days, progress, from)
+      min(turns.count(age => stage.from <= age <= stage.to), stage.mandatory)
+    })
+
+    expect fitting[0] >= fitting[1]
+  }
 }
