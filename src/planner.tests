@@ -245,3 +245,47 @@ test "as many mandatory turns are inside their stage as if there were no brushin
     expect fitting[0] >= fitting[1]
   }
 }
+
+// The next three recipes are accepted, and have to keep these plans. The rules for a wheel that's
+// behind would change each of them.
+
+test "on time, washes put an optional turn off until a mandatory one takes its place" {
+  stages = [
+    Stage { task: :turn, from: 0, to: 8, interval: 7, leeway: 2 },
+    Stage { task: :turn, from: 9, to: 14, interval: 7, mandatory: 1 },
+    Stage { task: :wash, from: 6, to: 7, interval: 1 },
+  ]
+
+  expect planned(stages, [Gap { first: :wash, then: :turn, days: 2 }], [], 0, 99)
+    == "turn 0, wash 6, wash 7, turn 9!"
+}
+
+test "on time, a tie over a turn that will be replaced doesn't lose a brushing" {
+  stages = [
+    Stage { task: :turn, from: 0, to: 6, interval: 3, leeway: 1 },
+    Stage { task: :turn, from: 7, to: 17, interval: 10, mandatory: 1 },
+    Stage { task: :brush, from: 8, to: 9, interval: 7 },
+    Stage { task: :wash, from: 5, to: 6, interval: 7, leeway: 4 },
+  ]
+
+  gaps = [
+    Gap { first: :turn, then: :wash, days: 3 },
+    Gap { first: :brush, then: :turn, days: 4 },
+    Gap { first: :brush, then: :wash, days: 5 },
+    Gap { first: :wash, then: :turn, days: 3 },
+    Gap { first: :wash, then: :brush, days: 1 },
+  ]
+
+  expect planned(stages, gaps, [], 0, 99) == "turn 0, turn 3, wash 6, brush 8, turn 13!"
+}
+
+test "on time, a brushing may use its leeway to wait for a wash that the turns hold back" {
+  stages = [
+    Stage { task: :turn, from: 1, to: 4, interval: 1, mandatory: 4 },
+    Stage { task: :brush, from: 0, to: 0, interval: 1, leeway: 9 },
+    Stage { task: :wash, from: 1, to: 1, interval: 1, leeway: 9 },
+  ]
+
+  gaps = [Gap { first: :wash, then: :turn, days: 2 }, Gap { first: :brush, then: :wash, days: 3 }]
+  expect planned(stages, gaps, [], 0, 99) == "turn 1!, turn 2!, turn 3!, turn 4!, wash 4, brush 4"
+}
