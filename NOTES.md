@@ -17,16 +17,32 @@
    that stage.
 7. A recipe with no empty stage is refused only if its stages overlap or are out of order, or if
    following its plan on time would leave a job late.
-8. Wheels already in my cave still open and get the same work, even if their recipe has an empty stage.
+8. Wheels already in my cave still open and get the same work, even if their recipe has an empty stage,
+   except where rule 14, rule 15 or the rules for giving way say otherwise.
 9. I'm never given work on a closed day, and catching up afterwards keeps every gap and every
    mandatory turn.
 10. A task that's waiting on a closed day is still on my list, to do or waiting, on the next open day,
     unless I've done it since.
-11. A cave with no closed days gets just the answers that it got before there was a calendar.
+11. A cave with no closed days gets just the answers that it got before there was a calendar, with
+    the same exceptions as rule 8.
 12. A wheel whose start I've corrected gets the same lists and plans as one that had that start all
     along, with the same recipe and work.
 13. Correcting a start leaves the wheels that I don't name, and the calendar, as they were.
 14. Two plans that I print together, each beginning today or later, agree on every day that they share.
+15. No brushing or wash pushes mandatory turns out of their stage by putting off the optional turn just
+    before them.
+16. A recipe that was accepted is still accepted, and has the same plan if I work on time with no closed
+    days. This outranks the rules for giving way.
+
+## Rules for giving way
+- A brushing or wash gives way to the last optional turn before a mandatory stage if going first would
+  leave fewer mandatory turns inside that stage, even if waiting saves only some of them. Nor does that
+  turn wait for a job on a later day, if one day's wait would do the same harm.
+- When optional tasks are in each other's way, the order that leaves the latest of them least late is
+  chosen. Each is counted on the open day that it would really get, and its lateness in calendar days.
+  No job waits for one that will be dropped before its own day comes.
+- No job waits for an optional turn that's due on a closed day, if a mandatory one will have taken its
+  place by the next open day.
 
 ## Other rules
 - The unit is a day, so a task is done at most once a day for each wheel.
@@ -49,11 +65,6 @@
   counted from it like any late work, which can push them past their stage.
 - When a stage with mandatory turns begins, its first takes the place of any optional turn that's
   still open.
-- When optional tasks are in each other's way, the order that leaves the latest of them least late is
-  chosen. Each is counted on the open day that it would really get, and its lateness in calendar days.
-  No job waits for one that will be dropped before its own day comes.
-- No job waits for an optional turn that's due on a closed day, if a mandatory one will have taken its
-  place by the next open day.
 - If a closure outlasts several stages of a task, the job that's listed after it is the oldest one.
 - A turn that's owed but not yet due is under `Waiting:` on a closed day, as on any other.
 - Weekdays are written in full, in lower case. Once a date has been named in `close` or `open`, it

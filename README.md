@@ -139,6 +139,19 @@ wash. It applies in that order only.
   moving the `from` of one of the tasks in the message by a day or two, or changing its `every` or its
   leeway. Try less leeway as well as more, since now and then more gets a recipe refused.
 
+## Which job gives way
+
+When a gap lets only one of two jobs go first, these decide, in this order:
+
+1. **A mandatory turn** goes ahead of brushing and washing.
+2. **So does the last optional turn before a mandatory stage,** if putting it off would push any of that
+   stage's mandatory turns past its end, and waiting wouldn't. The planner looks no further ahead than
+   that turn. So a job can still put off an earlier turn, which moves the later ones, perhaps too far.
+3. **The latest job** is made as little late as it can be. Lateness begins where a job's leeway ends.
+
+A recipe that can be followed on time by rules 1 and 3 alone keeps that plan, in which nothing is late,
+for as long as a wheel keeps to it.
+
 ## The library
 
 It's all of src/ but main.stet and reports.stet, and it uses no files and no clock. From a module in
@@ -185,9 +198,8 @@ plan by all of it.
 - It's to be done on the first open day that it's due and clear of recorded work, so it waits no longer
   than the recipe's longest interval or gap, and then for the cave to open.
 - No brushing or wash should put off a mandatory turn, even one whose stage is yet to begin. It's proved
-  that the gap after one never covers an open day on which that turn is due and could be done. But it
-  can put off an optional turn, and so the mandatory one that's counted from it, even past its stage
-  (bug 2 in [REVIEWS.md](REVIEWS.md)).
+  that the gap after one never covers an open day on which that turn is due and could be done. It's only
+  tested that none pushes mandatory turns out of their stage by putting off the optional turn before them.
 
 **Replanning**
 - Each job on an agenda or in a plan is one that the recipe asks for, and its due date is counted

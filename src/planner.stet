@@ -9,9 +9,13 @@ import ./jobs {
   next_mandatory_turn, noted, owes_turn,
 }
 import ./open_days { OpenDays, every_day, is_closed_at, keeps_order, next_open }
-import ./recipes { Age, Gap, Recipe, Task, calendar_days, is_in_order }
+import ./recipes { Age, Gap, Recipe, Stage, Task, calendar_days, is_in_order }
 
 pub data Slot { job: Job, age: Int }
+
+// How a day's jobs are chosen. A recipe is accepted for its `plain` plan, so a wheel that's on that
+// plan stays on it. Any other gets `careful` choices, which do more to keep work from being late.
+type Care = plain | careful
 
 // Where orders are equally good, the first one wins.
 const orders: [[Task; 3]; 6] = [
@@ -96,8 +100,8 @@ fn coming_job(recipe: Recipe, days: OpenDays, progress: Progress, task: Task, ag
 }
 
 // The first open day from `age` on which a job is due, and clear of the work that's been done.
-spec fn earliest(recipe: Recipe, days: OpenDays, progress: Progress, job: Job, age: Int) -> Int {
-  next_open(days, max(max(age, job.due), clear_from(recipe, progress, job.task())))
+fn earliest(recipe: Recipe, days: OpenDays, progress: Progress, job: Job, age: Int) -> Int {
+  days.first_from(max(max(age, job.due), clear_from(recipe, progress, job.task())))
 }
 
 // That day for the task's coming job, if it has one.
@@ -142,6 +146,103 @@ spec fn may_give_way(
           and first_chance(recipe, days, progress, third, age) != age
       })
   }
+}
+
+// Returns the coming turn, on the first day that it could be done.
+fn first_turn(recipe: Recipe, days: OpenDays, progress: Progress, age: Age) -> Slot? {
+  job = try coming_job(recipe, days, progress, :turn, age)
+  Slot { job, age: earliest(recipe, days, progress, job, age) }
+}
+
+// Returns where things would stand after doing `task` on `day`, or none if the calendar has run out
+// by then.
+fn supposing(recipe: Recipe, progress: Progress, task: Task, day: Int) -> Progress? {
+  if progress.mandatory_done > calendar_days { return none }
+  var later = progress
+  later.note(recipe, task, try Age.of(day))
+  later
+}
+
+// Counts the next stage's mandatory turns that would be inside it, if nothing else got in their
+// way.
+fn turns_inside(stage: Stage, recipe: Recipe, days: OpenDays, progress: Progress, age: Age) -> Int {
+  claim never panics
+  claim terminates
+
+  var ahead = progress, inside = 0
+  while inside < stage.mandatory {
+    decreases calendar_days - (ahead.last_turn else -1)
+
+    turn = first_turn(recipe, days, ahead, age) else break
+    if turn.age > stage.to { break }
+    if turn.job.is_mandatory() { inside += 1 }
+    ahead = supposing(recipe, ahead, :turn, turn.age) else break
+  }
+
+  inside
+}
+
+// Whether holding the coming turn back until `day` would make it the last optional one before a
+// mandatory stage, and leave fewer mandatory turns inside that stage.
+fn pushes_turns_out(
+  recipe: Recipe,
+  days: OpenDays,
+  progress: Progress,
+  age: Age,
+  day: Int,
+) -> Bool {
+  claim never panics
+  claim terminates
+
+  stage = next_mandatory_turn(recipe, progress)?.stage else return false
+  until = Age.of(day) else return false
+  turn = first_turn(recipe, days, progress, until) else return false
+  if turn.job.is_mandatory() { return false }
+  turned = supposing(recipe, progress, :turn, turn.age) else return false
+  first_turn(recipe, days, turned, until) is some(next)
+    and next.job.is_mandatory()
+    and turns_inside(stage, recipe, days, turned, until)
+      < turns_inside(stage, recipe, days, progress, age)
+}
+
+// Whether a brushing or wash has to wait for an optional turn, since going first would push
+// mandatory turns out of their stage.
+fn must_follow_turn(
+  recipe: Recipe,
+  days: OpenDays,
+  progress: Progress,
+  task: Task,
+  age: Age,
+  care: Care,
+) -> Bool {
+  claim never panics
+  claim terminates
+
+  if care == :plain or task == :turn { return false }
+  turn = first_turn(recipe, days, progress, age) else return false
+  job = coming_job(recipe, days, progress, task, age) else return false
+  day = earliest(recipe, days, progress, job, age)
+  clear = day + recipe.gap(task, :turn)
+
+  // A long wait drops the turn, which is harmless. But if it begins before the job is done, the
+  // turn may yet be asked for part of the way through.
+  turn.age < clear
+    and (pushes_turns_out(recipe, days, progress, age, clear)
+      or (turn.age < day and pushes_turns_out(recipe, days, progress, age, turn.age + 1)))
+}
+
+// Whether this order puts a job ahead of a turn that it has to wait for.
+fn jumps_turn(
+  recipe: Recipe,
+  days: OpenDays,
+  progress: Progress,
+  age: Age,
+  order: [Task; 3],
+  care: Care,
+) -> Bool {
+  order[0] != :turn
+    and (must_follow_turn(recipe, days, progress, order[0], age, care)
+      or must_follow_turn(recipe, days, progress, order[1], age, care))
 }
 
 // Puts each task's coming job on the first open day from `age` that's possible in this order.
@@ -233,7 +334,13 @@ fn cost(slots: [Slot], mandatory: Int?) -> (Int, Int, Int) {
 }
 
 // Lines up each task's coming job, in the best of the possible orders.
-fn best_line_up(recipe: Recipe, days: OpenDays, progress: Progress, age: Age) -> List<Slot> {
+fn best_line_up(
+  recipe: Recipe,
+  days: OpenDays,
+  progress: Progress,
+  age: Age,
+  care: Care,
+) -> List<Slot> {
   claim never panics
   claim terminates
   claim every slot in result { may_do(recipe, progress, slot.job, slot.age) }
@@ -250,8 +357,12 @@ fn best_line_up(recipe: Recipe, days: OpenDays, progress: Progress, age: Age) ->
   }
 
   mandatory = mandatory_day(recipe, days, progress)
-  best = orders.min_by(order => cost(line_up(recipe, days, progress, age, order), mandatory))
-    else panic("there are six orders")
+  best = orders.min_by(
+    order => (
+      jumps_turn(recipe, days, progress, age, order, care),
+      cost(line_up(recipe, days, progress, age, order), mandatory),
+    )
+  ) else panic("there are six orders")
   prove every other in orders { not improves_on(recipe, days, progress, age, other, best) } by {
     costs_less(
       recipe,
@@ -307,9 +418,12 @@ fn first_put_off(
   slots: [Slot],
   task: Task,
   age: Age,
+  care: Care,
 ) -> Task? {
   claim never panics
   claim terminates
+
+  if must_follow_turn(recipe, days, progress, task, age, care) { return :turn }
 
   for slot in slots {
     other = slot.job.task()
@@ -326,12 +440,111 @@ fn first_put_off(
 
 // Whether each job that could be done at `age` has another that it would put off.
 spec fn has_reasons_to_wait(recipe: Recipe, days: OpenDays, progress: Progress, age: Age) -> Bool {
-  every task: Task {
-    if first_chance(recipe, days, progress, task, age) == age {
-      first_put_off(recipe, days, progress, best_line_up(recipe, days, progress, age), task, age)
-        is not none
+  choose_job(recipe, days, progress, age, :plain) is none
+    or choose_job(recipe, days, progress, age, :careful) is none
+}
+
+// Returns the first job in the best line-up that can be done at `age` and is in nobody's way.
+fn choose_job(recipe: Recipe, days: OpenDays, progress: Progress, age: Age, care: Care) -> Job? {
+  claim never panics
+  claim terminates
+  claim if result is some(job) {
+    may_do(recipe, progress, job, age) and pays_debt(recipe, progress, job, age)
+  }
+
+  claim if is_in_order(recipe.stages) and result is some(job) {
+    is_asked_for(recipe, days, progress, job, age)
+  }
+
+  // No brushing or wash puts off a mandatory turn.
+  claim if is_in_order(recipe.stages) and result is some(job) and job.task() != :turn {
+    spares_turn(recipe, days, progress, job.task(), age)
+  }
+
+  claim if result is none {
+    every task: Task {
+      if first_chance(recipe, days, progress, task, age) == age {
+        may_give_way(recipe, days, progress, task, age)
+      }
     }
   }
+
+  claim if is_in_order(recipe.stages) and result is none {
+    is_day_done(recipe, days, progress, age)
+  }
+
+  claim if result is none {
+    every task: Task {
+      if first_chance(recipe, days, progress, task, age) == age {
+        first_put_off(
+          recipe,
+          days,
+          progress,
+          best_line_up(recipe, days, progress, age, care),
+          task,
+          age,
+          care,
+        ) is not none
+      }
+    }
+  }
+
+  claim if is_closed_at(days, age) { result is none }
+
+  if days.is_closed(age) { return none }
+
+  // Nothing is due on most days, and this saves trying the orders.
+  is_any_due = Task.all.any(
+    task => next_job(recipe, days, progress, task, age) is some(job) and job.due <= age
+  )
+  if not is_any_due { return none }
+
+  slots = best_line_up(recipe, days, progress, age, care)
+
+  // A job that's lined up first, and for today, is in nobody's way.
+  prove if slots.first() is some(first) and first.age == age {
+    first_put_off(recipe, days, progress, slots, first.job.task(), age, care) is none
+  }
+
+  slots.first_where(slot => {
+    task = slot.job.task()
+    max(slot.job.due, clear_from(recipe, progress, task)) <= age
+      and first_put_off(recipe, days, progress, slots, task, age, care) is none
+  })?.job
+}
+
+// Whether a job that's due at `age` might put off another task's.
+fn is_contested(recipe: Recipe, days: OpenDays, progress: Progress, age: Age) -> Bool {
+  recipe.gaps.any(gap => {
+    gap.first != gap.then
+      and next_job(recipe, days, progress, gap.first, age) is some(first)
+      and first.due <= age
+      and next_job(recipe, days, progress, gap.then, age) is some(then)
+      and then.due < age + gap.days
+  })
+}
+
+// Whether plain choices, from the wheel's start, lead to just this progress at `age`, and leave no
+// job late before or after it.
+fn is_on_plain_plan(recipe: Recipe, days: OpenDays, progress: Progress, age: Age) -> Bool {
+  claim never panics
+  claim terminates
+
+  var planned = Progress {}, has_met = false
+  for day in 0..=calendar_days {
+    // Each task is done at most once a day.
+    for _ in Task.all {
+      if day == age and planned == progress { has_met = true }
+      job = choose_job(recipe, days, planned, day, :plain) else break
+      planned = supposing(recipe, planned, job.task(), day) else return false
+    }
+
+    left = Task.all.filter_map(task => next_job(recipe, days, planned, task, day))
+    if left.any(job => job.deadline() <= day) or (day == age and not has_met) { return false }
+    if left.is_empty() { break }
+  }
+
+  has_met
 }
 
 // Returns the job to do next at `age`, or none if there's no more to do that day.
@@ -367,26 +580,16 @@ fn job_to_do(recipe: Recipe, days: OpenDays, progress: Progress, age: Age) -> Jo
 
   claim if is_closed_at(days, age) { result is none }
 
-  if days.is_closed(age) { return none }
-
-  // Nothing is due on most days, and this saves trying the orders.
-  is_any_due = Task.all.any(
-    task => next_job(recipe, days, progress, task, age) is some(job) and job.due <= age
-  )
-  if not is_any_due { return none }
-
-  slots = best_line_up(recipe, days, progress, age)
-
-  // A job that's lined up first, and for today, is in nobody's way.
-  prove if slots.first() is some(first) and first.age == age {
-    first_put_off(recipe, days, progress, slots, first.job.task(), age) is none
+  if not is_contested(recipe, days, progress, age) {
+    return choose_job(recipe, days, progress, age, :plain)
   }
 
-  slots.first_where(slot => {
-    task = slot.job.task()
-    max(slot.job.due, clear_from(recipe, progress, task)) <= age
-      and first_put_off(recipe, days, progress, slots, task, age) is none
-  })?.job
+  // If nothing is late, the two choices can differ only while a mandatory turn is still to come.
+  careful = choose_job(recipe, days, progress, age, :careful)
+  if next_mandatory_turn(recipe, progress) is none { return careful }
+
+  plain = choose_job(recipe, days, progress, age, :plain)
+  if plain != careful and is_on_plain_plan(recipe, days, progress, age) { plain } else { careful }
 }
 
 // Whether each slot is far enough from the work that's been done, and from every slot before it.
@@ -741,14 +944,15 @@ fn reason_to_wait(
 
   prove coming_job(recipe, days, progress, task, age) == job
   prove first_chance(recipe, days, progress, task, age) == age
-  ahead = first_put_off(
-    recipe,
-    days,
-    progress,
-    best_line_up(recipe, days, progress, age),
-    task,
-    age,
-  ) else panic("a job that's due, clear and in nobody's way is done")
+  care: Care = if choose_job(recipe, days, progress, age, :careful) is none {
+    :careful
+  } else {
+    :plain
+  }
+
+  slots = best_line_up(recipe, days, progress, age, care)
+  ahead = first_put_off(recipe, days, progress, slots, task, age, care)
+    else panic("a job that's due, clear and in nobody's way is done")
   :gives_way(gap_between(recipe, task, ahead))
 }
 

@@ -246,6 +246,18 @@ test "as many mandatory turns are inside their stage as if there were no brushin
   }
 }
 
+test "a turn doesn't wait for a later wash if a day's wait would push a mandatory one out" {
+  stages = [
+    Stage { task: :turn, from: 0, to: 8, interval: 7 },
+    Stage { task: :turn, from: 9, to: 9, interval: 2, mandatory: 1 },
+    Stage { task: :brush, from: 8, to: 30, interval: 1, leeway: 2 },
+    Stage { task: :wash, from: 8, to: 30, interval: 1, leeway: 1 },
+  ]
+
+  gaps = Gaps { days: [2, 3, 0, 3, 1, 2] }.list()
+  expect planned(stages, gaps, [(:turn, 0)], 7, 9) == "turn 7, brush 9, turn 9!"
+}
+
 // The next three recipes are accepted, and have to keep these plans. The rules for a wheel that's
 // behind would change each of them.
 
