@@ -909,3 +909,48 @@ test "an overdue wash waits for the sake of a stage's second mandatory turn" wit
       """
   })
 }
+
+test "being behind with turns doesn't lose a wash to a brushing that can wait" with scenarios {
+  recipe = """
+    \{"name": "c",
+    "stages": [
+      \{"task": "turn", "from": 1, "to": 10, "every": 2, "mandatory": 4},
+      \{"task": "wash", "from": 14, "to": 14, "every": 7},
+      \{"task": "brush", "from": 14, "to": 60, "every": 7, "leeway": 3}],
+    "gaps": [
+      \{"first": "wash", "then": "brush", "days": 2},
+      \{"first": "brush", "then": "wash", "days": 1}]}
+    """
+  in_april(recipe, march(1), [2, 4], () => {
+    expect printed("plan --from 2026-03-15 --days 7") == """
+      2026-03-15  w  turn   mandatory 3 of 4, due 9 days ago
+      2026-03-15  w  wash
+      2026-03-16  w  turn   mandatory 4 of 4, due 4 days ago
+      2026-03-17  w  brush  due 2 days ago
+
+      """
+  })
+}
+
+test "a brushing that a closed day makes late doesn't lose a wash to a turn that can wait"
+    with scenarios {
+  recipe = """
+    \{"name": "d",
+    "stages": [
+      \{"task": "turn", "from": 7, "to": 60, "every": 7, "leeway": 2},
+      \{"task": "wash", "from": 7, "to": 7, "every": 7},
+      \{"task": "brush", "from": 6, "to": 20, "every": 7}],
+    "gaps": [
+      \{"first": "wash", "then": "turn", "days": 2},
+      \{"first": "turn", "then": "wash", "days": 1}]}
+    """
+  in_april(recipe, march(2), [], () => {
+    expect printed("close sunday") == ""
+    expect printed("plan --from 2026-03-02 --days 12") == """
+      2026-03-09  w  brush  due 1 day ago
+      2026-03-09  w  wash
+      2026-03-11  w  turn   due 2 days ago
+
+      """
+  })
+}
