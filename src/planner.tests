@@ -258,6 +258,67 @@ test "a turn doesn't wait for a later wash if a day's wait would push a mandator
   expect planned(stages, gaps, [(:turn, 0)], 7, 9) == "turn 7, brush 9, turn 9!"
 }
 
+// Each task has one job, with its due age and its leeway, in a stage that outlasts any wait.
+data OneEach { jobs: [(Length, Small); 3], gaps: Gaps }
+
+fn OneEach.recipe(self) -> Recipe {
+  stages = List.filled_by(3, at => {
+    (from, leeway) = @jobs[at]
+    Stage { task: Task.all[at], from, to: 60, interval: 99, leeway }
+  })
+
+  Recipe { name: "test", stages, gaps: @gaps.list() }
+}
+
+// How far past its leeway each stage's job is at these ages, from the latest down.
+fn lateness(stages: [Stage], ages: [Int]) -> List<Int> {
+  List
+    .filled_by(stages.size, at => max(ages[at] - stages[at].from - stages[at].leeway, 0))
+    .sorted()
+    .reversed()
+}
+
+// A model, which tries every open day up to `last` for each stage's job, in every order.
+fn least_lateness(recipe: Recipe, days: OpenDays, from: Int, last: Int) -> List<Int>? {
+  open = recipe.stages.map(stage => {
+    List
+      .filled_by(last + 1, age => age)
+      .filter(age => age >= max(from, stage.from) and not days.is_closed(age))
+  })
+
+  var all = List<List<Int>>()
+  for [a, b, c] in orders {
+    for first in open[Int(a)] {
+      for second in open[Int(b)].filter(age => age - first >= recipe.gap(a, b)) {
+        third = open[Int(c)].first_where(
+          age => age - first >= recipe.gap(a, c) and age - second >= recipe.gap(b, c)
+        ) else continue
+        var ages = [0; 3]
+        ages[Int(a)] = first
+        ages[Int(b)] = second
+        ages[Int(c)] = third
+        all.push(lateness(recipe.stages, ages))
+      }
+    }
+  }
+
+  all.min()
+}
+
+test "no schedule has the latest job less late, or else the next latest, or else the third" (
+  one_each: OneEach,
+  closed: calendars.Weekday?,
+) {
+  recipe = one_each.recipe()
+  var calendar = Calendar()
+  if closed is some(weekday) { calendar.mark([:weekly(weekday)], :closed) }
+  days = OpenDays(calendar, Date { year: 2026, month: 3, day: 1 })
+  for from in 0..=10 by 2 {
+    ages = Task.all.flat_map(task => ages_of(task, recipe, days, Progress {}, from))
+    expect lateness(recipe.stages, ages) == least_lateness(recipe, days, from, 20)
+  }
+}
+
 // The next three recipes are accepted, and have to keep these plans. The rules for a wheel that's
 // behind would change each of them.
 
