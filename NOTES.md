@@ -39,7 +39,8 @@
   leave fewer mandatory turns inside that stage, even if waiting saves only some of them. Nor does that
   turn wait for a job on a later day, if one day's wait would do the same harm.
 - When optional tasks are in each other's way, the order that leaves the latest of them least late is
-  chosen. Each is counted on the open day that it would really get, and its lateness in calendar days.
+  chosen, and if that's a tie, the next latest decides, and then the third. Each is counted on the open
+  day that it would really get, and its lateness in calendar days from the end of its leeway.
   No job waits for one that will be dropped before its own day comes.
 - No job waits for an optional turn that's due on a closed day, if a mandatory one will have taken its
   place by the next open day.

@@ -148,6 +148,7 @@ When a gap lets only one of two jobs go first, these decide, in this order:
    stage's mandatory turns past its end, and waiting wouldn't. The planner looks no further ahead than
    that turn. So a job can still put off an earlier turn, which moves the later ones, perhaps too far.
 3. **The latest job** is made as little late as it can be. Lateness begins where a job's leeway ends.
+4. **The next latest** decides if that's a tie, and then the third.
 
 A recipe that can be followed on time by rules 1 and 3 alone keeps that plan, in which nothing is late,
 for as long as a wheel keeps to it.

@@ -304,33 +304,32 @@ fn mandatory_day(recipe: Recipe, days: OpenDays, progress: Progress) -> Int? {
   days.first_from(turn.due)
 }
 
+// How far past its deadline the task's job is lined up.
+fn overrun(slots: [Slot], task: Task) -> Int {
+  proved require every slot in slots { 0 <= slot.job.due <= slot.age <= 4 * calendar_days }
+
+  slot = slots.first_where(each => each.job.task() == task) else return 0
+  max(slot.age - slot.job.deadline(), 0)
+}
+
 // Lower is better. First comes the day of the next mandatory turn, which never waits for a brushing
 // or a wash. If the turn that's lined up is an optional one, the mandatory one can't be any sooner.
 // Next comes the job that's furthest past its deadline, so that frequent tasks can't keep a rare
-// one waiting for ever.
-fn cost(slots: [Slot], mandatory: Int?) -> (Int, Int, Int) {
+// one waiting for ever. A careful choice breaks a tie by the other two jobs' lateness.
+fn cost(slots: [Slot], mandatory: Int?, care: Care) -> (Int, Int, Int, Int, Int) {
   proved require slots.size <= 3
     and every slot in slots { 0 <= slot.job.due <= slot.age <= 4 * calendar_days }
-  claim if slots.last_where(slot => slot.job.task() == :turn) is some(slot)
-      and mandatory is some(day) {
-    result.0 == max(slot.age, day)
-  } else {
-    result.0 == 0
-  }
 
-  claim result.1 >= 0 and every slot in slots { result.1 >= slot.age - slot.job.deadline() }
-  claim result.1 == 0 or any slot in slots { result.1 == slot.age - slot.job.deadline() }
-  claim result.2 == slots.sum(slot => slot.age - slot.job.due)
+  turn = slots.first_where(slot => slot.job.task() == :turn)
+  mandatory_age = if turn is some(slot) and mandatory is some(day) { max(slot.age, day) } else { 0 }
+  total_delay = slots.sum(slot => slot.age - slot.job.due)
 
-  var mandatory_age = 0, worst_overrun = 0, total_delay = 0
-  for slot in slots {
-    if slot.job.task() == :turn and mandatory is some(day) { mandatory_age = max(slot.age, day) }
+  (a, b, c) = (overrun(slots, :turn), overrun(slots, :brush), overrun(slots, :wash))
+  latest = max(max(a, b), c)
+  if care == :plain { return (mandatory_age, latest, 0, 0, total_delay) }
 
-    worst_overrun = max(worst_overrun, slot.age - slot.job.deadline())
-    total_delay += slot.age - slot.job.due
-  }
-
-  (mandatory_age, worst_overrun, total_delay)
+  next_latest = max(min(a, b), min(max(a, b), c))
+  (mandatory_age, latest, next_latest, min(min(a, b), c), total_delay)
 }
 
 // Lines up each task's coming job, in the best of the possible orders.
@@ -360,7 +359,7 @@ fn best_line_up(
   best = orders.min_by(
     order => (
       jumps_turn(recipe, days, progress, age, order, care),
-      cost(line_up(recipe, days, progress, age, order), mandatory),
+      cost(line_up(recipe, days, progress, age, order), mandatory, care),
     )
   ) else panic("there are six orders")
   prove every other in orders { not improves_on(recipe, days, progress, age, other, best) } by {
@@ -369,6 +368,7 @@ fn best_line_up(
       days,
       progress,
       age,
+      care,
       other,
       best,
       line_up(recipe, days, progress, age, other),
@@ -391,6 +391,7 @@ fn best_line_up(
     days,
     progress,
     age,
+    care,
     line_up(recipe, days, progress, age, orders[0]),
     line_up(recipe, days, progress, age, best),
   )

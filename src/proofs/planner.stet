@@ -55,6 +55,7 @@ proof fn puts_turn_soonest(
   days: OpenDays,
   progress: Progress,
   age: Age,
+  care: Care,
   turn_first: List<Slot>,
   best: List<Slot>,
 ) {
@@ -65,7 +66,7 @@ proof fn puts_turn_soonest(
   }
 
   spec mandatory = mandatory_day(recipe, days, progress)
-  claim if cost(best, mandatory).0 <= cost(turn_first, mandatory).0 {
+  claim if cost(best, mandatory, care).0 <= cost(turn_first, mandatory, care).0 {
     has_turn_in_time(recipe, days, progress, age, best)
   }
 }
@@ -229,6 +230,7 @@ proof fn costs_less(
   days: OpenDays,
   progress: Progress,
   age: Age,
+  care: Care,
   better: [Task],
   order: [Task],
   better_slots: List<Slot>,
@@ -239,7 +241,7 @@ proof fn costs_less(
 
   spec mandatory = mandatory_day(recipe, days, progress)
   claim if improves_on(recipe, days, progress, age, better, order) {
-    cost(better_slots, mandatory) < cost(slots, mandatory)
+    cost(better_slots, mandatory, care) < cost(slots, mandatory, care)
   }
 
   if improves_on(recipe, days, progress, age, better, order) {
@@ -247,7 +249,7 @@ proof fn costs_less(
       any other in slots { other.job == slot.job and slot.age <= other.age }
     }
 
-    prove cost(better_slots, mandatory).0 <= cost(slots, mandatory).0
+    prove cost(better_slots, mandatory, care).0 <= cost(slots, mandatory, care).0
   }
 }
 
