@@ -954,3 +954,47 @@ test "a brushing that a closed day makes late doesn't lose a wash to a turn that
       """
   })
 }
+
+// While its five turns are caught up on, a day apart, there's no room for a wash.
+const backlog = """
+  \{"name": "backlog",
+  "stages": [
+    \{"task": "turn", "from": 1, "to": 10, "every": 2, "mandatory": 5},
+    \{"task": "wash", "from": 5, "to": 14, "every": 4},
+    \{"task": "brush", "from": 11, "to": 13, "every": 7}],
+  "gaps": [
+    \{"first": "wash", "then": "turn", "days": 2},
+    \{"first": "brush", "then": "wash", "days": 2}]}
+  """
+
+const backlog_plan = """
+  2026-03-12  w  turn   mandatory 1 of 5, due 10 days ago
+  2026-03-12  w  brush
+  2026-03-13  w  turn   mandatory 2 of 5, due 1 day ago
+  2026-03-14  w  turn   mandatory 3 of 5, due 2 days ago
+  2026-03-15  w  turn   mandatory 4 of 5, due 3 days ago
+  2026-03-16  w  turn   mandatory 5 of 5, due 4 days ago
+
+  """
+
+test "a brushing doesn't wait for a wash that the owed turns shut out" with scenarios {
+  in_april(backlog, march(1), [], () => {
+    expect printed("plan --from 2026-03-12 --days 30") == backlog_plan
+    expect printed("due --on 2026-03-12") == """
+      To do on 2026-03-12:
+      w  turn   mandatory 1 of 5, due 10 days ago
+      w  brush
+
+      Waiting:
+      w  wash  due 6 days ago, would delay a turn by the 2-day gap from wash to turn
+
+      """
+  })
+}
+
+test "a brushing doesn't wait for a wash that the owed turns hold back for longer" with scenarios {
+  in_april(backlog.replace(`"to": 14`, `"to": 15`), march(1), [], () => {
+    expect printed("plan --from 2026-03-12 --days 30")
+      == backlog_plan + "2026-03-16  w  wash   due 10 days ago\n"
+  })
+}
