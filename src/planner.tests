@@ -3,6 +3,8 @@ import ./calendars { Calendar }
 import ./recipes { Gap, Stage }
 import ./samples { Closures, Length, Small }
 
+const started = Date { year: 2026, month: 3, day: 1 }
+
 // Writes a plan as "turn 1, wash 2", with a ! after each mandatory turn.
 fn planned(
   stages: [Stage],
@@ -15,7 +17,7 @@ fn planned(
   recipe = Recipe { name: "test", stages, gaps }
   var progress = Progress {}
   for (task, age) in done { progress.note(recipe, task, age) }
-  plan(recipe, OpenDays(calendar, Date { year: 2026, month: 3, day: 1 }), edit progress, from, to)
+  plan(recipe, OpenDays(calendar, started), edit progress, from, to)
     .map(
       slot => "{slot.job.task().name} {slot.age}{if slot.job.is_mandatory() { "!" } else { "" }}"
     )
@@ -234,7 +236,7 @@ test "as many mandatory turns are inside their stage as if there were no brushin
   recipe = handover.recipe()
   stage = recipe.stages[1]
   calendar = each(Calendar(), closures.calendar())
-  days = OpenDays(calendar, Date { year: 2026, month: 3, day: 1 })
+  days = OpenDays(calendar, started)
   progress = Progress { last_turn: 0 }
   for from in 1..=10 {
     fitting = [recipe, only([:turn], recipe)].map(each => {
@@ -256,6 +258,12 @@ test "a turn doesn't wait for a later wash if a day's wait would push a mandator
 
   gaps = Gaps { days: [2, 3, 0, 3, 1, 2] }.list()
   expect planned(stages, gaps, [(:turn, 0)], 7, 9) == "turn 7, brush 9, turn 9!"
+}
+
+fn closed_on(closed: calendars.Weekday?) -> Calendar {
+  var calendar = Calendar()
+  if closed is some(weekday) { calendar.mark([:weekly(weekday)], :closed) }
+  calendar
 }
 
 // Each task has one job, with its due age and its leeway, in a stage that outlasts any wait.
@@ -310,12 +318,96 @@ test "no schedule has the latest job less late, or else the next latest, or else
   closed: calendars.Weekday?,
 ) {
   recipe = one_each.recipe()
-  var calendar = Calendar()
-  if closed is some(weekday) { calendar.mark([:weekly(weekday)], :closed) }
-  days = OpenDays(calendar, Date { year: 2026, month: 3, day: 1 })
+  calendar = closed_on(closed)
+  days = OpenDays(calendar, started)
   for from in 0..=10 by 2 {
     ages = Task.all.flat_map(task => ages_of(task, recipe, days, Progress {}, from))
     expect lateness(recipe.stages, ages) == least_lateness(recipe, days, from, 20)
+  }
+}
+
+// A stage whose turns are all mandatory, and one brushing and one wash. Each of those has its due
+// age, the days that its stage lasts after that, and its leeway.
+data Backlog {
+  turns: Small,
+  interval: Small,
+  rest: Small,
+  others: [(Length, Length, Small); 2],
+  gaps: Gaps,
+}
+
+fn Backlog.recipe(self) -> Recipe {
+  interval = @interval + 1
+  mandatory = @turns + 2
+  var stages: List<Stage> = [
+    Stage { task: :turn, from: 0, to: (mandatory - 1) * interval, interval, mandatory },
+  ]
+
+  for at, (from, length, leeway) in @others {
+    stages.push(Stage { task: Task.all[at + 1], from, to: from + length, interval: 99, leeway })
+  }
+
+  rest_gap = Gap { first: :turn, then: :turn, days: @rest }
+  Recipe { name: "test", stages, gaps: @gaps.list() + [rest_gap] }
+}
+
+fn can_do_both(recipe: Recipe, a: Task, age_a: Int, b: Task, age_b: Int) -> Bool {
+  age_b - age_a >= recipe.gap(a, b) or age_a - age_b >= recipe.gap(b, a)
+}
+
+// A model of the days on which a stage's job could be done, if the turns had theirs first. It goes
+// on past the stage's end.
+fn days_left_by_turns(stage: Stage, recipe: Recipe, days: OpenDays, from: Age) -> List<Int> {
+  turns = ages_of(:turn, only([:turn], recipe), days, Progress {}, from)
+  List.filled_by(45, age => age).filter(age => {
+    age >= max(from, stage.from)
+      and not days.is_closed(age)
+      and turns.all(turn => can_do_both(recipe, stage.task, age, :turn, turn))
+  })
+}
+
+test "nothing waits for a job that the owed turns leave no day for" (
+  backlog: Backlog,
+  closed: calendars.Weekday?,
+) {
+  recipe = backlog.recipe()
+  calendar = closed_on(closed)
+  days = OpenDays(calendar, started)
+  (stage, other) = each((recipe.stages[1], Task.wash), (recipe.stages[2], Task.brush))
+  last_day = days.first_from(max(stage.to, stage.from + stage.leeway))
+  for from in 0..=10 by 2 {
+    if days_left_by_turns(stage, recipe, days, from).any(age => age <= last_day) { continue }
+    expect ages_of(other, recipe, days, Progress {}, from)
+      == ages_of(other, only([:turn, other], recipe), days, Progress {}, from)
+  }
+}
+
+test "no schedule around the owed turns has a brushing and a wash less late" (
+  backlog: Backlog,
+  closed: calendars.Weekday?,
+) {
+  var recipe = backlog.recipe()
+  for edit stage in recipe.stages[1..] { stage.to = 60 }
+  calendar = closed_on(closed)
+  days = OpenDays(calendar, started)
+  others = recipe.stages[1..]
+  can_share_day =
+    orders.any(([a, b, c]) => recipe.gap(a, b) + recipe.gap(a, c) + recipe.gap(b, c) == 0)
+  for from in 0..=10 by 2 {
+    turns = ages_of(:turn, only([:turn], recipe), days, Progress {}, from)
+    washes = days_left_by_turns(others[1], recipe, days, from)
+    least = days_left_by_turns(others[0], recipe, days, from)
+      .filter_map(brush => {
+        wash = try washes.first_where(age => {
+          can_do_both(recipe, :brush, brush, :wash, age)
+            and (can_share_day or age != brush or not turns.has(age))
+        })
+
+        lateness(others, [brush, wash])
+      })
+      .min()
+    ages = others.flat_map(stage => ages_of(stage.task, recipe, days, Progress {}, from))
+    expect lateness(others, ages) == least
   }
 }
 
