@@ -41,7 +41,9 @@
 - When optional tasks are in each other's way, the order that leaves the latest of them least late is
   chosen, and if that's a tie, the next latest decides, and then the third. Each is counted on the open
   day that it would really get, and its lateness in calendar days from the end of its leeway.
-  No job waits for one that will be dropped before its own day comes.
+- A brushing or wash gets that day once the mandatory turns that are already owed have had theirs. It may
+  fit between two of them. A turn is owed once its stage has begun, even if it isn't due yet.
+- No job waits for one that will be dropped before that day comes.
 - No job waits for an optional turn that's due on a closed day, if a mandatory one will have taken its
   place by the next open day.
 

@@ -150,8 +150,14 @@ When a gap lets only one of two jobs go first, these decide, in this order:
 3. **The latest job** is made as little late as it can be. Lateness begins where a job's leeway ends.
 4. **The next latest** decides if that's a tie, and then the third.
 
-A recipe that can be followed on time by rules 1 and 3 alone keeps that plan, in which nothing is late,
-for as long as a wheel keeps to it.
+A brushing or wash counts on the day that it could really get, once the mandatory turns that are already
+owed have had theirs. If it's dropped by then, nothing waits for it. Beyond those turns, the planner
+weighs only each task's next job. So now and then a job still waits for one that's never done, because
+that one is then shut out by another task's repeats, or by mandatory turns whose stage hadn't begun.
+
+A wheel that's on time keeps the plan that rules 1 and 3 give by themselves, with only the next owed turn
+counted, provided that nothing in that plan is late. There a job may use its leeway to wait when it
+needn't, but none is lost. The rest applies once the wheel leaves that plan.
 
 ## The library
 
@@ -210,8 +216,8 @@ plan by all of it.
   it's inside a gap, or it's optional and gives way to another task's job that it would put off. Two
   jobs never just wait for each other.
 - No job should wait for one that's never done. It's proved only that the other job could still be done
-  if nothing else got in its way. If a third task does, both jobs can be dropped (bug 1 in
-  [REVIEWS.md](REVIEWS.md)).
+  if nothing else got in its way. It's only tested that nothing waits for a job that the owed turns
+  leave no day for.
 - It's only tested which optional job goes first, that none is shut out for ever, and that none waits
   for a turn that a mandatory one will replace while the cave is closed.
 

@@ -986,7 +986,7 @@ test "a brushing doesn't wait for a wash that the owed turns shut out" with scen
       w  brush
 
       Waiting:
-      w  wash  due 6 days ago, would delay a turn by the 2-day gap from wash to turn
+      w  wash  due 6 days ago, inside the 2-day gap from brush to wash
 
       """
   })

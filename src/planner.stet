@@ -9,7 +9,7 @@ import ./jobs {
   next_mandatory_turn, noted, owes_turn,
 }
 import ./open_days { OpenDays, every_day, is_closed_at, keeps_order, next_open }
-import ./recipes { Age, Gap, Recipe, Stage, Task, calendar_days, is_in_order }
+import ./recipes { Age, Days, Gap, Recipe, Stage, Task, calendar_days, is_in_order }
 
 pub data Slot { job: Job, age: Int }
 
@@ -74,34 +74,134 @@ fn clear_from(recipe: Recipe, progress: Progress, task: Task) -> Int {
   age
 }
 
-// Returns the task's job as of the first open day from `age` that the gaps allow the task. So one
+// Returns the turn that's next as of the first open day from `age` that the gaps allow, on the
+// first day that it could be done.
+fn first_turn(recipe: Recipe, days: OpenDays, progress: Progress, age: Age) -> Slot? {
+  day = days.first_from(max(age, clear_from(recipe, progress, :turn)))
+  var job = try next_job(recipe, days, progress, :turn, day)
+
+  // An optional turn doesn't count if a mandatory one takes its place before the cave opens again.
+  if not job.is_mandatory()
+      and days.is_closed(job.due)
+      and next_mandatory_turn(recipe, progress) is some(turn)
+      and day < turn.stage.from <= days.first_from(job.due) {
+    job = turn
+  }
+
+  Slot { job, age: days.first_from(max(day, job.due)) }
+}
+
+// Returns where things would stand after doing `task` on `day`, or none if the calendar has run out
+// by then.
+fn supposing(recipe: Recipe, progress: Progress, task: Task, day: Int) -> Progress? {
+  if progress.mandatory_done > calendar_days { return none }
+  var later = progress
+  later.note(recipe, task, try Age.of(day))
+  later
+}
+
+// Returns the day of the next turn that's owed at `age`, and where things would stand after it.
+fn pay_turn(recipe: Recipe, days: OpenDays, progress: Progress, age: Age) -> (Int, Progress)? {
+  turn = try first_turn(recipe, days, progress, age)
+  if not turn.job.is_mandatory() or turn.job.stage.from > age { return none }
+  (turn.age, try supposing(recipe, progress, :turn, turn.age))
+}
+
+// Returns the first open day from `from` on that the task could have. In a careful choice, the
+// turns that are owed at `age` have had theirs, and a brushing or wash has to fit between or after
+// them.
+fn first_free(
+  recipe: Recipe,
+  days: OpenDays,
+  progress: Progress,
+  task: Task,
+  age: Age,
+  care: Care,
+  from: Int,
+) -> Int {
+  claim never panics
+  claim terminates
+
+  var day = days.first_from(from), ahead = progress
+  if care == :plain or task == :turn { return day }
+  while pay_turn(recipe, days, ahead, age) is some((turn_day, paid)) {
+    decreases calendar_days - (ahead.last_turn else -1)
+
+    if day + recipe.gap(task, :turn) <= turn_day { break }
+    day = days.first_from(max(day, turn_day + recipe.gap(:turn, task)))
+    ahead = paid
+  }
+
+  day
+}
+
+// Whether one of the turns that are owed at `age` falls on `day`.
+fn has_turn_on(day: Int, recipe: Recipe, days: OpenDays, progress: Progress, age: Age) -> Bool {
+  claim never panics
+  claim terminates
+
+  var ahead = progress
+  while pay_turn(recipe, days, ahead, age) is some((turn_day, paid)) {
+    decreases calendar_days - (ahead.last_turn else -1)
+
+    if turn_day >= day { return turn_day == day }
+    ahead = paid
+  }
+
+  false
+}
+
+// Returns the fewest days from `first`, on `day`, to `then`. They can't share a day with an owed
+// turn that has to come before the one and after the other.
+fn spacing(
+  recipe: Recipe,
+  days: OpenDays,
+  progress: Progress,
+  age: Age,
+  care: Care,
+  first: Task,
+  day: Int,
+  then: Task,
+) -> Days {
+  gap = recipe.gap(first, then)
+  if care == :plain or gap > 0 or day <= age { return gap }
+  is_split = recipe.gap(first, :turn) > 0 and recipe.gap(:turn, then) > 0
+  if is_split and has_turn_on(day, recipe, days, progress, age) { 1 } else { 0 }
+}
+
+// Returns the task's job as of the first free day from `age` that the gaps allow the task. So one
 // that will be dropped while it waits is in nobody's way.
-fn coming_job(recipe: Recipe, days: OpenDays, progress: Progress, task: Task, age: Age) -> Job? {
+fn coming_job(
+  recipe: Recipe,
+  days: OpenDays,
+  progress: Progress,
+  task: Task,
+  age: Age,
+  care: Care,
+) -> Job? {
   claim never panics
   claim terminates
   claim if result is some(job) {
     job.task() == task
-      and lasts_until(days, progress, job, earliest(recipe, days, progress, job, age))
+      and lasts_until(days, progress, job, earliest(recipe, days, progress, job, age, care))
   }
 
-  day = days.first_from(max(age, clear_from(recipe, progress, task)))
-  job = try next_job(recipe, days, progress, task, day)
-
-  // Nor is an optional turn, if a mandatory one takes its place before the cave opens again.
-  if task == :turn
-      and not job.is_mandatory()
-      and days.is_closed(job.due)
-      and next_mandatory_turn(recipe, progress) is some(turn)
-      and day < turn.stage.from <= days.first_from(job.due) {
-    return turn
-  }
-
-  job
+  if task == :turn { return first_turn(recipe, days, progress, age)?.job }
+  clear = max(age, clear_from(recipe, progress, task))
+  next_job(recipe, days, progress, task, first_free(recipe, days, progress, task, age, care, clear))
 }
 
-// The first open day from `age` on which a job is due, and clear of the work that's been done.
-fn earliest(recipe: Recipe, days: OpenDays, progress: Progress, job: Job, age: Int) -> Int {
-  days.first_from(max(max(age, job.due), clear_from(recipe, progress, job.task())))
+// The first free day from `age` on which a job is due, and clear of the work that's been done.
+fn earliest(
+  recipe: Recipe,
+  days: OpenDays,
+  progress: Progress,
+  job: Job,
+  age: Age,
+  care: Care,
+) -> Int {
+  ready = max(max(age, job.due), clear_from(recipe, progress, job.task()))
+  first_free(recipe, days, progress, job.task(), age, care, ready)
 }
 
 // That day for the task's coming job, if it has one.
@@ -111,8 +211,16 @@ spec fn first_chance(
   progress: Progress,
   task: Task,
   age: Age,
+  care: Care,
 ) -> Int? {
-  earliest(recipe, days, progress, try coming_job(recipe, days, progress, task, age), age)
+  earliest(
+    recipe,
+    days,
+    progress,
+    try coming_job(recipe, days, progress, task, age, care),
+    age,
+    care,
+  )
 }
 
 // Whether doing `task` at `age` would put off the coming job of another task, by the gap between
@@ -124,9 +232,10 @@ spec fn puts_off(
   task: Task,
   other: Task,
   age: Age,
+  care: Care,
 ) -> Bool {
-  job = coming_job(recipe, days, progress, other, age) else return false
-  day = earliest(recipe, days, progress, job, age)
+  job = coming_job(recipe, days, progress, other, age, care) else return false
+  day = earliest(recipe, days, progress, job, age, care)
   other != task and day < age + recipe.gap(task, other) and lasts_until(days, progress, job, day)
 }
 
@@ -138,29 +247,15 @@ spec fn may_give_way(
   progress: Progress,
   task: Task,
   age: Age,
+  care: Care,
 ) -> Bool {
   any other: Task {
-    puts_off(recipe, days, progress, task, other, age)
-      and (first_chance(recipe, days, progress, other, age) != age or any third: Task {
-        puts_off(recipe, days, progress, other, third, age)
-          and first_chance(recipe, days, progress, third, age) != age
+    puts_off(recipe, days, progress, task, other, age, care)
+      and (first_chance(recipe, days, progress, other, age, care) != age or any third: Task {
+        puts_off(recipe, days, progress, other, third, age, care)
+          and first_chance(recipe, days, progress, third, age, care) != age
       })
   }
-}
-
-// Returns the coming turn, on the first day that it could be done.
-fn first_turn(recipe: Recipe, days: OpenDays, progress: Progress, age: Age) -> Slot? {
-  job = try coming_job(recipe, days, progress, :turn, age)
-  Slot { job, age: earliest(recipe, days, progress, job, age) }
-}
-
-// Returns where things would stand after doing `task` on `day`, or none if the calendar has run out
-// by then.
-fn supposing(recipe: Recipe, progress: Progress, task: Task, day: Int) -> Progress? {
-  if progress.mandatory_done > calendar_days { return none }
-  var later = progress
-  later.note(recipe, task, try Age.of(day))
-  later
 }
 
 // Counts the next stage's mandatory turns that would be inside it, if nothing else got in their
@@ -220,8 +315,8 @@ fn must_follow_turn(
 
   if care == :plain or task == :turn { return false }
   turn = first_turn(recipe, days, progress, age) else return false
-  job = coming_job(recipe, days, progress, task, age) else return false
-  day = earliest(recipe, days, progress, job, age)
+  job = coming_job(recipe, days, progress, task, age, care) else return false
+  day = earliest(recipe, days, progress, job, age, care)
   clear = day + recipe.gap(task, :turn)
 
   // A long wait drops the turn, which is harmless. But if it begins before the job is done, the
@@ -245,39 +340,42 @@ fn jumps_turn(
       or must_follow_turn(recipe, days, progress, order[1], age, care))
 }
 
-// Puts each task's coming job on the first open day from `age` that's possible in this order.
+// Puts each task's coming job on the first free day from `age` that's possible in this order.
 fn line_up(
   recipe: Recipe,
   days: OpenDays,
   progress: Progress,
   age: Age,
+  care: Care,
   order: [Task; 3],
 ) -> List<Slot> {
   claim every slot in result { may_do(recipe, progress, slot.job, slot.age) }
 
-  claim is_line_up(recipe, days, progress, age, order, result)
+  claim is_line_up(recipe, days, progress, age, care, order, result)
   claim every slot in result {
     if slot.job.task() == order[0] and not order[1..].has(order[0]) {
-      slot.age == earliest(recipe, days, progress, slot.job, age)
+      slot.age == earliest(recipe, days, progress, slot.job, age, care)
     }
   }
 
-  claim if is_order(order) { is_in_this_order(recipe, days, progress, age, order, result) }
+  claim if is_order(order) {
+    is_in_this_order(recipe, days, progress, age, care, order, result)
+  }
 
   var slots = List<Slot>()
   for at, task in order {
     invariant if is_order(order) {
       (every slot in slots {
-        slot.age == day_in(recipe, days, progress, age, order, slot.job.task())
+        slot.age == day_in(recipe, days, progress, age, care, order, slot.job.task())
       })
         and slots.sum(slot => slot.age - slot.job.due)
-          == order[..at].sum(each => delay_in(recipe, days, progress, age, order, each))
+          == order[..at].sum(each => delay_in(recipe, days, progress, age, care, order, each))
     }
 
-    invariant is_line_up(recipe, days, progress, age, order[..at], slots)
+    invariant is_line_up(recipe, days, progress, age, care, order[..at], slots)
     invariant every slot in slots { order[..at].has(slot.job.task()) }
 
-    job = coming_job(recipe, days, progress, task, age) else continue
+    job = coming_job(recipe, days, progress, task, age, care) else continue
     var start = max(max(age, job.due), clear_from(recipe, progress, task))
     for seen, earlier in slots {
       invariant is_first_day_behind(
@@ -288,11 +386,12 @@ fn line_up(
         start,
       )
 
-      start = max(start, earlier.age + recipe.gap(earlier.job.task(), task))
+      gap = spacing(recipe, days, progress, age, care, earlier.job.task(), earlier.age, task)
+      start = max(start, earlier.age + gap)
     }
 
-    proof lands_on_its_day(recipe, days, progress, age, order, at, slots, start)
-    slots.push(Slot { job, age: days.first_from(start) })
+    proof lands_on_its_day(recipe, days, progress, age, care, order, at, slots, start)
+    slots.push(Slot { job, age: first_free(recipe, days, progress, task, age, care, start) })
   }
 
   slots
@@ -344,13 +443,13 @@ fn best_line_up(
   claim terminates
   claim every slot in result { may_do(recipe, progress, slot.job, slot.age) }
 
-  claim is_line_up(recipe, days, progress, age, Task.all, result)
-  claim has_turn_in_time(recipe, days, progress, age, result)
+  claim is_line_up(recipe, days, progress, age, care, Task.all, result)
+  claim has_turn_in_time(recipe, days, progress, age, care, result)
 
   claim if (every slot in result { slot.age > age }) {
     every task: Task {
-      if first_chance(recipe, days, progress, task, age) == age {
-        may_give_way(recipe, days, progress, task, age)
+      if first_chance(recipe, days, progress, task, age, care) == age {
+        may_give_way(recipe, days, progress, task, age, care)
       }
     }
   }
@@ -359,10 +458,12 @@ fn best_line_up(
   best = orders.min_by(
     order => (
       jumps_turn(recipe, days, progress, age, order, care),
-      cost(line_up(recipe, days, progress, age, order), mandatory, care),
+      cost(line_up(recipe, days, progress, age, care, order), mandatory, care),
     )
   ) else panic("there are six orders")
-  prove every other in orders { not improves_on(recipe, days, progress, age, other, best) } by {
+  prove every other in orders {
+    not improves_on(recipe, days, progress, age, care, other, best)
+  } by {
     costs_less(
       recipe,
       days,
@@ -371,19 +472,19 @@ fn best_line_up(
       care,
       other,
       best,
-      line_up(recipe, days, progress, age, other),
-      line_up(recipe, days, progress, age, best),
+      line_up(recipe, days, progress, age, care, other),
+      line_up(recipe, days, progress, age, care, best),
     )
   }
 
-  prove if (every slot in line_up(recipe, days, progress, age, best) { slot.age > age }) {
+  prove if (every slot in line_up(recipe, days, progress, age, care, best) { slot.age > age }) {
     every task: Task {
-      if first_chance(recipe, days, progress, task, age) == age {
-        may_give_way(recipe, days, progress, task, age)
+      if first_chance(recipe, days, progress, task, age, care) == age {
+        may_give_way(recipe, days, progress, task, age, care)
       }
     }
   } by {
-    waits_for_a_reason(recipe, days, progress, age, best)
+    waits_for_a_reason(recipe, days, progress, age, care, best)
   }
 
   proof puts_turn_soonest(
@@ -392,10 +493,10 @@ fn best_line_up(
     progress,
     age,
     care,
-    line_up(recipe, days, progress, age, orders[0]),
-    line_up(recipe, days, progress, age, best),
+    line_up(recipe, days, progress, age, care, orders[0]),
+    line_up(recipe, days, progress, age, care, best),
   )
-  line_up(recipe, days, progress, age, best)
+  line_up(recipe, days, progress, age, care, best)
 }
 
 // Whether the cave is closed at `age`, or each job that's due is inside a gap, or else is optional
@@ -405,7 +506,8 @@ pub spec fn is_day_done(recipe: Recipe, days: OpenDays, progress: Progress, age:
     if is_asked_for(recipe, days, progress, job, age)
         and job.due <= age
         and is_clear(recipe, progress, job.task(), age) {
-      not job.is_mandatory() and may_give_way(recipe, days, progress, job.task(), age)
+      not job.is_mandatory()
+        and any care: Care { may_give_way(recipe, days, progress, job.task(), age, care) }
     }
   }
 }
@@ -424,8 +526,6 @@ fn first_put_off(
   claim never panics
   claim terminates
 
-  if must_follow_turn(recipe, days, progress, task, age, care) { return :turn }
-
   for slot in slots {
     other = slot.job.task()
     clear = age + recipe.gap(task, other)
@@ -436,7 +536,9 @@ fn first_put_off(
     }
   }
 
-  none
+  is_behind_turn = first_free(recipe, days, progress, task, age, care, age) > age
+    or must_follow_turn(recipe, days, progress, task, age, care)
+  if is_behind_turn { :turn } else { none }
 }
 
 // Whether each job that could be done at `age` has another that it would put off.
@@ -464,8 +566,8 @@ fn choose_job(recipe: Recipe, days: OpenDays, progress: Progress, age: Age, care
 
   claim if result is none {
     every task: Task {
-      if first_chance(recipe, days, progress, task, age) == age {
-        may_give_way(recipe, days, progress, task, age)
+      if first_chance(recipe, days, progress, task, age, care) == age {
+        may_give_way(recipe, days, progress, task, age, care)
       }
     }
   }
@@ -476,7 +578,7 @@ fn choose_job(recipe: Recipe, days: OpenDays, progress: Progress, age: Age, care
 
   claim if result is none {
     every task: Task {
-      if first_chance(recipe, days, progress, task, age) == age {
+      if first_chance(recipe, days, progress, task, age, :plain) == age {
         first_put_off(
           recipe,
           days,
@@ -563,14 +665,6 @@ fn job_to_do(recipe: Recipe, days: OpenDays, progress: Progress, age: Age) -> Jo
   // No brushing or wash puts off a mandatory turn.
   claim if is_in_order(recipe.stages) and result is some(job) and job.task() != :turn {
     spares_turn(recipe, days, progress, job.task(), age)
-  }
-
-  claim if result is none {
-    every task: Task {
-      if first_chance(recipe, days, progress, task, age) == age {
-        may_give_way(recipe, days, progress, task, age)
-      }
-    }
   }
 
   claim if is_in_order(recipe.stages) and result is none {
@@ -943,8 +1037,8 @@ fn reason_to_wait(
     return :too_soon(gap_between(recipe, done, task))
   }
 
-  prove coming_job(recipe, days, progress, task, age) == job
-  prove first_chance(recipe, days, progress, task, age) == age
+  prove coming_job(recipe, days, progress, task, age, :plain) == job
+  prove first_chance(recipe, days, progress, task, age, :plain) == age
   care: Care = if choose_job(recipe, days, progress, age, :careful) is none {
     :careful
   } else {

@@ -411,6 +411,17 @@ test "no schedule around the owed turns has a brushing and a wash less late" (
   }
 }
 
+test "a wash doesn't count on a day that it can't share with both a brushing and an owed turn" {
+  stages = [
+    Stage { task: :turn, from: 0, to: 1, interval: 1, mandatory: 2 },
+    Stage { task: :brush, from: 0, to: 9, interval: 99 },
+    Stage { task: :wash, from: 0, to: 9, interval: 99 },
+  ]
+
+  gaps = Gaps { days: [0, 1, 2, 0, 0, 2] }.list()
+  expect planned(stages, gaps, [], 0, 99) == "wash 0, turn 0!, turn 1!, brush 2"
+}
+
 // The next three recipes are accepted, and have to keep these plans. The rules for a wheel that's
 // behind would change each of them.
 

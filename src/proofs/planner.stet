@@ -9,17 +9,20 @@ spec fn is_line_up(
   days: OpenDays,
   progress: Progress,
   age: Age,
+  care: Care,
   tasks: [Task],
   slots: [Slot],
 ) -> Bool {
   slots.size <= tasks.size
     and (every task in tasks {
-      coming_job(recipe, days, progress, task, age) is none
+      coming_job(recipe, days, progress, task, age, care) is none
         or slots.any(slot => slot.job.task() == task)
     })
     and every at, slot in slots {
-      coming_job(recipe, days, progress, slot.job.task(), age) == slot.job
-        and earliest(recipe, days, progress, slot.job, age) <= slot.age <= (at + 2) * calendar_days
+      coming_job(recipe, days, progress, slot.job.task(), age, care) == slot.job
+        and earliest(recipe, days, progress, slot.job, age, care)
+          <= slot.age
+          <= (at + 2) * calendar_days
         and every earlier in slots[..at] {
           slot.age >= earlier.age + recipe.gap(earlier.job.task(), slot.job.task())
         }
@@ -38,12 +41,13 @@ spec fn has_turn_in_time(
   days: OpenDays,
   progress: Progress,
   age: Age,
+  care: Care,
   slots: [Slot],
 ) -> Bool {
   mandatory = mandatory_day(recipe, days, progress) else return true
   every slot in slots {
     if slot.job.task() == :turn {
-      slot.age <= max(earliest(recipe, days, progress, slot.job, age), mandatory)
+      slot.age <= max(earliest(recipe, days, progress, slot.job, age, care), mandatory)
     }
   }
 }
@@ -59,15 +63,17 @@ proof fn puts_turn_soonest(
   turn_first: List<Slot>,
   best: List<Slot>,
 ) {
-  require is_line_up(recipe, days, progress, age, Task.all, turn_first)
-  require is_line_up(recipe, days, progress, age, Task.all, best)
+  require is_line_up(recipe, days, progress, age, care, Task.all, turn_first)
+  require is_line_up(recipe, days, progress, age, care, Task.all, best)
   require every slot in turn_first {
-    if slot.job.task() == :turn { slot.age == earliest(recipe, days, progress, slot.job, age) }
+    if slot.job.task() == :turn {
+      slot.age == earliest(recipe, days, progress, slot.job, age, care)
+    }
   }
 
   spec mandatory = mandatory_day(recipe, days, progress)
   claim if cost(best, mandatory, care).0 <= cost(turn_first, mandatory, care).0 {
-    has_turn_in_time(recipe, days, progress, age, best)
+    has_turn_in_time(recipe, days, progress, age, care, best)
   }
 }
 
@@ -81,11 +87,12 @@ spec fn behind(
   days: OpenDays,
   progress: Progress,
   age: Age,
+  care: Care,
   first: Task,
   day: Int,
   then: Task,
 ) -> Int {
-  if coming_job(recipe, days, progress, first, age) is none {
+  if coming_job(recipe, days, progress, first, age, care) is none {
     0
   } else {
     day + recipe.gap(first, then)
@@ -98,25 +105,26 @@ spec fn day_in(
   days: OpenDays,
   progress: Progress,
   age: Age,
+  care: Care,
   order: [Task],
   task: Task,
 ) -> Int {
   [a, b, c] = order else return 0
-  day_a = first_chance(recipe, days, progress, a, age) else 0
+  day_a = first_chance(recipe, days, progress, a, age, care) else 0
   day_b = next_open(
     days,
     max(
-      first_chance(recipe, days, progress, b, age) else 0,
-      behind(recipe, days, progress, age, a, day_a, b),
+      first_chance(recipe, days, progress, b, age, care) else 0,
+      behind(recipe, days, progress, age, care, a, day_a, b),
     ),
   )
   day_c = next_open(
     days,
     max(
-      first_chance(recipe, days, progress, c, age) else 0,
+      first_chance(recipe, days, progress, c, age, care) else 0,
       max(
-        behind(recipe, days, progress, age, a, day_a, c),
-        behind(recipe, days, progress, age, b, day_b, c),
+        behind(recipe, days, progress, age, care, a, day_a, c),
+        behind(recipe, days, progress, age, care, b, day_b, c),
       ),
     ),
   )
@@ -143,15 +151,16 @@ proof fn lands_on_its_day(
   days: OpenDays,
   progress: Progress,
   age: Age,
+  care: Care,
   order: [Task],
   at: Int,
   slots: [Slot],
   day: Int,
 ) {
   require 0 <= at < order.size
-  require is_line_up(recipe, days, progress, age, order[..at], slots)
+  require is_line_up(recipe, days, progress, age, care, order[..at], slots)
   require every slot in slots { order[..at].has(slot.job.task()) }
-  require coming_job(recipe, days, progress, order[at], age) is some(job)
+  require coming_job(recipe, days, progress, order[at], age, care) is some(job)
     and is_first_day_behind(
       recipe,
       slots,
@@ -161,9 +170,9 @@ proof fn lands_on_its_day(
     )
   claim if is_order(order)
       and (every slot in slots {
-        slot.age == day_in(recipe, days, progress, age, order, slot.job.task())
+        slot.age == day_in(recipe, days, progress, age, care, order, slot.job.task())
       }) {
-    next_open(days, day) == day_in(recipe, days, progress, age, order, order[at])
+    next_open(days, day) == day_in(recipe, days, progress, age, care, order, order[at])
   }
 }
 
@@ -172,11 +181,12 @@ spec fn delay_in(
   days: OpenDays,
   progress: Progress,
   age: Age,
+  care: Care,
   order: [Task],
   task: Task,
 ) -> Int {
-  job = coming_job(recipe, days, progress, task, age) else return 0
-  day_in(recipe, days, progress, age, order, task) - job.due
+  job = coming_job(recipe, days, progress, task, age, care) else return 0
+  day_in(recipe, days, progress, age, care, order, task) - job.due
 }
 
 spec fn total_delay_in(
@@ -184,11 +194,12 @@ spec fn total_delay_in(
   days: OpenDays,
   progress: Progress,
   age: Age,
+  care: Care,
   order: [Task],
 ) -> Int {
-  delay_in(recipe, days, progress, age, order, :turn)
-    + delay_in(recipe, days, progress, age, order, :brush)
-    + delay_in(recipe, days, progress, age, order, :wash)
+  delay_in(recipe, days, progress, age, care, order, :turn)
+    + delay_in(recipe, days, progress, age, care, order, :brush)
+    + delay_in(recipe, days, progress, age, care, order, :wash)
 }
 
 // Whether the slots are what `line_up` gives for this order.
@@ -197,15 +208,16 @@ spec fn is_in_this_order(
   days: OpenDays,
   progress: Progress,
   age: Age,
+  care: Care,
   order: [Task],
   slots: [Slot],
 ) -> Bool {
-  is_line_up(recipe, days, progress, age, Task.all, slots)
+  is_line_up(recipe, days, progress, age, care, Task.all, slots)
     and (every slot in slots {
-      slot.age == day_in(recipe, days, progress, age, order, slot.job.task())
+      slot.age == day_in(recipe, days, progress, age, care, order, slot.job.task())
     })
     and slots.sum(slot => slot.age - slot.job.due)
-      == total_delay_in(recipe, days, progress, age, order)
+      == total_delay_in(recipe, days, progress, age, care, order)
 }
 
 // Whether `better` puts no job later than `order` does, and some job sooner.
@@ -214,15 +226,16 @@ spec fn improves_on(
   days: OpenDays,
   progress: Progress,
   age: Age,
+  care: Care,
   better: [Task],
   order: [Task],
 ) -> Bool {
   (every task: Task {
-    delay_in(recipe, days, progress, age, better, task)
-      <= delay_in(recipe, days, progress, age, order, task)
+    delay_in(recipe, days, progress, age, care, better, task)
+      <= delay_in(recipe, days, progress, age, care, order, task)
   })
-    and total_delay_in(recipe, days, progress, age, better)
-      < total_delay_in(recipe, days, progress, age, order)
+    and total_delay_in(recipe, days, progress, age, care, better)
+      < total_delay_in(recipe, days, progress, age, care, order)
 }
 
 proof fn costs_less(
@@ -236,15 +249,15 @@ proof fn costs_less(
   better_slots: List<Slot>,
   slots: List<Slot>,
 ) {
-  require is_in_this_order(recipe, days, progress, age, better, better_slots)
-  require is_in_this_order(recipe, days, progress, age, order, slots)
+  require is_in_this_order(recipe, days, progress, age, care, better, better_slots)
+  require is_in_this_order(recipe, days, progress, age, care, order, slots)
 
   spec mandatory = mandatory_day(recipe, days, progress)
-  claim if improves_on(recipe, days, progress, age, better, order) {
+  claim if improves_on(recipe, days, progress, age, care, better, order) {
     cost(better_slots, mandatory, care) < cost(slots, mandatory, care)
   }
 
-  if improves_on(recipe, days, progress, age, better, order) {
+  if improves_on(recipe, days, progress, age, care, better, order) {
     prove every slot in better_slots {
       any other in slots { other.job == slot.job and slot.age <= other.age }
     }
@@ -260,27 +273,31 @@ proof fn waits_for_a_reason(
   days: OpenDays,
   progress: Progress,
   age: Age,
+  care: Care,
   order: [Task],
 ) {
   require is_order(order)
-  require every other in orders { not improves_on(recipe, days, progress, age, other, order) }
+  require every other in orders {
+    not improves_on(recipe, days, progress, age, care, other, order)
+  }
+
   require every task: Task {
-    coming_job(recipe, days, progress, task, age) is none
-      or day_in(recipe, days, progress, age, order, task) > age
+    coming_job(recipe, days, progress, task, age, care) is none
+      or day_in(recipe, days, progress, age, care, order, task) > age
   }
 
   claim every task: Task {
-    if first_chance(recipe, days, progress, task, age) == age {
-      may_give_way(recipe, days, progress, task, age)
+    if first_chance(recipe, days, progress, task, age, care) == age {
+      may_give_way(recipe, days, progress, task, age, care)
     }
   }
 
   // Moving either of the later tasks to the front gives another of the six orders.
-  prove not improves_on(recipe, days, progress, age, [order[1], order[0], order[2]], order)
-    and not improves_on(recipe, days, progress, age, [order[2], order[0], order[1]], order)
+  prove not improves_on(recipe, days, progress, age, care, [order[1], order[0], order[2]], order)
+    and not improves_on(recipe, days, progress, age, care, [order[2], order[0], order[1]], order)
 
-  moves_second_up(recipe, days, progress, age, order)
-  moves_third_up(recipe, days, progress, age, order)
+  moves_second_up(recipe, days, progress, age, care, order)
+  moves_third_up(recipe, days, progress, age, care, order)
 }
 
 proof fn moves_second_up(
@@ -288,18 +305,19 @@ proof fn moves_second_up(
   days: OpenDays,
   progress: Progress,
   age: Age,
+  care: Care,
   order: [Task],
 ) {
   require is_order(order)
 
   spec (a, b, c) = (order[0], order[1], order[2])
-  claim if first_chance(recipe, days, progress, b, age) == age
-      and day_in(recipe, days, progress, age, order, b) > age
-      and not puts_off(recipe, days, progress, b, a, age) {
-    improves_on(recipe, days, progress, age, [b, a, c], order)
+  claim if first_chance(recipe, days, progress, b, age, care) == age
+      and day_in(recipe, days, progress, age, care, order, b) > age
+      and not puts_off(recipe, days, progress, b, a, age, care) {
+    improves_on(recipe, days, progress, age, care, [b, a, c], order)
   } by {
-    prove if first_chance(recipe, days, progress, a, age) is some(day) {
-      day_in(recipe, days, progress, age, [b, a, c], a) == day
+    prove if first_chance(recipe, days, progress, a, age, care) is some(day) {
+      day_in(recipe, days, progress, age, care, [b, a, c], a) == day
     }
   }
 }
@@ -309,25 +327,26 @@ proof fn moves_third_up(
   days: OpenDays,
   progress: Progress,
   age: Age,
+  care: Care,
   order: [Task],
 ) {
   require is_order(order)
 
   spec (a, b, c) = (order[0], order[1], order[2])
-  claim if first_chance(recipe, days, progress, c, age) == age
-      and day_in(recipe, days, progress, age, order, c) > age
-      and not puts_off(recipe, days, progress, c, a, age)
-      and not puts_off(recipe, days, progress, c, b, age) {
-    improves_on(recipe, days, progress, age, [c, a, b], order)
+  claim if first_chance(recipe, days, progress, c, age, care) == age
+      and day_in(recipe, days, progress, age, care, order, c) > age
+      and not puts_off(recipe, days, progress, c, a, age, care)
+      and not puts_off(recipe, days, progress, c, b, age, care) {
+    improves_on(recipe, days, progress, age, care, [c, a, b], order)
   } by {
-    prove day_in(recipe, days, progress, age, [c, a, b], c) == age
-    prove if first_chance(recipe, days, progress, a, age) is some(day) {
-      day_in(recipe, days, progress, age, [c, a, b], a) == day
+    prove day_in(recipe, days, progress, age, care, [c, a, b], c) == age
+    prove if first_chance(recipe, days, progress, a, age, care) is some(day) {
+      day_in(recipe, days, progress, age, care, [c, a, b], a) == day
     }
 
-    prove if first_chance(recipe, days, progress, b, age) is not none {
-      day_in(recipe, days, progress, age, [c, a, b], b)
-        <= day_in(recipe, days, progress, age, order, b)
+    prove if first_chance(recipe, days, progress, b, age, care) is not none {
+      day_in(recipe, days, progress, age, care, [c, a, b], b)
+        <= day_in(recipe, days, progress, age, care, order, b)
     }
   }
 }
