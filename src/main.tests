@@ -998,3 +998,14 @@ test "a brushing doesn't wait for a wash that the owed turns hold back for longe
       == backlog_plan + "2026-03-16  w  wash   due 10 days ago\n"
   })
 }
+
+test "done, undo and remove tell a missing cave from a missing wheel" with scenarios {
+  with_tool(() => {
+    command = each("done turn t1", "undo turn t1", "remove t1")
+    expect run_command(command)
+      == CommandResult { exit_code: 2, stderr: "rind: \"cave.json\": no such file or folder\n" }
+    expect scenarios.read_file("cave.json") is none
+    _ = printed("add tomme.json t2")
+    expect run_command(command) == refused("there's no wheel named t1")
+  })
+}
