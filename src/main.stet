@@ -14,6 +14,9 @@ import ./wheels { Wheel, Work }
 // Every change to a cave goes through the one function that reads and saves it under a lock.
 claim never uses files except [files.read, change_cave]
 
+// Only `add` may take a missing file for a new cave.
+claim before change_cave(_, must_exist, _) { must_exist or add_wheels called }
+
 // Schedules turning, brushing and washing for aging cheese wheels.
 data Options {
   cave: cli.File?,  // where the wheels are kept (default: cave.json)
