@@ -84,5 +84,4 @@
   them.
 - A command that names several wheels changes all of them or none.
 - Wheel names are matched exactly, and `remove` forgets the history too.
-- Only `add` creates the cave's file. `due`, `plan`, `history`, `redate`, `close`, `open` and `closed`
-  fail if it's missing.
+- Only `add` creates the cave's file. Every other command that uses a cave fails if it's missing.

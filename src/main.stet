@@ -15,7 +15,10 @@ import ./wheels { Wheel, Work }
 claim never uses files except [files.read, change_cave]
 
 // Only `add` may take a missing file for a new cave.
-claim before change_cave(_, must_exist, _) { must_exist or add_wheels called }
+claim before change_cave(_, must_exist, _) {
+  must_exist
+    or any cli.read<Options>(_, _, _, _, _) returned options { options.command is :add(_, _, _) }
+}
 
 // Schedules turning, brushing and washing for aging cheese wheels.
 data Options {
@@ -87,7 +90,7 @@ fn read_cave(path: Path) -> Cave { decode_cave(io.read(path)) }
 // Saves all of the change or none of it, while other runs wait their turn. Returns what it saved.
 fn change_cave<E>(
   path: Path,
-  must_exist: Bool = false,
+  must_exist: Bool = true,
   change: readonly fn(edit Cave) fails E,
 ) -> Cave {
   var cave = Cave()
@@ -120,7 +123,7 @@ fn closed_day_warnings(cave: Cave, names: [Text]) -> Text {
 
 // Adds a copy of the wheel under each name, and returns their warnings.
 fn add_wheels(path: Path, names: [Name], wheel: Wheel) -> Text {
-  saved = change_cave(path, (edit cave) => {
+  saved = change_cave(path, must_exist: false, (edit cave) => {
     for name in names { cave.add(name, wheel) }
     check_time_zone(cave)
   })
@@ -130,7 +133,7 @@ fn add_wheels(path: Path, names: [Name], wheel: Wheel) -> Text {
 
 // Corrects each named wheel's start, and returns their warnings, once each and in the cave's order.
 fn redate(path: Path, names: [Name], start: Date) -> Text {
-  saved = change_cave(path, must_exist: true, (edit cave) => {
+  saved = change_cave(path, (edit cave) => {
     for name in names { cave.redate(name, start) }
     check_time_zone(cave)
   })
@@ -141,7 +144,7 @@ fn redate(path: Path, names: [Name], start: Date) -> Text {
 
 // Closes or opens the cave, and returns every wheel's warning.
 fn mark(path: Path, periods: [Period], status: Status) -> Text {
-  saved = change_cave(path, must_exist: true, (edit cave) => {
+  saved = change_cave(path, (edit cave) => {
     cave.mark(periods, status)
     check_time_zone(cave)
   })
