@@ -169,7 +169,7 @@ fn spacing(
   if is_split and has_turn_on(day, recipe, days, progress, age) { 1 } else { 0 }
 }
 
-// Returns the task's job as of the first free day from `age` that the gaps allow the task. So one
+// Returns the task's first job that lasts until the gaps and the owed turns leave it a day. So one
 // that will be dropped while it waits is in nobody's way.
 fn coming_job(
   recipe: Recipe,
@@ -187,8 +187,16 @@ fn coming_job(
   }
 
   if task == :turn { return first_turn(recipe, days, progress, age)?.job }
-  clear = max(age, clear_from(recipe, progress, task))
-  next_job(recipe, days, progress, task, first_free(recipe, days, progress, task, age, care, clear))
+
+  var day = days.first_from(max(age, clear_from(recipe, progress, task)))
+  while next_job(recipe, days, progress, task, day) is some(job) {
+    decreases 3 * calendar_days - day
+
+    day = earliest(recipe, days, progress, job, age, care)
+    if not job.is_dropped_by(days, day) { return job }
+  }
+
+  none
 }
 
 // The first free day from `age` on which a job is due, and clear of the work that's been done.
