@@ -1,10 +1,7 @@
 # Notes
 
 ## Open questions about the spec
-- The ticket for `redate` allows a later start, but doesn't say what becomes of work that's recorded
-  before it. Rule 5 forbids dropping that work, and no wheel has work from before its start, so such a
-  date is refused until the work is taken back with `undo`. Should the wheel keep that work instead, at
-  a negative age?
+None.
 
 ## Rules that must always hold
 1. I'm never told to do two tasks closer together than the recipe's minimum gap, however far behind
@@ -56,7 +53,7 @@
   start may be in the future.
 - `plan` needs today's date even with `--from`, so it fails if the local time zone is unknown.
 - A start can be corrected to any date up to the day of the wheel's first recorded work, and to any
-  date at all if it has none. The other rules then go by the new start, for past days too.
+  date at all if it has none, so no wheel has work at a negative age. The other rules then go by the new start, for past days too.
 - Work that was really done inside a gap is recorded, with a warning. Such a turn counts toward the
   mandatory ones.
 - A gap's two tasks may be different or the same.
