@@ -124,6 +124,7 @@ fn first_free(
 
   var day = days.first_from(from), ahead = progress
   if care == :plain or task == :turn { return day }
+  if recipe.gap(task, :turn) == 0 and recipe.gap(:turn, task) == 0 { return day }
   while pay_turn(recipe, days, ahead, age) is some((turn_day, paid)) {
     decreases calendar_days - (ahead.last_turn else -1)
 
@@ -192,6 +193,7 @@ fn coming_job(
   while next_job(recipe, days, progress, task, day) is some(job) {
     decreases 3 * calendar_days - day
 
+    if care == :plain { return job }
     day = earliest(recipe, days, progress, job, age, care)
     if not job.is_dropped_by(days, day) { return job }
   }
@@ -322,7 +324,10 @@ fn must_follow_turn(
   claim terminates
 
   if care == :plain or task == :turn { return false }
+  if next_mandatory_turn(recipe, progress) is none { return false }
   turn = first_turn(recipe, days, progress, age) else return false
+  if turn.job.is_mandatory() { return false }
+
   job = coming_job(recipe, days, progress, task, age, care) else return false
   day = earliest(recipe, days, progress, job, age, care)
   clear = day + recipe.gap(task, :turn)
@@ -552,7 +557,8 @@ fn first_put_off(
 // Whether each job that could be done at `age` has another that it would put off.
 spec fn has_reasons_to_wait(recipe: Recipe, days: OpenDays, progress: Progress, age: Age) -> Bool {
   choose_job(recipe, days, progress, age, :plain) is none
-    or choose_job(recipe, days, progress, age, :careful) is none
+    or (is_contested(recipe, days, progress, age)
+      and choose_job(recipe, days, progress, age, :careful) is none)
 }
 
 // Returns the first job in the best line-up that can be done at `age` and is in nobody's way.
@@ -624,14 +630,16 @@ fn choose_job(recipe: Recipe, days: OpenDays, progress: Progress, age: Age, care
   })?.job
 }
 
-// Whether a job that's due at `age` might put off another task's.
+// Whether an optional job that's due at `age` might put off another.
 fn is_contested(recipe: Recipe, days: OpenDays, progress: Progress, age: Age) -> Bool {
   recipe.gaps.any(gap => {
     gap.first != gap.then
       and next_job(recipe, days, progress, gap.first, age) is some(first)
       and first.due <= age
+      and not first.is_mandatory()
       and next_job(recipe, days, progress, gap.then, age) is some(then)
       and then.due < age + gap.days
+      and not then.is_mandatory()
   })
 }
 
@@ -825,6 +833,10 @@ pub spec fn end_of_day(recipe: Recipe, progress: Progress, age: Age) -> Progress
   end_of_day(recipe, noted(recipe, progress, job.task(), age), age)
 }
 
+fn has_no_jobs_left(recipe: Recipe, days: OpenDays, progress: Progress, age: Age) -> Bool {
+  Task.all.all(task => next_job(recipe, days, progress, task, age) is none)
+}
+
 // Plans the ages `from` to `to`, in the order that the jobs are to be done, and advances `progress`
 // as if they were.
 pub fn plan(
@@ -941,7 +953,7 @@ pub fn plan(
       progress.note(recipe, job.task(), age)
     } else {
       prove slots.filter(slot => slot.age <= age) == slots
-      age += 1
+      age = if has_no_jobs_left(recipe, days, progress, age) { to + 1 } else { age + 1 }
     }
   }
 
@@ -1047,12 +1059,9 @@ fn reason_to_wait(
 
   prove coming_job(recipe, days, progress, task, age, :plain) == job
   prove first_chance(recipe, days, progress, task, age, :plain) == age
-  care: Care = if choose_job(recipe, days, progress, age, :careful) is none {
-    :careful
-  } else {
-    :plain
-  }
-
+  is_careful = is_contested(recipe, days, progress, age)
+    and choose_job(recipe, days, progress, age, :careful) is none
+  care: Care = if is_careful { :careful } else { :plain }
   slots = best_line_up(recipe, days, progress, age, care)
   ahead = first_put_off(recipe, days, progress, slots, task, age, care)
     else panic("a job that's due, clear and in nobody's way is done")

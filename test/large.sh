@@ -55,3 +55,16 @@ test "$("$PROGRAM" open $years)" = ""
 # A turn gets its warning at the far end of the calendar.
 echo '{"name": "last", "stages": [{"task": "turn", "from": 3652419, "to": 3652419, "every": 1, "mandatory": 1}]}' > last.json
 test "$("$PROGRAM" add last.json last --on 0000-01-01)" = "warning: last: mandatory turn 1 of 1 is due on 9999-12-26, when the cave is closed, and is planned for 9999-12-27"
+
+# A plan for the calendar's last days is made from today's, but stops once a wheel has no jobs left.
+rm cave.json
+"$PROGRAM" add slow.json $wheels
+test "$("$PROGRAM" plan --from 9999-12-18)" = "Nothing to do from 9999-12-18 to 9999-12-31."
+
+# A wash gives way to each of 100,000 mandatory turns, while a brushing is still far off.
+echo '{"name": "long", "stages": [{"task": "turn", "from": 0, "to": 300000, "every": 3, "mandatory": 100000},
+  {"task": "wash", "from": 1, "to": 300000, "every": 2, "leeway": 3},
+  {"task": "brush", "from": 290000, "to": 300000, "every": 6, "leeway": 5}],
+  "gaps": [{"first": "wash", "then": "turn", "days": 3}, {"first": "brush", "then": "wash", "days": 1},
+  {"first": "turn", "then": "brush", "days": 1}]}' > long.json
+test "$("$PROGRAM" check long.json)" = "No clash."
