@@ -4,6 +4,7 @@
 // plan to go stale, and someone who follows a plan is given the rest of the same plan the next day.
 part proofs/planner
 
+import arrays
 import ./jobs {
   Job, Progress, agree_on, is_asked_for, is_owed, is_replanned, lasts_until, next_job,
   next_mandatory_turn, noted, owes_turn,
@@ -360,8 +361,13 @@ fn line_up(
   progress: Progress,
   age: Age,
   care: Care,
+  coming: [Job?; 3],
   order: [Task; 3],
 ) -> List<Slot> {
+  proved require every task: Task {
+    coming[Int(task)] == coming_job(recipe, days, progress, task, age, care)
+  }
+
   claim every slot in result { may_do(recipe, progress, slot.job, slot.age) }
 
   claim is_line_up(recipe, days, progress, age, care, order, result)
@@ -388,7 +394,7 @@ fn line_up(
     invariant is_line_up(recipe, days, progress, age, care, order[..at], slots)
     invariant every slot in slots { order[..at].has(slot.job.task()) }
 
-    job = coming_job(recipe, days, progress, task, age, care) else continue
+    job = coming[Int(task)] else continue
     var start = max(max(age, job.due), clear_from(recipe, progress, task))
     for seen, earlier in slots {
       invariant is_first_day_behind(
@@ -467,11 +473,12 @@ fn best_line_up(
     }
   }
 
+  coming = arrays.map(Task.all, task => coming_job(recipe, days, progress, task, age, care))
   mandatory = mandatory_day(recipe, days, progress)
   best = orders.min_by(
     order => (
       jumps_turn(recipe, days, progress, age, order, care),
-      cost(line_up(recipe, days, progress, age, care, order), mandatory, care),
+      cost(line_up(recipe, days, progress, age, care, coming, order), mandatory, care),
     )
   ) else panic("there are six orders")
   prove every other in orders {
@@ -485,12 +492,14 @@ fn best_line_up(
       care,
       other,
       best,
-      line_up(recipe, days, progress, age, care, other),
-      line_up(recipe, days, progress, age, care, best),
+      line_up(recipe, days, progress, age, care, coming, other),
+      line_up(recipe, days, progress, age, care, coming, best),
     )
   }
 
-  prove if (every slot in line_up(recipe, days, progress, age, care, best) { slot.age > age }) {
+  prove if (every slot in line_up(recipe, days, progress, age, care, coming, best) {
+    slot.age > age
+  }) {
     every task: Task {
       if first_chance(recipe, days, progress, task, age, care) == age {
         may_give_way(recipe, days, progress, task, age, care)
@@ -506,10 +515,10 @@ fn best_line_up(
     progress,
     age,
     care,
-    line_up(recipe, days, progress, age, care, orders[0]),
-    line_up(recipe, days, progress, age, care, best),
+    line_up(recipe, days, progress, age, care, coming, orders[0]),
+    line_up(recipe, days, progress, age, care, coming, best),
   )
-  line_up(recipe, days, progress, age, care, best)
+  line_up(recipe, days, progress, age, care, coming, best)
 }
 
 // Whether the cave is closed at `age`, or each job that's due is inside a gap, or else is optional
