@@ -119,6 +119,7 @@ fn owed_turn(recipe: Recipe, progress: Progress, age: Int) -> Job? {
   claim if result is some(job) {
     job.is_mandatory()
       and job.task() == :turn
+      and job.stage.mandatory > 0
       and job.stage.from <= age
       and is_replanned(recipe, progress, job)
   }
@@ -241,7 +242,7 @@ pub fn next_job(recipe: Recipe, days: OpenDays, progress: Progress, task: Task, 
     is_asked_for(recipe, days, progress, job, age)
   }
 
-  claim if result is some(job) and job.is_mandatory() { task == :turn }
+  claim if result is some(job) and job.is_mandatory() { task == :turn and job.stage.mandatory > 0 }
 
   // No turn that comes before the next mandatory one is due later.
   claim if is_in_order(recipe.stages)
@@ -259,7 +260,8 @@ pub fn next_job(recipe: Recipe, days: OpenDays, progress: Progress, task: Task, 
 
   claim if result is none {
     every stage in recipe.stages {
-      stage.task != task or not is_open(days, progress, stage, age)
+      stage.task != task
+        or (not is_open(days, progress, stage, age) and (stage.mandatory == 0 or stage.from <= age))
     }
   }
 

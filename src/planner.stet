@@ -69,16 +69,39 @@ fn clear_from(recipe: Recipe, progress: Progress, task: Task) -> Int {
   }
 
   claim every age in 0..result { not is_clear(recipe, progress, task, age) }
+  claim 0 <= result <= 2 * calendar_days
 
   var age = 0
   for done in Task.all { age = max(age, clear_of(recipe, progress, done, task)) }
   age
 }
 
+// The first day from `age` on which a job is due, and clear of the work that's been done.
+fn ready_from(recipe: Recipe, progress: Progress, job: Job, age: Age) -> Int {
+  max(max(age, job.due), clear_from(recipe, progress, job.task()))
+}
+
 // Returns the turn that's next as of the first open day from `age` that the gaps allow, on the
 // first day that it could be done.
 fn first_turn(recipe: Recipe, days: OpenDays, progress: Progress, age: Age) -> Slot? {
+  claim never panics
+  claim terminates
+  claim if result is some(turn) {
+    turn.job.task() == :turn
+      and is_replanned(recipe, progress, turn.job)
+      and lasts_until(days, progress, turn.job, turn.age)
+      and turn.age == next_open(days, ready_from(recipe, progress, turn.job, age))
+      and turn.age > (progress.last_turn else -1)
+  }
+
+  // No turn that comes before the next mandatory one is due later.
+  claim if is_in_order(recipe.stages) and next_mandatory_turn(recipe, progress) is some(mandatory) {
+    result is some(turn) and turn.job.due <= mandatory.due
+  }
+
   day = days.first_from(max(age, clear_from(recipe, progress, :turn)))
+  prove is_clear(recipe, progress, :turn, day)
+  prove day > (progress.last_turn else -1)
   var job = try next_job(recipe, days, progress, :turn, day)
 
   // An optional turn doesn't count if a mandatory one takes its place before the cave opens again.
@@ -103,9 +126,81 @@ fn supposing(recipe: Recipe, progress: Progress, task: Task, day: Int) -> Progre
 
 // Returns the day of the next turn that's owed at `age`, and where things would stand after it.
 fn pay_turn(recipe: Recipe, days: OpenDays, progress: Progress, age: Age) -> (Int, Progress)? {
+  claim never panics
+  claim terminates
+  claim if result is some((day, paid)) {
+    age <= day <= calendar_days and paid.last_turn == day and day > (progress.last_turn else -1)
+  }
+
+  claim if result is some((day, _)) {
+    first_turn(recipe, days, progress, age) is some(turn)
+      and turn.job.is_mandatory()
+      and turn.age == day
+  }
+
   turn = try first_turn(recipe, days, progress, age)
   if not turn.job.is_mandatory() or turn.job.stage.from > age { return none }
   (turn.age, try supposing(recipe, progress, :turn, turn.age))
+}
+
+// Whether doing the task on `day` keeps the gaps to and from each turn that's owed at `age`.
+spec fn fits_owed_turns(
+  recipe: Recipe,
+  days: OpenDays,
+  progress: Progress,
+  task: Task,
+  age: Age,
+  day: Int,
+) -> Bool {
+  decreases calendar_days - (progress.last_turn else -1)
+  claim if day >= 2 * calendar_days { result }
+  claim if recipe.gap(task, :turn) == 0 and recipe.gap(:turn, task) == 0 { result }
+
+  (turn_day, paid) = pay_turn(recipe, days, progress, age) else return true
+  day + recipe.gap(task, :turn) <= turn_day
+    or (day >= turn_day + recipe.gap(:turn, task)
+      and fits_owed_turns(recipe, days, paid, task, age, day))
+}
+
+spec fn is_free(
+  recipe: Recipe,
+  days: OpenDays,
+  progress: Progress,
+  task: Task,
+  age: Age,
+  care: Care,
+  day: Int,
+) -> Bool {
+  not is_closed_at(days, day)
+    and (care == :plain or task == :turn or fits_owed_turns(recipe, days, progress, task, age, day))
+}
+
+// The first such day from `from` on.
+spec fn next_free(
+  recipe: Recipe,
+  days: OpenDays,
+  progress: Progress,
+  task: Task,
+  age: Age,
+  care: Care,
+  from: Int,
+) -> Int {
+  opaque
+
+  decreases max(2 * calendar_days - from, 0)
+  claim from <= result <= max(from, 2 * calendar_days)
+  claim is_free(recipe, days, progress, task, age, care, result)
+  claim every day: Int {
+    if from <= day < result { not is_free(recipe, days, progress, task, age, care, day) }
+  }
+
+  claim if care == :plain or task == :turn { result == next_open(days, from) }
+
+  if is_free(recipe, days, progress, task, age, care, from) {
+    from
+  } else {
+    next_free(recipe, days, progress, task, age, care, from + 1)
+  }
 }
 
 // Returns the first open day from `from` on that the task could have. In a careful choice, the
@@ -122,14 +217,22 @@ fn first_free(
 ) -> Int {
   claim never panics
   claim terminates
+  claim result == next_free(recipe, days, progress, task, age, care, from)
 
   var day = days.first_from(from), ahead = progress
   if care == :plain or task == :turn { return day }
   if recipe.gap(task, :turn) == 0 and recipe.gap(:turn, task) == 0 { return day }
   while pay_turn(recipe, days, ahead, age) is some((turn_day, paid)) {
     decreases calendar_days - (ahead.last_turn else -1)
+    invariant from <= day and not is_closed_at(days, day)
+    invariant every other: Int {
+      if from <= other and not is_closed_at(days, other) {
+        fits_owed_turns(recipe, days, progress, task, age, other)
+          == (other >= day and fits_owed_turns(recipe, days, ahead, task, age, other))
+      }
+    }
 
-    if day + recipe.gap(task, :turn) <= turn_day { break }
+    if day <= turn_day - recipe.gap(task, :turn) { break }
     day = days.first_from(max(day, turn_day + recipe.gap(:turn, task)))
     ahead = paid
   }
@@ -165,6 +268,11 @@ fn spacing(
   day: Int,
   then: Task,
 ) -> Days {
+  claim never panics
+  claim terminates
+  claim recipe.gap(first, then) <= result <= max(recipe.gap(first, then), 1)
+  claim if day <= age { result == recipe.gap(first, then) }
+
   gap = recipe.gap(first, then)
   if care == :plain or gap > 0 or day <= age { return gap }
   is_split = recipe.gap(first, :turn) > 0 and recipe.gap(:turn, then) > 0
@@ -185,14 +293,36 @@ fn coming_job(
   claim terminates
   claim if result is some(job) {
     job.task() == task
+      and is_replanned(recipe, progress, job)
       and lasts_until(days, progress, job, earliest(recipe, days, progress, job, age, care))
+  }
+
+  claim if result is some(job) and job.is_mandatory() { task == :turn }
+  claim if task == :turn { result == first_turn(recipe, days, progress, age)?.job }
+
+  // A job that could be done at `age` is the task's next one.
+  claim if next_job(recipe, days, progress, task, age) is some(job)
+      and earliest(recipe, days, progress, job, age, care) == age {
+    result == job
+  }
+
+  claim if result is some(job)
+      and earliest(recipe, days, progress, job, age, care) == age
+      and (is_in_order(recipe.stages) or care == :plain or task == :turn) {
+    next_job(recipe, days, progress, task, age) == job
   }
 
   if task == :turn { return first_turn(recipe, days, progress, age)?.job }
 
   var day = days.first_from(max(age, clear_from(recipe, progress, task)))
+  spec opening = day
   while next_job(recipe, days, progress, task, day) is some(job) {
     decreases 3 * calendar_days - day
+    invariant opening <= day <= 2 * calendar_days
+    invariant day == opening
+      or (care == :careful
+        and next_job(recipe, days, progress, task, opening) is some(first)
+        and earliest(recipe, days, progress, first, age, care) > age)
 
     if care == :plain { return job }
     day = earliest(recipe, days, progress, job, age, care)
@@ -211,8 +341,19 @@ fn earliest(
   age: Age,
   care: Care,
 ) -> Int {
-  ready = max(max(age, job.due), clear_from(recipe, progress, job.task()))
-  first_free(recipe, days, progress, job.task(), age, care, ready)
+  claim never panics
+  claim terminates
+  claim result == next_free(
+    recipe,
+    days,
+    progress,
+    job.task(),
+    age,
+    care,
+    ready_from(recipe, progress, job, age),
+  )
+
+  first_free(recipe, days, progress, job.task(), age, care, ready_from(recipe, progress, job, age))
 }
 
 // That day for the task's coming job, if it has one.
@@ -224,6 +365,8 @@ spec fn first_chance(
   age: Age,
   care: Care,
 ) -> Int? {
+  claim if result is some(day) { age <= day <= 2 * calendar_days }
+
   earliest(
     recipe,
     days,
@@ -323,6 +466,13 @@ fn must_follow_turn(
 ) -> Bool {
   claim never panics
   claim terminates
+  claim if result {
+    task != :turn and coming_job(recipe, days, progress, :turn, age, care) is not none
+  }
+
+  claim if result and first_chance(recipe, days, progress, task, age, care) == age {
+    puts_off(recipe, days, progress, task, :turn, age, care)
+  }
 
   if care == :plain or task == :turn { return false }
   if next_mandatory_turn(recipe, progress) is none { return false }
@@ -364,51 +514,67 @@ fn line_up(
   coming: [Job?; 3],
   order: [Task; 3],
 ) -> List<Slot> {
+  proved require is_order(order)
   proved require every task: Task {
     coming[Int(task)] == coming_job(recipe, days, progress, task, age, care)
   }
 
+  claim never panics
+  claim terminates
   claim every slot in result { may_do(recipe, progress, slot.job, slot.age) }
 
   claim is_line_up(recipe, days, progress, age, care, order, result)
+  claim if result.first() is some(first) {
+    first.job.task() == order[0]
+      or (coming[Int(order[0])] is none
+        and (first.job.task() == order[1] or coming[Int(order[1])] is none))
+  }
+
   claim every slot in result {
-    if slot.job.task() == order[0] and not order[1..].has(order[0]) {
+    if slot.job.task() == order[0] {
       slot.age == earliest(recipe, days, progress, slot.job, age, care)
     }
   }
 
-  claim if is_order(order) {
-    is_in_this_order(recipe, days, progress, age, care, order, result)
-  }
+  claim is_in_this_order(recipe, days, progress, age, care, order, result)
 
   var slots = List<Slot>()
   for at, task in order {
-    invariant if is_order(order) {
-      (every slot in slots {
-        slot.age == day_in(recipe, days, progress, age, care, order, slot.job.task())
-      })
-        and slots.sum(slot => slot.age - slot.job.due)
-          == order[..at].sum(each => delay_in(recipe, days, progress, age, care, order, each))
+    invariant every slot in slots {
+      slot.age == day_in(recipe, days, progress, age, care, order, slot.job.task())
     }
+
+    invariant slots.sum(slot => slot.age - slot.job.due)
+      == (if at > 0 { delay_in(recipe, days, progress, age, care, order, order[0]) } else { 0 })
+        + (if at > 1 { delay_in(recipe, days, progress, age, care, order, order[1]) } else { 0 })
+        + (if at > 2 { delay_in(recipe, days, progress, age, care, order, order[2]) } else { 0 })
 
     invariant is_line_up(recipe, days, progress, age, care, order[..at], slots)
     invariant every slot in slots { order[..at].has(slot.job.task()) }
 
     job = coming[Int(task)] else continue
-    var start = max(max(age, job.due), clear_from(recipe, progress, task))
+    var start = ready_from(recipe, progress, job, age)
     for seen, earlier in slots {
       invariant is_first_day_behind(
         recipe,
+        days,
+        progress,
+        age,
+        care,
         slots[..seen],
         task,
-        max(max(age, job.due), clear_from(recipe, progress, task)),
+        ready_from(recipe, progress, job, age),
         start,
       )
 
+      prove 0 <= earlier.age <= (seen + 2) * calendar_days
       gap = spacing(recipe, days, progress, age, care, earlier.job.task(), earlier.age, task)
       start = max(start, earlier.age + gap)
     }
 
+    prove ready_from(recipe, progress, job, age) <= 2 * calendar_days
+    prove start <= (slots.size + 2) * calendar_days
+    prove every slot in slots { slot.job.task() != task }
     proof lands_on_its_day(recipe, days, progress, age, care, order, at, slots, start)
     slots.push(Slot { job, age: first_free(recipe, days, progress, task, age, care, start) })
   }
@@ -464,6 +630,9 @@ fn best_line_up(
 
   claim is_line_up(recipe, days, progress, age, care, Task.all, result)
   claim has_turn_in_time(recipe, days, progress, age, care, result)
+  claim if result.first() is some(first) and first.age == age {
+    not must_follow_turn(recipe, days, progress, first.job.task(), age, care)
+  }
 
   claim if (every slot in result { slot.age > age }) {
     every task: Task {
@@ -481,8 +650,11 @@ fn best_line_up(
       cost(line_up(recipe, days, progress, age, care, coming, order), mandatory, care),
     )
   ) else panic("there are six orders")
+  prove not jumps_turn(recipe, days, progress, age, orders[0], care)
+  prove not jumps_turn(recipe, days, progress, age, best, care)
   prove every other in orders {
-    not improves_on(recipe, days, progress, age, care, other, best)
+    jumps_turn(recipe, days, progress, age, other, care)
+      or not improves_on(recipe, days, progress, age, care, other, best)
   } by {
     costs_less(
       recipe,
@@ -587,14 +759,6 @@ fn choose_job(recipe: Recipe, days: OpenDays, progress: Progress, age: Age, care
     spares_turn(recipe, days, progress, job.task(), age)
   }
 
-  claim if result is none {
-    every task: Task {
-      if first_chance(recipe, days, progress, task, age, care) == age {
-        may_give_way(recipe, days, progress, task, age, care)
-      }
-    }
-  }
-
   claim if is_in_order(recipe.stages) and result is none {
     is_day_done(recipe, days, progress, age)
   }
@@ -632,11 +796,41 @@ fn choose_job(recipe: Recipe, days: OpenDays, progress: Progress, age: Age, care
     first_put_off(recipe, days, progress, slots, first.job.task(), age, care) is none
   }
 
-  slots.first_where(slot => {
+  chosen = slots.first_where(slot => {
     task = slot.job.task()
     max(slot.job.due, clear_from(recipe, progress, task)) <= age
       and first_put_off(recipe, days, progress, slots, task, age, care) is none
-  })?.job
+  })
+
+  if chosen is some(slot) {
+    prove earliest(recipe, days, progress, slot.job, age, care) == age
+    prove coming_job(recipe, days, progress, slot.job.task(), age, care) == slot.job
+    prove if is_in_order(recipe.stages) or slot.job.task() == :turn {
+      next_job(recipe, days, progress, slot.job.task(), age) == slot.job
+    }
+
+    prove if is_in_order(recipe.stages) and slot.job.task() != :turn {
+      spares_turn(recipe, days, progress, slot.job.task(), age)
+    } by {
+      spares_lined_up_turn(recipe, days, progress, age, care, slots, slot.job.task())
+    }
+
+    return slot.job
+  }
+
+  prove every slot in slots { slot.age > age }
+  prove every task: Task {
+    if first_chance(recipe, days, progress, task, age, :plain) == age {
+      next_job(recipe, days, progress, task, age) is some(job)
+        and ready_from(recipe, progress, job, age) == age
+        and (first_free(recipe, days, progress, task, age, care, age) > age
+          or (coming_job(recipe, days, progress, task, age, care) == job
+            and slots.any(slot => slot.job == job)))
+    }
+  }
+
+  proof leaves_day_done(recipe, days, progress, age, care, slots)
+  none
 }
 
 // Whether an optional job that's due at `age` might put off another.
@@ -667,9 +861,11 @@ fn is_on_plain_plan(recipe: Recipe, days: OpenDays, progress: Progress, age: Age
       planned = supposing(recipe, planned, job.task(), day) else return false
     }
 
-    left = Task.all.filter_map(task => next_job(recipe, days, planned, task, day))
-    if left.any(job => job.deadline() <= day) or (day == age and not has_met) { return false }
-    if left.is_empty() { break }
+    leaves_one_late = Task.all.any(
+      task => next_job(recipe, days, planned, task, day) is some(job) and job.deadline() <= day
+    )
+    if leaves_one_late or (day == age and not has_met) { return false }
+    if has_no_jobs_left(recipe, days, planned, day) { break }
   }
 
   has_met
@@ -962,7 +1158,21 @@ pub fn plan(
       progress.note(recipe, job.task(), age)
     } else {
       prove slots.filter(slot => slot.age <= age) == slots
-      age = if has_no_jobs_left(recipe, days, progress, age) { to + 1 } else { age + 1 }
+      if has_no_jobs_left(recipe, days, progress, age) {
+        prove every later: Age {
+          if age <= later {
+            job_to_do(recipe, days, progress, later) is none
+              and slots.filter(slot => slot.age <= later) == slots
+          }
+        } by {
+          stays_without_jobs(recipe, days, progress, age, later)
+        }
+
+        proof stays_without_jobs(recipe, days, progress, age, to)
+        break
+      }
+
+      age += 1
     }
   }
 

@@ -24,9 +24,71 @@ spec fn is_line_up(
           <= slot.age
           <= (at + 2) * calendar_days
         and every earlier in slots[..at] {
-          slot.age >= earlier.age + recipe.gap(earlier.job.task(), slot.job.task())
+          slot.job.task() != earlier.job.task()
+            and slot.age >= earlier.age + recipe.gap(earlier.job.task(), slot.job.task())
         }
     }
+}
+
+// The search for a free day never passes one.
+proof fn frees_in_order(
+  recipe: Recipe,
+  days: OpenDays,
+  progress: Progress,
+  task: Task,
+  age: Age,
+  care: Care,
+  from: Int,
+  other: Int,
+) {
+  about next_free(recipe, days, progress, task, age, care, from),
+    next_free(recipe, days, progress, task, age, care, other)
+  claim if from <= next_free(recipe, days, progress, task, age, care, other) {
+    next_free(recipe, days, progress, task, age, care, from)
+      <= next_free(recipe, days, progress, task, age, care, other)
+  }
+}
+
+// Once no task has a job, none ever will, so the rest of a plan is empty.
+proof fn stays_without_jobs(
+  recipe: Recipe,
+  days: OpenDays,
+  progress: Progress,
+  age: Age,
+  later: Age,
+) {
+  require age <= later and has_no_jobs_left(recipe, days, progress, age)
+  decreases later
+  claim has_no_jobs_left(recipe, days, progress, later)
+  claim job_to_do(recipe, days, progress, later) is none
+  claim if is_rehearsal(recipe, days, progress, age + 1) {
+    progress == rehearsed(recipe, later + 1)
+  }
+
+  if age < later {
+    stays_without_jobs(recipe, days, progress, age, later - 1)
+    prove every task: Task { next_job(recipe, days, progress, task, later) is none } by {
+      has_no_later_job(recipe, days, progress, task, age, later)
+    }
+  }
+}
+
+proof fn has_no_later_job(
+  recipe: Recipe,
+  days: OpenDays,
+  progress: Progress,
+  task: Task,
+  age: Age,
+  later: Age,
+) {
+  claim if age <= later and next_job(recipe, days, progress, task, age) is none {
+    next_job(recipe, days, progress, task, later) is none
+  }
+
+  prove if age <= later
+      and (every stage in recipe.stages { stage.mandatory == 0 or stage.from <= age }) {
+    owes_turn(recipe, progress, later) == owes_turn(recipe, progress, age)
+  }
 }
 
 spec fn tasks_left(progress: Progress, age: Int) -> Int {
@@ -95,7 +157,7 @@ spec fn behind(
   if coming_job(recipe, days, progress, first, age, care) is none {
     0
   } else {
-    day + recipe.gap(first, then)
+    day + spacing(recipe, days, progress, age, care, first, day.clamp(0, 4 * calendar_days), then)
   }
 }
 
@@ -111,15 +173,25 @@ spec fn day_in(
 ) -> Int {
   [a, b, c] = order else return 0
   day_a = first_chance(recipe, days, progress, a, age, care) else 0
-  day_b = next_open(
+  day_b = next_free(
+    recipe,
     days,
+    progress,
+    b,
+    age,
+    care,
     max(
       first_chance(recipe, days, progress, b, age, care) else 0,
       behind(recipe, days, progress, age, care, a, day_a, b),
     ),
   )
-  day_c = next_open(
+  day_c = next_free(
+    recipe,
     days,
+    progress,
+    c,
+    age,
+    care,
     max(
       first_chance(recipe, days, progress, c, age, care) else 0,
       max(
@@ -136,14 +208,22 @@ spec fn day_in(
 // `task`.
 spec fn is_first_day_behind(
   recipe: Recipe,
+  days: OpenDays,
+  progress: Progress,
+  age: Age,
+  care: Care,
   slots: [Slot],
   task: Task,
   from: Int,
   day: Int,
 ) -> Bool {
   day >= from
-    and (every slot in slots { day >= slot.age + recipe.gap(slot.job.task(), task) })
-    and (day == from or any slot in slots { day == slot.age + recipe.gap(slot.job.task(), task) })
+    and (every slot in slots {
+      day >= slot.age + spacing(recipe, days, progress, age, care, slot.job.task(), slot.age, task)
+    })
+    and (day == from or any slot in slots {
+      day == slot.age + spacing(recipe, days, progress, age, care, slot.job.task(), slot.age, task)
+    })
 }
 
 proof fn lands_on_its_day(
@@ -163,16 +243,21 @@ proof fn lands_on_its_day(
   require coming_job(recipe, days, progress, order[at], age, care) is some(job)
     and is_first_day_behind(
       recipe,
+      days,
+      progress,
+      age,
+      care,
       slots,
       order[at],
-      max(max(age, job.due), clear_from(recipe, progress, order[at])),
+      ready_from(recipe, progress, job, age),
       day,
     )
   claim if is_order(order)
       and (every slot in slots {
         slot.age == day_in(recipe, days, progress, age, care, order, slot.job.task())
       }) {
-    next_open(days, day) == day_in(recipe, days, progress, age, care, order, order[at])
+    next_free(recipe, days, progress, order[at], age, care, day)
+      == day_in(recipe, days, progress, age, care, order, order[at])
   }
 }
 
@@ -262,6 +347,10 @@ proof fn costs_less(
       any other in slots { other.job == slot.job and slot.age <= other.age }
     }
 
+    // Stating what `overrun` requires saves a long search.
+    prove every slot in better_slots { 0 <= slot.job.due <= slot.age <= 4 * calendar_days }
+    prove every slot in slots { 0 <= slot.job.due <= slot.age <= 4 * calendar_days }
+    prove every task: Task { overrun(better_slots, task) <= overrun(slots, task) }
     prove cost(better_slots, mandatory, care).0 <= cost(slots, mandatory, care).0
   }
 }
@@ -274,11 +363,12 @@ proof fn waits_for_a_reason(
   progress: Progress,
   age: Age,
   care: Care,
-  order: [Task],
+  order: [Task; 3],
 ) {
-  require is_order(order)
+  require is_order(order) and not jumps_turn(recipe, days, progress, age, order, care)
   require every other in orders {
-    not improves_on(recipe, days, progress, age, care, other, order)
+    jumps_turn(recipe, days, progress, age, other, care)
+      or not improves_on(recipe, days, progress, age, care, other, order)
   }
 
   require every task: Task {
@@ -293,8 +383,11 @@ proof fn waits_for_a_reason(
   }
 
   // Moving either of the later tasks to the front gives another of the six orders.
-  prove not improves_on(recipe, days, progress, age, care, [order[1], order[0], order[2]], order)
-    and not improves_on(recipe, days, progress, age, care, [order[2], order[0], order[1]], order)
+  spec (a, b, c) = (order[0], order[1], order[2])
+  prove jumps_turn(recipe, days, progress, age, [b, a, c], care)
+    or not improves_on(recipe, days, progress, age, care, [b, a, c], order)
+  prove jumps_turn(recipe, days, progress, age, [c, a, b], care)
+    or not improves_on(recipe, days, progress, age, care, [c, a, b], order)
 
   moves_second_up(recipe, days, progress, age, care, order)
   moves_third_up(recipe, days, progress, age, care, order)
@@ -347,6 +440,79 @@ proof fn moves_third_up(
     prove if first_chance(recipe, days, progress, b, age, care) is not none {
       day_in(recipe, days, progress, age, care, [c, a, b], b)
         <= day_in(recipe, days, progress, age, care, order, b)
+    }
+  }
+}
+
+// A job that puts off nothing in a line-up whose turn is in time takes no day from a mandatory
+// turn.
+proof fn spares_lined_up_turn(
+  recipe: Recipe,
+  days: OpenDays,
+  progress: Progress,
+  age: Age,
+  care: Care,
+  slots: [Slot],
+  task: Task,
+) {
+  require is_in_order(recipe.stages) and task != :turn
+  require is_line_up(recipe, days, progress, age, care, Task.all, slots)
+  require has_turn_in_time(recipe, days, progress, age, care, slots)
+  require first_put_off(recipe, days, progress, slots, task, age, care) is none
+  claim spares_turn(recipe, days, progress, task, age)
+
+  if mandatory_day(recipe, days, progress) is some(mandatory) {
+    prove first_turn(recipe, days, progress, age) is some(turn)
+      and slots.any(slot => slot.job == turn.job)
+    prove first_turn(recipe, days, progress, age) is some(turn)
+      and max(turn.age, mandatory) >= age + recipe.gap(task, :turn)
+    prove first_turn(recipe, days, progress, age) is some(turn)
+      and turn.age <= max(next_open(days, max(age, clear_from(recipe, progress, :turn))), mandatory)
+  }
+}
+
+// If the best line-up has nothing for today, each job that could be done has to give way.
+proof fn leaves_day_done(
+  recipe: Recipe,
+  days: OpenDays,
+  progress: Progress,
+  age: Age,
+  care: Care,
+  slots: [Slot],
+) {
+  require not is_closed_at(days, age)
+  require slots == best_line_up(recipe, days, progress, age, care)
+  require every slot in slots { slot.age > age }
+  claim if is_in_order(recipe.stages) { is_day_done(recipe, days, progress, age) }
+
+  if not is_in_order(recipe.stages) { return }
+
+  prove not (first_turn(recipe, days, progress, age) is some(turn)
+    and turn.job.is_mandatory()
+    and turn.age == age)
+  prove every job: Job {
+    if is_asked_for(recipe, days, progress, job, age)
+        and job.due <= age
+        and is_clear(recipe, progress, job.task(), age) {
+      not job.is_mandatory()
+        and (may_give_way(recipe, days, progress, job.task(), age, care)
+          or may_give_way(recipe, days, progress, job.task(), age, :plain))
+    }
+  } by {
+    task = job.task()
+    prove next_job(recipe, days, progress, task, age) == job
+    prove ready_from(recipe, progress, job, age) == age
+    if is_free(recipe, days, progress, task, age, care, age) {
+      prove coming_job(recipe, days, progress, task, age, care) == job
+      prove first_chance(recipe, days, progress, task, age, care) == age
+      prove may_give_way(recipe, days, progress, task, age, care)
+    } else {
+      prove first_turn(recipe, days, progress, age) is some(turn)
+        and turn.job.is_mandatory()
+        and age < turn.age < age + recipe.gap(task, :turn)
+      prove puts_off(recipe, days, progress, task, :turn, age, :plain)
+      prove first_chance(recipe, days, progress, :turn, age, :plain) != age
+      prove may_give_way(recipe, days, progress, task, age, :plain)
     }
   }
 }
