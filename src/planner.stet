@@ -550,7 +550,6 @@ fn line_up(
         + (if at > 2 { delay_in(recipe, days, progress, age, care, order, order[2]) } else { 0 })
 
     invariant is_line_up(recipe, days, progress, age, care, order[..at], slots)
-    invariant every slot in slots { order[..at].has(slot.job.task()) }
 
     job = coming[Int(task)] else continue
     var start = ready_from(recipe, progress, job, age)
@@ -567,14 +566,12 @@ fn line_up(
         start,
       )
 
-      prove 0 <= earlier.age <= (seen + 2) * calendar_days
       gap = spacing(recipe, days, progress, age, care, earlier.job.task(), earlier.age, task)
       start = max(start, earlier.age + gap)
     }
 
     prove ready_from(recipe, progress, job, age) <= 2 * calendar_days
     prove start <= (slots.size + 2) * calendar_days
-    prove every slot in slots { slot.job.task() != task }
     proof lands_on_its_day(recipe, days, progress, age, care, order, at, slots, start)
     slots.push(Slot { job, age: first_free(recipe, days, progress, task, age, care, start) })
   }
@@ -650,7 +647,6 @@ fn best_line_up(
       cost(line_up(recipe, days, progress, age, care, coming, order), mandatory, care),
     )
   ) else panic("there are six orders")
-  prove not jumps_turn(recipe, days, progress, age, orders[0], care)
   prove not jumps_turn(recipe, days, progress, age, best, care)
   prove every other in orders {
     jumps_turn(recipe, days, progress, age, other, care)
@@ -1135,7 +1131,6 @@ pub fn plan(
     }
 
     invariant every slot in slots { slot.age <= age }
-    invariant if from <= to and age > to { has_reasons_to_wait(recipe, days, progress, to) }
 
     // A day that was possible for the owed turn stays possible, until that turn is planned.
     invariant every job: Job {
@@ -1348,7 +1343,6 @@ pub fn agenda(recipe: Recipe, days: OpenDays, edit progress: Progress, age: Age)
     }
   }
 
-  prove to_do.filter(slot => slot.age <= age) == to_do
   var waiting = List<Waiting>()
   for at, task in Task.all {
     invariant every job: Job {

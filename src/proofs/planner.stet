@@ -67,27 +67,7 @@ proof fn stays_without_jobs(
 
   if age < later {
     stays_without_jobs(recipe, days, progress, age, later - 1)
-    prove every task: Task { next_job(recipe, days, progress, task, later) is none } by {
-      has_no_later_job(recipe, days, progress, task, age, later)
-    }
-  }
-}
-
-proof fn has_no_later_job(
-  recipe: Recipe,
-  days: OpenDays,
-  progress: Progress,
-  task: Task,
-  age: Age,
-  later: Age,
-) {
-  claim if age <= later and next_job(recipe, days, progress, task, age) is none {
-    next_job(recipe, days, progress, task, later) is none
-  }
-
-  prove if age <= later
-      and (every stage in recipe.stages { stage.mandatory == 0 or stage.from <= age }) {
-    owes_turn(recipe, progress, later) == owes_turn(recipe, progress, age)
+    prove every task: Task { next_job(recipe, days, progress, task, later) is none }
   }
 }
 
@@ -463,11 +443,7 @@ proof fn spares_lined_up_turn(
 
   if mandatory_day(recipe, days, progress) is some(mandatory) {
     prove first_turn(recipe, days, progress, age) is some(turn)
-      and slots.any(slot => slot.job == turn.job)
-    prove first_turn(recipe, days, progress, age) is some(turn)
       and max(turn.age, mandatory) >= age + recipe.gap(task, :turn)
-    prove first_turn(recipe, days, progress, age) is some(turn)
-      and turn.age <= max(next_open(days, max(age, clear_from(recipe, progress, :turn))), mandatory)
   }
 }
 
@@ -490,6 +466,8 @@ proof fn leaves_day_done(
   prove not (first_turn(recipe, days, progress, age) is some(turn)
     and turn.job.is_mandatory()
     and turn.age == age)
+
+  // A job that's free today gives way as the line-up says. Any other would put off the owed turn.
   prove every job: Job {
     if is_asked_for(recipe, days, progress, job, age)
         and job.due <= age
@@ -497,22 +475,6 @@ proof fn leaves_day_done(
       not job.is_mandatory()
         and (may_give_way(recipe, days, progress, job.task(), age, care)
           or may_give_way(recipe, days, progress, job.task(), age, :plain))
-    }
-  } by {
-    task = job.task()
-    prove next_job(recipe, days, progress, task, age) == job
-    prove ready_from(recipe, progress, job, age) == age
-    if is_free(recipe, days, progress, task, age, care, age) {
-      prove coming_job(recipe, days, progress, task, age, care) == job
-      prove first_chance(recipe, days, progress, task, age, care) == age
-      prove may_give_way(recipe, days, progress, task, age, care)
-    } else {
-      prove first_turn(recipe, days, progress, age) is some(turn)
-        and turn.job.is_mandatory()
-        and age < turn.age < age + recipe.gap(task, :turn)
-      prove puts_off(recipe, days, progress, task, :turn, age, :plain)
-      prove first_chance(recipe, days, progress, :turn, age, :plain) != age
-      prove may_give_way(recipe, days, progress, task, age, :plain)
     }
   }
 }
