@@ -465,3 +465,34 @@ test "on time, a brushing may use its leeway to wait for a wash that the turns h
   gaps = [Gap { first: :wash, then: :turn, days: 2 }, Gap { first: :brush, then: :wash, days: 3 }]
   expect planned(stages, gaps, [], 0, 99) == "turn 1!, turn 2!, turn 3!, turn 4!, wash 4, brush 4"
 }
+
+// Returns what plain choices alone would plan from the start, or none if they'd leave a job late.
+fn plain_plan(recipe: Recipe) -> List<Slot>? {
+  var progress = Progress {}, slots = List<Slot>()
+  for age in 0..=99 {
+    while choose_job(recipe, every_day(), progress, age, :plain) is some(job) {
+      slots.push(Slot { job, age })
+      progress.note(recipe, job.task(), age)
+    }
+
+    for task in Task.all {
+      job = next_job(recipe, every_day(), progress, task, age) else continue
+      if job.deadline() <= age { return none }
+    }
+  }
+
+  slots
+}
+
+test "a recipe that plain choices can follow on time keeps that plan" (
+  shape: samples.Shape,
+  handover: Handover,
+  backlog: Backlog,
+  more_leeway: Length,
+) {
+  var recipe = each(shape.recipe(), handover.recipe(), backlog.recipe())
+  for edit stage in recipe.stages { stage.leeway += more_leeway }
+  plain = plain_plan(recipe) else return
+  var progress = Progress {}
+  expect plan(recipe, every_day(), edit progress, 0, 99) == plain
+}
