@@ -43,6 +43,9 @@ None.
 - No job waits for one that will be dropped before that day comes.
 - No job waits for an optional turn that's due on a closed day, if a mandatory one will have taken its
   place by the next open day.
+- Rule 16 is kept by leaving a wheel on its on-time plan, as README.md says. That goes for a cave with
+  closed days too, if they make no job in that plan late. A recipe whose on-time plan would have a late
+  job gets all of these rules from the start, and is accepted if they mend it.
 
 ## Other rules
 - The unit is a day, so a task is done at most once a day for each wheel.
@@ -53,7 +56,8 @@ None.
   start may be in the future.
 - `plan` needs today's date even with `--from`, so it fails if the local time zone is unknown.
 - A start can be corrected to any date up to the day of the wheel's first recorded work, and to any
-  date at all if it has none, so no wheel has work at a negative age. The other rules then go by the new start, for past days too.
+  date at all if it has none, so no wheel has work at a negative age. The other rules then go by the new
+  start, for past days too.
 - Work that was really done inside a gap is recorded, with a warning. Such a turn counts toward the
   mandatory ones.
 - A gap's two tasks may be different or the same.

@@ -152,12 +152,15 @@ When a gap lets only one of two jobs go first, these decide, in this order:
 
 A brushing or wash counts on the day that it could really get, once the mandatory turns that are already
 owed have had theirs. If it's dropped by then, nothing waits for it. Beyond those turns, the planner
-weighs only each task's next job. So now and then a job still waits for one that's never done, because
+weighs only each task's next job. So now and then a job still waits for one that's never done, as when
 that one is then shut out by another task's repeats, or by mandatory turns whose stage hadn't begun.
 
-A wheel that's on time keeps the plan that rules 1 and 3 give by themselves, with only the next owed turn
-counted, provided that nothing in that plan is late. There a job may use its leeway to wait when it
-needn't, but none is lost. The rest applies once the wheel leaves that plan.
+**A wheel that's on time** keeps the plan that rules 1 and 3 give by themselves, counting only the next
+turn, provided that nothing in that plan is late. There a job may use its leeway to wait when it needn't,
+but none is lost. The rest applies once the wheel leaves that plan.
+
+Planning can slow down if a stage has thousands of mandatory turns, and brushing and washing keep getting
+in each other's way. The time then grows with the square of that number, and is about 2 s for 1,200 turns.
 
 ## The library
 
@@ -182,7 +185,9 @@ pub fn print_plan(recipe_json: [u8], start: Date, turned: Date, until: Date) {
 }
 ```
 
-`Wheel.agenda` gives one day's work, and `Wheel.first_turn_due_when_closed` the turn to warn of.
+`Wheel.plan` supposes that nothing is done before its first day, so for a later week, plan from today
+and skip the days before it. `Wheel.agenda` gives one day's work, and
+`Wheel.first_turn_due_when_closed` the turn to warn of.
 `caves.Cave` keeps wheels by name, with their `calendar`, and saves them as JSON.
 `Wheel.redate` and `Cave.redate` correct a start date.
 Below those, jobs.stet says when each task is due, planner.stet fits jobs around the gaps, and
@@ -273,3 +278,4 @@ Also only tested:
 - The command: its dates, all that it prints, and saving, with parallel runs, crashes and a failing
   disk. The history that it keeps is compared with a model, on generated commands.
 - That two plans from today or later agree on the days that they share.
+- That a wheel that's on time keeps the plan that rules 1 and 3 for giving way give it.

@@ -14,8 +14,9 @@ import ./recipes { Age, Days, Gap, Recipe, Stage, Task, calendar_days, is_in_ord
 
 pub data Slot { job: Job, age: Int }
 
-// How a day's jobs are chosen. A recipe is accepted for its `plain` plan, so a wheel that's on that
-// plan stays on it. Any other gets `careful` choices, which do more to keep work from being late.
+// How a day's jobs are chosen. A `careful` choice looks at the mandatory turns to come, and at how
+// late every job is. That could upset a `plain` plan in which nothing is late, and even get its
+// recipe refused, so a wheel that's on such a plan stays on it.
 type Care = plain | careful
 
 // Where orders are equally good, the first one wins.
@@ -162,6 +163,7 @@ spec fn fits_owed_turns(
       and fits_owed_turns(recipe, days, paid, task, age, day))
 }
 
+// Whether the cave is open on `day`, and, in a careful choice, the owed turns leave it to the task.
 spec fn is_free(
   recipe: Recipe,
   days: OpenDays,
@@ -175,7 +177,7 @@ spec fn is_free(
     and (care == :plain or task == :turn or fits_owed_turns(recipe, days, progress, task, age, day))
 }
 
-// The first such day from `from` on.
+// The first free day from `from` on.
 spec fn next_free(
   recipe: Recipe,
   days: OpenDays,
@@ -704,6 +706,7 @@ pub spec fn is_day_done(recipe: Recipe, days: OpenDays, progress: Progress, age:
 
 // Returns the first other task in the line-up that would be put off by doing `task` at `age`. A job
 // that will be dropped before its day doesn't count, though a mandatory turn that follows it does.
+// So does a turn that the task has to wait for, wherever it's lined up.
 fn first_put_off(
   recipe: Recipe,
   days: OpenDays,
@@ -731,7 +734,8 @@ fn first_put_off(
   if is_behind_turn { :turn } else { none }
 }
 
-// Whether each job that could be done at `age` has another that it would put off.
+// Whether a choice that `job_to_do` goes by has nothing for `age`. Each job that could be done then
+// has another that it would put off.
 spec fn has_reasons_to_wait(recipe: Recipe, days: OpenDays, progress: Progress, age: Age) -> Bool {
   choose_job(recipe, days, progress, age, :plain) is none
     or (is_contested(recipe, days, progress, age)
@@ -892,6 +896,7 @@ fn job_to_do(recipe: Recipe, days: OpenDays, progress: Progress, age: Age) -> Jo
 
   claim if is_closed_at(days, age) { result is none }
 
+  // On most days, there's nothing for a careful choice to weigh.
   if not is_contested(recipe, days, progress, age) {
     return choose_job(recipe, days, progress, age, :plain)
   }
