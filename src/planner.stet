@@ -4,7 +4,6 @@
 // plan to go stale, and someone who follows a plan is given the rest of the same plan the next day.
 part proofs/planner
 
-import arrays
 import ./jobs {
   Job, Progress, agree_on, is_asked_for, is_owed, is_replanned, lasts_until, next_job,
   next_mandatory_turn, noted, owes_turn,
@@ -641,7 +640,12 @@ fn best_line_up(
     }
   }
 
-  coming = arrays.map(Task.all, task => coming_job(recipe, days, progress, task, age, care))
+  coming = [
+    coming_job(recipe, days, progress, :turn, age, care),
+    coming_job(recipe, days, progress, :brush, age, care),
+    coming_job(recipe, days, progress, :wash, age, care),
+  ]
+
   mandatory = mandatory_day(recipe, days, progress)
   best = orders.min_by(
     order => (
