@@ -144,16 +144,18 @@ wash. It applies in that order only.
 When a gap lets only one of two jobs go first, these decide, in this order:
 
 1. **A mandatory turn** goes ahead of brushing and washing.
-2. **So does the last optional turn before a mandatory stage,** if putting it off would push any of that
-   stage's mandatory turns past its end, and waiting wouldn't. The planner looks no further ahead than
-   that turn. So a job can still put off an earlier turn, which moves the later ones, perhaps too far.
-3. **The latest job** is made as little late as it can be. Lateness begins where a job's leeway ends.
+2. **So does the last optional turn before a mandatory stage,** if putting it off would leave fewer of
+   that stage's mandatory turns inside it. The planner looks no further ahead than that turn. So a job
+   can still put off an earlier turn, which moves the later ones, perhaps too far.
+3. **The latest job** is made as little late as it can be. Lateness is counted in calendar days from the
+   end of a job's leeway.
 4. **The next latest** decides if that's a tie, and then the third.
 
-A brushing or wash counts on the day that it could really get, once the mandatory turns that are already
-owed have had theirs. If it's dropped by then, nothing waits for it. Beyond those turns, the planner
-weighs only each task's next job. So now and then a job still waits for one that's never done, as when
-that one is then shut out by another task's repeats, or by mandatory turns whose stage hadn't begun.
+Each job counts on the open day that it could really get. For a brushing or wash, that's a day between
+or after the mandatory turns that are already owed. If it's dropped by then, nothing waits for it. Beyond
+those turns, the planner weighs only each task's next job. So now and then a job still waits for one
+that's never done, as when that one is then shut out by another task's repeats, or by mandatory turns
+whose stage hadn't begun.
 
 **A wheel that's on time** keeps the plan that rules 1 and 3 give by themselves, counting only the next
 turn, provided that nothing in that plan is late. There a job may use its leeway to wait when it needn't,
