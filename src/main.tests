@@ -20,13 +20,30 @@ const fussy = """
 const crowded_clash =
   "rind: clash: turn at ages 1 to 3 has room for only 3 of its 4 mandatory turns\n"
 
-fn with_tool(scene: fn()) {
+// Where the simulated clock starts.
+const first_simulated_day = Date { year: 2027, month: 3, day: 1 }
+
+// Runs a test in a folder that has some recipes, and no cave yet.
+fn with_tool(settings: [Str] = [], scene: fn()) {
   scenarios.run(
     main,
     autostart: false,
+    settings: settings,
     files: [("tomme.json", tomme), ("crowded.json", crowded), ("empty.json", "\{}")],
     scene,
   )
+}
+
+// Runs a test on the date `today`, after commands that each print nothing. They find `recipe` in
+// recipe.json.
+fn on_date(today: Str, setup: [Str], recipe: Str? = none, scene: fn()) {
+  date = Date.parse(today) else panic("not a date")
+  with_tool(() => {
+    scenarios.move_clock(24h * time.days_between(first_simulated_day, date))
+    if recipe is some(text) { scenarios.write_file("recipe.json", text) }
+    for command in setup { expect printed(command) == "" }
+    scene()
+  })
 }
 
 test "check passes the sample recipe, and reports a clash" with scenarios {
@@ -269,10 +286,8 @@ test "due names the gap that a job waits for" with scenarios {
   })
 }
 
-// The simulated clock starts on 2027-03-01.
 test "dates default to today, and tomorrow's work is refused" with scenarios {
-  with_tool(() => {
-    _ = printed("add tomme.json a --on 2027-02-28")
+  on_date("2027-03-01", ["add tomme.json a --on 2027-02-28"], () => {
     expect printed("due") == "To do on 2027-03-01:\na  turn  mandatory 1 of 4\n"
     expect run_command("done turn a --on 2027-03-02") == refused("2027-03-02 hasn't come yet")
     expect printed("done turn a") == ""
@@ -389,18 +404,8 @@ test "a stage that only late work leaves with nothing to do is no clash" with sc
   })
 }
 
-// Runs a test on Sunday, 2026-03-01, in a new cave with one wheel that's started that day.
-fn with_new_wheel(name: Str, recipe: [u8], scene: fn()) {
-  with_tool(() => {
-    scenarios.move_clock(24h * -365)
-    scenarios.write_file("recipe.json", recipe)
-    expect printed("add recipe.json {name}") == ""
-    scene()
-  })
-}
-
 test "closed lists the closed dates, and a date outranks its weekday" with scenarios {
-  with_new_wheel("t1", tomme, () => {
+  on_date("2026-03-01", ["add tomme.json t1"], () => {
     _ = printed("open 2026-12-20")
     _ = printed("close sunday 2026-12-24..2026-12-27")
     _ = printed("open 2026-12-26")
@@ -416,7 +421,7 @@ test "closed lists the closed dates, and a date outranks its weekday" with scena
 }
 
 test "a bad day, or a week with no open day, changes nothing" with scenarios {
-  with_new_wheel("t1", tomme, () => {
+  on_date("2026-03-01", ["add tomme.json t1"], () => {
     _ = printed("close sunday")
     before = scenarios.read_file("cave.json")
     expect run_command("close monday tuesday wednesday thursday friday saturday")
@@ -469,7 +474,7 @@ const plan_without_sundays = """
   """
 
 test "on a closed day, work waits but can still be recorded" with scenarios {
-  with_new_wheel("t1", tomme, () => {
+  on_date("2026-03-01", ["add tomme.json t1"], () => {
     _ = printed("close sunday")
     scenarios.move_clock(24h * 8)
     for (task, day) in [("turn", 2), ("turn", 4), ("turn", 6), ("wash", 6)] {
@@ -488,7 +493,7 @@ test "on a closed day, work waits but can still be recorded" with scenarios {
 }
 
 test "catching up after a long closure keeps the gaps and the mandatory turns" with scenarios {
-  with_new_wheel("t1", tomme, () => {
+  on_date("2026-03-01", ["add tomme.json t1"], () => {
     expect printed("close 2026-03-03..2026-03-12")
       == warning("t1", "2 of 4", "2026-03-04", "2026-03-13")
     expect printed("plan --days 17") == """
@@ -512,7 +517,7 @@ test "catching up after a long closure keeps the gaps and the mandatory turns" w
 test "a job whose last day is closed lasts through the next open day, and no longer"
     with scenarios {
   recipe = `{"name": "last", "stages": [{"task": "brush", "from": 7, "to": 7, "every": 1}]}`
-  with_new_wheel("w", recipe, () => {
+  on_date("2026-03-01", ["add recipe.json w"], recipe: recipe, () => {
     expect printed("close sunday") == ""
     expect printed("due --on 2026-03-09") == "To do on 2026-03-09:\nw  brush  due 1 day ago\n"
     expect printed("due --on 2026-03-10") == "Nothing to do on 2026-03-10.\n"
@@ -522,7 +527,8 @@ test "a job whose last day is closed lasts through the next open day, and no lon
 }
 
 test "a short stage that a closed day leaves with nothing to do gets no warning" with scenarios {
-  with_new_wheel("a", sale.replace(`90, "every": 7`, `90, "every": 6`), () => {
+  recipe = sale.replace(`90, "every": 7`, `90, "every": 6`)
+  on_date("2026-03-01", ["add recipe.json a"], recipe: recipe, () => {
     expect printed("plan --from 2026-03-01 --days 120")
       == weekly_brushings + "2026-05-30  a  brush\n"
     expect printed("close 2026-05-24") == ""
@@ -534,7 +540,7 @@ test "a short stage that a closed day leaves with nothing to do gets no warning"
 test "a wash gives way only if it would put a turn off further than the closed day does"
     with scenarios {
   recipe = `{"name": "dry", "gaps": [{"first": "wash", "then": "turn", "days": 2}], "stages": [{"task": "turn", "from": 7, "to": 7, "every": 1, "mandatory": 1}, {"task": "wash", "from": 6, "to": 6, "every": 1, "leeway": 1}]}`
-  with_new_wheel("w", recipe, () => {
+  on_date("2026-03-01", ["add recipe.json w"], recipe: recipe, () => {
     scenarios.write_file("slow.json", recipe.replace(`"days": 2`, `"days": 3`))
     _ = printed("add slow.json s")
     expect printed("plan w")
@@ -552,7 +558,7 @@ const cave_without_calendar = `{"wheels":{"t1":{"start":"2026-03-01","recipe":{"
 
 test "an old cave is open every day, and has its first plan again once it's reopened"
     with scenarios {
-  with_new_wheel("t1", tomme, () => {
+  on_date("2026-03-01", ["add tomme.json t1"], () => {
     scenarios.write_file("cave.json", cave_without_calendar)
     first_plan = """
       2026-03-02  t1  turn  mandatory 1 of 4
@@ -580,7 +586,7 @@ fn warning(wheel: Str, turn: Str, due: Str, planned: Str) -> Text {
 }
 
 test "close and open warn of every wheel's turn, and add of just the new ones'" with scenarios {
-  with_new_wheel("t1", tomme, () => {
+  on_date("2026-03-01", ["add tomme.json t1"], () => {
     t1 = warning("t1", "4 of 4", "2026-03-08", "2026-03-09")
     t3 = warning("t3", "3 of 4", "2026-03-08", "2026-03-09")
     expect printed("close sunday") == t1
@@ -595,7 +601,7 @@ test "close and open warn of every wheel's turn, and add of just the new ones'" 
 }
 
 test "a turn that's due today gets a warning, but not one that was due yesterday" with scenarios {
-  with_new_wheel("t1", tomme, () => {
+  on_date("2026-03-01", ["add tomme.json t1"], () => {
     expect printed("close 2026-02-28..2026-03-01") == ""
     expect printed("add tomme.json a --on 2026-02-28")
       == warning("a", "1 of 4", "2026-03-01", "2026-03-02")
@@ -605,87 +611,84 @@ test "a turn that's due today gets a warning, but not one that was due yesterday
 
 test "a turn gets its warning however far off it is, if the plan has a day for it" with scenarios {
   recipe = `{"name": "slow", "stages": [{"task": "turn", "from": 7000, "to": 7000, "every": 1, "mandatory": 1}]}`
-  with_new_wheel("w", recipe, () => {
+  on_date("2026-03-01", ["add recipe.json w"], recipe: recipe, () => {
     expect printed("close sunday 9999-12-31") == warning("w", "1 of 1", "2045-04-30", "2045-05-01")
     expect printed("add tomme.json last --on 9999-12-30") == ""
   })
 }
 
-test "an unknown time zone matters only if there are closed days, and then nothing is saved"
+test "with closed days, a change that can't give its warnings for want of a time zone isn't saved"
     with scenarios {
-  scenarios.run(
-    main,
-    autostart: false,
-    settings: ["TZ=Nowhere/Land"],
-    files: [("tomme.json", tomme)],
-    () => {
-      expect printed("add tomme.json a --on 2026-03-01") == ""
-      before = scenarios.read_file("cave.json")
-      expect run_command("close sunday").exit_code == 2
-      expect scenarios.read_file("cave.json") == before
+  with_tool(settings: ["TZ=Nowhere/Land"], () => {
+    expect printed("add tomme.json a --on 2026-03-01") == ""
+    before = scenarios.read_file("cave.json")
+    expect run_command("close sunday").exit_code == 2
+    expect scenarios.read_file("cave.json") == before
 
-      expect printed("redate 2026-03-02 a") == ""
-      closed = old_cave[..old_cave.size - 1] + `,"calendar":{"closed_weekdays":["sunday"]}}`
-      scenarios.write_file("cave.json", closed)
-      expect printed("closed --from 2026-03-01 --days 1") == "2026-03-01  sunday\n"
-      expect run_command("redate 2026-03-02 a").exit_code == 2
-      expect scenarios.read_file("cave.json") == closed
-    },
-  )
-}
-
-// Runs a test on Friday, 2026-03-06, after commands that each print nothing.
-fn on_friday(setup: [Str], scene: fn()) {
-  with_tool(() => {
-    scenarios.move_clock(24h * -360)
-    for command in setup { expect printed(command) == "" }
-    scene()
+    expect printed("redate 2026-03-02 a") == ""
+    closed = old_cave[..old_cave.size - 1] + `,"calendar":{"closed_weekdays":["sunday"]}}`
+    scenarios.write_file("cave.json", closed)
+    expect printed("closed --from 2026-03-01 --days 1") == "2026-03-01  sunday\n"
+    expect run_command("redate 2026-03-02 a").exit_code == 2
+    expect scenarios.read_file("cave.json") == closed
   })
 }
 
 test "redate counts ages from the new start, and leaves work on its dates" with scenarios {
-  on_friday(["add tomme.json t1 --on 2026-03-04", "done turn t1 --on 2026-03-05"], () => {
-    for _ in 0..2 {
-      expect printed("redate 2026-03-01 t1") == ""
-      expect printed("history t1") == """
-        2026-03-01  age 0  started as tomme
-        2026-03-05  age 4  turn
+  on_date(
+    "2026-03-06",
+    ["add tomme.json t1 --on 2026-03-04", "done turn t1 --on 2026-03-05"],
+    () => {
+      for _ in 0..2 {
+        expect printed("redate 2026-03-01 t1") == ""
+        expect printed("history t1") == """
+          2026-03-01  age 0  started as tomme
+          2026-03-05  age 4  turn
 
-        """
-      expect printed("plan --days 7") == """
-        2026-03-06  t1  wash
-        2026-03-07  t1  turn  mandatory 2 of 4
-        2026-03-09  t1  turn  mandatory 3 of 4
-        2026-03-09  t1  wash
-        2026-03-11  t1  turn  mandatory 4 of 4
-        2026-03-12  t1  wash
+          """
+        expect printed("plan --days 7") == """
+          2026-03-06  t1  wash
+          2026-03-07  t1  turn  mandatory 2 of 4
+          2026-03-09  t1  turn  mandatory 3 of 4
+          2026-03-09  t1  wash
+          2026-03-11  t1  turn  mandatory 4 of 4
+          2026-03-12  t1  wash
 
-        """
-    }
-  })
+          """
+      }
+    },
+  )
 }
 
 test "redate changes just the named wheel, which keeps its place" with scenarios {
-  on_friday(["add tomme.json t1 t2 --on 2026-03-01", "done turn t1 t2 --on 2026-03-04"], () => {
-    t1 = "To do on 2026-03-06:\nt1  turn  mandatory 2 of 4\n"
-    t2 = "t2  turn  mandatory 2 of 4\nt2  wash\n"
-    expect printed("redate 2026-03-02 t1") == ""
-    expect printed("due") == t1 + t2
-    expect printed("redate 2026-03-01 t1") == ""
-    expect printed("due") == t1 + "t1  wash\n" + t2
-  })
+  on_date(
+    "2026-03-06",
+    ["add tomme.json t1 t2 --on 2026-03-01", "done turn t1 t2 --on 2026-03-04"],
+    () => {
+      t1 = "To do on 2026-03-06:\nt1  turn  mandatory 2 of 4\n"
+      t2 = "t2  turn  mandatory 2 of 4\nt2  wash\n"
+      expect printed("redate 2026-03-02 t1") == ""
+      expect printed("due") == t1 + t2
+      expect printed("redate 2026-03-01 t1") == ""
+      expect printed("due") == t1 + "t1  wash\n" + t2
+    },
+  )
 }
 
 test "an earlier start can make a turn count as a mandatory one" with scenarios {
-  on_friday(["add tomme.json t1 --on 2026-03-04", "done turn t1 --on 2026-03-04"], () => {
-    expect printed("due") == "To do on 2026-03-06:\nt1  turn  mandatory 1 of 4\n"
-    expect printed("redate 2026-03-03 t1") == ""
-    expect printed("due") == "To do on 2026-03-06:\nt1  turn  mandatory 2 of 4\n"
-  })
+  on_date(
+    "2026-03-06",
+    ["add tomme.json t1 --on 2026-03-04", "done turn t1 --on 2026-03-04"],
+    () => {
+      expect printed("due") == "To do on 2026-03-06:\nt1  turn  mandatory 1 of 4\n"
+      expect printed("redate 2026-03-03 t1") == ""
+      expect printed("due") == "To do on 2026-03-06:\nt1  turn  mandatory 2 of 4\n"
+    },
+  )
 }
 
 test "a start can be moved into the future" with scenarios {
-  on_friday(["add tomme.json t1"], () => {
+  on_date("2026-03-06", ["add tomme.json t1"], () => {
     expect printed("redate 2026-03-16 t1") == ""
     expect printed("plan") == """
       2026-03-17  t1  turn  mandatory 1 of 4
@@ -696,7 +699,7 @@ test "a start can be moved into the future" with scenarios {
 }
 
 test "redate warns of the named wheels, once each and in the cave's order" with scenarios {
-  on_friday(["add tomme.json t3 t1 t2 --on 2026-03-09", "close sunday"], () => {
+  on_date("2026-03-06", ["add tomme.json t3 t1 t2 --on 2026-03-09", "close sunday"], () => {
     t3 = warning("t3", "1 of 4", "2026-03-08", "2026-03-09")
     t2 = warning("t2", "1 of 4", "2026-03-08", "2026-03-09")
     expect printed("redate 2026-03-07 t2 t3 t2") == t3 + t2
@@ -706,7 +709,7 @@ test "redate warns of the named wheels, once each and in the cave's order" with 
 }
 
 test "an unknown wheel or a bad argument changes no wheel's start" with scenarios {
-  on_friday(["add tomme.json t1 --on 2026-03-04"], () => {
+  on_date("2026-03-06", ["add tomme.json t1 --on 2026-03-04"], () => {
     expect run_command("redate 2026-03-01 t1 t9") == refused("there's no wheel named t9")
     expect run_command("redate 2026-02-30 t1").exit_code == 2
     expect run_command("redate 2026-03-01").exit_code == 2
@@ -775,7 +778,7 @@ test "work isn't lost to a later start that's given at the same time" with scena
 }
 
 test "next week's plan supposes that this week's is followed" with scenarios {
-  with_new_wheel("t1", tomme, () => {
+  on_date("2026-03-01", ["add tomme.json t1"], () => {
     expect printed("plan --from 2026-03-07 --days 7") == """
       2026-03-08  t1  turn  mandatory 4 of 4
       2026-03-09  t1  wash
@@ -798,8 +801,7 @@ test "next week's plan supposes that this week's is followed" with scenarios {
 
 test "a later plan counts from catching up today, and an earlier one from its own first day"
     with scenarios {
-  with_new_wheel("t1", tomme, () => {
-    scenarios.move_clock(24h * 4)
+  on_date("2026-03-05", ["add tomme.json t1 --on 2026-03-01"], () => {
     _ = printed("done turn t1 --on 2026-03-02")
     expect printed("plan --from 2026-03-07 --days 3") == """
       2026-03-07  t1  turn  mandatory 3 of 4
@@ -820,8 +822,7 @@ test "plans from today or later agree on every day that they share" (
   ahead: DaysAhead,
   length: Length,
 ) with scenarios {
-  with_new_wheel("t1", tomme, () => {
-    scenarios.move_clock(24h * 9)
+  on_date("2026-03-10", ["add tomme.json t1 --on 2026-03-01"], () => {
     if closed is some(weekday) { _ = printed("close {weekday.name}") }
     for (task, age) in Set.of(work) { _ = printed("done {task.name} t1 --on {march(1 + age)}") }
 
@@ -841,18 +842,6 @@ fn rows_of(plan: Str) -> List<List<Text>> {
     .map(line => line.words().map(word => copy word))
 }
 
-// Runs a test on 2026-04-01, in a new cave whose wheel w was started on `start` and turned on these
-// days of March.
-fn in_april(recipe: Str, start: Date, turned: [Int], scene: fn()) {
-  with_tool(() => {
-    scenarios.move_clock(24h * -334)
-    scenarios.write_file("recipe.json", recipe)
-    expect printed("add recipe.json w --on {start}") == ""
-    for day in turned { expect printed("done turn w --on {march(day)}") == "" }
-    scene()
-  })
-}
-
 // Its mandatory turn is counted from an optional one that's due at age 7, and only just fits.
 const tight = """
   \{"name": "tight",
@@ -863,9 +852,11 @@ const tight = """
   "gaps": [\{"first": "wash", "then": "turn", "days": 2}]}
   """
 
+const turned_at_start = ["add recipe.json w --on 2026-03-01", "done turn w --on 2026-03-01"]
+
 test "an overdue wash waits for the optional turn that a mandatory one is counted from"
     with scenarios {
-  in_april(tight, march(1), [1], () => {
+  on_date("2026-04-01", turned_at_start, recipe: tight, () => {
     expect printed("plan --from 2026-03-07 --days 14") == """
       2026-03-08  w  turn
       2026-03-08  w  wash  due 4 days ago
@@ -884,7 +875,8 @@ test "an overdue wash waits for the optional turn that a mandatory one is counte
 }
 
 test "an overdue wash goes first if the mandatory turn fits either way" with scenarios {
-  in_april(tight.replace(`"to": 14`, `"to": 15`), march(1), [1], () => {
+  recipe = tight.replace(`"to": 14`, `"to": 15`)
+  on_date("2026-04-01", turned_at_start, recipe: recipe, () => {
     expect printed("plan --from 2026-03-07 --days 14") == """
       2026-03-07  w  wash  due 3 days ago
       2026-03-09  w  turn  due 1 day ago
@@ -897,7 +889,7 @@ test "an overdue wash goes first if the mandatory turn fits either way" with sce
 
 test "an overdue wash waits for the sake of a stage's second mandatory turn" with scenarios {
   recipe = tight.replace(`14, "every": 7, "mandatory": 1`, `21, "every": 7, "mandatory": 2`)
-  in_april(recipe, march(1), [1], () => {
+  on_date("2026-04-01", turned_at_start, recipe: recipe, () => {
     expect printed("plan --from 2026-03-07 --days 20") == """
       2026-03-08  w  turn
       2026-03-08  w  wash  due 4 days ago
@@ -921,7 +913,12 @@ test "being behind with turns doesn't lose a wash to a brushing that can wait" w
       \{"first": "wash", "then": "brush", "days": 2},
       \{"first": "brush", "then": "wash", "days": 1}]}
     """
-  in_april(recipe, march(1), [2, 4], () => {
+  setup = [
+    "add recipe.json w --on 2026-03-01",
+    "done turn w --on 2026-03-02",
+    "done turn w --on 2026-03-04",
+  ]
+  on_date("2026-04-01", setup, recipe: recipe, () => {
     expect printed("plan --from 2026-03-15 --days 7") == """
       2026-03-15  w  turn   mandatory 3 of 4, due 9 days ago
       2026-03-15  w  wash
@@ -944,7 +941,7 @@ test "a brushing that a closed day makes late doesn't lose a wash to a turn that
       \{"first": "wash", "then": "turn", "days": 2},
       \{"first": "turn", "then": "wash", "days": 1}]}
     """
-  in_april(recipe, march(2), [], () => {
+  on_date("2026-04-01", ["add recipe.json w --on 2026-03-02"], recipe: recipe, () => {
     expect printed("close sunday") == ""
     expect printed("plan --from 2026-03-02 --days 12") == """
       2026-03-09  w  brush  due 1 day ago
@@ -978,7 +975,7 @@ const backlog_plan = """
   """
 
 test "a brushing doesn't wait for a wash that the owed turns shut out" with scenarios {
-  in_april(backlog, march(1), [], () => {
+  on_date("2026-04-01", ["add recipe.json w --on 2026-03-01"], recipe: backlog, () => {
     expect printed("plan --from 2026-03-12 --days 30") == backlog_plan
     expect printed("due --on 2026-03-12") == """
       To do on 2026-03-12:
@@ -993,7 +990,8 @@ test "a brushing doesn't wait for a wash that the owed turns shut out" with scen
 }
 
 test "a brushing doesn't wait for a wash that the owed turns hold back for longer" with scenarios {
-  in_april(backlog.replace(`"to": 14`, `"to": 15`), march(1), [], () => {
+  recipe = backlog.replace(`"to": 14`, `"to": 15`)
+  on_date("2026-04-01", ["add recipe.json w --on 2026-03-01"], recipe: recipe, () => {
     expect printed("plan --from 2026-03-12 --days 30")
       == backlog_plan + "2026-03-16  w  wash   due 10 days ago\n"
   })
