@@ -105,10 +105,36 @@ test "add changes nothing if a name is taken or the recipe clashes" with scenari
   })
 }
 
-test "a cave that's missing or damaged is never taken for an empty one" with scenarios {
+test "only add makes a cave, and every other command says that its file is missing" with scenarios {
   with_tool(() => {
-    expect run_command("due")
+    command = each(
+      "due",
+      "plan",
+      "history t1",
+      "done turn t1",
+      "undo turn t1",
+      "remove t1",
+      "redate 2026-03-01 t1",
+      "close sunday",
+      "open sunday",
+      "closed",
+    )
+    expect run_command(command)
       == CommandResult { exit_code: 2, stderr: "rind: \"cave.json\": no such file or folder\n" }
+    expect scenarios.read_file("cave.json") is none
+  })
+}
+
+test "a wheel that's missing isn't taken for a missing cave" with scenarios {
+  with_tool(() => {
+    _ = printed("add tomme.json t2")
+    expect run_command(each("done turn t1", "undo turn t1", "remove t1"))
+      == refused("there's no wheel named t1")
+  })
+}
+
+test "a cave that's damaged is never taken for an empty one" with scenarios {
+  with_tool(() => {
     expect run_command("--cave empty.json due").exit_code == 2
     expect run_command("--cave empty.json add tomme.json a").exit_code == 2
     expect scenarios.read_file("empty.json") == "\{}"
@@ -445,14 +471,6 @@ test "a bad day, or a week with no open day, changes nothing" with scenarios {
   })
 }
 
-test "the calendar's commands don't make a cave" with scenarios {
-  with_tool(() => {
-    expect run_command(each("close sunday", "open sunday", "closed"))
-      == CommandResult { exit_code: 2, stderr: "rind: \"cave.json\": no such file or folder\n" }
-    expect scenarios.read_file("cave.json") is none
-  })
-}
-
 test "whatever fails, all of the days are closed or none" with scenarios {
   with_wheels(() => check_all_or_nothing(Sample.close.arguments, reads: [
     "closed --from 2020-03-01",
@@ -714,14 +732,6 @@ test "an unknown wheel or a bad argument changes no wheel's start" with scenario
     expect run_command("redate 2026-02-30 t1").exit_code == 2
     expect run_command("redate 2026-03-01").exit_code == 2
     expect printed("history t1") == "2026-03-04  age 0  started as tomme\n"
-  })
-}
-
-test "redate doesn't make a cave" with scenarios {
-  with_tool(() => {
-    expect run_command("redate 2026-03-01 t1")
-      == CommandResult { exit_code: 2, stderr: "rind: \"cave.json\": no such file or folder\n" }
-    expect scenarios.read_file("cave.json") is none
   })
 }
 
@@ -994,16 +1004,5 @@ test "a brushing doesn't wait for a wash that the owed turns hold back for longe
   on_date("2026-04-01", ["add recipe.json w --on 2026-03-01"], recipe: recipe, () => {
     expect printed("plan --from 2026-03-12 --days 30")
       == backlog_plan + "2026-03-16  w  wash   due 10 days ago\n"
-  })
-}
-
-test "done, undo and remove tell a missing cave from a missing wheel" with scenarios {
-  with_tool(() => {
-    command = each("done turn t1", "undo turn t1", "remove t1")
-    expect run_command(command)
-      == CommandResult { exit_code: 2, stderr: "rind: \"cave.json\": no such file or folder\n" }
-    expect scenarios.read_file("cave.json") is none
-    _ = printed("add tomme.json t2")
-    expect run_command(command) == refused("there's no wheel named t1")
   })
 }
