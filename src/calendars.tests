@@ -1,6 +1,4 @@
-fn periods(days: Str) -> List<Period> {
-  days.words().map(day => Period.read(day) else panic("not a DAY"))
-}
+import ./samples { periods }
 
 fn december(day: Int) -> Date { Date.of(2026, 12, day) else panic("not a day in December") }
 

@@ -1,26 +1,14 @@
-import ./recipes { Gap, Recipe, Stage }
-
-fn march(day: Int) -> Date { Date.of(2026, 3, day) else panic("not a day in March") }
-
-fn turn(day: Int) -> Work { Work { task: :turn, date: march(day) } }
-
-fn tomme() -> Wheel {
-  stages = [Stage { task: :turn, from: 1, to: 7, interval: 3, mandatory: 3 }]
-  Wheel(
-    Recipe { name: "tomme", stages, gaps: [Gap { first: :turn, then: :turn, days: 2 }] },
-    march(2),
-  )
-}
+import ./samples { march, three_turn_wheel, turn }
 
 fn cave_of(names: [Str]) -> Cave {
   var cave = Cave()
-  for name in names { cave.add(name, tomme()) }
+  for name in names { cave.add(name, three_turn_wheel()) }
   cave
 }
 
 test "a name belongs to one wheel, until that's removed" {
   var cave = cave_of(["a", "b", "c"])
-  expect cave.add("a", tomme()) fails :name_is_taken("a")
+  expect cave.add("a", three_turn_wheel()) fails :name_is_taken("a")
   cave.remove("a")
   expect cave.remove("a") fails :unknown_wheel("a")
   expect cave.wheels.keys() == ["b", "c"]
@@ -47,7 +35,7 @@ test "a start is corrected for one wheel, which keeps its place" {
 }
 
 // Caves that are already on disk have to stay readable.
-const saved = `{"wheels":{"a":{"start":"2026-03-02","recipe":{"name":"tomme","stages":[{"task":"turn","from":1,"to":7,"every":3,"leeway":0,"mandatory":3}],"gaps":[{"first":"turn","then":"turn","days":2}]},"history":[{"task":"turn","date":"2026-03-03"},{"task":"turn","date":"2026-03-06"}]}}}`
+const saved = `{"wheels":{"a":{"start":"2026-03-02","recipe":{"name":"three turns","stages":[{"task":"turn","from":1,"to":7,"every":3,"leeway":0,"mandatory":3}],"gaps":[{"first":"turn","then":"turn","days":2}]},"history":[{"task":"turn","date":"2026-03-03"},{"task":"turn","date":"2026-03-06"}]}}}`
 
 const saved_with_calendar = saved[..saved.size - 1]
   + `,"calendar":{"closed_weekdays":["sunday"],"closed_dates":[],"open_dates":["2026-03-08"]}}`

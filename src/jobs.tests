@@ -41,7 +41,7 @@ const drying = Stage { task: :turn, from: 1, to: 7, interval: 2, mandatory: 3 }
 const ripening = Stage { task: :turn, from: 8, to: 60, interval: 7 }
 
 fn turn_after(stages: [Stage], turns: [Age], age: Age) -> Job? {
-  recipe = Recipe { name: "tomme", stages }
+  recipe = Recipe { name: "test", stages }
   var progress = Progress {}
   for turned in turns { progress.note(recipe, :turn, turned) }
   next_job(recipe, every_day(), progress, :turn, age)

@@ -1,6 +1,6 @@
 // These tests run the real main on a simulated machine.
 import server/scenarios { CommandResult, check_all_or_nothing, check_concurrent, run_command }
-import ./samples { Length }
+import ./samples { Length, march }
 
 const tomme: [u8] = embed "../recipes/tomme.json"
 const crowded = `{"name": "crowded", "stages": [{"task": "turn", "from": 1, "to": 3, "every": 1, "mandatory": 4}]}`
@@ -842,8 +842,6 @@ test "plans from today or later agree on every day that they share" (
     expect rows_of(printed("plan --from {from} --days {length + 1}")) == shared
   })
 }
-
-fn march(day: Int) -> Date { Date.of(2026, 3, day) else panic("not a day in March") }
 
 // Returns the words of each job in a printed plan, without the padding between columns.
 fn rows_of(plan: Str) -> List<List<Text>> {

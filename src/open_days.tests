@@ -1,16 +1,8 @@
-import ./calendars { Period }
-
-fn closed_on(days: Str) -> Calendar {
-  var calendar = Calendar()
-  calendar.mark(days.words().map(day => Period.read(day) else panic("not a DAY")), :closed)
-  calendar
-}
-
-const sunday = Date { year: 2026, month: 3, day: 1 }
+import ./samples { closed_on, march }
 
 test "the next open day is past closed weekdays and dates alike" {
   calendar = closed_on("sunday 2026-03-06..2026-03-07 2026-03-09")
-  days = OpenDays(calendar, sunday)
+  days = OpenDays(calendar, march(1))
   expect [0, 1, 4, 5, 8, 9].map(age => days.first_from(age)) == [1, 1, 4, 9, 9, 9]
 }
 

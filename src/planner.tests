@@ -1,11 +1,8 @@
-import time { Date }
 import ./calendars { Calendar }
 import ./recipes { Gap, Stage }
-import ./samples { Closures, Length, Small }
+import ./samples { Closures, Length, Small, closed_on, march, rest }
 
-const started = Date { year: 2026, month: 3, day: 1 }
-
-// Writes a plan as "turn 1, wash 2", with a ! after each mandatory turn.
+// Writes a plan as "turn 1, wash 2", with a ! after each mandatory turn. Age 0 is a Sunday.
 fn planned(
   stages: [Stage],
   gaps: [Gap],
@@ -17,7 +14,7 @@ fn planned(
   recipe = Recipe { name: "test", stages, gaps }
   var progress = Progress {}
   for (task, age) in done { progress.note(recipe, task, age) }
-  plan(recipe, OpenDays(calendar, started), edit progress, from, to)
+  plan(recipe, OpenDays(calendar, march(1)), edit progress, from, to)
     .map(
       slot => "{slot.job.task().name} {slot.age}{if slot.job.is_mandatory() { "!" } else { "" }}"
     )
@@ -29,20 +26,18 @@ const turning = [
   Stage { task: :turn, from: 11, to: 40, interval: 7 },
 ]
 
-const rest = [Gap { first: :turn, then: :turn, days: 2 }]
-
 test "work that's on time follows the recipe" {
-  expect planned(turning, rest, [], 0, 99)
+  expect planned(turning, [rest], [], 0, 99)
     == "turn 1!, turn 4!, turn 7!, turn 10, turn 17, turn 24, turn 31, turn 38"
 }
 
 test "a late turn moves the ones that follow" {
-  expect planned(turning, rest, [(:turn, 3)], 3, 25) == "turn 6!, turn 9!, turn 16, turn 23"
+  expect planned(turning, [rest], [(:turn, 3)], 3, 25) == "turn 6!, turn 9!, turn 16, turn 23"
 }
 
 test "mandatory turns are caught up at the minimum gap, and no closer" {
-  expect planned(turning, rest, [], 20, 99) == "turn 20!, turn 22!, turn 24!, turn 31, turn 38"
-  expect planned(turning, rest, [(:turn, 1)], 90, 99) == "turn 90!, turn 92!"
+  expect planned(turning, [rest], [], 20, 99) == "turn 20!, turn 22!, turn 24!, turn 31, turn 38"
+  expect planned(turning, [rest], [(:turn, 1)], 90, 99) == "turn 90!, turn 92!"
 }
 
 test "missed optional repeats are done once" {
@@ -120,7 +115,7 @@ test "two frequent tasks that are out of step don't shut out a third" {
 test "the agenda says why a job waits" {
   wash = Stage { task: :wash, from: 1, to: 9, interval: 9 }
   drying_off = Gap { first: :wash, then: :turn, days: 2 }
-  recipe = Recipe { name: "test", stages: [turning[0], wash], gaps: [rest[0], drying_off] }
+  recipe = Recipe { name: "test", stages: [turning[0], wash], gaps: [rest, drying_off] }
 
   var on_time = Progress { last_turn: 1, mandatory_done: 1 }
   expect agenda(recipe, every_day(), edit on_time, 3).waiting.map(each => each.reason)
@@ -132,17 +127,10 @@ test "the agenda says why a job waits" {
     waiting: [
       Waiting {
         job: Job { stage: turning[0], due: 11, mandatory_number: 2 },
-        reason: :too_soon(rest[0]),
+        reason: :too_soon(rest),
       },
     ],
   }
-}
-
-// It's closed at the ages 0, 7, 14 and so on.
-fn no_sundays() -> Calendar {
-  var calendar = Calendar()
-  calendar.mark([:weekly(:sunday)], :closed)
-  calendar
 }
 
 test "a wash doesn't wait for a brushing that a closed day puts off anyway" {
@@ -153,7 +141,7 @@ test "a wash doesn't wait for a brushing that a closed day puts off anyway" {
 
   gaps = [Gap { first: :wash, then: :brush, days: 2 }]
   expect planned(stages, gaps, [], 0, 99) == "brush 7, wash 7"
-  expect planned(stages, gaps, [], 0, 99, no_sundays()) == "wash 6, brush 8"
+  expect planned(stages, gaps, [], 0, 99, closed_on("sunday")) == "wash 6, brush 8"
 }
 
 test "a wash doesn't wait for a turn that a mandatory one will have replaced when the cave opens" {
@@ -164,7 +152,7 @@ test "a wash doesn't wait for a turn that a mandatory one will have replaced whe
   ]
 
   gaps = [Gap { first: :wash, then: :turn, days: 3 }]
-  expect planned(stages, gaps, [], 0, 99, no_sundays()) == "turn 1, wash 6, turn 12!"
+  expect planned(stages, gaps, [], 0, 99, closed_on("sunday")) == "turn 1, wash 6, turn 12!"
 }
 
 test "a job that's carried over a closed day does for the next stage's too" {
@@ -173,14 +161,28 @@ test "a job that's carried over a closed day does for the next stage's too" {
     Stage { task: :brush, from: 8, to: 9, interval: 1 },
   ]
 
-  expect planned(stages, [], [], 0, 99, no_sundays()) == "brush 8, brush 9"
+  expect planned(stages, [], [], 0, 99, closed_on("sunday")) == "brush 8, brush 9"
 }
 
-// The days of the gaps between different tasks, in each direction.
-data Gaps { days: [Small; 6] }
+// The days of the gaps between different tasks.
+data Gaps {
+  turn_to_brush: Small = 0,
+  turn_to_wash: Small = 0,
+  brush_to_turn: Small = 0,
+  brush_to_wash: Small = 0,
+  wash_to_turn: Small = 0,
+  wash_to_brush: Small = 0,
+}
 
 fn Gaps.list(self) -> List<Gap> {
-  List.filled_by(6, at => Gap { first: orders[at][0], then: orders[at][1], days: @days[at] })
+  [
+    Gap { first: :turn, then: :brush, days: @turn_to_brush },
+    Gap { first: :turn, then: :wash, days: @turn_to_wash },
+    Gap { first: :brush, then: :turn, days: @brush_to_turn },
+    Gap { first: :brush, then: :wash, days: @brush_to_wash },
+    Gap { first: :wash, then: :turn, days: @wash_to_turn },
+    Gap { first: :wash, then: :brush, days: @wash_to_brush },
+  ]
 }
 
 // The ages at which a task is planned, from `from` until all work is over.
@@ -236,7 +238,7 @@ test "as many mandatory turns are inside their stage as if there were no brushin
   recipe = handover.recipe()
   stage = recipe.stages[1]
   calendar = each(Calendar(), closures.calendar())
-  days = OpenDays(calendar, started)
+  days = OpenDays(calendar, march(1))
   progress = Progress { last_turn: 0 }
   for from in 1..=10 {
     fitting = [recipe, only([:turn], recipe)].map(each => {
@@ -256,14 +258,15 @@ test "a turn doesn't wait for a later wash if a day's wait would push a mandator
     Stage { task: :wash, from: 8, to: 30, interval: 1, leeway: 1 },
   ]
 
-  gaps = Gaps { days: [2, 3, 0, 3, 1, 2] }.list()
-  expect planned(stages, gaps, [(:turn, 0)], 7, 9) == "turn 7, brush 9, turn 9!"
-}
+  gaps = Gaps {
+    turn_to_brush: 2,
+    turn_to_wash: 3,
+    brush_to_wash: 3,
+    wash_to_turn: 1,
+    wash_to_brush: 2,
+  }
 
-fn closed_on(closed: calendars.Weekday?) -> Calendar {
-  var calendar = Calendar()
-  if closed is some(weekday) { calendar.mark([:weekly(weekday)], :closed) }
-  calendar
+  expect planned(stages, gaps.list(), [(:turn, 0)], 7, 9) == "turn 7, brush 9, turn 9!"
 }
 
 // Each task has one job, with its due age and its leeway, in a stage that outlasts any wait.
@@ -286,6 +289,20 @@ fn lateness(stages: [Stage], ages: [Int]) -> List<Int> {
     .reversed()
 }
 
+// The models list these for themselves, so that they'd notice if the planner left one out.
+fn every_order() -> List<[Task; 3]> {
+  var all = List<[Task; 3]>()
+  for a in Task.all {
+    for b in Task.all {
+      for c in Task.all {
+        if a != b and a != c and b != c { all.push([a, b, c]) }
+      }
+    }
+  }
+
+  all
+}
+
 // A model, which tries every open day up to `last` for each stage's job, in every order.
 fn least_lateness(recipe: Recipe, days: OpenDays, from: Int, last: Int) -> List<Int>? {
   open = recipe.stages.map(stage => {
@@ -295,7 +312,7 @@ fn least_lateness(recipe: Recipe, days: OpenDays, from: Int, last: Int) -> List<
   })
 
   var all = List<List<Int>>()
-  for [a, b, c] in orders {
+  for [a, b, c] in every_order() {
     for first in open[Int(a)] {
       for second in open[Int(b)].filter(age => age - first >= recipe.gap(a, b)) {
         third = open[Int(c)].first_where(
@@ -318,8 +335,8 @@ test "no schedule has the latest job less late, or else the next latest, or else
   closed: calendars.Weekday?,
 ) {
   recipe = one_each.recipe()
-  calendar = closed_on(closed)
-  days = OpenDays(calendar, started)
+  calendar = closed_on(closed?.name else "")
+  days = OpenDays(calendar, march(1))
   for from in 0..=10 by 2 {
     ages = Task.all.flat_map(task => ages_of(task, recipe, days, Progress {}, from))
     expect lateness(recipe.stages, ages) == least_lateness(recipe, days, from, 20)
@@ -371,8 +388,8 @@ test "nothing waits for a job that the owed turns leave no day for" (
   closed: calendars.Weekday?,
 ) {
   recipe = backlog.recipe()
-  calendar = closed_on(closed)
-  days = OpenDays(calendar, started)
+  calendar = closed_on(closed?.name else "")
+  days = OpenDays(calendar, march(1))
   (stage, other) = each((recipe.stages[1], Task.wash), (recipe.stages[2], Task.brush))
   last_day = days.first_from(max(stage.to, stage.from + stage.leeway))
   for from in 0..=10 by 2 {
@@ -388,11 +405,11 @@ test "no schedule around the owed turns has a brushing and a wash less late" (
 ) {
   var recipe = backlog.recipe()
   for edit stage in recipe.stages[1..] { stage.to = 60 }
-  calendar = closed_on(closed)
-  days = OpenDays(calendar, started)
+  calendar = closed_on(closed?.name else "")
+  days = OpenDays(calendar, march(1))
   others = recipe.stages[1..]
   can_share_day =
-    orders.any(([a, b, c]) => recipe.gap(a, b) + recipe.gap(a, c) + recipe.gap(b, c) == 0)
+    every_order().any(([a, b, c]) => recipe.gap(a, b) + recipe.gap(a, c) + recipe.gap(b, c) == 0)
   for from in 0..=10 by 2 {
     turns = ages_of(:turn, only([:turn], recipe), days, Progress {}, from)
     washes = days_left_by_turns(others[1], recipe, days, from)
@@ -418,8 +435,8 @@ test "a wash doesn't count on a day that it can't share with both a brushing and
     Stage { task: :wash, from: 0, to: 9, interval: 99 },
   ]
 
-  gaps = Gaps { days: [0, 1, 2, 0, 0, 2] }.list()
-  expect planned(stages, gaps, [], 0, 99) == "wash 0, turn 0!, turn 1!, brush 2"
+  gaps = Gaps { turn_to_wash: 1, brush_to_turn: 2, wash_to_brush: 2 }
+  expect planned(stages, gaps.list(), [], 0, 99) == "wash 0, turn 0!, turn 1!, brush 2"
 }
 
 // The next three recipes are accepted, and have to keep these plans. The rules for a wheel that's

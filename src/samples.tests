@@ -1,8 +1,34 @@
-// Small recipes and calendars for generated tests, in which stages, gaps and closed days often
-// meet.
+// Dates, wheels, recipes and calendars that several modules' tests share.
 import time { Date }
 import ./calendars { Calendar, DateRange, Period, Status, Weekday }
 import ./recipes { Gap, Recipe, Stage, Task }
+import ./wheels { Wheel, Work }
+
+// March 1 is a Sunday.
+pub fn march(day: Int) -> Date { Date.of(2026, 3, day) else panic("not a day in March") }
+
+pub fn turn(day: Int) -> Work { Work { task: :turn, date: march(day) } }
+
+pub const rest = Gap { first: :turn, then: :turn, days: 2 }
+
+// It's started on March 2, and has mandatory turns on March 3, 6 and 9.
+pub fn three_turn_wheel() -> Wheel {
+  stages = [Stage { task: :turn, from: 1, to: 7, interval: 3, mandatory: 3 }]
+  Wheel(Recipe { name: "three turns", stages, gaps: [rest] }, march(2))
+}
+
+// Reads days as `close` and `open` take them, such as "sunday 2026-03-06..2026-03-07".
+pub fn periods(days: Str) -> List<Period> {
+  days.words().map(day => Period.read(day) else panic("not a DAY"))
+}
+
+pub fn closed_on(days: Str) -> Calendar {
+  var calendar = Calendar()
+  calendar.mark(periods(days), :closed)
+  calendar
+}
+
+// The rest is for generated tests. It's all small, so that stages, gaps and closed days often meet.
 
 pub type Small = Int where 0 <= it <= 3
 pub type Length = Int where 0 <= it <= 9
@@ -55,7 +81,7 @@ pub fn Closures.calendar(self) -> Calendar {
   var calendar = Calendar()
   calendar.mark(@weekdays.map(weekday => Period.weekly(weekday)), :closed)
   for (day, length, status) in @ranges {
-    first = Date { year: 2026, month: 3, day }
+    first = march(day)
     calendar.mark([:dates(DateRange { first, last: first.with_day(day + length) })], status)
   }
 

@@ -1,32 +1,20 @@
 import ./recipes { Stage }
-import ./samples { Closures, Shape }
-
-fn march(day: Int) -> Date { Date.of(2026, 3, day) else panic("not a day in March") }
-
-fn turn(day: Int) -> Work { Work { task: :turn, date: march(day) } }
-
-const rest = Gap { first: :turn, then: :turn, days: 2 }
-
-// It's started on March 2, and has mandatory turns on March 3, 6 and 9.
-fn tomme() -> Wheel {
-  stages = [Stage { task: :turn, from: 1, to: 7, interval: 3, mandatory: 3 }]
-  Wheel(Recipe { name: "tomme", stages, gaps: [rest] }, march(2))
-}
+import ./samples { Closures, Shape, march, rest, three_turn_wheel, turn }
 
 test "no wheel starts on a recipe that clashes" {
   stages = [Stage { task: :turn, from: 1, to: 7, interval: 3, mandatory: 4 }]
-  expect Wheel(Recipe { name: "tomme", stages }, march(2)) fails :no_room(_)
+  expect Wheel(Recipe { name: "test", stages }, march(2)) fails :no_room(_)
 }
 
 test "work that's recorded afterward takes its place in the history" {
-  var wheel = tomme()
+  var wheel = three_turn_wheel()
   wash = Work { task: :wash, date: march(6) }
   for work in [turn(9), wash, turn(6), turn(2)] { wheel.record(work) }
   expect wheel.history == [turn(2), wash, turn(6), turn(9)]
 }
 
 test "work isn't recorded twice, or before the start" {
-  var wheel = tomme()
+  var wheel = three_turn_wheel()
   wheel.record(turn(3))
   expect wheel.record(turn(3)) fails :already_recorded(_)
   expect wheel.record(turn(1)) fails :before_start(_)
@@ -34,7 +22,7 @@ test "work isn't recorded twice, or before the start" {
 }
 
 test "a mistake can be taken back" {
-  var wheel = tomme()
+  var wheel = three_turn_wheel()
   for work in [turn(3), turn(6)] { wheel.record(work) }
   wheel.undo(turn(3))
   expect wheel.undo(turn(3)) fails :not_recorded(_)
@@ -42,7 +30,7 @@ test "a mistake can be taken back" {
 }
 
 test "taking back one task leaves the rest of its day in order" {
-  var wheel = tomme()
+  var wheel = three_turn_wheel()
   wash = Work { task: :wash, date: march(3) }
   brush = Work { task: :brush, date: march(3) }
   for work in [turn(3), wash, brush] { wheel.record(work) }
@@ -51,7 +39,7 @@ test "taking back one task leaves the rest of its day in order" {
 }
 
 test "work inside a gap is recorded, and the gap is named" {
-  var wheel = tomme()
+  var wheel = three_turn_wheel()
   for work in [turn(3), turn(5), turn(6)] { wheel.record(work) }
   expect wheel.gaps_broken_by(turn(3)).is_empty()
   expect wheel.gaps_broken_by(turn(each(5, 6))) == [rest]
@@ -62,20 +50,20 @@ fn planned(wheel: Wheel, from: Int, to: Int) -> List<Date> {
 }
 
 test "a plan follows the work that's recorded" {
-  var wheel = tomme()
+  var wheel = three_turn_wheel()
   expect planned(wheel, 1, 31) == [march(3), march(6), march(9)]
   wheel.record(turn(5))
   expect planned(wheel, 5, 31) == [march(8), march(10)]
 }
 
 test "a plan from an earlier day still counts from the latest work" {
-  var wheel = tomme()
+  var wheel = three_turn_wheel()
   wheel.record(turn(5))
   expect planned(wheel, each(1, 3, 4), 31) == [march(8), march(10)]
 }
 
 test "a start can be moved up to the day of the first work, but not past it" {
-  var wheel = tomme()
+  var wheel = three_turn_wheel()
   for work in [turn(9), turn(5)] { wheel.record(work) }
   wheel.redate(march(5))
   expect wheel.redate(march(each(6, 10))) fails :start_after_work(_)
@@ -83,7 +71,7 @@ test "a start can be moved up to the day of the first work, but not past it" {
 }
 
 test "a turn that a later start puts before its stage no longer pays for a mandatory one" {
-  var wheel = tomme()
+  var wheel = three_turn_wheel()
   wheel.record(turn(3))
   expect planned(wheel, 3, 31) == [march(6), march(9)]
   wheel.redate(march(3))
@@ -91,19 +79,19 @@ test "a turn that a later start puts before its stage no longer pays for a manda
 }
 
 test "nothing is planned before the start" {
-  expect planned(tomme(), 1, 1).is_empty()
-  expect tomme().agenda(Calendar(), march(1)) == Agenda { to_do: [], waiting: [] }
+  expect planned(three_turn_wheel(), 1, 1).is_empty()
+  expect three_turn_wheel().agenda(Calendar(), march(1)) == Agenda { to_do: [], waiting: [] }
 }
 
 test "an earlier day's agenda leaves out the work that came after it" {
-  var wheel = tomme()
+  var wheel = three_turn_wheel()
   wheel.record(turn(5))
   expect wheel.agenda(Calendar(), march(4)).to_do.size == 1
   expect wheel.agenda(Calendar(), march(5)).to_do.is_empty()
 }
 
 test "a mandatory turn is still due on the calendar's last day" {
-  wheel = Wheel(tomme().recipe, Date { year: 0, month: 1, day: 1 })
+  wheel = Wheel(three_turn_wheel().recipe, Date { year: 0, month: 1, day: 1 })
   last = Date { year: 9999, month: 12, day: 31 }
   expect wheel.agenda(Calendar(), last).to_do.map(slot => slot.job.mandatory_number) == [1]
   expect wheel.plan(Calendar(), last, last).map(slot => wheel.date_at(slot.age)) == [last]
@@ -115,7 +103,7 @@ test "only a turn between a stage's start and the day asked about pays for its m
     Stage { task: :turn, from: 10, to: 12, interval: 1, mandatory: 1 },
   ]
 
-  var wheel = Wheel(Recipe { name: "tomme", stages }, march(1))
+  var wheel = Wheel(Recipe { name: "test", stages }, march(1))
   for day in [1, 2, 3, 20] { wheel.record(turn(day)) }
   expect wheel.agenda(Calendar(), march(19)).to_do.map(slot => slot.job.mandatory_number) == [1]
   expect wheel.agenda(Calendar(), march(each(20, 21))) == Agenda { to_do: [], waiting: [] }
@@ -208,8 +196,8 @@ test "the agenda has just what's due, and only a gap or a closed day holds a job
     }
   }
 
-  open_jobs = agenda.to_do.map(slot => slot.job) + agenda.waiting.map(each => each.job)
-  expect open_jobs.first_where(job => job.is_mandatory())?.stage == owed(wheel, today).first()
+  listed = agenda.to_do.map(slot => slot.job) + agenda.waiting.map(each => each.job)
+  expect listed.first_where(job => job.is_mandatory())?.stage == owed(wheel, today).first()
 }
 
 test "a mandatory turn that's due waits only for an open day, and for work from earlier days" (
