@@ -54,6 +54,9 @@ pub fn warning(wheel: Str, turn: Str, due: Str, planned: Str) -> Text {
   "warning: {wheel}: mandatory turn {turn} is due on {due}, when the cave is closed, and is planned for {planned}\n"
 }
 
+// Its mandatory turn is counted from an optional one that's due at age 7, and only just fits.
+pub const tight_turns = `{"name": "tight", "stages": [{"task": "turn", "from": 0, "to": 8, "every": 7, "leeway": 1}, {"task": "turn", "from": 9, "to": 14, "every": 7, "mandatory": 1}]}`
+
 // Its second stage is empty.
 pub const sale = `{"name": "sale", "stages": [{"task": "brush", "from": 21, "to": 89, "every": 7}, {"task": "brush", "from": 90, "to": 90, "every": 7}]}`
 

@@ -1,6 +1,8 @@
 // close, open and closed, and the plans and warnings that follow from them.
 import server/scenarios { CommandResult, run_command }
-import ../main { on_date, plan_without_sundays, printed, refused, sale, warning, weekly_brushings }
+import ../main {
+  on_date, plan_without_sundays, printed, refused, sale, tight_turns, warning, weekly_brushings,
+}
 
 test "closed lists the closed dates, and a date outranks its weekday" with scenarios {
   on_date("2026-03-01", ["add tomme.json t1"], () => {
@@ -152,5 +154,45 @@ test "a short stage that a closed day leaves with nothing to do gets no warning"
     expect printed("close 2026-05-24") == ""
     expect printed("plan --from 2026-03-01 --days 120")
       == weekly_brushings.replace("05-24  a  brush", "05-25  a  brush  due 1 day ago")
+  })
+}
+
+test "opening a range opens its closed weekdays, until those dates are closed by name"
+    with scenarios {
+  on_date("2027-01-07", ["add tomme.json t1 --on 2026-03-01"], () => {
+    for command in ["close sunday", "close 2027-03-10..2027-03-24", "open 2027-03-10..2027-03-24"] {
+      _ = printed(command)
+    }
+
+    list = "closed --from 2027-03-07 --days 22"
+    expect printed(list) == "2027-03-07  sunday\n2027-03-28  sunday\n"
+    _ = printed("close sunday")
+    expect printed(list) == "2027-03-07  sunday\n2027-03-28  sunday\n"
+    _ = printed("close 2027-03-14")
+    expect printed(list) == "2027-03-07  sunday\n2027-03-14  sunday\n2027-03-28  sunday\n"
+  })
+}
+
+test "a closed day can push a mandatory turn past its stage with no warning" with scenarios {
+  on_date("2027-01-07", ["add recipe.json w --on 2027-03-01"], recipe: tight_turns, () => {
+    expect printed("close 2027-03-08") == ""
+    expect printed("plan --from 2027-03-01 --days 20") == """
+      2027-03-01  w  turn
+      2027-03-09  w  turn  due 1 day ago
+      2027-03-16  w  turn  mandatory 1 of 1
+
+      """
+  })
+}
+
+test "closing the cave on turns that are already overdue gives no warning" with scenarios {
+  on_date("2027-01-07", ["add tomme.json t1 --on 2026-12-26"], () => {
+    expect printed("close 2027-01-07..2027-01-20") == ""
+    expect printed("plan --days 15") == """
+      2027-01-21  t1  turn   mandatory 1 of 4, due 25 days ago
+      2027-01-21  t1  brush  due 5 days ago
+      2027-01-21  t1  wash   due 21 days ago
+
+      """
   })
 }

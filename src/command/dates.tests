@@ -28,3 +28,13 @@ test "with closed days, a change that can't give its warnings for want of a time
     expect scenarios.read_file("cave.json") == closed
   })
 }
+
+test "plan and done need a time zone even if they're given a date, but due doesn't" with scenarios {
+  with_tool(settings: ["TZ=Nowhere/Land"], () => {
+    expect printed("add tomme.json t1 --on 2026-03-01") == ""
+    expect printed("due --on 2026-03-02") == "To do on 2026-03-02:\nt1  turn  mandatory 1 of 4\n"
+    outcome = run_command(each("plan --from 2026-03-02", "done turn t1 --on 2026-03-02"))
+    expect outcome.exit_code == 2 and outcome.stderr.contains("Nowhere/Land")
+    expect printed("history t1") == "2026-03-01  age 0  started as tomme\n"
+  })
+}

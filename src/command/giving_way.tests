@@ -2,7 +2,7 @@
 import server/scenarios
 import ../main { on_date, printed }
 
-// Its mandatory turn is counted from an optional one that's due at age 7, and only just fits.
+// The turns of `tight_turns`, with a weekly wash that can put them off.
 const tight = """
   \{"name": "tight",
   "stages": [

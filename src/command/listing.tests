@@ -1,7 +1,7 @@
 // What due and plan print.
 import server/scenarios { CommandResult, run_command }
 import ../calendars { Weekday }
-import ../main { on_date, printed, refused, with_tool, with_wheels }
+import ../main { on_date, printed, refused, tight_turns, with_tool, with_wheels }
 import ../recipes { Task }
 import ../samples { Length, march }
 
@@ -181,5 +181,38 @@ test "plans from today or later agree on every day that they share" (
     to = from.plus_days(length) else panic("it's within the calendar")
     shared = rows_of(printed("plan --days 31")).filter(row => "{from}" <= row[0] <= "{to}")
     expect rows_of(printed("plan --from {from} --days {length + 1}")) == shared
+  })
+}
+
+test "a late optional turn can push a mandatory one past its stage" with scenarios {
+  setup = ["add recipe.json w --on 2026-03-01", "done turn w --on 2026-03-01"]
+  on_date("2027-01-07", setup, recipe: tight_turns, () => {
+    expect printed("plan --from 2026-03-10") == "2026-03-10  w  turn  mandatory 1 of 1\n"
+    expect printed("plan --from 2026-03-09") == """
+      2026-03-09  w  turn  due 1 day ago
+      2026-03-16  w  turn  mandatory 1 of 1
+
+      """
+  })
+}
+
+test "without a gap, turns that are owed after their stage come on days running" with scenarios {
+  recipe = `{"name": "weekly", "stages": [{"task": "turn", "from": 1, "to": 28, "every": 7, "mandatory": 4}]}`
+  on_date("2027-01-07", ["add recipe.json w --on 2026-03-01"], recipe: recipe, () => {
+    expect printed("plan --from 2026-04-01") == """
+      2026-04-01  w  turn  mandatory 1 of 4, due 30 days ago
+      2026-04-02  w  turn  mandatory 2 of 4, due 3 days ago
+      2026-04-03  w  turn  mandatory 3 of 4, due 4 days ago
+      2026-04-04  w  turn  mandatory 4 of 4, due 5 days ago
+
+      """
+    expect printed("done turn w --on 2026-04-01") == ""
+    expect printed("due --on 2026-04-01") == """
+      Nothing to do on 2026-04-01.
+
+      Waiting:
+      w  turn  mandatory 2 of 4, due 2 days ago, inside the 1-day gap from turn to turn
+
+      """
   })
 }

@@ -1,6 +1,6 @@
 // done, undo, history and remove.
 import server/scenarios { run_command }
-import ../main { printed, refused, with_tool, with_wheels }
+import ../main { on_date, printed, refused, with_tool, with_wheels }
 import ../recipes { Task }
 
 test "recorded work moves what's due, and undo moves it back" with scenarios {
@@ -117,5 +117,31 @@ test "history has just the work that was recorded and not undone, with each day 
         .map(entry => "2020-03-0{entry.age + 1}  age {entry.age}  {entry.task.name}\n")
       expect printed("history {wheel}") == "2020-03-01  age 0  started as tomme\n" + rows.join("")
     }
+  })
+}
+
+test "a wheel that's removed and added again has no history, and is listed last" with scenarios {
+  setup = [
+    "add tomme.json t1 t2 t3 --on 2026-03-01",
+    "done turn t1 --on 2026-03-02",
+    "remove t1",
+    "add tomme.json t1 --on 2026-03-01",
+  ]
+
+  on_date("2027-01-07", setup, () => {
+    expect printed("history t1") == "2026-03-01  age 0  started as tomme\n"
+    expect printed("plan --from 2026-03-02 --days 1") == """
+      2026-03-02  t2  turn  mandatory 1 of 4
+      2026-03-02  t3  turn  mandatory 1 of 4
+      2026-03-02  t1  turn  mandatory 1 of 4
+
+      """
+
+    // Wheels that are named come in the order of their names on the command line.
+    expect printed("plan t1 t3 --from 2026-03-02 --days 1") == """
+      2026-03-02  t1  turn  mandatory 1 of 4
+      2026-03-02  t3  turn  mandatory 1 of 4
+
+      """
   })
 }
