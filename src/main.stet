@@ -4,7 +4,7 @@ import io
 import system
 import time { Date }
 import zone
-import ./calendars { Period, Status }
+import ./calendars { Period }
 import ./caves { Cave }
 import ./clashes
 import ./recipes { Interval, Recipe, Task }
@@ -111,45 +111,23 @@ fn record(path: Path, names: [Name], work: Work) -> Text {
   names.map(name => reports.broken_gaps(name, saved.wheel(name), work)).join("")
 }
 
-// Warnings about closed days need today's date. If there's none, fail before anything is saved.
-fn check_time_zone(cave: Cave) {
-  if cave.calendar.has_closed_days() { _ = today() }
-}
+// Saves a change that may leave mandatory turns due on closed days. Returns the warnings for the
+// named wheels, or for all if none is named.
+fn change_and_warn<E>(
+  path: Path,
+  names: [Name] = [],
+  must_exist: Bool = true,
+  change: readonly fn(edit Cave) fails E,
+) -> Text {
+  saved = change_cave(path, must_exist, (edit cave) => {
+    change(edit cave)
 
-fn closed_day_warnings(cave: Cave, names: [Text]) -> Text {
-  if not cave.calendar.has_closed_days() { return "" }
-  reports.turns_due_when_closed(cave, names, today())
-}
-
-// Adds a copy of the wheel under each name, and returns their warnings.
-fn add_wheels(path: Path, names: [Name], wheel: Wheel) -> Text {
-  saved = change_cave(path, must_exist: false, (edit cave) => {
-    for name in names { cave.add(name, wheel) }
-    check_time_zone(cave)
+    // The warnings need today's date. If there's none, fail before anything is saved.
+    if cave.calendar.has_closed_days() { _ = today() }
   })
 
-  closed_day_warnings(saved, names)
-}
-
-// Corrects each named wheel's start, and returns their warnings, once each and in the cave's order.
-fn redate(path: Path, names: [Name], start: Date) -> Text {
-  saved = change_cave(path, (edit cave) => {
-    for name in names { cave.redate(name, start) }
-    check_time_zone(cave)
-  })
-
-  named = Set.of(names)
-  closed_day_warnings(saved, saved.wheels.keys().filter(name => named.has(name)))
-}
-
-// Closes or opens the cave, and returns every wheel's warning.
-fn mark(path: Path, periods: [Period], status: Status) -> Text {
-  saved = change_cave(path, (edit cave) => {
-    cave.mark(periods, status)
-    check_time_zone(cave)
-  })
-
-  closed_day_warnings(saved, saved.wheels.keys())
+  if not saved.calendar.has_closed_days() { return "" }
+  reports.turns_due_when_closed(saved, names, today())
 }
 
 // Returns the text to print.
@@ -160,7 +138,12 @@ fn run(options: Options) -> Text {
       if clashes.find_clash(read_recipe(file)) is some(clash) { fail clash }
       "No clash.\n"
     }
-    :add(file, names, day) => add_wheels(path, names, Wheel(read_recipe(file), day.date()))
+    :add(file, names, day) => {
+      wheel = Wheel(read_recipe(file), day.date())
+      change_and_warn(path, names, must_exist: false, (edit cave) => {
+        for name in names { cave.add(name, wheel) }
+      })
+    }
     :due(day) => reports.due(read_cave(path), day.date())
     :plan(names, span) => {
       (from, to) = span.ends()
@@ -172,14 +155,15 @@ fn run(options: Options) -> Text {
       _ = change_cave(path, (edit cave) => for name in names { cave.undo(name, work) })
       ""
     }
-    :redate(start, names) => redate(path, names, start)
+    :redate(start, names) =>
+      change_and_warn(path, names, (edit cave) => for name in names { cave.redate(name, start) })
     :history(name) => reports.history(read_cave(path).wheel(name))
     :remove(names) => {
       _ = change_cave(path, (edit cave) => for name in names { cave.remove(name) })
       ""
     }
-    :close(periods) => mark(path, periods, :closed)
-    :open(periods) => mark(path, periods, :open)
+    :close(periods) => change_and_warn(path, (edit cave) => cave.mark(periods, :closed))
+    :open(periods) => change_and_warn(path, (edit cave) => cave.mark(periods, :open))
     :closed(span) => {
       (from, to) = span.ends()
       reports.closed_days(read_cave(path).calendar, from, to)

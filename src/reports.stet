@@ -103,11 +103,13 @@ pub fn closed_days(calendar: Calendar, from: Date, to: Date) -> Text {
   dates.map(date => "{date}  {weekday_of(date).name}\n").join("")
 }
 
-// Warns of each named wheel's first mandatory turn that's due on a closed day, from `today` on.
+// Warns of the first mandatory turn that's due on a closed day, from `today` on, for the named
+// wheels, or for all if none is named. Each comes once, in the cave's order.
 pub fn turns_due_when_closed(cave: Cave, names: [Text], today: Date) -> Text {
+  named = Set.of(names)
   var rows = List<List<Text>>()
-  for name in names {
-    wheel = cave.wheel(name)
+  for name, wheel in cave.wheels {
+    if not (named.is_empty() or named.has(name)) { continue }
     slot = wheel.first_turn_due_when_closed(cave.calendar, today) else continue
     number = slot.job.mandatory_number else panic("the turn is mandatory")
     turn = "mandatory turn {number} of {slot.job.stage.mandatory}"
