@@ -64,8 +64,7 @@ pub fn due(cave: Cave, date: Date) -> Text {
   text
 }
 
-// Lists the work from one date to another, for the named wheels, or for all if none is named. If
-// `from` is after `today`, the days in between are planned too, and just aren't listed.
+// Lists the work from one date to another, for the named wheels, or for all if none is named.
 pub fn plan(cave: Cave, names: [Text], from: Date, to: Date, today: Date) -> Text {
   var rows = List<List<Text>>(), notes = List<List<Text>>()
   for name in if names.is_empty() { cave.wheels.keys() } else { Set.of(names).keys() } {
@@ -75,8 +74,7 @@ pub fn plan(cave: Cave, names: [Text], from: Date, to: Date, today: Date) -> Tex
       notes.push(["note: {name}: the days before its latest work, on {first}, are left out"])
     }
 
-    for slot in wheel.plan(cave.calendar, if from > today { today } else { from }, to) {
-      if slot.age < wheel.age_on(from) { continue }
+    for slot in wheel.plan_as_of(cave.calendar, today, from, to) {
       rows.push([
         "{wheel.date_at(slot.age)}",
         name,

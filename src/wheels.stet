@@ -435,6 +435,25 @@ pub fn Wheel.plan(self, calendar: Calendar, from: Date, to: Date) -> List<Slot> 
   )
 }
 
+// Plans the days `from` to `to` for someone who asks `today`. `plan` supposes that nothing is done
+// before its first day, so a later plan is cut from today's, and next week's follows on from this
+// week's.
+pub fn Wheel.plan_as_of(self, calendar: Calendar, today: Date, from: Date, to: Date) -> List<Slot> {
+  claim never panics
+  claim terminates
+  claim result
+    == if from.day_number() > today.day_number() {
+      @plan(calendar, today, to).filter(slot => slot.age >= @age_on(from))
+    } else {
+      @plan(calendar, from, to)
+    }
+
+  if from <= today { return @plan(calendar, from, to) }
+  var slots = @plan(calendar, today, to)
+  slots.retain(slot => slot.age >= @age_on(from))
+  slots
+}
+
 const last_date = Date { year: 9999, month: 12, day: 31 }
 
 // Returns the first mandatory turn in the plan from `today` that's due on a closed day, from

@@ -62,6 +62,13 @@ test "a plan from an earlier day still counts from the latest work" {
   expect planned(wheel, each(1, 3, 4), 31) == [march(8), march(10)]
 }
 
+test "a later plan is cut from today's, and an earlier one starts on its own first day" {
+  wheel = three_turn_wheel()
+  (today, days) = each((2, [6, 9]), (5, [5, 8]), (20, [5, 8]))
+  slots = wheel.plan_as_of(Calendar(), march(today), march(5), march(9))
+  expect slots.map(slot => wheel.date_at(slot.age)) == days.map(day => march(day))
+}
+
 test "a start can be moved up to the day of the first work, but not past it" {
   var wheel = three_turn_wheel()
   for work in [turn(9), turn(5)] { wheel.record(work) }
