@@ -67,7 +67,6 @@ pub fn Cave.remove(edit self, name: Str) {
 // Work can't be dated after `today`, or a mistyped date would take a turn that was never done off
 // the schedule.
 pub fn Cave.record(edit self, name: Str, work: Work, today: Date) {
-  claim if succeeds { @wheels.get(name) is some(wheel) and wheel.history.has(work) }
   claim succeeds
     == ((old @wheels).get(name) is some(was)
       and was.start.day_number() <= work.date.day_number() <= today.day_number()

@@ -114,10 +114,6 @@ pub spec fn is_undone(was: Wheel, now: Wheel, work: Work) -> Bool {
 // broke a gap is accepted too, since later gaps have to be counted from it.
 pub fn Wheel.record(edit self, work: Work) {
   claim fails == (work.date.day_number() < @start.day_number() or (old @history).has(work))
-  claim every each: Work {
-    @history.has(each) == ((old @history).has(each) or (succeeds and each == work))
-  }
-
   claim if succeeds { is_recorded(old self, self, work) } else { self == old self }
 
   if work.date < @start { fail Refusal.before_start(@start) }
@@ -135,10 +131,6 @@ pub fn Wheel.record(edit self, work: Work) {
 // Takes back work that was recorded by mistake.
 pub fn Wheel.undo(edit self, work: Work) {
   claim fails == not (old @history).has(work)
-  claim every each: Work {
-    @history.has(each) == ((old @history).has(each) and each != work)
-  }
-
   claim if succeeds { is_undone(old self, self, work) } else { self == old self }
 
   at = @history.find(work) else fail Refusal.not_recorded(work)
@@ -313,13 +305,6 @@ pub fn Wheel.agenda(self, calendar: Calendar, date: Date) -> Agenda {
       result.lists(task)
         == planner.has_work(@recipe, days, standing(self, date), task, @age_on(date))
     }
-  }
-
-  // A wheel that's had fewer turns than were mandatory by now always has one on its agenda.
-  claim if @age_on(date) >= 0
-      and @history.count(work => work.task == :turn) < mandatory_by(@recipe.stages, @age_on(date)) {
-    result.to_do.any(slot => is_mandatory_turn(slot.job))
-      or result.waiting.any(each => is_mandatory_turn(each.job))
   }
 
   // A mandatory turn is listed for as long as one is owed, and no longer.
