@@ -1,10 +1,11 @@
 // Finds out whether a recipe can be followed, by rehearsing it with all work done on time.
 part proofs/clashes
 
+import ./agendas { Agenda, has_work }
 import ./jobs { Job, Progress, due_in, is_asked_for, is_late, next_job, usual_due }
 import ./open_days { every_day }
-import ./planner { Agenda, has_work, rehearsed }
 import ./recipes { Age, Gap, Recipe, Stage, Task, calendar_days, is_in_order }
+import ./rehearsals { rehearsed }
 
 pub type Clash =
   | overlap(Stage, Stage)  // Two stages of one task share an age, or are out of order.
@@ -135,7 +136,7 @@ pub fn find_clash(recipe: Recipe) -> Clash? {
       if unlisted[at] is some(due) { due == usual_due(rehearsed(recipe, stage.from), stage) }
     }
 
-    agenda = planner.agenda(recipe, every_day(), edit progress, age)
+    agenda = agendas.agenda(recipe, every_day(), edit progress, age)
     note_unlisted(edit unlisted, recipe.stages, progress, agenda, age)
     if next_job(recipe, every_day(), progress, :turn, age) is some(job)
         and job.stage.from <= age

@@ -8,15 +8,16 @@ import ./jobs {
   Job, Progress, agree_on, is_asked_for, is_owed, is_replanned, lasts_until, next_job,
   next_mandatory_turn, noted, owes_turn,
 }
-import ./open_days { OpenDays, every_day, is_closed_at, keeps_order, next_open }
-import ./recipes { Age, Days, Gap, Recipe, Stage, Task, calendar_days, is_in_order }
+import ./open_days { OpenDays, is_closed_at, keeps_order, next_open }
+import ./recipes { Age, Days, Recipe, Stage, Task, calendar_days, is_in_order }
+import ./rehearsals { end_of_day, is_rehearsal, rehearsed, tasks_left }
 
 pub data Slot { job: Job, age: Int }
 
 // How a day's jobs are chosen. A `careful` choice looks at the mandatory turns to come, and at how
 // late every job is. That could upset a `plain` plan in which nothing is late, and even get its
 // recipe refused, so a wheel that's on such a plan stays on it.
-type Care = plain | careful
+pub type Care = plain | careful
 
 // Where orders are equally good, the first one wins.
 const orders: [[Task; 3]; 6] = [
@@ -57,7 +58,7 @@ spec fn pays_debt(recipe: Recipe, progress: Progress, job: Job, age: Int) -> Boo
 }
 
 // Returns the first age at which `task` is far enough from the last time that `done` was done.
-fn clear_of(recipe: Recipe, progress: Progress, done: Task, task: Task) -> Int {
+pub fn clear_of(recipe: Recipe, progress: Progress, done: Task, task: Task) -> Int {
   last = progress.last(done) else return 0
   last + recipe.gap(done, task)
 }
@@ -282,7 +283,7 @@ fn spacing(
 
 // Returns the task's first job that lasts until the gaps and the owed turns leave it a day. So one
 // that will be dropped while it waits is in nobody's way.
-fn coming_job(
+pub fn coming_job(
   recipe: Recipe,
   days: OpenDays,
   progress: Progress,
@@ -358,7 +359,7 @@ fn earliest(
 }
 
 // That day for the task's coming job, if it has one.
-spec fn first_chance(
+pub spec fn first_chance(
   recipe: Recipe,
   days: OpenDays,
   progress: Progress,
@@ -615,7 +616,7 @@ fn cost(slots: [Slot], mandatory: Int?, care: Care) -> (Int, Int, Int, Int, Int)
 }
 
 // Lines up each task's coming job, in the best of the possible orders.
-fn best_line_up(
+pub fn best_line_up(
   recipe: Recipe,
   days: OpenDays,
   progress: Progress,
@@ -711,7 +712,7 @@ pub spec fn is_day_done(recipe: Recipe, days: OpenDays, progress: Progress, age:
 // Returns the first other task in the line-up that would be put off by doing `task` at `age`. A job
 // that will be dropped before its day doesn't count, though a mandatory turn that follows it does.
 // So does a turn that the task has to wait for, wherever it's lined up.
-fn first_put_off(
+pub fn first_put_off(
   recipe: Recipe,
   days: OpenDays,
   progress: Progress,
@@ -740,14 +741,25 @@ fn first_put_off(
 
 // Whether a choice that `job_to_do` goes by has nothing for `age`. Each job that could be done then
 // has another that it would put off.
-spec fn has_reasons_to_wait(recipe: Recipe, days: OpenDays, progress: Progress, age: Age) -> Bool {
+pub spec fn has_reasons_to_wait(
+  recipe: Recipe,
+  days: OpenDays,
+  progress: Progress,
+  age: Age,
+) -> Bool {
   choose_job(recipe, days, progress, age, :plain) is none
     or (is_contested(recipe, days, progress, age)
       and choose_job(recipe, days, progress, age, :careful) is none)
 }
 
 // Returns the first job in the best line-up that can be done at `age` and is in nobody's way.
-fn choose_job(recipe: Recipe, days: OpenDays, progress: Progress, age: Age, care: Care) -> Job? {
+pub fn choose_job(
+  recipe: Recipe,
+  days: OpenDays,
+  progress: Progress,
+  age: Age,
+  care: Care,
+) -> Job? {
   claim never panics
   claim terminates
   claim if result is some(job) {
@@ -838,7 +850,7 @@ fn choose_job(recipe: Recipe, days: OpenDays, progress: Progress, age: Age, care
 }
 
 // Whether an optional job that's due at `age` might put off another.
-fn is_contested(recipe: Recipe, days: OpenDays, progress: Progress, age: Age) -> Bool {
+pub fn is_contested(recipe: Recipe, days: OpenDays, progress: Progress, age: Age) -> Bool {
   recipe.gaps.any(gap => {
     gap.first != gap.then
       and next_job(recipe, days, progress, gap.first, age) is some(first)
@@ -876,7 +888,7 @@ fn is_on_plain_plan(recipe: Recipe, days: OpenDays, progress: Progress, age: Age
 }
 
 // Returns the job to do next at `age`, or none if there's no more to do that day.
-fn job_to_do(recipe: Recipe, days: OpenDays, progress: Progress, age: Age) -> Job? {
+pub fn job_to_do(recipe: Recipe, days: OpenDays, progress: Progress, age: Age) -> Job? {
   claim never panics
   claim terminates
   claim if result is some(job) {
@@ -1022,27 +1034,6 @@ pub spec fn leaves_nothing_out(
   }
 }
 
-// Where a wheel stands on the morning of `age`, if all that the planner asked for was done on its
-// day, in a cave that's never closed.
-pub spec fn rehearsed(recipe: Recipe, age: Int) -> Progress {
-  decreases max(age, 0)
-
-  day_before = Age.of(age - 1) else return Progress {}
-  end_of_day(recipe, rehearsed(recipe, age - 1), day_before)
-}
-
-// Whether things stand on the morning of `age` as they do in that rehearsal.
-pub spec fn is_rehearsal(recipe: Recipe, days: OpenDays, progress: Progress, age: Int) -> Bool {
-  identical(days, every_day()) and progress == rehearsed(recipe, age)
-}
-
-pub spec fn end_of_day(recipe: Recipe, progress: Progress, age: Age) -> Progress {
-  decreases tasks_left(progress, age)
-
-  job = job_to_do(recipe, every_day(), progress, age) else return progress
-  end_of_day(recipe, noted(recipe, progress, job.task(), age), age)
-}
-
 fn has_no_jobs_left(recipe: Recipe, days: OpenDays, progress: Progress, age: Age) -> Bool {
   Task.all.all(task => next_job(recipe, days, progress, task, age) is none)
 }
@@ -1181,207 +1172,4 @@ pub fn plan(
   }
 
   slots
-}
-
-// Why a job isn't to be done today.
-pub type Reason =
-  | not_due
-  | closed
-  | too_soon(Gap)   // The gap's first task was done too recently.
-  | gives_way(Gap)  // It would put off the gap's second task, which has the better claim.
-
-pub data Waiting { job: Job, reason: Reason }
-
-// One day's work, and the other tasks' open jobs: those that are due but held back, and the next
-// mandatory turn of a stage that has begun.
-pub data Agenda { to_do: List<Slot>, waiting: List<Waiting> }
-
-// Whether the task is on the day's list, to do or waiting.
-pub fn Agenda.lists(self, task: Task) -> Bool {
-  @to_do.any(slot => slot.job.task() == task) or @waiting.any(each => each.job.task() == task)
-}
-
-// Whether the task belongs on the list at `age`, since it has a job that's due or a turn that's
-// owed.
-pub spec fn has_work(
-  recipe: Recipe,
-  days: OpenDays,
-  progress: Progress,
-  task: Task,
-  age: Int,
-) -> Bool {
-  next_job(recipe, days, progress, task, age) is some(job)
-    and job.stage.from <= age
-    and (job.due <= age or job.is_mandatory())
-}
-
-pub spec fn has_mandatory_turn(agenda: Agenda) -> Bool {
-  agenda.to_do.any(slot => is_mandatory_turn(slot.job))
-    or agenda.waiting.any(each => is_mandatory_turn(each.job))
-}
-
-// Whether the agenda has each job that's due, and its work leaves nothing that should have been
-// done.
-pub spec fn lists_all_that_is_due(
-  recipe: Recipe,
-  days: OpenDays,
-  progress: Progress,
-  agenda: Agenda,
-  age: Age,
-) -> Bool {
-  is_day_done(recipe, days, after(recipe, progress, agenda.to_do), age) and every job: Job {
-    if is_asked_for(recipe, days, progress, job, age) and job.due <= age {
-      agenda.to_do.any(slot => slot.job == job) or agenda.waiting.any(each => each.job == job)
-    }
-  }
-}
-
-// Whether each job on the agenda is one that the recipe asks for, and is due. But a mandatory turn
-// may wait for its due date.
-pub spec fn lists_only_asked_for(
-  recipe: Recipe,
-  days: OpenDays,
-  progress: Progress,
-  agenda: Agenda,
-  age: Int,
-) -> Bool {
-  (every slot in agenda.to_do {
-    slot.job.due <= age and is_asked_for(recipe, days, progress, slot.job, age)
-  })
-    and every each in agenda.waiting {
-      is_asked_for(recipe, days, progress, each.job, age)
-        and (each.job.due <= age or each.job.is_mandatory())
-    }
-}
-
-fn gap_between(recipe: Recipe, first: Task, then: Task) -> Gap {
-  Gap { first, then, days: recipe.gap(first, then) }
-}
-
-// Explains a job that's left when there's no more to do at `age`.
-fn reason_to_wait(
-  recipe: Recipe,
-  days: OpenDays,
-  progress: Progress,
-  job: Job,
-  age: Age,
-) -> Reason {
-  proved require has_reasons_to_wait(recipe, days, progress, age)
-  proved require next_job(recipe, days, progress, job.task(), age) == job
-  claim never panics
-  claim (result == :not_due) == (job.due > age)
-  claim (result == :closed) == (job.due <= age and is_closed_at(days, age))
-
-  if job.due > age { return :not_due }
-  if days.is_closed(age) { return :closed }
-
-  task = job.task()
-  if Task.all.first_where(done => clear_of(recipe, progress, done, task) > age) is some(done) {
-    return :too_soon(gap_between(recipe, done, task))
-  }
-
-  prove coming_job(recipe, days, progress, task, age, :plain) == job
-  prove first_chance(recipe, days, progress, task, age, :plain) == age
-  is_careful = is_contested(recipe, days, progress, age)
-    and choose_job(recipe, days, progress, age, :careful) is none
-  care: Care = if is_careful { :careful } else { :plain }
-  slots = best_line_up(recipe, days, progress, age, care)
-  ahead = first_put_off(recipe, days, progress, slots, task, age, care)
-    else panic("a job that's due, clear and in nobody's way is done")
-  :gives_way(gap_between(recipe, task, ahead))
-}
-
-// Returns the agenda at `age`, and advances `progress` as if its work was done.
-pub fn agenda(recipe: Recipe, days: OpenDays, edit progress: Progress, age: Age) -> Agenda {
-  proved require progress.mandatory_done <= 1 << 48  // No history is longer.
-  claim never panics
-  claim progress.mandatory_done <= (old progress).mandatory_done + 1
-  claim keeps_gaps(recipe, old progress, result.to_do)
-  claim every slot in result.to_do { slot.age == age }
-  claim if is_closed_at(days, age) { result.to_do.is_empty() }
-  claim every job: Job {
-    if is_in_order(recipe.stages)
-        and is_asked_for(recipe, days, progress, job, age)
-        and job.due <= min(age, job.stage.to) {
-      result.waiting.any(each => each.job == job)
-    }
-  }
-
-  claim progress == after(recipe, old progress, result.to_do)
-  claim if is_in_order(recipe.stages) {
-    lists_only_asked_for(recipe, days, old progress, result, age)
-  }
-
-  claim if is_in_order(recipe.stages) {
-    is_prompt(recipe, days, old progress, age, age, result.to_do)
-  }
-
-  claim if is_in_order(recipe.stages) {
-    spares_mandatory_turns(recipe, days, old progress, result.to_do)
-  }
-
-  claim if is_in_order(recipe.stages) {
-    lists_all_that_is_due(recipe, days, old progress, result, age)
-  }
-
-  claim if is_rehearsal(recipe, days, old progress, age) { progress == rehearsed(recipe, age + 1) }
-  claim every each in result.waiting {
-    next_job(recipe, days, progress, each.job.task(), age) == each.job
-      and each.job.stage.from <= age
-      and (each.reason == :not_due) == (each.job.due > age)
-      and (each.reason == :closed) == (each.job.due <= age and is_closed_at(days, age))
-  }
-
-  claim has_mandatory_turn(result) == owes_turn(recipe, old progress, age)
-  claim if is_in_order(recipe.stages) {
-    every task: Task {
-      result.lists(task) == has_work(recipe, days, old progress, task, age)
-    }
-  }
-
-  claim every task: Task { result.lists(task) or agree_on(task, old progress, progress) }
-
-  to_do = plan(recipe, days, edit progress, age, age)
-  prove every at, slot in to_do {
-    agree_on(slot.job.task(), old progress, after(recipe, old progress, to_do[..at]))
-  }
-
-  prove if is_in_order(recipe.stages) {
-    every slot in to_do {
-      next_job(recipe, days, old progress, slot.job.task(), age) == slot.job
-    }
-  }
-
-  var waiting = List<Waiting>()
-  for at, task in Task.all {
-    invariant every job: Job {
-      if is_in_order(recipe.stages)
-          and Int(job.task()) < at
-          and is_asked_for(recipe, days, old progress, job, age)
-          and job.due <= age {
-        to_do.any(slot => slot.job == job) or waiting.any(each => each.job == job)
-      }
-    }
-
-    invariant if is_in_order(recipe.stages) {
-      every each in waiting {
-        is_asked_for(recipe, days, old progress, each.job, age)
-          and (each.job.due <= age or each.job.is_mandatory())
-      }
-    }
-
-    invariant waiting.any(each => is_mandatory_turn(each.job))
-      == (at > 0
-        and owes_turn(recipe, old progress, age)
-        and not to_do.any(slot => slot.job.task() == :turn))
-
-    if to_do.any(slot => slot.job.task() == task) { continue }
-
-    job = next_job(recipe, days, progress, task, age) else continue
-    if job.due <= age or (job.is_mandatory() and job.stage.from <= age) {
-      waiting.push(Waiting { job, reason: reason_to_wait(recipe, days, progress, job, age) })
-    }
-  }
-
-  Agenda { to_do, waiting }
 }

@@ -1,4 +1,5 @@
 import ./calendars { Calendar }
+import ./open_days { every_day }
 import ./recipes { Gap, Stage }
 import ./samples { Closures, Length, Small, closed_on, march, rest }
 
@@ -21,7 +22,7 @@ fn planned(
     .join(", ")
 }
 
-const turning = [
+pub const turning = [
   Stage { task: :turn, from: 1, to: 10, interval: 3, mandatory: 3 },
   Stage { task: :turn, from: 11, to: 40, interval: 7 },
 ]
@@ -110,27 +111,6 @@ test "two frequent tasks that are out of step don't shut out a third" {
 
   gaps = [Gap { first: :turn, then: :brush, days: 2 }, Gap { first: :wash, then: :brush, days: 2 }]
   expect planned(stages, gaps, [(:turn, 1), (:wash, 2)], 3, 4) == "brush 4, turn 4, wash 4"
-}
-
-test "the agenda says why a job waits" {
-  wash = Stage { task: :wash, from: 1, to: 9, interval: 9 }
-  drying_off = Gap { first: :wash, then: :turn, days: 2 }
-  recipe = Recipe { name: "test", stages: [turning[0], wash], gaps: [rest, drying_off] }
-
-  var on_time = Progress { last_turn: 1, mandatory_done: 1 }
-  expect agenda(recipe, every_day(), edit on_time, 3).waiting.map(each => each.reason)
-    == [:not_due, :gives_way(drying_off)]
-
-  var behind = Progress { last_turn: 20, mandatory_done: 1 }
-  expect agenda(recipe, every_day(), edit behind, 21) == Agenda {
-    to_do: [],
-    waiting: [
-      Waiting {
-        job: Job { stage: turning[0], due: 11, mandatory_number: 2 },
-        reason: :too_soon(rest),
-      },
-    ],
-  }
 }
 
 test "a wash doesn't wait for a brushing that a closed day puts off anyway" {

@@ -1,10 +1,10 @@
 // Lays out a cave's work as text for the command to print.
 import time { Date }
 import unicode
+import ./agendas { Reason }
 import ./calendars { Calendar, weekday_of }
 import ./caves { Cave }
 import ./jobs { Job }
-import ./planner { Reason }
 import ./wheels { Wheel, Work }
 
 // Says which mandatory turn a job is, and when it falls due if that isn't at `age`.

@@ -2,15 +2,19 @@
 part proofs/wheels
 
 import time { Date }
+import ./agendas {
+  Agenda, has_mandatory_turn, has_work, lists_all_that_is_due, lists_only_asked_for,
+}
 import ./calendars { Calendar }
 import ./clashes
 import ./jobs { Progress, agree_on, is_late, mandatory_by, mandatory_grows, noted, owes_turn }
 import ./open_days { OpenDays, keeps_order, next_open }
 import ./planner {
-  Agenda, Slot, far_enough, has_mandatory_turn, has_only_due_jobs, is_prompt, leaves_nothing_out,
-  lists_all_that_is_due, is_mandatory_turn, lists_only_asked_for, rehearsed, spares_mandatory_turns,
+  Slot, far_enough, has_only_due_jobs, is_mandatory_turn, is_prompt, leaves_nothing_out,
+  spares_mandatory_turns,
 }
 import ./recipes { Age, Gap, Recipe, Task, calendar_days, is_in_order }
+import ./rehearsals { rehearsed }
 
 pub data Work { task: Task, date: Date }
 
@@ -302,8 +306,7 @@ pub fn Wheel.agenda(self, calendar: Calendar, date: Date) -> Agenda {
 
   claim if @age_on(date) >= 0 {
     every task: Task {
-      result.lists(task)
-        == planner.has_work(@recipe, days, standing(self, date), task, @age_on(date))
+      result.lists(task) == has_work(@recipe, days, standing(self, date), task, @age_on(date))
     }
   }
 
@@ -328,7 +331,7 @@ pub fn Wheel.agenda(self, calendar: Calendar, date: Date) -> Agenda {
   age = @age_on(date)
   if age < 0 { return Agenda { to_do: [], waiting: [] } }
   var progress = @progress_on(date)
-  planner.agenda(@recipe, OpenDays(calendar, @start), edit progress, age)
+  agendas.agenda(@recipe, OpenDays(calendar, @start), edit progress, age)
 }
 
 // Whether none of the recipe's intervals or gaps is longer than this.

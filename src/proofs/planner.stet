@@ -71,12 +71,6 @@ proof fn stays_without_jobs(
   }
 }
 
-spec fn tasks_left(progress: Progress, age: Int) -> Int {
-  (if progress.last_turn == age { 0 } else { 1 })
-    + (if progress.last_brush == age { 0 } else { 1 })
-    + (if progress.last_wash == age { 0 } else { 1 })
-}
-
 // Whether the turn that's lined up is no later than the next mandatory one could be done.
 spec fn has_turn_in_time(
   recipe: Recipe,

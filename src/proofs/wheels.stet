@@ -155,9 +155,7 @@ proof fn keeps_work(
 ) {
   require is_in_order(recipe.stages) and agree_on(task, was, now)
   require age <= later <= next_open(days, age)
-  claim if planner.has_work(recipe, days, was, task, age) {
-    planner.has_work(recipe, days, now, task, later)
-  }
+  claim if has_work(recipe, days, was, task, age) { has_work(recipe, days, now, task, later) }
 }
 
 // A cave with no closed days gets the work that a new one does, whatever was closed or opened
