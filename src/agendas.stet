@@ -1,11 +1,12 @@
 // One day's list: the work to do, and the jobs that wait, with the reason for each.
 part specs/agendas
 
-import ./jobs { Job, Progress, agree_on, is_asked_for, next_job, owes_turn }
+import ./gaps { clear_of, keeps_gaps }
+import ./jobs { Job, Progress, Slot, agree_on, is_asked_for, next_job, owes_turn }
 import ./open_days { OpenDays, is_closed_at }
 import ./planner {
-  Care, Slot, after, best_line_up, choose_job, clear_of, coming_job, first_chance, first_put_off,
-  has_reasons_to_wait, is_contested, is_day_done, is_mandatory_turn, is_prompt, keeps_gaps,
+  Care, after, best_line_up, choose_job, coming_job, first_chance, first_put_off,
+  has_reasons_to_wait, is_contested, is_day_done, is_mandatory_turn, is_prompt,
   spares_mandatory_turns,
 }
 import ./recipes { Age, Gap, Recipe, Task, is_in_order }

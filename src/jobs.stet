@@ -19,6 +19,9 @@ pub data Job {
   mandatory_number: Int? = none,  // Which of its stage's mandatory turns this is, from 1.
 }
 
+// A job, and the age at which it's to be done.
+pub data Slot { job: Job, age: Int }
+
 // Whether the stages that have begun by `age` call for more mandatory turns than were done.
 pub spec fn owes_turn(recipe: Recipe, progress: Progress, age: Int) -> Bool {
   progress.mandatory_done < mandatory_by(recipe.stages, age)

@@ -4,15 +4,17 @@
 // plan to go stale, and someone who follows a plan is given the rest of the same plan the next day.
 part proofs/planner
 
+import ./gaps { clear_from, far_enough, is_clear, keeps_gaps, may_do, ready_from }
 import ./jobs {
-  Job, Progress, agree_on, is_asked_for, is_owed, is_replanned, lasts_until, next_job,
+  Job, Progress, Slot, agree_on, is_asked_for, is_owed, is_replanned, lasts_until, next_job,
   next_mandatory_turn, noted, owes_turn,
 }
 import ./open_days { OpenDays, is_closed_at, keeps_order, next_open }
-import ./recipes { Age, Days, Recipe, Stage, Task, calendar_days, is_in_order }
+import ./recipes { Age, Days, Recipe, Task, calendar_days, is_in_order }
 import ./rehearsals { end_of_day, is_rehearsal, rehearsed, tasks_left }
-
-pub data Slot { job: Job, age: Int }
+import ./turns_ahead {
+  first_turn, has_turn_on, mandatory_day, pay_turn, pushes_turns_out, supposing,
+}
 
 // How a day's jobs are chosen. A `careful` choice looks at the mandatory turns to come, and at how
 // late every job is. That could upset a `plain` plan in which nothing is late, and even get its
@@ -29,119 +31,10 @@ const orders: [[Task; 3]; 6] = [
   [:wash, :brush, :turn],
 ]
 
-// Whether doing `first` and later `then`, this many days apart, breaks none of the recipe's gaps,
-// and doesn't repeat a task on one day.
-pub spec fn far_enough(recipe: Recipe, first: Task, then: Task, days: Int) -> Bool {
-  days >= (if first == then { 1 } else { 0 }) and every gap in recipe.gaps {
-    if gap.first == first and gap.then == then { days >= gap.days }
-  }
-}
-
-// Whether `task` at `age` is far enough from all the work that's been done.
-pub spec fn is_clear(recipe: Recipe, progress: Progress, task: Task, age: Int) -> Bool {
-  every done: Task {
-    if progress.last(done) is some(last) { far_enough(recipe, done, task, age - last) }
-  }
-}
-
-// Whether the job is due by `age`, and the gaps allow it then.
-spec fn may_do(recipe: Recipe, progress: Progress, job: Job, age: Int) -> Bool {
-  age >= job.due
-    and is_replanned(recipe, progress, job)
-    and is_clear(recipe, progress, job.task(), age)
-}
-
 // Whether a job of a stage that has begun is marked as mandatory just if it's a turn that's owed.
 spec fn pays_debt(recipe: Recipe, progress: Progress, job: Job, age: Int) -> Bool {
   (job.is_mandatory() and job.stage.from <= age)
     == (job.task() == :turn and owes_turn(recipe, progress, age))
-}
-
-// Returns the first age at which `task` is far enough from the last time that `done` was done.
-pub fn clear_of(recipe: Recipe, progress: Progress, done: Task, task: Task) -> Int {
-  last = progress.last(done) else return 0
-  last + recipe.gap(done, task)
-}
-
-// Returns the first age at which `task` is far enough from all the work that's been done.
-fn clear_from(recipe: Recipe, progress: Progress, task: Task) -> Int {
-  claim every age: Int {
-    if age >= result { is_clear(recipe, progress, task, age) }
-  }
-
-  claim every age in 0..result { not is_clear(recipe, progress, task, age) }
-  claim 0 <= result <= 2 * calendar_days
-
-  var age = 0
-  for done in Task.all { age = max(age, clear_of(recipe, progress, done, task)) }
-  age
-}
-
-// The first day from `age` on which a job is due, and clear of the work that's been done.
-fn ready_from(recipe: Recipe, progress: Progress, job: Job, age: Age) -> Int {
-  max(max(age, job.due), clear_from(recipe, progress, job.task()))
-}
-
-// Returns the turn that's next as of the first open day from `age` that the gaps allow, on the
-// first day that it could be done.
-fn first_turn(recipe: Recipe, days: OpenDays, progress: Progress, age: Age) -> Slot? {
-  claim never panics
-  claim terminates
-  claim if result is some(turn) {
-    turn.job.task() == :turn
-      and is_replanned(recipe, progress, turn.job)
-      and lasts_until(days, progress, turn.job, turn.age)
-      and turn.age == next_open(days, ready_from(recipe, progress, turn.job, age))
-      and turn.age > (progress.last_turn else -1)
-  }
-
-  // No turn that comes before the next mandatory one is due later.
-  claim if is_in_order(recipe.stages) and next_mandatory_turn(recipe, progress) is some(mandatory) {
-    result is some(turn) and turn.job.due <= mandatory.due
-  }
-
-  day = days.first_from(max(age, clear_from(recipe, progress, :turn)))
-  prove is_clear(recipe, progress, :turn, day)
-  prove day > (progress.last_turn else -1)
-  var job = try next_job(recipe, days, progress, :turn, day)
-
-  // An optional turn doesn't count if a mandatory one takes its place before the cave opens again.
-  if not job.is_mandatory()
-      and days.is_closed(job.due)
-      and next_mandatory_turn(recipe, progress) is some(turn)
-      and day < turn.stage.from <= days.first_from(job.due) {
-    job = turn
-  }
-
-  Slot { job, age: days.first_from(max(day, job.due)) }
-}
-
-// Returns where things would stand after doing `task` on `day`, or none if the calendar has run out
-// by then.
-fn supposing(recipe: Recipe, progress: Progress, task: Task, day: Int) -> Progress? {
-  if progress.mandatory_done > calendar_days { return none }
-  var later = progress
-  later.note(recipe, task, try Age.of(day))
-  later
-}
-
-// Returns the day of the next turn that's owed at `age`, and where things would stand after it.
-fn pay_turn(recipe: Recipe, days: OpenDays, progress: Progress, age: Age) -> (Int, Progress)? {
-  claim never panics
-  claim terminates
-  claim if result is some((day, paid)) {
-    age <= day <= calendar_days and paid.last_turn == day and day > (progress.last_turn else -1)
-  }
-
-  claim if result is some((day, _)) {
-    first_turn(recipe, days, progress, age) is some(turn)
-      and turn.job.is_mandatory()
-      and turn.age == day
-  }
-
-  turn = try first_turn(recipe, days, progress, age)
-  if not turn.job.is_mandatory() or turn.job.stage.from > age { return none }
-  (turn.age, try supposing(recipe, progress, :turn, turn.age))
 }
 
 // Whether doing the task on `day` keeps the gaps to and from each turn that's owed at `age`.
@@ -240,22 +133,6 @@ fn first_free(
   }
 
   day
-}
-
-// Whether one of the turns that are owed at `age` falls on `day`.
-fn has_turn_on(day: Int, recipe: Recipe, days: OpenDays, progress: Progress, age: Age) -> Bool {
-  claim never panics
-  claim terminates
-
-  var ahead = progress
-  while pay_turn(recipe, days, ahead, age) is some((turn_day, paid)) {
-    decreases calendar_days - (ahead.last_turn else -1)
-
-    if turn_day >= day { return turn_day == day }
-    ahead = paid
-  }
-
-  false
 }
 
 // Returns the fewest days from `first`, on `day`, to `then`. They can't share a day with an owed
@@ -414,48 +291,6 @@ spec fn may_give_way(
   }
 }
 
-// Counts the next stage's mandatory turns that would be inside it, if nothing else got in their
-// way.
-fn turns_inside(stage: Stage, recipe: Recipe, days: OpenDays, progress: Progress, age: Age) -> Int {
-  claim never panics
-  claim terminates
-
-  var ahead = progress, inside = 0
-  while inside < stage.mandatory {
-    decreases calendar_days - (ahead.last_turn else -1)
-
-    turn = first_turn(recipe, days, ahead, age) else break
-    if turn.age > stage.to { break }
-    if turn.job.is_mandatory() { inside += 1 }
-    ahead = supposing(recipe, ahead, :turn, turn.age) else break
-  }
-
-  inside
-}
-
-// Whether holding the coming turn back until `day` would make it the last optional one before a
-// mandatory stage, and leave fewer mandatory turns inside that stage.
-fn pushes_turns_out(
-  recipe: Recipe,
-  days: OpenDays,
-  progress: Progress,
-  age: Age,
-  day: Int,
-) -> Bool {
-  claim never panics
-  claim terminates
-
-  stage = next_mandatory_turn(recipe, progress)?.stage else return false
-  until = Age.of(day) else return false
-  turn = first_turn(recipe, days, progress, until) else return false
-  if turn.job.is_mandatory() { return false }
-  turned = supposing(recipe, progress, :turn, turn.age) else return false
-  first_turn(recipe, days, turned, until) is some(next)
-    and next.job.is_mandatory()
-    and turns_inside(stage, recipe, days, turned, until)
-      < turns_inside(stage, recipe, days, progress, age)
-}
-
 // Whether a brushing or wash has to wait for an optional turn, since going first would push
 // mandatory turns out of their stage.
 fn must_follow_turn(
@@ -579,12 +414,6 @@ fn line_up(
   }
 
   slots
-}
-
-// Returns the first open day on which the next mandatory turn is due.
-fn mandatory_day(recipe: Recipe, days: OpenDays, progress: Progress) -> Int? {
-  turn = try next_mandatory_turn(recipe, progress)
-  days.first_from(turn.due)
 }
 
 // How far past its deadline the task's job is lined up.
@@ -923,15 +752,6 @@ pub fn job_to_do(recipe: Recipe, days: OpenDays, progress: Progress, age: Age) -
 
   plain = choose_job(recipe, days, progress, age, :plain)
   if plain != careful and is_on_plain_plan(recipe, days, progress, age) { plain } else { careful }
-}
-
-// Whether each slot is far enough from the work that's been done, and from every slot before it.
-pub spec fn keeps_gaps(recipe: Recipe, progress: Progress, slots: [Slot]) -> Bool {
-  every at, slot in slots {
-    is_clear(recipe, progress, slot.job.task(), slot.age) and every before in 0..at {
-      far_enough(recipe, slots[before].job.task(), slot.job.task(), slot.age - slots[before].age)
-    }
-  }
 }
 
 pub spec fn is_mandatory_turn(job: Job) -> Bool { job.task() == :turn and job.is_mandatory() }

@@ -7,11 +7,11 @@ import ./agendas {
 }
 import ./calendars { Calendar }
 import ./clashes
-import ./jobs { Progress, agree_on, is_late, mandatory_by, mandatory_grows, noted, owes_turn }
+import ./gaps { far_enough, is_clear }
+import ./jobs { Progress, Slot, agree_on, is_late, mandatory_by, mandatory_grows, noted, owes_turn }
 import ./open_days { OpenDays, keeps_order, next_open }
 import ./planner {
-  Slot, far_enough, has_only_due_jobs, is_mandatory_turn, is_prompt, leaves_nothing_out,
-  spares_mandatory_turns,
+  has_only_due_jobs, is_mandatory_turn, is_prompt, leaves_nothing_out, spares_mandatory_turns,
 }
 import ./recipes { Age, Gap, Recipe, Task, calendar_days, is_in_order }
 import ./rehearsals { rehearsed }
@@ -411,7 +411,7 @@ pub fn Wheel.plan(self, calendar: Calendar, from: Date, to: Date) -> List<Slot> 
     jobs.next_job(@recipe, days, progress, :turn, @age_on(first)) is some(job)
       and jobs.is_owed(@recipe, progress, job, @age_on(first))
       and job.due <= @age_on(to)
-      and planner.is_clear(@recipe, progress, :turn, @age_on(to))
+      and is_clear(@recipe, progress, :turn, @age_on(to))
   }
 
   planner.plan(
