@@ -2,13 +2,13 @@
 part specs/agendas
 
 import ./gaps { clear_of, keeps_gaps }
+import ./giving_way {
+  Care, best_line_up, choose_job, coming_job, first_chance, first_put_off, has_reasons_to_wait,
+  is_contested, is_day_done,
+}
 import ./jobs { Job, Progress, Slot, agree_on, is_asked_for, next_job, owes_turn }
 import ./open_days { OpenDays, is_closed_at }
-import ./planner {
-  Care, after, best_line_up, choose_job, coming_job, first_chance, first_put_off,
-  has_reasons_to_wait, is_contested, is_day_done, is_mandatory_turn, is_prompt,
-  spares_mandatory_turns,
-}
+import ./planner { after, is_mandatory_turn, is_prompt, spares_mandatory_turns }
 import ./recipes { Age, Gap, Recipe, Task, is_in_order }
 import ./rehearsals { is_rehearsal, rehearsed }
 

@@ -297,3 +297,7 @@ pub fn next_job(recipe: Recipe, days: OpenDays, progress: Progress, task: Task, 
 
   none
 }
+
+pub fn has_no_jobs_left(recipe: Recipe, days: OpenDays, progress: Progress, age: Age) -> Bool {
+  Task.all.all(task => next_job(recipe, days, progress, task, age) is none)
+}

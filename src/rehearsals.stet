@@ -1,8 +1,8 @@
 // What happens to a wheel whose work is all done as planned. It's only for claims, and clashes.stet
 // is what runs a rehearsal.
+import ./giving_way { job_to_do }
 import ./jobs { Progress, noted }
 import ./open_days { OpenDays, every_day }
-import ./planner { job_to_do }
 import ./recipes { Age, Recipe }
 
 // Where a wheel stands on the morning of `age`, if all that the planner asked for was done on its

@@ -1,0 +1,217 @@
+// Chooses which job goes first, when a gap won't let them all have their day.
+part giving_way/decisions, giving_way/line_ups, proofs/giving_way, specs/giving_way
+
+import ./gaps { clear_from, far_enough, is_clear, may_do, ready_from }
+import ./jobs {
+  Job, Progress, Slot, has_no_jobs_left, is_asked_for, is_owed, is_replanned, lasts_until, next_job,
+  next_mandatory_turn, owes_turn,
+}
+import ./open_days { OpenDays, is_closed_at, keeps_order, next_open }
+import ./recipes { Age, Days, Recipe, Task, calendar_days, is_in_order }
+import ./turns_ahead {
+  first_turn, has_turn_on, mandatory_day, pay_turn, pushes_turns_out, supposing,
+}
+
+// How a day's jobs are chosen. A `careful` choice looks at the mandatory turns to come, and at how
+// late every job is. That could upset a `plain` plan in which nothing is late, and even get its
+// recipe refused, so a wheel that's on such a plan stays on it.
+pub type Care = plain | careful
+
+// Where orders are equally good, the first one wins.
+const orders: [[Task; 3]; 6] = [
+  [:turn, :brush, :wash],
+  [:turn, :wash, :brush],
+  [:brush, :turn, :wash],
+  [:brush, :wash, :turn],
+  [:wash, :turn, :brush],
+  [:wash, :brush, :turn],
+]
+
+// Whether a brushing or wash has to wait for an optional turn, since going first would push
+// mandatory turns out of their stage.
+fn must_follow_turn(
+  recipe: Recipe,
+  days: OpenDays,
+  progress: Progress,
+  task: Task,
+  age: Age,
+  care: Care,
+) -> Bool {
+  claim never panics
+  claim terminates
+  claim if result {
+    task != :turn and coming_job(recipe, days, progress, :turn, age, care) is not none
+  }
+
+  claim if result and first_chance(recipe, days, progress, task, age, care) == age {
+    puts_off(recipe, days, progress, task, :turn, age, care)
+  }
+
+  if care == :plain or task == :turn { return false }
+  if next_mandatory_turn(recipe, progress) is none { return false }
+  turn = first_turn(recipe, days, progress, age) else return false
+  if turn.job.is_mandatory() { return false }
+
+  job = coming_job(recipe, days, progress, task, age, care) else return false
+  day = earliest(recipe, days, progress, job, age, care)
+  clear = day + recipe.gap(task, :turn)
+
+  // A long wait drops the turn, which is harmless. But if it begins before the job is done, the
+  // turn may yet be asked for part of the way through.
+  turn.age < clear
+    and (pushes_turns_out(recipe, days, progress, age, clear)
+      or (turn.age < day and pushes_turns_out(recipe, days, progress, age, turn.age + 1)))
+}
+
+// Whether this order puts a job ahead of a turn that it has to wait for.
+fn jumps_turn(
+  recipe: Recipe,
+  days: OpenDays,
+  progress: Progress,
+  age: Age,
+  order: [Task; 3],
+  care: Care,
+) -> Bool {
+  order[0] != :turn
+    and (must_follow_turn(recipe, days, progress, order[0], age, care)
+      or must_follow_turn(recipe, days, progress, order[1], age, care))
+}
+
+// How far past its deadline the task's job is lined up.
+fn overrun(slots: [Slot], task: Task) -> Int {
+  proved require every slot in slots { 0 <= slot.job.due <= slot.age <= 4 * calendar_days }
+
+  slot = slots.first_where(each => each.job.task() == task) else return 0
+  max(slot.age - slot.job.deadline(), 0)
+}
+
+// Lower is better. First comes the day of the next mandatory turn, which never waits for a brushing
+// or a wash. If the turn that's lined up is an optional one, the mandatory one can't be any sooner.
+// Next comes the job that's furthest past its deadline, so that frequent tasks can't keep a rare
+// one waiting for ever. A careful choice breaks a tie by the other two jobs' lateness.
+fn cost(slots: [Slot], mandatory: Int?, care: Care) -> (Int, Int, Int, Int, Int) {
+  proved require slots.size <= 3
+    and every slot in slots { 0 <= slot.job.due <= slot.age <= 4 * calendar_days }
+
+  turn = slots.first_where(slot => slot.job.task() == :turn)
+  mandatory_age = if turn is some(slot) and mandatory is some(day) { max(slot.age, day) } else { 0 }
+  total_delay = slots.sum(slot => slot.age - slot.job.due)
+
+  (a, b, c) = (overrun(slots, :turn), overrun(slots, :brush), overrun(slots, :wash))
+  latest = max(max(a, b), c)
+  if care == :plain { return (mandatory_age, latest, 0, 0, total_delay) }
+
+  next_latest = max(min(a, b), min(max(a, b), c))
+  (mandatory_age, latest, next_latest, min(min(a, b), c), total_delay)
+}
+
+// Lines up each task's coming job, in the best of the possible orders.
+pub fn best_line_up(
+  recipe: Recipe,
+  days: OpenDays,
+  progress: Progress,
+  age: Age,
+  care: Care,
+) -> List<Slot> {
+  claim never panics
+  claim terminates
+  claim every slot in result { may_do(recipe, progress, slot.job, slot.age) }
+
+  claim is_line_up(recipe, days, progress, age, care, Task.all, result)
+  claim has_turn_in_time(recipe, days, progress, age, care, result)
+  claim if result.first() is some(first) and first.age == age {
+    not must_follow_turn(recipe, days, progress, first.job.task(), age, care)
+  }
+
+  claim if (every slot in result { slot.age > age }) {
+    every task: Task {
+      if first_chance(recipe, days, progress, task, age, care) == age {
+        may_give_way(recipe, days, progress, task, age, care)
+      }
+    }
+  }
+
+  coming = [
+    coming_job(recipe, days, progress, :turn, age, care),
+    coming_job(recipe, days, progress, :brush, age, care),
+    coming_job(recipe, days, progress, :wash, age, care),
+  ]
+
+  mandatory = mandatory_day(recipe, days, progress)
+  best = orders.min_by(
+    order => (
+      jumps_turn(recipe, days, progress, age, order, care),
+      cost(line_up(recipe, days, progress, age, care, coming, order), mandatory, care),
+    )
+  ) else panic("there are six orders")
+  prove not jumps_turn(recipe, days, progress, age, best, care)
+  prove every other in orders {
+    jumps_turn(recipe, days, progress, age, other, care)
+      or not improves_on(recipe, days, progress, age, care, other, best)
+  } by {
+    costs_less(
+      recipe,
+      days,
+      progress,
+      age,
+      care,
+      other,
+      best,
+      line_up(recipe, days, progress, age, care, coming, other),
+      line_up(recipe, days, progress, age, care, coming, best),
+    )
+  }
+
+  prove if (every slot in line_up(recipe, days, progress, age, care, coming, best) {
+    slot.age > age
+  }) {
+    every task: Task {
+      if first_chance(recipe, days, progress, task, age, care) == age {
+        may_give_way(recipe, days, progress, task, age, care)
+      }
+    }
+  } by {
+    waits_for_a_reason(recipe, days, progress, age, care, best)
+  }
+
+  proof puts_turn_soonest(
+    recipe,
+    days,
+    progress,
+    age,
+    care,
+    line_up(recipe, days, progress, age, care, coming, orders[0]),
+    line_up(recipe, days, progress, age, care, coming, best),
+  )
+  line_up(recipe, days, progress, age, care, coming, best)
+}
+
+// Returns the first other task in the line-up that would be put off by doing `task` at `age`. A job
+// that will be dropped before its day doesn't count, though a mandatory turn that follows it does.
+// So does a turn that the task has to wait for, wherever it's lined up.
+pub fn first_put_off(
+  recipe: Recipe,
+  days: OpenDays,
+  progress: Progress,
+  slots: [Slot],
+  task: Task,
+  age: Age,
+  care: Care,
+) -> Task? {
+  claim never panics
+  claim terminates
+
+  for slot in slots {
+    other = slot.job.task()
+    clear = age + recipe.gap(task, other)
+    if other == task or slot.age >= clear { continue }
+    if not slot.job.is_dropped_by(days, slot.age) { return other }
+    if other == :turn and mandatory_day(recipe, days, progress) is some(day) and day < clear {
+      return other
+    }
+  }
+
+  is_behind_turn = first_free(recipe, days, progress, task, age, care, age) > age
+    or must_follow_turn(recipe, days, progress, task, age, care)
+  if is_behind_turn { :turn } else { none }
+}
