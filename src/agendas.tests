@@ -1,4 +1,4 @@
-import ./open_days { every_day }
+import ./jobs { Progress, always_open }
 import ./planner { turning }
 import ./recipes { Stage }
 import ./samples { rest }
@@ -8,12 +8,12 @@ test "the agenda says why a job waits" {
   drying_off = Gap { first: :wash, then: :turn, days: 2 }
   recipe = Recipe { name: "test", stages: [turning[0], wash], gaps: [rest, drying_off] }
 
-  var on_time = Progress { last_turn: 1, mandatory_done: 1 }
-  expect agenda(recipe, every_day(), edit on_time, 3).waiting.map(each => each.reason)
+  var on_time = always_open(recipe, Progress { last_turn: 1, mandatory_done: 1 })
+  expect agenda(edit on_time, 3).waiting.map(each => each.reason)
     == [:not_due, :gives_way(drying_off)]
 
-  var behind = Progress { last_turn: 20, mandatory_done: 1 }
-  expect agenda(recipe, every_day(), edit behind, 21) == Agenda {
+  var behind = always_open(recipe, Progress { last_turn: 20, mandatory_done: 1 })
+  expect agenda(edit behind, 21) == Agenda {
     to_do: [],
     waiting: [
       Waiting {

@@ -2,10 +2,10 @@
 part proofs/clashes
 
 import ./agendas { Agenda, has_work }
-import ./jobs { Job, Progress, due_in, is_asked_for, is_late, next_job, usual_due }
+import ./jobs { Job, Progress, Situation, due_in, is_late, usual_due }
 import ./open_days { every_day }
 import ./recipes { Age, Gap, Recipe, Stage, Task, calendar_days, is_in_order }
-import ./rehearsals { rehearsed }
+import ./rehearsals { is_rehearsal, rehearsal, rehearsed }
 
 pub type Clash =
   | overlap(Stage, Stage)  // Two stages of one task share an age, or are out of order.
@@ -52,9 +52,9 @@ pub fn find_overlap(stages: [Stage]) -> Clash? {
 }
 
 // Whether no job that's still to be done at the end of a day will be late on the next.
-spec fn leaves_none_late(recipe: Recipe, progress: Progress, age: Age) -> Bool {
+spec fn leaves_none_late(now: Situation, age: Age) -> Bool {
   every job: Job {
-    if is_asked_for(recipe, every_day(), progress, job, age) { not is_late(job, age + 1) }
+    if now.is_asked_for(job, age) { not is_late(job, age + 1) }
   }
 }
 
@@ -62,7 +62,7 @@ spec fn leaves_none_late(recipe: Recipe, progress: Progress, age: Age) -> Bool {
 // job.
 pub spec fn can_be_followed_on_time(recipe: Recipe) -> Bool {
   is_in_order(recipe.stages)
-    and every age: Age { leaves_none_late(recipe, rehearsed(recipe, age + 1), age) }
+    and every age: Age { leaves_none_late(rehearsal(recipe, age + 1), age) }
 }
 
 // Whether someone who does all work as planned has the stage's task on their list at none of its
@@ -70,7 +70,7 @@ pub spec fn can_be_followed_on_time(recipe: Recipe) -> Bool {
 pub spec fn is_unlisted_before(recipe: Recipe, stage: Stage, end: Int) -> Bool {
   every age: Age {
     if stage.from <= age <= stage.to and age < end {
-      not has_work(recipe, every_day(), rehearsed(recipe, age), stage.task, age)
+      not has_work(rehearsal(recipe, age), stage.task, age)
     }
   }
 }
@@ -120,12 +120,12 @@ pub fn find_clash(recipe: Recipe) -> Clash? {
   if find_overlap(recipe.stages) is some(clash) { return clash }
 
   last_age = try recipe.stages.map(stage => stage.to).max()
-  var progress = Progress {}
+  var now = Situation { recipe, days: every_day(), progress: Progress {} }
   var unlisted: List<Int?> = List.filled(recipe.stages.size, none)
   for age in 0..=calendar_days {
-    invariant progress == rehearsed(recipe, age) and progress.mandatory_done <= age
+    invariant is_rehearsal(now, age) and now.progress.mandatory_done <= age
     invariant every day: Age {
-      if day < age { leaves_none_late(recipe, rehearsed(recipe, day + 1), day) }
+      if day < age { leaves_none_late(rehearsal(recipe, day + 1), day) }
     }
 
     invariant unlisted.size == recipe.stages.size and every at, stage in recipe.stages {
@@ -136,11 +136,9 @@ pub fn find_clash(recipe: Recipe) -> Clash? {
       if unlisted[at] is some(due) { due == usual_due(rehearsed(recipe, stage.from), stage) }
     }
 
-    agenda = agendas.agenda(recipe, every_day(), edit progress, age)
-    note_unlisted(edit unlisted, recipe.stages, progress, agenda, age)
-    if next_job(recipe, every_day(), progress, :turn, age) is some(job)
-        and job.stage.from <= age
-        and job.due > job.stage.to {
+    agenda = agendas.agenda(edit now, age)
+    note_unlisted(edit unlisted, recipe.stages, now.progress, agenda, age)
+    if now.next_job(:turn, age) is some(job) and job.stage.from <= age and job.due > job.stage.to {
       return :no_room(job)
     }
 
@@ -153,12 +151,12 @@ pub fn find_clash(recipe: Recipe) -> Clash? {
       }
     }
 
-    prove leaves_none_late(recipe, progress, age)
+    prove leaves_none_late(now, age)
     if age >= last_age and agenda.waiting.is_empty() {
       // No later day has any work, so the rehearsal can stop here.
-      prove is_finished(recipe, progress, age)
+      prove is_finished(now, age)
       prove every later: Age {
-        if age <= later { is_finished(recipe, rehearsed(recipe, later + 1), later) }
+        if age <= later { is_finished(rehearsal(recipe, later + 1), later) }
       } by {
         stays_finished(recipe, age, later)
       }

@@ -2,12 +2,9 @@
 part giving_way/decisions, giving_way/line_ups, proofs/giving_way, specs/giving_way
 
 import ./gaps { clear_from, far_enough, is_clear, may_do, ready_from }
-import ./jobs {
-  Job, Progress, Slot, has_no_jobs_left, is_asked_for, is_owed, is_replanned, lasts_until, next_job,
-  next_mandatory_turn, owes_turn,
-}
-import ./open_days { OpenDays, is_closed_at, keeps_order, next_open }
-import ./recipes { Age, Days, Recipe, Task, calendar_days, is_in_order }
+import ./jobs { Job, Progress, Situation, Slot, is_replanned, owes_turn }
+import ./open_days { is_closed_at, keeps_order, next_open }
+import ./recipes { Age, Days, Task, calendar_days, is_in_order }
 import ./turns_ahead {
   first_turn, has_turn_on, mandatory_day, pay_turn, pushes_turns_out, supposing,
 }
@@ -29,52 +26,37 @@ const orders: [[Task; 3]; 6] = [
 
 // Whether a brushing or wash has to wait for an optional turn, since going first would push
 // mandatory turns out of their stage.
-fn must_follow_turn(
-  recipe: Recipe,
-  days: OpenDays,
-  progress: Progress,
-  task: Task,
-  age: Age,
-  care: Care,
-) -> Bool {
+fn must_follow_turn(now: Situation, task: Task, age: Age, care: Care) -> Bool {
   claim never panics
   claim terminates
   claim if result {
-    task != :turn and coming_job(recipe, days, progress, :turn, age, care) is not none
+    task != :turn and coming_job(now, :turn, age, care) is not none
   }
 
-  claim if result and first_chance(recipe, days, progress, task, age, care) == age {
-    puts_off(recipe, days, progress, task, :turn, age, care)
+  claim if result and first_chance(now, task, age, care) == age {
+    puts_off(now, task, :turn, age, care)
   }
 
   if care == :plain or task == :turn { return false }
-  if next_mandatory_turn(recipe, progress) is none { return false }
-  turn = first_turn(recipe, days, progress, age) else return false
+  if now.next_mandatory_turn() is none { return false }
+  turn = first_turn(now, age) else return false
   if turn.job.is_mandatory() { return false }
 
-  job = coming_job(recipe, days, progress, task, age, care) else return false
-  day = earliest(recipe, days, progress, job, age, care)
-  clear = day + recipe.gap(task, :turn)
+  job = coming_job(now, task, age, care) else return false
+  day = earliest(now, job, age, care)
+  clear = day + now.recipe.gap(task, :turn)
 
   // A long wait drops the turn, which is harmless. But if it begins before the job is done, the
   // turn may yet be asked for part of the way through.
   turn.age < clear
-    and (pushes_turns_out(recipe, days, progress, age, clear)
-      or (turn.age < day and pushes_turns_out(recipe, days, progress, age, turn.age + 1)))
+    and (pushes_turns_out(now, age, clear)
+      or (turn.age < day and pushes_turns_out(now, age, turn.age + 1)))
 }
 
 // Whether this order puts a job ahead of a turn that it has to wait for.
-fn jumps_turn(
-  recipe: Recipe,
-  days: OpenDays,
-  progress: Progress,
-  age: Age,
-  order: [Task; 3],
-  care: Care,
-) -> Bool {
+fn jumps_turn(now: Situation, age: Age, order: [Task; 3], care: Care) -> Bool {
   order[0] != :turn
-    and (must_follow_turn(recipe, days, progress, order[0], age, care)
-      or must_follow_turn(recipe, days, progress, order[1], age, care))
+    and (must_follow_turn(now, order[0], age, care) or must_follow_turn(now, order[1], age, care))
 }
 
 // How far past its deadline the task's job is lined up.
@@ -106,112 +88,85 @@ fn cost(slots: [Slot], mandatory: Int?, care: Care) -> (Int, Int, Int, Int, Int)
 }
 
 // Lines up each task's coming job, in the best of the possible orders.
-pub fn best_line_up(
-  recipe: Recipe,
-  days: OpenDays,
-  progress: Progress,
-  age: Age,
-  care: Care,
-) -> List<Slot> {
+pub fn best_line_up(now: Situation, age: Age, care: Care) -> List<Slot> {
   claim never panics
   claim terminates
-  claim every slot in result { may_do(recipe, progress, slot.job, slot.age) }
+  claim every slot in result { may_do(now, slot.job, slot.age) }
 
-  claim is_line_up(recipe, days, progress, age, care, Task.all, result)
-  claim has_turn_in_time(recipe, days, progress, age, care, result)
+  claim is_line_up(now, age, care, Task.all, result)
+  claim has_turn_in_time(now, age, care, result)
   claim if result.first() is some(first) and first.age == age {
-    not must_follow_turn(recipe, days, progress, first.job.task(), age, care)
+    not must_follow_turn(now, first.job.task(), age, care)
   }
 
   claim if (every slot in result { slot.age > age }) {
     every task: Task {
-      if first_chance(recipe, days, progress, task, age, care) == age {
-        may_give_way(recipe, days, progress, task, age, care)
-      }
+      if first_chance(now, task, age, care) == age { may_give_way(now, task, age, care) }
     }
   }
 
   coming = [
-    coming_job(recipe, days, progress, :turn, age, care),
-    coming_job(recipe, days, progress, :brush, age, care),
-    coming_job(recipe, days, progress, :wash, age, care),
+    coming_job(now, :turn, age, care),
+    coming_job(now, :brush, age, care),
+    coming_job(now, :wash, age, care),
   ]
 
-  mandatory = mandatory_day(recipe, days, progress)
+  mandatory = mandatory_day(now)
   best = orders.min_by(
     order => (
-      jumps_turn(recipe, days, progress, age, order, care),
-      cost(line_up(recipe, days, progress, age, care, coming, order), mandatory, care),
+      jumps_turn(now, age, order, care),
+      cost(line_up(now, age, care, coming, order), mandatory, care),
     )
   ) else panic("there are six orders")
-  prove not jumps_turn(recipe, days, progress, age, best, care)
+  prove not jumps_turn(now, age, best, care)
   prove every other in orders {
-    jumps_turn(recipe, days, progress, age, other, care)
-      or not improves_on(recipe, days, progress, age, care, other, best)
+    jumps_turn(now, age, other, care) or not improves_on(now, age, care, other, best)
   } by {
     costs_less(
-      recipe,
-      days,
-      progress,
+      now,
       age,
       care,
       other,
       best,
-      line_up(recipe, days, progress, age, care, coming, other),
-      line_up(recipe, days, progress, age, care, coming, best),
+      line_up(now, age, care, coming, other),
+      line_up(now, age, care, coming, best),
     )
   }
 
-  prove if (every slot in line_up(recipe, days, progress, age, care, coming, best) {
-    slot.age > age
-  }) {
+  prove if (every slot in line_up(now, age, care, coming, best) { slot.age > age }) {
     every task: Task {
-      if first_chance(recipe, days, progress, task, age, care) == age {
-        may_give_way(recipe, days, progress, task, age, care)
-      }
+      if first_chance(now, task, age, care) == age { may_give_way(now, task, age, care) }
     }
   } by {
-    waits_for_a_reason(recipe, days, progress, age, care, best)
+    waits_for_a_reason(now, age, care, best)
   }
 
   proof puts_turn_soonest(
-    recipe,
-    days,
-    progress,
+    now,
     age,
     care,
-    line_up(recipe, days, progress, age, care, coming, orders[0]),
-    line_up(recipe, days, progress, age, care, coming, best),
+    line_up(now, age, care, coming, orders[0]),
+    line_up(now, age, care, coming, best),
   )
-  line_up(recipe, days, progress, age, care, coming, best)
+  line_up(now, age, care, coming, best)
 }
 
 // Returns the first other task in the line-up that would be put off by doing `task` at `age`. A job
 // that will be dropped before its day doesn't count, though a mandatory turn that follows it does.
 // So does a turn that the task has to wait for, wherever it's lined up.
-pub fn first_put_off(
-  recipe: Recipe,
-  days: OpenDays,
-  progress: Progress,
-  slots: [Slot],
-  task: Task,
-  age: Age,
-  care: Care,
-) -> Task? {
+pub fn first_put_off(now: Situation, slots: [Slot], task: Task, age: Age, care: Care) -> Task? {
   claim never panics
   claim terminates
 
   for slot in slots {
     other = slot.job.task()
-    clear = age + recipe.gap(task, other)
+    clear = age + now.recipe.gap(task, other)
     if other == task or slot.age >= clear { continue }
-    if not slot.job.is_dropped_by(days, slot.age) { return other }
-    if other == :turn and mandatory_day(recipe, days, progress) is some(day) and day < clear {
-      return other
-    }
+    if not slot.job.is_dropped_by(now.days, slot.age) { return other }
+    if other == :turn and mandatory_day(now) is some(day) and day < clear { return other }
   }
 
-  is_behind_turn = first_free(recipe, days, progress, task, age, care, age) > age
-    or must_follow_turn(recipe, days, progress, task, age, care)
+  is_behind_turn =
+    first_free(now, task, age, care, age) > age or must_follow_turn(now, task, age, care)
   if is_behind_turn { :turn } else { none }
 }

@@ -1,7 +1,8 @@
 import ./calendars { Calendar, Weekday }
-import ./open_days { every_day }
+import ./jobs { always_open }
+import ./open_days { OpenDays }
 import ./planner { plan, planned, turning }
-import ./recipes { Gap, Stage }
+import ./recipes { Gap, Recipe, Stage }
 import ./samples { Closures, Length, Small, closed_on, march }
 
 test "an overdue wash doesn't hold up a mandatory turn" {
@@ -105,10 +106,8 @@ fn Gaps.list(self) -> List<Gap> {
 
 // The ages at which a task is planned, from `from` until all work is over.
 fn ages_of(task: Task, recipe: Recipe, days: OpenDays, progress: Progress, from: Age) -> List<Int> {
-  var ahead = progress
-  plan(recipe, days, edit ahead, from, 99)
-    .filter(slot => slot.job.task() == task)
-    .map(slot => slot.age)
+  var now = Situation { recipe, days, progress }
+  plan(edit now, from, 99).filter(slot => slot.job.task() == task).map(slot => slot.age)
 }
 
 fn only(tasks: [Task], recipe: Recipe) -> Recipe {
@@ -403,15 +402,15 @@ test "on time, a brushing may use its leeway to wait for a wash that the turns h
 
 // Returns what plain choices alone would plan from the start, or none if they'd leave a job late.
 fn plain_plan(recipe: Recipe) -> List<Slot>? {
-  var progress = Progress {}, slots = List<Slot>()
+  var now = always_open(recipe, Progress {}), slots = List<Slot>()
   for age in 0..=99 {
-    while choose_job(recipe, every_day(), progress, age, :plain) is some(job) {
+    while choose_job(now, age, :plain) is some(job) {
       slots.push(Slot { job, age })
-      progress.note(recipe, job.task(), age)
+      now.progress.note(recipe, job.task(), age)
     }
 
     for task in Task.all {
-      job = next_job(recipe, every_day(), progress, task, age) else continue
+      job = now.next_job(task, age) else continue
       if job.deadline() <= age { return none }
     }
   }
@@ -428,6 +427,6 @@ test "a recipe that plain choices can follow on time keeps that plan" (
   var recipe = each(shape.recipe(), handover.recipe(), backlog.recipe())
   for edit stage in recipe.stages { stage.leeway += more_leeway }
   plain = plain_plan(recipe) else return
-  var progress = Progress {}
-  expect plan(recipe, every_day(), edit progress, 0, 99) == plain
+  var now = always_open(recipe, Progress {})
+  expect plan(edit now, 0, 99) == plain
 }

@@ -12,6 +12,9 @@ pub data Progress {
   mandatory_done: Size = 0,  // Over all stages.
 }
 
+// All that a wheel's next jobs depend on: its recipe, the cave's calendar and the work done so far.
+pub data Situation { recipe: read Recipe, days: OpenDays, progress: Progress }
+
 // One turn, brushing or wash that's still to be done. Gaps may put it off beyond `due`.
 pub data Job {
   stage: Stage,
@@ -146,14 +149,14 @@ fn owed_turn(recipe: Recipe, progress: Progress, age: Int) -> Job? {
 }
 
 // Returns the next mandatory turn, whether or not its stage has begun.
-pub fn next_mandatory_turn(recipe: Recipe, progress: Progress) -> Job? {
+pub fn Situation.next_mandatory_turn(self) -> Job? {
   claim every job: Job {
     every age: Age {
-      if is_in_order(recipe.stages) and is_owed(recipe, progress, job, age) { result == job }
+      if is_in_order(@recipe.stages) and @is_owed(job, age) { result == job }
     }
   }
 
-  owed_turn(recipe, progress, calendar_days)
+  owed_turn(@recipe, @progress, calendar_days)
 }
 
 // Whether the job's stage and number are those of the first mandatory turn that hasn't been done.
@@ -186,118 +189,106 @@ pub spec fn is_replanned(recipe: Recipe, progress: Progress, job: Job) -> Bool {
 
 // Whether the stage has an optional job left at `age`. One lasts as long as its stage or its
 // leeway, and then until the cave is open.
-pub spec fn is_open(days: OpenDays, progress: Progress, stage: Stage, age: Int) -> Bool {
-  due = usual_due(progress, stage)
-  due <= stage.to and age <= next_open(days, max(stage.to, due + stage.leeway))
+pub spec fn Situation.is_open(self, stage: Stage, age: Int) -> Bool {
+  due = usual_due(@progress, stage)
+  due <= stage.to and age <= next_open(@days, max(stage.to, due + stage.leeway))
 }
 
 // Whether the job won't have been dropped by `day`.
-pub spec fn lasts_until(days: OpenDays, progress: Progress, job: Job, day: Int) -> Bool {
-  job.is_mandatory() or is_open(days, progress, job.stage, day)
+pub spec fn Situation.lasts_until(self, job: Job, day: Int) -> Bool {
+  job.is_mandatory() or @is_open(job.stage, day)
 }
 
 // Whether this is the one job of its task that the recipe asks for, as things stand at `age`.
 // That's the oldest turn that's owed, or else the optional job of the first stage that's open.
-pub spec fn is_asked_for(
-  recipe: Recipe,
-  days: OpenDays,
-  progress: Progress,
-  job: Job,
-  age: Int,
-) -> Bool {
-  is_replanned(recipe, progress, job)
+pub spec fn Situation.is_asked_for(self, job: Job, age: Int) -> Bool {
+  is_replanned(@recipe, @progress, job)
     and job.stage.from <= age
-    and if job.task() == :turn and owes_turn(recipe, progress, age) {
-      is_oldest_owed(recipe, progress, job)
+    and if job.task() == :turn and owes_turn(@recipe, @progress, age) {
+      is_oldest_owed(@recipe, @progress, job)
     } else {
-      not job.is_mandatory()
-        and is_open(days, progress, job.stage, age)
-        and every stage in recipe.stages {
-          if stage.task == job.task() and stage.from < job.stage.from {
-            not is_open(days, progress, stage, age)
-          }
-        }
+      not job.is_mandatory() and @is_open(job.stage, age) and every stage in @recipe.stages {
+        if stage.task == job.task() and stage.from < job.stage.from { not @is_open(stage, age) }
+      }
     }
 }
 
 // Whether this is the mandatory turn that's owed at `age`.
-pub spec fn is_owed(recipe: Recipe, progress: Progress, job: Job, age: Int) -> Bool {
-  is_replanned(recipe, progress, job)
+pub spec fn Situation.is_owed(self, job: Job, age: Int) -> Bool {
+  is_replanned(@recipe, @progress, job)
     and job.stage.from <= age
     and job.task() == :turn
-    and owes_turn(recipe, progress, age)
-    and is_oldest_owed(recipe, progress, job)
+    and owes_turn(@recipe, @progress, age)
+    and is_oldest_owed(@recipe, @progress, job)
 }
 
 // Returns the task's next job as of `age`, which may be overdue or not yet due.
-pub fn next_job(recipe: Recipe, days: OpenDays, progress: Progress, task: Task, age: Int) -> Job? {
-  claim if result is some(job) { job.task() == task and is_replanned(recipe, progress, job) }
-  claim if result is some(job) { lasts_until(days, progress, job, max(age, job.due)) }
-  claim if task == :turn and owes_turn(recipe, progress, age) {
+pub fn Situation.next_job(self, task: Task, age: Int) -> Job? {
+  claim if result is some(job) { job.task() == task and is_replanned(@recipe, @progress, job) }
+  claim if result is some(job) { @lasts_until(job, max(age, job.due)) }
+  claim if task == :turn and owes_turn(@recipe, @progress, age) {
     result is some(job) and job.is_mandatory() and job.stage.from <= age
   }
 
   claim if result is some(job) and job.is_mandatory() and job.stage.from <= age {
-    task == :turn and owes_turn(recipe, progress, age)
+    task == :turn and owes_turn(@recipe, @progress, age)
   }
 
-  claim if is_in_order(recipe.stages) and result is some(job) and job.stage.from <= age {
-    is_asked_for(recipe, days, progress, job, age)
+  claim if is_in_order(@recipe.stages) and result is some(job) and job.stage.from <= age {
+    @is_asked_for(job, age)
   }
 
   claim if result is some(job) and job.is_mandatory() { task == :turn and job.stage.mandatory > 0 }
 
   // No turn that comes before the next mandatory one is due later.
-  claim if is_in_order(recipe.stages)
+  claim if is_in_order(@recipe.stages)
       and task == :turn
-      and next_mandatory_turn(recipe, progress) is some(mandatory) {
+      and @next_mandatory_turn() is some(mandatory) {
     result is some(job) and job.due <= mandatory.due
   }
 
   // A stage with mandatory turns isn't passed over before it begins.
-  claim every stage in recipe.stages {
-    if is_in_order(recipe.stages) and task == :turn and stage.mandatory > 0 and age < stage.from {
+  claim every stage in @recipe.stages {
+    if is_in_order(@recipe.stages) and task == :turn and stage.mandatory > 0 and age < stage.from {
       result is some(job) and job.stage.from <= stage.from
     }
   }
 
   claim if result is none {
-    every stage in recipe.stages {
+    every stage in @recipe.stages {
       stage.task != task
-        or (not is_open(days, progress, stage, age) and (stage.mandatory == 0 or stage.from <= age))
+        or (not @is_open(stage, age) and (stage.mandatory == 0 or stage.from <= age))
     }
   }
 
-  claim every stage in recipe.stages {
-    if is_in_order(recipe.stages)
+  claim every stage in @recipe.stages {
+    if is_in_order(@recipe.stages)
         and stage.task == task
         and stage.from <= age
-        and is_open(days, progress, stage, age) {
+        and @is_open(stage, age) {
       result is some(job) and job.stage.from <= age
     }
   }
 
   // No job that the recipe asks for is passed over.
   claim every asked: Job {
-    if is_in_order(recipe.stages)
-        and asked.task() == task
-        and is_asked_for(recipe, days, progress, asked, age) {
+    if is_in_order(@recipe.stages) and asked.task() == task and @is_asked_for(asked, age) {
       result == asked
     }
   }
 
-  if task == :turn and owed_turn(recipe, progress, age) is some(job) { return job }
+  if task == :turn and owed_turn(@recipe, @progress, age) is some(job) { return job }
 
-  for stage in recipe.stages {
+  for stage in @recipe.stages {
     if stage.task != task { continue }
-    if stage.mandatory > 0 and age < stage.from { return mandatory_turn(stage, progress, 1) }
-    job = Job { stage, due: due_in(stage, progress) }
-    if job.due <= stage.to and not job.is_dropped_by(days, age) { return job }
+    if stage.mandatory > 0 and age < stage.from { return mandatory_turn(stage, @progress, 1) }
+    job = Job { stage, due: due_in(stage, @progress) }
+    if job.due <= stage.to and not job.is_dropped_by(@days, age) { return job }
   }
 
   none
 }
 
-pub fn has_no_jobs_left(recipe: Recipe, days: OpenDays, progress: Progress, age: Age) -> Bool {
-  Task.all.all(task => next_job(recipe, days, progress, task, age) is none)
+pub fn Situation.has_no_jobs_left(self, age: Age) -> Bool {
+  Task.all.all(task => @next_job(task, age) is none)
 }

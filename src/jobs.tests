@@ -10,13 +10,17 @@ fn washed_rind() -> Recipe {
   }
 }
 
+pub fn always_open(recipe: Recipe, progress: Progress) -> Situation {
+  Situation { recipe, days: every_day(), progress }
+}
+
 fn wash_due(last_wash: Age?, age: Age) -> Int? {
-  next_job(washed_rind(), every_day(), Progress { last_wash }, :wash, age)?.due
+  always_open(washed_rind(), Progress { last_wash }).next_job(:wash, age)?.due
 }
 
 test "a task is first due when its stage starts" {
   expect wash_due(none, 0) == 5
-  expect next_job(washed_rind(), every_day(), Progress {}, :brush, 0) is none
+  expect always_open(washed_rind(), Progress {}).next_job(:brush, 0) is none
 }
 
 test "the next one is counted from the day that it was really done" {
@@ -44,7 +48,7 @@ fn turn_after(stages: [Stage], turns: [Age], age: Age) -> Job? {
   recipe = Recipe { name: "test", stages }
   var progress = Progress {}
   for turned in turns { progress.note(recipe, :turn, turned) }
-  next_job(recipe, every_day(), progress, :turn, age)
+  always_open(recipe, progress).next_job(:turn, age)
 }
 
 test "a stage's first turns are mandatory, and the rest are optional" {

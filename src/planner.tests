@@ -1,5 +1,7 @@
 import ./calendars { Calendar }
-import ./recipes { Gap, Stage }
+import ./jobs { Progress }
+import ./open_days { OpenDays }
+import ./recipes { Gap, Recipe, Stage }
 import ./samples { closed_on, march, rest }
 
 // Writes a plan as "turn 1, wash 2", with a ! after each mandatory turn. Age 0 is a Sunday.
@@ -14,7 +16,8 @@ pub fn planned(
   recipe = Recipe { name: "test", stages, gaps }
   var progress = Progress {}
   for (task, age) in done { progress.note(recipe, task, age) }
-  plan(recipe, OpenDays(calendar, march(1)), edit progress, from, to)
+  var now = Situation { recipe, days: OpenDays(calendar, march(1)), progress }
+  plan(edit now, from, to)
     .map(
       slot => "{slot.job.task().name} {slot.age}{if slot.job.is_mandatory() { "!" } else { "" }}"
     )

@@ -1,8 +1,8 @@
 // What happens to a wheel whose work is all done as planned. It's only for claims, and clashes.stet
 // is what runs a rehearsal.
 import ./giving_way { job_to_do }
-import ./jobs { Progress, noted }
-import ./open_days { OpenDays, every_day }
+import ./jobs { Progress, Situation, noted }
+import ./open_days { every_day }
 import ./recipes { Age, Recipe }
 
 // Where a wheel stands on the morning of `age`, if all that the planner asked for was done on its
@@ -14,15 +14,19 @@ pub spec fn rehearsed(recipe: Recipe, age: Int) -> Progress {
   end_of_day(recipe, rehearsed(recipe, age - 1), day_before)
 }
 
+pub spec fn rehearsal(recipe: Recipe, age: Int) -> Situation {
+  Situation { recipe, days: every_day(), progress: rehearsed(recipe, age) }
+}
+
 // Whether things stand on the morning of `age` as they do in that rehearsal.
-pub spec fn is_rehearsal(recipe: Recipe, days: OpenDays, progress: Progress, age: Int) -> Bool {
-  identical(days, every_day()) and progress == rehearsed(recipe, age)
+pub spec fn is_rehearsal(now: Situation, age: Int) -> Bool {
+  identical(now.days, every_day()) and now.progress == rehearsed(now.recipe, age)
 }
 
 pub spec fn end_of_day(recipe: Recipe, progress: Progress, age: Age) -> Progress {
   decreases tasks_left(progress, age)
 
-  job = job_to_do(recipe, every_day(), progress, age) else return progress
+  job = job_to_do(Situation { recipe, days: every_day(), progress }, age) else return progress
   end_of_day(recipe, noted(recipe, progress, job.task(), age), age)
 }
 

@@ -8,7 +8,9 @@ import ./agendas {
 import ./calendars { Calendar }
 import ./clashes
 import ./gaps { far_enough, is_clear }
-import ./jobs { Progress, Slot, agree_on, is_late, mandatory_by, mandatory_grows, noted, owes_turn }
+import ./jobs {
+  Progress, Situation, Slot, agree_on, is_late, mandatory_by, mandatory_grows, noted, owes_turn,
+}
 import ./open_days { OpenDays, keeps_order, next_open }
 import ./planner {
   has_only_due_jobs, is_mandatory_turn, is_prompt, leaves_nothing_out, spares_mandatory_turns,
@@ -183,6 +185,15 @@ pub spec fn standing(wheel: Wheel, date: Date) -> Progress {
   replay(wheel.recipe, wheel.start, wheel.history, date)
 }
 
+// All that the wheel's jobs depend on, by that same work.
+pub spec fn situation(wheel: Wheel, calendar: Calendar, date: Date) -> Situation {
+  Situation {
+    recipe: wheel.recipe,
+    days: OpenDays(calendar, wheel.start),
+    progress: standing(wheel, date),
+  }
+}
+
 spec fn replay(recipe: Recipe, start: Date, history: [Work], date: Date) -> Progress {
   work = history.last() else return Progress {}
   before = replay(recipe, start, history[..history.size - 1], date)
@@ -219,6 +230,10 @@ fn Wheel.progress_on(self, date: Date) -> Progress {
   }
 
   progress
+}
+
+fn Wheel.situation_on(self, calendar: Calendar, date: Date) -> Situation {
+  Situation { recipe: @recipe, days: OpenDays(calendar, @start), progress: @progress_on(date) }
 }
 
 // How many turns were done at the ages `from` to `to`.
@@ -288,7 +303,7 @@ pub spec fn is_on_time(agenda: Agenda, age: Int) -> Bool {
 
 // Returns what's left to do on `date`, given only the work that's recorded up to then.
 pub fn Wheel.agenda(self, calendar: Calendar, date: Date) -> Agenda {
-  spec days = OpenDays(calendar, @start)
+  spec before = situation(self, calendar, date)
 
   claim never panics
   claim terminates
@@ -297,27 +312,23 @@ pub fn Wheel.agenda(self, calendar: Calendar, date: Date) -> Agenda {
   claim if calendar.is_closed(date) { result.to_do.is_empty() }
 
   // Each job's due date is counted from when its task was really done.
-  claim lists_only_asked_for(@recipe, days, standing(self, date), result, @age_on(date))
+  claim lists_only_asked_for(before, result, @age_on(date))
 
   // All that's due is listed, and only a gap or a closed day keeps it off the to-do list.
-  claim if @age_on(date) >= 0 {
-    lists_all_that_is_due(@recipe, days, standing(self, date), result, @age_on(date))
-  }
+  claim if @age_on(date) >= 0 { lists_all_that_is_due(before, result, @age_on(date)) }
 
   claim if @age_on(date) >= 0 {
-    every task: Task {
-      result.lists(task) == has_work(@recipe, days, standing(self, date), task, @age_on(date))
-    }
+    every task: Task { result.lists(task) == has_work(before, task, @age_on(date)) }
   }
 
   // A mandatory turn is listed for as long as one is owed, and no longer.
   claim has_mandatory_turn(result) == is_short_of_turns(self, date)
 
   // It only waits if it isn't due yet, the cave is closed, or it's inside a gap from recorded work.
-  claim is_prompt(@recipe, days, standing(self, date), @age_on(date), @age_on(date), result.to_do)
+  claim is_prompt(before, @age_on(date), @age_on(date), result.to_do)
 
   // No brushing or wash puts off a mandatory turn, whether it's owed already or still to come.
-  claim spares_mandatory_turns(@recipe, days, standing(self, date), result.to_do)
+  claim spares_mandatory_turns(before, result.to_do)
 
   // A wheel that has kept to its plan so far has no late job, and will be on track once these are
   // done.
@@ -330,8 +341,8 @@ pub fn Wheel.agenda(self, calendar: Calendar, date: Date) -> Agenda {
   proof clashes.is_never_behind(@recipe)
   age = @age_on(date)
   if age < 0 { return Agenda { to_do: [], waiting: [] } }
-  var progress = @progress_on(date)
-  agendas.agenda(@recipe, OpenDays(calendar, @start), edit progress, age)
+  var now = @situation_on(calendar, date)
+  agendas.agenda(edit now, age)
 }
 
 // Whether none of the recipe's intervals or gaps is longer than this.
@@ -354,8 +365,8 @@ pub fn Wheel.first_day_to_plan(self, from: Date) -> Date {
 // Plans the days `from` to `to` that aren't over, given all the work that's recorded, and
 // supposing that each job is then done on its day.
 pub fn Wheel.plan(self, calendar: Calendar, from: Date, to: Date) -> List<Slot> {
-  spec days = OpenDays(calendar, @start)
   spec first_day = @first_day_to_plan(from)
+  spec before = situation(self, calendar, first_day)
 
   claim never panics
   claim terminates
@@ -372,20 +383,13 @@ pub fn Wheel.plan(self, calendar: Calendar, from: Date, to: Date) -> List<Slot> 
   }
 
   // Each job's due date is counted from when its task was really done, or was last planned.
-  claim has_only_due_jobs(@recipe, days, standing(self, first_day), result)
+  claim has_only_due_jobs(before, result)
 
   // On each of its open days, only a gap keeps a job that's due out of the plan.
-  claim leaves_nothing_out(
-    @recipe,
-    days,
-    standing(self, first_day),
-    @age_on(first_day),
-    @age_on(to),
-    result,
-  )
+  claim leaves_nothing_out(before, @age_on(first_day), @age_on(to), result)
 
   // A turn that's owed is planned for the first open day that its due date and recorded work allow.
-  claim is_prompt(@recipe, days, standing(self, first_day), @age_on(first_day), @age_on(to), result)
+  claim is_prompt(before, @age_on(first_day), @age_on(to), result)
 
   // So it never waits longer than the recipe's longest interval or gap, and then for an open day.
   claim if is_short_of_turns(self, first_day)
@@ -395,7 +399,7 @@ pub fn Wheel.plan(self, calendar: Calendar, from: Date, to: Date) -> List<Slot> 
   }
 
   // No brushing or wash puts off a mandatory turn, whether it's owed already or still to come.
-  claim spares_mandatory_turns(@recipe, days, standing(self, first_day), result)
+  claim spares_mandatory_turns(before, result)
 
   // A wheel that has kept to its plan so far is never given a job late.
   claim if is_on_track(self, calendar, first_day) {
@@ -405,22 +409,16 @@ pub fn Wheel.plan(self, calendar: Calendar, from: Date, to: Date) -> List<Slot> 
   proof clashes.is_never_behind(@recipe)
   if @age_on(to) < 0 { return [] }
   first = @first_day_to_plan(from)
-  var progress = @progress_on(first)
+  var now = @situation_on(calendar, first)
   prove if is_short_of_turns(self, first)
       and outlasts_waits(@recipe, @age_on(to) - @age_on(first)) {
-    jobs.next_job(@recipe, days, progress, :turn, @age_on(first)) is some(job)
-      and jobs.is_owed(@recipe, progress, job, @age_on(first))
+    now.next_job(:turn, @age_on(first)) is some(job)
+      and now.is_owed(job, @age_on(first))
       and job.due <= @age_on(to)
-      and is_clear(@recipe, progress, :turn, @age_on(to))
+      and is_clear(now, :turn, @age_on(to))
   }
 
-  planner.plan(
-    @recipe,
-    OpenDays(calendar, @start),
-    edit progress,
-    max(@age_on(first), 0),
-    @age_on(to),
-  )
+  planner.plan(edit now, max(@age_on(first), 0), @age_on(to))
 }
 
 // Plans the days `from` to `to` for someone who asks `today`. `plan` supposes that nothing is done
@@ -457,22 +455,23 @@ pub fn Wheel.first_turn_due_when_closed(self, calendar: Calendar, today: Date) -
       }
   }
 
-  days = OpenDays(calendar, @start)
   first = @first_day_to_plan(today)
-  var progress = @progress_on(first)
-  var age = days.first_from(max(@age_on(first), 0))
+  var now = @situation_on(calendar, first)
+  var age = now.days.first_from(max(@age_on(first), 0))
 
   // Planning one open day at a time lets this stop at the last mandatory turn.
   while age <= @age_on(last_date) {
     decreases calendar_days + 1 - age
 
-    if jobs.next_mandatory_turn(@recipe, progress) is none { break }
-    for slot in planner.plan(@recipe, days, edit progress, age, age) {
+    if now.next_mandatory_turn() is none { break }
+    for slot in planner.plan(edit now, age, age) {
       due = slot.job.due
-      if slot.job.is_mandatory() and due >= @age_on(today) and days.is_closed(due) { return slot }
+      if slot.job.is_mandatory() and due >= @age_on(today) and now.days.is_closed(due) {
+        return slot
+      }
     }
 
-    age = days.first_from(age + 1)
+    age = now.days.first_from(age + 1)
   }
 
   none

@@ -2,21 +2,21 @@
 part of clashes
 
 // Whether every stage is over, and no job is left.
-spec fn is_finished(recipe: Recipe, progress: Progress, age: Age) -> Bool {
-  (every stage in recipe.stages { stage.to <= age })
-    and every task: Task { next_job(recipe, every_day(), progress, task, age) is none }
+spec fn is_finished(now: Situation, age: Age) -> Bool {
+  (every stage in now.recipe.stages { stage.to <= age })
+    and every task: Task { now.next_job(task, age) is none }
 }
 
 proof fn stays_finished(recipe: Recipe, age: Age, later: Age) {
   require is_in_order(recipe.stages)
     and age <= later
-    and is_finished(recipe, rehearsed(recipe, age + 1), age)
+    and is_finished(rehearsal(recipe, age + 1), age)
   decreases later
-  claim is_finished(recipe, rehearsed(recipe, later + 1), later)
+  claim is_finished(rehearsal(recipe, later + 1), later)
 
   if age < later {
     stays_finished(recipe, age, later - 1)
-    prove is_finished(recipe, rehearsed(recipe, later), later)
+    prove is_finished(rehearsal(recipe, later), later)
   }
 }
 
@@ -25,7 +25,7 @@ pub proof fn is_never_behind(recipe: Recipe) {
   claim every age: Age {
     every job: Job {
       if can_be_followed_on_time(recipe)
-          and is_asked_for(recipe, every_day(), rehearsed(recipe, age), job, age)
+          and rehearsal(recipe, age).is_asked_for(job, age)
           and job.due <= age {
         not is_late(job, age)
       }
@@ -36,16 +36,15 @@ pub proof fn is_never_behind(recipe: Recipe) {
 }
 
 proof fn starts_each_day_on_time(recipe: Recipe, job: Job, age: Age) {
-  require can_be_followed_on_time(recipe)
-    and is_asked_for(recipe, every_day(), rehearsed(recipe, age), job, age)
+  require can_be_followed_on_time(recipe) and rehearsal(recipe, age).is_asked_for(job, age)
   claim job.due > age or not is_late(job, age)
 
-  progress = rehearsed(recipe, age)
+  now = rehearsal(recipe, age)
   if job.due < age {
     // It was left from the day before, when it still had a day to spare.
-    prove next_job(recipe, every_day(), progress, job.task(), age - 1) is some(before)
-      and is_asked_for(recipe, every_day(), progress, before, age - 1)
-      and is_asked_for(recipe, every_day(), progress, before, age)
+    prove now.next_job(job.task(), age - 1) is some(before)
+      and now.is_asked_for(before, age - 1)
+      and now.is_asked_for(before, age)
       and before == job
   }
 }

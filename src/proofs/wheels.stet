@@ -111,10 +111,8 @@ pub proof fn outlasts_closure(
 
   stands_still(wheel.recipe, wheel.start, wheel.history, task, closed, later)
   keeps_work(
-    wheel.recipe,
-    days,
-    standing(wheel, closed),
-    standing(wheel, later),
+    situation(wheel, calendar, closed),
+    situation(wheel, calendar, later),
     task,
     wheel.age_on(closed),
     wheel.age_on(later),
@@ -144,18 +142,11 @@ proof fn stands_still(
   }
 }
 
-proof fn keeps_work(
-  recipe: Recipe,
-  days: OpenDays,
-  was: Progress,
-  now: Progress,
-  task: Task,
-  age: Age,
-  later: Age,
-) {
-  require is_in_order(recipe.stages) and agree_on(task, was, now)
-  require age <= later <= next_open(days, age)
-  claim if has_work(recipe, days, was, task, age) { has_work(recipe, days, now, task, later) }
+proof fn keeps_work(was: Situation, now: Situation, task: Task, age: Age, later: Age) {
+  require identical(now, Situation { ..was, progress: now.progress })
+  require is_in_order(was.recipe.stages) and agree_on(task, was.progress, now.progress)
+  require age <= later <= next_open(was.days, age)
+  claim if has_work(was, task, age) { has_work(now, task, later) }
 }
 
 // A cave with no closed days gets the work that a new one does, whatever was closed or opened
