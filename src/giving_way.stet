@@ -14,6 +14,11 @@ import ./turns_ahead {
 // recipe refused, so a wheel that's on such a plan stays on it.
 pub type Care = plain | careful
 
+// One choice of what to do next at `age`.
+pub data Choice { now: read Situation, age: Age, care: Care }
+
+pub fn Choice.new(now: Situation, age: Age, care: Care) -> Choice { Choice { now, age, care } }
+
 // Where orders are equally good, the first one wins.
 const orders: [[Task; 3]; 6] = [
   [:turn, :brush, :wash],
@@ -26,37 +31,32 @@ const orders: [[Task; 3]; 6] = [
 
 // Whether a brushing or wash has to wait for an optional turn, since going first would push
 // mandatory turns out of their stage.
-fn must_follow_turn(now: Situation, task: Task, age: Age, care: Care) -> Bool {
+fn Choice.must_follow_turn(self, task: Task) -> Bool {
   claim never panics
   claim terminates
-  claim if result {
-    task != :turn and coming_job(now, :turn, age, care) is not none
-  }
+  claim if result { task != :turn and @coming_job(:turn) is not none }
 
-  claim if result and first_chance(now, task, age, care) == age {
-    puts_off(now, task, :turn, age, care)
-  }
+  claim if result and @first_chance(task) == @age { @puts_off(task, :turn) }
 
-  if care == :plain or task == :turn { return false }
-  if now.next_mandatory_turn() is none { return false }
-  turn = first_turn(now, age) else return false
+  if @care == :plain or task == :turn { return false }
+  if @now.next_mandatory_turn() is none { return false }
+  turn = first_turn(@now, @age) else return false
   if turn.job.is_mandatory() { return false }
 
-  job = coming_job(now, task, age, care) else return false
-  day = earliest(now, job, age, care)
-  clear = day + now.recipe.gap(task, :turn)
+  job = @coming_job(task) else return false
+  day = @earliest(job)
+  clear = day + @now.recipe.gap(task, :turn)
 
   // A long wait drops the turn, which is harmless. But if it begins before the job is done, the
   // turn may yet be asked for part of the way through.
   turn.age < clear
-    and (pushes_turns_out(now, age, clear)
-      or (turn.age < day and pushes_turns_out(now, age, turn.age + 1)))
+    and (pushes_turns_out(@now, @age, clear)
+      or (turn.age < day and pushes_turns_out(@now, @age, turn.age + 1)))
 }
 
 // Whether this order puts a job ahead of a turn that it has to wait for.
-fn jumps_turn(now: Situation, age: Age, order: [Task; 3], care: Care) -> Bool {
-  order[0] != :turn
-    and (must_follow_turn(now, order[0], age, care) or must_follow_turn(now, order[1], age, care))
+fn Choice.jumps_turn(self, order: [Task; 3]) -> Bool {
+  order[0] != :turn and (@must_follow_turn(order[0]) or @must_follow_turn(order[1]))
 }
 
 // How far past its deadline the task's job is lined up.
@@ -88,85 +88,61 @@ fn cost(slots: [Slot], mandatory: Int?, care: Care) -> (Int, Int, Int, Int, Int)
 }
 
 // Lines up each task's coming job, in the best of the possible orders.
-pub fn best_line_up(now: Situation, age: Age, care: Care) -> List<Slot> {
+pub fn Choice.best_line_up(self) -> List<Slot> {
   claim never panics
   claim terminates
-  claim every slot in result { may_do(now, slot.job, slot.age) }
+  claim every slot in result { may_do(@now, slot.job, slot.age) }
 
-  claim is_line_up(now, age, care, Task.all, result)
-  claim has_turn_in_time(now, age, care, result)
-  claim if result.first() is some(first) and first.age == age {
-    not must_follow_turn(now, first.job.task(), age, care)
+  claim @is_line_up(Task.all, result)
+  claim @has_turn_in_time(result)
+  claim if result.first() is some(first) and first.age == @age {
+    not @must_follow_turn(first.job.task())
   }
 
-  claim if (every slot in result { slot.age > age }) {
+  claim if (every slot in result { slot.age > @age }) {
     every task: Task {
-      if first_chance(now, task, age, care) == age { may_give_way(now, task, age, care) }
+      if @first_chance(task) == @age { @may_give_way(task) }
     }
   }
 
-  coming = [
-    coming_job(now, :turn, age, care),
-    coming_job(now, :brush, age, care),
-    coming_job(now, :wash, age, care),
-  ]
+  coming = [@coming_job(:turn), @coming_job(:brush), @coming_job(:wash)]
 
-  mandatory = mandatory_day(now)
+  mandatory = mandatory_day(@now)
   best = orders.min_by(
-    order => (
-      jumps_turn(now, age, order, care),
-      cost(line_up(now, age, care, coming, order), mandatory, care),
-    )
+    order => (@jumps_turn(order), cost(@line_up(coming, order), mandatory, @care))
   ) else panic("there are six orders")
-  prove not jumps_turn(now, age, best, care)
-  prove every other in orders {
-    jumps_turn(now, age, other, care) or not improves_on(now, age, care, other, best)
-  } by {
-    costs_less(
-      now,
-      age,
-      care,
-      other,
-      best,
-      line_up(now, age, care, coming, other),
-      line_up(now, age, care, coming, best),
-    )
+  prove not @jumps_turn(best)
+  prove every other in orders { @jumps_turn(other) or not @improves_on(other, best) } by {
+    @costs_less(other, best, @line_up(coming, other), @line_up(coming, best))
   }
 
-  prove if (every slot in line_up(now, age, care, coming, best) { slot.age > age }) {
+  prove if (every slot in @line_up(coming, best) { slot.age > @age }) {
     every task: Task {
-      if first_chance(now, task, age, care) == age { may_give_way(now, task, age, care) }
+      if @first_chance(task) == @age { @may_give_way(task) }
     }
   } by {
-    waits_for_a_reason(now, age, care, best)
+    @waits_for_a_reason(best)
   }
 
-  proof puts_turn_soonest(
-    now,
-    age,
-    care,
-    line_up(now, age, care, coming, orders[0]),
-    line_up(now, age, care, coming, best),
-  )
-  line_up(now, age, care, coming, best)
+  proof @puts_turn_soonest(@line_up(coming, orders[0]), @line_up(coming, best))
+  @line_up(coming, best)
 }
 
 // Returns the first other task in the line-up that would be put off by doing `task` at `age`. A job
 // that will be dropped before its day doesn't count, though a mandatory turn that follows it does.
 // So does a turn that the task has to wait for, wherever it's lined up.
-pub fn first_put_off(now: Situation, slots: [Slot], task: Task, age: Age, care: Care) -> Task? {
+pub fn Choice.first_put_off(self, slots: [Slot], task: Task) -> Task? {
   claim never panics
   claim terminates
 
   for slot in slots {
     other = slot.job.task()
-    clear = age + now.recipe.gap(task, other)
+    clear = @age + @now.recipe.gap(task, other)
     if other == task or slot.age >= clear { continue }
-    if not slot.job.is_dropped_by(now.days, slot.age) { return other }
-    if other == :turn and mandatory_day(now) is some(day) and day < clear { return other }
+    if not slot.job.is_dropped_by(@now.days, slot.age) { return other }
+    if other == :turn and mandatory_day(@now) is some(day) and day < clear { return other }
   }
 
-  is_behind_turn =
-    first_free(now, task, age, care, age) > age or must_follow_turn(now, task, age, care)
+  is_behind_turn = @first_free(task, @age) > @age or @must_follow_turn(task)
   if is_behind_turn { :turn } else { none }
 }

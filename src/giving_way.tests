@@ -404,7 +404,7 @@ test "on time, a brushing may use its leeway to wait for a wash that the turns h
 fn plain_plan(recipe: Recipe) -> List<Slot>? {
   var now = always_open(recipe, Progress {}), slots = List<Slot>()
   for age in 0..=99 {
-    while choose_job(now, age, :plain) is some(job) {
+    while Choice(now, age, :plain).choose_job() is some(job) {
       slots.push(Slot { job, age })
       now.progress.note(recipe, job.task(), age)
     }

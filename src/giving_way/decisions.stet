@@ -21,13 +21,13 @@ pub fn job_to_do(now: Situation, age: Age) -> Job? {
   claim if is_closed_at(now.days, age) { result is none }
 
   // On most days, there's nothing for a careful choice to weigh.
-  if not is_contested(now, age) { return choose_job(now, age, :plain) }
+  if not is_contested(now, age) { return Choice(now, age, :plain).choose_job() }
 
   // If nothing is late, the two choices can differ only while a mandatory turn is still to come.
-  careful = choose_job(now, age, :careful)
+  careful = Choice(now, age, :careful).choose_job()
   if now.next_mandatory_turn() is none { return careful }
 
-  plain = choose_job(now, age, :plain)
+  plain = Choice(now, age, :plain).choose_job()
   if plain != careful and is_on_plain_plan(now, age) { plain } else { careful }
 }
 
@@ -55,7 +55,7 @@ fn is_on_plain_plan(now: Situation, age: Age) -> Bool {
     // Each task is done at most once a day.
     for _ in Task.all {
       if day == age and planned.progress == now.progress { has_met = true }
-      job = choose_job(planned, day, :plain) else break
+      job = Choice(planned, day, :plain).choose_job() else break
       planned = supposing(planned, job.task(), day) else return false
     }
 
@@ -69,75 +69,74 @@ fn is_on_plain_plan(now: Situation, age: Age) -> Bool {
 }
 
 // Returns the first job in the best line-up that can be done at `age` and is in nobody's way.
-pub fn choose_job(now: Situation, age: Age, care: Care) -> Job? {
+pub fn Choice.choose_job(self) -> Job? {
   claim never panics
   claim terminates
-  claim if result is some(job) { may_do(now, job, age) and pays_debt(now, job, age) }
+  claim if result is some(job) { may_do(@now, job, @age) and pays_debt(@now, job, @age) }
 
-  claim if is_in_order(now.recipe.stages) and result is some(job) { now.is_asked_for(job, age) }
+  claim if is_in_order(@now.recipe.stages) and result is some(job) { @now.is_asked_for(job, @age) }
 
   // No brushing or wash puts off a mandatory turn.
-  claim if is_in_order(now.recipe.stages) and result is some(job) and job.task() != :turn {
-    spares_turn(now, job.task(), age)
+  claim if is_in_order(@now.recipe.stages) and result is some(job) and job.task() != :turn {
+    spares_turn(@now, job.task(), @age)
   }
 
-  claim if is_in_order(now.recipe.stages) and result is none { is_day_done(now, age) }
+  claim if is_in_order(@now.recipe.stages) and result is none { is_day_done(@now, @age) }
 
   claim if result is none {
     every task: Task {
-      if first_chance(now, task, age, :plain) == age {
-        first_put_off(now, best_line_up(now, age, care), task, age, care) is not none
+      if Choice(@now, @age, :plain).first_chance(task) == @age {
+        @first_put_off(@best_line_up(), task) is not none
       }
     }
   }
 
-  claim if is_closed_at(now.days, age) { result is none }
+  claim if is_closed_at(@now.days, @age) { result is none }
 
-  if now.days.is_closed(age) { return none }
+  if @now.days.is_closed(@age) { return none }
 
   // Nothing is due on most days, and this saves trying the orders.
-  is_any_due = Task.all.any(task => now.next_job(task, age) is some(job) and job.due <= age)
+  is_any_due = Task.all.any(task => @now.next_job(task, @age) is some(job) and job.due <= @age)
   if not is_any_due { return none }
 
-  slots = best_line_up(now, age, care)
+  slots = @best_line_up()
 
   // A job that's lined up first, and for today, is in nobody's way.
-  prove if slots.first() is some(first) and first.age == age {
-    first_put_off(now, slots, first.job.task(), age, care) is none
+  prove if slots.first() is some(first) and first.age == @age {
+    @first_put_off(slots, first.job.task()) is none
   }
 
   chosen = slots.first_where(slot => {
     task = slot.job.task()
-    max(slot.job.due, clear_from(now, task)) <= age
-      and first_put_off(now, slots, task, age, care) is none
+    max(slot.job.due, clear_from(@now, task)) <= @age and @first_put_off(slots, task) is none
   })
 
   if chosen is some(slot) {
-    prove earliest(now, slot.job, age, care) == age
-    prove coming_job(now, slot.job.task(), age, care) == slot.job
-    prove if is_in_order(now.recipe.stages) or slot.job.task() == :turn {
-      now.next_job(slot.job.task(), age) == slot.job
+    prove @earliest(slot.job) == @age
+    prove @coming_job(slot.job.task()) == slot.job
+    prove if is_in_order(@now.recipe.stages) or slot.job.task() == :turn {
+      @now.next_job(slot.job.task(), @age) == slot.job
     }
 
-    prove if is_in_order(now.recipe.stages) and slot.job.task() != :turn {
-      spares_turn(now, slot.job.task(), age)
+    prove if is_in_order(@now.recipe.stages) and slot.job.task() != :turn {
+      spares_turn(@now, slot.job.task(), @age)
     } by {
-      spares_lined_up_turn(now, age, care, slots, slot.job.task())
+      @spares_lined_up_turn(slots, slot.job.task())
     }
 
     return slot.job
   }
 
-  prove every slot in slots { slot.age > age }
+  prove every slot in slots { slot.age > @age }
   prove every task: Task {
-    if first_chance(now, task, age, :plain) == age {
-      now.next_job(task, age) is some(job)
-        and ready_from(now, job, age) == age
-        and (first_free(now, task, age, care, age) > age
-          or (coming_job(now, task, age, care) == job and slots.any(slot => slot.job == job)))
+    if Choice(@now, @age, :plain).first_chance(task) == @age {
+      @now.next_job(task, @age) is some(job)
+        and ready_from(@now, job, @age) == @age
+        and (@first_free(task, @age) > @age
+          or (@coming_job(task) == job and slots.any(slot => slot.job == job)))
     }
   }
 
-  proof leaves_day_done(now, age, care, slots)
+  proof @leaves_day_done(slots)
   none
 }

@@ -4,26 +4,26 @@ part of giving_way
 // Returns the first open day from `from` on that the task could have. In a careful choice, the
 // turns that are owed at `age` have had theirs, and a brushing or wash has to fit between or after
 // them.
-fn first_free(now: Situation, task: Task, age: Age, care: Care, from: Int) -> Int {
+fn Choice.first_free(self, task: Task, from: Int) -> Int {
   claim never panics
   claim terminates
-  claim result == next_free(now, task, age, care, from)
+  claim result == @next_free(task, from)
 
-  var day = now.days.first_from(from), ahead = now
-  if care == :plain or task == :turn { return day }
-  if now.recipe.gap(task, :turn) == 0 and now.recipe.gap(:turn, task) == 0 { return day }
-  while pay_turn(ahead, age) is some((turn_day, paid)) {
+  var day = @now.days.first_from(from), ahead = @now
+  if @care == :plain or task == :turn { return day }
+  if @now.recipe.gap(task, :turn) == 0 and @now.recipe.gap(:turn, task) == 0 { return day }
+  while pay_turn(ahead, @age) is some((turn_day, paid)) {
     decreases calendar_days - (ahead.progress.last_turn else -1)
-    invariant from <= day and not is_closed_at(now.days, day)
+    invariant from <= day and not is_closed_at(@now.days, day)
     invariant every other: Int {
-      if from <= other and not is_closed_at(now.days, other) {
-        fits_owed_turns(now, task, age, other)
-          == (other >= day and fits_owed_turns(ahead, task, age, other))
+      if from <= other and not is_closed_at(@now.days, other) {
+        fits_owed_turns(@now, task, @age, other)
+          == (other >= day and fits_owed_turns(ahead, task, @age, other))
       }
     }
 
-    if day <= turn_day - now.recipe.gap(task, :turn) { break }
-    day = now.days.first_from(max(day, turn_day + now.recipe.gap(:turn, task)))
+    if day <= turn_day - @now.recipe.gap(task, :turn) { break }
+    day = @now.days.first_from(max(day, turn_day + @now.recipe.gap(:turn, task)))
     ahead = paid
   }
 
@@ -32,88 +32,80 @@ fn first_free(now: Situation, task: Task, age: Age, care: Care, from: Int) -> In
 
 // Returns the fewest days from `first`, on `day`, to `then`. They can't share a day with an owed
 // turn that has to come before the one and after the other.
-fn spacing(now: Situation, age: Age, care: Care, first: Task, day: Int, then: Task) -> Days {
+fn Choice.spacing(self, first: Task, day: Int, then: Task) -> Days {
   claim never panics
   claim terminates
-  claim now.recipe.gap(first, then) <= result <= max(now.recipe.gap(first, then), 1)
-  claim if day <= age { result == now.recipe.gap(first, then) }
+  claim @now.recipe.gap(first, then) <= result <= max(@now.recipe.gap(first, then), 1)
+  claim if day <= @age { result == @now.recipe.gap(first, then) }
 
-  gap = now.recipe.gap(first, then)
-  if care == :plain or gap > 0 or day <= age { return gap }
-  is_split = now.recipe.gap(first, :turn) > 0 and now.recipe.gap(:turn, then) > 0
-  if is_split and has_turn_on(now, age, day) { 1 } else { 0 }
+  gap = @now.recipe.gap(first, then)
+  if @care == :plain or gap > 0 or day <= @age { return gap }
+  is_split = @now.recipe.gap(first, :turn) > 0 and @now.recipe.gap(:turn, then) > 0
+  if is_split and has_turn_on(@now, @age, day) { 1 } else { 0 }
 }
 
 // Returns the task's first job that lasts until the gaps and the owed turns leave it a day. So one
 // that will be dropped while it waits is in nobody's way.
-pub fn coming_job(now: Situation, task: Task, age: Age, care: Care) -> Job? {
+pub fn Choice.coming_job(self, task: Task) -> Job? {
   claim never panics
   claim terminates
   claim if result is some(job) {
     job.task() == task
-      and is_replanned(now.recipe, now.progress, job)
-      and now.lasts_until(job, earliest(now, job, age, care))
+      and is_replanned(@now.recipe, @now.progress, job)
+      and @now.lasts_until(job, @earliest(job))
   }
 
   claim if result is some(job) and job.is_mandatory() { task == :turn }
-  claim if task == :turn { result == first_turn(now, age)?.job }
+  claim if task == :turn { result == first_turn(@now, @age)?.job }
 
   // A job that could be done at `age` is the task's next one.
-  claim if now.next_job(task, age) is some(job) and earliest(now, job, age, care) == age {
-    result == job
-  }
+  claim if @now.next_job(task, @age) is some(job) and @earliest(job) == @age { result == job }
 
   claim if result is some(job)
-      and earliest(now, job, age, care) == age
-      and (is_in_order(now.recipe.stages) or care == :plain or task == :turn) {
-    now.next_job(task, age) == job
+      and @earliest(job) == @age
+      and (is_in_order(@now.recipe.stages) or @care == :plain or task == :turn) {
+    @now.next_job(task, @age) == job
   }
 
-  if task == :turn { return first_turn(now, age)?.job }
+  if task == :turn { return first_turn(@now, @age)?.job }
 
-  var day = now.days.first_from(max(age, clear_from(now, task)))
+  var day = @now.days.first_from(max(@age, clear_from(@now, task)))
   spec opening = day
-  while now.next_job(task, day) is some(job) {
+  while @now.next_job(task, day) is some(job) {
     decreases 3 * calendar_days - day
     invariant opening <= day <= 2 * calendar_days
     invariant day == opening
-      or (care == :careful
-        and now.next_job(task, opening) is some(first)
-        and earliest(now, first, age, care) > age)
+      or (@care == :careful
+        and @now.next_job(task, opening) is some(first)
+        and @earliest(first) > @age)
 
-    if care == :plain { return job }
-    day = earliest(now, job, age, care)
-    if not job.is_dropped_by(now.days, day) { return job }
+    if @care == :plain { return job }
+    day = @earliest(job)
+    if not job.is_dropped_by(@now.days, day) { return job }
   }
 
   none
 }
 
 // The first free day from `age` on which a job is due, and clear of the work that's been done.
-fn earliest(now: Situation, job: Job, age: Age, care: Care) -> Int {
+fn Choice.earliest(self, job: Job) -> Int {
   claim never panics
   claim terminates
-  claim result == next_free(now, job.task(), age, care, ready_from(now, job, age))
+  claim result == @next_free(job.task(), ready_from(@now, job, @age))
 
-  first_free(now, job.task(), age, care, ready_from(now, job, age))
+  @first_free(job.task(), ready_from(@now, job, @age))
 }
 
 // Puts each task's coming job on the first free day from `age` that's possible in this order.
-fn line_up(
-  now: Situation,
-  age: Age,
-  care: Care,
-  coming: [Job?; 3],
-  order: [Task; 3],
-) -> List<Slot> {
+fn Choice.line_up(self, coming: [Job?; 3], order: [Task; 3]) -> List<Slot> {
   proved require is_order(order)
-  proved require every task: Task { coming[Int(task)] == coming_job(now, task, age, care) }
+  proved require every task: Task { coming[Int(task)] == @coming_job(task) }
 
   claim never panics
   claim terminates
-  claim every slot in result { may_do(now, slot.job, slot.age) }
+  claim every slot in result { may_do(@now, slot.job, slot.age) }
 
-  claim is_line_up(now, age, care, order, result)
+  claim @is_line_up(order, result)
   claim if result.first() is some(first) {
     first.job.task() == order[0]
       or (coming[Int(order[0])] is none
@@ -121,43 +113,35 @@ fn line_up(
   }
 
   claim every slot in result {
-    if slot.job.task() == order[0] { slot.age == earliest(now, slot.job, age, care) }
+    if slot.job.task() == order[0] { slot.age == @earliest(slot.job) }
   }
 
-  claim is_in_this_order(now, age, care, order, result)
+  claim @is_in_this_order(order, result)
 
   var slots = List<Slot>()
   for at, task in order {
-    invariant every slot in slots { slot.age == day_in(now, age, care, order, slot.job.task()) }
+    invariant every slot in slots { slot.age == @day_in(order, slot.job.task()) }
 
     invariant slots.sum(slot => slot.age - slot.job.due)
-      == (if at > 0 { delay_in(now, age, care, order, order[0]) } else { 0 })
-        + (if at > 1 { delay_in(now, age, care, order, order[1]) } else { 0 })
-        + (if at > 2 { delay_in(now, age, care, order, order[2]) } else { 0 })
+      == (if at > 0 { @delay_in(order, order[0]) } else { 0 })
+        + (if at > 1 { @delay_in(order, order[1]) } else { 0 })
+        + (if at > 2 { @delay_in(order, order[2]) } else { 0 })
 
-    invariant is_line_up(now, age, care, order[..at], slots)
+    invariant @is_line_up(order[..at], slots)
 
     job = coming[Int(task)] else continue
-    var start = ready_from(now, job, age)
+    var start = ready_from(@now, job, @age)
     for seen, earlier in slots {
-      invariant is_first_day_behind(
-        now,
-        age,
-        care,
-        slots[..seen],
-        task,
-        ready_from(now, job, age),
-        start,
-      )
+      invariant @is_first_day_behind(slots[..seen], task, ready_from(@now, job, @age), start)
 
-      gap = spacing(now, age, care, earlier.job.task(), earlier.age, task)
+      gap = @spacing(earlier.job.task(), earlier.age, task)
       start = max(start, earlier.age + gap)
     }
 
-    prove ready_from(now, job, age) <= 2 * calendar_days
+    prove ready_from(@now, job, @age) <= 2 * calendar_days
     prove start <= (slots.size + 2) * calendar_days
-    proof lands_on_its_day(now, age, care, order, at, slots, start)
-    slots.push(Slot { job, age: first_free(now, task, age, care, start) })
+    proof @lands_on_its_day(order, at, slots, start)
+    slots.push(Slot { job, age: @first_free(task, start) })
   }
 
   slots

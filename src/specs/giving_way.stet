@@ -13,50 +13,49 @@ spec fn fits_owed_turns(now: Situation, task: Task, age: Age, day: Int) -> Bool 
 }
 
 // Whether the cave is open on `day`, and, in a careful choice, the owed turns leave it to the task.
-spec fn is_free(now: Situation, task: Task, age: Age, care: Care, day: Int) -> Bool {
-  not is_closed_at(now.days, day)
-    and (care == :plain or task == :turn or fits_owed_turns(now, task, age, day))
+spec fn Choice.is_free(self, task: Task, day: Int) -> Bool {
+  not is_closed_at(@now.days, day)
+    and (@care == :plain or task == :turn or fits_owed_turns(@now, task, @age, day))
 }
 
 // The first free day from `from` on.
-spec fn next_free(now: Situation, task: Task, age: Age, care: Care, from: Int) -> Int {
+spec fn Choice.next_free(self, task: Task, from: Int) -> Int {
   opaque
 
   decreases max(2 * calendar_days - from, 0)
   claim from <= result <= max(from, 2 * calendar_days)
-  claim is_free(now, task, age, care, result)
+  claim @is_free(task, result)
   claim every day: Int {
-    if from <= day < result { not is_free(now, task, age, care, day) }
+    if from <= day < result { not @is_free(task, day) }
   }
 
-  claim if care == :plain or task == :turn { result == next_open(now.days, from) }
+  claim if @care == :plain or task == :turn { result == next_open(@now.days, from) }
 
-  if is_free(now, task, age, care, from) { from } else { next_free(now, task, age, care, from + 1) }
+  if @is_free(task, from) { from } else { @next_free(task, from + 1) }
 }
 
 // That day for the task's coming job, if it has one.
-pub spec fn first_chance(now: Situation, task: Task, age: Age, care: Care) -> Int? {
-  claim if result is some(day) { age <= day <= 2 * calendar_days }
+pub spec fn Choice.first_chance(self, task: Task) -> Int? {
+  claim if result is some(day) { @age <= day <= 2 * calendar_days }
 
-  earliest(now, try coming_job(now, task, age, care), age, care)
+  @earliest(try @coming_job(task))
 }
 
 // Whether doing `task` at `age` would put off the coming job of another task, by the gap between
 // them. A job that will be dropped before it can be done doesn't count.
-spec fn puts_off(now: Situation, task: Task, other: Task, age: Age, care: Care) -> Bool {
-  job = coming_job(now, other, age, care) else return false
-  day = earliest(now, job, age, care)
-  other != task and day < age + now.recipe.gap(task, other) and now.lasts_until(job, day)
+spec fn Choice.puts_off(self, task: Task, other: Task) -> Bool {
+  job = @coming_job(other) else return false
+  day = @earliest(job)
+  other != task and day < @age + @now.recipe.gap(task, other) and @now.lasts_until(job, day)
 }
 
 // Whether `task` is in the way of a job that can't be done yet, or of one that's in the way of such
 // a job. So two jobs never just wait for each other.
-spec fn may_give_way(now: Situation, task: Task, age: Age, care: Care) -> Bool {
+spec fn Choice.may_give_way(self, task: Task) -> Bool {
   any other: Task {
-    puts_off(now, task, other, age, care)
-      and (first_chance(now, other, age, care) != age or any third: Task {
-        puts_off(now, other, third, age, care) and first_chance(now, third, age, care) != age
-      })
+    @puts_off(task, other)
+      and (@first_chance(other) != @age
+        or any third: Task { @puts_off(other, third) and @first_chance(third) != @age })
   }
 }
 
@@ -65,7 +64,7 @@ spec fn may_give_way(now: Situation, task: Task, age: Age, care: Care) -> Bool {
 pub spec fn is_day_done(now: Situation, age: Age) -> Bool {
   is_closed_at(now.days, age) or every job: Job {
     if now.is_asked_for(job, age) and job.due <= age and is_clear(now, job.task(), age) {
-      not job.is_mandatory() and any care: Care { may_give_way(now, job.task(), age, care) }
+      not job.is_mandatory() and any care: Care { Choice(now, age, care).may_give_way(job.task()) }
     }
   }
 }
@@ -73,8 +72,8 @@ pub spec fn is_day_done(now: Situation, age: Age) -> Bool {
 // Whether a choice that `job_to_do` goes by has nothing for `age`. Each job that could be done then
 // has another that it would put off.
 pub spec fn has_reasons_to_wait(now: Situation, age: Age) -> Bool {
-  choose_job(now, age, :plain) is none
-    or (is_contested(now, age) and choose_job(now, age, :careful) is none)
+  Choice(now, age, :plain).choose_job() is none
+    or (is_contested(now, age) and Choice(now, age, :careful).choose_job() is none)
 }
 
 // Whether a job of a stage that has begun is marked as mandatory just if it's a turn that's owed.
