@@ -2,7 +2,7 @@
 part specs/agendas
 
 import ./gaps { clear_of, keeps_gaps }
-import ./giving_way { Care, Choice, has_reasons_to_wait, is_contested, is_day_done }
+import ./giving_way { Choice, Rulebook, has_reasons_to_wait, is_contested, is_day_done }
 import ./jobs { Job, Situation, Slot, agree_on, owes_turn }
 import ./open_days { is_closed_at }
 import ./planner { after, is_mandatory_turn, is_prompt, once_done, spares_mandatory_turns }
@@ -47,12 +47,12 @@ fn reason_to_wait(now: Situation, job: Job, age: Age) -> Reason {
     return :too_soon(gap_between(now.recipe, done, task))
   }
 
-  prove Choice(now, age, :plain).coming_job(task) == job
-  prove Choice(now, age, :plain).first_chance(task) == age
-  is_careful = is_contested(now, age) and Choice(now, age, :careful).choose_job() is none
-  care: Care = if is_careful { :careful } else { :plain }
-  slots = Choice(now, age, care).best_line_up()
-  ahead = Choice(now, age, care).first_put_off(slots, task)
+  prove Choice(now, age, :on_time).coming_job(task) == job
+  prove Choice(now, age, :on_time).first_chance(task) == age
+  is_replanning = is_contested(now, age) and Choice(now, age, :replanning).choose_job() is none
+  rulebook: Rulebook = if is_replanning { :replanning } else { :on_time }
+  slots = Choice(now, age, rulebook).best_line_up()
+  ahead = Choice(now, age, rulebook).first_put_off(slots, task)
     else panic("a job that's due, clear and in nobody's way is done")
   :gives_way(gap_between(now.recipe, task, ahead))
 }

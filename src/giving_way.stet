@@ -5,19 +5,22 @@ import ./gaps { clear_from, far_enough, is_clear, may_do, ready_from }
 import ./jobs { Job, Progress, Situation, Slot, is_replanned, owes_turn }
 import ./open_days { is_closed_at, keeps_order, next_open }
 import ./recipes { Age, Days, Task, calendar_days, is_in_order }
-import ./turns_ahead {
-  first_turn, has_turn_on, mandatory_day, pay_turn, pushes_turns_out, supposing,
+import ./turns_ahead { first_turn, mandatory_day, pay_turn, pushes_turns_out, supposing }
+
+// Which rules a choice goes by, and `job_to_do` says when each rulebook applies. The `on_time` one
+// is for a wheel that's following a plan with nothing late. Looking further ahead could upset that
+// plan, and even get its recipe refused.
+pub table Rulebook | counts_owed_turns: Bool | has_rule_2: Bool | has_rule_4: Bool {
+  on_time          | false                   | false            | false
+  replanning       | true                    | true             | true
 }
 
-// How a day's jobs are chosen. A `careful` choice looks at the mandatory turns to come, and at how
-// late every job is. That could upset a `plain` plan in which nothing is late, and even get its
-// recipe refused, so a wheel that's on such a plan stays on it.
-pub type Care = plain | careful
-
 // One choice of what to do next at `age`.
-pub data Choice { now: read Situation, age: Age, care: Care }
+pub data Choice { now: read Situation, age: Age, rulebook: Rulebook }
 
-pub fn Choice.new(now: Situation, age: Age, care: Care) -> Choice { Choice { now, age, care } }
+pub fn Choice.new(now: Situation, age: Age, rulebook: Rulebook) -> Choice {
+  Choice { now, age, rulebook }
+}
 
 // Where orders are equally good, the first one wins.
 const orders: [[Task; 3]; 6] = [
@@ -38,7 +41,7 @@ fn Choice.must_follow_turn(self, task: Task) -> Bool {
 
   claim if result and @first_chance(task) == @age { @puts_off(task, :turn) }
 
-  if @care == :plain or task == :turn { return false }
+  if not @rulebook.has_rule_2 or task == :turn { return false }
   if @now.next_mandatory_turn() is none { return false }
   turn = first_turn(@now, @age) else return false
   if turn.job.is_mandatory() { return false }
@@ -70,8 +73,8 @@ fn overrun(slots: [Slot], task: Task) -> Int {
 // Lower is better. First comes the day of the next mandatory turn, which never waits for a brushing
 // or a wash. If the turn that's lined up is an optional one, the mandatory one can't be any sooner.
 // Next comes the job that's furthest past its deadline, so that frequent tasks can't keep a rare
-// one waiting for ever. A careful choice breaks a tie by the other two jobs' lateness.
-fn cost(slots: [Slot], mandatory: Int?, care: Care) -> (Int, Int, Int, Int, Int) {
+// one waiting for ever. Rule 4 breaks a tie by the other two jobs' lateness.
+fn cost(slots: [Slot], mandatory: Int?, rulebook: Rulebook) -> (Int, Int, Int, Int, Int) {
   proved require slots.size <= 3
     and every slot in slots { 0 <= slot.job.due <= slot.age <= 4 * calendar_days }
 
@@ -81,7 +84,7 @@ fn cost(slots: [Slot], mandatory: Int?, care: Care) -> (Int, Int, Int, Int, Int)
 
   (a, b, c) = (overrun(slots, :turn), overrun(slots, :brush), overrun(slots, :wash))
   latest = max(max(a, b), c)
-  if care == :plain { return (mandatory_age, latest, 0, 0, total_delay) }
+  if not rulebook.has_rule_4 { return (mandatory_age, latest, 0, 0, total_delay) }
 
   next_latest = max(min(a, b), min(max(a, b), c))
   (mandatory_age, latest, next_latest, min(min(a, b), c), total_delay)
@@ -109,7 +112,7 @@ pub fn Choice.best_line_up(self) -> List<Slot> {
 
   mandatory = mandatory_day(@now)
   best = orders.min_by(
-    order => (@jumps_turn(order), cost(@line_up(coming, order), mandatory, @care))
+    order => (@jumps_turn(order), cost(@line_up(coming, order), mandatory, @rulebook))
   ) else panic("there are six orders")
   prove not @jumps_turn(best)
   prove every other in orders { @jumps_turn(other) or not @improves_on(other, best) } by {

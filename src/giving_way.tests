@@ -400,11 +400,12 @@ test "on time, a brushing may use its leeway to wait for a wash that the turns h
   expect planned(stages, gaps, [], 0, 99) == "turn 1!, turn 2!, turn 3!, turn 4!, wash 4, brush 4"
 }
 
-// Returns what plain choices alone would plan from the start, or none if they'd leave a job late.
-fn plain_plan(recipe: Recipe) -> List<Slot>? {
+// Returns what the `on_time` rulebook alone would plan from the start, or none if it would leave a
+// job late.
+fn on_time_plan(recipe: Recipe) -> List<Slot>? {
   var now = always_open(recipe, Progress {}), slots = List<Slot>()
   for age in 0..=99 {
-    while Choice(now, age, :plain).choose_job() is some(job) {
+    while Choice(now, age, :on_time).choose_job() is some(job) {
       slots.push(Slot { job, age })
       now.progress.note(recipe, job.task(), age)
     }
@@ -418,7 +419,7 @@ fn plain_plan(recipe: Recipe) -> List<Slot>? {
   slots
 }
 
-test "a recipe that plain choices can follow on time keeps that plan" (
+test "a recipe that the on-time rulebook can follow with nothing late keeps that plan" (
   shape: samples.Shape,
   handover: Handover,
   backlog: Backlog,
@@ -426,7 +427,7 @@ test "a recipe that plain choices can follow on time keeps that plan" (
 ) {
   var recipe = each(shape.recipe(), handover.recipe(), backlog.recipe())
   for edit stage in recipe.stages { stage.leeway += more_leeway }
-  plain = plain_plan(recipe) else return
+  on_time = on_time_plan(recipe) else return
   var now = always_open(recipe, Progress {})
-  expect plan(edit now, 0, 99) == plain
+  expect plan(edit now, 0, 99) == on_time
 }

@@ -72,22 +72,6 @@ pub fn pay_turn(now: Situation, age: Age) -> (Int, Situation)? {
   (turn.age, try supposing(now, :turn, turn.age))
 }
 
-// Whether one of the turns that are owed at `age` falls on `day`.
-pub fn has_turn_on(now: Situation, age: Age, day: Int) -> Bool {
-  claim never panics
-  claim terminates
-
-  var ahead = now
-  while pay_turn(ahead, age) is some((turn_day, paid)) {
-    decreases calendar_days - (ahead.progress.last_turn else -1)
-
-    if turn_day >= day { return turn_day == day }
-    ahead = paid
-  }
-
-  false
-}
-
 // Counts the next stage's mandatory turns that would be inside it, if nothing else got in their
 // way.
 fn turns_inside(now: Situation, age: Age, stage: Stage) -> Int {

@@ -20,15 +20,15 @@ pub fn job_to_do(now: Situation, age: Age) -> Job? {
 
   claim if is_closed_at(now.days, age) { result is none }
 
-  // On most days, there's nothing for a careful choice to weigh.
-  if not is_contested(now, age) { return Choice(now, age, :plain).choose_job() }
+  // On most days, there's nothing for the other rules to weigh.
+  if not is_contested(now, age) { return Choice(now, age, :on_time).choose_job() }
 
-  // If nothing is late, the two choices can differ only while a mandatory turn is still to come.
-  careful = Choice(now, age, :careful).choose_job()
-  if now.next_mandatory_turn() is none { return careful }
+  // If nothing is late, the two rulebooks can differ only while a mandatory turn is still to come.
+  replanning = Choice(now, age, :replanning).choose_job()
+  if now.next_mandatory_turn() is none { return replanning }
 
-  plain = Choice(now, age, :plain).choose_job()
-  if plain != careful and is_on_plain_plan(now, age) { plain } else { careful }
+  on_time = Choice(now, age, :on_time).choose_job()
+  if on_time != replanning and follows_on_time_plan(now, age) { on_time } else { replanning }
 }
 
 // Whether an optional job that's due at `age` might put off another.
@@ -44,9 +44,9 @@ pub fn is_contested(now: Situation, age: Age) -> Bool {
   })
 }
 
-// Whether plain choices, from the wheel's start, lead to just this progress at `age`, and leave no
-// job late before or after it.
-fn is_on_plain_plan(now: Situation, age: Age) -> Bool {
+// Whether the `on_time` rulebook's choices, from the wheel's start, lead to just this progress at
+// `age`, and leave no job late before or after it.
+fn follows_on_time_plan(now: Situation, age: Age) -> Bool {
   claim never panics
   claim terminates
 
@@ -55,7 +55,7 @@ fn is_on_plain_plan(now: Situation, age: Age) -> Bool {
     // Each task is done at most once a day.
     for _ in Task.all {
       if day == age and planned.progress == now.progress { has_met = true }
-      job = Choice(planned, day, :plain).choose_job() else break
+      job = Choice(planned, day, :on_time).choose_job() else break
       planned = supposing(planned, job.task(), day) else return false
     }
 
@@ -85,7 +85,7 @@ pub fn Choice.choose_job(self) -> Job? {
 
   claim if result is none {
     every task: Task {
-      if Choice(@now, @age, :plain).first_chance(task) == @age {
+      if Choice(@now, @age, :on_time).first_chance(task) == @age {
         @first_put_off(@best_line_up(), task) is not none
       }
     }
@@ -129,7 +129,7 @@ pub fn Choice.choose_job(self) -> Job? {
 
   prove every slot in slots { slot.age > @age }
   prove every task: Task {
-    if Choice(@now, @age, :plain).first_chance(task) == @age {
+    if Choice(@now, @age, :on_time).first_chance(task) == @age {
       @now.next_job(task, @age) is some(job)
         and ready_from(@now, job, @age) == @age
         and (@first_free(task, @age) > @age

@@ -1,22 +1,44 @@
 // Finds the day that each task's job would get, if the tasks went in a given order.
 part of giving_way
 
-// Returns the first open day from `from` on that the task could have. In a careful choice, the
-// turns that are owed at `age` have had theirs, and a brushing or wash has to fit between or after
-// them.
+// Returns the day of the next owed turn after `ahead`, and where things would stand after it. If
+// the rulebook doesn't count those turns there's none, so they're in no job's way.
+fn Choice.next_owed_turn(self, ahead: Situation) -> (Int, Situation)? {
+  if @rulebook.counts_owed_turns { pay_turn(ahead, @age) } else { none }
+}
+
+// Whether one of the owed turns falls on `day`.
+fn Choice.has_turn_on(self, day: Int) -> Bool {
+  claim never panics
+  claim terminates
+
+  var ahead = @now
+  while @next_owed_turn(ahead) is some((turn_day, paid)) {
+    decreases calendar_days - (ahead.progress.last_turn else -1)
+
+    if turn_day >= day { return turn_day == day }
+    ahead = paid
+  }
+
+  false
+}
+
+// Returns the first day from `from` on that's free for the task. The cave is open then, and a
+// brushing or wash fits between or after the owed turns.
 fn Choice.first_free(self, task: Task, from: Int) -> Int {
   claim never panics
   claim terminates
   claim result == @next_free(task, from)
 
   var day = @now.days.first_from(from), ahead = @now
-  if @care == :plain or task == :turn { return day }
+  if task == :turn { return day }
   if @now.recipe.gap(task, :turn) == 0 and @now.recipe.gap(:turn, task) == 0 { return day }
-  while pay_turn(ahead, @age) is some((turn_day, paid)) {
+  while @next_owed_turn(ahead) is some((turn_day, paid)) {
     decreases calendar_days - (ahead.progress.last_turn else -1)
     invariant from <= day and not is_closed_at(@now.days, day)
+    invariant @rulebook.counts_owed_turns or day == next_open(@now.days, from)
     invariant every other: Int {
-      if from <= other and not is_closed_at(@now.days, other) {
+      if @rulebook.counts_owed_turns and from <= other and not is_closed_at(@now.days, other) {
         fits_owed_turns(@now, task, @age, other)
           == (other >= day and fits_owed_turns(ahead, task, @age, other))
       }
@@ -39,9 +61,9 @@ fn Choice.spacing(self, first: Task, day: Int, then: Task) -> Days {
   claim if day <= @age { result == @now.recipe.gap(first, then) }
 
   gap = @now.recipe.gap(first, then)
-  if @care == :plain or gap > 0 or day <= @age { return gap }
+  if gap > 0 or day <= @age { return gap }
   is_split = @now.recipe.gap(first, :turn) > 0 and @now.recipe.gap(:turn, then) > 0
-  if is_split and has_turn_on(@now, @age, day) { 1 } else { 0 }
+  if is_split and @has_turn_on(day) { 1 } else { 0 }
 }
 
 // Returns the task's first job that lasts until the gaps and the owed turns leave it a day. So one
@@ -63,7 +85,7 @@ pub fn Choice.coming_job(self, task: Task) -> Job? {
 
   claim if result is some(job)
       and @earliest(job) == @age
-      and (is_in_order(@now.recipe.stages) or @care == :plain or task == :turn) {
+      and (is_in_order(@now.recipe.stages) or not @rulebook.counts_owed_turns or task == :turn) {
     @now.next_job(task, @age) == job
   }
 
@@ -75,11 +97,10 @@ pub fn Choice.coming_job(self, task: Task) -> Job? {
     decreases 3 * calendar_days - day
     invariant opening <= day <= 2 * calendar_days
     invariant day == opening
-      or (@care == :careful
+      or (@rulebook.counts_owed_turns
         and @now.next_job(task, opening) is some(first)
         and @earliest(first) > @age)
 
-    if @care == :plain { return job }
     day = @earliest(job)
     if not job.is_dropped_by(@now.days, day) { return job }
   }

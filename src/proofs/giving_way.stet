@@ -42,7 +42,7 @@ proof fn Choice.puts_turn_soonest(self, turn_first: List<Slot>, best: List<Slot>
   }
 
   spec mandatory = mandatory_day(@now)
-  claim if cost(best, mandatory, @care).0 <= cost(turn_first, mandatory, @care).0 {
+  claim if cost(best, mandatory, @rulebook).0 <= cost(turn_first, mandatory, @rulebook).0 {
     @has_turn_in_time(best)
   }
 }
@@ -126,7 +126,7 @@ proof fn Choice.costs_less(
 
   spec mandatory = mandatory_day(@now)
   claim if @improves_on(better, order) {
-    cost(better_slots, mandatory, @care) < cost(slots, mandatory, @care)
+    cost(better_slots, mandatory, @rulebook) < cost(slots, mandatory, @rulebook)
   }
 
   if @improves_on(better, order) {
@@ -138,7 +138,7 @@ proof fn Choice.costs_less(
     prove every slot in better_slots { 0 <= slot.job.due <= slot.age <= 4 * calendar_days }
     prove every slot in slots { 0 <= slot.job.due <= slot.age <= 4 * calendar_days }
     prove every task: Task { overrun(better_slots, task) <= overrun(slots, task) }
-    prove cost(better_slots, mandatory, @care).0 <= cost(slots, mandatory, @care).0
+    prove cost(better_slots, mandatory, @rulebook).0 <= cost(slots, mandatory, @rulebook).0
   }
 }
 
@@ -221,7 +221,7 @@ proof fn Choice.leaves_day_done(self, slots: [Slot]) {
   prove every job: Job {
     if @now.is_asked_for(job, @age) and job.due <= @age and is_clear(@now, job.task(), @age) {
       not job.is_mandatory()
-        and (@may_give_way(job.task()) or Choice(@now, @age, :plain).may_give_way(job.task()))
+        and (@may_give_way(job.task()) or Choice(@now, @age, :on_time).may_give_way(job.task()))
     }
   }
 }

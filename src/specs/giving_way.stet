@@ -12,10 +12,10 @@ spec fn fits_owed_turns(now: Situation, task: Task, age: Age, day: Int) -> Bool 
     or (day >= turn_day + now.recipe.gap(:turn, task) and fits_owed_turns(paid, task, age, day))
 }
 
-// Whether the cave is open on `day`, and, in a careful choice, the owed turns leave it to the task.
+// Whether the cave is open on `day`, and any owed turns that count leave it to the task.
 spec fn Choice.is_free(self, task: Task, day: Int) -> Bool {
   not is_closed_at(@now.days, day)
-    and (@care == :plain or task == :turn or fits_owed_turns(@now, task, @age, day))
+    and (not @rulebook.counts_owed_turns or task == :turn or fits_owed_turns(@now, task, @age, day))
 }
 
 // The first free day from `from` on.
@@ -29,7 +29,7 @@ spec fn Choice.next_free(self, task: Task, from: Int) -> Int {
     if from <= day < result { not @is_free(task, day) }
   }
 
-  claim if @care == :plain or task == :turn { result == next_open(@now.days, from) }
+  claim if not @rulebook.counts_owed_turns or task == :turn { result == next_open(@now.days, from) }
 
   if @is_free(task, from) { from } else { @next_free(task, from + 1) }
 }
@@ -64,7 +64,8 @@ spec fn Choice.may_give_way(self, task: Task) -> Bool {
 pub spec fn is_day_done(now: Situation, age: Age) -> Bool {
   is_closed_at(now.days, age) or every job: Job {
     if now.is_asked_for(job, age) and job.due <= age and is_clear(now, job.task(), age) {
-      not job.is_mandatory() and any care: Care { Choice(now, age, care).may_give_way(job.task()) }
+      not job.is_mandatory()
+        and any rulebook: Rulebook { Choice(now, age, rulebook).may_give_way(job.task()) }
     }
   }
 }
@@ -72,8 +73,8 @@ pub spec fn is_day_done(now: Situation, age: Age) -> Bool {
 // Whether a choice that `job_to_do` goes by has nothing for `age`. Each job that could be done then
 // has another that it would put off.
 pub spec fn has_reasons_to_wait(now: Situation, age: Age) -> Bool {
-  Choice(now, age, :plain).choose_job() is none
-    or (is_contested(now, age) and Choice(now, age, :careful).choose_job() is none)
+  Choice(now, age, :on_time).choose_job() is none
+    or (is_contested(now, age) and Choice(now, age, :replanning).choose_job() is none)
 }
 
 // Whether a job of a stage that has begun is marked as mandatory just if it's a turn that's owed.
