@@ -1,4 +1,8 @@
 // Chooses which job goes first, when a gap won't let them all have their day.
+//
+// Each task puts up one job, and line_ups.stet finds their days for each order of the tasks. This
+// file ranks those orders by the four rules in README.md's "Which job gives way", which are the
+// fields of Cost. Then decisions.stet takes the day's next job from the best of them.
 part giving_way/decisions, giving_way/line_ups, proofs/giving_way, specs/giving_way
 
 import ./gaps { clear_from, far_enough, is_clear, may_do, ready_from }
@@ -22,6 +26,30 @@ pub fn Choice.new(now: Situation, age: Age, rulebook: Rulebook) -> Choice {
   Choice { now, age, rulebook }
 }
 
+// What's wrong with an order of the tasks. The lowest cost wins, and each field outranks those
+// after it.
+data Cost {
+  // Rule 1: a mandatory turn goes ahead of brushing and washing.
+  mandatory_turn_day: Int,
+
+  // Rule 2: so does the last optional turn before a mandatory stage, if waiting would push any of
+  // that stage's turns out.
+  jumps_turn: Bool,
+
+  // Rule 3: the latest job is as little late as it can be, so that frequent tasks can't keep a rare
+  // one waiting for ever.
+  latest: Int,
+
+  // Rule 4: the next latest decides a tie, and then the third.
+  next_latest: Int,
+  third_latest: Int,
+
+  // If the rules don't decide, no job waits for nothing. This counts days from each due date.
+  total_delay: Int,
+}
+
+Cost is Ordered
+
 // Where orders are equally good, the first one wins.
 const orders: [[Task; 3]; 6] = [
   [:turn, :brush, :wash],
@@ -31,6 +59,40 @@ const orders: [[Task; 3]; 6] = [
   [:wash, :turn, :brush],
   [:wash, :brush, :turn],
 ]
+
+// Weighs the slots that `order` gives, where `mandatory` is the next mandatory turn's first day.
+fn Choice.cost(self, order: [Task; 3], slots: [Slot], mandatory: Int?) -> Cost {
+  proved require slots.size <= 3
+    and every slot in slots { 0 <= slot.job.due <= slot.age <= 4 * calendar_days }
+
+  (a, b, c) = (overrun(slots, :turn), overrun(slots, :brush), overrun(slots, :wash))
+  (next_latest, third_latest) = if @rulebook.has_rule_4 {
+    (max(min(a, b), min(max(a, b), c)), min(min(a, b), c))
+  } else {
+    (0, 0)
+  }
+
+  Cost {
+    mandatory_turn_day: mandatory_turn_day(slots, mandatory),
+    jumps_turn: @jumps_turn(order),
+    latest: max(max(a, b), c),
+    next_latest,
+    third_latest,
+    total_delay: slots.sum(slot => slot.age - slot.job.due),
+  }
+}
+
+// The first day that the slots leave for the next mandatory turn. If the turn that's lined up is an
+// optional one, the mandatory one can't be any sooner.
+fn mandatory_turn_day(slots: [Slot], mandatory: Int?) -> Int {
+  turn = slots.first_where(slot => slot.job.task() == :turn)
+  if turn is some(slot) and mandatory is some(day) { max(slot.age, day) } else { 0 }
+}
+
+// Whether this order puts a job ahead of a turn that it has to wait for.
+fn Choice.jumps_turn(self, order: [Task; 3]) -> Bool {
+  order[0] != :turn and (@must_follow_turn(order[0]) or @must_follow_turn(order[1]))
+}
 
 // Whether a brushing or wash has to wait for an optional turn, since going first would push
 // mandatory turns out of their stage.
@@ -57,37 +119,12 @@ fn Choice.must_follow_turn(self, task: Task) -> Bool {
       or (turn.age < day and pushes_turns_out(@now, @age, turn.age + 1)))
 }
 
-// Whether this order puts a job ahead of a turn that it has to wait for.
-fn Choice.jumps_turn(self, order: [Task; 3]) -> Bool {
-  order[0] != :turn and (@must_follow_turn(order[0]) or @must_follow_turn(order[1]))
-}
-
 // How far past its deadline the task's job is lined up.
 fn overrun(slots: [Slot], task: Task) -> Int {
   proved require every slot in slots { 0 <= slot.job.due <= slot.age <= 4 * calendar_days }
 
   slot = slots.first_where(each => each.job.task() == task) else return 0
   max(slot.age - slot.job.deadline(), 0)
-}
-
-// Lower is better. First comes the day of the next mandatory turn, which never waits for a brushing
-// or a wash. If the turn that's lined up is an optional one, the mandatory one can't be any sooner.
-// Next comes the job that's furthest past its deadline, so that frequent tasks can't keep a rare
-// one waiting for ever. Rule 4 breaks a tie by the other two jobs' lateness.
-fn cost(slots: [Slot], mandatory: Int?, rulebook: Rulebook) -> (Int, Int, Int, Int, Int) {
-  proved require slots.size <= 3
-    and every slot in slots { 0 <= slot.job.due <= slot.age <= 4 * calendar_days }
-
-  turn = slots.first_where(slot => slot.job.task() == :turn)
-  mandatory_age = if turn is some(slot) and mandatory is some(day) { max(slot.age, day) } else { 0 }
-  total_delay = slots.sum(slot => slot.age - slot.job.due)
-
-  (a, b, c) = (overrun(slots, :turn), overrun(slots, :brush), overrun(slots, :wash))
-  latest = max(max(a, b), c)
-  if not rulebook.has_rule_4 { return (mandatory_age, latest, 0, 0, total_delay) }
-
-  next_latest = max(min(a, b), min(max(a, b), c))
-  (mandatory_age, latest, next_latest, min(min(a, b), c), total_delay)
 }
 
 // Lines up each task's coming job, in the best of the possible orders.
@@ -111,9 +148,9 @@ pub fn Choice.best_line_up(self) -> List<Slot> {
   coming = [@coming_job(:turn), @coming_job(:brush), @coming_job(:wash)]
 
   mandatory = mandatory_day(@now)
-  best = orders.min_by(
-    order => (@jumps_turn(order), cost(@line_up(coming, order), mandatory, @rulebook))
-  ) else panic("there are six orders")
+  best = orders.min_by(order => @cost(order, @line_up(coming, order), mandatory))
+    else panic("there are six orders")
+  proof @puts_turn_soonest(@line_up(coming, orders[0]), @line_up(coming, best))
   prove not @jumps_turn(best)
   prove every other in orders { @jumps_turn(other) or not @improves_on(other, best) } by {
     @costs_less(other, best, @line_up(coming, other), @line_up(coming, best))
@@ -127,7 +164,6 @@ pub fn Choice.best_line_up(self) -> List<Slot> {
     @waits_for_a_reason(best)
   }
 
-  proof @puts_turn_soonest(@line_up(coming, orders[0]), @line_up(coming, best))
   @line_up(coming, best)
 }
 

@@ -32,8 +32,8 @@ spec fn Choice.has_turn_in_time(self, slots: [Slot]) -> Bool {
   }
 }
 
-// A line-up has its turn in time if it costs no more than one that has the turn on its earliest
-// day.
+// No line-up has the mandatory turn sooner than one that begins with the turn, and one that matches
+// it has its turn in time.
 proof fn Choice.puts_turn_soonest(self, turn_first: List<Slot>, best: List<Slot>) {
   require @is_line_up(Task.all, turn_first)
   require @is_line_up(Task.all, best)
@@ -42,7 +42,8 @@ proof fn Choice.puts_turn_soonest(self, turn_first: List<Slot>, best: List<Slot>
   }
 
   spec mandatory = mandatory_day(@now)
-  claim if cost(best, mandatory, @rulebook).0 <= cost(turn_first, mandatory, @rulebook).0 {
+  claim mandatory_turn_day(turn_first, mandatory) <= mandatory_turn_day(best, mandatory)
+  claim if mandatory_turn_day(best, mandatory) <= mandatory_turn_day(turn_first, mandatory) {
     @has_turn_in_time(best)
   }
 }
@@ -116,8 +117,8 @@ spec fn Choice.improves_on(self, better: [Task], order: [Task]) -> Bool {
 
 proof fn Choice.costs_less(
   self,
-  better: [Task],
-  order: [Task],
+  better: [Task; 3],
+  order: [Task; 3],
   better_slots: List<Slot>,
   slots: List<Slot>,
 ) {
@@ -125,8 +126,8 @@ proof fn Choice.costs_less(
   require @is_in_this_order(order, slots)
 
   spec mandatory = mandatory_day(@now)
-  claim if @improves_on(better, order) {
-    cost(better_slots, mandatory, @rulebook) < cost(slots, mandatory, @rulebook)
+  claim if @improves_on(better, order) and not @jumps_turn(better) {
+    @cost(better, better_slots, mandatory) < @cost(order, slots, mandatory)
   }
 
   if @improves_on(better, order) {
@@ -138,7 +139,7 @@ proof fn Choice.costs_less(
     prove every slot in better_slots { 0 <= slot.job.due <= slot.age <= 4 * calendar_days }
     prove every slot in slots { 0 <= slot.job.due <= slot.age <= 4 * calendar_days }
     prove every task: Task { overrun(better_slots, task) <= overrun(slots, task) }
-    prove cost(better_slots, mandatory, @rulebook).0 <= cost(slots, mandatory, @rulebook).0
+    prove mandatory_turn_day(better_slots, mandatory) <= mandatory_turn_day(slots, mandatory)
   }
 }
 
