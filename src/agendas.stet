@@ -2,10 +2,10 @@
 part specs/agendas
 
 import ./gaps { clear_of, keeps_gaps }
-import ./giving_way { Choice, Rulebook, has_reasons_to_wait, is_contested, is_day_done }
+import ./giving_way { Choice, is_day_done }
 import ./jobs { Job, Situation, Slot, agree_on, owes_turn }
 import ./open_days { is_closed_at }
-import ./planner { after, is_mandatory_turn, is_prompt, once_done, spares_mandatory_turns }
+import ./planner { Plan, after, is_mandatory_turn, is_prompt, once_done, spares_mandatory_turns }
 import ./recipes { Age, Gap, Recipe, Task, is_in_order }
 import ./rehearsals { is_rehearsal, rehearsed }
 
@@ -31,14 +31,15 @@ fn gap_between(recipe: Recipe, first: Task, then: Task) -> Gap {
   Gap { first, then, days: recipe.gap(first, then) }
 }
 
-// Explains a job that's left when there's no more to do at `age`.
-fn reason_to_wait(now: Situation, job: Job, age: Age) -> Reason {
-  proved require has_reasons_to_wait(now, age)
-  proved require now.next_job(job.task(), age) == job
+// Explains a job that's left when the day's last choice found no more to do.
+fn reason_to_wait(choice: Choice, job: Job) -> Reason {
+  proved require choice.choose_job() is none
+  proved require choice.now.next_job(job.task(), choice.age) == job
   claim never panics
-  claim (result == :not_due) == (job.due > age)
-  claim (result == :closed) == (job.due <= age and is_closed_at(now.days, age))
+  claim (result == :not_due) == (job.due > choice.age)
+  claim (result == :closed) == (job.due <= choice.age and is_closed_at(choice.now.days, choice.age))
 
+  Choice { now, age, .. } = choice
   if job.due > age { return :not_due }
   if now.days.is_closed(age) { return :closed }
 
@@ -47,14 +48,7 @@ fn reason_to_wait(now: Situation, job: Job, age: Age) -> Reason {
     return :too_soon(gap_between(now.recipe, done, task))
   }
 
-  prove Choice(now, age, :on_time).coming_job(task) == job
-  prove Choice(now, age, :on_time).first_chance(task) == age
-  is_replanning = is_contested(now, age) and Choice(now, age, :replanning).choose_job() is none
-  rulebook: Rulebook = if is_replanning { :replanning } else { :on_time }
-  slots = Choice(now, age, rulebook).best_line_up()
-  ahead = Choice(now, age, rulebook).first_put_off(slots, task)
-    else panic("a job that's due, clear and in nobody's way is done")
-  :gives_way(gap_between(now.recipe, task, ahead))
+  :gives_way(gap_between(now.recipe, task, choice.gives_way_to(job)))
 }
 
 // Returns the agenda at `age`, and advances `now` as if its work was done.
@@ -99,7 +93,7 @@ pub fn agenda(edit now: Situation, age: Age) -> Agenda {
     result.lists(task) or agree_on(task, (old now).progress, now.progress)
   }
 
-  to_do = planner.plan(edit now, age, age)
+  Plan { slots: to_do, last_rulebook } = planner.plan(edit now, age, age)
   prove every at, slot in to_do {
     agree_on(
       slot.job.task(),
@@ -138,7 +132,7 @@ pub fn agenda(edit now: Situation, age: Age) -> Agenda {
 
     job = now.next_job(task, age) else continue
     if job.due <= age or (job.is_mandatory() and job.stage.from <= age) {
-      waiting.push(Waiting { job, reason: reason_to_wait(now, job, age) })
+      waiting.push(Waiting { job, reason: reason_to_wait(Choice(now, age, last_rulebook), job) })
     }
   }
 

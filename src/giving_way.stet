@@ -11,7 +11,7 @@ import ./open_days { is_closed_at, keeps_order, next_open }
 import ./recipes { Age, Days, Task, calendar_days, is_in_order }
 import ./turns_ahead { first_turn, mandatory_day, pay_turn, pushes_turns_out, supposing }
 
-// Which rules a choice goes by, and `job_to_do` says when each rulebook applies. The `on_time` one
+// Which rules a choice goes by, and `decide` says when each rulebook applies. The `on_time` one
 // is for a wheel that's following a plan with nothing late. Looking further ahead could upset that
 // plan, and even get its recipe refused.
 pub table Rulebook | counts_owed_turns: Bool | has_rule_2: Bool | has_rule_4: Bool {
@@ -128,7 +128,7 @@ fn overrun(slots: [Slot], task: Task) -> Int {
 }
 
 // Lines up each task's coming job, in the best of the possible orders.
-pub fn Choice.best_line_up(self) -> List<Slot> {
+fn Choice.best_line_up(self) -> List<Slot> {
   claim never panics
   claim terminates
   claim every slot in result { may_do(@now, slot.job, slot.age) }
@@ -170,7 +170,7 @@ pub fn Choice.best_line_up(self) -> List<Slot> {
 // Returns the first other task in the line-up that would be put off by doing `task` at `age`. A job
 // that will be dropped before its day doesn't count, though a mandatory turn that follows it does.
 // So does a turn that the task has to wait for, wherever it's lined up.
-pub fn Choice.first_put_off(self, slots: [Slot], task: Task) -> Task? {
+fn Choice.first_put_off(self, slots: [Slot], task: Task) -> Task? {
   claim never panics
   claim terminates
 

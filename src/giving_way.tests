@@ -107,7 +107,7 @@ fn Gaps.list(self) -> List<Gap> {
 // The ages at which a task is planned, from `from` until all work is over.
 fn ages_of(task: Task, recipe: Recipe, days: OpenDays, progress: Progress, from: Age) -> List<Int> {
   var now = Situation { recipe, days, progress }
-  plan(edit now, from, 99).filter(slot => slot.job.task() == task).map(slot => slot.age)
+  plan(edit now, from, 99).slots.filter(slot => slot.job.task() == task).map(slot => slot.age)
 }
 
 fn only(tasks: [Task], recipe: Recipe) -> Recipe {
@@ -429,5 +429,5 @@ test "a recipe that the on-time rulebook can follow with nothing late keeps that
   for edit stage in recipe.stages { stage.leeway += more_leeway }
   on_time = on_time_plan(recipe) else return
   var now = always_open(recipe, Progress {})
-  expect plan(edit now, 0, 99) == on_time
+  expect plan(edit now, 0, 99).slots == on_time
 }

@@ -5,54 +5,57 @@
 part proofs/planner, specs/planner
 
 import ./gaps { is_clear, keeps_gaps }
-import ./giving_way { has_reasons_to_wait, is_day_done, job_to_do, spares_turn }
+import ./giving_way { Choice, Rulebook, decide, is_day_done, spares_turn }
 import ./jobs { Job, Progress, Situation, Slot, agree_on, noted, owes_turn }
 import ./open_days { is_closed_at, keeps_order }
 import ./recipes { Age, Recipe, Task, is_in_order }
 import ./rehearsals { end_of_day, is_rehearsal, rehearsal, rehearsed, tasks_left }
 
-// Plans the ages `from` to `to`, in the order that the jobs are to be done, and advances `now`
-// as if they were.
-pub fn plan(edit now: Situation, from: Age, to: Age) -> List<Slot> {
+// The jobs in the order that they're to be done, and the rulebook that found no more to do on the
+// last day.
+pub data Plan { slots: List<Slot>, last_rulebook: Rulebook }
+
+// Plans the ages `from` to `to`, and advances `now` as if the jobs were done.
+pub fn plan(edit now: Situation, from: Age, to: Age) -> Plan {
   proved require now.progress.mandatory_done <= 1 << 49  // No history and plan are longer together.
   claim never panics
-  claim keeps_gaps(old now, result)
-  claim every slot in result { from <= slot.age <= to and slot.age >= slot.job.due }
-  claim every slot in result { not is_closed_at(now.days, slot.age) }
-  claim now.progress == after(now.recipe, (old now).progress, result)
-  claim if is_in_order(now.recipe.stages) { has_only_due_jobs(old now, result) }
-  claim if is_in_order(now.recipe.stages) { is_prompt(old now, from, to, result) }
-  claim if is_in_order(now.recipe.stages) { spares_mandatory_turns(old now, result) }
-  claim if is_in_order(now.recipe.stages) { leaves_nothing_out(old now, from, to, result) }
+  claim keeps_gaps(old now, result.slots)
+  claim every slot in result.slots { from <= slot.age <= to and slot.age >= slot.job.due }
+  claim every slot in result.slots { not is_closed_at(now.days, slot.age) }
+  claim now.progress == after(now.recipe, (old now).progress, result.slots)
+  claim if is_in_order(now.recipe.stages) { has_only_due_jobs(old now, result.slots) }
+  claim if is_in_order(now.recipe.stages) { is_prompt(old now, from, to, result.slots) }
+  claim if is_in_order(now.recipe.stages) { spares_mandatory_turns(old now, result.slots) }
+  claim if is_in_order(now.recipe.stages) { leaves_nothing_out(old now, from, to, result.slots) }
 
-  claim if from <= to { has_reasons_to_wait(now, to) }
+  claim if from <= to { Choice(now, to, result.last_rulebook).choose_job() is none }
   claim if from <= to and is_rehearsal(old now, from) {
     now.progress == rehearsed(now.recipe, to + 1)
   }
 
-  claim every slot in result {
+  claim every slot in result.slots {
     now.progress.last(slot.job.task()) is some(last) and last >= slot.age
   }
 
   claim if is_in_order(now.recipe.stages) and is_rehearsal(old now, from) {
-    every slot in result {
+    every slot in result.slots {
       rehearsal(now.recipe, slot.age).is_asked_for(slot.job, slot.age)
     }
   }
 
   claim now.progress.mandatory_done <= (old now).progress.mandatory_done + max(to - from + 1, 0)
   claim now.progress.mandatory_done >= (old now).progress.mandatory_done
-  claim every slot in result {
+  claim every slot in result.slots {
     if slot.job.is_mandatory() { owes_turn(now.recipe, (old now).progress, slot.age) }
   }
 
   claim if owes_turn(now.recipe, (old now).progress, from)
-      and not result.any(slot => is_mandatory_turn(slot.job)) {
+      and not result.slots.any(slot => is_mandatory_turn(slot.job)) {
     now.progress.mandatory_done == (old now).progress.mandatory_done
-      and every slot in result { slot.job.task() != :turn }
+      and every slot in result.slots { slot.job.task() != :turn }
   }
 
-  var slots = List<Slot>(), age: Int = from
+  var slots = List<Slot>(), age: Int = from, last_rulebook = Rulebook.on_time
   while age <= to {
     decreases (to - age, tasks_left(now.progress, age))
     invariant now.progress.mandatory_done
@@ -96,6 +99,7 @@ pub fn plan(edit now: Situation, from: Age, to: Age) -> List<Slot> {
     }
 
     invariant every slot in slots { slot.age <= age }
+    invariant if from <= to < age { Choice(now, to, last_rulebook).choose_job() is none }
 
     // A day that was possible for the owed turn stays possible, until that turn is planned.
     invariant every job: Job {
@@ -113,7 +117,9 @@ pub fn plan(edit now: Situation, from: Age, to: Age) -> List<Slot> {
       }
     }
 
-    if job_to_do(now, age) is some(job) {
+    decision = decide(now, age)
+    last_rulebook = decision.rulebook
+    if decision.job is some(job) {
       slots.push(Slot { job, age })
       now.progress.note(now.recipe, job.task(), age)
     } else {
@@ -121,7 +127,7 @@ pub fn plan(edit now: Situation, from: Age, to: Age) -> List<Slot> {
       if now.has_no_jobs_left(age) {
         prove every later: Age {
           if age <= later {
-            job_to_do(now, later) is none and slots.filter(slot => slot.age <= later) == slots
+            decide(now, later).job is none and slots.filter(slot => slot.age <= later) == slots
           }
         } by {
           stays_without_jobs(now, age, later)
@@ -135,5 +141,5 @@ pub fn plan(edit now: Situation, from: Age, to: Age) -> List<Slot> {
     }
   }
 
-  slots
+  Plan { slots, last_rulebook }
 }

@@ -17,7 +17,7 @@ pub fn planned(
   var progress = Progress {}
   for (task, age) in done { progress.note(recipe, task, age) }
   var now = Situation { recipe, days: OpenDays(calendar, march(1)), progress }
-  plan(edit now, from, to)
+  plan(edit now, from, to).slots
     .map(
       slot => "{slot.job.task().name} {slot.age}{if slot.job.is_mandatory() { "!" } else { "" }}"
     )

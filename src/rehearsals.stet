@@ -1,6 +1,6 @@
 // What happens to a wheel whose work is all done as planned. It's only for claims, and clashes.stet
 // is what runs a rehearsal.
-import ./giving_way { job_to_do }
+import ./giving_way { decide }
 import ./jobs { Progress, Situation, noted }
 import ./open_days { every_day }
 import ./recipes { Age, Recipe }
@@ -26,7 +26,7 @@ pub spec fn is_rehearsal(now: Situation, age: Int) -> Bool {
 pub spec fn end_of_day(recipe: Recipe, progress: Progress, age: Age) -> Progress {
   decreases tasks_left(progress, age)
 
-  job = job_to_do(Situation { recipe, days: every_day(), progress }, age) else return progress
+  job = decide(Situation { recipe, days: every_day(), progress }, age).job else return progress
   end_of_day(recipe, noted(recipe, progress, job.task(), age), age)
 }
 

@@ -418,7 +418,7 @@ pub fn Wheel.plan(self, calendar: Calendar, from: Date, to: Date) -> List<Slot> 
       and is_clear(now, :turn, @age_on(to))
   }
 
-  planner.plan(edit now, max(@age_on(first), 0), @age_on(to))
+  planner.plan(edit now, max(@age_on(first), 0), @age_on(to)).slots
 }
 
 // Plans the days `from` to `to` for someone who asks `today`. `plan` supposes that nothing is done
@@ -464,7 +464,7 @@ pub fn Wheel.first_turn_due_when_closed(self, calendar: Calendar, today: Date) -
     decreases calendar_days + 1 - age
 
     if now.next_mandatory_turn() is none { break }
-    for slot in planner.plan(edit now, age, age) {
+    for slot in planner.plan(edit now, age, age).slots {
       due = slot.job.due
       if slot.job.is_mandatory() and due >= @age_on(today) and now.days.is_closed(due) {
         return slot

@@ -1,38 +1,44 @@
 // Decides what to do next on a day.
 part of giving_way
 
-// Returns the job to do next at `age`, or none if there's no more to do that day.
-pub fn job_to_do(now: Situation, age: Age) -> Job? {
+// The job to do next, or none if there's no more to do that day, and the rulebook that says so.
+pub data Decision { job: Job?, rulebook: Rulebook }
+
+fn decide_by(rulebook: Rulebook, now: Situation, age: Age) -> Decision {
+  Decision { job: Choice(now, age, rulebook).choose_job(), rulebook }
+}
+
+// Decides what to do next at `age`. A wheel that's following an on-time plan stays on it, and any
+// other is replanned.
+pub fn decide(now: Situation, age: Age) -> Decision {
   claim never panics
   claim terminates
-  claim if result is some(job) { may_do(now, job, age) and pays_debt(now, job, age) }
-
-  claim if is_in_order(now.recipe.stages) and result is some(job) { now.is_asked_for(job, age) }
+  claim result.job == Choice(now, age, result.rulebook).choose_job()
+  claim if result.job is some(job) { may_do(now, job, age) and pays_debt(now, job, age) }
+  claim if is_in_order(now.recipe.stages) and result.job is some(job) { now.is_asked_for(job, age) }
 
   // No brushing or wash puts off a mandatory turn.
-  claim if is_in_order(now.recipe.stages) and result is some(job) and job.task() != :turn {
+  claim if is_in_order(now.recipe.stages) and result.job is some(job) and job.task() != :turn {
     spares_turn(now, job.task(), age)
   }
 
-  claim if is_in_order(now.recipe.stages) and result is none { is_day_done(now, age) }
+  claim if is_in_order(now.recipe.stages) and result.job is none { is_day_done(now, age) }
+  claim if is_closed_at(now.days, age) { result.job is none }
 
-  claim if result is none { has_reasons_to_wait(now, age) }
-
-  claim if is_closed_at(now.days, age) { result is none }
-
-  // On most days, there's nothing for the other rules to weigh.
-  if not is_contested(now, age) { return Choice(now, age, :on_time).choose_job() }
+  // On most days replanning has nothing to weigh, and it's the slower of the two.
+  if not is_contested(now, age) { return decide_by(:on_time, now, age) }
 
   // If nothing is late, the two rulebooks can differ only while a mandatory turn is still to come.
-  replanning = Choice(now, age, :replanning).choose_job()
-  if now.next_mandatory_turn() is none { return replanning }
+  replanned = decide_by(:replanning, now, age)
+  if now.next_mandatory_turn() is none { return replanned }
 
-  on_time = Choice(now, age, :on_time).choose_job()
-  if on_time != replanning and follows_on_time_plan(now, age) { on_time } else { replanning }
+  on_time = decide_by(:on_time, now, age)
+  keeps_plan = on_time.job != replanned.job and follows_on_time_plan(now, age)
+  if keeps_plan { on_time } else { replanned }
 }
 
 // Whether an optional job that's due at `age` might put off another.
-pub fn is_contested(now: Situation, age: Age) -> Bool {
+fn is_contested(now: Situation, age: Age) -> Bool {
   now.recipe.gaps.any(gap => {
     gap.first != gap.then
       and now.next_job(gap.first, age) is some(first)
@@ -139,4 +145,17 @@ pub fn Choice.choose_job(self) -> Job? {
 
   proof @leaves_day_done(slots)
   none
+}
+
+// Returns the task that a job gives way to, when it's due and clear but nothing was chosen.
+pub fn Choice.gives_way_to(self, job: Job) -> Task {
+  proved require @choose_job() is none and not is_closed_at(@now.days, @age)
+  proved require @now.next_job(job.task(), @age) == job
+  proved require job.due <= @age and is_clear(@now, job.task(), @age)
+  claim never panics
+
+  prove Choice(@now, @age, :on_time).coming_job(job.task()) == job
+  prove Choice(@now, @age, :on_time).first_chance(job.task()) == @age
+  @first_put_off(@best_line_up(), job.task())
+    else panic("a job that's due, clear and in nobody's way is done")
 }

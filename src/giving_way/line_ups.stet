@@ -68,7 +68,7 @@ fn Choice.spacing(self, first: Task, day: Int, then: Task) -> Days {
 
 // Returns the task's first job that lasts until the gaps and the owed turns leave it a day. So one
 // that will be dropped while it waits is in nobody's way.
-pub fn Choice.coming_job(self, task: Task) -> Job? {
+fn Choice.coming_job(self, task: Task) -> Job? {
   claim never panics
   claim terminates
   claim if result is some(job) {

@@ -6,7 +6,8 @@ proof fn stays_without_jobs(now: Situation, age: Age, later: Age) {
   require age <= later and now.has_no_jobs_left(age)
   decreases later
   claim now.has_no_jobs_left(later)
-  claim job_to_do(now, later) is none
+  claim decide(now, later).job is none
+  claim every rulebook: Rulebook { Choice(now, later, rulebook).choose_job() is none }
   claim if is_rehearsal(now, age + 1) { now.progress == rehearsed(now.recipe, later + 1) }
 
   if age < later {

@@ -35,7 +35,7 @@ spec fn Choice.next_free(self, task: Task, from: Int) -> Int {
 }
 
 // That day for the task's coming job, if it has one.
-pub spec fn Choice.first_chance(self, task: Task) -> Int? {
+spec fn Choice.first_chance(self, task: Task) -> Int? {
   claim if result is some(day) { @age <= day <= 2 * calendar_days }
 
   @earliest(try @coming_job(task))
@@ -68,13 +68,6 @@ pub spec fn is_day_done(now: Situation, age: Age) -> Bool {
         and any rulebook: Rulebook { Choice(now, age, rulebook).may_give_way(job.task()) }
     }
   }
-}
-
-// Whether a choice that `job_to_do` goes by has nothing for `age`. Each job that could be done then
-// has another that it would put off.
-pub spec fn has_reasons_to_wait(now: Situation, age: Age) -> Bool {
-  Choice(now, age, :on_time).choose_job() is none
-    or (is_contested(now, age) and Choice(now, age, :replanning).choose_job() is none)
 }
 
 // Whether a job of a stage that has begun is marked as mandatory just if it's a turn that's owed.
