@@ -18,8 +18,8 @@ pub type Reason =
 
 pub data Waiting { job: Job, reason: Reason }
 
-// One day's work, and the other tasks' open jobs: those that are due but held back, and the next
-// mandatory turn of a stage that has begun.
+// One day's work, and the other tasks' jobs that wait: those that are due but held back, and the
+// next mandatory turn of a stage that has begun.
 pub data Agenda { to_do: List<Slot>, waiting: List<Waiting> }
 
 // Whether the task is on the day's list, to do or waiting.

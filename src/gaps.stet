@@ -25,6 +25,6 @@ pub fn clear_from(now: Situation, task: Task) -> Int {
 }
 
 // The first day from `age` on which a job is due, and clear of the work that's been done.
-pub fn ready_from(now: Situation, job: Job, age: Age) -> Int {
+pub fn due_and_clear_from(now: Situation, job: Job, age: Age) -> Int {
   max(max(age, job.due), clear_from(now, job.task()))
 }

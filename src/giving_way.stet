@@ -5,11 +5,11 @@
 // fields of Cost. Then decisions.stet takes the day's next job from the best of them.
 part giving_way/decisions, giving_way/line_ups, proofs/giving_way, specs/giving_way
 
-import ./gaps { clear_from, far_enough, is_clear, may_do, ready_from }
+import ./gaps { clear_from, due_and_clear_from, far_enough, is_clear, may_do }
 import ./jobs { Job, Progress, Situation, Slot, is_replanned, owes_turn }
 import ./open_days { is_closed_at, keeps_order, next_open }
 import ./recipes { Age, Days, Task, calendar_days, is_in_order }
-import ./turns_ahead { first_turn, mandatory_day, pay_turn, pushes_turns_out, supposing }
+import ./turns_ahead { mandatory_day, pay_turn, place_next_turn, pushes_turns_out, supposing }
 
 // Which rules a choice goes by, and `decide` says when each rulebook applies. The `on_time` one
 // is for a wheel that's following a plan with nothing late. Looking further ahead could upset that
@@ -99,17 +99,17 @@ fn Choice.jumps_turn(self, order: [Task; 3]) -> Bool {
 fn Choice.must_follow_turn(self, task: Task) -> Bool {
   claim never panics
   claim terminates
-  claim if result { task != :turn and @coming_job(:turn) is not none }
+  claim if result { task != :turn and @contender(:turn) is not none }
 
-  claim if result and @first_chance(task) == @age { @puts_off(task, :turn) }
+  claim if result and @contender_day(task) == @age { @puts_off(task, :turn) }
 
   if not @rulebook.has_rule_2 or task == :turn { return false }
   if @now.next_mandatory_turn() is none { return false }
-  turn = first_turn(@now, @age) else return false
+  turn = place_next_turn(@now, @age) else return false
   if turn.job.is_mandatory() { return false }
 
-  job = @coming_job(task) else return false
-  day = @earliest(job)
+  job = @contender(task) else return false
+  day = @day_if_first(job)
   clear = day + @now.recipe.gap(task, :turn)
 
   // A long wait drops the turn, which is harmless. But if it begins before the job is done, the
@@ -127,7 +127,7 @@ fn overrun(slots: [Slot], task: Task) -> Int {
   max(slot.age - slot.job.deadline(), 0)
 }
 
-// Lines up each task's coming job, in the best of the possible orders.
+// Lines up each task's contender, in the best of the possible orders.
 fn Choice.best_line_up(self) -> List<Slot> {
   claim never panics
   claim terminates
@@ -141,30 +141,30 @@ fn Choice.best_line_up(self) -> List<Slot> {
 
   claim if (every slot in result { slot.age > @age }) {
     every task: Task {
-      if @first_chance(task) == @age { @may_give_way(task) }
+      if @contender_day(task) == @age { @may_give_way(task) }
     }
   }
 
-  coming = [@coming_job(:turn), @coming_job(:brush), @coming_job(:wash)]
+  contenders = [@contender(:turn), @contender(:brush), @contender(:wash)]
 
   mandatory = mandatory_day(@now)
-  best = orders.min_by(order => @cost(order, @line_up(coming, order), mandatory))
+  best = orders.min_by(order => @cost(order, @line_up(contenders, order), mandatory))
     else panic("there are six orders")
-  proof @puts_turn_soonest(@line_up(coming, orders[0]), @line_up(coming, best))
+  proof @puts_turn_soonest(@line_up(contenders, orders[0]), @line_up(contenders, best))
   prove not @jumps_turn(best)
   prove every other in orders { @jumps_turn(other) or not @improves_on(other, best) } by {
-    @costs_less(other, best, @line_up(coming, other), @line_up(coming, best))
+    @costs_less(other, best, @line_up(contenders, other), @line_up(contenders, best))
   }
 
-  prove if (every slot in @line_up(coming, best) { slot.age > @age }) {
+  prove if (every slot in @line_up(contenders, best) { slot.age > @age }) {
     every task: Task {
-      if @first_chance(task) == @age { @may_give_way(task) }
+      if @contender_day(task) == @age { @may_give_way(task) }
     }
   } by {
     @waits_for_a_reason(best)
   }
 
-  @line_up(coming, best)
+  @line_up(contenders, best)
 }
 
 // Returns the first other task in the line-up that would be put off by doing `task` at `age`. A job
@@ -182,6 +182,6 @@ fn Choice.first_put_off(self, slots: [Slot], task: Task) -> Task? {
     if other == :turn and mandatory_day(@now) is some(day) and day < clear { return other }
   }
 
-  is_behind_turn = @first_free(task, @age) > @age or @must_follow_turn(task)
+  is_behind_turn = @first_free_day(task, @age) > @age or @must_follow_turn(task)
   if is_behind_turn { :turn } else { none }
 }

@@ -189,26 +189,29 @@ pub spec fn is_replanned(recipe: Recipe, progress: Progress, job: Job) -> Bool {
 
 // Whether the stage has an optional job left at `age`. One lasts as long as its stage or its
 // leeway, and then until the cave is open.
-pub spec fn Situation.is_open(self, stage: Stage, age: Int) -> Bool {
+pub spec fn Situation.has_job_left(self, stage: Stage, age: Int) -> Bool {
   due = usual_due(@progress, stage)
   due <= stage.to and age <= next_open(@days, max(stage.to, due + stage.leeway))
 }
 
 // Whether the job won't have been dropped by `day`.
 pub spec fn Situation.lasts_until(self, job: Job, day: Int) -> Bool {
-  job.is_mandatory() or @is_open(job.stage, day)
+  job.is_mandatory() or @has_job_left(job.stage, day)
 }
 
 // Whether this is the one job of its task that the recipe asks for, as things stand at `age`.
-// That's the oldest turn that's owed, or else the optional job of the first stage that's open.
+// That's the oldest turn that's owed, or else the optional job of the first stage that has one
+// left.
 pub spec fn Situation.is_asked_for(self, job: Job, age: Int) -> Bool {
   is_replanned(@recipe, @progress, job)
     and job.stage.from <= age
     and if job.task() == :turn and owes_turn(@recipe, @progress, age) {
       is_oldest_owed(@recipe, @progress, job)
     } else {
-      not job.is_mandatory() and @is_open(job.stage, age) and every stage in @recipe.stages {
-        if stage.task == job.task() and stage.from < job.stage.from { not @is_open(stage, age) }
+      not job.is_mandatory() and @has_job_left(job.stage, age) and every stage in @recipe.stages {
+        if stage.task == job.task() and stage.from < job.stage.from {
+          not @has_job_left(stage, age)
+        }
       }
     }
 }
@@ -222,7 +225,8 @@ pub spec fn Situation.is_owed(self, job: Job, age: Int) -> Bool {
     and is_oldest_owed(@recipe, @progress, job)
 }
 
-// Returns the task's next job as of `age`, which may be overdue or not yet due.
+// Returns the task's next job as of `age`, which may be overdue or not yet due. It goes by the
+// recipe alone, so a gap may keep it from ever being done.
 pub fn Situation.next_job(self, task: Task, age: Int) -> Job? {
   claim if result is some(job) { job.task() == task and is_replanned(@recipe, @progress, job) }
   claim if result is some(job) { @lasts_until(job, max(age, job.due)) }
@@ -257,7 +261,7 @@ pub fn Situation.next_job(self, task: Task, age: Int) -> Job? {
   claim if result is none {
     every stage in @recipe.stages {
       stage.task != task
-        or (not @is_open(stage, age) and (stage.mandatory == 0 or stage.from <= age))
+        or (not @has_job_left(stage, age) and (stage.mandatory == 0 or stage.from <= age))
     }
   }
 
@@ -265,7 +269,7 @@ pub fn Situation.next_job(self, task: Task, age: Int) -> Job? {
     if is_in_order(@recipe.stages)
         and stage.task == task
         and stage.from <= age
-        and @is_open(stage, age) {
+        and @has_job_left(stage, age) {
       result is some(job) and job.stage.from <= age
     }
   }

@@ -1,19 +1,19 @@
 // Looks ahead at the turns alone, as they'd fall if no brushing or wash got in their way.
-import ./gaps { clear_from, is_clear, ready_from }
+import ./gaps { clear_from, due_and_clear_from, is_clear }
 import ./jobs { Situation, Slot, is_replanned }
 import ./open_days { keeps_order, next_open }
 import ./recipes { Age, Stage, Task, calendar_days, is_in_order }
 
-// Returns the turn that's next as of the first open day from `age` that the gaps allow, on the
-// first day that it could be done.
-pub fn first_turn(now: Situation, age: Age) -> Slot? {
+// Puts the next turn on the first day from `age` that it could be done. A turn that will be dropped
+// before the gaps and the calendar allow it is passed over.
+pub fn place_next_turn(now: Situation, age: Age) -> Slot? {
   claim never panics
   claim terminates
   claim if result is some(turn) {
     turn.job.task() == :turn
       and is_replanned(now.recipe, now.progress, turn.job)
       and now.lasts_until(turn.job, turn.age)
-      and turn.age == next_open(now.days, ready_from(now, turn.job, age))
+      and turn.age == next_open(now.days, due_and_clear_from(now, turn.job, age))
       and turn.age > (now.progress.last_turn else -1)
   }
 
@@ -64,10 +64,10 @@ pub fn pay_turn(now: Situation, age: Age) -> (Int, Situation)? {
   }
 
   claim if result is some((day, _)) {
-    first_turn(now, age) is some(turn) and turn.job.is_mandatory() and turn.age == day
+    place_next_turn(now, age) is some(turn) and turn.job.is_mandatory() and turn.age == day
   }
 
-  turn = try first_turn(now, age)
+  turn = try place_next_turn(now, age)
   if not turn.job.is_mandatory() or turn.job.stage.from > age { return none }
   (turn.age, try supposing(now, :turn, turn.age))
 }
@@ -82,7 +82,7 @@ fn turns_inside(now: Situation, age: Age, stage: Stage) -> Int {
   while inside < stage.mandatory {
     decreases calendar_days - (ahead.progress.last_turn else -1)
 
-    turn = first_turn(ahead, age) else break
+    turn = place_next_turn(ahead, age) else break
     if turn.age > stage.to { break }
     if turn.job.is_mandatory() { inside += 1 }
     ahead = supposing(ahead, :turn, turn.age) else break
@@ -91,7 +91,7 @@ fn turns_inside(now: Situation, age: Age, stage: Stage) -> Int {
   inside
 }
 
-// Whether holding the coming turn back until `day` would make it the last optional one before a
+// Whether holding the next turn back until `day` would make it the last optional one before a
 // mandatory stage, and leave fewer mandatory turns inside that stage.
 pub fn pushes_turns_out(now: Situation, age: Age, day: Int) -> Bool {
   claim never panics
@@ -99,10 +99,10 @@ pub fn pushes_turns_out(now: Situation, age: Age, day: Int) -> Bool {
 
   stage = now.next_mandatory_turn()?.stage else return false
   until = Age.of(day) else return false
-  turn = first_turn(now, until) else return false
+  turn = place_next_turn(now, until) else return false
   if turn.job.is_mandatory() { return false }
   turned = supposing(now, :turn, turn.age) else return false
-  first_turn(turned, until) is some(next)
+  place_next_turn(turned, until) is some(next)
     and next.job.is_mandatory()
     and turns_inside(turned, until, stage) < turns_inside(now, age, stage)
 }

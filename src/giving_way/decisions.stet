@@ -91,7 +91,7 @@ pub fn Choice.choose_job(self) -> Job? {
 
   claim if result is none {
     every task: Task {
-      if Choice(@now, @age, :on_time).first_chance(task) == @age {
+      if Choice(@now, @age, :on_time).contender_day(task) == @age {
         @first_put_off(@best_line_up(), task) is not none
       }
     }
@@ -118,8 +118,8 @@ pub fn Choice.choose_job(self) -> Job? {
   })
 
   if chosen is some(slot) {
-    prove @earliest(slot.job) == @age
-    prove @coming_job(slot.job.task()) == slot.job
+    prove @day_if_first(slot.job) == @age
+    prove @contender(slot.job.task()) == slot.job
     prove if is_in_order(@now.recipe.stages) or slot.job.task() == :turn {
       @now.next_job(slot.job.task(), @age) == slot.job
     }
@@ -135,11 +135,11 @@ pub fn Choice.choose_job(self) -> Job? {
 
   prove every slot in slots { slot.age > @age }
   prove every task: Task {
-    if Choice(@now, @age, :on_time).first_chance(task) == @age {
+    if Choice(@now, @age, :on_time).contender_day(task) == @age {
       @now.next_job(task, @age) is some(job)
-        and ready_from(@now, job, @age) == @age
-        and (@first_free(task, @age) > @age
-          or (@coming_job(task) == job and slots.any(slot => slot.job == job)))
+        and due_and_clear_from(@now, job, @age) == @age
+        and (@first_free_day(task, @age) > @age
+          or (@contender(task) == job and slots.any(slot => slot.job == job)))
     }
   }
 
@@ -154,8 +154,8 @@ pub fn Choice.gives_way_to(self, job: Job) -> Task {
   proved require job.due <= @age and is_clear(@now, job.task(), @age)
   claim never panics
 
-  prove Choice(@now, @age, :on_time).coming_job(job.task()) == job
-  prove Choice(@now, @age, :on_time).first_chance(job.task()) == @age
+  prove Choice(@now, @age, :on_time).contender(job.task()) == job
+  prove Choice(@now, @age, :on_time).contender_day(job.task()) == @age
   @first_put_off(@best_line_up(), job.task())
     else panic("a job that's due, clear and in nobody's way is done")
 }

@@ -1,4 +1,8 @@
 // Finds the day that each task's job would get, if the tasks went in a given order.
+//
+// A task puts up its `contender`. That job can't be before `due_and_clear_from`, or too close
+// behind the jobs that go ahead of it, and it gets the `first_free_day` from there. With no job
+// ahead of it, that's its `day_if_first`.
 part of giving_way
 
 // Returns the day of the next owed turn after `ahead`, and where things would stand after it. If
@@ -25,10 +29,10 @@ fn Choice.has_turn_on(self, day: Int) -> Bool {
 
 // Returns the first day from `from` on that's free for the task. The cave is open then, and a
 // brushing or wash fits between or after the owed turns.
-fn Choice.first_free(self, task: Task, from: Int) -> Int {
+fn Choice.first_free_day(self, task: Task, from: Int) -> Int {
   claim never panics
   claim terminates
-  claim result == @next_free(task, from)
+  claim result == @slow_first_free_day(task, from)
 
   var day = @now.days.first_from(from), ahead = @now
   if task == :turn { return day }
@@ -66,30 +70,30 @@ fn Choice.spacing(self, first: Task, day: Int, then: Task) -> Days {
   if is_split and @has_turn_on(day) { 1 } else { 0 }
 }
 
-// Returns the task's first job that lasts until the gaps and the owed turns leave it a day. So one
-// that will be dropped while it waits is in nobody's way.
-fn Choice.coming_job(self, task: Task) -> Job? {
+// Returns the job that the task puts up, which is its first that lasts until the gaps and the owed
+// turns leave it a day. So one that will be dropped while it waits is in nobody's way.
+fn Choice.contender(self, task: Task) -> Job? {
   claim never panics
   claim terminates
   claim if result is some(job) {
     job.task() == task
       and is_replanned(@now.recipe, @now.progress, job)
-      and @now.lasts_until(job, @earliest(job))
+      and @now.lasts_until(job, @day_if_first(job))
   }
 
   claim if result is some(job) and job.is_mandatory() { task == :turn }
-  claim if task == :turn { result == first_turn(@now, @age)?.job }
+  claim if task == :turn { result == place_next_turn(@now, @age)?.job }
 
   // A job that could be done at `age` is the task's next one.
-  claim if @now.next_job(task, @age) is some(job) and @earliest(job) == @age { result == job }
+  claim if @now.next_job(task, @age) is some(job) and @day_if_first(job) == @age { result == job }
 
   claim if result is some(job)
-      and @earliest(job) == @age
+      and @day_if_first(job) == @age
       and (is_in_order(@now.recipe.stages) or not @rulebook.counts_owed_turns or task == :turn) {
     @now.next_job(task, @age) == job
   }
 
-  if task == :turn { return first_turn(@now, @age)?.job }
+  if task == :turn { return place_next_turn(@now, @age)?.job }
 
   var day = @now.days.first_from(max(@age, clear_from(@now, task)))
   spec opening = day
@@ -99,28 +103,28 @@ fn Choice.coming_job(self, task: Task) -> Job? {
     invariant day == opening
       or (@rulebook.counts_owed_turns
         and @now.next_job(task, opening) is some(first)
-        and @earliest(first) > @age)
+        and @day_if_first(first) > @age)
 
-    day = @earliest(job)
+    day = @day_if_first(job)
     if not job.is_dropped_by(@now.days, day) { return job }
   }
 
   none
 }
 
-// The first free day from `age` on which a job is due, and clear of the work that's been done.
-fn Choice.earliest(self, job: Job) -> Int {
+// The day that a job would get if it went first. No order gives it an earlier one.
+fn Choice.day_if_first(self, job: Job) -> Int {
   claim never panics
   claim terminates
-  claim result == @next_free(job.task(), ready_from(@now, job, @age))
+  claim result == @slow_first_free_day(job.task(), due_and_clear_from(@now, job, @age))
 
-  @first_free(job.task(), ready_from(@now, job, @age))
+  @first_free_day(job.task(), due_and_clear_from(@now, job, @age))
 }
 
-// Puts each task's coming job on the first free day from `age` that's possible in this order.
-fn Choice.line_up(self, coming: [Job?; 3], order: [Task; 3]) -> List<Slot> {
+// Puts each task's contender on the first free day from `age` that's possible in this order.
+fn Choice.line_up(self, contenders: [Job?; 3], order: [Task; 3]) -> List<Slot> {
   proved require is_order(order)
-  proved require every task: Task { coming[Int(task)] == @coming_job(task) }
+  proved require every task: Task { contenders[Int(task)] == @contender(task) }
 
   claim never panics
   claim terminates
@@ -129,12 +133,12 @@ fn Choice.line_up(self, coming: [Job?; 3], order: [Task; 3]) -> List<Slot> {
   claim @is_line_up(order, result)
   claim if result.first() is some(first) {
     first.job.task() == order[0]
-      or (coming[Int(order[0])] is none
-        and (first.job.task() == order[1] or coming[Int(order[1])] is none))
+      or (contenders[Int(order[0])] is none
+        and (first.job.task() == order[1] or contenders[Int(order[1])] is none))
   }
 
   claim every slot in result {
-    if slot.job.task() == order[0] { slot.age == @earliest(slot.job) }
+    if slot.job.task() == order[0] { slot.age == @day_if_first(slot.job) }
   }
 
   claim @is_in_this_order(order, result)
@@ -150,19 +154,24 @@ fn Choice.line_up(self, coming: [Job?; 3], order: [Task; 3]) -> List<Slot> {
 
     invariant @is_line_up(order[..at], slots)
 
-    job = coming[Int(task)] else continue
-    var start = ready_from(@now, job, @age)
+    job = contenders[Int(task)] else continue
+    var start = due_and_clear_from(@now, job, @age)
     for seen, earlier in slots {
-      invariant @is_first_day_behind(slots[..seen], task, ready_from(@now, job, @age), start)
+      invariant @is_first_day_behind(
+        slots[..seen],
+        task,
+        due_and_clear_from(@now, job, @age),
+        start,
+      )
 
       gap = @spacing(earlier.job.task(), earlier.age, task)
       start = max(start, earlier.age + gap)
     }
 
-    prove ready_from(@now, job, @age) <= 2 * calendar_days
+    prove due_and_clear_from(@now, job, @age) <= 2 * calendar_days
     prove start <= (slots.size + 2) * calendar_days
     proof @lands_on_its_day(order, at, slots, start)
-    slots.push(Slot { job, age: @first_free(task, start) })
+    slots.push(Slot { job, age: @first_free_day(task, start) })
   }
 
   slots

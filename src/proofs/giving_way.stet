@@ -1,16 +1,16 @@
 // Why the best of the six orders keeps no job waiting without a reason.
 part of giving_way
 
-// Whether the slots have the coming jobs of these tasks, from `age` on, with the gaps kept between
+// Whether the slots have the contenders of these tasks, from `age` on, with the gaps kept between
 // them.
 spec fn Choice.is_line_up(self, tasks: [Task], slots: [Slot]) -> Bool {
   slots.size <= tasks.size
     and (every task in tasks {
-      @coming_job(task) is none or slots.any(slot => slot.job.task() == task)
+      @contender(task) is none or slots.any(slot => slot.job.task() == task)
     })
     and every at, slot in slots {
-      @coming_job(slot.job.task()) == slot.job
-        and @earliest(slot.job) <= slot.age <= (at + 2) * calendar_days
+      @contender(slot.job.task()) == slot.job
+        and @day_if_first(slot.job) <= slot.age <= (at + 2) * calendar_days
         and every earlier in slots[..at] {
           slot.job.task() != earlier.job.task()
             and slot.age >= earlier.age + @now.recipe.gap(earlier.job.task(), slot.job.task())
@@ -20,15 +20,17 @@ spec fn Choice.is_line_up(self, tasks: [Task], slots: [Slot]) -> Bool {
 
 // The search for a free day never passes one.
 proof fn Choice.frees_in_order(self, task: Task, from: Int, other: Int) {
-  about @next_free(task, from), @next_free(task, other)
-  claim if from <= @next_free(task, other) { @next_free(task, from) <= @next_free(task, other) }
+  about @slow_first_free_day(task, from), @slow_first_free_day(task, other)
+  claim if from <= @slow_first_free_day(task, other) {
+    @slow_first_free_day(task, from) <= @slow_first_free_day(task, other)
+  }
 }
 
 // Whether the turn that's lined up is no later than the next mandatory one could be done.
 spec fn Choice.has_turn_in_time(self, slots: [Slot]) -> Bool {
   mandatory = mandatory_day(@now) else return true
   every slot in slots {
-    if slot.job.task() == :turn { slot.age <= max(@earliest(slot.job), mandatory) }
+    if slot.job.task() == :turn { slot.age <= max(@day_if_first(slot.job), mandatory) }
   }
 }
 
@@ -38,7 +40,7 @@ proof fn Choice.puts_turn_soonest(self, turn_first: List<Slot>, best: List<Slot>
   require @is_line_up(Task.all, turn_first)
   require @is_line_up(Task.all, best)
   require every slot in turn_first {
-    if slot.job.task() == :turn { slot.age == @earliest(slot.job) }
+    if slot.job.task() == :turn { slot.age == @day_if_first(slot.job) }
   }
 
   spec mandatory = mandatory_day(@now)
@@ -54,7 +56,7 @@ spec fn is_order(order: [Task]) -> Bool {
 
 // The first day for `then` that's far enough from a job of `first` on `day`, if `first` has a job.
 spec fn Choice.behind(self, first: Task, day: Int, then: Task) -> Int {
-  if @coming_job(first) is none {
+  if @contender(first) is none {
     0
   } else {
     day + @spacing(first, day.clamp(0, 4 * calendar_days), then)
@@ -64,10 +66,12 @@ spec fn Choice.behind(self, first: Task, day: Int, then: Task) -> Int {
 // The day that `line_up` gives a task's job in this order.
 spec fn Choice.day_in(self, order: [Task], task: Task) -> Int {
   [a, b, c] = order else return 0
-  day_a = @first_chance(a) else 0
-  day_b = @next_free(b, max(@first_chance(b) else 0, @behind(a, day_a, b)))
-  day_c =
-    @next_free(c, max(@first_chance(c) else 0, max(@behind(a, day_a, c), @behind(b, day_b, c))))
+  day_a = @contender_day(a) else 0
+  day_b = @slow_first_free_day(b, max(@contender_day(b) else 0, @behind(a, day_a, b)))
+  day_c = @slow_first_free_day(
+    c,
+    max(@contender_day(c) else 0, max(@behind(a, day_a, c), @behind(b, day_b, c))),
+  )
 
   if task == a { day_a } else if task == b { day_b } else { day_c }
 }
@@ -85,16 +89,16 @@ proof fn Choice.lands_on_its_day(self, order: [Task], at: Int, slots: [Slot], da
   require 0 <= at < order.size
   require @is_line_up(order[..at], slots)
   require every slot in slots { order[..at].has(slot.job.task()) }
-  require @coming_job(order[at]) is some(job)
-    and @is_first_day_behind(slots, order[at], ready_from(@now, job, @age), day)
+  require @contender(order[at]) is some(job)
+    and @is_first_day_behind(slots, order[at], due_and_clear_from(@now, job, @age), day)
   claim if is_order(order)
       and (every slot in slots { slot.age == @day_in(order, slot.job.task()) }) {
-    @next_free(order[at], day) == @day_in(order, order[at])
+    @slow_first_free_day(order[at], day) == @day_in(order, order[at])
   }
 }
 
 spec fn Choice.delay_in(self, order: [Task], task: Task) -> Int {
-  job = @coming_job(task) else return 0
+  job = @contender(task) else return 0
   @day_in(order, task) - job.due
 }
 
@@ -149,10 +153,10 @@ proof fn Choice.waits_for_a_reason(self, order: [Task; 3]) {
   require is_order(order) and not @jumps_turn(order)
   require every other in orders { @jumps_turn(other) or not @improves_on(other, order) }
 
-  require every task: Task { @coming_job(task) is none or @day_in(order, task) > @age }
+  require every task: Task { @contender(task) is none or @day_in(order, task) > @age }
 
   claim every task: Task {
-    if @first_chance(task) == @age { @may_give_way(task) }
+    if @contender_day(task) == @age { @may_give_way(task) }
   }
 
   // Moving either of the later tasks to the front gives another of the six orders.
@@ -168,10 +172,10 @@ proof fn Choice.moves_second_up(self, order: [Task]) {
   require is_order(order)
 
   spec (a, b, c) = (order[0], order[1], order[2])
-  claim if @first_chance(b) == @age and @day_in(order, b) > @age and not @puts_off(b, a) {
+  claim if @contender_day(b) == @age and @day_in(order, b) > @age and not @puts_off(b, a) {
     @improves_on([b, a, c], order)
   } by {
-    prove if @first_chance(a) is some(day) { @day_in([b, a, c], a) == day }
+    prove if @contender_day(a) is some(day) { @day_in([b, a, c], a) == day }
   }
 }
 
@@ -179,16 +183,16 @@ proof fn Choice.moves_third_up(self, order: [Task]) {
   require is_order(order)
 
   spec (a, b, c) = (order[0], order[1], order[2])
-  claim if @first_chance(c) == @age
+  claim if @contender_day(c) == @age
       and @day_in(order, c) > @age
       and not @puts_off(c, a)
       and not @puts_off(c, b) {
     @improves_on([c, a, b], order)
   } by {
     prove @day_in([c, a, b], c) == @age
-    prove if @first_chance(a) is some(day) { @day_in([c, a, b], a) == day }
+    prove if @contender_day(a) is some(day) { @day_in([c, a, b], a) == day }
 
-    prove if @first_chance(b) is not none { @day_in([c, a, b], b) <= @day_in(order, b) }
+    prove if @contender_day(b) is not none { @day_in([c, a, b], b) <= @day_in(order, b) }
   }
 }
 
@@ -202,7 +206,7 @@ proof fn Choice.spares_lined_up_turn(self, slots: [Slot], task: Task) {
   claim spares_turn(@now, task, @age)
 
   if mandatory_day(@now) is some(mandatory) {
-    prove first_turn(@now, @age) is some(turn)
+    prove place_next_turn(@now, @age) is some(turn)
       and max(turn.age, mandatory) >= @age + @now.recipe.gap(task, :turn)
   }
 }
@@ -216,7 +220,9 @@ proof fn Choice.leaves_day_done(self, slots: [Slot]) {
 
   if not is_in_order(@now.recipe.stages) { return }
 
-  prove not (first_turn(@now, @age) is some(turn) and turn.job.is_mandatory() and turn.age == @age)
+  prove not (place_next_turn(@now, @age) is some(turn)
+    and turn.job.is_mandatory()
+    and turn.age == @age)
 
   // A job that's free today gives way as the line-up says. Any other would put off the owed turn.
   prove every job: Job {

@@ -18,8 +18,8 @@ spec fn Choice.is_free(self, task: Task, day: Int) -> Bool {
     and (not @rulebook.counts_owed_turns or task == :turn or fits_owed_turns(@now, task, @age, day))
 }
 
-// The first free day from `from` on.
-spec fn Choice.next_free(self, task: Task, from: Int) -> Int {
+// What `first_free_day` has to return, found by trying each day in turn.
+spec fn Choice.slow_first_free_day(self, task: Task, from: Int) -> Int {
   opaque
 
   decreases max(2 * calendar_days - from, 0)
@@ -31,21 +31,21 @@ spec fn Choice.next_free(self, task: Task, from: Int) -> Int {
 
   claim if not @rulebook.counts_owed_turns or task == :turn { result == next_open(@now.days, from) }
 
-  if @is_free(task, from) { from } else { @next_free(task, from + 1) }
+  if @is_free(task, from) { from } else { @slow_first_free_day(task, from + 1) }
 }
 
-// That day for the task's coming job, if it has one.
-spec fn Choice.first_chance(self, task: Task) -> Int? {
+// The day that the task's contender would get if it went first, or none if it has no contender.
+spec fn Choice.contender_day(self, task: Task) -> Int? {
   claim if result is some(day) { @age <= day <= 2 * calendar_days }
 
-  @earliest(try @coming_job(task))
+  @day_if_first(try @contender(task))
 }
 
-// Whether doing `task` at `age` would put off the coming job of another task, by the gap between
+// Whether doing `task` at `age` would put off the contender of another task, by the gap between
 // them. A job that will be dropped before it can be done doesn't count.
 spec fn Choice.puts_off(self, task: Task, other: Task) -> Bool {
-  job = @coming_job(other) else return false
-  day = @earliest(job)
+  job = @contender(other) else return false
+  day = @day_if_first(job)
   other != task and day < @age + @now.recipe.gap(task, other) and @now.lasts_until(job, day)
 }
 
@@ -54,8 +54,8 @@ spec fn Choice.puts_off(self, task: Task, other: Task) -> Bool {
 spec fn Choice.may_give_way(self, task: Task) -> Bool {
   any other: Task {
     @puts_off(task, other)
-      and (@first_chance(other) != @age
-        or any third: Task { @puts_off(other, third) and @first_chance(third) != @age })
+      and (@contender_day(other) != @age
+        or any third: Task { @puts_off(other, third) and @contender_day(third) != @age })
   }
 }
 
