@@ -4,6 +4,10 @@ part specs/gaps
 import ./jobs { Job, Situation, Slot, is_replanned }
 import ./recipes { Age, Recipe, Task, calendar_days }
 
+// Work is done within the calendar, and no gap is longer than the calendar, so every task is clear
+// by this age. It's past every due date and closed day too, so each search for a day ends by then.
+pub const last_clear_age = 2 * calendar_days
+
 // Returns the first age at which `task` is far enough from the last time that `done` was done.
 pub fn clear_of(now: Situation, done: Task, task: Task) -> Int {
   last = now.progress.last(done) else return 0
@@ -17,7 +21,7 @@ pub fn clear_from(now: Situation, task: Task) -> Int {
   }
 
   claim every age in 0..result { not is_clear(now, task, age) }
-  claim 0 <= result <= 2 * calendar_days
+  claim 0 <= result <= last_clear_age
 
   var age = 0
   for done in Task.all { age = max(age, clear_of(now, done, task)) }

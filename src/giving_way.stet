@@ -5,7 +5,7 @@
 // fields of Cost. Then decisions.stet takes the day's next job from the best of them.
 part giving_way/decisions, giving_way/line_ups, proofs/giving_way, specs/giving_way
 
-import ./gaps { clear_from, due_and_clear_from, far_enough, is_clear, may_do }
+import ./gaps { clear_from, due_and_clear_from, far_enough, is_clear, last_clear_age, may_do }
 import ./jobs { Job, Progress, Situation, Slot, is_replanned, owes_turn }
 import ./open_days { is_closed_at, keeps_order, next_open }
 import ./recipes { Age, Days, Task, calendar_days, is_in_order }
@@ -63,7 +63,7 @@ const orders: [[Task; 3]; 6] = [
 // Weighs the slots that `order` gives, where `mandatory` is the next mandatory turn's first day.
 fn Choice.cost(self, order: [Task; 3], slots: [Slot], mandatory: Int?) -> Cost {
   proved require slots.size <= 3
-    and every slot in slots { 0 <= slot.job.due <= slot.age <= 4 * calendar_days }
+    and every slot in slots { 0 <= slot.job.due <= slot.age <= last_lined_up_age }
 
   (a, b, c) = (overrun(slots, :turn), overrun(slots, :brush), overrun(slots, :wash))
   (next_latest, third_latest) = if @rulebook.has_rule_4 {
@@ -121,7 +121,7 @@ fn Choice.must_follow_turn(self, task: Task) -> Bool {
 
 // How far past its deadline the task's job is lined up.
 fn overrun(slots: [Slot], task: Task) -> Int {
-  proved require every slot in slots { 0 <= slot.job.due <= slot.age <= 4 * calendar_days }
+  proved require every slot in slots { 0 <= slot.job.due <= slot.age <= last_lined_up_age }
 
   slot = slots.first_where(each => each.job.task() == task) else return 0
   max(slot.age - slot.job.deadline(), 0)

@@ -5,6 +5,10 @@
 // ahead of it, that's its `day_if_first`.
 part of giving_way
 
+// A line-up's first job is on `last_clear_age` at the latest, and each of the other two adds at
+// most one gap. So costs can't overflow.
+const last_lined_up_age = last_clear_age + 2 * calendar_days
+
 // Returns the day of the next owed turn after `ahead`, and where things would stand after it. If
 // the rulebook doesn't count those turns there's none, so they're in no job's way.
 fn Choice.next_owed_turn(self, ahead: Situation) -> (Int, Situation)? {
@@ -98,8 +102,8 @@ fn Choice.contender(self, task: Task) -> Job? {
   var day = @now.days.first_from(max(@age, clear_from(@now, task)))
   spec opening = day
   while @now.next_job(task, day) is some(job) {
-    decreases 3 * calendar_days - day
-    invariant opening <= day <= 2 * calendar_days
+    decreases last_clear_age - day
+    invariant opening <= day <= last_clear_age
     invariant day == opening
       or (@rulebook.counts_owed_turns
         and @now.next_job(task, opening) is some(first)
@@ -168,8 +172,8 @@ fn Choice.line_up(self, contenders: [Job?; 3], order: [Task; 3]) -> List<Slot> {
       start = max(start, earlier.age + gap)
     }
 
-    prove due_and_clear_from(@now, job, @age) <= 2 * calendar_days
-    prove start <= (slots.size + 2) * calendar_days
+    prove due_and_clear_from(@now, job, @age) <= last_clear_age
+    prove start <= last_clear_age + slots.size * calendar_days
     proof @lands_on_its_day(order, at, slots, start)
     slots.push(Slot { job, age: @first_free_day(task, start) })
   }

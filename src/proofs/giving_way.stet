@@ -10,7 +10,7 @@ spec fn Choice.is_line_up(self, tasks: [Task], slots: [Slot]) -> Bool {
     })
     and every at, slot in slots {
       @contender(slot.job.task()) == slot.job
-        and @day_if_first(slot.job) <= slot.age <= (at + 2) * calendar_days
+        and @day_if_first(slot.job) <= slot.age <= last_clear_age + at * calendar_days
         and every earlier in slots[..at] {
           slot.job.task() != earlier.job.task()
             and slot.age >= earlier.age + @now.recipe.gap(earlier.job.task(), slot.job.task())
@@ -56,11 +56,9 @@ spec fn is_order(order: [Task]) -> Bool {
 
 // The first day for `then` that's far enough from a job of `first` on `day`, if `first` has a job.
 spec fn Choice.behind(self, first: Task, day: Int, then: Task) -> Int {
-  if @contender(first) is none {
-    0
-  } else {
-    day + @spacing(first, day.clamp(0, 4 * calendar_days), then)
-  }
+  require 0 <= day <= last_lined_up_age  // `spacing` is ordinary code, so `day` has to fit an Int.
+
+  if @contender(first) is none { 0 } else { day + @spacing(first, day, then) }
 }
 
 // The day that `line_up` gives a task's job in this order.
@@ -140,8 +138,8 @@ proof fn Choice.costs_less(
     }
 
     // Stating what `overrun` requires saves a long search.
-    prove every slot in better_slots { 0 <= slot.job.due <= slot.age <= 4 * calendar_days }
-    prove every slot in slots { 0 <= slot.job.due <= slot.age <= 4 * calendar_days }
+    prove every slot in better_slots { 0 <= slot.job.due <= slot.age <= last_lined_up_age }
+    prove every slot in slots { 0 <= slot.job.due <= slot.age <= last_lined_up_age }
     prove every task: Task { overrun(better_slots, task) <= overrun(slots, task) }
     prove mandatory_turn_day(better_slots, mandatory) <= mandatory_turn_day(slots, mandatory)
   }

@@ -4,7 +4,7 @@ part of giving_way
 // Whether doing the task on `day` keeps the gaps to and from each turn that's owed at `age`.
 spec fn fits_owed_turns(now: Situation, task: Task, age: Age, day: Int) -> Bool {
   decreases calendar_days - (now.progress.last_turn else -1)
-  claim if day >= 2 * calendar_days { result }
+  claim if day >= last_clear_age { result }
   claim if now.recipe.gap(task, :turn) == 0 and now.recipe.gap(:turn, task) == 0 { result }
 
   (turn_day, paid) = pay_turn(now, age) else return true
@@ -22,8 +22,8 @@ spec fn Choice.is_free(self, task: Task, day: Int) -> Bool {
 spec fn Choice.slow_first_free_day(self, task: Task, from: Int) -> Int {
   opaque
 
-  decreases max(2 * calendar_days - from, 0)
-  claim from <= result <= max(from, 2 * calendar_days)
+  decreases max(last_clear_age - from, 0)
+  claim from <= result <= max(from, last_clear_age)
   claim @is_free(task, result)
   claim every day: Int {
     if from <= day < result { not @is_free(task, day) }
@@ -36,7 +36,7 @@ spec fn Choice.slow_first_free_day(self, task: Task, from: Int) -> Int {
 
 // The day that the task's contender would get if it went first, or none if it has no contender.
 spec fn Choice.contender_day(self, task: Task) -> Int? {
-  claim if result is some(day) { @age <= day <= 2 * calendar_days }
+  claim if result is some(day) { @age <= day <= last_clear_age }
 
   @day_if_first(try @contender(task))
 }
