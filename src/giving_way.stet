@@ -145,8 +145,7 @@ fn Choice.best_line_up(self) -> List<Slot> {
     }
   }
 
-  contenders = [@contender(:turn), @contender(:brush), @contender(:wash)]
-
+  contenders = [@place_first(:turn), @place_first(:brush), @place_first(:wash)]
   mandatory = mandatory_day(@now)
   best = orders.min_by(order => @cost(order, @line_up(contenders, order), mandatory))
     else panic("there are six orders")

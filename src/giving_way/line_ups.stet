@@ -1,8 +1,8 @@
 // Finds the day that each task's job would get, if the tasks went in a given order.
 //
-// A task puts up its `contender`. That job can't be before `due_and_clear_from`, or too close
-// behind the jobs that go ahead of it, and it gets the `first_free_day` from there. With no job
-// ahead of it, that's its `day_if_first`.
+// A task puts up its `contender`. With no job ahead of it, that gets its `day_if_first`, which is
+// the `first_free_day` once it's due and clear of the work that's been done. In a line-up, the gaps
+// behind other jobs may move it to a later free day.
 part of giving_way
 
 // A line-up's first job is on `last_clear_age` at the latest, and each of the other two adds at
@@ -38,9 +38,11 @@ fn Choice.first_free_day(self, task: Task, from: Int) -> Int {
   claim terminates
   claim result == @slow_first_free_day(task, from)
 
-  var day = @now.days.first_from(from), ahead = @now
+  var day = @now.days.first_from(from)
   if task == :turn { return day }
   if @now.recipe.gap(task, :turn) == 0 and @now.recipe.gap(:turn, task) == 0 { return day }
+
+  var ahead = @now
   while @next_owed_turn(ahead) is some((turn_day, paid)) {
     decreases calendar_days - (ahead.progress.last_turn else -1)
     invariant from <= day and not is_closed_at(@now.days, day)
@@ -125,10 +127,16 @@ fn Choice.day_if_first(self, job: Job) -> Int {
   @first_free_day(job.task(), due_and_clear_from(@now, job, @age))
 }
 
+// Returns the task's contender on that day, which is found once for all the orders.
+fn Choice.place_first(self, task: Task) -> Slot? {
+  job = try @contender(task)
+  Slot { job, age: @day_if_first(job) }
+}
+
 // Puts each task's contender on the first free day from `age` that's possible in this order.
-fn Choice.line_up(self, contenders: [Job?; 3], order: [Task; 3]) -> List<Slot> {
+fn Choice.line_up(self, contenders: [Slot?; 3], order: [Task; 3]) -> List<Slot> {
   proved require is_order(order)
-  proved require every task: Task { contenders[Int(task)] == @contender(task) }
+  proved require every task: Task { contenders[Int(task)] == @place_first(task) }
 
   claim never panics
   claim terminates
@@ -148,6 +156,7 @@ fn Choice.line_up(self, contenders: [Job?; 3], order: [Task; 3]) -> List<Slot> {
   claim @is_in_this_order(order, result)
 
   var slots = List<Slot>()
+  slots.reserve(order.size)
   for at, task in order {
     invariant every slot in slots { slot.age == @day_in(order, slot.job.task()) }
 
@@ -158,24 +167,20 @@ fn Choice.line_up(self, contenders: [Job?; 3], order: [Task; 3]) -> List<Slot> {
 
     invariant @is_line_up(order[..at], slots)
 
-    job = contenders[Int(task)] else continue
-    var start = due_and_clear_from(@now, job, @age)
+    if_first = contenders[Int(task)] else continue
+    var start = if_first.age
     for seen, earlier in slots {
-      invariant @is_first_day_behind(
-        slots[..seen],
-        task,
-        due_and_clear_from(@now, job, @age),
-        start,
-      )
+      invariant @is_first_day_behind(slots[..seen], task, if_first.age, start)
 
       gap = @spacing(earlier.job.task(), earlier.age, task)
       start = max(start, earlier.age + gap)
     }
 
-    prove due_and_clear_from(@now, job, @age) <= last_clear_age
+    prove if_first.age <= last_clear_age
     prove start <= last_clear_age + slots.size * calendar_days
     proof @lands_on_its_day(order, at, slots, start)
-    slots.push(Slot { job, age: @first_free_day(task, start) })
+    age = if start == if_first.age { start } else { @first_free_day(task, start) }
+    slots.push(Slot { ..if_first, age })
   }
 
   slots

@@ -88,7 +88,7 @@ proof fn Choice.lands_on_its_day(self, order: [Task], at: Int, slots: [Slot], da
   require @is_line_up(order[..at], slots)
   require every slot in slots { order[..at].has(slot.job.task()) }
   require @contender(order[at]) is some(job)
-    and @is_first_day_behind(slots, order[at], due_and_clear_from(@now, job, @age), day)
+    and @is_first_day_behind(slots, order[at], @day_if_first(job), day)
   claim if is_order(order)
       and (every slot in slots { slot.age == @day_in(order, slot.job.task()) }) {
     @slow_first_free_day(order[at], day) == @day_in(order, order[at])
