@@ -67,13 +67,10 @@ pub fn agenda(edit now: Situation, age: Age) -> Agenda {
     }
   }
 
-  claim now.progress == after(now.recipe, (old now).progress, result.to_do)
+  claim identical(now, once_done(old now, result.to_do))
   claim if is_in_order(now.recipe.stages) { lists_only_asked_for(old now, result, age) }
-
   claim if is_in_order(now.recipe.stages) { is_prompt(old now, age, age, result.to_do) }
-
   claim if is_in_order(now.recipe.stages) { spares_mandatory_turns(old now, result.to_do) }
-
   claim if is_in_order(now.recipe.stages) { lists_all_that_is_due(old now, result, age) }
 
   claim if is_rehearsal(old now, age) { now.progress == rehearsed(now.recipe, age + 1) }
@@ -100,6 +97,10 @@ pub fn agenda(edit now: Situation, age: Age) -> Agenda {
       (old now).progress,
       after(now.recipe, (old now).progress, to_do[..at]),
     )
+  }
+
+  prove if is_in_order(now.recipe.stages) {
+    every slot in to_do { (old now).is_asked_for(slot.job, age) }
   }
 
   prove if is_in_order(now.recipe.stages) {

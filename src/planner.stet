@@ -22,7 +22,7 @@ pub fn plan(edit now: Situation, from: Age, to: Age) -> Plan {
   claim keeps_gaps(old now, result.slots)
   claim every slot in result.slots { from <= slot.age <= to and slot.age >= slot.job.due }
   claim every slot in result.slots { not is_closed_at(now.days, slot.age) }
-  claim now.progress == after(now.recipe, (old now).progress, result.slots)
+  claim identical(now, once_done(old now, result.slots))
   claim if is_in_order(now.recipe.stages) { has_only_due_jobs(old now, result.slots) }
   claim if is_in_order(now.recipe.stages) { is_prompt(old now, from, to, result.slots) }
   claim if is_in_order(now.recipe.stages) { spares_mandatory_turns(old now, result.slots) }
@@ -64,8 +64,7 @@ pub fn plan(edit now: Situation, from: Age, to: Age) -> Plan {
         - from
         + if age <= to and now.progress.last_turn == age { 1 } else { 0 }
 
-    // `now` is at least as recent as all earlier work, so a job that's clear of it keeps every
-    // gap.
+    // `now` is at least as recent as all earlier work, so a job that's clear of it keeps every gap.
     invariant keeps_gaps(old now, slots)
     invariant every slot in slots {
       now.progress.last(slot.job.task()) is some(last) and last >= slot.age

@@ -45,6 +45,7 @@ fn Choice.first_free_day(self, task: Task, from: Int) -> Int {
   var ahead = @now
   while @next_owed_turn(ahead) is some((turn_day, paid)) {
     decreases calendar_days - (ahead.progress.last_turn else -1)
+    invariant identical(ahead, Situation { ..@now, progress: ahead.progress })
     invariant from <= day and not is_closed_at(@now.days, day)
     invariant @rulebook.counts_owed_turns or day == next_open(@now.days, from)
     invariant every other: Int {
