@@ -11,9 +11,10 @@ import ./open_days { is_closed_at, keeps_order, next_open }
 import ./recipes { Age, Days, Task, calendar_days, is_in_order }
 import ./turns_ahead { mandatory_day, pay_turn, place_next_turn, pushes_turns_out, supposing }
 
-// Which rules a choice goes by, and `decide` says when each rulebook applies. The `on_time` one
-// is for a wheel that's following a plan with nothing late. Looking further ahead could upset that
-// plan, and even get its recipe refused.
+// Which rules a choice goes by. Rules 1 and 3 are in both rulebooks, and `decide` says when each
+// applies. `on_time` is for a wheel that's following a plan with nothing late, since looking
+// further ahead could upset that plan, and even get its recipe refused. `replanning` has all four
+// rules, and counts a brushing or wash on a day that the owed turns leave it.
 pub table Rulebook | counts_owed_turns: Bool | has_rule_2: Bool | has_rule_4: Bool {
   on_time          | false                   | false            | false
   replanning       | true                    | true             | true
@@ -44,7 +45,7 @@ data Cost {
   next_latest: Int,
   third_latest: Int,
 
-  // If the rules don't decide, no job waits for nothing. This counts days from each due date.
+  // If the rules don't decide, the order with the fewest days from due date to job, in all, wins.
   total_delay: Int,
 }
 
@@ -73,7 +74,7 @@ fn Choice.cost(self, order: [Task; 3], slots: [Slot], mandatory: Int?) -> Cost {
   }
 
   Cost {
-    mandatory_turn_day: mandatory_turn_day(slots, mandatory),
+    mandatory_turn_day: mandatory_day_in(slots, mandatory),
     jumps_turn: @jumps_turn(order),
     latest: max(max(a, b), c),
     next_latest,
@@ -84,7 +85,7 @@ fn Choice.cost(self, order: [Task; 3], slots: [Slot], mandatory: Int?) -> Cost {
 
 // The first day that the slots leave for the next mandatory turn. If the turn that's lined up is an
 // optional one, the mandatory one can't be any sooner.
-fn mandatory_turn_day(slots: [Slot], mandatory: Int?) -> Int {
+fn mandatory_day_in(slots: [Slot], mandatory: Int?) -> Int {
   turn = slots.first_where(slot => slot.job.task() == :turn)
   if turn is some(slot) and mandatory is some(day) { max(slot.age, day) } else { 0 }
 }

@@ -14,6 +14,7 @@ pub spec fn rehearsed(recipe: Recipe, age: Int) -> Progress {
   end_of_day(recipe, rehearsed(recipe, age - 1), day_before)
 }
 
+// The same, with the recipe and the open days.
 pub spec fn rehearsal(recipe: Recipe, age: Int) -> Situation {
   Situation { recipe, days: every_day(), progress: rehearsed(recipe, age) }
 }

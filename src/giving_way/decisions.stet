@@ -8,8 +8,8 @@ fn decide_by(rulebook: Rulebook, now: Situation, age: Age) -> Decision {
   Decision { job: Choice(now, age, rulebook).choose_job(), rulebook }
 }
 
-// Decides what to do next at `age`. A wheel that's following an on-time plan stays on it, and any
-// other is replanned.
+// Decides what to do next at `age`. If two optional jobs are in each other's way, a wheel that's
+// following an on-time plan stays on it, and any other is replanned.
 pub fn decide(now: Situation, age: Age) -> Decision {
   claim never panics
   claim terminates

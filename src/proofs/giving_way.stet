@@ -44,8 +44,8 @@ proof fn Choice.puts_turn_soonest(self, turn_first: List<Slot>, best: List<Slot>
   }
 
   spec mandatory = mandatory_day(@now)
-  claim mandatory_turn_day(turn_first, mandatory) <= mandatory_turn_day(best, mandatory)
-  claim if mandatory_turn_day(best, mandatory) <= mandatory_turn_day(turn_first, mandatory) {
+  claim mandatory_day_in(turn_first, mandatory) <= mandatory_day_in(best, mandatory)
+  claim if mandatory_day_in(best, mandatory) <= mandatory_day_in(turn_first, mandatory) {
     @has_turn_in_time(best)
   }
 }
@@ -141,7 +141,7 @@ proof fn Choice.costs_less(
     prove every slot in better_slots { 0 <= slot.job.due <= slot.age <= last_lined_up_age }
     prove every slot in slots { 0 <= slot.job.due <= slot.age <= last_lined_up_age }
     prove every task: Task { overrun(better_slots, task) <= overrun(slots, task) }
-    prove mandatory_turn_day(better_slots, mandatory) <= mandatory_turn_day(slots, mandatory)
+    prove mandatory_day_in(better_slots, mandatory) <= mandatory_day_in(slots, mandatory)
   }
 }
 
