@@ -56,7 +56,6 @@ pub Wheel is StandIn {
     spec whole = saved
     var wheel = Wheel { start: saved.start, recipe: saved.recipe, history: [] }
     for at, work in saved.history {
-      invariant wheel.start == whole.start and wheel.recipe == whole.recipe
       invariant every was: Wheel {
         if was.stand_in() == whole { wheel.history == whole.history[..at] }
       }

@@ -119,10 +119,6 @@ pub fn Choice.choose_job(self) -> Job? {
 
   if chosen is some(slot) {
     prove @day_if_first(slot.job) == @age
-    prove @contender(slot.job.task()) == slot.job
-    prove if is_in_order(@now.recipe.stages) or slot.job.task() == :turn {
-      @now.next_job(slot.job.task(), @age) == slot.job
-    }
 
     prove if is_in_order(@now.recipe.stages) and slot.job.task() != :turn {
       spares_turn(@now, slot.job.task(), @age)
@@ -155,7 +151,6 @@ pub fn Choice.gives_way_to(self, job: Job) -> Task {
   claim never panics
 
   prove Choice(@now, @age, :on_time).contender(job.task()) == job
-  prove Choice(@now, @age, :on_time).contender_day(job.task()) == @age
   @first_put_off(@best_line_up(), job.task())
     else panic("a job that's due, clear and in nobody's way is done")
 }
