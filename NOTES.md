@@ -28,9 +28,10 @@ None.
 ## Other rules
 ### Recipes
 - The unit is a day, so a task is done at most once a day for each wheel.
-- Tasks are never pulled forward to make a recipe fit.
+- A stage's `every` is exact but for leeway. Tasks are never pulled forward to make a recipe fit.
 - A gap's two tasks may be different or the same.
-- Of several empty stages, the one that's listed first in the recipe is named.
+- A job that leeway carries over from an earlier stage keeps a stage from being empty, even if it only
+  waits there. An empty stage's first job is counted from the task's last planned work.
 - A wheel keeps its own copy of its recipe, so editing the file affects only wheels added later.
 
 ### Recorded work
@@ -39,7 +40,8 @@ None.
 - Work that was really done inside a gap is recorded, with a warning. Such a turn counts toward the
   mandatory ones.
 - Tasks on one day count as done in the order that they were recorded.
-- After `redate`, everything goes by the new start, for past days too.
+- `redate` may move a start either way, or into the future, and everything then goes by the new start, for
+  past days too. It prints nothing but warnings about closed days.
 
 ### Mandatory turns
 - A turn is owed once its stage has begun, even if it isn't due yet, and is then under `Waiting:`. Any
@@ -59,16 +61,18 @@ None.
   they mend it.
 
 ### Closed days
+- On a closed day, `due` begins `The cave is closed on DATE.`, and lists the jobs that are due and the
+  turns that are owed under `Waiting:`. `done` and `undo` work as usual.
 - If a closure outlasts several stages of a task, the job that's listed after it is the oldest one.
-- Weekdays are written in full, in lower case. Once a date has been named in `close` or `open`, it
-  never goes by its weekday again.
+- Weekdays are written in full, in lower case.
 - Closing the seventh weekday is refused even if some dates have been opened.
 - A wheel is warned of even if the command changed nothing for it. A turn that would be planned after
   9999-12-31 is in no plan, so it gets no warning.
 
 ### The command and its file
 - A command that names several wheels changes all of them or none.
-- Wheel names are matched exactly, and `remove` forgets the history too.
+- Wheel names are matched exactly. Wheels are listed in the order that they were added, except that `plan`
+  lists named ones as they're named.
 - Only `add` creates the cave's file. Every other command that uses a cave fails if it's missing.
 - A cave's file with no calendar in it is open every day.
 - A cave's file that was edited by hand is refused if a wheel's stages overlap or are out of order, or

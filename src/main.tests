@@ -1,7 +1,7 @@
 // What the tests in command/ share. They run the real main on a simulated machine.
 import server/scenarios { CommandResult, run_command }
 
-const tomme: [u8] = embed "../recipes/tomme.json"
+pub const tomme: [u8] = embed "../recipes/tomme.json"
 const crowded = `{"name": "crowded", "stages": [{"task": "turn", "from": 1, "to": 3, "every": 1, "mandatory": 4}]}`
 
 // Where the simulated clock starts.
