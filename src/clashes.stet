@@ -137,6 +137,12 @@ pub fn find_clash(recipe: Recipe) -> Clash? {
     }
 
     agenda = agendas.agenda(edit now, age)
+
+    // Stating this saves a long search.
+    prove every task: Task {
+      agenda.lists(task) == has_work(rehearsal(recipe, age), task, age)
+    }
+
     note_unlisted(edit unlisted, recipe.stages, now.progress, agenda, age)
     if now.next_job(:turn, age) is some(job) and job.stage.from <= age and job.due > job.stage.to {
       return :no_room(job)

@@ -142,6 +142,14 @@ proof fn Choice.costs_less(
     prove every slot in slots { 0 <= slot.job.due <= slot.age <= last_lined_up_age }
     prove every task: Task { overrun(better_slots, task) <= overrun(slots, task) }
     prove mandatory_day_in(better_slots, mandatory) <= mandatory_day_in(slots, mandatory)
+
+    // So does comparing the costs a field at a time.
+    spec (low, high) = (@cost(better, better_slots, mandatory), @cost(order, slots, mandatory))
+    prove low.mandatory_turn_day <= high.mandatory_turn_day
+      and low.latest <= high.latest
+      and low.next_latest <= high.next_latest
+      and low.third_latest <= high.third_latest
+      and low.total_delay < high.total_delay
   }
 }
 
