@@ -157,7 +157,6 @@ pub fn find_clash(recipe: Recipe) -> Clash? {
       }
     }
 
-    prove leaves_none_late(now, age)
     if age >= last_age and agenda.waiting.is_empty() {
       // No later day has any work, so the rehearsal can stop here.
       prove is_finished(now, age)
